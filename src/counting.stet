@@ -19,6 +19,26 @@ pub data Period { count: Size, unit: Unit, direction: Direction }
 
 // Returns none if the deadline would be outside the calendar.
 pub fn deadline(office: Office, event_day: Day, period: Period) -> Day? {
+  // The result is the one day that the conventions describe, if there is such a day.
+  claim every day: Day {
+    (result == day) == is_deadline(office, event_day, period, day)
+  }
+
+  // An office that moves its deadlines is never given one on a day when it's closed.
+  claim if office.roll_after is not :stay and office.roll_before is not :stay {
+    if period.count > 0 and result is some(day) { is_open(office, day) }
+  }
+
+  // "After" never lands before its event, nor "before" after it, unless the office moves it that
+  // way.
+  claim if result is some(day) and distance(event_day, period.direction, day) < 0 {
+    if period.direction is :after {
+      office.roll_after is :previous
+    } else {
+      office.roll_before is :next
+    }
+  }
+
   if period.count == 0 { return event_day }
 
   last = try last_counted_day(office, event_day, period)
@@ -41,6 +61,9 @@ pub fn counts_business_days(office: Office, period: Period) -> Bool {
 // The day on which the count ends, before any move off a weekend or a holiday.
 pub fn last_counted_day(office: Office, event_day: Day, period: Period) -> Day? {
   require period.count > 0
+  claim every day: Day {
+    (result == day) == ends_count(office, event_day, period, day)
+  }
 
   step = period.direction.step
   first = try Day.of(if office.counts_event_day { event_day } else { event_day + step })
@@ -55,11 +78,83 @@ pub fn last_counted_day(office: Office, event_day: Day, period: Period) -> Day? 
 // `first` itself is counted, if it's a business day.
 fn nth_business_day(office: Office, first: Day, direction: Direction, n: Size) -> Day? {
   require n > 0
+  claim every last: Day {
+    (result == last) == is_nth(office, first, direction, n, last)
+  }
 
   var day = first, passed = 0
   loop {
+    invariant distance(first, direction, day) >= 0 and passed < n
+    invariant passed == open_days(office, first, direction, distance(first, direction, day))
+
     if office.is_business_day(day) { passed += 1 }
     if passed == n { return day }
     day = try Day.of(day + direction.step)
+  }
+}
+
+// The rest says what the conventions mean, for the claims above.
+
+spec fn is_open(office: Office, day: Int) -> Bool {
+  Day.of(day) is some(on)
+    and not office.weekend.has(days.weekday(on))
+    and not office.holidays.has(on)
+}
+
+spec fn distance(from: Int, direction: Direction, to: Int) -> Int {
+  if direction is :after { to - from } else { from - to }
+}
+
+// How many of the `length` days that start at `first` are business days.
+spec fn open_days(office: Office, first: Int, direction: Direction, length: Int) -> Int {
+  if length <= 0 { return 0 }
+  last = if direction is :after { first + length - 1 } else { first - length + 1 }
+  open_days(office, first, direction, length - 1) + if is_open(office, last) { 1 } else { 0 }
+}
+
+spec fn is_nth(office: Office, first: Int, direction: Direction, n: Int, day: Int) -> Bool {
+  is_open(office, day)
+    and open_days(office, first, direction, distance(first, direction, day) + 1) == n
+}
+
+spec fn ends_count(office: Office, event_day: Int, period: Period, day: Int) -> Bool {
+  day_one = if office.counts_event_day {
+    event_day
+  } else if period.direction is :after {
+    event_day + 1
+  } else {
+    event_day - 1
+  }
+
+  is_business = period.unit is :business_days
+    or period.unit is :days
+      and (office.plain_days_are_business or period.count <= office.short_period)
+  if is_business {
+    return is_nth(office, day_one, period.direction, period.count, day)
+  }
+
+  distance(day_one, period.direction, day) + 1
+    == period.count * if period.unit is :weeks { 7 } else { 1 }
+}
+
+spec fn rolls_to(office: Office, direction: Direction, last: Int, day: Int) -> Bool {
+  match if direction is :after { office.roll_after } else { office.roll_before } {
+    :stay => day == last
+    :next => is_nth(office, last, :after, 1, day)
+    :previous => is_nth(office, last, :before, 1, day)
+  }
+}
+
+spec fn is_deadline(office: Office, event_day: Int, period: Period, day: Int) -> Bool {
+  if period.count == 0 { return day == event_day }
+  any last: Day {
+    ends_count(office, event_day, period, last) and rolls_to(office, period.direction, last, day)
+  }
+}
+
+proof fn open_days_grow(office: Office, first: Int, direction: Direction, short: Int, long: Int) {
+  about open_days(office, first, direction, short), open_days(office, first, direction, long)
+  claim if short <= long {
+    open_days(office, first, direction, short) <= open_days(office, first, direction, long)
   }
 }
