@@ -84,6 +84,7 @@ fn nth_business_day(office: Office, first: Day, direction: Direction, n: Size) -
 
   var day = first, passed = 0
   loop {
+    decreases Int.max_value() - distance(first, direction, day)
     invariant distance(first, direction, day) >= 0 and passed < n
     invariant passed == open_days(office, first, direction, distance(first, direction, day))
 

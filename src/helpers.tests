@@ -1,5 +1,7 @@
 import time
+import ./counting { Period }
 import ./days { Day }
+import ./offer { Event, EventId, Offer, Order, Rule }
 import ./office { Office }
 
 pub fn day(written: Str) -> Day {
@@ -12,4 +14,17 @@ pub fn winter_office() -> Office {
   office.holidays[day("2027-01-18")] = "King Day"
   office.holidays[day("2027-02-15")] = "Presidents' Day"
   office
+}
+
+pub fn days_after(count: Size, from: EventId) -> Rule {
+  :counted(Period { count, unit: :days, direction: :after }, from)
+}
+
+pub fn days_before(count: Size, from: EventId) -> Rule {
+  :counted(Period { count, unit: :days, direction: :before }, from)
+}
+
+// The first two rules are for acceptance and closing.
+pub fn offer_with(rules: [Rule], orders: [Order] = []) -> Offer {
+  Offer { events: rules.map(rule => Event { name: "", rule }), orders }
 }

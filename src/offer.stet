@@ -1,0 +1,56 @@
+// What an offer says about its events, apart from how it's worded.
+import ./counting { Period }
+import ./days { Day }
+
+// An event's position in its offer's list.
+pub type EventId = Size
+
+// Every offer has these two events, whether or not it mentions them.
+pub const acceptance: EventId = 0
+pub const closing: EventId = 1
+
+// Why some wording can't be given one date.
+pub table Flaw   | explanation: Str {
+  no_event       | "it doesn't say what it's counted from"
+  unclear_number | "its number isn't one whole number"
+  unknown_unit   | "only days and weeks can be counted"
+  unclear_side   | "it doesn't say before or after closing"
+  no_such_date   | "the calendar has no such date"
+  unclear_date   | "its date needs a month's name and a year"
+  open_ended     | "it doesn't say on or by its date"
+  choice         | "it's a choice between dates"
+  two_deadlines  | "it's given two different deadlines"
+}
+
+pub type Rule =
+  | on(Day)
+  | counted(period: Period, from: EventId)
+  | today    // Acceptance, in an offer that doesn't say when that is.
+  | unnamed  // The offer refers to the event, but never says when it is.
+  | unclear(Flaw)
+
+pub data Event {
+  name: Text,
+  rule: Rule,
+  // It's on record, as in "the roof was replaced on June 3, 2019", and isn't a task.
+  is_history: Bool = false,
+}
+
+// The offer says that one event can't come after another.
+pub data Order { earlier: EventId, later: EventId }
+
+pub data Offer { events: List<Event>, orders: List<Order> = [] }
+  where events.size > closing
+    and events.all(event => if event.rule is :counted(_, from) { from < events.size } else { true })
+    and orders.all(order => order.earlier < events.size and order.later < events.size)
+
+// The event, the one that it's counted from, and so on. A circle is followed once around.
+pub fn Offer.chain(self, event: EventId) -> List<EventId> {
+  var seen = Set.of([event]), last = event
+  while @events[last].rule is :counted(_, from) and not seen.has(from) {
+    seen.add(from)
+    last = from
+  }
+
+  seen.keys()
+}

@@ -1,0 +1,117 @@
+// Follows an offer's chains of deadlines, to give each event its date.
+import ./counting
+import ./days { Day }
+import ./offer { EventId, Offer, acceptance }
+import ./office { Office }
+
+// `tried` is an acceptance day to use in place of the one that the offer gives.
+pub data Trial { today: Day, tried: Day? = none }
+
+// Returns the date of each event, if it has one.
+pub fn dates_of(offer: Offer, office: Office, trial: Trial) -> List<Day?> {
+  claim result.size == offer.events.size
+
+  // Each date follows from its own rule, and the date of the event that it's counted from.
+  claim every event in 0..result.size { follows_rule(offer, office, trial, result, event) }
+
+  // Nothing that depends on a circle, an unnamed event or unclear wording has a date.
+  claim every group: Set<Int> {
+    if is_groundless(offer, group) {
+      every event in 0..result.size {
+        if group.has(event) { result[event] is none }
+      }
+    }
+  }
+
+  claim terminates
+
+  var dates: List<Day?> = List.filled(offer.events.size, none)
+  var is_settled = List.filled(offer.events.size, false)
+  loop {
+    decreases is_settled.count(settled => not settled)
+
+    invariant is_right_so_far(offer, office, trial, dates, is_settled)
+
+    spec waiting = is_settled.count(settled => not settled)
+    var has_progressed = false
+    for event in 0..offer.events.size {
+      invariant is_right_so_far(offer, office, trial, dates, is_settled)
+      invariant is_settled.count(settled => not settled)
+        <= waiting - if has_progressed { 1 } else { 0 }
+      invariant has_progressed or every passed in 0..event {
+        is_settled[passed]
+          or offer.events[passed].rule is :counted(_, from) and not is_settled[from]
+      }
+
+      if is_settled[event] { continue }
+      stated: Day? = match offer.events[event].rule {
+        :on(day) => day
+        :today => trial.today
+        :unnamed | :unclear(_) => none
+        :counted(_, from) if not is_settled[from] => continue
+        :counted(period, from) => count_from(office, dates[from], period)
+      }
+
+      is_tried = event == acceptance and stated is not none and trial.tried is not none
+      dates[event] = if is_tried { trial.tried } else { stated }
+      is_settled[event] = true
+      has_progressed = true
+    }
+
+    // Whatever is still unsettled is waiting on a circle.
+    if not has_progressed { return dates }
+  }
+}
+
+fn count_from(office: Office, event_day: Day?, period: counting.Period) -> Day? {
+  counting.deadline(office, try event_day, period)
+}
+
+pub spec fn follows_rule(
+  offer: Offer,
+  office: Office,
+  trial: Trial,
+  dates: [Day?],
+  event: Int,
+) -> Bool {
+  stated: Day? = match offer.events[event].rule {
+    :on(day) => day
+    :today => trial.today
+    :counted(period, from) if dates[from] is some(day) => counting.deadline(office, day, period)
+    :counted(..) | :unnamed | :unclear(_) => none
+  }
+
+  dates[event]
+    == if event == acceptance and stated is not none { trial.tried else stated } else { stated }
+}
+
+// Whether each event of the group is unnamed, unclear, or counted from another in the group. A
+// circle is such a group, and so is a circle with everything that depends on it.
+pub spec fn is_groundless(offer: Offer, group: Set<Int>) -> Bool {
+  every event in 0..offer.events.size {
+    if group.has(event) {
+      match offer.events[event].rule {
+        :counted(_, from) => group.has(from)
+        :unnamed | :unclear(_) => true
+        :on(_) | :today => false
+      }
+    }
+  }
+}
+
+spec fn is_right_so_far(
+  offer: Offer,
+  office: Office,
+  trial: Trial,
+  dates: [Day?],
+  is_settled: [Bool],
+) -> Bool {
+  every event in 0..offer.events.size {
+    if is_settled[event] {
+      follows_rule(offer, office, trial, dates, event)
+        and if offer.events[event].rule is :counted(_, from) { is_settled[from] } else { true }
+    } else {
+      dates[event] is none
+    }
+  }
+}

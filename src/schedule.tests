@@ -1,0 +1,33 @@
+import ./helpers { day, days_after, days_before, offer_with, winter_office }
+import ./offer { Rule }
+
+fn shown(rules: [Rule], tried: Day? = none) -> Text {
+  dates = dates_of(offer_with(rules), winter_office(), Trial { today: day("2027-01-08"), tried })
+  dates.map(date => if date is some(on) { days.brief(on) } else { "-" }).join(", ")
+}
+
+test "a chain is followed in whatever order it's written, from each date as it was moved" {
+  expect shown([:today, days_after(1, 2), days_after(1, 3), days_after(10, 0)])
+    == "Jan 8, Jan 21, Jan 20, Jan 19"
+}
+
+test "a circle has no dates, and nor does what depends on it" {
+  rules = [Rule.today, days_after(4, 0), days_after(1, 3), days_before(1, 2), days_after(1, 3)]
+  expect shown(rules) == "Jan 8, Jan 12, -, -, -"
+  expect offer_with(rules).chain(4) == [4, 3, 2]
+  expect shown([:today, days_after(0, 1)]) == "Jan 8, -"
+}
+
+test "what depends on an unnamed or unclear event has no date" {
+  expect shown([:today, each(Rule.unnamed, :unclear(:choice)), days_before(2, 1)]) == "Jan 8, -, -"
+}
+
+test "a tried day replaces the offer's acceptance day, and moves only what depends on that" {
+  rules = [Rule.on(day("2027-01-11")), :on(day("2027-02-26")), days_after(1, 0), days_before(1, 1)]
+  expect shown(rules) == "Jan 11, Feb 26, Jan 12, Feb 25"
+  expect shown(rules, day("2027-01-20")) == "Jan 20, Feb 26, Jan 21, Feb 25"
+}
+
+test "trying a day doesn't give dates to a circle that runs through acceptance" {
+  expect shown([days_before(30, 1), days_after(30, 0)], day("2027-01-20")) == "-, -"
+}
