@@ -46,11 +46,26 @@ pub data Offer { events: List<Event>, orders: List<Order> = [] }
 
 // The event, the one that it's counted from, and so on. A circle is followed once around.
 pub fn Offer.chain(self, event: EventId) -> List<EventId> {
-  var seen = Set.of([event]), last = event
-  while @events[last].rule is :counted(_, from) and not seen.has(from) {
+  claim result.first() == event
+  claim every at in 1..result.size { @source(result[at - 1]) == result[at] }
+  claim if result.last() is some(end) and @source(end) is some(from) { result.has(from) }
+
+  var links: List<EventId> = [event], seen = Set.of([event]), last = event
+  while @source(last) is some(from) and not seen.has(from) {
+    invariant links.last() == last
+    invariant every id: EventId {
+      if seen.has(id) { links.has(id) }
+    }
+
+    links.push(from)
     seen.add(from)
     last = from
   }
 
-  seen.keys()
+  links
+}
+
+// The event that this one is counted from.
+pub fn Offer.source(self, event: EventId) -> EventId? {
+  if @events.get(event)?.rule is some(:counted(_, from)) { from } else { none }
 }
