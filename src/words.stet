@@ -1,0 +1,77 @@
+// Splits wording into words and punctuation marks.
+import unicode
+import ./counting { Unit }
+import ./days { Day }
+import ./offer { Flaw }
+
+// A range of bytes in the wording.
+pub data Span { start: Size, end: Size }
+
+pub fn Span.through(self, last: Span) -> Span { Span { start: @start, end: last.end } }
+
+// This module only finds words and marks. The module `phrases` joins them into the other kinds.
+pub type Kind =
+  | word
+  | mark
+  | length(Size, Unit)
+  | unclear_length(Flaw)
+  | date(Day)
+  | unclear_date(Flaw)
+
+// `text` is for comparing: it's in lower case, with plain quotes and apostrophes.
+pub data Token { kind: Kind, text: Text, written: Text, span: Span }
+
+// The text of a token, or "" past either end.
+pub fn text_at(tokens: [Token], at: Int) -> Str {
+  if 0 <= at < tokens.size { tokens[at].text } else { "" }
+}
+
+// A line break is a mark. Other white space is left out.
+pub fn tokens_of(wording: Str) -> List<Token> {
+  var tokens = List<Token>(), start = 0
+  while wording.bytes.decode_char(start) is some((first, size)) {
+    is_word = is_word_char(first) or first == '$'
+    end = if is_word { word_end(wording, start + size) } else { start + size }
+    if first == '\n' or not (first.is_space() or unicode.is_default_ignorable(first)) {
+      written = wording[start..end]
+      kind: Kind = if is_word { :word } else { :mark }
+      tokens.push(Token { kind, text: plain(written), written, span: Span { start, end } })
+    }
+
+    start = end
+  }
+
+  tokens
+}
+
+fn is_word_char(char: Char) -> Bool {
+  unicode.is_letter(char) or unicode.category(char).label is "Nd" | "No" | "Mn" | "Mc"
+}
+
+// Keeps "walk-through", "buyer's", "1.5" and "2027-01-08" whole, but splits "ten-day".
+fn word_end(wording: Str, from: Size) -> Size {
+  var end = from
+  while wording.bytes.decode_char(end) is some((char, size)) {
+    if not is_word_char(char) and not joins(wording[..end], char, wording[end + size..]) { break }
+    end += size
+  }
+
+  end
+}
+
+fn joins(before: Str, mark: Char, after: Str) -> Bool {
+  (next, _) = unicode.split_prefix_where(after, is_word_char)
+  if next.is_empty() { return false }
+  match mark {
+    '\'' | '’' => true
+    '-' | '‐' | '‑' => next.lower_ascii() is not "day" | "days" | "week" | "business" | "calendar"
+    '.' | ',' | '/' | ':' | '–' => before[before.size - 1].is_digit() and next[0].is_digit()
+    else => false
+  }
+}
+
+fn plain(written: Str) -> Text {
+  if written.is_ascii() { return written.lower_ascii() }
+  if written is "“" | "”" { return "\"" }
+  unicode.lower(unicode.nfc(written)).replace("’", "'").replace("‐", "-").replace("‑", "-")
+}
