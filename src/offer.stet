@@ -12,7 +12,7 @@ pub const closing: EventId = 1
 // Why some wording can't be given one date.
 pub table Flaw   | explanation: Str {
   no_event       | "it doesn't say what it's counted from"
-  unclear_number | "its number isn't one whole number"
+  unclear_number | "its length isn't one whole number of days"
   unknown_unit   | "only days and weeks can be counted"
   unclear_side   | "it doesn't say before or after closing"
   no_such_date   | "the calendar has no such date"

@@ -1,0 +1,49 @@
+// Splits wording into sentences, whether it's written as paragraphs, wrapped lines or a list.
+import ./numbers
+import ./words { Token, text_at }
+import ./written_dates
+
+// The tokens of each sentence, without its line breaks and its final punctuation.
+pub fn sentences_of(wording: Str) -> List<List<Token>> {
+  tokens = words.tokens_of(wording)
+  var sentences = List<List<Token>>(), sentence = List<Token>()
+  for at, token in tokens {
+    if token.text[..] is not "." | "!" | "?" | "\n" {
+      sentence.push(token)
+    } else if not sentence.is_empty() and not goes_on(sentence, token.text, tokens[at + 1..]) {
+      sentences.push(replace(edit sentence, []))
+    }
+  }
+
+  if not sentence.is_empty() { sentences.push(sentence) }
+  sentences
+}
+
+// Whether a sentence carries on past a mark that could end it.
+fn goes_on(sentence: [Token], mark: Str, rest: [Token]) -> Bool {
+  next = rest.first() else return false
+  last = text_at(sentence, sentence.size - 1)
+  if next.text == "\n" { return false }
+  match mark {
+    "." => is_abbreviation(last) and not is_capitalized(next)
+    "\n" => is_left_hanging(last)
+      or next.text[..] is "day" | "days" | "business" | "calendar" | "week" | "weeks"
+      or next.written[0] is 'a'..='z' and sentence.any(token => is_capitalized(token))
+    else => false
+  }
+}
+
+fn is_capitalized(token: Token) -> Bool { token.written[0] is 'A'..='Z' }
+
+fn is_abbreviation(word: Str) -> Bool {
+  word is "a" | "p" | "m" | "no" | "st" | "inc"
+    or word.size <= 4 and written_dates.month(word) is not none
+}
+
+// Whether no sentence would end with this word.
+fn is_left_hanging(word: Str) -> Bool {
+  word is "," | "the" | "a" | "an" | "and" | "or" | "is" | "are" | "be" | "due" | "shall" | "must"
+    or word is "within" | "after" | "before" | "of" | "from" | "prior" | "to" | "than" | "on" | "by"
+    or numbers.is_numeric(word) and not word[0].is_digit()
+    or written_dates.month(word) is not none
+}

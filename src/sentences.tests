@@ -1,0 +1,20 @@
+fn split(wording: Str) -> Text {
+  sentences_of(wording).map(tokens => tokens.map(token => token.written).join(" ")).join("|")
+}
+
+test "an abbreviation doesn't end a sentence" {
+  expect split("Pay by 5 p.m. on Feb. 3. Move at 9 a.m. Rest.")
+    == "Pay by 5 p m on Feb 3|Move at 9 a m|Rest"
+}
+
+test "each line of a list is a sentence" {
+  expect split("Closing: May 3, 2027\nVisit: soon\n- keys: later")
+    == "Closing : May 3 , 2027|Visit : soon|- keys : later"
+  expect split("visit before closing\nkeys at closing") == "visit before closing|keys at closing"
+}
+
+test "a sentence can be wrapped over several lines, but not over a blank one" {
+  expect split("The final\nvisit is twenty\n(20)\ndays after\nAcceptance")
+    == "The final visit is twenty ( 20 ) days after Acceptance"
+  expect split("Ten days after\n\nclosing") == "Ten days after|closing"
+}
