@@ -1,0 +1,119 @@
+// Reads the name of an event, and decides when two names mean the same event.
+import ./words { Span, Token, text_at }
+
+// Names of the same event have the same key.
+pub data Name { text: Text, key: Text, span: Span }
+
+fn word_set(list: Str) -> Set<Text> { Set.of(list.words().map(word => "{word}")) }
+
+const articles = word_set("the a an this any all its their his her")
+const parties = word_set("""
+  buyer buyers seller sellers purchaser lender agent broker landlord tenant parties she he we they
+  """)
+
+// A name ends at any of these.
+const stop_words = word_set("""
+  is are was were be been has have had do does shall must will may should can cannot not no due dated
+  occur occurs happen happens take takes fall falls come comes follow follows end ends expire expires
+  run runs last lasts need needs agree agrees remains scheduled completed done
+  within after before by on at upon in into from until about as with under per via of to for
+  and or but that which if unless when then thereafter later earlier whichever plus minus
+  it there also only promptly exactly noon midnight am pm p m
+  """)
+
+// The names that the offer calls itself by.
+const documents = word_set("offer agreement contract date")
+
+pub fn Name.is_party(self) -> Bool { parties.has(@key) }
+pub fn Name.is_document(self) -> Bool { documents.has(@key) }
+pub fn Name.is_landmark(self) -> Bool { @key[..] is "acceptance" | "closing" }
+
+// If the tokens start with a name, returns it with the number of tokens that it takes. A name can
+// go on after "to", as "repairs to the roof" does, unless `ends_at_to` is set.
+pub fn read(tokens: [Token], ends_at_to: Bool = false) -> (Name, Size)? {
+  start = try first_word(tokens, 0)
+  var end = start + 1
+  while not parties.has(tokens[start].text)
+      and next_word(tokens, start, end, ends_at_to) is some(at) {
+    end = at + 1
+  }
+
+  (of(tokens[start..end]), end)
+}
+
+// Takes all of the tokens as one name.
+pub fn of(tokens: [Token]) -> Name {
+  require not tokens.is_empty()
+
+  written = tokens.map(token => token.written).join(" ")
+  Name {
+    text: written.first_bytes(1).upper_ascii() + written[written.first_bytes(1).size..],
+    key: key_of(tokens),
+    span: tokens[0].span.through(tokens[tokens.size - 1].span),
+  }
+}
+
+// Passes over articles and amounts, as in "the $5,000 deposit".
+fn first_word(tokens: [Token], from: Size) -> Size? {
+  at = from + (try tokens[from..].find_where(token => {
+    token.kind is not :word or not (articles.has(token.text) or token.text[0] is '$' | '0'..='9')
+  }))
+
+  if is_name_word(tokens, at) { at } else { none }
+}
+
+// The position of the next word of the name that runs from `start` to `end`.
+fn next_word(tokens: [Token], start: Size, end: Size, ends_at_to: Bool) -> Size? {
+  link = text_at(tokens, end)
+  if link is not "of" | "to" | "for" {
+    // The "A" of "Addendum A" isn't an article.
+    is_letter = link == "a" and tokens[end].written == "A"
+    return if is_letter or is_name_word(tokens, end) and not parties.has(link) { end } else { none }
+  }
+
+  at = try first_word(tokens, end + 1)
+  if link == "of" { return at }
+  is_over = link == "to" and ends_at_to
+    or parties.has(tokens[at].text)
+    or of(tokens[start..end]).is_landmark()
+  if is_over { none } else { at }
+}
+
+fn is_name_word(tokens: [Token], at: Size) -> Bool {
+  token = tokens.get(at) else return false
+  if (token.text[..], text_at(tokens, at + 1)) is ("due", "diligence") | ("end", "of") {
+    return true
+  }
+
+  token.kind is :word
+    and token.text[0] != '$'
+    and not articles.has(token.text)
+    and not stop_words.has(token.text)
+}
+
+fn key_of(tokens: [Token]) -> Text {
+  whole = tokens
+    .filter(token => not articles.has(token.text) or token.written == "A")
+    .map(token => token.text)
+    .join(" ")
+  var name = whole[..]
+  for prefix in ["date of ", "day of ", "end of ", "completion of "] {
+    name = name.trim_prefix(prefix)
+  }
+
+  name = name.trim_suffix(" date").trim_suffix(" day")
+
+  // The time allowed for accepting isn't the day on which the offer is accepted.
+  if name != "acceptance deadline" { name = name.trim_suffix(" deadline") }
+  usual_name(name).replace(" ", "").replace("-", "")
+}
+
+fn usual_name(name: Str) -> Str {
+  match name {
+    "mutual acceptance" | "offer acceptance" | "seller's acceptance" => "acceptance"
+    "acceptance of offer" | "acceptance of agreement" | "acceptance of contract" => "acceptance"
+    "offer is accepted" => "acceptance"
+    "close of escrow" | "closing of sale" | "sale closes" | "escrow closes" => "closing"
+    else => name
+  }
+}

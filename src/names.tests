@@ -1,0 +1,26 @@
+fn name(wording: Str) -> Name? { (try read(words.tokens_of(wording))).0 }
+fn key(wording: Str) -> Text { name(wording)?.key else panic("{wording} has no name") }
+
+test "a name ends where the rest of the sentence begins" {
+  expect name("a final visit is due")?.text == "Final visit"
+  expect name("the $5,000 deposit to the Seller")?.text == "Deposit"
+  expect name("repairs to the roof shall be")?.text == "Repairs to the roof"
+  expect name("due diligence period ends")?.text == "Due diligence period"
+  expect name("acceptance to inspect")?.text == "Acceptance"
+  expect name("HOA review Buyer shall")?.text == "HOA review"
+  expect name(each("it is due", "the", "", "5 p m")) is none
+}
+
+test "one event can be spelled in several ways" {
+  expect key(each("the Walk-Through", "walkthrough date", "the day of the walk through"))
+    == "walkthrough"
+  expect key(each("Mutual Acceptance", "acceptance of this offer")) == "acceptance"
+  expect key(each("Close of Escrow", "the Closing Date")) == "closing"
+}
+
+test "a longer name is another event" {
+  expect key("inspection report") != key("inspection")
+  expect key(each("acceptance of the repairs", "acceptance deadline")) != key("acceptance")
+  expect key("closing of Buyer's home") != key("closing")
+  expect key("Addendum A") != key("addendum")
+}
