@@ -1,0 +1,199 @@
+// Splits a sentence into clauses, and finds which event each clause is about.
+import ./names { Name }
+import ./phrases
+import ./words { Token, text_at }
+
+// What comes between a clause and the one before it.
+pub type Joint = start | comma | and_also | or_else | other
+
+pub data Clause {
+  joint: Joint,
+  tokens: List<Token> = [],
+  // Names that are defined as in `(the "Deposit")`, by where the word before them ends.
+  terms: Map<Size, Name> = Map(),
+}
+
+// Leaves out asides in parentheses, unless they have a date or a length of time.
+pub fn clauses_of(sentence: [Token]) -> List<Clause> {
+  var clauses = List<Clause>(), clause = Clause { joint: :start }, rest = sentence
+  while rest.first() is some(token) {
+    rest = rest[1..]
+    if token.text == "(" and aside_at_start(rest) is some(aside) {
+      if defined_term(aside) is some(term) and clause.tokens.last() is some(last) {
+        clause.terms[last.span.end] = term
+      }
+
+      rest = rest[aside.size + 1..]
+    } else if joint_of(token.text) is some(joint) {
+      if not clause.tokens.is_empty() { clauses.push(clause) }
+      clause = Clause { joint }
+    } else if token.kind is not :mark or token.text != "\"" and not clause.tokens.is_empty() {
+      clause.tokens.push(token)
+    }
+  }
+
+  if not clause.tokens.is_empty() { clauses.push(clause) }
+  clauses
+}
+
+fn joint_of(word: Str) -> Joint? {
+  match word {
+    "," => :comma
+    "and" => :and_also
+    "or" => :or_else
+    ";" | ")" | "but" | "that" | "if" | "unless" | "then" => :other
+    else => none
+  }
+}
+
+fn aside_at_start(tokens: [Token]) -> [Token]? {
+  end = try tokens.find_where(token => token.text[..] is "(" | ")" or phrases.is_timing(token))
+  if tokens[end].text == ")" { tokens[..end] } else { none }
+}
+
+fn defined_term(aside: [Token]) -> Name? {
+  quote = try aside.find_where(token => token.text == "\"")
+  (try names.read(aside[quote + 1..])).0
+}
+
+pub fn Clause.has_timing(self) -> Bool { @tokens.any(token => phrases.is_timing(token)) }
+
+fn Clause.is_only_a_name(self) -> Bool {
+  names.read(@tokens) is some((_, size)) and size == @tokens.size
+}
+
+// The events that the clause at this position is about, which its neighbors may name.
+pub fn subjects(clauses: [Clause], at: Size) -> List<Name> {
+  source = naming_clause(clauses, at) else return []
+  clauses[list_start(clauses, source)..source + 1].filter_map(clause => subject(clause.tokens))
+}
+
+fn naming_clause(clauses: [Clause], at: Size) -> Size? {
+  clause = clauses[at]
+  if subject(clause.tokens) is not none { return at }
+
+  // As in "Within three days after acceptance, Buyer shall pay the deposit".
+  is_fronted = clause.joint is not :or_else
+    and not (at > 0 and clauses[at - 1].is_only_a_name())
+    and (phrases.is_timing(clause.tokens[0])
+      or clause.tokens[0].text[..] is "within" | "by" | "on" | "at" | "upon" | "before" | "after")
+  if is_fronted
+      and clauses.get(at + 1) is some(next)
+      and next.joint is :comma
+      and subject(next.tokens) is not none {
+    return at + 1
+  }
+
+  clauses[..at].find_last_where(earlier => subject(earlier.tokens) is not none)
+}
+
+// The first clause of a list such as "inspection, appraisal and survey are due", given its last.
+fn list_start(clauses: [Clause], last: Size) -> Size {
+  if clauses[last].joint is not :and_also { return last }
+  var start = last
+  while start > 0
+      and (start == last or clauses[start].is_only_a_name() and clauses[start].joint is :comma)
+      and is_list_item(clauses[start - 1], clauses[last]) {
+    start -= 1
+  }
+
+  start
+}
+
+// Only one of them may have a verb, as in "Buyer shall complete the inspection and the survey".
+fn is_list_item(item: Clause, last: Clause) -> Bool {
+  item.is_only_a_name()
+    or not item.has_timing()
+      and not last.tokens.any(token => is_auxiliary(token.text))
+      and subject(item.tokens)?.span.end == item.tokens.last()?.span.end
+}
+
+fn subject(tokens: [Token]) -> Name? {
+  colon = tokens.find_where(token => token.text == ":") else return unlabeled_subject(tokens)
+  label = unlabeled_subject(tokens[..colon])
+  body = tokens[colon + 1..]
+  if names.read(body) is some((name, _)) and not name.is_party() and not name.is_document() {
+    unlabeled_subject(body)
+  } else {
+    label else unlabeled_subject(body)
+  }
+}
+
+fn unlabeled_subject(tokens: [Token]) -> Name? {
+  (name, size) = names.read(tokens) else return unlabeled_subject(try from_party(tokens))
+  action = from_main_verb(tokens[size..])
+  verb = text_at(action, 0)
+  if verb == "close" and (name.is_party() or name.key[..] is "sale" | "escrow" | "transaction") {
+    return closing_or_task(action)
+  }
+
+  if name.is_document() and verb is "contingent" | "subject" and action.size > 2 {
+    return (try names.read(action[2..])).0
+  }
+
+  if name.is_document() and verb == "accepted" { return Name { ..name, key: "acceptance" } }
+  if name.is_document() and verb is "expire" | "expires" {
+    return Name { text: "{name.text} expiration", key: "{name.key}expiration", span: name.span }
+  }
+
+  // When a period starts is another event than the period's end.
+  if verb is "begin" | "start" | "commence" and not name.is_party() {
+    return Name { text: "{name.text} {verb}s", key: "{name.key}{verb}s", span: name.span }
+  }
+
+  if name.is_party() or is_light_verb(verb) { task(action) } else { name }
+}
+
+// The tokens from "Buyer" on, in "within three days after acceptance Buyer shall pay".
+fn from_party(tokens: [Token]) -> [Token]? {
+  for at in 1..tokens.size {
+    is_party = names.of(tokens[at..at + 1]).is_party() and tokens[at].kind is :word
+    if is_party and text_at(tokens, at + 1) is "shall" | "must" | "will" { return tokens[at..] }
+  }
+
+  none
+}
+
+// The tokens from "pay" on, in "shall pay the fee" or "has ten days after acceptance to pay the
+// fee".
+fn from_main_verb(tokens: [Token]) -> [Token] {
+  start = tokens.find_where(token => not is_auxiliary(token.text)) else tokens.size
+  if text_at(tokens, start - 1) is "has" | "have"
+      and tokens[start..].find_where(token => token.text == "to") is some(to) {
+    return tokens[start + to + 1..]
+  }
+
+  tokens[start..]
+}
+
+fn is_auxiliary(word: Str) -> Bool {
+  word is "shall" | "must" | "will" | "may" | "should" | "agrees" | "agree" | "has" | "have" | "to"
+    or word is "is" | "are" | "was" | "be" | "does" | "not" | "also" | "promptly"
+}
+
+// Such a verb adds nothing to its object: to deliver the deposit is the event "deposit".
+fn is_light_verb(word: Str) -> Bool {
+  word is "complete" | "finish" | "perform" | "conduct" | "make" | "obtain" | "pay" | "deposit"
+    or word is "deliver" | "provide" | "give" | "send" | "submit"
+}
+
+// "Shall close" and "shall close the sale" are closing, but "shall close the permits" isn't.
+fn closing_or_task(action: [Token]) -> Name? {
+  if names.read(action[1..]) is some((object, _))
+      and object.key[..] is not "sale" | "escrow" | "transaction" {
+    return task(action)
+  }
+
+  Name { text: "Closing", key: "closing", span: action[0].span }
+}
+
+// Names what someone has to do, from a verb and its object.
+fn task(action: [Token]) -> Name? {
+  _ = try names.read(action.first_items(1))
+  (object, size) = names.read(action[1..]) else return names.of(action[..1])
+  if is_light_verb(action[0].text) and not object.is_party() {
+    object
+  } else {
+    names.of(action[..size + 1])
+  }
+}

@@ -1,0 +1,57 @@
+// The keys of the subjects of each clause that has a date or a length of time.
+fn about(sentence: Str) -> Text {
+  clauses = clauses_of(phrases.join(words.tokens_of(sentence)))
+  var found = List<Text>()
+  for at, clause in clauses {
+    if clause.has_timing() {
+      found.push(subjects(clauses, at).map(name => name.key).join("+"))
+    }
+  }
+
+  found.join(", ")
+}
+
+test "each clause has its own subject" {
+  expect about(
+    "It says that inspection is due in 9 days, repairs 5 days later, and a final visit 2 days later"
+  ) == "inspection, repairs, finalvisit"
+}
+
+test "what someone has to do is the event" {
+  expect about("Buyer shall deliver the earnest money to Seller within 3 days") == "earnestmoney"
+  expect about("Smith agrees to pay a $500 fee within 3 days") == "fee"
+  expect about("Buyer has 10 days after acceptance to complete the inspection") == "inspection"
+  expect about("Buyer must order the appraisal within 3 days") == "orderappraisal"
+  expect about("Within 3 days after acceptance Buyer shall pay the deposit") == "deposit"
+  expect about("This offer is contingent upon an inspection within 3 days") == "inspection"
+  expect about("Seller shall vacate within 3 days") == "vacate"
+  expect about("{each("The sale shall close", "Buyer will close escrow")} in 30 days") == "closing"
+  expect about("Seller shall close the permits in 30 days") == "closepermits"
+}
+
+test "the subject can be in another clause" {
+  expect about("Within 3 days after acceptance, Buyer shall pay the deposit") == "deposit"
+  expect about("The inspection, at Buyer's cost, is due in 3 days, repairs in 5 days")
+    == "inspection, repairs"
+  expect about("Survey is due in 3 days or in 5 days") == "survey, survey"
+}
+
+test "a list shares one deadline, but a separate clause doesn't" {
+  expect about("Inspection, appraisal, and survey are due in 3 days")
+    == "inspection+appraisal+survey"
+  expect about("Buyer shall complete the inspection and the survey in 3 days")
+    == "inspection+survey"
+  expect about("Seller shall pay the taxes and the survey is due in 3 days") == "survey"
+}
+
+test "labels, bullets and asides are seen past" {
+  expect about("{each("- ", "(a) ", "b) ", "3 ", "Note: ")}Survey (at cost) is due in 3 days")
+    == "survey"
+  expect about("Inspection: Buyer shall look around within 3 days") == "inspection"
+}
+
+test "a start and an expiration are events of their own" {
+  expect about("The lease {each("begins", "shall begin")} in 3 days") == "leasebegins"
+  expect about("This offer expires in 3 days") == "offerexpiration"
+  expect about("This offer was accepted on May 3, 2027") == "acceptance"
+}
