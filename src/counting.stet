@@ -17,6 +17,13 @@ pub table Unit  | singular: Str  | plural: Str {
 // As in "five business days after". A count of 0 means the same day as the event.
 pub data Period { count: Size, unit: Unit, direction: Direction }
 
+pub Period is Shown {
+  fn text(self) -> Text {
+    if @count == 0 { return "the same day as" }
+    "{@count.with_noun(@unit.singular, @unit.plural)} {@direction.name}"
+  }
+}
+
 // Returns none if the deadline would be outside the calendar.
 pub fn deadline(office: Office, event_day: Day, period: Period) -> Day? {
   // The result is the one day that the conventions describe, if there is such a day.

@@ -17,8 +17,9 @@ pub table Flaw   | explanation: Str {
   unclear_side   | "it doesn't say before or after closing"
   no_such_date   | "the calendar has no such date"
   unclear_date   | "its date needs a month's name and a year"
-  open_ended     | "it doesn't say on or by its date"
+  open_ended     | "it doesn't say on or by one day"
   choice         | "it's a choice between dates"
+  own_rule       | "its sentence has a counting rule of its own"
   two_deadlines  | "it's given two different deadlines"
 }
 

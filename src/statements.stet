@@ -1,0 +1,154 @@
+// Reads what a sentence says about when things happen.
+import ./clauses { Clause, clauses_of, subjects }
+import ./counting { Direction, Period, Unit }
+import ./days { Day }
+import ./names { Name }
+import ./offer { Flaw }
+import ./phrases
+import ./words { Span, Token, text_at }
+
+pub type Timing = on(Day) | from_event(Period, Name) | from_date(Period, Day) | unclear(Flaw)
+
+// `span` is the phrase that gives the timing. A deadline whose task has no name has no subjects.
+pub data Statement { subjects: List<Name>, timing: Timing, span: Span, is_history: Bool = false }
+
+pub fn statements_of(sentence: [Token]) -> List<Statement> {
+  tokens = phrases.join(sentence)
+  parts = clauses_of(tokens)
+  var found = List<Statement>()
+  for at in 0..parts.size { found += deadlines_in(parts, at) }
+
+  // These words may change the meaning of any deadline in their sentence.
+  is_choice = tokens.any(token => token.text == "whichever")
+  has_own_rule = tokens.any(token => {
+    token.text[..] is "weekend" | "weekends" | "holiday" | "holidays" | "saturdays" | "sundays"
+      | "counting"
+  })
+
+  for edit statement in found {
+    if is_choice {
+      statement.timing = :unclear(:choice)
+    } else if has_own_rule and statement.timing is :from_event(..) | :from_date(..) {
+      statement.timing = :unclear(:own_rule)
+    }
+  }
+
+  found
+}
+
+fn deadlines_in(parts: [Clause], position: Size) -> List<Statement> {
+  clause = parts[position]
+  var found = List<Statement>(), end = 0
+  for at in 0..clause.tokens.size {
+    if at < end or is_date_of_a_paper(clause, at) { continue }
+    (timing, size) = timing_at(clause.tokens, at) else continue
+    end = at + size
+    span = clause.tokens[at].span.through(clause.tokens[end - 1].span)
+    named = with_terms(subjects(parts, position), clause, span)
+    has_rival = timing is :from_event(..)
+      and end == clause.tokens.size
+      and is_second_event(parts.get(position + 1))
+    found.push(Statement {
+      subjects: named,
+      timing: if has_rival { :unclear(:choice) } else { timing },
+      span,
+      is_history: timing is :on(_) and is_history(clause.tokens[..at], named),
+    })
+  }
+
+  found
+}
+
+// As in "Buyer shall review the report dated May 3, 2027 within five days after acceptance".
+fn is_date_of_a_paper(clause: Clause, at: Size) -> Bool {
+  text_at(clause.tokens, at - 1) == "dated"
+    and clause.tokens.count(token => phrases.is_timing(token)) > 1
+}
+
+// As in "five days after inspection or appraisal".
+fn is_second_event(next: read Clause?) -> Bool {
+  clause = next else return false
+  (_, size) = names.read(clause.tokens) else return false
+  clause.joint is :and_also | :or_else
+    and (size == clause.tokens.size
+      or size + 2 == clause.tokens.size and means_done(clause.tokens[size + 1].text))
+}
+
+fn means_done(word: Str) -> Bool {
+  word is "complete" | "completed" | "done" | "finished" | "due" | "made" | "paid" | "delivered"
+}
+
+// Whether a date says when something happened, given the words that lead up to it.
+fn is_history(lead: [Token], named: [Name]) -> Bool {
+  if named.any(name => name.is_landmark()) { return false }
+  verb = lead.last_where(token => {
+    token.text[..] is "was" | "were" | "dated" | "is" | "are" | "due" | "shall" | "must" | "will"
+  })
+
+  verb is some(last) and last.text[..] is "was" | "were" | "dated"
+    or named.any(name => name.is_document())
+    or named.is_empty() and lead.is_empty()
+}
+
+// A term that's defined straight after a subject or its deadline is that event's name. Acceptance
+// and closing keep their own names too.
+fn with_terms(named: [Name], clause: Clause, deadline: Span) -> List<Name> {
+  subject_end = named.last()?.span.end else deadline.end
+  term = clause.terms.get(deadline.end) else clause.terms.get(subject_end) else return named
+
+  // In `ten days after acceptance (the "Effective Date")`, the term may well mean acceptance.
+  if term.key == "effective" { return named }
+  named.filter(name => name.is_landmark() and name.key != term.key) + [term]
+}
+
+// If a timing starts at this position, returns it with the number of tokens that it takes.
+fn timing_at(tokens: [Token], at: Size) -> (Timing, Size)? {
+  match tokens[at].kind {
+    :word | :mark => none
+    :unclear_length(flaw) | :unclear_date(flaw) => (:unclear(flaw), 1)
+    _ if text_at(tokens, at - 1) is "about" | "around" | "approximately" =>
+      (:unclear(:open_ended), 1)
+    :date(_) if text_at(tokens, at - 1) is "before" | "after" => (:unclear(:open_ended), 1)
+    :date(day) => (:on(day), 1)
+    :length(count, unit) => counted_at(tokens, at, count, unit)
+  }
+}
+
+fn counted_at(tokens: [Token], at: Size, count: Size, unit: Unit) -> (Timing, Size) {
+  side_at = if text_at(tokens, at + 1) == "period" { at + 2 } else { at + 1 }
+  side = text_at(tokens, side_at)
+  direction: Direction = match side {
+    "after" | "from" => :after
+    "of" if text_at(tokens, at - 1) == "within" => :after
+    "before" => :before
+    else => return (:unclear(:no_event), 1)
+  }
+
+  period = Period { count, unit, direction }
+  rest = tokens[side_at + 1..]
+  taken = side_at + 1 - at
+  if rest.first()?.kind is some(:date(day)) { return (:from_date(period, day), taken + 1) }
+  if rest.first()?.kind is some(:unclear_date(flaw)) { return (:unclear(flaw), taken + 1) }
+
+  // In "Seller has five days after inspection to respond", the event ends before "to".
+  is_allowance = text_at(tokens, at - 1) is "has" | "have"
+  (event, size) = event_at_start(rest, is_allowance) else return (:unclear(:no_event), taken)
+
+  // A walk-through "within two days of closing" comes before it, but a payment may come after.
+  if side == "of" and event.key == "closing" { return (:unclear(:unclear_side), taken + size) }
+  (:from_event(period, event), taken + size)
+}
+
+// "The inspection is completed" is the inspection, but "the inspection is waived" is another event.
+fn event_at_start(tokens: [Token], ends_at_to: Bool = false) -> (Name, Size)? {
+  (name, size) = try names.read(tokens, ends_at_to)
+  state_at = match (text_at(tokens, size), text_at(tokens, size + 1)) {
+    ("has" | "have", "been") => size + 2
+    ("is" | "are", _) => size + 1
+    else => return (name, size)
+  }
+
+  state = tokens.get(state_at) else return (name, size)
+  first = tokens.count(token => token.span.start < name.span.start)
+  (if means_done(state.text) { name } else { names.of(tokens[first..state_at + 1]) }, state_at + 1)
+}

@@ -1,0 +1,95 @@
+// What each recognized phrase was taken to mean.
+fn understood(wording: Str) -> Text {
+  reading = read(wording)
+  events = reading.offer.events
+  reading.mentions
+    .map(mention => "{events[mention.event].name}: {shown(events, mention.event)}")
+    .join("; ")
+}
+
+fn shown(events: [Event], event: EventId) -> Text {
+  match events[event].rule {
+    :on(day) => days.brief(day) + if events[event].is_history { " (history)" } else { "" }
+    :counted(period, from) => "{period} {events[from].name}"
+    :unclear(flaw) => flaw.name
+    :today | :unnamed => panic("a mentioned event has a rule")
+  }
+}
+
+test "the spec's own sentence" {
+  expect understood(
+    "An agent's offer says that inspection is due ten days after acceptance, repairs five business days after inspection, and a final visit two days before closing."
+  )
+    == "Inspection: 10 days after Acceptance; Repairs: 5 business days after Inspection; Final visit: 2 days before Closing"
+}
+
+test "one deadline can be worded in many ways" {
+  wording = each(
+    "Buyer shall complete the inspection within ten (10) days of mutual acceptance.",
+    "Inspection must take place no later than 5:00 p.m. on the tenth day following the date of acceptance.",
+    "Within 10 days after this offer is accepted, Buyer shall obtain an inspection.",
+    "Buyer has 10 days from acceptance to conduct an inspection.",
+    "Buyer may look around within the 10-day period after acceptance (the “Inspection”).",
+    "Inspection: 10 days after acceptance or this offer is void.",
+    "The inspection dated May 3, 2027 is due 10 days after acceptance.",
+  )
+  expect understood(wording) == "Inspection: 10 days after Acceptance"
+}
+
+test "a date can be a deadline, the start of a period or a matter of record" {
+  expect understood("Closing is on or before Feb. 26, 2027.") == "Closing: Feb 26"
+  expect understood("Rent is due a week after May 3, 2027.") == "Rent: 1 week after Mon May 3, 2027"
+  expect understood("The roof was replaced on June 3, 2019.") == "Roof: Jun 3 (history)"
+  expect understood("January 5, 2027\nOffer date: 2027-01-05")
+    == "Date: Jan 5 (history); Offer date: Jan 5 (history)"
+  expect understood("Repairs that were agreed are due May 3, 2027.") == "Repairs: May 3"
+}
+
+test "wording that could mean two things isn't guessed at" {
+  (timing, flaw) = each(
+    ("within ten days", "no_event"),
+    ("ten days after that", "no_event"),
+    ("ten (12) days after acceptance", "unclear_number"),
+    ("48 hours after acceptance", "unknown_unit"),
+    ("within two days of closing", "unclear_side"),
+    ("two days after February 30, 2027", "no_such_date"),
+    ("on March 3", "unclear_date"),
+    ("before March 3, 2027", "open_ended"),
+    ("about ten days after acceptance", "open_ended"),
+    ("five days after inspection or appraisal", "choice"),
+    ("five days after inspection and appraisal are complete", "choice"),
+    ("five days after the later of inspection and appraisal", "choice"),
+    ("five days after acceptance, excluding weekends", "own_rule"),
+  )
+  expect understood("Survey is due {timing}.") == "Survey: {flaw}"
+}
+
+test "an event may be given the same deadline twice, but not two different ones" {
+  expect understood("Survey is 2 days after acceptance. The survey is two days after acceptance.")
+    == "Survey: 2 days after Acceptance; Survey: 2 days after Acceptance"
+  rest = each(". Survey is on May 3, 2027", " or 5 days before closing", " plus two days")
+  expect understood("Survey is 2 days after acceptance{rest}.")
+    == "Survey: two_deadlines; Survey: two_deadlines"
+}
+
+test "a name that only resembles an event's doesn't refer to it" {
+  event = each(
+    "the inspection report",
+    "inspection of the roof",
+    "the inspection is waived",
+    "inspektion",
+  )
+  offer = read("Inspection is May 3, 2027. Repairs are due 2 days after {event}.").offer
+  repairs = offer.events.find_where(found => found.name == "Repairs") else panic("no repairs")
+  expect offer.source(repairs) is some(from) and offer.events[from].rule is :unnamed
+}
+
+test "closing is still closing when it's given another name" {
+  expect understood(`Closing is May 3, 2027 (the "Settlement").`)
+    == "Closing: May 3; Settlement: May 3"
+}
+
+test "a deadline isn't taken for the effective date" {
+  expect understood(`Survey is 2 days after acceptance (the "Effective Date").`)
+    == "Survey: 2 days after Acceptance"
+}
