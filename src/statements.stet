@@ -1,5 +1,5 @@
 // Reads what a sentence says about when things happen.
-import ./clauses { Clause, clauses_of, subjects }
+import ./clauses { Clause, subjects }
 import ./counting { Direction, Period, Unit }
 import ./days { Day }
 import ./names { Name }
@@ -12,19 +12,15 @@ pub type Timing = on(Day) | from_event(Period, Name) | from_date(Period, Day) | 
 // `span` is the phrase that gives the timing. A deadline whose task has no name has no subjects.
 pub data Statement { subjects: List<Name>, timing: Timing, span: Span, is_history: Bool = false }
 
-pub fn statements_of(sentence: [Token]) -> List<Statement> {
-  tokens = phrases.join(sentence)
-  parts = clauses_of(tokens)
+pub fn statements_of(sentence: [Clause]) -> List<Statement> {
   var found = List<Statement>()
-  for at in 0..parts.size { found += deadlines_in(parts, at) }
+  for position in 0..sentence.size { found += deadlines_in(sentence, position) }
 
   // These words may change the meaning of any deadline in their sentence.
-  is_choice = tokens.any(token => token.text == "whichever")
-  has_own_rule = tokens.any(token => {
-    token.text[..] is "weekend" | "weekends" | "holiday" | "holidays" | "saturdays" | "sundays"
-      | "counting"
-  })
-
+  is_choice = has_any(sentence, ["whichever"])
+  has_own_rule = has_any(sentence, [
+    "weekend", "weekends", "holiday", "holidays", "saturdays", "sundays", "counting",
+  ])
   for edit statement in found {
     if is_choice {
       statement.timing = :unclear(:choice)
@@ -36,18 +32,22 @@ pub fn statements_of(sentence: [Token]) -> List<Statement> {
   found
 }
 
-fn deadlines_in(parts: [Clause], position: Size) -> List<Statement> {
-  clause = parts[position]
+fn has_any(sentence: [Clause], wanted: [Str]) -> Bool {
+  sentence.any(clause => clause.tokens.any(token => wanted.has(token.text)))
+}
+
+fn deadlines_in(sentence: [Clause], position: Size) -> List<Statement> {
+  clause = sentence[position]
   var found = List<Statement>(), end = 0
   for at in 0..clause.tokens.size {
     if at < end or is_date_of_a_paper(clause, at) { continue }
     (timing, size) = timing_at(clause.tokens, at) else continue
     end = at + size
     span = clause.tokens[at].span.through(clause.tokens[end - 1].span)
-    named = with_terms(subjects(parts, position), clause, span)
+    named = with_terms(subjects(sentence, position), clause, span)
     has_rival = timing is :from_event(..)
       and end == clause.tokens.size
-      and is_second_event(parts.get(position + 1))
+      and is_second_event(sentence.get(position + 1))
     found.push(Statement {
       subjects: named,
       timing: if has_rival { :unclear(:choice) } else { timing },
@@ -74,7 +74,7 @@ fn is_second_event(next: read Clause?) -> Bool {
       or size + 2 == clause.tokens.size and means_done(clause.tokens[size + 1].text))
 }
 
-fn means_done(word: Str) -> Bool {
+pub fn means_done(word: Str) -> Bool {
   word is "complete" | "completed" | "done" | "finished" | "due" | "made" | "paid" | "delivered"
 }
 

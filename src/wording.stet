@@ -1,26 +1,35 @@
 // Turns an offer's wording into its events, and notes where each is mentioned.
+import ./clauses { clauses_of }
+import ./counting { Period }
 import ./days
 import ./names { Name }
-import ./offer { Event, EventId, Offer, Rule, acceptance, closing }
+import ./offer { Event, EventId, Offer, Order, Rule, acceptance, closing }
+import ./phrases
+import ./relations { Relation, relations_of }
 import ./sentences { sentences_of }
 import ./statements { Statement, Timing, statements_of }
 import ./words { Span }
 
-// A phrase that gives an event its deadline.
-pub data Mention { span: Span, event: EventId }
+// A phrase that gives an event its deadline, or that puts two events in order.
+pub data Mention { span: Span, topic: Topic }
+pub type Topic = deadline(EventId) | order(Order)
 
 // `mentions` is in the order of the wording, and `name_spans` has each name that was recognized.
 pub data Reading { offer: Offer, mentions: List<Mention>, name_spans: List<Span> }
 
 pub fn read(wording: Str) -> Reading {
-  var reader = Reader {}
-  for sentence in sentences_of(wording) {
+  var reader = Reader {}, ties = List<Relation>()
+  for tokens in sentences_of(wording) {
+    sentence = clauses_of(phrases.join(tokens))
     for statement in statements_of(sentence) { reader.add_deadline(statement) }
+    ties += relations_of(sentence)
   }
 
+  reader.add_relations(ties)
   if reader.events[acceptance].rule is :unnamed { reader.events[acceptance].rule = :today }
+  reader.mentions.sort_by_int(mention => mention.span.start)
   Reading {
-    offer: Offer { events: reader.events },
+    offer: Offer { events: reader.events, orders: reader.orders },
     mentions: reader.mentions,
     name_spans: reader.name_spans,
   }
@@ -32,6 +41,7 @@ type Reader {
     Event { name: "Closing", rule: :unnamed },
   ],
   ids: Map<Text, EventId> = Map.of_pairs([("acceptance", acceptance), ("closing", closing)]),
+  orders: List<Order> = [],
   mentions: List<Mention> = [],
   name_spans: List<Span> = [],
 }
@@ -41,12 +51,12 @@ fn Reader.add_deadline(edit self, statement: Statement) {
   if statement.subjects.is_empty() {
     name = if statement.is_history { "Date" } else { "Deadline" }
     event = @add(Event { name, rule, is_history: statement.is_history })
-    @mentions.push(Mention { span: statement.span, event })
+    @mentions.push(Mention { span: statement.span, topic: :deadline(event) })
   }
 
   for subject in statement.subjects {
     event = @id_of(subject)
-    @mentions.push(Mention { span: statement.span, event })
+    @mentions.push(Mention { span: statement.span, topic: :deadline(event) })
     edit known = @events[event]
     if known.rule is :unnamed {
       (known.rule, known.is_history) = (rule, statement.is_history)
@@ -55,6 +65,47 @@ fn Reader.add_deadline(edit self, statement: Statement) {
       if known.rule != rule { known.rule = :unclear(:two_deadlines) }
     }
   }
+}
+
+fn Reader.add_relations(edit self, take ties: List<Relation>) {
+  // "Possession is at closing" makes an event that an earlier "keys are due at possession" needs.
+  var waiting = ties
+  loop {
+    count = waiting.size
+    for relation in replace(edit waiting, []) {
+      if @gives_deadline(relation) { @add_same_day(relation) } else { waiting.push(relation) }
+    }
+
+    if waiting.size == count { break }
+  }
+
+  for relation in waiting {
+    if relation.is_direct and @knows(relation.subject) { @add_order(relation) }
+  }
+}
+
+fn Reader.gives_deadline(self, relation: Relation) -> Bool {
+  if relation.side is :before | :after or not @knows(relation.other) { return false }
+  if @knows(relation.subject) { return relation.is_direct and relation.side is :same_day }
+  relation.is_direct or relation.other.is_landmark()
+}
+
+fn Reader.knows(self, name: Name) -> Bool {
+  name.is_landmark() or @ids.get(name.key) is some(id) and @events[id].rule is not :unnamed
+}
+
+fn Reader.add_same_day(edit self, relation: Relation) {
+  timing = Timing.from_event(Period { count: 0, unit: :days, direction: :after }, relation.other)
+  @add_deadline(Statement { subjects: [relation.subject], timing, span: relation.span })
+}
+
+// An order with an unknown event is kept, so that the margin can say that it wasn't checked.
+fn Reader.add_order(edit self, relation: Relation) {
+  if relation.side is :same_day or relation.side is :by and not @knows(relation.other) { return }
+  (subject, other) = (@id_of(relation.subject), @id_of(relation.other))
+  (earlier, later) = if relation.side is :after { (other, subject) } else { (subject, other) }
+  @orders.push(Order { earlier, later })
+  @mentions.push(Mention { span: relation.span, topic: :order(Order { earlier, later }) })
 }
 
 fn Reader.rule_for(edit self, timing: Timing) -> Rule {

@@ -2,9 +2,12 @@
 fn understood(wording: Str) -> Text {
   reading = read(wording)
   events = reading.offer.events
-  reading.mentions
-    .map(mention => "{events[mention.event].name}: {shown(events, mention.event)}")
-    .join("; ")
+  meanings = reading.mentions.map(mention => match mention.topic {
+    :deadline(event) => "{events[event].name}: {shown(events, event)}"
+    :order(order) => "{events[order.earlier].name} <= {events[order.later].name}"
+  })
+
+  meanings.join("; ")
 }
 
 fn shown(events: [Event], event: EventId) -> Text {
@@ -92,4 +95,53 @@ test "closing is still closing when it's given another name" {
 test "a deadline isn't taken for the effective date" {
   expect understood(`Survey is 2 days after acceptance (the "Effective Date").`)
     == "Survey: 2 days after Acceptance"
+}
+
+test "a task can be due on the day of another event" {
+  expect understood("Keys are due at possession. Possession is on the day of closing.")
+    == "Keys: the same day as Possession; Possession: the same day as Closing"
+  expect understood("At closing, Seller shall deliver the deed.") == "Deed: the same day as Closing"
+  expect understood("Repairs must be done by closing.") == "Repairs: the same day as Closing"
+}
+
+const two_events = "Repairs are May 3, 2027. The visit is May 4, 2027."
+
+test "an order can be stated in either direction" {
+  order = each(
+    "Repairs must be finished before the visit.",
+    "Seller shall complete the repairs on or before the visit.",
+    "The visit takes place after repairs.",
+    "The visit must not occur before the repairs.",
+  )
+  expect understood("{order} {two_events}") == "Repairs <= Visit; Repairs: May 3; Visit: May 4"
+}
+
+test "a deadline and an order can share a sentence" {
+  expect understood("Repairs are due 5 days after acceptance, but no later than closing.")
+    == "Repairs: 5 days after Acceptance; Repairs <= Closing"
+}
+
+test "ordinary prose about events gives them no deadline and no order" {
+  prose = each(
+    "Closing is at the title company.",
+    "Closing is contingent upon repairs.",
+    "Repairs shall be credited at closing.",
+    "Repairs are final after the visit.",
+    "Repairs shall be made by a licensed contractor.",
+    "This offer is binding upon acceptance.",
+  )
+  expect understood("{two_events} {prose}") == "Repairs: May 3; Visit: May 4"
+}
+
+const vocabulary = """
+  inspection closing acceptance Buyer offer the a is shall has pay close to of due within 2 ten
+  hundred May 2027 business days day after before at by not and or , . : ( ) " - é contingent dated
+  """
+
+test "any jumble of contract words can be read" (choices: List<u8>) {
+  known = vocabulary.words().list()
+  wording = choices.map(choice => known[choice % known.size]).join(" ")
+  for mention in read(wording).mentions {
+    expect mention.span.start < mention.span.end <= wording.size
+  }
 }
