@@ -1,0 +1,45 @@
+import ./helpers { day }
+
+expect read(template).office == Office {} and read("").office == Office {}
+
+test "each line sets its own convention" {
+  file = read("""
+    \u{feff}Weekend: Friday, saturday\r
+    days: business
+    short period: 5 days
+    day one: same day
+    closed day after: stay
+    closed day before: next
+    holiday: 2027-07-05 4th of July
+    """)
+  expect file.office == Office {
+    weekend: [:friday, :saturday],
+    holidays: Map.of_pairs([(day("2027-07-05"), "4th of July")]),
+    plain_days_are_business: true,
+    short_period: 5,
+    counts_event_day: true,
+    roll_after: :stay,
+    roll_before: :next,
+  }
+
+  expect read("weekend: none").office == Office { weekend: [] }
+}
+
+test "one bad line leaves no office to count by" {
+  line = each(
+    "holliday: 2027-01-18",
+    "holiday: 2027-02-30",
+    "holiday: 2027-12-24 to 2027-12-26",
+    "weekend:",
+    "weekend: monday, tuesday, wednesday, thursday, friday, saturday, sunday",
+    "short period: -1",
+    "day one: first",
+    "closed day after: later",
+    "days: calendar",
+  )
+  file = read("days: business\n{line}")
+  expect file.office is none
+  expect file.lines.map(found => (found.start, found.is_mistake)) == [(0, false), (15, true)]
+}
+
+test "any text can be read" (text: Text) { _ = read("holiday: 2027-01-18 {text}\n{text}") }
