@@ -1,0 +1,162 @@
+// Words the notes that stand beside an offer or an office's file.
+import ./conflicts { Conflict }
+import ./counting { Period }
+import ./days { Day }
+import ./offer { EventId, Offer, Order, acceptance, closing }
+import ./office { Office }
+import ./office_file { OfficeFile }
+import ./timeline { Timeline }
+import ./wording { Reading }
+
+// Each earlier link has a note of its own, so a very long chain can be picked up there.
+const max_links_shown = 12
+
+pub type Status = fine | undated | impossible
+
+pub data Note {
+  at: Size,  // The offset of the text that it stands beside.
+  status: Status = :fine,
+  title: Text = "",
+  value: Text = "",
+  problems: List<Text> = [],
+  details: List<Text> = [],
+}
+
+pub fn for_office(file: OfficeFile) -> List<Note> {
+  file.lines.map(line => if line.is_mistake {
+    Note { at: line.start, status: :undated, problems: [line.message] }
+  } else {
+    Note { at: line.start, details: [line.message] }
+  })
+}
+
+pub fn for_offer(
+  reading: Reading,
+  office: Office,
+  timeline: Timeline,
+  is_trial: Bool,
+) -> List<Note> {
+  reading.mentions.map(mention => match mention.topic {
+    :order(order) => order_note(reading.offer, timeline, order, mention.span.start)
+    :deadline(event) => {
+      var note = deadline_note(reading.offer, office, timeline, event, mention.span.start)
+      if is_trial and event == acceptance and note.status is not :undated {
+        note.details = ["the day being tried, in place of the one that's written"]
+      }
+
+      note
+    }
+  })
+}
+
+fn order_note(offer: Offer, timeline: Timeline, order: Order, at: Size) -> Note {
+  title = "{offer.events[order.earlier].name}, then {offer.events[order.later].name}"
+  if [order.earlier, order.later].first_where(event => timeline.dates[event] is none)
+      is some(event) {
+    problem = "{offer.events[event].name} has no date"
+    return Note { at, status: :undated, title, value: "not checked", problems: [problem] }
+  }
+
+  details = ["{dated(offer, timeline, order.earlier)}, {dated(offer, timeline, order.later)}"]
+  if timeline.conflicts[order.earlier].has(:later_than(order.later)) {
+    Note { at, status: :impossible, title, value: "out of order", details }
+  } else {
+    Note { at, title, value: "in order", details }
+  }
+}
+
+fn deadline_note(
+  offer: Offer,
+  office: Office,
+  timeline: Timeline,
+  event: EventId,
+  at: Size,
+) -> Note {
+  title = offer.events[event].name
+  day = timeline.dates[event] else return Note {
+    at,
+    status: :undated,
+    title,
+    value: "no date",
+    problems: [why_undated(offer, event)],
+  }
+
+  problems = timeline.conflicts[event].map(conflict => describe(offer, timeline, event, conflict))
+  status: Status = if problems.is_empty() { :fine } else { :impossible }
+  var note = Note { at, status, title, value: days.full(day), problems }
+  if offer.events[event].rule is :counted(period, from) {
+    note.details = ["{period} {offer.events[from].name}"]
+      + adjustments(office, timeline.day_of(from), period, day)
+      + [trail(offer.chain(event)[1..], link => dated(offer, timeline, link))]
+  }
+
+  if not office.is_business_day(day) and not offer.events[event].is_history {
+    note.details.push("falls on {closed_day(office, day)}")
+  }
+
+  note
+}
+
+pub fn describe(offer: Offer, timeline: Timeline, event: EventId, conflict: Conflict) -> Text {
+  (side, other) = match conflict {
+    :past_closing => ("past", closing)
+    :before_acceptance => ("before", acceptance)
+    :later_than(other) => ("too late for", other)
+    :earlier_than(other) => ("too early for", other)
+  }
+
+  gap = (timeline.day_of(event) - timeline.day_of(other)).abs()
+  "{gap.with_noun("day", "days")} {side} {offer.events[other].name}"
+}
+
+// What the office's conventions did, where the date isn't what the bare words suggest.
+fn adjustments(office: Office, event_day: Day, period: Period, day: Day) -> List<Text> {
+  if period.count == 0 { return [] }
+  last = counting.last_counted_day(office, event_day, period) else panic("the count gave a date")
+  if not counting.counts_business_days(office, period) {
+    return if last == day {
+      []
+    } else {
+      ["moved from {days.brief(last)}, {closed_day(office, last)}"]
+    }
+  }
+
+  var found = List<Text>()
+  if period.unit is :days { found.push("counted in business days") }
+  for holiday, name in office.holidays {
+    is_passed = min(event_day, day) <= holiday <= max(event_day, day)
+    if is_passed and (holiday != event_day or office.counts_event_day) {
+      found.push("skips {days.brief(holiday)}, {name}")
+    }
+  }
+
+  found
+}
+
+fn why_undated(offer: Offer, event: EventId) -> Text {
+  chain = offer.chain(event)
+  root = offer.events[chain[chain.size - 1]]
+  match root.rule {
+    :counted(_, again) => {
+      links = trail(chain[1..] + [again], link => offer.events[link].name)
+      "{if again == event { "in" } else { "depends on" }} a circle: {offer.events[event].name} {links}"
+    }
+    :unnamed => "depends on \"{root.name}\", and the offer doesn't say when that is"
+    :unclear(flaw) if chain.size == 1 => flaw.explanation
+    :unclear(_) => "depends on {root.name}, whose wording is unclear"
+    :on(_) | :today => "the count runs off the calendar"
+  }
+}
+
+fn trail(links: [EventId], label: fn(EventId) -> Text) -> Text {
+  shown = links.first_items(max_links_shown).map(link => "← {label(link)}").join(" ")
+  if links.size > max_links_shown { "{shown} ← {links.size - max_links_shown} more" } else { shown }
+}
+
+fn dated(offer: Offer, timeline: Timeline, event: EventId) -> Text {
+  "{offer.events[event].name} {days.brief(timeline.day_of(event))}"
+}
+
+fn closed_day(office: Office, day: Day) -> Text {
+  office.holidays.get(day) else days.format("a %A", day)
+}

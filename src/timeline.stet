@@ -1,0 +1,44 @@
+// How an offer works out for one acceptance day.
+import time
+import ./conflicts { Conflict, conflicts_of }
+import ./days { Day }
+import ./offer { EventId, Offer }
+import ./office { Office }
+import ./schedule { Trial, dates_of }
+
+// Each list has an item for each of the offer's events.
+pub data Timeline { dates: List<Day?>, conflicts: List<List<Conflict>> }
+
+pub fn Timeline.new(offer: Offer, office: Office, trial: Trial) -> Timeline {
+  claim result.dates == dates_of(offer, office, trial)
+  claim result.conflicts.size == offer.events.size
+  claim every event in 0..offer.events.size {
+    result.conflicts[event] == conflicts_of(offer, result.dates, event)
+  }
+
+  dates = dates_of(offer, office, trial)
+  Timeline {
+    conflicts: List.filled_by(dates.size, event => conflicts_of(offer, dates, event)),
+    dates,
+  }
+}
+
+// The years in which a count starts or ends, but for which the office lists no holiday at all.
+pub fn Timeline.years_without_holidays(self, offer: Offer, office: Office) -> List<Int> {
+  var years = Set<Int>()
+  for event, date in @dates {
+    if date is some(day) and offer.source(event) is some(from) {
+      years.extend([year_of(day), year_of(@day_of(from))])
+    }
+  }
+
+  for holiday, _ in office.holidays { _ = years.swap_remove(year_of(holiday)) }
+  years.keys().sorted()
+}
+
+// For an event that's known to have a date, as the source of any dated event does.
+pub fn Timeline.day_of(self, event: EventId) -> Day {
+  @dates[event] else panic("the event has no date")
+}
+
+fn year_of(day: Day) -> Int { time.Date.from_day_number(day).year }
