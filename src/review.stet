@@ -1,0 +1,48 @@
+// All that the editor shows about a text. It's worked out afresh for each frame, so it's never
+// stale.
+import ./days { Day }
+import ./margin { Note }
+import ./offer { acceptance }
+import ./office_file
+import ./schedule { Trial }
+import ./timeline { Timeline }
+import ./wording
+import ./words { Span }
+
+pub data Review {
+  notes: List<Note> = [],
+  name_spans: List<Span> = [],
+  phrase_spans: List<Span> = [],
+  accepted: Day? = none,
+  warning: Text = "",
+}
+
+pub const office_mistake = "No dates until the office's rules are mended (Ctrl-O)."
+
+pub fn of_office(office_text: Str) -> Review {
+  Review { notes: margin.for_office(office_file.read(office_text)) }
+}
+
+pub fn of_offer(text: Str, office_text: Str, trial: Trial) -> Review {
+  office = office_file.read(office_text).office else return Review { warning: office_mistake }
+  reading = wording.read(text)
+  timeline = Timeline(reading.offer, office, trial)
+  Review {
+    notes: margin.for_offer(reading, office, timeline, trial.tried is not none),
+    name_spans: reading.name_spans,
+    phrase_spans: reading.mentions.map(mention => mention.span),
+    accepted: timeline.dates[acceptance],
+    warning: holiday_warning(timeline.years_without_holidays(reading.offer, office)),
+  }
+}
+
+pub fn holiday_warning(years: [Int]) -> Text {
+  if years.is_empty() { return "" }
+  "No holidays are listed for {years.map(year => "{year}").join(" or ")}."
+}
+
+// Where the first problem after the cursor is, going back to the top after the last.
+pub fn Review.next_problem(self, cursor: Size) -> Size? {
+  places = @notes.filter(note => note.status is not :fine).map(note => note.at)
+  places.first_where(at => at > cursor) else places.first()
+}
