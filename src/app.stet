@@ -2,6 +2,24 @@
 import ./document { Document }
 import ./schedule { Trial }
 
-pub type Screen = offer | office
+// One of the two documents.
+pub type Paper = offer | office
 
-pub data App { offer: Document, office: Document, trial: Trial, screen: Screen = :offer }
+pub type Dialog = confirm_quit | confirm_replace(Paper) | not_saved(Text)
+
+pub data App {
+  offer: Document,
+  office: Document,
+  trial: Trial,
+  editing: Paper = :offer,
+  dialog: Dialog? = none,
+}
+
+pub fn App.document(self, paper: Paper) -> edit Document {
+  match paper {
+    :offer => @offer
+    :office => @office
+  }
+}
+
+pub fn App.has_changes(self) -> Bool { @offer.is_changed() or @office.is_changed() }

@@ -27,16 +27,26 @@ Options is cli.Cli {
 const time_to_stop = 5s
 
 // Takes over the terminal, runs the view until it ends, and then puts the terminal back.
-fn run_on_screen(edit app: App) -> ui.Ending {
+fn run_on_screen(edit app: App, paths: Paths) -> ui.Ending {
   (ending, received) = terminal.full_screen(time_to_stop, screen => with ScreenIo = screen.io() {
     ui.run(edit app, (edit draft, edit provider) => with ui.View = edit provider {
-      view.show(edit draft)
+      view.show(edit draft, paths)
     })
   })
 
   // If a signal stopped the program, it exits by that signal once main has returned.
   if received is some(signal) { Signals.exit_with_signal(signal) }
   ending
+}
+
+// After a hangup or a signal there's nobody to ask, so the work is kept apart from her own files.
+fn rescue(work: Str) {
+  io.append_lines("drafter-unsaved.txt", work) catch e {
+    io.print_error("{work}drafter: can't keep your unsaved work, so it's printed above: {e}")
+    return
+  }
+
+  io.print_error("drafter: your unsaved work is at the end of drafter-unsaved.txt")
 }
 
 fn main() -> u8 {
@@ -59,12 +69,11 @@ fn main() -> u8 {
     return io.report(1, "drafter: there's no office file {file}")
   }
 
-  ending = run_on_screen(edit app) catch e {
+  ending = run_on_screen(edit app, paths) catch e {
     return io.report(1, "drafter: can't use the terminal: {e}")
   }
 
-  match ending {
-    :quit => 0
-    :interrupted => 130
-  }
+  if ending is :quit { return 0 }
+  if app.has_changes() { rescue(storage.unsaved_work(app)) }
+  130
 }

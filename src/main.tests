@@ -45,3 +45,19 @@ test "it says so if there's no terminal" {
   Terminal.attached = false
   expect main() == 1 and Log.lines.any(line => line.contains("can't use the terminal"))
 }
+
+test "an offer is saved on the way out" {
+  run_as_written()
+  Stdin.after(1s, "Dear Seller{ctrl_q}s")
+  expect main() == 0 and Fs.files["offer.txt"] == "Dear Seller"
+}
+
+test "a hangup keeps unsaved work, without touching the offer or earlier rescues" {
+  run_as_written()
+  write("offer.txt", "wording")
+  write("drafter-unsaved.txt", "earlier\n")
+  Stdin.after(1s, "new ")
+  Signals.after(2s, :hup)
+  expect main() == 130 and Fs.files["offer.txt"] == "wording"
+  expect Fs.files["drafter-unsaved.txt"] == "earlier\n=== offer.txt ===\nnew wording\n"
+}

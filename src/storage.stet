@@ -1,9 +1,13 @@
 // Reads and saves the offer and the office's file, both of which are plain text.
+import file_changes { Snapshot }
 import io
-import ./app { App }
+import ./app { App, Paper }
 import ./document { Document }
 import ./office_file
 import ./schedule { Trial }
+
+// Someone else has changed the file since it was read.
+pub data ChangedElsewhere { paper: Paper }
 
 pub data Paths { offer: Path, office: Path }
 
@@ -18,4 +22,35 @@ pub fn open(paths: Paths, trial: Trial) -> App {
 
 fn contents(path: Path) -> Text? {
   io.read_text(path) catch io.Error { reason: :missing, .. } { return none }
+}
+
+// Saves each document that has changed. Only `replacing` may be saved over someone else's changes.
+pub fn save(edit app: App, paths: Paths, replacing: Paper? = none) {
+  for paper in Paper.all {
+    edit document = app.document(paper)
+    if not document.is_changed() { continue }
+    path = if paper is :offer { paths.offer } else { paths.office }
+    expected = if replacing == paper {
+      file_changes.snapshot(path)
+    } else {
+      Snapshot { bytes: document.on_disk.map(text => copy text.bytes) }
+    }
+
+    expected.replace_if_unchanged(path, document.text()) catch io.Error { reason: :changed, .. } {
+      fail ChangedElsewhere { paper }
+    }
+
+    document.mark_saved()
+  }
+}
+
+// What would be lost if the program ended now, with a heading for each document.
+pub fn unsaved_work(app: App) -> Text {
+  var work = ""
+  for paper in Paper.all {
+    document = app.document(paper)
+    if document.is_changed() { work.add("=== {document.name} ===\n{document.text()}\n") }
+  }
+
+  work
 }

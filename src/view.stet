@@ -4,22 +4,30 @@ import extra/term_ui as ui
 import extra/tui { Style }
 import ./app { App }
 import ./days { Day }
+import ./dialogs
 import ./document { Document }
 import ./editor_view
 import ./review { Review }
 import ./schedule { Trial }
+import ./storage { Paths }
 
 const first_hint = "Type the offer here, as in: Inspection is due ten days after acceptance."
 
 // This runs several times for each key, so the state changes only inside a handler.
-pub fn show(edit app: App) {
-  match app.screen {
+pub fn show(edit app: App, paths: Paths) {
+  match app.editing {
     :offer => offer_screen(edit app)
     :office => office_screen(edit app)
   }
 
-  if ui.is_pressed(:char('q'), mods: :ctrl, help: "quit") { ui.quit() }
+  if ui.is_pressed(:char('s'), mods: :ctrl, help: "save") { dialogs.save(edit app, paths) }
+  if ui.is_pressed(:char('q'), mods: :ctrl, help: "quit")
+      or ui.is_pressed(:char('c'), mods: :ctrl) {
+    dialogs.quit(edit app)
+  }
+
   ui.key_help()
+  dialogs.show(edit app, paths)
 }
 
 fn offer_screen(edit app: App) {
@@ -27,7 +35,7 @@ fn offer_screen(edit app: App) {
   title_bar(app.offer, acceptance_label(found.accepted, app.trial))
   editor_view.show(edit app.offer, found, first_hint)
   editor_view.status_line(found, "with no date")
-  if ui.is_pressed(:char('o'), mods: :ctrl, help: "office") { app.screen = :office }
+  if ui.is_pressed(:char('o'), mods: :ctrl, help: "office") { app.editing = :office }
   problem_key(edit app.offer, found)
 }
 
@@ -37,7 +45,7 @@ fn office_screen(edit app: App) {
   editor_view.show(edit app.office, found)
   editor_view.status_line(found, "not understood")
   if ui.is_pressed(:escape, help: "offer") or ui.is_pressed(:char('o'), mods: :ctrl) {
-    app.screen = :offer
+    app.editing = :offer
   }
 
   problem_key(edit app.office, found)

@@ -1,13 +1,21 @@
+import system { FakeDisk, FakeLog }
+import tasks
 import ./helpers { day }
 
+with Fs, Disk, FileInfo, FileControl = FakeDisk.new(), Log = FakeLog.new()
+
 const ctrl_o = "\x0f"
+const ctrl_q = "\x11"
+const ctrl_r = "\x12"
+const ctrl_s = "\x13"
+const escape = "\x1b"
 const backspace = "\x7f"
 const holidays = "holiday: 2027-01-18 King Day"
 
 // An agent at an 80-column terminal on Friday, January 8, 2027.
 type Desk { app: App, session: ui.Session }
 
-fn Desk.new(offer: Str = "", size: (Int, Int) = (80, 24)) -> Desk {
+fn Desk.new(offer: Text? = none, size: (Int, Int) = (80, 24)) -> Desk {
   app = App {
     offer: Document("offer.txt", offer),
     office: Document("office.txt", holidays),
@@ -22,7 +30,11 @@ fn Desk.new(offer: Str = "", size: (Int, Int) = (80, 24)) -> Desk {
 // Returns the screen after these keys.
 fn Desk.press(edit self, keys: Str) -> Text {
   @session.send_keys(keys)
-  @session.render((edit provider) => with ui.View = edit provider { show(edit @app) }).text()
+  @session
+    .render((edit provider) => with ui.View = edit provider {
+      show(edit @app, Paths { offer: "offer.txt", office: "office.txt" })
+    })
+    .text()
 }
 
 test "the margin keeps up with each key" {
@@ -62,4 +74,46 @@ test "any text can be drawn on a screen of any size" (text: Text, columns: u8, r
     (Int(columns), Int(rows) / 8),
   )
   _ = desk.press("\x1b[6~{ctrl_o}")
+}
+
+test "a save writes what has changed, and nothing else" {
+  var desk = Desk()
+  expect not desk.press("one{ctrl_s} two{ctrl_s}").contains("not saved")
+  expect Fs.files["offer.txt"] == "one two" and not Fs.files.has("office.txt")
+}
+
+test "quitting asks about unsaved changes to either document" {
+  var desk = Desk()
+  expect desk.press("{each("", ctrl_o)}x{each(ctrl_q, "\x03")}").contains("Save before you quit?")
+  _ = desk.press(escape)
+  expect not desk.session.has_quit() and desk.app.has_changes()
+  _ = desk.press("{ctrl_q}d")
+  expect desk.session.has_quit() and Fs.files.is_empty()
+}
+
+test "a save that fails says so, and doesn't quit" {
+  Fs.free_bytes = 0
+  var desk = Desk()
+  expect desk.press("x{ctrl_q}s").contains("Not saved")
+  expect not desk.session.has_quit() and desk.app.has_changes()
+}
+
+test "someone else's changes are replaced only when she says so, a file at a time" {
+  var desk = Desk()
+  for name in ["offer.txt", "office.txt"] { Fs.files[name] = copy "theirs".bytes }
+  expect desk.press("mine{ctrl_o}#{ctrl_s}typing on\r").contains("offer.txt was changed")
+  expect Fs.files["offer.txt"] == "theirs"
+  expect desk.press(ctrl_r).contains("office.txt was changed")
+  expect Fs.files["offer.txt"] == "mine" and Fs.files["office.txt"] == "theirs"
+}
+
+test "of two agents who save at the same time, one is told that she didn't" {
+  names = ["ann", "bea"]
+  is_asked = tasks.map(names, name => {
+    var desk = Desk()
+    desk.press("{name}{ctrl_s}").contains("Replace the file?")
+  })
+
+  expect is_asked[0] != is_asked[1]
+  expect Fs.files["offer.txt"] == if is_asked[0] { "bea" } else { "ann" }
 }

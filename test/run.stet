@@ -2,10 +2,13 @@
 //
 // Keep this to starting, a key or two and quitting. Test whole screens with a ui.Session.
 import exec
+import io
 import net
 import settings
 import tasks
 import extra/tui
+
+const wording = "Acceptance is January 8, 2027. Inspection is due ten days after acceptance."
 
 // Plays the program's output on `screen`, which is a terminal emulator, until that shows `text`.
 fn wait_for(terminal: net.Conn, edit screen: tui.Pane, text: Str) {
@@ -29,11 +32,14 @@ fn main() {
   terminal = Exec.stream(child, :input) else panic("it has no terminal")
   var screen = tui.Pane.new(80, 24, 0)
   wait_for(terminal, edit screen, "Type the offer here")
-  terminal.add("Acceptance is January 8, 2027. Inspection is due ten days after acceptance.".bytes)
+  terminal.add(wording.bytes)
   wait_for(terminal, edit screen, "Mon Jan 18, 2027")
-  terminal.add("\x11".bytes)
+  terminal.add("\x11".bytes)  // Ctrl-Q
+  wait_for(terminal, edit screen, "Save before you quit?")
+  terminal.add("s".bytes)
 
   // Read to the end, since it can't end while the terminal's buffer is full.
   while tasks.limit_waits(10s, () => terminal.next()) is not none {}
   if not exec.wait_for_end(child) is :exited(0) { panic("it didn't end cleanly") }
+  if io.read_text("offer.txt") != wording { panic("it didn't save what was typed") }
 }

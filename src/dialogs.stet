@@ -1,0 +1,51 @@
+// The questions that saving and quitting may ask.
+import io
+import extra/term_ui as ui
+import ./app { App, Paper }
+import ./storage { ChangedElsewhere, Paths }
+
+pub fn save(edit app: App, paths: Paths, replacing: Paper? = none) {
+  app.dialog = none
+  storage.save(edit app, paths, replacing) catch failure {
+    app.dialog = match failure {
+      ChangedElsewhere(changed) => :confirm_replace(changed.paper)
+      io.Error(error) => :not_saved("{error}")
+    }
+  }
+}
+
+pub fn quit(edit app: App) {
+  if app.has_changes() { app.dialog = :confirm_quit } else { ui.quit() }
+}
+
+pub fn show(edit app: App, paths: Paths) {
+  dialog = app.dialog else return
+  match dialog {
+    :confirm_quit => ui.dialog("quit", "Save before you quit?", () => {
+      ui.text("Your changes aren't saved.")
+      if ui.is_pressed(:char('s'), help: "save") {
+        save(edit app, paths)
+        if not app.has_changes() { ui.quit() }
+      }
+
+      if ui.is_pressed(:char('d'), help: "discard") { ui.quit() }
+      closing_keys(edit app)
+    })
+    :confirm_replace(paper) => ui.dialog("replace {paper.name}", "Replace the file?", () => {
+      ui.text("{app.document(paper).name} was changed by someone else while you were editing it.")
+
+      // She may type on after Ctrl-S without looking, so no plain letter answers this.
+      if ui.is_pressed(:char('r'), mods: :ctrl, help: "replace it") { save(edit app, paths, paper) }
+      closing_keys(edit app)
+    })
+    :not_saved(reason) => ui.dialog("not saved", "Not saved", () => {
+      ui.text(reason)
+      closing_keys(edit app)
+    })
+  }
+}
+
+fn closing_keys(edit app: App) {
+  if ui.is_pressed(:escape, help: "go back") { app.dialog = none }
+  ui.key_help()
+}
