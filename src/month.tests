@@ -1,0 +1,39 @@
+import ./helpers { day, winter_office }
+import ./wording
+
+fn month_of(text: Str) -> Text {
+  today = day("2027-01-08")
+  verdicts = try_each_day(wording.read(text).offer, winter_office(), today)
+    .map(timeline => verdict_of(timeline))
+  lines = stretches(today, verdicts).map(stretch => {
+    "{days.brief(stretch.first)}-{days.brief(stretch.last)} {stretch.verdict.outcome().name}"
+  })
+
+  lines.join(", ")
+}
+
+expect last_day(day("2027-01-31")) == day("2027-02-28")
+expect last_day(day("2027-12-15")) == day("2028-01-15")
+
+// Accepting on January 25 puts inspection on February 4 and repairs on the 11th, the visit's day.
+// From February 3, inspection is past closing too.
+test "later acceptance pushes repairs past the visit, and then past closing" {
+  text = """
+    Inspection is due ten days after acceptance, repairs five business days after inspection, and a
+    final visit one day before closing. Closing is February 12, 2027. Repairs come before the final visit.
+    """
+  expect month_of(text)
+    == "Jan 8-Jan 25 fits, Jan 26-Jan 26 out_of_order, Jan 27-Feb 2 past_closing, Feb 3-Feb 8 past_closing"
+}
+
+// From a Friday, closing is on Monday and the deposit is due on Tuesday. The holiday does the same
+// to Saturday the 16th, a day later.
+test "when closing moves with acceptance, only some weekdays fail" {
+  text = "Closing is 3 days after acceptance. The deposit is due 2 business days after acceptance."
+  expect month_of(text)
+    .starts_with("Jan 8-Jan 8 past_closing, Jan 9-Jan 14 fits, Jan 15-Jan 16 past_closing")
+}
+
+test "no day fits an offer that has no closing" {
+  expect month_of("Inspection is due ten days after acceptance.") == "Jan 8-Feb 8 undated"
+}
