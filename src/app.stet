@@ -1,4 +1,5 @@
 // The program's state.
+import ./days { Day }
 import ./document { Document }
 import ./schedule { Trial }
 
@@ -12,6 +13,8 @@ pub data App {
   office: Document,
   trial: Trial,
   editing: Paper = :offer,
+  // The calendar is on the screen while a day is selected in it.
+  selected_day: Day? = none,
   dialog: Dialog? = none,
 }
 

@@ -7,6 +7,8 @@ import ./days { Day }
 import ./dialogs
 import ./document { Document }
 import ./editor_view
+import ./month
+import ./month_view
 import ./review { Review }
 import ./schedule { Trial }
 import ./storage { Paths }
@@ -16,6 +18,10 @@ const first_hint = "Type the offer here, as in: Inspection is due ten days after
 // This runs several times for each key, so the state changes only inside a handler.
 pub fn show(edit app: App, paths: Paths) {
   match app.editing {
+    _ if app.selected_day is some(day) => {
+      title_bar(app.offer, "Every acceptance day in the coming month")
+      month_view.show(edit app, day)
+    }
     :offer => offer_screen(edit app)
     :office => office_screen(edit app)
   }
@@ -35,6 +41,11 @@ fn offer_screen(edit app: App) {
   title_bar(app.offer, acceptance_label(found.accepted, app.trial))
   editor_view.show(edit app.offer, found, first_hint)
   editor_view.status_line(found, "with no date")
+  if ui.is_pressed(:char('t'), mods: :ctrl, help: "month") {
+    today = app.trial.today
+    app.selected_day = (found.accepted else today).clamp(today, month.last_day(today))
+  }
+
   if ui.is_pressed(:char('o'), mods: :ctrl, help: "office") { app.editing = :office }
   problem_key(edit app.offer, found)
 }

@@ -8,6 +8,9 @@ const ctrl_o = "\x0f"
 const ctrl_q = "\x11"
 const ctrl_r = "\x12"
 const ctrl_s = "\x13"
+const ctrl_t = "\x14"
+const down = "\x1b[B"
+const right = "\x1b[C"
 const escape = "\x1b"
 const backspace = "\x7f"
 const holidays = "holiday: 2027-01-18 King Day"
@@ -116,4 +119,39 @@ test "of two agents who save at the same time, one is told that she didn't" {
 
   expect is_asked[0] != is_asked[1]
   expect Fs.files["offer.txt"] == if is_asked[0] { "bea" } else { "ann" }
+}
+
+const tight_offer = """
+  Acceptance is January 11, 2027. Closing is January 29, 2027.
+  Inspection is due ten days after acceptance.
+  """
+
+test "the calendar shows which acceptance days push a task past closing" {
+  var desk = Desk(tight_offer)
+  screen = desk.press(ctrl_t)
+  expect screen.contains("18✓  19✓  20✗  21✗")
+  expect screen.contains("✓ Jan 8 to Jan 19: all fits") and screen.contains("✗ Jan 20 to Jan 29")
+  expect screen.contains("past closing: Inspection")
+  expect screen.contains("✗ Jan 30 to Feb 8") and screen.contains("past closing: Acceptance")
+  expect desk.press("{down}{right}{right}").contains("3 days past Closing")
+}
+
+test "a day from the calendar dates the margin until it's reset" {
+  var desk = Desk(tight_offer)
+  screen = desk.press("{ctrl_t}{down}{down}\r")
+  expect screen.contains("Trying acceptance on Mon Jan 25, 2027")
+    and screen.contains("6 days past Closing")
+  expect desk.press("{ctrl_t}{down}{escape}") == screen
+  expect desk.press("{ctrl_t}r").contains("Acceptance on Mon Jan 11, 2027")
+  expect desk.app.offer.text() == tight_offer
+}
+
+test "no key, click or paste in the calendar alters the wording" (events: List<tui.Event>) {
+  var desk = Desk(tight_offer)
+  for event in events {
+    if desk.app.selected_day is none { _ = desk.press(ctrl_t) }
+    desk.session.send_event(event)
+    _ = desk.press("")
+    expect desk.app.offer.text() == tight_offer and not desk.app.has_changes()
+  }
 }
