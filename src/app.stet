@@ -6,7 +6,7 @@ import ./schedule { Trial }
 // One of the two documents.
 pub type Paper = offer | office
 
-pub type Dialog = confirm_quit | confirm_replace(Paper) | not_saved(Text)
+pub type Dialog = help | confirm_quit | confirm_replace(Paper) | not_saved(Text)
 
 pub data App {
   offer: Document,

@@ -1,8 +1,25 @@
-// The questions that saving and quitting may ask.
+// The help, and the questions that saving and quitting may ask.
 import io
 import extra/term_ui as ui
 import ./app { App, Paper }
 import ./storage { ChangedElsewhere, Paths }
+
+const wording_examples: [Str; 7] = [
+  "Closing is on February 16, 2027.",
+  "Inspection is due ten days after acceptance.",
+  "Seller shall make repairs within 5 business days of inspection.",
+  "The final visit is two days before closing.",
+  "Possession is at closing.",
+  "Repairs must be finished before the final visit.",
+  `Buyer may object within a week of acceptance (the "Objection").`,
+]
+
+const keys = """
+  Ctrl-T  try each acceptance day    Ctrl-S  save
+  Ctrl-O  holidays and conventions   Ctrl-Q  quit
+  Tab     go to the next problem     Ctrl-Z  undo     Ctrl-R  redo
+  Ctrl-K  cut to the end of a line   Ctrl-Y  put it back
+  """
 
 pub fn save(edit app: App, paths: Paths, replacing: Paper? = none) {
   app.dialog = none
@@ -21,6 +38,11 @@ pub fn quit(edit app: App) {
 pub fn show(edit app: App, paths: Paths) {
   dialog = app.dialog else return
   match dialog {
+    :help => ui.dialog("help", "Wording that gets a date", width: :fixed(70), gap: 1, () => {
+      ui.text(wording_examples.join("\n"))
+      ui.text(keys)
+      closing_keys(edit app)
+    })
     :confirm_quit => ui.dialog("quit", "Save before you quit?", () => {
       ui.text("Your changes aren't saved.")
       if ui.is_pressed(:char('s'), help: "save") {

@@ -32,6 +32,7 @@ pub fn show(edit app: App, paths: Paths) {
     dialogs.quit(edit app)
   }
 
+  if ui.is_pressed(:function(1), help: "help") { app.dialog = :help }
   ui.key_help()
   dialogs.show(edit app, paths)
 }

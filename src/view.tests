@@ -155,3 +155,9 @@ test "no key, click or paste in the calendar alters the wording" (events: List<t
     expect desk.app.offer.text() == tight_offer and not desk.app.has_changes()
   }
 }
+
+test "F1 shows the help until Escape" {
+  var desk = Desk()
+  expect desk.press("\x1bOP").contains("Wording that gets a date")
+  expect not desk.press(escape).contains("Wording that gets a date")
+}
