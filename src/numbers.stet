@@ -18,7 +18,7 @@ const tens_stems: [Str; 8] = ["twent", "thirt", "fort", "fift", "sixt", "sevent"
 // Whether a word is part of some number, including one that `value` refuses. Otherwise "one
 // thousand five days" would be read as five days.
 pub fn is_numeric(word: Str) -> Bool {
-  (first, _) = word.bytes.decode_char(0) else return false
+  (first, _) = word.trim_prefix(".").bytes.decode_char(0) else return false
   if unicode.category(first).label is "Nd" | "No" { return not word.has(':') }
   (part, _) = word.cut('-')
   below_hundred([part]) is not none or part is "hundred" | "thousand" | "million" | "half"

@@ -1,7 +1,7 @@
 // Reads what a sentence says about when things happen.
 import ./clauses { Clause, subjects }
 import ./counting { Direction, Period, Unit }
-import ./days { Day }
+import ./days { Day, Weekday }
 import ./names { Name }
 import ./offer { Flaw }
 import ./phrases
@@ -12,15 +12,14 @@ pub type Timing = on(Day) | from_event(Period, Name) | from_date(Period, Day) | 
 // `span` is the phrase that gives the timing. A deadline whose task has no name has no subjects.
 pub data Statement { subjects: List<Name>, timing: Timing, span: Span, is_history: Bool = false }
 
-pub fn statements_of(sentence: [Clause]) -> List<Statement> {
+// `tokens` is the whole sentence, with the asides that its clauses leave out.
+pub fn statements_of(sentence: [Clause], tokens: [Token]) -> List<Statement> {
   var found = List<Statement>()
   for position in 0..sentence.size { found += deadlines_in(sentence, position) }
 
   // These words may change the meaning of any deadline in their sentence.
-  is_choice = has_any(sentence, ["whichever"])
-  has_own_rule = has_any(sentence, [
-    "weekend", "weekends", "holiday", "holidays", "saturdays", "sundays", "counting",
-  ])
+  is_choice = tokens.any(token => token.text == "whichever")
+  has_own_rule = tokens.any(token => is_about_counting(token.text))
   for edit statement in found {
     if is_choice {
       statement.timing = :unclear(:choice)
@@ -32,8 +31,9 @@ pub fn statements_of(sentence: [Clause]) -> List<Statement> {
   found
 }
 
-fn has_any(sentence: [Clause], wanted: [Str]) -> Bool {
-  sentence.any(clause => clause.tokens.any(token => wanted.has(token.text)))
+fn is_about_counting(word: Str) -> Bool {
+  singular = word.trim_suffix("s")
+  singular is "weekend" | "holiday" | "counting" or Weekday.from_name(singular) is not none
 }
 
 fn deadlines_in(sentence: [Clause], position: Size) -> List<Statement> {
@@ -47,7 +47,7 @@ fn deadlines_in(sentence: [Clause], position: Size) -> List<Statement> {
     named = with_terms(subjects(sentence, position), clause, span)
     has_rival = timing is :from_event(..)
       and end == clause.tokens.size
-      and is_second_event(sentence.get(position + 1))
+      and lists_more_events(sentence[position + 1..])
     found.push(Statement {
       subjects: named,
       timing: if has_rival { :unclear(:choice) } else { timing },
@@ -65,13 +65,17 @@ fn is_date_of_a_paper(clause: Clause, at: Size) -> Bool {
     and clause.tokens.count(token => phrases.is_timing(token)) > 1
 }
 
-// As in "five days after inspection or appraisal".
-fn is_second_event(next: read Clause?) -> Bool {
-  clause = next else return false
-  (_, size) = names.read(clause.tokens) else return false
-  clause.joint is :and_also | :or_else
-    and (size == clause.tokens.size
-      or size + 2 == clause.tokens.size and means_done(clause.tokens[size + 1].text))
+// As in "five days after inspection, survey or appraisal", given the clauses from "survey" on.
+fn lists_more_events(rest: [Clause]) -> Bool {
+  for clause in rest {
+    (_, size) = names.read(clause.tokens) else return false
+    is_event = size == clause.tokens.size
+      or size + 2 == clause.tokens.size and means_done(clause.tokens[size + 1].text)
+    if not is_event { return false }
+    if clause.joint is not :comma { return clause.joint is :and_also | :or_else }
+  }
+
+  false
 }
 
 pub fn means_done(word: Str) -> Bool {
@@ -81,13 +85,13 @@ pub fn means_done(word: Str) -> Bool {
 // Whether a date says when something happened, given the words that lead up to it.
 fn is_history(lead: [Token], named: [Name]) -> Bool {
   if named.any(name => name.is_landmark()) { return false }
-  verb = lead.last_where(token => {
-    token.text[..] is "was" | "were" | "dated" | "is" | "are" | "due" | "shall" | "must" | "will"
-  })
+  for token in reverse lead {
+    if token.text[..] is "was" | "were" | "dated" { return true }
+    if token.text[..] is "due" | "by" | "shall" | "must" | "will" { return false }
+    if token.text[..] is "is" | "are" { break }
+  }
 
-  verb is some(last) and last.text[..] is "was" | "were" | "dated"
-    or named.any(name => name.is_document())
-    or named.is_empty() and lead.is_empty()
+  named.any(name => name.is_document()) or named.is_empty() and lead.is_empty()
 }
 
 // A term that's defined straight after a subject or its deadline is that event's name. Acceptance

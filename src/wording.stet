@@ -19,9 +19,10 @@ pub data Reading { offer: Offer, mentions: List<Mention>, name_spans: List<Span>
 
 pub fn read(wording: Str) -> Reading {
   var reader = Reader {}, ties = List<Relation>()
-  for tokens in sentences_of(wording) {
-    sentence = clauses_of(phrases.join(tokens))
-    for statement in statements_of(sentence) { reader.add_deadline(statement) }
+  for written in sentences_of(wording) {
+    tokens = phrases.join(written)
+    sentence = clauses_of(tokens)
+    for statement in statements_of(sentence, tokens) { reader.add_deadline(statement) }
     ties += relations_of(sentence)
   }
 

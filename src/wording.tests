@@ -45,6 +45,7 @@ test "a date can be a deadline, the start of a period or a matter of record" {
   expect understood("The roof was replaced on June 3, 2019.") == "Roof: Jun 3 (history)"
   expect understood("January 5, 2027\nOffer date: 2027-01-05")
     == "Date: Jan 5 (history); Offer date: Jan 5 (history)"
+  expect understood("This agreement must be signed by May 3, 2027.") == "Agreement: May 3"
   expect understood("Repairs that were agreed are due May 3, 2027.") == "Repairs: May 3"
 }
 
@@ -63,6 +64,10 @@ test "wording that could mean two things isn't guessed at" {
     ("five days after inspection and appraisal are complete", "choice"),
     ("five days after the later of inspection and appraisal", "choice"),
     ("five days after acceptance, excluding weekends", "own_rule"),
+    ("five days after acceptance (excluding weekends)", "own_rule"),
+    ("the first Monday ten days after closing", "own_rule"),
+    ("five days after acceptance, loan approval or closing", "choice"),
+    (".5 days after acceptance", "unclear_number"),
   )
   expect understood("Survey is due {timing}.") == "Survey: {flaw}"
 }

@@ -30,7 +30,7 @@ pub fn text_at(tokens: [Token], at: Int) -> Str {
 pub fn tokens_of(wording: Str) -> List<Token> {
   var tokens = List<Token>(), start = 0
   while wording.bytes.decode_char(start) is some((first, size)) {
-    is_word = is_word_char(first) or first == '$'
+    is_word = is_word_char(first) or first == '$' or starts_fraction(wording, start)
     end = if is_word { word_end(wording, start + size) } else { start + size }
     if first == '\n' or not (first.is_space() or unicode.is_default_ignorable(first)) {
       written = wording[start..end]
@@ -46,6 +46,11 @@ pub fn tokens_of(wording: Str) -> List<Token> {
 
 fn is_word_char(char: Char) -> Bool {
   unicode.is_letter(char) or unicode.category(char).label is "Nd" | "No" | "Mn" | "Mc"
+}
+
+// As in ".5", which mustn't be read as the end of a sentence and a 5.
+fn starts_fraction(wording: Str, at: Size) -> Bool {
+  wording[at] == '.' and wording.get(at - 1) == ' ' and wording.get(at + 1) is some('0'..='9')
 }
 
 // Keeps "walk-through", "buyer's", "1.5" and "2027-01-08" whole, but splits "ten-day".
