@@ -141,7 +141,14 @@ fn unlabeled_subject(tokens: [Token]) -> Name? {
     return Name { text: "{name.text} {verb}s", key: "{name.key}{verb}s", span: name.span }
   }
 
-  if name.is_party() or is_light_verb(verb) { task(action) } else { name }
+  if name.is_party() or is_light_verb(verb) { return task(action) }
+
+  // As in "Buyer shall sign and deliver proof of insurance". Other verbs could start a name.
+  if tokens[0].text[..] is "deliver" | "provide" | "obtain" | "submit" {
+    task(tokens)
+  } else {
+    name
+  }
 }
 
 // The tokens from "Buyer" on, in "within three days after acceptance Buyer shall pay".
@@ -191,9 +198,13 @@ fn closing_or_task(action: [Token]) -> Name? {
 fn task(action: [Token]) -> Name? {
   _ = try names.read(action.first_items(1))
   (object, size) = names.read(action[1..]) else return names.of(action[..1])
-  if is_light_verb(action[0].text) and not object.is_party() {
-    object
+  whole = names.of(action[..size + 1])
+  if not is_light_verb(action[0].text) { return whole }
+
+  // As in "give Seller written notice".
+  if object.is_party() {
+    names.read(action[size + 1..]).map(found => found.0) else whole
   } else {
-    names.of(action[..size + 1])
+    object
   }
 }

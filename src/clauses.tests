@@ -24,6 +24,8 @@ test "what someone has to do is the event" {
   expect about("Buyer must order the appraisal within 3 days") == "orderappraisal"
   expect about("Within 3 days after acceptance Buyer shall pay the deposit") == "deposit"
   expect about("This offer is contingent upon an inspection within 3 days") == "inspection"
+  expect about("Buyer shall give Seller written notice within 3 days") == "writtennotice"
+  expect about("Deliver the deed within 3 days") == "deed"
   expect about("Seller shall vacate within 3 days") == "vacate"
   expect about("{each("The sale shall close", "Buyer will close escrow")} in 30 days") == "closing"
   expect about("Seller shall close the permits in 30 days") == "closepermits"

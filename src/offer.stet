@@ -11,6 +11,7 @@ pub const closing: EventId = 1
 
 // Why some wording can't be given one date.
 pub table Flaw   | explanation: Str {
+  no_timing      | "it needs a date, a period or a named event"
   no_event       | "it doesn't say what it's counted from"
   unclear_number | "its length isn't one whole number of days"
   unknown_unit   | "only days and weeks can be counted"

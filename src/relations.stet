@@ -28,6 +28,7 @@ pub fn relations_of(sentence: [Clause]) -> List<Relation> {
       if other.is_party() { continue }
       for subject in subjects(sentence, position) {
         if subject.is_document() or subject.key == other.key { continue }
+        if not is_direct(lead, subject) and not has_main_verb(lead) { continue }
         span = token.span.through(other.span)
         found.push(Relation { subject, side, other, span, is_direct: is_direct(lead, subject) })
       }
@@ -35,6 +36,26 @@ pub fn relations_of(sentence: [Clause]) -> List<Relation> {
   }
 
   found
+}
+
+// What the sentence says is due without giving a date or a period, with the span of each "due".
+pub fn vague_deadlines(sentence: [Clause]) -> List<(Name, Span)> {
+  var found = List<(Name, Span)>()
+  for position, clause in sentence {
+    if clause.has_timing() { continue }
+    for at, token in clause.tokens {
+      if token.text == "due" and text_at(clause.tokens, at - 1) is "is" | "are" | "be" {
+        found += subjects(sentence, position).map(subject => (subject, token.span))
+      }
+    }
+  }
+
+  found
+}
+
+// "The deed shall be recorded" has one, and "payable in cash" doesn't.
+fn has_main_verb(lead: [Token]) -> Bool {
+  lead.any(token => token.text[..] is "is" | "are" | "shall" | "must" | "will")
 }
 
 fn side_of(word: Str, lead: [Token]) -> Side? {

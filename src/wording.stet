@@ -5,7 +5,7 @@ import ./days
 import ./names { Name }
 import ./offer { Event, EventId, Offer, Order, Rule, acceptance, closing }
 import ./phrases
-import ./relations { Relation, relations_of }
+import ./relations { Relation, relations_of, vague_deadlines }
 import ./sentences { sentences_of }
 import ./statements { Statement, Timing, statements_of }
 import ./words { Span }
@@ -18,15 +18,24 @@ pub type Topic = deadline(EventId) | order(Order)
 pub data Reading { offer: Offer, mentions: List<Mention>, name_spans: List<Span> }
 
 pub fn read(wording: Str) -> Reading {
-  var reader = Reader {}, ties = List<Relation>()
+  var reader = Reader {}, ties = List<Relation>(), vague = List<(Name, Span)>()
   for written in sentences_of(wording) {
     tokens = phrases.join(written)
     sentence = clauses_of(tokens)
     for statement in statements_of(sentence, tokens) { reader.add_deadline(statement) }
     ties += relations_of(sentence)
+    vague += vague_deadlines(sentence)
   }
 
   reader.add_relations(ties)
+
+  // A task that's due at a time we can't read would otherwise go unchecked without a word.
+  for (subject, span) in vague {
+    if not reader.knows(subject) {
+      reader.add_deadline(Statement { subjects: [subject], timing: :unclear(:no_timing), span })
+    }
+  }
+
   if reader.events[acceptance].rule is :unnamed { reader.events[acceptance].rule = :today }
   reader.mentions.sort_by_int(mention => mention.span.start)
   Reading {

@@ -51,6 +51,8 @@ test "a date can be a deadline, the start of a period or a matter of record" {
 
 test "wording that could mean two things isn't guessed at" {
   (timing, flaw) = each(
+    ("upon recording", "no_timing"),
+    ("on the Friday before closing", "no_timing"),
     ("within ten days", "no_event"),
     ("ten days after that", "no_event"),
     ("ten (12) days after acceptance", "unclear_number"),
@@ -129,6 +131,7 @@ test "a deadline and an order can share a sentence" {
 test "ordinary prose about events gives them no deadline and no order" {
   prose = each(
     "Closing is at the title company.",
+    "The price is $450,000, payable in cash at closing.",
     "Closing is contingent upon repairs.",
     "Repairs shall be credited at closing.",
     "Repairs are final after the visit.",
