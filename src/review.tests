@@ -1,0 +1,90 @@
+// These tests write whole offers out in words, and compare the margin with a plain model's dates.
+import time
+import ./helpers { day }
+
+type Task = acceptance | closing | inspection | repairs | survey
+type Few = Int where 1 <= it <= 12
+type DayOfMonth = Int where 1 <= it <= 31
+type Term = on_january(DayOfMonth) | counted(Link) | left_out
+data Link { count: Few, is_business: Bool, is_after: Bool, from: Task }
+
+const new_year = day("2027-01-01")
+const holiday = day("2027-01-18")
+
+fn sentence(task: Task, term: Term, style: u8) -> Text {
+  timing = match term {
+    :left_out => return ""
+    :on_january(number) => "on January {number}, 2027"
+    :counted(link) => {
+      unit = if link.is_business { "business days" } else { "days" }
+      "{link.count} {unit} {if link.is_after { "after" } else { "prior to" }} the {link.from.name}"
+    }
+  }
+
+  match style % 4 {
+    0 => "The {task.name} is due {timing}. "
+    1 => "Buyer shall complete the {task.name} {timing}; "
+    2 => "{task.name.upper_ascii()}: {timing}\n"
+    else => "The {task.name} {timing}, and "
+  }
+}
+
+fn is_open(on: Day) -> Bool {
+  time.Date.from_day_number(on).weekday() <= 5 and on != holiday
+}
+
+// `terms` has an item for each task but acceptance. A chain of more than five links is a circle.
+fn by_hand(terms: [Term], accepted: Day, task: Task, links: Int = 0) -> Day? {
+  if task is :acceptance { return accepted }
+  match terms[Int(task) - 1] {
+    :on_january(number) => new_year + number - 1
+    :counted(link) if links <= 5 => {
+      step = if link.is_after { 1 } else { -1 }
+      var date = try by_hand(terms, accepted, link.from, links + 1)
+      for _ in 0..link.count {
+        date += step
+        while link.is_business and not is_open(date) { date += step }
+      }
+
+      while not is_open(date) { date += step }
+      date
+    }
+    :counted(_) | :left_out => none
+  }
+}
+
+fn is_counted(terms: [Term], task: Task, is_after: Bool, landmark: Task) -> Bool {
+  task is not :acceptance
+    and terms[Int(task) - 1] is :counted(link)
+    and ((link.from, link.is_after) == (landmark, is_after)
+      or is_counted(terms, link.from, is_after, landmark))
+}
+
+test "the margin agrees with dates worked out by hand" (
+  terms: [Term; 4],
+  styles: [u8; 4],
+  start: DayOfMonth,
+) {
+  accepted = Day(new_year + start - 1)
+  var text = ""
+  for at, term in terms { text.add(sentence(Task.all[at + 1], term, styles[at])) }
+  notes = of_offer(text, "holiday: 2027-01-18", Trial { today: new_year, tried: accepted }).notes
+
+  written = Task.all[1..].filter(task => terms[Int(task) - 1] is not :left_out)
+  expect notes.map(note => note.title.lower_ascii()) == written.map(task => "{task.name}")
+  for at, task in written {
+    date = by_hand(terms, accepted, task) else {
+      expect notes[at].value == "no date"
+      continue
+    }
+
+    is_late = by_hand(terms, accepted, :closing) is some(end)
+      and date > end
+      and not is_counted(terms, task, true, :closing)
+    is_early =
+      date < accepted and (task is :closing or not is_counted(terms, task, false, :acceptance))
+    expect notes[at].value == days.full(date)
+    expect notes[at].problems.any(problem => problem.ends_with("past Closing")) == is_late
+    expect (notes[at].status is :impossible) == (is_late or is_early)
+  }
+}
