@@ -8,6 +8,8 @@ import settings
 import tasks
 import extra/tui
 
+const ctrl_q = "\x11"
+const ctrl_t = "\x14"
 const wording = "Acceptance is January 8, 2027. Inspection is due ten days after acceptance."
 
 // Plays the program's output on `screen`, which is a terminal emulator, until that shows `text`.
@@ -18,7 +20,8 @@ fn wait_for(terminal: net.Conn, edit screen: tui.Pane, text: Str) {
   }
 }
 
-fn main() {
+// Opens offer.txt. Each step is some text to wait for, and the keys to press once it's shown.
+fn run_through(steps: [(Str, Str)]) {
   program = settings.program("PROGRAM") else panic("PROGRAM isn't set")
   options = exec.Start {
     input: :terminal,
@@ -31,15 +34,35 @@ fn main() {
   :started(child) = exec.start("{program} offer.txt", options) else panic("it didn't start")
   terminal = Exec.stream(child, :input) else panic("it has no terminal")
   var screen = tui.Pane.new(80, 24, 0)
-  wait_for(terminal, edit screen, "Type the offer here")
-  terminal.add(wording.bytes)
-  wait_for(terminal, edit screen, "Mon Jan 18, 2027")
-  terminal.add("\x11".bytes)  // Ctrl-Q
-  wait_for(terminal, edit screen, "Save before you quit?")
-  terminal.add("s".bytes)
+  for (text, keys) in steps {
+    wait_for(terminal, edit screen, text)
+    terminal.add(keys.bytes)
+  }
 
   // Read to the end, since it can't end while the terminal's buffer is full.
   while tasks.limit_waits(10s, () => terminal.next()) is not none {}
   if not exec.wait_for_end(child) is :exited(0) { panic("it didn't end cleanly") }
+}
+
+// A chain of a thousand deadlines, written from its end, which is the slowest order to follow.
+fn long_offer() -> Text {
+  var text = ""
+  for step in reverse 1..1000 {
+    text.add("Step{step} is due one business day after step{step - 1}.\n")
+  }
+
+  text + "Step0 is due one day after acceptance."
+}
+
+fn main() {
+  run_through([
+    ("Type the offer here", wording),
+    ("Mon Jan 18, 2027", ctrl_q),
+    ("Save before you quit?", "s"),
+  ])
   if io.read_text("offer.txt") != wording { panic("it didn't save what was typed") }
+
+  io.save("offer.txt", long_offer())
+  run_through([("1000 fine", ctrl_t), ("no date: Closing", "\r"), ("Trying acceptance", ctrl_q)])
+  if io.read_text("offer.txt") != long_offer() { panic("trying a day altered the wording") }
 }
