@@ -5,7 +5,8 @@
   before acceptance, a deadline on the wrong side of the event that it's counted from, and a
   breach of an order that the offer states. Two things on the same day are never out of order.
 - Is a task that's written to follow closing ("possession two days after closing") past closing?
-  We say no, since no acceptance day could mend it.
+  We say no. That goes for a task that's at closing, counted forward from it or said to come after
+  it, and for whatever is counted from such a task. Likewise before acceptance.
 - "The coming month" is taken as today through the same date next month, and not as the next
   calendar month.
 
@@ -16,3 +17,22 @@
 4. Trying another acceptance day never alters my wording.
 5. If a period or an office rule could mean two things, I get no date, and never a guess.
 6. What I typed isn't lost, and a save doesn't replace someone else's changes, unless I say so.
+
+## Other rules
+- A written date, and a deadline on the same day as an event, stay put even on a closed day.
+- Each link of a chain counts from the date before it as that was moved, if it was.
+- A week is seven calendar days. `day one` applies to counts in both directions.
+- "Within ten days of" means after. Of closing it could mean either side, so it gets no date.
+- "At least" and "no earlier than" before a period get the date on which the period ends.
+- A sentence that says "whichever" gets no dates. Nor do the periods in one that mentions weekends,
+  holidays, a weekday or "counting", since it may have its own way to count.
+- An event that's given two different deadlines gets no date, even if they land on the same day.
+- A date in digits is read only if it has one reading: 2/26/2027, but not 3/4/2027.
+- Names match whatever their case, hyphens and articles, and with or without "date" or "deadline".
+  A plural or a longer name is another event.
+- A date after "was" or "dated", the offer's own date and a date that stands alone aren't tasks, so
+  they're never past closing or before acceptance.
+- A tried day replaces the acceptance date that the wording gives. If the wording leaves acceptance
+  with no date, as in a circle, it has none on any tried day. The tried day is never saved.
+- "Today" is the local date when the program started.
+- A file named by `--office` has to exist. A document that hasn't been changed is never written.
