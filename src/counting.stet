@@ -95,8 +95,23 @@ fn nth_business_day(office: Office, first: Day, direction: Direction, n: Size) -
     invariant distance(first, direction, day) >= 0 and passed < n
     invariant passed == open_days(office, first, direction, distance(first, direction, day))
 
+    // The nth is still ahead, so there's none if the calendar ends first.
+    invariant every other: Day {
+      if is_nth(office, first, direction, n, other) { distance(day, direction, other) >= 0 }
+    }
+
     if office.is_business_day(day) { passed += 1 }
-    if passed == n { return day }
+    if passed == n {
+      // No other day can also be the nth.
+      prove every other: Day {
+        if is_nth(office, first, direction, n, other) { other == day }
+      } by {
+        nth_is_unique(office, first, direction, n, day, other)
+      }
+
+      return day
+    }
+
     day = try Day.of(day + direction.step)
   }
 }
@@ -161,8 +176,26 @@ spec fn is_deadline(office: Office, event_day: Int, period: Period, day: Int) ->
 }
 
 proof fn open_days_grow(office: Office, first: Int, direction: Direction, short: Int, long: Int) {
-  about open_days(office, first, direction, short), open_days(office, first, direction, long)
   claim if short <= long {
     open_days(office, first, direction, short) <= open_days(office, first, direction, long)
   }
+}
+
+proof fn nth_is_unique(
+  office: Office,
+  first: Int,
+  direction: Direction,
+  n: Int,
+  one: Int,
+  other: Int,
+) {
+  require n > 0
+  claim if is_nth(office, first, direction, n, one) and is_nth(office, first, direction, n, other) {
+    one == other
+  }
+
+  (to_one, to_other) = (distance(first, direction, one), distance(first, direction, other))
+
+  // The further would have at least one more business day behind it than the nearer.
+  open_days_grow(office, first, direction, min(to_one, to_other) + 1, max(to_one, to_other))
 }
