@@ -63,7 +63,8 @@ condition on one, so check that each deadline has a note and that the note says 
 
 These are proved, of the deadlines and conventions as they were read:
 - Each date is the one that the conventions and holidays give, counted from the date before it in
-  its chain. An office that moves deadlines off closed days never has a count end on one.
+  its chain. If neither `closed day` line says `stay`, no deadline a day or more from its event
+  lands on a closed day.
 - Nothing that depends on a circle, an unnamed event or wording found unclear gets a date.
 - Each task past closing or before acceptance is found, unless it's written to be there, and so is
   each broken order. Each conflict that's found is true of the dates.
