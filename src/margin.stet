@@ -57,7 +57,7 @@ fn order_note(offer: Offer, timeline: Timeline, order: Order, at: Size) -> Note 
     return Note { at, status: :undated, title, value: "not checked", problems: [problem] }
   }
 
-  details = ["{dated(offer, timeline, order.earlier)}, {dated(offer, timeline, order.later)}"]
+  details = [order.earlier, order.later].map(event => dated(offer, timeline, event))
   if timeline.conflicts[order.earlier].has(:later_than(order.later)) {
     Note { at, status: :impossible, title, value: "out of order", details }
   } else {

@@ -38,7 +38,7 @@ test "a note says by how much the order is impossible" {
   expect last_note("{closes} Survey is 8 days before closing.")
     .contains("| 1 day before Acceptance |")
   expect last_note("{closes} Survey is 1 day before closing. Closing must be before the survey.")
-    == "Closing, then Survey: out of order | Closing Jan 15, Survey Jan 14"
+    == "Closing, then Survey: out of order | Closing Jan 15 | Survey Jan 14"
 }
 
 test "a note says why there's no date" {
