@@ -1,13 +1,17 @@
 import ./helpers { day, winter_office }
 import ./schedule { Trial }
 
-// The last note, for an offer that's accepted on Friday, January 8.
-fn last_note(text: Str, office: Office = winter_office(), tried: Day? = none) -> Text {
+// The notes for an offer that's accepted on Friday, January 8, unless another day is tried.
+fn notes_of(text: Str, office: Office = winter_office(), tried: Day? = none) -> List<Text> {
   reading = wording.read(text)
   timeline = Timeline(reading.offer, office, Trial { today: day("2027-01-08"), tried })
-  notes = for_offer(reading, office, timeline, tried is not none)
-  note = notes[notes.size - 1]
-  (["{note.title}: {note.value}"] + note.problems + note.details).join(" | ")
+  for_offer(reading, office, timeline, tried is not none)
+    .map(note => (["{note.title}: {note.value}"] + note.problems + note.details).join(" | "))
+}
+
+fn last_note(text: Str, office: Office = winter_office(), tried: Day? = none) -> Text {
+  notes = notes_of(text, office, tried)
+  notes[notes.size - 1]
 }
 
 test "a note has the date and the chain behind it" {
@@ -64,4 +68,69 @@ test "a count that reaches a year with no listed holidays is noticed" {
   offer = wording.read("Closing is 30 days after acceptance.").offer
   timeline = Timeline(offer, winter_office(), Trial { today: day("2027-12-20") })
   expect timeline.years_without_holidays(offer, winter_office()) == [2028]
+}
+
+const february_1 = day("2027-02-01")
+const closes_february_26 = "Closing is on February 26, 2027."
+
+test "a walk-through within five days before closing may be as late as closing" {
+  text = """
+    Closing is on February 26, 2027.
+    Buyer may make a final walk-through within 5 days prior to closing.
+    Repairs are due on February 23, 2027.
+    Repairs must be finished before the final walk-through.
+    """
+  expect notes_of(text, tried: february_1) == [
+    "Closing: Fri Feb 26, 2027",
+    "Final walk-through: Fri Feb 26, 2027 | within 5 days before Closing | first day Feb 21 | ← Closing Feb 26",
+    "Repairs: Tue Feb 23, 2027",
+    "Repairs, then Final walk-through: in order | Repairs Feb 23 | Final walk-through Feb 26",
+  ]
+}
+
+test "the words that lead a period before an event can make it a window" {
+  lead = each("no more than", "at most", "not earlier than", "during the")
+  text = "{closes_february_26} The final visit is {lead} five days before closing."
+  expect last_note(text, tried: february_1)
+    == "Final visit: Fri Feb 26, 2027 | within 5 days before Closing | first day Feb 21 | ← Closing Feb 26"
+}
+
+test "any other period before an event gives one day" {
+  lead = each("", "at least", "no later than")
+  text = "{closes_february_26} The final visit is {lead} five days before closing."
+  expect last_note(text, tried: february_1)
+    == "Final visit: Fri Feb 19, 2027 | 5 days before Closing | moved from Feb 21, a Sunday | ← Closing Feb 26"
+}
+
+test "a window's first day is counted by the office's conventions" {
+  text =
+    "Closing is on February 17, 2027. The final visit is within three business days before closing."
+  (counts_event_day, first) = each((false, "Feb 11"), (true, "Feb 12"))
+  expect last_note(text, Office { ..winter_office(), counts_event_day }, february_1)
+    == "Final visit: Wed Feb 17, 2027 | within 3 business days before Closing | first day {first} | skips Feb 15, Presidents' Day | ← Closing Feb 17"
+}
+
+test "a window moves with its event" {
+  text = "Closing is 25 days after acceptance. The final visit is within five days before closing."
+  expect last_note(text, tried: february_1)
+    == "Final visit: Fri Feb 26, 2027 | within 5 days before Closing | first day Feb 21 | ← Closing Feb 26 ← Acceptance Feb 1"
+  expect last_note(text, tried: day("2027-02-02"))
+    == "Final visit: Mon Mar 1, 2027 | within 5 days before Closing | first day Feb 24 | ← Closing Mar 1 ← Acceptance Feb 2"
+}
+
+test "a chain counts from a window's last day, and so can land past closing" {
+  text = "{closes_february_26} The final visit is within five days before closing. Repairs are due three days after the final visit."
+  expect last_note(text, tried: february_1)
+    .starts_with("Repairs: Mon Mar 1, 2027 | 3 days past Closing |")
+}
+
+test "what's forbidden in a window has no date" {
+  text = "{closes_february_26} Buyer may not cancel within five days before closing."
+  expect last_note(text, tried: february_1)
+    == "Cancel: no date | it forbids something on those days, and sets no deadline"
+}
+
+test "a window before an undated event has no date and no first day" {
+  expect last_note("The final visit is within five days before the appraisal.", tried: february_1)
+    == `Final visit: no date | depends on "Appraisal", and the offer doesn't say when that is`
 }
