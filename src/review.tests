@@ -1,6 +1,7 @@
 // These tests write whole offers out in words, and compare the margin with a plain model's dates.
 import time
 import ./helpers { day }
+import ./office { Roll }
 
 type Task = acceptance | closing | inspection | repairs | survey
 type Few = Int where 1 <= it <= 12
@@ -87,4 +88,51 @@ test "the margin agrees with dates worked out by hand" (
     expect notes[at].problems.any(problem => problem.ends_with("past Closing")) == is_late
     expect (notes[at].status is :impossible) == (is_late or is_early)
   }
+}
+
+const window_leads: [Str; 9] = [
+  "within", "during the", "no more than", "not more than", "at most", "no earlier than",
+  "not earlier than", "no sooner than", "not sooner than",
+]
+
+data Conventions { is_business: Bool, is_same_day: Bool, roll_after: Roll, roll_before: Roll }
+
+fn Conventions.file(self) -> Text {
+  """
+    days: {if @is_business { "business" } else { "calendar" }}
+    day one: {if @is_same_day { "same day" } else { "next day" }}
+    closed day after: {@roll_after.name}
+    closed day before: {@roll_before.name}
+    holiday: 2027-01-18
+    """
+}
+
+test "a task in a window is shown the first and last days that it's allowed" (
+  conventions: Conventions,
+  closes: DayOfMonth,
+  count: Few,
+  lead: u8,
+  style: u8,
+  is_from_date: Bool,
+) {
+  last = Day(new_year + closes - 1)
+  var first = if conventions.is_same_day { Day(last + 1) } else { last }
+  for _ in 0..count {
+    first -= 1
+    while conventions.is_business and not is_open(first) { first -= 1 }
+  }
+
+  date = "January {closes}, 2027"
+  end = if is_from_date { date } else { "closing" }
+  window = "{window_leads[lead % window_leads.size]} {count} days before {end}"
+  clause = match style % 3 {
+    0 => "The visit is {window}"
+    1 => "Buyer may make a visit {window}"
+    else => "{window}, Buyer may make a visit"
+  }
+
+  text = "Closing is on {date}. {clause}."
+  note = of_offer(text, conventions.file(), Trial { today: new_year }).notes[1]
+  expect (note.title[..], note.value, note.status) == ("Visit", days.full(last), :fine)
+  expect note.details.has("first day {days.brief(first)}")
 }
