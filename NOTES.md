@@ -17,13 +17,19 @@
 4. Trying another acceptance day never alters my wording.
 5. If a period or an office rule could mean two things, I get no date, and never a guess.
 6. What I typed isn't lost, and a save doesn't replace someone else's changes, unless I say so.
+7. A task that's allowed only within so many days before an event is never shown a day outside that
+   span, which we call its window.
 
 ## Other rules
 - A written date, and a deadline on the same day as an event, stay put even on a closed day.
 - Each link of a chain counts from the date before it as that was moved, if it was.
 - A week is seven calendar days. `day one` applies to counts in both directions.
 - "Within ten days of" means after. Of closing it could mean either side, so it gets no date.
-- "At least" and "no earlier than" before a period get the date on which the period ends.
+- "At least" before a period gets the date on which the period ends. So does "no earlier than",
+  before a period after an event.
+- "Will not", "should not", "can not" and "but not within" also forbid something in a window. Only the
+  verb that the window goes with counts, so another clause may forbid something else.
+- A window whose first day would be off the calendar still has its date, and its note says so.
 - A sentence that says "whichever" gets no dates. Nor do the periods in one that mentions weekends,
   holidays, a weekday or "counting", since it may have its own way to count.
 - An event that's given two different deadlines gets no date, even if they land on the same day.

@@ -47,6 +47,28 @@ that deadline. A circle, an event that the offer never dates, or wording such as
 no date, and the margin says why. It reads by patterns of English, and can miss a phrase or a
 condition on one, so check that each deadline has a note and that the note says what you meant.
 
+### Windows
+
+    Buyer may make a final walk-through      │ ✓ Final walk-through  Fri Feb 26, 2027
+    within 5 days prior to closing.          │   within 5 days before Closing
+                                             │   first day Feb 21
+
+A period before an event or a date is a *window*, a span of days that ends there, if it's led by
+"within", "during", "no more than", "at most", "no earlier than" or "no sooner than", also with "not"
+for "no".
+- The task's date is the last day allowed, which is the event's own day, even if that's a closed day.
+  Chains, stated orders and the calendar go by that date.
+- Its note gives the first day allowed. That's counted back by the office's conventions and holidays,
+  and is never moved off a closed day. It causes no conflict, even if it's before acceptance.
+- If the clause forbids something in the window ("may not", "shall not", "must not", "cannot"),
+  there's no date, and the margin says why.
+
+The rule has limits. Only the last day is checked, so a conflict may be marked that you could avoid by
+doing the task earlier in its window. And it goes by the words above: "up to five days before" and "in
+the five days before" are read as plain "five days before", and "neither party may" isn't seen to
+forbid. Plain "five days before", "at least", "no later than" and all periods after an event give the
+one day on which the count ends, moved off a closed day as the office says.
+
 ## The office's file
 
 | Line | Choices, with the default first |

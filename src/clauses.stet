@@ -108,6 +108,47 @@ fn is_list_item(item: Clause, last: Clause) -> Bool {
       and subject(item.tokens)?.span.end == item.tokens.last()?.span.end
 }
 
+// Whether the timing at position `at` of a clause says when something may not be done.
+pub fn forbids(clauses: [Clause], position: Size, at: Size) -> Bool {
+  if text_at(clauses[position].tokens, at - 1) == "not" { return true }
+  tokens = governing_words(clauses, position, at)
+  any index, token in tokens {
+    token.text == "cannot" or is_modal(token.text) and text_at(tokens, index + 1) == "not"
+  }
+}
+
+// The words that hold a timing's verb. They may be in another clause, as in "Buyer may not cancel
+// or amend within five days before closing".
+fn governing_words(clauses: [Clause], position: Size, at: Size) -> [Token] {
+  clause = clauses[position]
+  if has_verb(clause.tokens[..at]) { return clause.tokens[..at] }
+  if has_verb(clause.tokens) { return clause.tokens }
+
+  is_fronted = at == 0
+    and clauses.get(position + 1) is some(next)
+    and next.joint is :comma
+    and (next.has_main_verb() or clause.joint is not :comma)
+  earlier = clauses[..position].find_last_where(other => other.has_main_verb())
+  later =
+    clauses[position..].find_where(other => other.has_main_verb()).map(ahead => position + ahead)
+  nearest = if is_fronted { later else earlier } else { earlier else later }
+  clauses[nearest else position].tokens
+}
+
+// A verb after "which" belongs to an aside.
+fn Clause.has_main_verb(self) -> Bool { @tokens[0].text != "which" and has_verb(@tokens) }
+
+fn has_verb(tokens: [Token]) -> Bool {
+  tokens.any(token => {
+    is_modal(token.text)
+      or token.text[..] is "is" | "are" | "has" | "agrees" | "occurs" | "happens" | "takes"
+  })
+}
+
+fn is_modal(word: Str) -> Bool {
+  word is "may" | "shall" | "must" | "can" | "cannot" | "will" | "should"
+}
+
 fn subject(tokens: [Token]) -> Name? {
   colon = tokens.find_where(token => token.text == ":") else return unlabeled_subject(tokens)
   label = unlabeled_subject(tokens[..colon])

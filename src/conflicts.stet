@@ -29,8 +29,8 @@ pub fn conflicts_of(offer: Offer, dates: [Day?], event: EventId) -> List<Conflic
   }
 
   // A deadline on the wrong side of the event that it's counted from is reported.
-  claim if offer.events[event].rule is :counted(period, from) {
-    match period.direction {
+  claim if offer.events[event].rule is :counted(offset, from) {
+    match offset.direction() {
       :after => not lands_after(dates, from, event) or result.has(:earlier_than(from))
       :before => not lands_after(dates, event, from) or result.has(:later_than(from))
     }
@@ -59,8 +59,8 @@ pub fn conflicts_of(offer: Offer, dates: [Day?], event: EventId) -> List<Conflic
     }
   }
 
-  if offer.events[event].rule is :counted(period, from) {
-    match period.direction {
+  if offer.events[event].rule is :counted(offset, from) {
+    match offset.direction() {
       :after => if is_later(dates[from], dates[event]) { found.push(:earlier_than(from)) }
       :before => if is_later(dates[event], dates[from]) { found.push(:later_than(from)) }
     }
@@ -89,7 +89,7 @@ fn is_meant_to_be(offer: Offer, event: EventId, side: Direction, landmark: Event
     }
 
     offer.orders.has(order)
-      or offer.events[link].rule is :counted(period, from)
+      or offer.events[link].rule is :counted(:period(period), from)
         and from == landmark
         and (period.direction == side or period.count == 0)
   })

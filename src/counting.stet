@@ -24,6 +24,62 @@ pub Period is Shown {
   }
 }
 
+// As in "within five days before", which allows any day from the end of the count to the event.
+pub type Window = Period where it.direction is :before
+
+// How a task is timed from an event.
+pub type Offset = period(Period) | window(Window)
+
+pub Offset is Shown {
+  fn text(self) -> Text {
+    match self {
+      :period(period) => "{period}"
+      :window(window) => if window.count == 0 { "{window}" } else { "within {window}" }
+    }
+  }
+}
+
+pub fn Offset.direction(self) -> Direction {
+  match self {
+    :period(period) => period.direction
+    :window(_) => :before
+  }
+}
+
+// A task's date. In a window that's the last day allowed, even if the office is closed.
+pub fn due_day(office: Office, event_day: Day, offset: Offset) -> Day? {
+  claim if offset is :period(period) {
+    result == deadline(office, event_day, period)
+  } else {
+    result == event_day
+  }
+
+  match offset {
+    :period(period) => deadline(office, event_day, period)
+    :window(_) => event_day
+  }
+}
+
+// The first day that a window allows, or none if that would be outside the calendar.
+pub fn first_day(office: Office, event_day: Day, window: Window) -> Day? {
+  // It's where the count ends, and is never moved off a closed day.
+  claim every day: Day {
+    (result == day)
+      == if window.count == 0 {
+        day == event_day
+      } else {
+        ends_count(office, event_day, window, day)
+      }
+  }
+
+  // The task's date is never outside its window.
+  claim if result is some(first) {
+    due_day(office, event_day, :window(window)) is some(due) and first <= due <= event_day
+  }
+
+  if window.count == 0 { event_day } else { last_counted_day(office, event_day, window) }
+}
+
 // Returns none if the deadline would be outside the calendar.
 pub fn deadline(office: Office, event_day: Day, period: Period) -> Day? {
   // The result is the one day that the conventions describe, if there is such a day.

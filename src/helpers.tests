@@ -17,11 +17,11 @@ pub fn winter_office() -> Office {
 }
 
 pub fn days_after(count: Size, from: EventId) -> Rule {
-  :counted(Period { count, unit: :days, direction: :after }, from)
+  :counted(:period(Period { count, unit: :days, direction: :after }), from)
 }
 
 pub fn days_before(count: Size, from: EventId) -> Rule {
-  :counted(Period { count, unit: :days, direction: :before }, from)
+  :counted(:period(Period { count, unit: :days, direction: :before }), from)
 }
 
 // The first two rules are for acceptance and closing.

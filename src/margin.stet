@@ -1,6 +1,6 @@
 // Words the notes that stand beside an offer or an office's file.
 import ./conflicts { Conflict }
-import ./counting { Period }
+import ./counting { Period, Window }
 import ./days { Day }
 import ./offer { EventId, Offer, Order, acceptance, closing }
 import ./office { Office }
@@ -84,9 +84,14 @@ fn deadline_note(
   problems = timeline.conflicts[event].map(conflict => describe(offer, timeline, event, conflict))
   status: Status = if problems.is_empty() { :fine } else { :impossible }
   var note = Note { at, status, title, value: days.full(day), problems }
-  if offer.events[event].rule is :counted(period, from) {
-    note.details = ["{period} {offer.events[from].name}"]
-      + adjustments(office, timeline.day_of(from), period, day)
+  if offer.events[event].rule is :counted(offset, from) {
+    workings = match offset {
+      :period(period) => adjustments(office, timeline.day_of(from), period, day)
+      :window(window) => window_details(office, timeline.day_of(from), window)
+    }
+
+    note.details = ["{offset} {offer.events[from].name}"]
+      + workings
       + [trail(offer.chain(event)[1..], link => dated(offer, timeline, link))]
   }
 
@@ -107,6 +112,12 @@ pub fn describe(offer: Offer, timeline: Timeline, event: EventId, conflict: Conf
 
   gap = (timeline.day_of(event) - timeline.day_of(other)).abs()
   "{gap.with_noun("day", "days")} {side} {offer.events[other].name}"
+}
+
+fn window_details(office: Office, event_day: Day, window: Window) -> List<Text> {
+  first =
+    counting.first_day(office, event_day, window) else return ["its first day is off the calendar"]
+  ["first day {days.brief(first)}"] + adjustments(office, event_day, window, first)
 }
 
 // What the office's conventions did, where the date isn't what the bare words suggest.

@@ -134,3 +134,21 @@ test "a window before an undated event has no date and no first day" {
   expect last_note("The final visit is within five days before the appraisal.", tried: february_1)
     == `Final visit: no date | depends on "Appraisal", and the offer doesn't say when that is`
 }
+
+test "a window's first day causes no conflict, however long or short the window is" {
+  (count, detail) = each(
+    (0, "first day Feb 26"),
+    (30, "first day Jan 27"),
+    (9999999, "its first day is off the calendar"),
+  )
+  text = "{closes_february_26} The final visit is within {count} days before closing."
+  parts = last_note(text, tried: february_1).split_text(" | ").map(part => "{part}")
+  expect parts is ["Final visit: Fri Feb 26, 2027", _, shown, "← Closing Feb 26"]
+    and shown == detail
+}
+
+test "a window that opens in a year with no listed holidays is noticed" {
+  offer = wording.read("A visit is within 5 business days before January 5, 2027.").offer
+  timeline = Timeline(offer, winter_office(), Trial { today: day("2026-12-20") })
+  expect timeline.years_without_holidays(offer, winter_office()) == [2026]
+}

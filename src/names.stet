@@ -1,5 +1,5 @@
 // Reads the name of an event, and decides when two names mean the same event.
-import ./words { Span, Token, text_at }
+import ./words { Span, Token, as_written, text_at }
 
 // Names of the same event have the same key.
 pub data Name { text: Text, key: Text, span: Span }
@@ -45,7 +45,7 @@ pub fn read(tokens: [Token], ends_at_to: Bool = false) -> (Name, Size)? {
 pub fn of(tokens: [Token]) -> Name {
   require not tokens.is_empty()
 
-  written = tokens.map(token => token.written).join(" ")
+  written = as_written(tokens)
   Name {
     text: written.first_bytes(1).upper_ascii() + written[written.first_bytes(1).size..],
     key: key_of(tokens),

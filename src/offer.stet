@@ -1,5 +1,5 @@
 // What an offer says about its events, apart from how it's worded.
-import ./counting { Period }
+import ./counting { Offset }
 import ./days { Day }
 
 // An event's position in its offer's list.
@@ -21,12 +21,13 @@ pub table Flaw   | explanation: Str {
   open_ended     | "it doesn't say on or by one day"
   choice         | "it's a choice between dates"
   own_rule       | "its sentence has a counting rule of its own"
+  forbidden      | "it forbids something on those days, and sets no deadline"
   two_deadlines  | "it's given two different deadlines"
 }
 
 pub type Rule =
   | on(Day)
-  | counted(period: Period, from: EventId)
+  | counted(offset: Offset, from: EventId)
   | today    // Acceptance, in an offer that doesn't say when that is.
   | unnamed  // The offer refers to the event, but never says when it is.
   | unclear(Flaw)

@@ -1,7 +1,7 @@
 // Joins the words of each date, length of time and idiom in a sentence into one token.
 import ./counting { Unit }
 import ./numbers
-import ./words { Kind, Token, text_at }
+import ./words { Kind, Token, as_written, text_at }
 import ./written_dates
 
 // Each idiom becomes the one word that it means. Where one starts another, the longer is first.
@@ -29,13 +29,29 @@ const idioms: List<(List<Text>, Text)> = [
   ("earlier of", "whichever"),
 ].map(((idiom, meaning)) => (idiom.words().map(word => "{word}"), "{meaning}"))
 
-pub fn join(sentence: [Token]) -> List<Token> { join_lengths(join_dates_and_idioms(sentence)) }
+// These make a window of a period before an event.
+const window_leads: [Str; 9] = [
+  "within", "during", "at most", "no more than", "not more than", "no earlier than",
+  "not earlier than", "no sooner than", "not sooner than",
+]
+
+const longest_lead = 3
+
+pub fn join(sentence: [Token]) -> List<Token> {
+  join_windows(join_lengths(join_dates_and_idioms(sentence)))
+}
 
 // Whether the token is a date or a length of time.
 pub fn is_timing(token: Token) -> Bool { token.kind is not :word | :mark }
 
+// Where "before" or "after" belongs, for the length at this position.
+pub fn side_position(tokens: [Token], at: Size) -> Size {
+  if text_at(tokens, at + 1) == "period" { at + 2 } else { at + 1 }
+}
+
 fn joined(tokens: [Token], kind: Kind, text: Str = "") -> Token {
-  Token { kind, text, written: text, span: tokens[0].span.through(tokens[tokens.size - 1].span) }
+  span = tokens[0].span.through(tokens[tokens.size - 1].span)
+  Token { kind, text, written: as_written(tokens), span }
 }
 
 fn join_dates_and_idioms(sentence: [Token]) -> List<Token> {
@@ -73,6 +89,36 @@ fn join_lengths(sentence: [Token]) -> List<Token> {
 
   tokens
 }
+
+fn join_windows(sentence: [Token]) -> List<Token> {
+  var tokens = List<Token>()
+  for at, token in sentence {
+    if token.kind is :length(count, unit)
+        and text_at(sentence, side_position(sentence, at)) == "before"
+        and lead_start(tokens, window_leads) is some(start) {
+      lead = tokens.split_off(start)
+      tokens.push(joined(lead + [token], :window(count, unit)))
+    } else {
+      tokens.push(token)
+    }
+  }
+
+  tokens
+}
+
+// If the tokens end with one of these leads, returns the position where it starts. It goes by what
+// was written, since "no earlier than" and "later than" have both become "after".
+fn lead_start(tokens: [Token], leads: [Str]) -> Size? {
+  end = 1 + (try tokens.find_last_where(token => not is_filler(token.text)))
+  for start in max(end - longest_lead, 0)..end {
+    if leads.has(as_written(tokens[start..end]).lower_ascii()) { return start }
+  }
+
+  none
+}
+
+// What can stand between a lead and its length, as in "within a period of five days".
+fn is_filler(word: Str) -> Bool { word is "the" | "a" | "last" | "final" | "period" | "of" }
 
 // If the tokens end with a length of time, returns it with the position where it starts.
 fn length_at_end(tokens: [Token], next: Str) -> (Kind, Size)? {

@@ -5,6 +5,7 @@ fn shown(wording: Str) -> Text {
     .map(token => match token.kind {
       :word | :mark => token.text
       :length(count, unit) => "<{count} {unit.name}>"
+      :window(count, unit) => "<within {count} {unit.name}>"
       :date(day) => "<{days.brief(day)}>"
       :unclear_length(flaw) | :unclear_date(flaw) => "<{flaw.name}>"
     })

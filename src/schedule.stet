@@ -49,7 +49,7 @@ pub fn dates_of(offer: Offer, office: Office, trial: Trial) -> List<Day?> {
         :today => trial.today
         :unnamed | :unclear(_) => none
         :counted(_, from) if not is_settled[from] => continue
-        :counted(period, from) => count_from(office, dates[from], period)
+        :counted(offset, from) => count_from(office, dates[from], offset)
       }
 
       is_tried = event == acceptance and stated is not none and trial.tried is not none
@@ -63,8 +63,8 @@ pub fn dates_of(offer: Offer, office: Office, trial: Trial) -> List<Day?> {
   }
 }
 
-fn count_from(office: Office, event_day: Day?, period: counting.Period) -> Day? {
-  counting.deadline(office, try event_day, period)
+fn count_from(office: Office, event_day: Day?, offset: counting.Offset) -> Day? {
+  counting.due_day(office, try event_day, offset)
 }
 
 pub spec fn follows_rule(
@@ -77,7 +77,7 @@ pub spec fn follows_rule(
   stated: Day? = match offer.events[event].rule {
     :on(day) => day
     :today => trial.today
-    :counted(period, from) if dates[from] is some(day) => counting.deadline(office, day, period)
+    :counted(offset, from) if dates[from] is some(day) => counting.due_day(office, day, offset)
     :counted(..) | :unnamed | :unclear(_) => none
   }
 

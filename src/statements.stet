@@ -1,13 +1,13 @@
 // Reads what a sentence says about when things happen.
-import ./clauses { Clause, subjects }
-import ./counting { Direction, Period, Unit }
+import ./clauses { Clause, forbids, subjects }
+import ./counting { Direction, Offset, Period, Unit }
 import ./days { Day, Weekday }
 import ./names { Name }
 import ./offer { Flaw }
 import ./phrases
 import ./words { Span, Token, text_at }
 
-pub type Timing = on(Day) | from_event(Period, Name) | from_date(Period, Day) | unclear(Flaw)
+pub type Timing = on(Day) | from_event(Offset, Name) | from_date(Offset, Day) | unclear(Flaw)
 
 // `span` is the phrase that gives the timing. A deadline whose task has no name has no subjects.
 pub data Statement { subjects: List<Name>, timing: Timing, span: Span, is_history: Bool = false }
@@ -48,9 +48,16 @@ fn deadlines_in(sentence: [Clause], position: Size) -> List<Statement> {
     has_rival = timing is :from_event(..)
       and end == clause.tokens.size
       and lists_more_events(sentence[position + 1..])
+    is_forbidden = clause.tokens[at].kind is :window(..) and forbids(sentence, position, at)
     found.push(Statement {
       subjects: named,
-      timing: if has_rival { :unclear(:choice) } else { timing },
+      timing: if is_forbidden {
+        :unclear(:forbidden)
+      } else if has_rival {
+        :unclear(:choice)
+      } else {
+        timing
+      },
       span,
       is_history: timing is :on(_) and is_history(clause.tokens[..at], named),
     })
@@ -114,12 +121,12 @@ fn timing_at(tokens: [Token], at: Size) -> (Timing, Size)? {
       (:unclear(:open_ended), 1)
     :date(_) if text_at(tokens, at - 1) is "before" | "after" => (:unclear(:open_ended), 1)
     :date(day) => (:on(day), 1)
-    :length(count, unit) => counted_at(tokens, at, count, unit)
+    :length(count, unit) | :window(count, unit) => counted_at(tokens, at, count, unit)
   }
 }
 
 fn counted_at(tokens: [Token], at: Size, count: Size, unit: Unit) -> (Timing, Size) {
-  side_at = if text_at(tokens, at + 1) == "period" { at + 2 } else { at + 1 }
+  side_at = phrases.side_position(tokens, at)
   side = text_at(tokens, side_at)
   direction: Direction = match side {
     "after" | "from" => :after
@@ -129,9 +136,10 @@ fn counted_at(tokens: [Token], at: Size, count: Size, unit: Unit) -> (Timing, Si
   }
 
   period = Period { count, unit, direction }
+  offset: Offset = if tokens[at].kind is :window(..) { :window(period) } else { :period(period) }
   rest = tokens[side_at + 1..]
   taken = side_at + 1 - at
-  if rest.first()?.kind is some(:date(day)) { return (:from_date(period, day), taken + 1) }
+  if rest.first()?.kind is some(:date(day)) { return (:from_date(offset, day), taken + 1) }
   if rest.first()?.kind is some(:unclear_date(flaw)) { return (:unclear(flaw), taken + 1) }
 
   // In "Seller has five days after inspection to respond", the event ends before "to".
@@ -140,7 +148,7 @@ fn counted_at(tokens: [Token], at: Size, count: Size, unit: Unit) -> (Timing, Si
 
   // A walk-through "within two days of closing" comes before it, but a payment may come after.
   if side == "of" and event.key == "closing" { return (:unclear(:unclear_side), taken + size) }
-  (:from_event(period, event), taken + size)
+  (:from_event(offset, event), taken + size)
 }
 
 // "The inspection is completed" is the inspection, but "the inspection is waived" is another event.

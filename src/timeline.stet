@@ -1,6 +1,7 @@
 // How an offer works out for one acceptance day.
 import time
 import ./conflicts { Conflict, conflicts_of }
+import ./counting
 import ./days { Day }
 import ./offer { EventId, Offer }
 import ./office { Office }
@@ -27,8 +28,12 @@ pub fn Timeline.new(offer: Offer, office: Office, trial: Trial) -> Timeline {
 pub fn Timeline.years_without_holidays(self, offer: Offer, office: Office) -> List<Int> {
   var years = Set<Int>()
   for event, date in @dates {
-    if date is some(day) and offer.source(event) is some(from) {
+    if date is some(day) and offer.events[event].rule is :counted(offset, from) {
       years.extend([year_of(day), year_of(@day_of(from))])
+      if offset is :window(window)
+          and counting.first_day(office, @day_of(from), window) is some(first) {
+        years.add(year_of(first))
+      }
     }
   }
 

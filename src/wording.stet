@@ -105,7 +105,8 @@ fn Reader.knows(self, name: Name) -> Bool {
 }
 
 fn Reader.add_same_day(edit self, relation: Relation) {
-  timing = Timing.from_event(Period { count: 0, unit: :days, direction: :after }, relation.other)
+  timing =
+    Timing.from_event(:period(Period { count: 0, unit: :days, direction: :after }), relation.other)
   @add_deadline(Statement { subjects: [relation.subject], timing, span: relation.span })
 }
 
@@ -122,9 +123,9 @@ fn Reader.rule_for(edit self, timing: Timing) -> Rule {
   match timing {
     :on(day) => :on(day)
     :unclear(flaw) => :unclear(flaw)
-    :from_event(period, name) => :counted(period, @id_of(name))
-    :from_date(period, day) => {
-      :counted(period, @add(Event { name: days.full(day), rule: :on(day), is_history: true }))
+    :from_event(offset, name) => :counted(offset, @id_of(name))
+    :from_date(offset, day) => {
+      :counted(offset, @add(Event { name: days.full(day), rule: :on(day), is_history: true }))
     }
   }
 }

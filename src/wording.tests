@@ -13,7 +13,7 @@ fn understood(wording: Str) -> Text {
 fn shown(events: [Event], event: EventId) -> Text {
   match events[event].rule {
     :on(day) => days.brief(day) + if events[event].is_history { " (history)" } else { "" }
-    :counted(period, from) => "{period} {events[from].name}"
+    :counted(offset, from) => "{offset} {events[from].name}"
     :unclear(flaw) => flaw.name
     :today | :unnamed => panic("a mentioned event has a rule")
   }
@@ -37,6 +37,58 @@ test "one deadline can be worded in many ways" {
     "The inspection dated May 3, 2027 is due 10 days after acceptance.",
   )
   expect understood(wording) == "Inspection: 10 days after Acceptance"
+}
+
+test "a window can be worded in many ways" {
+  wording = each(
+    "Buyer may make a visit during the last five (5) days preceding closing.",
+    "During the five-day period prior to closing, Buyer may make a visit.",
+    "The visit shall occur within a period of five days before closing.",
+    "Visit: No Sooner Than the fifth day before closing.",
+  )
+  expect understood(wording) == "Visit: within 5 days before Closing"
+}
+
+test "a lead makes no window of a period after an event, or of one that it doesn't lead" {
+  lead =
+    each("within", "during the", "at most", "no more than", "no earlier than", "not sooner than")
+  expect understood("The visit is {lead} five days after closing.") == "Visit: 5 days after Closing"
+  expect understood("The visit is {lead} usual hours five days before closing.")
+    == "Visit: 5 days before Closing"
+}
+
+test "a window in which something is forbidden sets no deadline" {
+  ban = each("may not", "shall not", "must not", "cannot", "can not", "will not", "should not")
+  window = "{each("within", "during the", "no more than")} five days before {each("closing", "May 3, 2027")}"
+  wording = each(
+    "Buyer {ban} cancel {window}.",
+    "Buyer {ban} cancel, amend or assign this offer {window}.",
+    "Buyer {ban}, {window}, cancel this offer, and Seller shall keep the deposit.",
+    "Seller {ban} remove the fixtures, which are included, {window}.",
+    "{window} Buyer {ban} cancel.",
+    "{window}, Buyer and Seller {ban} cancel.",
+    "If the loan is approved, {window}, Buyer {ban} cancel.",
+    "Buyer may cancel, but not {window}.",
+  )
+  expect understood(wording).cut(':').1 == " forbidden"
+}
+
+test "forbidding something else leaves a window its deadline" {
+  window = "within five days before closing"
+  wording = each(
+    "Buyer may not assign this offer, and the visit is {window}.",
+    "Buyer may make a visit {window}, and Seller may not refuse.",
+    "Buyer may make a visit {window} which Seller cannot refuse.",
+    "If Seller cannot attend, {window}, Buyer may make a visit.",
+    "The visit may not be waived, but must occur {window}.",
+    "The visit, which may not be waived, is {window}.",
+  )
+  expect understood(wording) == "Visit: within 5 days before Closing"
+}
+
+test "a period that isn't a window keeps its date in a clause that forbids" {
+  timing = each("five days before", "later than five days before", "within five days after")
+  expect understood("The visit may not be {timing} closing.").starts_with("Visit: 5 days")
 }
 
 test "a date can be a deadline, the start of a period or a matter of record" {

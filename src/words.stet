@@ -14,6 +14,7 @@ pub type Kind =
   | word
   | mark
   | length(Size, Unit)
+  | window(Size, Unit)  // A length with its lead, as "within five days" is when "before" follows.
   | unclear_length(Flaw)
   | date(Day)
   | unclear_date(Flaw)
@@ -25,6 +26,8 @@ pub data Token { kind: Kind, text: Text, written: Text, span: Span }
 pub fn text_at(tokens: [Token], at: Int) -> Str {
   if 0 <= at < tokens.size { tokens[at].text } else { "" }
 }
+
+pub fn as_written(tokens: [Token]) -> Text { tokens.map(token => token.written).join(" ") }
 
 // A line break is a mark. Other white space is left out.
 pub fn tokens_of(wording: Str) -> List<Token> {
