@@ -76,7 +76,7 @@ test "a window in which something is forbidden sets no deadline" {
 test "forbidding something else leaves a window its deadline" {
   window = "within five days before closing"
   wording = each(
-    "Buyer may not assign this offer, and the visit is {window}.",
+    "Buyer may not assign this offer, and the visit {each("is", "occurs")} {window}.",
     "Buyer may make a visit {window}, and Seller may not refuse.",
     "Buyer may make a visit {window} which Seller cannot refuse.",
     "If Seller cannot attend, {window}, Buyer may make a visit.",
