@@ -102,9 +102,11 @@ fn list_start(clauses: [Clause], last: Size) -> Size {
 
 // Only one of them may have a verb, as in "Buyer shall complete the inspection and the survey".
 fn is_list_item(item: Clause, last: Clause) -> Bool {
+  timing_at = last.tokens.find_where(token => phrases.is_timing(token)) else 0
   item.is_only_a_name()
     or not item.has_timing()
       and not last.tokens.any(token => is_auxiliary(token.text))
+      and not has_verb(last.tokens[..timing_at])
       and subject(item.tokens)?.span.end == item.tokens.last()?.span.end
 }
 
@@ -142,6 +144,7 @@ fn has_verb(tokens: [Token]) -> Bool {
   tokens.any(token => {
     is_modal(token.text)
       or token.text[..] is "is" | "are" | "has" | "agrees" | "occurs" | "happens" | "takes"
+        | "falls"
   })
 }
 

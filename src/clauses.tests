@@ -43,6 +43,7 @@ test "a list shares one deadline, but a separate clause doesn't" {
     == "inspection+appraisal+survey"
   expect about("Buyer shall complete the inspection and the survey in 3 days")
     == "inspection+survey"
+  expect about("Buyer shall pay the taxes and the fee 3 days after closing occurs") == "taxes+fee"
   verb = each("is due", "must occur", "can occur", "occurs", "happens", "takes place", "falls")
   expect about("Seller shall pay the taxes and the survey {verb} in 3 days") == "survey"
 }
