@@ -124,17 +124,20 @@ pub fn forbids(clauses: [Clause], position: Size, at: Size) -> Bool {
 fn governing_words(clauses: [Clause], position: Size, at: Size) -> [Token] {
   clause = clauses[position]
   if has_verb(clause.tokens[..at]) { return clause.tokens[..at] }
-  if has_verb(clause.tokens) { return clause.tokens }
 
-  is_fronted = at == 0
-    and clauses.get(position + 1) is some(next)
-    and next.joint is :comma
-    and (next.has_main_verb() or clause.joint is not :comma)
+  // Any other verb after the timing may be its event's, as in "before closing occurs".
+  if clause.tokens.any(token => is_modal(token.text)) { return clause.tokens }
+
   earlier = clauses[..position].find_last_where(other => other.has_main_verb())
-  later =
-    clauses[position..].find_where(other => other.has_main_verb()).map(ahead => position + ahead)
-  nearest = if is_fronted { later else earlier } else { earlier else later }
-  clauses[nearest else position].tokens
+  is_fronted = clauses.get(position + 1) is some(next)
+    and next.joint is :comma
+    and (earlier is none or at == 0 and (next.has_main_verb() or clause.joint is not :comma))
+  if is_fronted
+      and clauses[position + 1..].find_where(other => other.has_main_verb()) is some(ahead) {
+    return clauses[position + 1 + ahead].tokens
+  }
+
+  clauses[earlier else position].tokens
 }
 
 // A verb after "which" belongs to an aside.

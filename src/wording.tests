@@ -59,7 +59,7 @@ test "a lead makes no window of a period after an event, or of one that it doesn
 
 test "a window in which something is forbidden sets no deadline" {
   ban = each("may not", "shall not", "must not", "cannot", "can not", "will not", "should not")
-  window = "{each("within", "during the", "no more than")} five days before {each("closing", "May 3, 2027")}"
+  window = "{each("within", "during the", "no more than")} five days before {each("closing", "closing occurs", "May 3, 2027")}"
   wording = each(
     "Buyer {ban} cancel {window}.",
     "Buyer {ban} cancel, amend or assign this offer {window}.",
@@ -79,6 +79,7 @@ test "forbidding something else leaves a window its deadline" {
     "Buyer may not assign this offer, and the visit {each("is", "occurs")} {window}.",
     "Buyer may make a visit {window}, and Seller may not refuse.",
     "Buyer may make a visit {window} which Seller cannot refuse.",
+    "Visit: {window}; Seller may not refuse.",
     "If Seller cannot attend, {window}, Buyer may make a visit.",
     "The visit may not be waived, but must occur {window}.",
     "The visit, which may not be waived, is {window}.",
