@@ -29,6 +29,9 @@
   before a period after an event.
 - "Will not", "should not", "can not" and "but not within" also forbid something in a window. Only the
   verb that the window goes with counts, so another clause may forbid something else.
+- "Shall not be more than five days before", or "earlier than" or "sooner than", is a window too,
+  since it forbids the days outside one.
+- "At least two but no more than five days before" stops short of its event, so it gets no date.
 - A window whose first day would be off the calendar still has its date, and its note says so.
 - A sentence that says "whichever" gets no dates. Nor do the periods in one that mentions weekends,
   holidays, a weekday or "counting", since it may have its own way to count.

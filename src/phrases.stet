@@ -35,6 +35,12 @@ const window_leads: [Str; 9] = [
   "not earlier than", "no sooner than", "not sooner than",
 ]
 
+const outside_leads: [Str; 3] = ["more than", "earlier than", "sooner than"]
+
+const near_leads: [Str; 6] = [
+  "at least", "less than", "fewer than", "later than", "no later than", "not later than",
+]
+
 const longest_lead = 3
 
 pub fn join(sentence: [Token]) -> List<Token> {
@@ -93,17 +99,42 @@ fn join_lengths(sentence: [Token]) -> List<Token> {
 fn join_windows(sentence: [Token]) -> List<Token> {
   var tokens = List<Token>()
   for at, token in sentence {
-    if token.kind is :length(count, unit)
-        and text_at(sentence, side_position(sentence, at)) == "before"
-        and lead_start(tokens, window_leads) is some(start) {
-      lead = tokens.split_off(start)
-      tokens.push(joined(lead + [token], :window(count, unit)))
-    } else {
-      tokens.push(token)
+    tokens.push(token)
+    if counts_back(sentence, at) and window_at_end(tokens) is some((kind, start)) {
+      window = tokens.split_off(start)
+      tokens.push(joined(window, kind))
     }
   }
 
   tokens
+}
+
+// Whether the length at this position is led as in "more than five days before".
+pub fn is_outside_window(tokens: [Token], at: Size) -> Bool {
+  counts_back(tokens, at) and lead_start(tokens[..at], outside_leads) is not none
+}
+
+fn counts_back(tokens: [Token], at: Size) -> Bool {
+  tokens[at].kind is :length(..) and text_at(tokens, side_position(tokens, at)) == "before"
+}
+
+// If the tokens end with a lead and a length, returns their kind with the position where they
+// start.
+fn window_at_end(tokens: [Token]) -> (Kind, Size)? {
+  :length(count, unit) = tokens[tokens.size - 1].kind else return none
+  lead = tokens[..tokens.size - 1]
+  window_start = lead_start(lead, window_leads)
+  start = try (window_start else lead_start(lead, outside_leads))
+  if ends_with_near_limit(lead[..start]) { return (:unclear_length(:unclear_number), start) }
+  (:window(count, unit), try window_start)
+}
+
+// "At least two but no more than five days before closing" doesn't allow the day of closing.
+fn ends_with_near_limit(tokens: [Token]) -> Bool {
+  last = tokens.find_last_where(token => token.text[..] is not "," | "and" | "but" | "or" | "nor")
+    else return false
+  start = number_start(tokens[..last + 1])
+  start <= last and lead_start(tokens[..start], near_leads) is not none
 }
 
 // If the tokens end with one of these leads, returns the position where it starts. It goes by what
@@ -117,8 +148,17 @@ fn lead_start(tokens: [Token], leads: [Str]) -> Size? {
   none
 }
 
-// What can stand between a lead and its length, as in "within a period of five days".
-fn is_filler(word: Str) -> Bool { word is "the" | "a" | "last" | "final" | "period" | "of" }
+// What can stand between a lead and its length, as in "within a period of five days" or "no earlier
+// than noon on the date that is five days".
+fn is_filler(word: Str) -> Bool {
+  word is "the" | "a" | "last" | "final" | "period" | "of" | "on" | "date" | "that" | "which" | "is"
+    or is_time_of_day(word)
+}
+
+// Whether a word could be part of "5:00 p.m." or "noon".
+fn is_time_of_day(word: Str) -> Bool {
+  word is "a" | "p" | "m" | "am" | "pm" | "noon" | "midnight" or word.get(0) is some('0'..='9')
+}
 
 // If the tokens end with a length of time, returns it with the position where it starts.
 fn length_at_end(tokens: [Token], next: Str) -> (Kind, Size)? {

@@ -44,6 +44,7 @@ fn is_abbreviation(word: Str) -> Bool {
 fn is_left_hanging(word: Str) -> Bool {
   word is "," | "the" | "a" | "an" | "and" | "or" | "is" | "are" | "be" | "due" | "shall" | "must"
     or word is "within" | "after" | "before" | "of" | "from" | "prior" | "to" | "than" | "on" | "by"
+    or word is "during" | "most"
     or numbers.is_numeric(word) and not word[0].is_digit()
     or written_dates.month(word) is not none
 }

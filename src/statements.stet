@@ -41,7 +41,11 @@ fn deadlines_in(sentence: [Clause], position: Size) -> List<Statement> {
   var found = List<Statement>(), end = 0
   for at in 0..clause.tokens.size {
     if at < end or is_date_of_a_paper(clause, at) { continue }
-    (timing, size) = timing_at(clause.tokens, at) else continue
+
+    // What may not be done more than five days before closing has to be done within them.
+    is_window = clause.tokens[at].kind is :window(..)
+      or phrases.is_outside_window(clause.tokens, at) and forbids(sentence, position, at)
+    (timing, size) = timing_at(clause.tokens, at, is_window) else continue
     end = at + size
     span = clause.tokens[at].span.through(clause.tokens[end - 1].span)
     named = with_terms(subjects(sentence, position), clause, span)
@@ -113,7 +117,7 @@ fn with_terms(named: [Name], clause: Clause, deadline: Span) -> List<Name> {
 }
 
 // If a timing starts at this position, returns it with the number of tokens that it takes.
-fn timing_at(tokens: [Token], at: Size) -> (Timing, Size)? {
+fn timing_at(tokens: [Token], at: Size, is_window: Bool) -> (Timing, Size)? {
   match tokens[at].kind {
     :word | :mark => none
     :unclear_length(flaw) | :unclear_date(flaw) => (:unclear(flaw), 1)
@@ -121,11 +125,17 @@ fn timing_at(tokens: [Token], at: Size) -> (Timing, Size)? {
       (:unclear(:open_ended), 1)
     :date(_) if text_at(tokens, at - 1) is "before" | "after" => (:unclear(:open_ended), 1)
     :date(day) => (:on(day), 1)
-    :length(count, unit) | :window(count, unit) => counted_at(tokens, at, count, unit)
+    :length(count, unit) | :window(count, unit) => counted_at(tokens, at, count, unit, is_window)
   }
 }
 
-fn counted_at(tokens: [Token], at: Size, count: Size, unit: Unit) -> (Timing, Size) {
+fn counted_at(
+  tokens: [Token],
+  at: Size,
+  count: Size,
+  unit: Unit,
+  is_window: Bool,
+) -> (Timing, Size) {
   side_at = phrases.side_position(tokens, at)
   side = text_at(tokens, side_at)
   direction: Direction = match side {
@@ -136,7 +146,7 @@ fn counted_at(tokens: [Token], at: Size, count: Size, unit: Unit) -> (Timing, Si
   }
 
   period = Period { count, unit, direction }
-  offset: Offset = if tokens[at].kind is :window(..) { :window(period) } else { :period(period) }
+  offset: Offset = if is_window { :window(period) } else { :period(period) }
   rest = tokens[side_at + 1..]
   taken = side_at + 1 - at
   if rest.first()?.kind is some(:date(day)) { return (:from_date(offset, day), taken + 1) }

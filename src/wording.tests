@@ -44,6 +44,10 @@ test "a window can be worded in many ways" {
     "Buyer may make a visit during the last five (5) days preceding closing.",
     "During the five-day period prior to closing, Buyer may make a visit.",
     "The visit shall occur within a period of five days before closing.",
+    "The visit is no earlier than 9:00 a.m. on the fifth day before closing.",
+    "The visit is no earlier than the date that is five days before closing.",
+    "The visit shall not {each("be more", "occur earlier", "take place sooner")} than five days before closing.",
+    "The visit is {each("at most", "during")}\n5 days before closing.",
     "Visit: No Sooner Than the fifth day before closing.",
   )
   expect understood(wording) == "Visit: within 5 days before Closing"
@@ -122,6 +126,8 @@ test "wording that could mean two things isn't guessed at" {
     ("five days after acceptance (excluding weekends)", "own_rule"),
     ("the first Monday ten days after closing", "own_rule"),
     ("five days after acceptance, loan approval or closing", "choice"),
+    ("at least two (2) but no more than five days before closing", "unclear_number"),
+    ("not less than two nor more than five days before closing", "unclear_number"),
     (".5 days after acceptance", "unclear_number"),
   )
   expect understood("Survey is due {timing}.") == "Survey: {flaw}"
@@ -132,6 +138,11 @@ test "an event may be given the same deadline twice, but not two different ones"
     == "Survey: 2 days after Acceptance; Survey: 2 days after Acceptance"
   rest = each(". Survey is on May 3, 2027", " or 5 days before closing", " plus two days")
   expect understood("Survey is 2 days after acceptance{rest}.")
+    == "Survey: two_deadlines; Survey: two_deadlines"
+}
+
+test "a window and a plain period of the same length are two different deadlines" {
+  expect understood("Survey is at least 2 days before closing, and at most 2 days before closing.")
     == "Survey: two_deadlines; Survey: two_deadlines"
 }
 
@@ -197,6 +208,7 @@ test "ordinary prose about events gives them no deadline and no order" {
 const vocabulary = """
   inspection closing acceptance Buyer offer the a is shall has pay close to of due within 2 ten
   hundred May 2027 business days day after before at by not and or , . : ( ) " - é contingent dated
+  during no more than most may cannot which
   """
 
 test "any jumble of contract words can be read" (choices: List<u8>) {
