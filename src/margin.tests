@@ -152,3 +152,12 @@ test "a window that opens in a year with no listed holidays is noticed" {
   timeline = Timeline(offer, winter_office(), Trial { today: day("2026-12-20") })
   expect timeline.years_without_holidays(offer, winter_office()) == [2026]
 }
+
+test "what's counted from a task that's due by closing isn't written to follow closing" {
+  (timing, problem) = each(("due on or before", " | 3 days past Closing"), ("at", ""))
+  text = "Closing is on February 16, 2027. Funding is {timing} closing. Repairs are due 3 days after funding."
+  expect notes_of(text, tried: february_1)[1..] == [
+    "Funding: Tue Feb 16, 2027 | the same day as Closing | ← Closing Feb 16",
+    "Repairs: Fri Feb 19, 2027{problem} | 3 days after Funding | ← Funding Feb 16 ← Closing Feb 16",
+  ]
+}

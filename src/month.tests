@@ -37,3 +37,10 @@ test "when closing moves with acceptance, only some weekdays fail" {
 test "no day fits an offer that has no closing" {
   expect month_of("Inspection is due ten days after acceptance.") == "Jan 8-Feb 8 undated"
 }
+
+test "no day fits a task that's counted past closing from one that's due by then" {
+  timing = each("by", "on or before", "no later than", "within five days before")
+  text = "Closing is February 16, 2027. Funding is due {timing} closing."
+  expect month_of(text) == "Jan 8-Feb 8 fits"
+  expect month_of("{text} Repairs are due 3 days after funding.") == "Jan 8-Feb 8 past_closing"
+}
