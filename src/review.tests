@@ -136,3 +136,50 @@ test "a task in a window is shown the first and last days that it's allowed" (
   expect (note.title[..], note.value, note.status) == ("Visit", days.full(last), :fine)
   expect note.details.has("first day {days.brief(first)}")
 }
+
+// Ways to time a task from an event, and whether each writes it to follow that event.
+const ties: [(Str, Bool); 16] = [
+  ("at", true),
+  ("at noon on the day of", true),
+  ("two days after", true),
+  ("no later than nine days after", true),
+  ("by", false),
+  ("on or before", false),
+  ("at or before", false),
+  ("before or at", false),
+  ("prior to or on", false),
+  ("no later than", false),
+  ("not later than", false),
+  ("by 5:00 p.m. on the day of", false),
+  ("no later than noon on the date of", false),
+  ("one day before", false),
+  ("within five days before", false),
+  ("at most zero days before", false),
+]
+
+test "a task past closing is marked unless its chain is written to follow closing" (
+  chain: [u8; 4],
+  closes: DayOfMonth,
+) {
+  var text = "Closing is on January {closes}, 2027.", from = "closing"
+  for at, choice in chain {
+    text.add(" Task{at} is due {ties[choice % ties.size].0} {from}.")
+    from = "task{at}"
+  }
+
+  // This is further than the chain can have gone back.
+  text.add(" Repairs are due 30 days after {from}.")
+  notes = of_offer(text, "holiday: 2027-01-18", Trial { today: new_year }).notes
+  expect notes.size == chain.size + 2
+
+  // A time of day is only read on the day of closing or acceptance.
+  expect notes.any(note => note.status is :undated)
+    == chain[1..].any(choice => ties[choice % ties.size].0.ends_with(" of"))
+
+  later_days = List.filled_by(90, ahead => days.full(new_year + closes + ahead))
+  (_, follows_closing) = ties[chain[0] % ties.size]
+  for note in notes {
+    expect note.problems.any(problem => problem.ends_with("past Closing"))
+      == (later_days.has(note.value) and not follows_closing)
+  }
+}
