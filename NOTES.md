@@ -1,19 +1,10 @@
 # Notes
 
-## Open questions
-- The spec doesn't say which orders are impossible. We take these: a task after closing, a task
-  before acceptance, a deadline on the wrong side of the event that it's counted from, and a
-  breach of an order that the offer states. Two things on the same day are never out of order.
-- Is a task that's written to follow closing ("possession two days after closing") past closing?
-  We say no. That goes for a task that's at closing, counted forward from it or said to come after
-  it, and for whatever is counted from such a task. Likewise before acceptance.
-- "The coming month" is taken as today through the same date next month, and not as the next
-  calendar month.
-
 ## Rules that must always hold
 1. Every date is the one that I'd get by counting by hand, with my office's conventions and holidays.
 2. A deadline that depends on a circle, or on an event that the offer doesn't name, gets no date.
-3. I'm told of every task that lands past closing or in another impossible order, and of no other.
+3. I'm told of every task that lands past closing, unless I wrote that it belongs there, or in
+   another impossible order, and of no other.
 4. Trying another acceptance day never alters my wording.
 5. If a period or an office rule could mean two things, I get no date, and never a guess.
 6. What I typed isn't lost, and a save doesn't replace someone else's changes, unless I say so.
@@ -21,6 +12,15 @@
    span, which we call its window.
 
 ## Other rules
+- Four orders are impossible: a task after closing, a task before acceptance, a deadline on the wrong
+  side of the event that it's counted from, and a breach of an order that the offer states. Two
+  things on the same day are never out of order.
+- A task is written to follow closing if it's at closing, counted forward from it or said to come
+  after it, and so is whatever is counted from such a task. Likewise before acceptance.
+- A task that's due by closing, or in a window that ends there, isn't written to follow it, unless
+  it's also said to be at closing. "Before or at closing" and "by noon on the day of closing" mean by
+  closing. A task that's due by acceptance, or in a window before it, is written to precede it.
+- "The coming month" is today through the same date next month.
 - A written date, and a deadline on the same day as an event, stay put even on a closed day.
 - Each link of a chain counts from the date before it as that was moved, if it was.
 - A week is seven calendar days. `day one` applies to counts in both directions.

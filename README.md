@@ -47,6 +47,11 @@ that deadline. A circle, an event that the offer never dates, or wording such as
 no date, and the margin says why. It reads by patterns of English, and can miss a phrase or a
 condition on one, so check that each deadline has a note and that the note says what you meant.
 
+A task that lands past closing is marked, unless you wrote that it, or a task that it's counted from,
+is at or after closing. A task that's due "by", "on or before" or "no later than" closing, or in a window
+that ends at closing, has closing's date but isn't written to follow it. So what's counted from it is
+marked if it lands past closing.
+
 ### Windows
 
     Buyer may make a final walk-through      │ ✓ Final walk-through  Fri Feb 26, 2027

@@ -21,6 +21,11 @@ pub fn conflicts_of(offer: Offer, dates: [Day?], event: EventId) -> List<Conflic
       and not offer.events[event].is_history
       and (event == closing or not is_meant_to_be(offer, event, :before, acceptance)))
 
+  // Only wording that puts something at or after closing can excuse a task that lands past it.
+  claim if lands_after(dates, event, closing) and not offer.events[event].is_history {
+    result.has(:past_closing) or puts_something_at_or_after_closing(offer)
+  }
+
   // No stated order is broken without a word.
   claim every order in offer.orders {
     if order.earlier == event and lands_after(dates, event, order.later) {
@@ -89,9 +94,17 @@ fn is_meant_to_be(offer: Offer, event: EventId, side: Direction, landmark: Event
     }
 
     offer.orders.has(order)
-      or offer.events[link].rule is :counted(:period(period), from)
+      or offer.events[link].rule is :counted(offset, from)
         and from == landmark
-        and (period.direction == side or period.count == 0)
+        and (offset.direction() == side or offset is :period(period) and period.count == 0)
+  })
+}
+
+spec fn puts_something_at_or_after_closing(offer: Offer) -> Bool {
+  offer.orders.any(order => order.earlier == closing) or offer.events.any(event => {
+    event.rule is :counted(:period(period), from)
+      and from == closing
+      and (period.count == 0 or period.direction is :after)
   })
 }
 

@@ -27,14 +27,17 @@ pub Period is Shown {
 // As in "within five days before", which allows any day from the end of the count to the event.
 pub type Window = Period where it.direction is :before
 
-// How a task is timed from an event.
-pub type Offset = period(Period) | window(Window)
+// How a task is timed from an event. With `by`, it may be on the event's day or any day before.
+pub type Offset = period(Period) | window(Window) | by
+
+pub const same_day = Period { count: 0, unit: :days, direction: :after }
 
 pub Offset is Shown {
   fn text(self) -> Text {
     match self {
       :period(period) => "{period}"
       :window(window) => if window.count == 0 { "{window}" } else { "within {window}" }
+      :by => "{same_day}"
     }
   }
 }
@@ -42,11 +45,11 @@ pub Offset is Shown {
 pub fn Offset.direction(self) -> Direction {
   match self {
     :period(period) => period.direction
-    :window(_) => :before
+    :window(_) | :by => :before
   }
 }
 
-// A task's date. In a window that's the last day allowed, even if the office is closed.
+// A task's date. If it may be done up to its event, that's the event's day, even a closed one.
 pub fn due_day(office: Office, event_day: Day, offset: Offset) -> Day? {
   claim if offset is :period(period) {
     result == deadline(office, event_day, period)
@@ -56,7 +59,7 @@ pub fn due_day(office: Office, event_day: Day, offset: Offset) -> Day? {
 
   match offset {
     :period(period) => deadline(office, event_day, period)
-    :window(_) => event_day
+    :window(_) | :by => event_day
   }
 }
 

@@ -88,6 +88,7 @@ fn deadline_note(
     workings = match offset {
       :period(period) => adjustments(office, timeline.day_of(from), period, day)
       :window(window) => window_details(office, timeline.day_of(from), window)
+      :by => []
     }
 
     note.details = ["{offset} {offer.events[from].name}"]

@@ -161,3 +161,16 @@ test "what's counted from a task that's due by closing isn't written to follow c
     "Repairs: Fri Feb 19, 2027{problem} | 3 days after Funding | ← Funding Feb 16 ← Closing Feb 16",
   ]
 }
+
+test "a task that's due both by closing and at closing is at closing" {
+  (first, second) = each(("by", "at"), ("at", "by"))
+  funding = "Funding is due {first} closing. Funding is due {second} closing."
+  expect last_note("{closes_february_26} {funding} Repairs are due 3 days after funding.")
+    .starts_with("Repairs: Mon Mar 1, 2027 | 3 days after Funding")
+}
+
+test "what's due by acceptance, or in a window before it, is written to precede acceptance" {
+  timing = each("by", "within five days before")
+  expect last_note("Disclosure is due {timing} acceptance. The survey is 2 days before disclosure.")
+    .starts_with("Survey: Wed Jan 6, 2027 | 2 days before Disclosure")
+}

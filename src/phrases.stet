@@ -9,6 +9,10 @@ const idioms: List<(List<Text>, Text)> = [
   ("on or before", "by"),
   ("at or before", "by"),
   ("on or prior to", "by"),
+  ("before or on", "by"),
+  ("before or at", "by"),
+  ("prior to or on", "by"),
+  ("prior to or at", "by"),
   ("no later than", "by"),
   ("not later than", "by"),
   ("on or after", "after"),
@@ -156,7 +160,7 @@ fn is_filler(word: Str) -> Bool {
 }
 
 // Whether a word could be part of "5:00 p.m." or "noon".
-fn is_time_of_day(word: Str) -> Bool {
+pub fn is_time_of_day(word: Str) -> Bool {
   word is "a" | "p" | "m" | "am" | "pm" | "noon" | "midnight" or word.get(0) is some('0'..='9')
 }
 

@@ -3,6 +3,7 @@
 // event.
 import ./clauses { Clause, subjects }
 import ./names { Name }
+import ./phrases
 import ./statements { means_done }
 import ./words { Span, Token, text_at }
 
@@ -60,6 +61,7 @@ fn has_main_verb(lead: [Token]) -> Bool {
 
 fn side_of(word: Str, lead: [Token]) -> Side? {
   side: Side = match word {
+    "on" if ends_with_by_a_time(lead) => :by
     "at" | "on" | "upon" => :same_day
     "by" => :by
     "before" => :before
@@ -73,6 +75,11 @@ fn side_of(word: Str, lead: [Token]) -> Side? {
     :after => :before
     :same_day | :by => none
   }
+}
+
+// As in "due by noon on the day of closing".
+fn ends_with_by_a_time(lead: [Token]) -> Bool {
+  lead.last_where(token => not phrases.is_time_of_day(token.text))?.text == "by"
 }
 
 fn is_direct(lead: [Token], subject: Name) -> Bool {

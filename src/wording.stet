@@ -1,6 +1,6 @@
 // Turns an offer's wording into its events, and notes where each is mentioned.
 import ./clauses { clauses_of }
-import ./counting { Period }
+import ./counting { Offset, same_day }
 import ./days
 import ./names { Name }
 import ./offer { Event, EventId, Offer, Order, Rule, acceptance, closing }
@@ -72,9 +72,14 @@ fn Reader.add_deadline(edit self, statement: Statement) {
       (known.rule, known.is_history) = (rule, statement.is_history)
     } else {
       known.is_history = known.is_history and statement.is_history
-      if known.rule != rule { known.rule = :unclear(:two_deadlines) }
+      known.rule = if restates(rule, known.rule) { rule } else { :unclear(:two_deadlines) }
     }
   }
+}
+
+// "At closing" gives the same deadline as an earlier "by closing", and says more.
+fn restates(rule: Rule, earlier: Rule) -> Bool {
+  rule == earlier or earlier is :counted(:by, from) and rule == :counted(:period(same_day), from)
 }
 
 fn Reader.add_relations(edit self, take ties: List<Relation>) {
@@ -105,8 +110,8 @@ fn Reader.knows(self, name: Name) -> Bool {
 }
 
 fn Reader.add_same_day(edit self, relation: Relation) {
-  timing =
-    Timing.from_event(:period(Period { count: 0, unit: :days, direction: :after }), relation.other)
+  offset: Offset = if relation.side is :by { :by } else { :period(same_day) }
+  timing = Timing.from_event(offset, relation.other)
   @add_deadline(Statement { subjects: [relation.subject], timing, span: relation.span })
 }
 
