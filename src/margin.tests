@@ -174,3 +174,14 @@ test "what's due by acceptance, or in a window before it, is written to precede 
   expect last_note("Disclosure is due {timing} acceptance. The survey is 2 days before disclosure.")
     .starts_with("Survey: Wed Jan 6, 2027 | 2 days before Disclosure")
 }
+
+test "a task that's due by closing isn't excused by what it's counted from" {
+  rest = each(
+    "Closing is 3 days before possession. Funding is due by closing.",
+    "Closing is 3 days before possession. Funding is within five days before closing.",
+    "{closes_february_26} Funding is 3 days before possession, and no later than closing.",
+  )
+  text = "Possession is on March 1, 2027. Possession is after closing. {rest}"
+  expect last_note("{text} Repairs are due 3 days after funding.")
+    .starts_with("Repairs: Mon Mar 1, 2027 | 3 days past Closing |")
+}

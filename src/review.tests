@@ -160,8 +160,11 @@ const ties: [(Str, Bool); 16] = [
 test "a task past closing is marked unless its chain is written to follow closing" (
   chain: [u8; 4],
   closes: DayOfMonth,
+  is_closing_counted: Bool,
 ) {
-  var text = "Closing is on January {closes}, 2027.", from = "closing"
+  date = "on January {closes}, 2027"
+  closing = if is_closing_counted { "at possession" } else { date }
+  var text = "Possession is {date}, and is after closing. Closing is {closing}.", from = "closing"
   for at, choice in chain {
     text.add(" Task{at} is due {ties[choice % ties.size].0} {from}.")
     from = "task{at}"
@@ -170,7 +173,7 @@ test "a task past closing is marked unless its chain is written to follow closin
   // This is further than the chain can have gone back.
   text.add(" Repairs are due 30 days after {from}.")
   notes = of_offer(text, "holiday: 2027-01-18", Trial { today: new_year }).notes
-  expect notes.size == chain.size + 2
+  expect notes.size == chain.size + 4
 
   // A time of day is only read on the day of closing or acceptance.
   expect notes.any(note => note.status is :undated)
