@@ -1,5 +1,11 @@
 # Notes
 
+## Open questions
+- Is a task that's said to be both at closing and by closing written to follow closing? We say yes,
+  so what's counted from it isn't marked.
+- "During the day before closing" is a window by the rule in README.md, so it gets closing's own day.
+  Should it mean just the day before?
+
 ## Rules that must always hold
 1. Every date is the one that I'd get by counting by hand, with my office's conventions and holidays.
 2. A deadline that depends on a circle, or on an event that the offer doesn't name, gets no date.
@@ -17,9 +23,10 @@
   things on the same day are never out of order.
 - A task is written to follow closing if it's at closing, counted forward from it or said to come
   after it, and so is whatever is counted from such a task. Likewise before acceptance.
-- A task that's due by closing, or in a window that ends there, isn't written to follow it, unless
-  it's also said to be at closing. "Before or at closing" and "by noon on the day of closing" mean by
-  closing. A task that's due by acceptance, or in a window before it, is written to precede it.
+- A task that's due by closing, or in a window that ends there, isn't written to follow it, whatever
+  it or closing is counted from. Nor is one that's counted back from closing or said to come before it.
+- "Before or at closing" and "by noon on the day of closing" mean by closing.
+- A task that's due by acceptance, or in a window before it, is written to precede it.
 - "The coming month" is today through the same date next month.
 - A written date, and a deadline on the same day as an event, stay put even on a closed day.
 - Each link of a chain counts from the date before it as that was moved, if it was.

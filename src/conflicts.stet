@@ -26,6 +26,18 @@ pub fn conflicts_of(offer: Offer, dates: [Day?], event: EventId) -> List<Conflic
     result.has(:past_closing) or puts_something_at_or_after_closing(offer)
   }
 
+  // Nor is it excused by being counted from a task that's due by closing, or in a window before it.
+  claim if lands_after(dates, event, closing)
+      and not offer.events[event].is_history
+      and offer.events[event].rule is :counted(_, task)
+      and task != closing
+      and offer.events[task].rule is :counted(:by | :window(_), end)
+      and end == closing {
+    result.has(:past_closing)
+      or offer.orders.has(Order { earlier: closing, later: event })
+      or offer.orders.has(Order { earlier: closing, later: task })
+  }
+
   // No stated order is broken without a word.
   claim every order in offer.orders {
     if order.earlier == event and lands_after(dates, event, order.later) {
@@ -87,17 +99,26 @@ fn is_later(date: Day?, other: Day?) -> Bool {
 // Whether the wording itself puts the event, or one that it's counted from, on that side of the
 // landmark, as in "possession is two days after closing".
 fn is_meant_to_be(offer: Offer, event: EventId, side: Direction, landmark: EventId) -> Bool {
-  offer.chain(event).any(link => {
-    order = match side {
-      :after => Order { earlier: landmark, later: link }
-      :before => Order { earlier: link, later: landmark }
-    }
+  for link in offer.chain(event) {
+    if is_put(offer, link, side, landmark) { return true }
 
-    offer.orders.has(order)
-      or offer.events[link].rule is :counted(offset, from)
-        and from == landmark
-        and (offset.direction() == side or offset is :period(period) and period.count == 0)
-  })
+    // What's due by closing doesn't follow it, whatever it's counted from.
+    if landmark == closing and is_put(offer, link, :before, closing) { return false }
+  }
+
+  false
+}
+
+fn is_put(offer: Offer, event: EventId, side: Direction, landmark: EventId) -> Bool {
+  order = match side {
+    :after => Order { earlier: landmark, later: event }
+    :before => Order { earlier: event, later: landmark }
+  }
+
+  offer.orders.has(order)
+    or offer.events[event].rule is :counted(offset, from)
+      and from == landmark
+      and (offset.direction() == side or offset is :period(period) and period.count == 0)
 }
 
 spec fn puts_something_at_or_after_closing(offer: Offer) -> Bool {

@@ -43,6 +43,8 @@ pub Offset is Shown {
 }
 
 pub fn Offset.direction(self) -> Direction {
+  claim (result is :after) == (self is :period(period) and period.direction is :after)
+
   match self {
     :period(period) => period.direction
     :window(_) | :by => :before
