@@ -54,9 +54,10 @@ marked if it lands past closing.
 
 ### Windows
 
-    Buyer may make a final walk-through      │ ✓ Final walk-through  Fri Feb 26, 2027
-    within 5 days prior to closing.          │   within 5 days before Closing
+    Buyer may make a walk-through within 5   │ ✓ Walk-through     Fri Feb 26, 2027
+    days prior to closing.                   │   within 5 days before Closing
                                              │   first day Feb 21
+                                             │   ← Closing Feb 26
 
 A period before an event or a date is a *window*, a span of days that ends there, if it's led by
 "within", "during", "no more than", "at most", "no earlier than" or "no sooner than", also with "not"
@@ -70,9 +71,9 @@ for "no".
 
 The rule has limits. Only the last day is checked, so a conflict may be marked that you could avoid by
 doing the task earlier in its window. And it goes by the words above: "up to five days before" and "in
-the five days before" are read as plain "five days before", and "neither party may" isn't seen to
-forbid. Plain "five days before", "at least", "no later than" and all periods after an event give the
-one day on which the count ends, moved off a closed day as the office says.
+the five days before" are read as plain "five days before", and "can't" and "neither party may" aren't
+seen to forbid. Plain "five days before", "at least", "no later than" and all periods after an event
+give the one day on which the count ends, moved off a closed day as the office says.
 
 ## The office's file
 
@@ -92,16 +93,20 @@ These are proved, of the deadlines and conventions as they were read:
 - Each date is the one that the conventions and holidays give, counted from the date before it in
   its chain. If neither `closed day` line says `stay`, no deadline a day or more from its event
   lands on a closed day.
+- A task in a window has its event's date. The window's first day is where the count back ends, unmoved,
+  and is never after that date.
 - Nothing that depends on a circle, an unnamed event or wording found unclear gets a date.
 - Each task past closing or before acceptance is found, unless it's written to be there, and so is
   each broken order. Each conflict that's found is true of the dates.
+- A task past closing that's counted straight from one due by closing, or in a window that ends there,
+  is found, unless one of the two is said to come after closing.
 - A day's verdict in the calendar is that all fits exactly when every event has a date and no conflict.
 - The calendar, where acceptance days are tried, never changes the wording or the office's file.
 - An office's file gives no conventions to count by exactly when one of its lines is marked as a mistake.
 
-These are only tested: reading the wording and the office's lines, which weekday a date is, which
-tasks are written to follow closing or precede acceptance, which days the calendar covers, what the
-screen shows, and editing and saving.
+These are only tested: reading the wording (including what's a window, and what forbids) and the office's
+lines, which weekday a date is, which other tasks are written to follow closing or precede acceptance,
+which days the calendar covers, what the screen shows, and editing and saving.
 
 ## The code
 

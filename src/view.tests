@@ -55,6 +55,19 @@ test "the margin keeps up with each key" {
   expect not desk.press(backspace).contains("Jan 19")
 }
 
+test "a window's note shows its last day and its first" {
+  var desk = Desk(
+    "Closing is on February 26, 2027.\nBuyer may make a final walk-through within 5 days prior to closing."
+  )
+  expect desk.press("").lines()[3..8].map(line => line.trim()).join("\n") == """
+    within 5 days prior to closing.          │ ✓ Final walk-through
+    │                    Fri Feb 26, 2027
+    │   within 5 days before Closing
+    │   first day Feb 21
+    │   ← Closing Feb 26
+    """
+}
+
 test "a change to the office's rules changes the dates, and a mistake there removes them" {
   var desk = Desk("Inspection is due ten days after acceptance.")
   expect desk.press("{ctrl_o}days: business\r{ctrl_o}").contains("Mon Jan 25, 2027")
