@@ -1,6 +1,9 @@
 # Notes
 
 ## Open questions
+- Should "in the five days before closing" and "less than five days before closing" be windows? They
+  aren't among the owner's words for one, so they're read as plain "five days before", and rule 7
+  doesn't reach them.
 - Is a task that's said to be both at closing and by closing written to follow closing? We say yes,
   so what's counted from it isn't marked.
 - "During the day before closing" is a window by the rule in README.md, so it gets closing's own day.
