@@ -38,29 +38,22 @@ pub fn conflicts_of(offer: Offer, dates: [Day?], event: EventId) -> List<Conflic
       or offer.orders.has(Order { earlier: closing, later: task })
   }
 
-  // No stated order is broken without a word.
-  claim every order in offer.orders {
-    if order.earlier == event and lands_after(dates, event, order.later) {
-      result.has(:later_than(order.later))
-    }
+  // It's too late for another event exactly when it lands after one that it has to precede.
+  claim every other: EventId {
+    result.has(:later_than(other))
+      == (lands_after(dates, event, other)
+        and (offer.orders.has(Order { earlier: event, later: other })
+          or is_counted(offer, event, :before, other)))
   }
 
-  // A deadline on the wrong side of the event that it's counted from is reported.
-  claim if offer.events[event].rule is :counted(offset, from) {
-    match offset.direction() {
-      :after => not lands_after(dates, from, event) or result.has(:earlier_than(from))
-      :before => not lands_after(dates, event, from) or result.has(:later_than(from))
-    }
+  // It's too early for another exactly when it lands before the one that it's counted forward from.
+  claim every other: EventId {
+    result.has(:earlier_than(other))
+      == (lands_after(dates, other, event) and is_counted(offer, event, :after, other))
   }
 
-  // What's reported is true of the dates.
-  claim every conflict in result {
-    match conflict {
-      :later_than(other) => lands_after(dates, event, other)
-      :earlier_than(other) => lands_after(dates, other, event)
-      :past_closing | :before_acceptance => true
-    }
-  }
+  // Nothing is reported twice.
+  claim every conflict in result { result.count_of(conflict) == 1 }
 
   var found = List<Conflict>()
   if not offer.events[event].is_history {
@@ -119,6 +112,14 @@ fn is_put(offer: Offer, event: EventId, side: Direction, landmark: EventId) -> B
     or offer.events[event].rule is :counted(offset, from)
       and from == landmark
       and (offset.direction() == side or offset is :period(period) and period.count == 0)
+}
+
+// A task that's due by an event, or in a window that ends there, is counted back from it.
+spec fn is_counted(offer: Offer, event: EventId, side: Direction, from: EventId) -> Bool {
+  offer.events[event].rule is :counted(offset, source) and source == from and match offset {
+    :period(period) => period.direction == side
+    :window(_) | :by => side is :before
+  }
 }
 
 spec fn puts_something_at_or_after_closing(offer: Offer) -> Bool {
