@@ -29,7 +29,8 @@
 - A task that's due by closing, or in a window that ends there, isn't written to follow it, whatever
   it or closing is counted from. Nor is one that's counted back from closing or said to come before it.
 - "Before or at closing" and "by noon on the day of closing" mean by closing.
-- A task that's due by acceptance, or in a window before it, is written to precede it.
+- A task that's due by acceptance, or in a window before it, is written to precede it. One that's
+  counted forward from acceptance or said to come after it isn't, whatever it or acceptance is counted from.
 - "The coming month" is today through the same date next month.
 - A written date, and a deadline on the same day as an event, stay put even on a closed day.
 - Each link of a chain counts from the date before it as that was moved, if it was.

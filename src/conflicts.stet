@@ -92,11 +92,13 @@ fn is_later(date: Day?, other: Day?) -> Bool {
 // Whether the wording itself puts the event, or one that it's counted from, on that side of the
 // landmark, as in "possession is two days after closing".
 fn is_meant_to_be(offer: Offer, event: EventId, side: Direction, landmark: EventId) -> Bool {
+  other_side: Direction = if side is :after { :before } else { :after }
   for link in offer.chain(event) {
     if is_put(offer, link, side, landmark) { return true }
 
-    // What's due by closing doesn't follow it, whatever it's counted from.
-    if landmark == closing and is_put(offer, link, :before, closing) { return false }
+    // What's due by closing doesn't follow it, whatever it's counted from. Nor does what follows
+    // acceptance precede it.
+    if is_put(offer, link, other_side, landmark) { return false }
   }
 
   false

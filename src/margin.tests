@@ -185,3 +185,13 @@ test "a task that's due by closing isn't excused by what it's counted from" {
   expect last_note("{text} Repairs are due 3 days after funding.")
     .starts_with("Repairs: Mon Mar 1, 2027 | 3 days past Closing |")
 }
+
+test "a task that follows acceptance isn't excused by what it's counted from" {
+  rest = each(
+    "Acceptance is 3 days after disclosure. Closing is 11 days after acceptance.",
+    "Closing is 14 days after disclosure. Closing is after acceptance.",
+  )
+  text = "Disclosure is on January 5, 2027. Disclosure is before acceptance. {rest}"
+  expect last_note("{text} The survey is 13 days before closing.")
+    .starts_with("Survey: Wed Jan 6, 2027 | 2 days before Acceptance |")
+}
