@@ -1,4 +1,6 @@
 // Finds the deadlines that land in an impossible order.
+part proofs/conflicts
+
 import ./counting { Direction }
 import ./days { Day }
 import ./offer { EventId, Offer, Order, acceptance, closing }
@@ -15,11 +17,11 @@ pub fn conflicts_of(offer: Offer, dates: [Day?], event: EventId) -> List<Conflic
   claim result.has(:past_closing)
     == (lands_after(dates, event, closing)
       and not offer.events[event].is_history
-      and not is_meant_to_be(offer, event, :after, closing))
+      and not is_written_to_be(offer, event, :after, closing))
   claim result.has(:before_acceptance)
     == (lands_after(dates, acceptance, event)
       and not offer.events[event].is_history
-      and (event == closing or not is_meant_to_be(offer, event, :before, acceptance)))
+      and (event == closing or not is_written_to_be(offer, event, :before, acceptance)))
 
   // Only wording that puts something at or after closing can excuse a task that lands past it.
   claim if lands_after(dates, event, closing) and not offer.events[event].is_history {
@@ -92,13 +94,30 @@ fn is_later(date: Day?, other: Day?) -> Bool {
 // Whether the wording itself puts the event, or one that it's counted from, on that side of the
 // landmark, as in "possession is two days after closing".
 fn is_meant_to_be(offer: Offer, event: EventId, side: Direction, landmark: EventId) -> Bool {
+  require event < offer.events.size
+  claim result == is_written_to_be(offer, event, side, landmark)
+
   other_side: Direction = if side is :after { :before } else { :after }
-  for link in offer.chain(event) {
+  chain = offer.chain(event)
+  for at, link in chain {
+    invariant every passed in chain[..at] { is_silent(offer, passed, landmark) }
+    invariant if at < chain.size {
+      is_written_to_be(offer, event, side, landmark)
+        == is_written_to_be(offer, chain[at], side, landmark)
+    }
+
+    proof one_link(offer, link, side, landmark)
     if is_put(offer, link, side, landmark) { return true }
 
     // What's due by closing doesn't follow it, whatever it's counted from. Nor does what follows
     // acceptance precede it.
     if is_put(offer, link, other_side, landmark) { return false }
+  }
+
+  prove every links: Links {
+    not is_written_within(offer, event, side, landmark, links.count)
+  } by {
+    silent_chain(offer, chain, event, side, landmark, links.count)
   }
 
   false
@@ -116,12 +135,51 @@ fn is_put(offer: Offer, event: EventId, side: Direction, landmark: EventId) -> B
       and (offset.direction() == side or offset is :period(period) and period.count == 0)
 }
 
+// The rest says what the wording means, for the claims above. It calls none of the code.
+
+spec data Links { count: Int }
+
+spec fn is_written_to_be(offer: Offer, event: EventId, side: Direction, landmark: EventId) -> Bool {
+  any links: Links { is_written_within(offer, event, side, landmark, links.count) }
+}
+
+// A task is written to be on a side of the landmark if its own wording says so. If that says
+// nothing of the landmark, it goes by the event that it's counted from, up to `links` times.
+spec fn is_written_within(
+  offer: Offer,
+  event: EventId,
+  side: Direction,
+  landmark: EventId,
+  links: Int,
+) -> Bool {
+  if not is_silent(offer, event, landmark) { return says(offer, event, side, landmark) }
+  links > 0
+    and offer.events.get(event)?.rule is some(:counted(_, from))
+    and is_written_within(offer, from, side, landmark, links - 1)
+}
+
+spec fn is_silent(offer: Offer, event: EventId, landmark: EventId) -> Bool {
+  not says(offer, event, :after, landmark) and not says(offer, event, :before, landmark)
+}
+
+// A task that's at the landmark, as in "at closing", counts as being on both sides of it.
+spec fn says(offer: Offer, event: EventId, side: Direction, landmark: EventId) -> Bool {
+  (earlier, later) = if side is :after { (landmark, event) } else { (event, landmark) }
+  offer.orders.has(Order { earlier, later })
+    or is_counted(offer, event, side, landmark)
+    or offer.events.get(event)?.rule is some(:counted(:period(period), from))
+      and from == landmark
+      and period.count == 0
+}
+
 // A task that's due by an event, or in a window that ends there, is counted back from it.
 spec fn is_counted(offer: Offer, event: EventId, side: Direction, from: EventId) -> Bool {
-  offer.events[event].rule is :counted(offset, source) and source == from and match offset {
-    :period(period) => period.direction == side
-    :window(_) | :by => side is :before
-  }
+  offer.events.get(event)?.rule is some(:counted(offset, source))
+    and source == from
+    and match offset {
+      :period(period) => period.direction == side
+      :window(_) | :by => side is :before
+    }
 }
 
 spec fn puts_something_at_or_after_closing(offer: Offer) -> Bool {
