@@ -1,7 +1,7 @@
 // Tries every acceptance day in the coming month.
 import time
 import ./days { Day }
-import ./offer { EventId, Offer }
+import ./offer { EventId, Offer, acceptance }
 import ./office { Office }
 import ./schedule { Trial }
 import ./timeline { Timeline }
@@ -21,12 +21,26 @@ pub data Stretch { first: Day, last: Day, verdict: Verdict }
 
 // The same date next month, or that month's last day if it's too short.
 pub fn last_day(today: Day) -> Day {
+  claim is_a_month_later(time.Date.from_day_number(today), time.Date.from_day_number(result))
+
   (time.Date.from_day_number(today).plus_months(1)
     else panic("the clock is near the year 10000")).day_number()
 }
 
 // Returns a timeline for each day from today through `last_day`.
 pub fn try_each_day(offer: Offer, office: Office, today: Day) -> List<Timeline> {
+  claim result.size == last_day(today) - today + 1
+
+  // Each is the timeline that the margin would have, with that day tried.
+  claim every ahead, timeline in result {
+    timeline == Timeline(offer, office, Trial { today, tried: today + ahead })
+  }
+
+  // No day is judged by another day's acceptance.
+  claim every ahead, timeline in result {
+    if timeline.dates[acceptance] is some(accepted) { accepted == today + ahead }
+  }
+
   List.filled_by(last_day(today) - today + 1, ahead => Timeline(offer, office, Trial {
     today,
     tried: today + ahead,
@@ -35,9 +49,21 @@ pub fn try_each_day(offer: Offer, office: Office, today: Day) -> List<Timeline> 
 
 pub fn verdict_of(timeline: Timeline) -> Verdict {
   require timeline.conflicts.size == timeline.dates.size
-  claim every event in 0..timeline.dates.size {
-    result.past_closing.has(event) == timeline.conflicts[event].has(:past_closing)
+
+  // Each list has just the events whose worst trouble is of its kind.
+  claim every event: EventId {
+    result.past_closing.has(event) == (trouble(timeline, event) is :past_closing)
+      and result.out_of_order.has(event) == (trouble(timeline, event) is :out_of_order)
+      and result.undated.has(event) == (trouble(timeline, event) is :undated)
   }
+
+  // A day is marked by the worst trouble that any event has.
+  claim every event in 0..timeline.dates.size {
+    Int(result.outcome()) <= Int(trouble(timeline, event))
+  }
+
+  claim result.outcome() is :fits
+    or any event in 0..timeline.dates.size { trouble(timeline, event) == result.outcome() }
 
   // A day is never said to fit while anything is undated or out of order.
   claim (result.outcome() is :fits) == every event in 0..timeline.dates.size {
@@ -66,6 +92,20 @@ pub fn Verdict.outcome(self) -> Outcome {
 
 // `verdicts` starts with today's.
 pub fn stretches(today: Day, verdicts: [Verdict]) -> List<Stretch> {
+  // The stretches cover every day once, in order.
+  claim result.is_empty() == verdicts.is_empty()
+  claim if result.first() is some(first) { first.first == today }
+  claim if result.last() is some(last) { last.last == today + verdicts.size - 1 }
+  claim every at in 1..result.size { result[at].first == result[at - 1].last + 1 }
+
+  // Each has the verdict of every one of its days, and is as long as it can be.
+  claim every stretch in result {
+    today <= stretch.first <= stretch.last < today + verdicts.size
+      and every day in stretch.first..=stretch.last { verdicts[day - today] == stretch.verdict }
+  }
+
+  claim every at in 1..result.size { result[at].verdict != result[at - 1].verdict }
+
   var found = List<Stretch>()
   for ahead, verdict in verdicts {
     if ahead > 0 and verdict == verdicts[ahead - 1] {
@@ -76,4 +116,17 @@ pub fn stretches(today: Day, verdicts: [Verdict]) -> List<Stretch> {
   }
 
   found
+}
+
+spec fn is_a_month_later(date: time.Date, later: time.Date) -> Bool {
+  (later.year, later.month)
+      == if date.month == 12 { (date.year + 1, 1) } else { (date.year, date.month + 1) }
+    and later.day == min(date.day, time.month_length(later.year, later.month))
+}
+
+spec fn trouble(timeline: Timeline, event: Int) -> Outcome {
+  conflicts = timeline.conflicts.get(event) else return :fits
+  if conflicts.has(:past_closing) { return :past_closing }
+  if conflicts.size > 0 { return :out_of_order }
+  if timeline.dates.get(event) is some(none) { :undated } else { :fits }
 }
