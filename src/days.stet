@@ -8,7 +8,20 @@ pub type Day = time.DayNumber
 pub type Weekday = monday | tuesday | wednesday | thursday | friday | saturday | sunday
 
 // Day 0 was a Thursday.
-pub fn weekday(day: Day) -> Weekday { Weekday.all[(day + 3).floor_mod(7)] }
+pub fn weekday(day: Day) -> Weekday {
+  // It's the weekday that the standard library's calendar gives, which numbers them from Monday.
+  claim time.Date.from_day_number(day).weekday() == match result {
+    :monday => 1
+    :tuesday => 2
+    :wednesday => 3
+    :thursday => 4
+    :friday => 5
+    :saturday => 6
+    :sunday => 7
+  }
+
+  Weekday.all[(day + 3).floor_mod(7)]
+}
 
 pub fn format(pattern: Str, day: Day) -> Text {
   zone.format(pattern, time.Date.from_day_number(day).start_of_day())

@@ -6,7 +6,7 @@ import ./offer { EventId, Offer, Order, acceptance, closing }
 import ./office { Office }
 import ./office_file { OfficeFile }
 import ./timeline { Timeline }
-import ./wording { Reading }
+import ./wording { Mention, Reading }
 
 // Each earlier link has a note of its own, so a very long chain can be picked up there.
 const max_links_shown = 12
@@ -36,6 +36,10 @@ pub fn for_offer(
   timeline: Timeline,
   is_trial: Bool,
 ) -> List<Note> {
+  // Each phrase has a note, which says what the timeline has for it.
+  claim result.size == reading.mentions.size
+  claim every at, mention in reading.mentions { reports(result[at], mention, timeline) }
+
   reading.mentions.map(mention => match mention.topic {
     :order(order) => order_note(reading.offer, timeline, order, mention.span.start)
     :deadline(event) => {
@@ -171,4 +175,33 @@ fn dated(offer: Offer, timeline: Timeline, event: EventId) -> Text {
 
 fn closed_day(office: Office, day: Day) -> Text {
   office.holidays.get(day) else days.format("a %A", day)
+}
+
+pub spec fn reports(note: Note, mention: Mention, timeline: Timeline) -> Bool {
+  note.at == mention.span.start and match mention.topic {
+    :deadline(event) => reports_deadline(note, event, timeline)
+    :order(order) => reports_order(note, order, timeline)
+  }
+}
+
+spec fn reports_deadline(note: Note, event: EventId, timeline: Timeline) -> Bool {
+  some(some(day)) =
+    timeline.dates.get(event) else return note.status is :undated and note.value == "no date"
+  conflicts = timeline.conflicts.get(event) else return false
+  note.value == days.full(day)
+    and note.problems.size == conflicts.size
+    and note.status == if conflicts.size == 0 { :fine } else { :impossible }
+}
+
+spec fn reports_order(note: Note, order: Order, timeline: Timeline) -> Bool {
+  (some(some(_)), some(some(_))) = (
+    timeline.dates.get(order.earlier),
+    timeline.dates.get(order.later),
+  ) else return note.status is :undated and note.value == "not checked"
+  conflicts = timeline.conflicts.get(order.earlier) else return false
+  if conflicts.has(:later_than(order.later)) {
+    note.status is :impossible and note.value == "out of order"
+  } else {
+    note.status is :fine and note.value == "in order"
+  }
 }

@@ -24,6 +24,22 @@ pub fn of_office(office_text: Str) -> Review {
 }
 
 pub fn of_offer(text: Str, office_text: Str, trial: Trial) -> Review {
+  // A mistake in the office's file leaves no dates at all.
+  claim if office_file.read(office_text).office is none {
+    result.notes.is_empty() and result.accepted is none
+  }
+
+  // Otherwise the notes go by this wording, these conventions and this acceptance day.
+  claim if office_file.read(office_text).office is some(office)
+      and wording.read(text) returns reading
+      and Timeline(reading.offer, office, trial) returns timeline {
+    result.accepted == timeline.dates[acceptance]
+      and result.notes.size == reading.mentions.size
+      and every at, mention in reading.mentions {
+        margin.reports(result.notes[at], mention, timeline)
+      }
+  }
+
   office = office_file.read(office_text).office else return Review { warning: office_mistake }
   reading = wording.read(text)
   timeline = Timeline(reading.offer, office, trial)
