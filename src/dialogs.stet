@@ -32,10 +32,22 @@ pub fn save(edit app: App, paths: Paths, replacing: Paper? = none) {
 }
 
 pub fn quit(edit app: App) {
+  claim if ui.quit called { not app.has_changes() }
+
   if app.has_changes() { app.dialog = :confirm_quit } else { ui.quit() }
 }
 
 pub fn show(edit app: App, paths: Paths) {
+  // Her unsaved work is dropped only at the key that says so.
+  claim ui.quit never called
+    or not app.has_changes()
+    or ui.is_pressed(key: :char('d')) returned true
+
+  // The only file that's replaced is the one that she was asked about.
+  claim before storage.save(_, _, replacing) {
+    if replacing is some(paper) { (old app).dialog == :confirm_replace(paper) }
+  }
+
   dialog = app.dialog else return
   match dialog {
     :help => ui.dialog("help", "Wording that gets a date", width: :fixed(70), gap: 1, () => {

@@ -17,6 +17,7 @@ pub type Document {
   // The column that Up and Down return to after a short row.
   goal_column: Int? = none,
 }
+  claim if @on_disk is some(saved) { @unchanged_text == saved }
 
 pub fn Document.new(name: Str, on_disk: Text?, if_missing: Str = "") -> Document {
   text = on_disk else if_missing
@@ -27,7 +28,12 @@ pub fn Document.new(name: Str, on_disk: Text?, if_missing: Str = "") -> Document
 
 pub fn Document.text(self) -> Text { @editor.text() }
 pub fn Document.cursor(self) -> Size { @editor.before_cursor.size }
-pub fn Document.is_changed(self) -> Bool { @text() != @unchanged_text }
+
+pub fn Document.is_changed(self) -> Bool {
+  claim if @on_disk is some(saved) { result == (@text() != saved) }
+
+  @text() != @unchanged_text
+}
 
 pub fn Document.mark_saved(edit self) {
   @unchanged_text = @text()

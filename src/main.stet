@@ -1,5 +1,6 @@
 // drafter OFFER [--office FILE] [--accept DATE]
 import cli
+import file_changes
 import io
 import screen_io { ScreenIo }
 import system
@@ -8,9 +9,25 @@ import time
 import zone
 import extra/term_ui as ui
 import ./app { App }
+import ./dialogs
 import ./schedule { Trial }
 import ./storage { Paths }
 import ./view
+
+// Her files are written only by a save, which looks for someone else's changes first.
+claim never uses files except [
+  io.read_text,
+  file_changes.snapshot,
+  file_changes.Snapshot.replace_if_unchanged,
+  rescue,
+  system.time_zone,
+  zone.local,
+]
+
+claim never uses file_changes.Snapshot.replace_if_unchanged except [storage.save]
+
+// Only the two functions that look for unsaved work can quit.
+claim never uses ui.quit except [dialogs.quit, dialogs.show]
 
 // Edits a property offer, and shows the date of each deadline in the margin.
 data Options {

@@ -17,6 +17,17 @@ const first_hint = "Type the offer here, as in: Inspection is due ten days after
 
 // This runs several times for each key, so the state changes only inside a handler.
 pub fn show(edit app: App, paths: Paths) {
+  // While the calendar is up, no key alters the wording, even one that the calendar leaves alone.
+  claim if (old app).selected_day is not none {
+    app.offer.text() == (old app).offer.text() and app.office.text() == (old app).office.text()
+  }
+
+  // Nothing but Ctrl-R replaces someone else's changes.
+  claim before storage.save(_, _, replacing) {
+    replacing is none
+      or last ui.is_pressed(key, mods, _) returned true and (key, mods) == (:char('r'), :ctrl)
+  }
+
   match app.editing {
     _ if app.selected_day is some(day) => {
       title_bar(app.offer, "Every acceptance day in the coming month")
