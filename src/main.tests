@@ -1,7 +1,8 @@
 // These tests run the real main on a fake terminal. Time is simulated, so waiting takes no time.
 import sockets { FakeSignals }
 import system { FakeDisk, FakeEnv, FakeLog, FakeStdin, FakeStdout }
-import unix { FakeTerminal }
+import tasks
+import unix { FakeStderr, FakeTerminal }
 
 const ctrl_q = "\x11"
 
@@ -9,6 +10,7 @@ with Env = FakeEnv { vars: Map(), arguments: ["offer.txt", "--accept", "2027-01-
   Fs, Disk, FileInfo, FileControl = FakeDisk.new(),
   Log = FakeLog.new(),
   Signals = FakeSignals.new(),
+  Stderr = FakeStderr {},
   Stdin = FakeStdin { input: [], stays_open: true },
   Stdout, Console = FakeStdout.new(),
   Terminal = FakeTerminal.new()
@@ -60,4 +62,43 @@ test "a hangup keeps unsaved work, without touching the offer or earlier rescues
   Signals.after(2s, :hup)
   expect main() == 130 and Fs.files["offer.txt"] == "wording"
   expect Fs.files["drafter-unsaved.txt"] == "earlier\n=== offer.txt ===\nnew wording\n"
+}
+
+test "unsaved work is kept when the keyboard's input ends, for both documents" {
+  run_as_written()
+  write("office.txt", "days: business")
+  Stdin.stays_open = false
+  Stdin.after(1s, "wording\x0f#")
+  expect main() == 130 and Fs.files["office.txt"] == "days: business"
+  expect Fs.files["drafter-unsaved.txt"]
+    == "=== offer.txt ===\nwording\n=== office.txt ===\n#days: business\n"
+}
+
+test "unsaved work is printed if it can't be kept" {
+  run_as_written()
+  Fs.free_bytes = 0
+  Stdin.after(1s, "Dear Seller")
+  Signals.after(2s, :hup)
+  expect main() == 130 and Stderr.bytes.contains("Dear Seller")
+}
+
+test "a save keeps every byte that she didn't change" (text: Text) {
+  run_as_written()
+  write("offer.txt", "\u{feff}a\r\n\t\x1b{text}")
+  Stdin.after(1s, "x{ctrl_q}s")
+  expect main() == 0 and Fs.files["offer.txt"] == "x\u{feff}a\r\n\t\x1b{text}"
+}
+
+test "unsaved work is kept even if the terminal can't be put back" {
+  run_as_written()
+  Stdin.after(1s, "Dear Seller")
+  Signals.after(3s, :hup)
+  _ = tasks.all(
+    () => main(),
+    () => {
+      _ = tasks.sleep(2s)
+      (Stdout.lost, Terminal.attached) = (true, false)
+    },
+  )
+  expect Fs.files["drafter-unsaved.txt"] == "=== offer.txt ===\nDear Seller\n"
 }

@@ -1,3 +1,4 @@
+import sim
 import system { FakeDisk, FakeLog }
 import tasks
 import ./helpers { day }
@@ -132,6 +133,66 @@ test "of two agents who save at the same time, one is told that she didn't" {
 
   expect is_asked[0] != is_asked[1]
   expect Fs.files["offer.txt"] == if is_asked[0] { "bea" } else { "ann" }
+}
+
+type Step = type_a_letter | save | replace_it | go_back | other_agent_saves | other_agent_removes
+
+test "the file and the screen agree with a plain account of who saved what" (steps: List<Step>) {
+  Fs.files["offer.txt"] = copy "first".bytes
+  var desk = Desk("first"), typed = "", is_asked = false
+  var file: Text? = "first", last_seen = "first"
+  for turn, step in steps {
+    match step {
+      :type_a_letter => {
+        _ = desk.press("r")
+        if not is_asked { typed.add("r") }
+      }
+      :save => {
+        _ = desk.press(ctrl_s)
+        if not is_asked and "{typed}first" != last_seen {
+          is_asked = file != last_seen
+          if not is_asked { (file, last_seen) = ("{typed}first", "{typed}first") }
+        }
+      }
+      :replace_it => {
+        _ = desk.press(ctrl_r)
+        if is_asked {
+          (file, last_seen, is_asked) = ("{typed}first", "{typed}first", false)
+        }
+      }
+      :go_back => {
+        _ = desk.press(escape)
+        is_asked = false
+      }
+      :other_agent_saves => {
+        file = "theirs {turn}"
+        Fs.files["offer.txt"] = copy "theirs {turn}".bytes
+      }
+      :other_agent_removes => {
+        file = none
+        _ = Fs.files.swap_remove("offer.txt")
+      }
+    }
+
+    screen = desk.press("")
+    expect Fs.files.get("offer.txt")?.utf8_lossy() == file
+    expect desk.app.offer.text() == "{typed}first"
+    expect screen.contains("Replace the file?") == is_asked
+    expect screen.contains("(not saved)") == ("{typed}first" != last_seen)
+  }
+}
+
+test "whatever the disk does, it quits only once the offer would outlast a power cut" {
+  Fs.files["offer.txt"] = copy "wording".bytes
+  var desk = Desk("wording")
+  _ = desk.press("new {ctrl_q}")
+  simulate(() => _ = desk.press("s"))
+  Disk.restart(Sim.below(9))
+
+  expect desk.app.offer.text() == "new wording"
+  expect desk.session.has_quit() != desk.press("").contains("Not saved")
+  expect Fs.files["offer.txt"] == "new wording"
+    or Fs.files["offer.txt"] == "wording" and not desk.session.has_quit()
 }
 
 const tight_offer = """
