@@ -45,6 +45,14 @@ test "a note says by how much the order is impossible" {
     == "Closing, then Survey: out of order | Closing Jan 15 | Survey Jan 14"
 }
 
+test "a note says when a move off a closed day puts a deadline on the wrong side of its event" {
+  office = Office { roll_after: :previous, roll_before: :next }
+  expect last_note("Survey is January 16, 2027. Repairs are 1 day after the survey.", office)
+    .starts_with("Repairs: Fri Jan 15, 2027 | 1 day too early for Survey |")
+  expect last_note("Survey is January 17, 2027. Repairs are 1 day before the survey.", office)
+    .starts_with("Repairs: Mon Jan 18, 2027 | 1 day too late for Survey |")
+}
+
 test "a note says why there's no date" {
   circle = "Loan is 2 days after survey. Survey is 2 days after loan."
   expect last_note(circle) == "Survey: no date | in a circle: Survey ← Loan ← Survey"

@@ -21,7 +21,8 @@ pub fn is_numeric(word: Str) -> Bool {
   (first, _) = word.trim_prefix(".").bytes.decode_char(0) else return false
   if unicode.category(first).label is "Nd" | "No" { return not word.has(':') }
   (part, _) = word.cut('-')
-  below_hundred([part]) is not none or part is "hundred" | "thousand" | "million" | "half"
+  below_hundred([part]) is not none
+    or part is "hundred" | "hundredth" | "thousand" | "million" | "half"
 }
 
 // Returns none unless the words give exactly one whole number, so "ten (12)" has none.
@@ -47,6 +48,7 @@ fn single_value(words: [Str]) -> Size? {
   if words is [word] and digits_value(word) is some(number) { return number }
   joined = words.join("-")
   parts = joined.split('-').list()
+  if parts is [first, "hundredth"] { return 100 * (try digit(first)) }
   if parts.get(1) != "hundred" { return below_hundred(parts) }
 
   hundreds = if parts[0] == "a" { 1 } else { try digit(parts[0]) }

@@ -4,6 +4,7 @@ test "a number can be in digits, in words or in both" {
   expect number(each("10", "ten", "ten ( 10 )", "10 ( ten )", "tenth", "10th")) == 10
   expect number(each("twenty-one", "twenty one", "twenty-first", "21st")) == 21
   expect number(each("one hundred twenty", "a hundred and twenty")) == 120
+  expect number("one hundredth") == 100
 }
 
 test "every number word has its value" {

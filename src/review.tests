@@ -1,92 +1,48 @@
 // These tests write whole offers out in words, and compare the margin with a plain model's dates.
-import time
-import ./helpers { day }
-import ./office { Roll }
+import ./model { Conventions, Count, Deal, Draft, Numeral, Unit, Winter, new_year }
 
-type Task = acceptance | closing | inspection | repairs | survey
-type Few = Int where 1 <= it <= 12
 type DayOfMonth = Int where 1 <= it <= 31
-type Term = on_january(DayOfMonth) | counted(Link) | left_out
-data Link { count: Few, is_business: Bool, is_after: Bool, from: Task }
-
-const new_year = day("2027-01-01")
-const holiday = day("2027-01-18")
-
-fn sentence(task: Task, term: Term, style: u8) -> Text {
-  timing = match term {
-    :left_out => return ""
-    :on_january(number) => "on January {number}, 2027"
-    :counted(link) => {
-      unit = if link.is_business { "business days" } else { "days" }
-      "{link.count} {unit} {if link.is_after { "after" } else { "prior to" }} the {link.from.name}"
-    }
-  }
-
-  match style % 4 {
-    0 => "The {task.name} is due {timing}. "
-    1 => "Buyer shall complete the {task.name} {timing}; "
-    2 => "{task.name.upper_ascii()}: {timing}\n"
-    else => "The {task.name} {timing}, and "
-  }
-}
-
-fn is_open(on: Day) -> Bool {
-  time.Date.from_day_number(on).weekday() <= 5 and on != holiday
-}
-
-// `terms` has an item for each task but acceptance. A chain of more than five links is a circle.
-fn by_hand(terms: [Term], accepted: Day, task: Task, links: Int = 0) -> Day? {
-  if task is :acceptance { return accepted }
-  match terms[Int(task) - 1] {
-    :on_january(number) => new_year + number - 1
-    :counted(link) if links <= 5 => {
-      step = if link.is_after { 1 } else { -1 }
-      var date = try by_hand(terms, accepted, link.from, links + 1)
-      for _ in 0..link.count {
-        date += step
-        while link.is_business and not is_open(date) { date += step }
-      }
-
-      while not is_open(date) { date += step }
-      date
-    }
-    :counted(_) | :left_out => none
-  }
-}
-
-fn is_counted(terms: [Term], task: Task, is_after: Bool, landmark: Task) -> Bool {
-  task is not :acceptance
-    and terms[Int(task) - 1] is :counted(link)
-    and ((link.from, link.is_after) == (landmark, is_after)
-      or is_counted(terms, link.from, is_after, landmark))
-}
 
 test "the margin agrees with dates worked out by hand" (
-  terms: [Term; 4],
-  styles: [u8; 4],
-  start: DayOfMonth,
+  draft: Draft,
+  conventions: Conventions,
+  today: Winter,
+  tried: Winter?,
 ) {
-  accepted = Day(new_year + start - 1)
-  var text = ""
-  for at, term in terms { text.add(sentence(Task.all[at + 1], term, styles[at])) }
-  notes = of_offer(text, "holiday: 2027-01-18", Trial { today: new_year, tried: accepted }).notes
+  deal = Deal {
+    draft,
+    conventions,
+    today: new_year + today,
+    tried: tried.map(ahead => Day(new_year + ahead)),
+  }
 
-  written = Task.all[1..].filter(task => terms[Int(task) - 1] is not :left_out)
-  expect notes.map(note => note.title.lower_ascii()) == written.map(task => "{task.name}")
-  for at, task in written {
-    date = by_hand(terms, accepted, task) else {
-      expect notes[at].value == "no date"
+  found = of_offer(draft.text(), conventions.file(), Trial { today: deal.today, tried: deal.tried })
+  expect found.accepted == deal.date(:acceptance)
+  expect found.notes.map(note => note.title.lower_ascii())
+    == draft.written().map(task => "{task.name}")
+  for at, task in draft.written() {
+    note = found.notes[at]
+    date = deal.date(task) else {
+      expect (note.value[..], note.status) == ("no date", :undated)
       continue
     }
 
-    is_late = by_hand(terms, accepted, :closing) is some(end)
-      and date > end
-      and not is_counted(terms, task, true, :closing)
-    is_early =
-      date < accepted and (task is :closing or not is_counted(terms, task, false, :acceptance))
-    expect notes[at].value == days.full(date)
-    expect notes[at].problems.any(problem => problem.ends_with("past Closing")) == is_late
-    expect (notes[at].status is :impossible) == (is_late or is_early)
+    expect note.value == days.full(date)
+    expect note.problems.map(problem => problem.lower_ascii()).sorted() == deal.problems(task)
+    expect note.status == if deal.problems(task).is_empty() { :fine } else { :impossible }
+
+    is_tried = task is :acceptance and tried is not none
+    expect (note.details.first_where(detail => detail.starts_with("←")) else "").lower_ascii()
+      == if is_tried { "" } else { deal.trail(task) }
+  }
+}
+
+test "every length below a thousand days is read, however it's written" {
+  numeral = each(Numeral.all)
+  for count in 1..1000 {
+    text = "The survey is {model.length(count, :days, numeral)} after acceptance."
+    note = of_offer(text, "closed day after: stay", Trial { today: new_year }).notes[0]
+    expect (count, note.value) == (count, days.full(new_year + count))
   }
 }
 
@@ -95,36 +51,22 @@ const window_leads: [Str; 9] = [
   "not earlier than", "no sooner than", "not sooner than",
 ]
 
-data Conventions { is_business: Bool, is_same_day: Bool, roll_after: Roll, roll_before: Roll }
-
-fn Conventions.file(self) -> Text {
-  """
-    days: {if @is_business { "business" } else { "calendar" }}
-    day one: {if @is_same_day { "same day" } else { "next day" }}
-    closed day after: {@roll_after.name}
-    closed day before: {@roll_before.name}
-    holiday: 2027-01-18
-    """
-}
-
 test "a task in a window is shown the first and last days that it's allowed" (
   conventions: Conventions,
   closes: DayOfMonth,
-  count: Few,
+  count: Count,
+  unit: Unit,
+  numeral: Numeral,
   lead: u8,
   style: u8,
   is_from_date: Bool,
 ) {
   last = Day(new_year + closes - 1)
-  var first = if conventions.is_same_day { Day(last + 1) } else { last }
-  for _ in 0..count {
-    first -= 1
-    while conventions.is_business and not is_open(first) { first -= 1 }
-  }
-
+  first = conventions.count(last, count, unit, -1)
   date = "January {closes}, 2027"
   end = if is_from_date { date } else { "closing" }
-  window = "{window_leads[lead % window_leads.size]} {count} days before {end}"
+  window =
+    "{window_leads[lead % window_leads.size]} {model.length(count, unit, numeral)} before {end}"
   clause = match style % 3 {
     0 => "The visit is {window}"
     1 => "Buyer may make a visit {window}"

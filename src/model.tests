@@ -1,0 +1,242 @@
+// A plain model of an office and an offer, for drawn tests. It writes both out as an agent would,
+// and works out the dates by hand, with none of the program's code. What it expects to see is in
+// lower case, since the program shows a name in the case in which it was first written.
+import time
+import ./days { Day, Weekday }
+import ./helpers { day }
+import ./office { Roll }
+
+pub const new_year = day("2027-01-01")
+
+// A count of days from New Year's Day.
+pub type Winter = Int where 0 <= it < 90
+pub type Count = Int where 0 <= it <= 25
+type ShortPeriod = Int where 0 <= it <= 8
+type Weekend = List<Weekday> where not it.has(:wednesday)  // An office is open on some day.
+
+pub data Conventions {
+  weekend: Weekend,
+  holidays: List<Winter>,
+  is_business: Bool,
+  short_period: ShortPeriod,
+  is_same_day: Bool,
+  roll_after: Roll,
+  roll_before: Roll,
+}
+
+pub fn Conventions.file(self) -> Text {
+  """
+    weekend: {if @weekend.is_empty() { "none" } else { @weekend.map(closed => closed.name).join(", ") }}
+    days: {if @is_business { "business" } else { "calendar" }}
+    short period: {if @short_period == 0 { "none" } else { "{@short_period} days" }}
+    day one: {if @is_same_day { "same day" } else { "next day" }}
+    closed day after: {@roll_after.name}
+    closed day before: {@roll_before.name}
+    {@holidays.map(holiday => "holiday: {time.Date.from_day_number(new_year + holiday)}").join("\n")}
+    """
+}
+
+fn Conventions.is_open(self, on: Day) -> Bool {
+  number = time.Date.from_day_number(on).weekday()
+  @weekend.all(closed => Int(closed) + 1 != number)
+    and @holidays.all(holiday => new_year + holiday != on)
+}
+
+pub table Unit  | noun: Str {
+  days          | "day"
+  business_days | "business day"
+  calendar_days | "calendar day"
+  weeks         | "week"
+}
+
+// `step` is 1 to count forward, and -1 to count back.
+pub fn Conventions.count(self, from: Day, count: Count, unit: Unit, step: Int) -> Day {
+  if count == 0 { return from }
+  skips = unit is :business_days or unit is :days and (@is_business or count <= @short_period)
+  var date = if @is_same_day { Day(from - step) } else { from }
+  for _ in 0..count * if unit is :weeks { 7 } else { 1 } {
+    date += step
+    while skips and not @is_open(date) { date += step }
+  }
+
+  date
+}
+
+fn Conventions.moved(self, counted: Day, roll: Roll) -> Day {
+  var date = counted
+  while roll is not :stay and not @is_open(date) {
+    date += if roll is :next { 1 } else { -1 }
+  }
+
+  date
+}
+
+pub type Numeral = digits | words | both | ordinal
+
+const small_numbers = """
+  zero one two three four five six seven eight nine ten eleven twelve thirteen fourteen fifteen
+  sixteen seventeen eighteen nineteen
+  """
+
+// For a number below a thousand.
+fn spelled(number: Int) -> Text {
+  if number < 20 { return small_numbers.words().list()[number] }
+  (start, joint, rest) = if number < 100 {
+    tens = "twenty thirty forty fifty sixty seventy eighty ninety".words().list()
+    ("{tens[number / 10 - 2]}", "-", number % 10)
+  } else {
+    ("{spelled(number / 100)} hundred", " and ", number % 100)
+  }
+
+  if rest == 0 { start } else { "{start}{joint}{spelled(rest)}" }
+}
+
+fn as_ordinal(cardinal: Str) -> Text {
+  for (ending, ordinal) in [
+    ("one", "first"),
+    ("two", "second"),
+    ("three", "third"),
+    ("ve", "fth"),
+    ("eight", "eighth"),
+    ("nine", "ninth"),
+    ("y", "ieth"),
+  ] {
+    if cardinal.strip_suffix(ending) is some(stem) { return "{stem}{ordinal}" }
+  }
+
+  "{cardinal}th"
+}
+
+// As in "ten (10) days" or "the tenth day".
+pub fn length(count: Int, unit: Unit, numeral: Numeral) -> Text {
+  noun = if count == 1 { "{unit.noun}" } else { "{unit.noun}s" }
+  match numeral {
+    :ordinal if unit is not :weeks => "the {as_ordinal(spelled(count))} {unit.noun}"
+    :digits => "{count} {noun}"
+    :words | :ordinal => "{spelled(count)} {noun}"
+    :both => "{spelled(count)} ({count}) {noun}"
+  }
+}
+
+pub type Task = acceptance | closing | inspection | repairs | survey
+
+type Side = after | before | window
+data Link { count: Count, numeral: Numeral, unit: Unit, side: Side, from: Task }
+type Term = left_out | on(Winter) | counted(Link)
+type Style = sentence | duty | heading | run_on
+
+// An offer, with a term and a style for each task.
+pub data Draft { terms: [Term; 5], styles: [Style; 5] }
+
+// The tasks that have a term, in the order of the wording.
+pub fn Draft.written(self) -> List<Task> {
+  Task.all.filter(task => @terms[Int(task)] is not :left_out)
+}
+
+pub fn Draft.text(self) -> Text {
+  Task.all.map(task => sentence(task, @terms[Int(task)], @styles[Int(task)])).join("")
+}
+
+fn sentence(task: Task, term: Term, style: Style) -> Text {
+  timing = match term {
+    :left_out => return ""
+    :on(number) => {
+      date = time.Date.from_day_number(new_year + number)
+      "on {["January", "February", "March"][date.month - 1]} {date.day}, 2027"
+    }
+    :counted(link) => {
+      period = length(link.count, link.unit, link.numeral)
+      match link.side {
+        :after => "{period} after the {link.from.name}"
+        :before => "{period} prior to the {link.from.name}"
+        :window => "no earlier than {period} before the {link.from.name}"
+      }
+    }
+  }
+
+  match style {
+    :sentence => "The {task.name} is due {timing}. "
+    :duty => "Buyer shall complete the {task.name} {timing}; "
+    :heading => "{task.name.upper_ascii()}: {timing}\n"
+    :run_on => "The {task.name} {timing}, and "
+  }
+}
+
+fn Draft.link(self, task: Task) -> Link? {
+  if @terms[Int(task)] is :counted(link) { link } else { none }
+}
+
+// An offer with all that its dates depend on.
+pub data Deal { draft: Draft, conventions: Conventions, today: Day, tried: Day? }
+
+// A chain of more than five links is a circle.
+pub fn Deal.date(self, task: Task, links: Int = 0) -> Day? {
+  if links > 5 { return none }
+  stated = match @draft.terms[Int(task)] {
+    :left_out => if task is :acceptance { @today } else { return none }
+    :on(number) => Day(new_year + number)
+    :counted(link) => {
+      from = try @date(link.from, links + 1)
+      rules = @conventions
+      match link.side {
+        _ if link.count == 0 => from
+        :window => from
+        :after => rules.moved(rules.count(from, link.count, link.unit, 1), rules.roll_after)
+        :before => rules.moved(rules.count(from, link.count, link.unit, -1), rules.roll_before)
+      }
+    }
+  }
+
+  if task is :acceptance { @tried else stated } else { stated }
+}
+
+// As in "← inspection jan 19 ← acceptance jan 8", for a task that has a date.
+pub fn Deal.trail(self, task: Task) -> Text {
+  from = @draft.link(task)?.from else return ""
+  date = @date(from) else panic("the source of a dated task has a date")
+  "← {from.name} {days.brief(date)} {@trail(from)}".trim().lower_ascii()
+}
+
+// Whether a task that has a date is written to be on that side of the landmark.
+fn Draft.puts(self, task: Task, is_after: Bool, landmark: Task) -> Bool {
+  link = @link(task) else return false
+  if link.from != landmark { return @puts(link.from, is_after, landmark) }
+  (link.side is :after) == is_after or link.count == 0 and link.side is not :window
+}
+
+// As in "3 days", if the one lands after the other.
+fn Deal.lead(self, late: Task, early: Task) -> Text? {
+  gap = (try @date(late)) - (try @date(early))
+  if gap > 0 { gap.with_noun("day", "days") } else { none }
+}
+
+// What's impossible about a task's date, in the margin's words, sorted.
+pub fn Deal.problems(self, task: Task) -> List<Text> {
+  var found = List<Text>()
+  if @lead(task, :closing) is some(gap) and not @draft.puts(task, true, :closing) {
+    found.push("{gap} past closing")
+  }
+
+  if @lead(:acceptance, task) is some(gap)
+      and (task is :closing or not @draft.puts(task, false, :acceptance)) {
+    found.push("{gap} before acceptance")
+  }
+
+  for other in Task.all {
+    side = if @draft.link(task) is some(link) and link.from == other {
+      some(link.side)
+    } else {
+      none
+    }
+
+    if side is some(:after) and @lead(other, task) is some(gap) {
+      found.push("{gap} too early for {other.name}")
+    }
+
+    if side is some(:before | :window) and @lead(task, other) is some(gap) {
+      found.push("{gap} too late for {other.name}")
+    }
+  }
+
+  found.sorted()
+}
