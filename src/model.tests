@@ -125,8 +125,31 @@ data Link { count: Count, numeral: Numeral, unit: Unit, side: Side, from: Task }
 type Term = left_out | on(Winter) | counted(Link)
 type Style = sentence | duty | heading | run_on
 
-// An offer, with a term and a style for each task.
-pub data Draft { terms: [Term; 5], styles: [Style; 5] }
+type Phrasing = before | not_later | on_or_before | after | not_before
+pub data Order { earlier: Task, later: Task, phrasing: Phrasing }
+
+// An offer, with a term and a style for each task, and then some orders.
+pub data Draft { terms: [Term; 5], styles: [Style; 5], drawn_orders: List<Order> }
+
+fn Task.is_landmark(self) -> Bool { self is :acceptance | :closing }
+
+fn Draft.knows(self, task: Task) -> Bool { task.is_landmark() or @written().has(task) }
+
+// The orders that are written out. Of a task that has no term, the same words would be mere prose,
+// or with "on or before" a deadline.
+pub fn Draft.orders(self) -> List<Order> {
+  @drawn_orders.filter(
+    order => order.earlier != order.later and match order.phrasing {
+      :before | :not_later => @knows(order.earlier)
+      :after | :not_before => @knows(order.later)
+      :on_or_before => @knows(order.earlier) and @knows(order.later)
+    }
+  )
+}
+
+fn Draft.states(self, earlier: Task, later: Task) -> Bool {
+  @orders().any(order => (order.earlier, order.later) == (earlier, later))
+}
 
 // The tasks that have a term, in the order of the wording.
 pub fn Draft.written(self) -> List<Task> {
@@ -135,6 +158,18 @@ pub fn Draft.written(self) -> List<Task> {
 
 pub fn Draft.text(self) -> Text {
   Task.all.map(task => sentence(task, @terms[Int(task)], @styles[Int(task)])).join("")
+    + @orders().map(order => order_sentence(order)).join("")
+}
+
+fn order_sentence(order: Order) -> Text {
+  (earlier, later) = (order.earlier.name, order.later.name)
+  match order.phrasing {
+    :before => "The {earlier} must be finished before the {later}. "
+    :not_later => "The {earlier} shall not be later than the {later}. "
+    :on_or_before => "Seller shall complete the {earlier} on or before the {later}. "
+    :after => "The {later} takes place after the {earlier}. "
+    :not_before => "The {later} must not occur before the {earlier}. "
+  }
 }
 
 fn sentence(task: Task, term: Term, style: Style) -> Text {
@@ -146,7 +181,10 @@ fn sentence(task: Task, term: Term, style: Style) -> Text {
     }
     :counted(link) => {
       period = length(link.count, link.unit, link.numeral)
+      is_tied = link.count == 0 and link.from.is_landmark() and not task.is_landmark()
       match link.side {
+        :after if is_tied => "at {link.from.name}"
+        :window if is_tied => "by {link.from.name}"
         :after => "{period} after the {link.from.name}"
         :before => "{period} prior to the {link.from.name}"
         :window => "no earlier than {period} before the {link.from.name}"
@@ -199,9 +237,18 @@ pub fn Deal.trail(self, task: Task) -> Text {
 
 // Whether a task that has a date is written to be on that side of the landmark.
 fn Draft.puts(self, task: Task, is_after: Bool, landmark: Task) -> Bool {
-  link = @link(task) else return false
-  if link.from != landmark { return @puts(link.from, is_after, landmark) }
-  (link.side is :after) == is_after or link.count == 0 and link.side is not :window
+  var follows = @states(landmark, task), precedes = @states(task, landmark)
+  if @link(task) is some(link) and link.from == landmark {
+    is_at = link.count == 0 and link.side is not :window
+    follows = follows or is_at or link.side is :after
+    precedes = precedes or is_at or link.side is not :after
+  }
+
+  if follows or precedes {
+    return if is_after { follows } else { precedes }
+  }
+
+  @link(task) is some(link) and @puts(link.from, is_after, landmark)
 }
 
 // As in "3 days", if the one lands after the other.
@@ -233,7 +280,8 @@ pub fn Deal.problems(self, task: Task) -> List<Text> {
       found.push("{gap} too early for {other.name}")
     }
 
-    if side is some(:before | :window) and @lead(task, other) is some(gap) {
+    if (side is some(:before | :window) or @draft.states(task, other))
+        and @lead(task, other) is some(gap) {
       found.push("{gap} too late for {other.name}")
     }
   }

@@ -20,6 +20,18 @@ test "the margin agrees with dates worked out by hand" (
   expect found.accepted == deal.date(:acceptance)
   expect found.notes.map(note => note.title.lower_ascii())
     == draft.written().map(task => "{task.name}")
+      + draft.orders().map(order => "{order.earlier.name}, then {order.later.name}")
+
+  for at, order in draft.orders() {
+    note = found.notes[draft.written().size + at]
+    expect (note.value[..], note.status)
+      == match (deal.date(order.earlier), deal.date(order.later)) {
+        (some(earlier), some(later)) if earlier <= later => ("in order", :fine)
+        (some(_), some(_)) => ("out of order", :impossible)
+        else => ("not checked", :undated)
+      }
+  }
+
   for at, task in draft.written() {
     note = found.notes[at]
     date = deal.date(task) else {
