@@ -288,3 +288,40 @@ pub fn Deal.problems(self, task: Task) -> List<Text> {
 
   found.sorted()
 }
+
+// The tasks that the offer has. It has acceptance and closing even if it never mentions them.
+pub fn Draft.events(self) -> List<Task> {
+  Task.all.filter(task => {
+    @knows(task)
+      or Task.all.any(
+        other => @link(other)?.from == task or @states(task, other) or @states(other, task)
+      )
+  })
+}
+
+// The calendar's kinds of trouble, from worst to least.
+pub table Trouble | mark: Str | label: Str {
+  past_closing    | "✗"       | "past closing:"
+  out_of_order    | "!"       | "out of order:"
+  undated         | "?"       | "no date:"
+}
+
+fn Deal.trouble(self, task: Task) -> Trouble? {
+  problems = @problems(task)
+  if problems.any(problem => problem.ends_with("past closing")) { return :past_closing }
+  if not problems.is_empty() { return :out_of_order }
+  if @date(task) is none { :undated } else { none }
+}
+
+// Each kind of trouble that some task has, with the names of those tasks.
+pub fn Deal.troubles(self) -> List<(Trouble, List<Text>)> {
+  found = @draft.events().map(task => (task, @trouble(task)))
+  Trouble.all
+    .map(
+      kind => (
+        kind,
+        found.filter(((_, trouble)) => trouble == kind).map(((task, _)) => "{task.name}"),
+      )
+    )
+    .filter(((_, names)) => not names.is_empty())
+}
