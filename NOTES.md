@@ -28,7 +28,8 @@
   after it, and so is whatever is counted from such a task. Likewise before acceptance.
 - A task that's due by closing, or in a window that ends there, isn't written to follow it, whatever
   it or closing is counted from. Nor is one that's counted back from closing or said to come before it.
-- "Before or at closing" and "by noon on the day of closing" mean by closing.
+- "Before or at closing", "by or at closing", "no later than the same day as closing" and "by noon on
+  the day of closing" mean by closing.
 - A task that's due by acceptance, or in a window before it, is written to precede it. One that's
   counted forward from acceptance or said to come after it isn't, whatever it or acceptance is counted from.
 - "The coming month" is today through the same date next month.

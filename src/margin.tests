@@ -170,6 +170,20 @@ test "what's counted from a task that's due by closing isn't written to follow c
   ]
 }
 
+test "words that allow closing's day or any day before it mean by closing" {
+  timing = each(
+    "no later than the same day as",
+    "on or before the same day as",
+    "no later than at",
+    "by or at",
+    "by or on",
+    "at or prior to",
+  )
+  expect last_note(
+    "{closes_february_26} Funding is due {timing} closing. Repairs are due 3 days after funding."
+  ).starts_with("Repairs: Mon Mar 1, 2027 | 3 days past Closing |")
+}
+
 test "a task that's due both by closing and at closing is at closing" {
   (first, second) = each(("by", "at"), ("at", "by"))
   funding = "Funding is due {first} closing. Funding is due {second} closing."

@@ -9,6 +9,9 @@ const idioms: List<(List<Text>, Text)> = [
   ("on or before", "by"),
   ("at or before", "by"),
   ("on or prior to", "by"),
+  ("at or prior to", "by"),
+  ("by or on", "by"),
+  ("by or at", "by"),
   ("before or on", "by"),
   ("before or at", "by"),
   ("prior to or on", "by"),
@@ -77,6 +80,15 @@ fn join_dates_and_idioms(sentence: [Token]) -> List<Token> {
     } else {
       tokens.push(first)
       rest = rest[1..]
+    }
+
+    // "No later than at closing" and "by the same day as closing" both mean by closing.
+    if tokens is [.., before, last]
+        and before.text == "by"
+        and last.text == "at"
+        and text_at(rest, 0) is not "least" | "most" {
+      pair = tokens.split_off(tokens.size - 2)
+      tokens.push(joined(pair, :word, "by"))
     }
   }
 

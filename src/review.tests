@@ -92,9 +92,10 @@ test "a task in a window is shown the first and last days that it's allowed" (
 }
 
 // Ways to time a task from an event, and whether each writes it to follow that event.
-const ties: [(Str, Bool); 16] = [
+const ties: [(Str, Bool); 21] = [
   ("at", true),
   ("at noon on the day of", true),
+  ("the same day as", true),
   ("two days after", true),
   ("no later than nine days after", true),
   ("by", false),
@@ -104,6 +105,10 @@ const ties: [(Str, Bool); 16] = [
   ("prior to or on", false),
   ("no later than", false),
   ("not later than", false),
+  ("no later than the same day as", false),
+  ("no later than at", false),
+  ("by or at", false),
+  ("at or prior to", false),
   ("by 5:00 p.m. on the day of", false),
   ("no later than noon on the date of", false),
   ("one day before", false),

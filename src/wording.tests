@@ -127,6 +127,7 @@ test "wording that could mean two things isn't guessed at" {
     ("the first Monday ten days after closing", "own_rule"),
     ("five days after acceptance, loan approval or closing", "choice"),
     ("at least two (2) but no more than five days before closing", "unclear_number"),
+    ("by at least two but no more than five days before closing", "unclear_number"),
     ("not less than two nor more than five days before closing", "unclear_number"),
     (".5 days after acceptance", "unclear_number"),
   )
