@@ -105,11 +105,21 @@ fn join_lengths(sentence: [Token]) -> List<Token> {
     tokens.push(token)
     if length_at_end(tokens, text_at(sentence, at + 1)) is some((kind, start)) {
       length = tokens.split_off(start)
-      tokens.push(joined(length, kind))
+      is_in_doubt = kind is :length(count, _) and contradicts(sentence[at + 1..], count)
+      tokens.push(joined(length, if is_in_doubt { :unclear_length(:unclear_number) } else { kind }))
     }
   }
 
   tokens
+}
+
+// Whether the tokens after a length give another number for it, as in "ten days (12)".
+fn contradicts(rest: [Token], count: Size) -> Bool {
+  rest is [open, number, close, ..]
+    and open.text == "("
+    and close.text == ")"
+    and numbers.is_numeric(number.text)
+    and numbers.value([number.text]) != count
 }
 
 fn join_windows(sentence: [Token]) -> List<Token> {

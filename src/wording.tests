@@ -33,6 +33,7 @@ test "one deadline can be worded in many ways" {
     "Within 10 days after this offer is accepted, Buyer shall obtain an inspection.",
     "Buyer has 10 days from acceptance to conduct an inspection.",
     "Buyer may look around within the 10-day period after acceptance (the “Inspection”).",
+    "Inspection is due ten days (10) after acceptance.",
     "Inspection: 10 days after acceptance or this offer is void.",
     "The inspection dated May 3, 2027 is due 10 days after acceptance.",
   )
@@ -113,6 +114,8 @@ test "wording that could mean two things isn't guessed at" {
     ("within ten days", "no_event"),
     ("ten days after that", "no_event"),
     ("ten (12) days after acceptance", "unclear_number"),
+    ("ten days (12) after acceptance", "unclear_number"),
+    ("within 10 business days (twelve) before closing", "unclear_number"),
     ("48 hours after acceptance", "unknown_unit"),
     ("within two days of closing", "unclear_side"),
     ("two days after February 30, 2027", "no_such_date"),
