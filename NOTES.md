@@ -55,5 +55,7 @@
   they're never past closing or before acceptance.
 - A tried day replaces the acceptance date that the wording gives. If the wording leaves acceptance
   with no date, as in a circle, it has none on any tried day. The tried day is never saved.
+- A holiday's line is a mistake if its name could be more days: if it has a bare number in it, or
+  starts with "to", "through", "thru", "until" or "and".
 - "Today" is the local date when the program started.
 - A file named by `--office` has to exist. A document that hasn't been changed is never written.

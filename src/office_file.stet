@@ -124,11 +124,19 @@ fn add_holiday(edit office: Office, value: Str) -> Text {
   date = time.Date.parse(written)
     else fail Mistake { message: "Write a date such as 2027-01-18, and then its name." }
 
-  // Otherwise the end of "2027-12-24 to 2027-12-26" would be taken for a name.
-  if name.words().any(word => word[0].is_digit() and not word.bytes.any(byte => byte.is_letter())) {
+  if could_add_days(name) {
     fail Mistake { message: "Give each day its own line, with no number in its name." }
   }
 
   office.holidays[date.day_number()] = name
   "Closed on {days.full(date.day_number())}."
+}
+
+// The end of "2027-12-24 to 26th" or "2027-12-24 (2027-12-25)" mustn't be taken for a name.
+fn could_add_days(name: Str) -> Bool {
+  name.lower_ascii().words().first() is some("to" | "through" | "thru" | "until" | "and")
+    or name.words().any(
+      word => word.bytes.any(byte => byte.is_digit())
+        and not word.bytes.any(byte => byte.is_letter())
+    )
 }

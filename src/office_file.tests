@@ -25,11 +25,22 @@ test "each line sets its own convention" {
   expect read("weekend: none").office == Office { weekend: [] }
 }
 
+test "a holiday's name may have an ordinal or a dash in it" {
+  name = each("July 4th", "- Christmas", "COVID-19 closure", "Town meeting")
+  expect read("holiday: 2027-07-05 {name}").office?.holidays
+    == Map.of_pairs([(day("2027-07-05"), "{name}")])
+}
+
 test "one bad line leaves no office to count by" {
   line = each(
     "holliday: 2027-01-18",
     "holiday: 2027-02-30",
     "holiday: 2027-12-24 to 2027-12-26",
+    "holiday: 2027-12-24 to 26th",
+    "holiday: 2027-12-24 Through Monday",
+    "holiday: 2027-12-24 -26",
+    "holiday: 2027-12-24 ,2027-12-25",
+    "holiday: 2027-12-24 Christmas (2027-12-25)",
     "weekend:",
     "weekend: monday, tuesday, wednesday, thursday, friday, saturday, sunday",
     "short period: -1",
