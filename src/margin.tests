@@ -35,6 +35,19 @@ test "a note says what the office's conventions did" {
     == "Closing: Mon Feb 15, 2027 | falls on Presidents' Day"
 }
 
+test "a holiday on the event's own day is skipped only if that day is counted" {
+  text = "Survey is January 18, 2027. Repairs are 2 business days after the survey."
+  counts_event_day = each(false, true)
+  expect last_note(text, Office { ..winter_office(), counts_event_day }).contains("skips Jan 18")
+    == counts_event_day
+}
+
+test "a long chain says how many links it leaves out" {
+  var text = "Step0 is 1 day after acceptance."
+  for step in 1..15 { text.add(" Step{step} is 0 days after step{step - 1}.") }
+  expect last_note(text).ends_with("← Step2 Jan 11 ← 3 more")
+}
+
 test "a note says by how much the order is impossible" {
   closes = "Closing is January 15, 2027."
   expect last_note("{closes} Survey is ten days after acceptance.")

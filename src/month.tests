@@ -44,3 +44,8 @@ test "no day fits a task that's counted past closing from one that's due by then
   expect month_of(text) == "Jan 8-Feb 8 fits"
   expect month_of("{text} Repairs are due 3 days after funding.") == "Jan 8-Feb 8 past_closing"
 }
+
+test "a date that a period is only counted from isn't a task" {
+  text = "Closing is March 1, 2027. Notice is due 90 days before May 20, 2027."
+  expect month_of(text) == "Jan 8-Feb 8 fits"
+}

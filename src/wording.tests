@@ -107,6 +107,38 @@ test "a date can be a deadline, the start of a period or a matter of record" {
   expect understood("Repairs that were agreed are due May 3, 2027.") == "Repairs: May 3"
 }
 
+test "closing, and a task that's also due, are never just a matter of record" {
+  expect understood("Closing was on May 3, 2027.") == "Closing: May 3"
+  (first, second) = each(("was on", "is due"), ("is due", "was on"))
+  expect understood("Survey {first} May 3, 2027. Survey {second} May 3, 2027.")
+    == "Survey: May 3; Survey: May 3"
+  expect understood("Survey was on May 3, 2027. Survey was on May 3, 2027.").ends_with("(history)")
+}
+
+test "each word for a side counts that way" {
+  after = each("after", "from", "following", "subsequent to", "later than")
+  before = each("before", "prior to", "earlier than", "ahead of", "in advance of", "preceding")
+  expect understood("Survey is 2 days {after} closing. The visit is 2 days {before} closing.")
+    == "Survey: 2 days after Closing; Visit: 2 days before Closing"
+}
+
+test "a period can run from when an event is done" {
+  done = each("is completed", "has been finished", "is due")
+  expect understood("Repairs are due 2 days after the inspection {done}.")
+    == "Repairs: 2 days after Inspection"
+}
+
+test "every month is read, by its name and by its abbreviations" {
+  names = "January February March April May June July August September October November December"
+  for name in names.words() {
+    for written in ["{name}", "{name[..3]}", "{name[..3]}."] {
+      expect understood("Closing is on {written} 13, 2027.") == "Closing: {name[..3]} 13"
+    }
+  }
+
+  expect understood("Closing is on Sept. 13, 2027.") == "Closing: Sep 13"
+}
+
 test "wording that could mean two things isn't guessed at" {
   (timing, flaw) = each(
     ("upon recording", "no_timing"),
@@ -116,6 +148,7 @@ test "wording that could mean two things isn't guessed at" {
     ("ten (12) days after acceptance", "unclear_number"),
     ("ten days (12) after acceptance", "unclear_number"),
     ("within 10 business days (twelve) before closing", "unclear_number"),
+    ("half a day after acceptance", "unclear_number"),
     ("48 hours after acceptance", "unknown_unit"),
     ("within two days of closing", "unclear_side"),
     ("two days after February 30, 2027", "no_such_date"),
@@ -125,6 +158,10 @@ test "wording that could mean two things isn't guessed at" {
     ("five days after inspection or appraisal", "choice"),
     ("five days after inspection and appraisal are complete", "choice"),
     ("five days after the later of inspection and appraisal", "choice"),
+    ("five days after the earlier of inspection and appraisal", "choice"),
+    ("five days after acceptance, whichever is first", "choice"),
+    ("five days after acceptance, holidays aside", "own_rule"),
+    ("five days after acceptance, counting that day", "own_rule"),
     ("five days after acceptance, excluding weekends", "own_rule"),
     ("five days after acceptance (excluding weekends)", "own_rule"),
     ("the first Monday ten days after closing", "own_rule"),
@@ -187,6 +224,7 @@ test "an order can be stated in either direction" {
     "Seller shall complete the repairs on or before the visit.",
     "The visit takes place after repairs.",
     "The visit must not occur before the repairs.",
+    "The visit is {each("on or after", "no earlier than", "not earlier than", "no sooner than")} the repairs.",
   )
   expect understood("{order} {two_events}") == "Repairs <= Visit; Repairs: May 3; Visit: May 4"
 }
