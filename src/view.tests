@@ -10,8 +10,10 @@ const ctrl_q = "\x11"
 const ctrl_r = "\x12"
 const ctrl_s = "\x13"
 const ctrl_t = "\x14"
+const up = "\x1b[A"
 const down = "\x1b[B"
 const right = "\x1b[C"
+const left = "\x1b[D"
 const escape = "\x1b"
 const backspace = "\x7f"
 const holidays = "holiday: 2027-01-18 King Day"
@@ -82,6 +84,30 @@ test "Tab goes to each problem in turn" {
   for expected in [5, 49, 5] {
     _ = desk.press("\t")
     expect desk.app.offer.cursor() == expected
+  }
+}
+
+const late_repairs = """
+  Closing is January 15, 2027.
+  Survey is January 12, 2027.
+  Repairs are January 20, 2027.
+  Repairs are before the survey.
+  Keys are due soon.
+  """
+
+test "the screen shows every problem of a task, and counts the notes of each kind" {
+  var desk = Desk(late_repairs)
+  screen = desk.press("")
+  expect screen.contains("✗ Repairs          Wed Jan 20, 2027")
+  expect screen.contains("5 days past Closing") and screen.contains("8 days too late for Survey")
+  expect screen.contains("✗ 2 out of order  ? 1 with no date  ✓ 2 fine")
+}
+
+test "Tab stops at an impossible date, a broken order and a missing date alike" {
+  var desk = Desk(late_repairs)
+  for phrase in ["January 20", "before the survey", "due soon"] {
+    _ = desk.press("\t")
+    expect late_repairs[desk.app.offer.cursor()..].starts_with(phrase)
   }
 }
 
@@ -218,6 +244,44 @@ test "a day from the calendar dates the margin until it's reset" {
   expect desk.press("{ctrl_t}{down}{escape}") == screen
   expect desk.press("{ctrl_t}r").contains("Acceptance on Mon Jan 11, 2027")
   expect desk.app.offer.text() == tight_offer
+}
+
+table Arrow | key: Str | days: Int {
+  up        | up       | -7
+  down      | down     | 7
+  left      | left     | -1
+  right     | right    | 1
+}
+
+test "the arrows choose a day of the coming month, and Enter tries that day" (arrows: List<Arrow>) {
+  (first, last) = (day("2027-01-08"), day("2027-02-08"))
+  (written, start) =
+    each(("January 4", first), ("January 20", day("2027-01-20")), ("March 1", last))
+  var desk = Desk("Acceptance is {written}, 2027."), chosen = start
+  _ = desk.press(ctrl_t)
+  for arrow in arrows {
+    _ = desk.press(arrow.key)
+    chosen = (chosen + arrow.days).clamp(first, last)
+  }
+
+  expect desk.press("\r").contains("Trying acceptance on {days.full(chosen)}")
+}
+
+test "the calendar lists a day's tasks by date, with a matter of record only if it's out of order" {
+  var desk = Desk("""
+    Keys are due soon. Closing is March 1, 2027. Survey is February 1, 2027.
+    The roof was replaced on June 3, 2019.
+    The permit was issued on February 3, 2027. The permit is before the survey.
+    """)
+  rows = desk.press(ctrl_t).lines().filter_map(line => line.split_text("│").list().get(3)?.trim())
+  expect rows.filter(row => not row.is_empty()).join("\n") == """
+    ✓ Fri Jan  8  Acceptance
+    ✓ Mon Feb  1  Survey
+    ✗ Wed Feb  3  Permit
+    2 days too late for Survey
+    ✓ Mon Mar  1  Closing
+    ? no date     Keys
+    """
 }
 
 test "no key, click or paste in the calendar alters the wording" (events: List<tui.Event>) {
