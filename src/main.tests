@@ -38,6 +38,29 @@ test "an office file that's named has to exist" {
   expect main() == 1 and Log.lines.any(line => line.contains("no office file"))
 }
 
+test "an office file that's named is the one that's counted by, and the one that's saved" {
+  run_as_written()
+  Env.arguments = ["offer.txt", "--office", "ours.txt", "--accept", "2027-01-08"]
+  write("offer.txt", "Inspection is due ten days after acceptance.")
+  write("office.txt", "holiday: 2027-01-18")
+  write("ours.txt", "days: business")
+  Stdin.after(1s, "\x0f# ours\r{ctrl_q}s")
+  expect main() == 0 and Stdout.out.contains("Fri Jan 22, 2027")
+  expect Fs.files["ours.txt"] == "# ours\ndays: business"
+  expect Fs.files["office.txt"] == "holiday: 2027-01-18"
+  expect Fs.files["offer.txt"] == "Inspection is due ten days after acceptance."
+}
+
+// The simulated clock starts at 09:00 UTC on March 1.
+test "today is the local date" {
+  run_as_written()
+  (time_zone, today) = each(("UTC0", "Mon Mar 1, 2027"), ("HST10", "Sun Feb 28, 2027"))
+  Env.arguments = ["offer.txt"]
+  Env.vars["TZ"] = time_zone
+  Stdin.after(1s, ctrl_q)
+  expect main() == 0 and Stdout.out.contains("If accepted today, {today}")
+}
+
 test "a file that isn't text is refused" {
   Fs.files["offer.txt"] = [0xff]
   expect main() == 1 and Log.lines.any(line => line.contains("UTF-8"))
