@@ -10,6 +10,7 @@ import zone
 import extra/term_ui as ui
 import ./app { App }
 import ./dialogs
+import ./document { Document }
 import ./schedule { Trial }
 import ./storage { Paths }
 import ./view
@@ -25,6 +26,9 @@ claim never uses files except [
 ]
 
 claim never uses file_changes.Snapshot.replace_if_unchanged except [storage.save]
+
+// Nothing else can pass a document off as saved.
+claim never uses Document.mark_saved except [storage.save]
 
 // Only the two functions that look for unsaved work can quit.
 claim never uses ui.quit except [dialogs.quit, dialogs.show]
