@@ -4,8 +4,11 @@
 - Should "in the five days before closing" and "less than five days before closing" be windows? They
   aren't among the owner's words for one, so they're read as plain "five days before", and rule 7
   doesn't reach them.
-- Is a task that's said to be both at closing and by closing written to follow closing? We say yes,
-  so what's counted from it isn't marked.
+- Is a task that's put on both sides of closing written to follow it, as when it's both at closing and
+  by closing, or counted back from closing and said to come after it? We say yes, so what's counted
+  from it isn't marked. Likewise before acceptance.
+- If acceptance is itself in a window, should a tried day outside that window be marked? We show the
+  tried day, as for any acceptance, despite rule 7, and mark it only if it's after the window's end.
 - "During the day before closing" is a window by the rule in README.md, so it gets closing's own day.
   Should it mean just the day before?
 

@@ -89,27 +89,53 @@ give the one day on which the count ends, moved off a closed day as the office s
 
 ## What's proved, and what's tested
 
-These are proved, of the deadlines and conventions as they were read:
-- Each date is the one that the conventions and holidays give, counted from the date before it in
-  its chain. If neither `closed day` line says `stay`, no deadline a day or more from its event
-  lands on a closed day.
-- A task in a window has its event's date. The window's first day is where the count back ends, unmoved,
-  and is never after that date.
-- Nothing that depends on a circle, an unnamed event or wording found unclear gets a date.
-- Each task past closing or before acceptance is found, unless it's written to be there, and so is
-  each broken order. Each conflict that's found is true of the dates.
-- A task past closing that's counted straight from one due by closing, or in a window that ends there,
-  is found, unless one of the two is said to come after closing.
-- A day's verdict in the calendar is that all fits exactly when every event has a date and no conflict.
-- The calendar, where acceptance days are tried, never changes the wording or the office's file.
-- An office's file gives no conventions to count by exactly when one of its lines is marked as a mistake.
+The proofs start from the deadlines and conventions as they were read, and stop short of the screen.
+They're about calls that return, so they don't rule out a panic.
 
-These are only tested: reading the wording (including what's a window, and what forbids) and the office's
-lines, which weekday a date is, which other tasks are written to follow closing or precede acceptance,
-which days the calendar covers, what the screen shows, and editing and saving.
+**Dates**
+- Each date is the one that the conventions, weekdays and holidays give, counted from the date before it
+  in its chain. A tried day takes the place of acceptance's. If neither `closed day` line says `stay`,
+  no count of a day or more, other than a window, gives a closed day.
+- A task in a window has its event's date. The window's first day is where the count back ends, unmoved,
+  and is never after that date. That the note shows that first day is only tested.
+- Nothing that depends on a circle, an unnamed event or wording found unclear gets a date.
+- An office's file gives no conventions exactly when one of its lines is marked as a mistake, and then
+  the offer's margin has no dates.
+
+**Conflicts**
+- A task is found past closing, or before acceptance, exactly when it lands there and isn't written to
+  be there, through a chain of any length. Closing is never excused for coming before acceptance.
+- A task is found too late for another exactly when it lands after one that it's said to precede or is
+  counted back from. It's found too early exactly when it lands before the one that it's counted
+  forward from. No conflict is given twice.
+- Each phrase that was read has a note. A deadline's has its date or "no date", and a problem for each
+  conflict, and is marked impossible exactly when it has one. An order's says whether it's broken.
+  The words of a problem, the chain, and how a date is spelled are only tested.
+
+**The calendar**
+- The days that are tried are today through the same date next month, each with acceptance on that day.
+- A day's verdict lists just the events that are past closing, otherwise out of order or undated, and
+  goes by the worst of them. All fits exactly when there are none.
+- The stretches cover each day once and in order, and each has the verdict of all its days.
+- While the calendar is up, no key changes the wording or the text of the office's rules.
+
+**Saving**
+- Apart from drafter-unsaved.txt, only a save writes a file. It writes just a document that has changed,
+  and that counts as saved only once it's written. Which file each one goes to is only tested.
+- A save asks to replace just what the file held when it was last read or saved, unless you pressed
+  Ctrl-R when asked about that file. The standard library compares the two at each save, and can miss
+  another kind of program's write in the instant after that.
+- Quitting drops unsaved work only at `d`. Keeping it after a hangup or a signal is only tested.
+
+These are only tested too: reading the wording (including what's a window, what forbids and what's a
+matter of record) and the office's lines, which day is today, editing, and all that the screen shows.
+Drawn tests write out offers with any conventions, numbers in words and stated orders, and compare the
+margin's notes and the calendar on the screen with a model that counts by hand (src/model.tests).
+Saving is tested on a failing disk, and with two agents at once.
 
 ## The code
 
 In src/, `words`, `sentences`, `phrases`, `clauses`, `statements` and `relations` feed `wording`, which
 makes an `offer`. `counting`, `schedule` and `conflicts` make its `timeline`, and `month` makes one for
-each day. `margin` words the notes, `page` lays them out, and the views draw them.
+each day. `margin` words the notes, `page` lays them out, and the views draw them. src/proofs has
+lemmas.
