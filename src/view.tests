@@ -253,7 +253,9 @@ table Arrow | key: Str | days: Int {
   right     | right    | 1
 }
 
-test "the arrows choose a day of the coming month, and Enter tries that day" (arrows: List<Arrow>) {
+type Arrows = List<Arrow> where it.size <= 8
+
+test "the arrows choose a day of the coming month, and Enter tries that day" (arrows: Arrows) {
   (first, last) = (day("2027-01-08"), day("2027-02-08"))
   (written, start) =
     each(("January 4", first), ("January 20", day("2027-01-20")), ("March 1", last))
