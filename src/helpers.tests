@@ -1,8 +1,11 @@
 import time
 import ./counting { Period }
 import ./days { Day }
+import ./margin { Note }
 import ./offer { Event, EventId, Offer, Order, Rule }
 import ./office { Office }
+import ./review
+import ./schedule { Trial }
 
 pub fn day(written: Str) -> Day {
   (time.Date.parse(written) else panic("{written} isn't a date")).day_number()
@@ -27,4 +30,9 @@ pub fn days_before(count: Size, from: EventId) -> Rule {
 // The first two rules are for acceptance and closing.
 pub fn offer_with(rules: [Rule], orders: [Order] = []) -> Offer {
   Offer { events: rules.map(rule => Event { name: "", rule }), orders }
+}
+
+// The margin of an offer that's accepted on Monday, February 1, 2027, by the usual conventions.
+pub fn notes_for(text: Str) -> List<Note> {
+  review.of_offer(text, "", Trial { today: day("2027-02-01") }).notes
 }
