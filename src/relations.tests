@@ -15,3 +15,89 @@ test "a task past closing isn't excused by words that don't put it there" {
 test "a task that's said not to come before closing is written to follow it" {
   expect notes_for("{late_repairs} Repairs are not before closing.")[0].status is :fine
 }
+
+// What a sentence says of the repairs and the visit.
+type Meaning = repairs_first | visit_first | neither
+
+fn meaning_of(sentence: Str) -> Meaning {
+  notes = notes_for("Repairs are due March 3, 2027. The visit is on March 4, 2027. {sentence}")
+  match notes[2..].map(note => note.title[..]) {
+    ["Repairs, then Visit"] => :repairs_first
+    ["Visit, then Repairs"] => :visit_first
+    [] => :neither
+    else => panic("it has other notes")
+  }
+}
+
+// Each way to time the repairs, with what it means and what forbidding it means.
+const timings: [(Str, Meaning, Meaning); 9] = [
+  ("before the visit", :repairs_first, :visit_first),
+  ("prior to the visit", :repairs_first, :visit_first),
+  ("earlier than the visit", :repairs_first, :visit_first),
+  ("sooner than the visit", :repairs_first, :visit_first),
+  ("after the visit", :visit_first, :repairs_first),
+  ("later than the visit", :visit_first, :repairs_first),
+  ("following the visit", :visit_first, :repairs_first),
+  ("before or after the visit", :neither, :neither),
+  ("before, at or after the visit", :neither, :neither),
+]
+
+// In each of these, * stands for the timing.
+const demands: [Str; 9] = [
+  "repairs are *",
+  "repairs must be done *",
+  "repairs are to be completed *",
+  "repairs at no cost to Buyer shall occur *",
+  "repairs not covered by insurance must be done *",
+  "Seller shall make repairs *",
+  "repairs may not be waived, but must be done *",
+  "*, Seller shall make the repairs at his own cost",
+  "*, repairs must be finished",
+]
+
+const bans: [Str; 14] = [
+  "repairs are not *",
+  "repairs are never *",
+  "repairs aren't *",
+  "repairs shall not be done *",
+  "repairs shall never occur *",
+  "repairs cannot be made *",
+  "repairs can't be made *",
+  "repairs won't be done *",
+  "repairs shall in no event be done *",
+  "repairs shall not be billed or done *",
+  "repairs are required, but not *",
+  "repairs are required, but in no event *",
+  "Seller shall not make repairs *",
+  "*, Seller shall not make repairs",
+]
+
+const remarks: [Str; 12] = [
+  "repairs need not be done *",
+  "repairs don't have to be done *",
+  "repairs are not required to be done *",
+  "repairs shall not be required to be done *",
+  "repairs * are Buyer's responsibility",
+  "*, repairs are Buyer's responsibility",
+  "*, Seller has no duty to make repairs",
+  "if repairs are done *, Buyer may cancel",
+  "if repairs and painting are not done *, Buyer may cancel",
+  "if repairs, at Seller's cost, are done *, Buyer may cancel",
+  "Buyer may cancel if repairs are not completed *",
+  "Buyer may cancel unless the loan is approved and repairs are done *",
+]
+
+test "an order is read only from words that demand it, or that forbid its opposite" {
+  (timing, if_demanded, if_banned) = each(timings)
+  frame = each("#.", "If the loan fails, #.", "Buyer may cancel if the loan fails, and #.")
+  for (wordings, expected) in [
+    (demands[..], if_demanded),
+    (bans[..], if_banned),
+    (remarks[..], Meaning.neither),
+  ] {
+    for wording in wordings {
+      sentence = frame.replace("#", wording.replace("*", timing))
+      expect (sentence, meaning_of(sentence)) == (sentence, expected)
+    }
+  }
+}
