@@ -27,6 +27,8 @@
 - Four orders are impossible: a task after closing, a task before acceptance, a deadline on the wrong
   side of the event that it's counted from, and a breach of an order that the offer states. Two
   things on the same day are never out of order.
+- A condition, as in "if repairs are not done before closing", states no order and no same-day
+  deadline. Nor do "need not be done before" and "before or after". "Is not before" means on or after.
 - A task is written to follow closing if it's at closing, counted forward from it or said to come
   after it, and so is whatever is counted from such a task. Likewise before acceptance.
 - A task that's due by closing, or in a window that ends there, isn't written to follow it, whatever

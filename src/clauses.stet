@@ -8,6 +8,8 @@ pub type Joint = start | comma | and_also | or_else | other
 
 pub data Clause {
   joint: Joint,
+  // It's led by "if" or "unless", or goes on from such a clause with no comma between.
+  is_condition: Bool = false,
   tokens: List<Token> = [],
   // Names that are defined as in `(the "Deposit")`, by where the word before them ends.
   terms: Map<Size, Name> = Map(),
@@ -26,7 +28,9 @@ pub fn clauses_of(sentence: [Token]) -> List<Clause> {
       rest = rest[aside.size + 1..]
     } else if joint_of(token.text) is some(joint) {
       if not clause.tokens.is_empty() { clauses.push(clause) }
-      clause = Clause { joint }
+      is_condition = token.text[..] is "if" | "unless"
+        or clause.is_condition and token.text[..] is "and" | "or" | "that"
+      clause = Clause { joint, is_condition }
     } else if token.kind is not :mark or token.text != "\"" and not clause.tokens.is_empty() {
       clause.tokens.push(token)
     }
@@ -68,13 +72,14 @@ pub fn subjects(clauses: [Clause], at: Size) -> List<Name> {
   clauses[list_start(clauses, source)..source + 1].filter_map(clause => subject(clause.tokens))
 }
 
-fn naming_clause(clauses: [Clause], at: Size) -> Size? {
+// The position of the clause that names them.
+pub fn naming_clause(clauses: [Clause], at: Size) -> Size? {
   clause = clauses[at]
   if subject(clause.tokens) is not none { return at }
 
   // As in "Within three days after acceptance, Buyer shall pay the deposit".
   is_fronted = clause.joint is not :or_else
-    and not (at > 0 and clauses[at - 1].is_only_a_name())
+    and not (at > 0 and clauses[at - 1].is_only_a_name() and not clauses[at - 1].is_condition)
     and (phrases.is_timing(clause.tokens[0])
       or clause.tokens[0].text[..] is "within" | "by" | "on" | "at" | "upon" | "before" | "after")
   if is_fronted
@@ -102,6 +107,7 @@ fn list_start(clauses: [Clause], last: Size) -> Size {
 
 // Only one of them may have a verb, as in "Buyer shall complete the inspection and the survey".
 fn is_list_item(item: Clause, last: Clause) -> Bool {
+  if item.is_condition and not last.is_condition { return false }
   timing_at = last.tokens.find_where(token => phrases.is_timing(token)) else 0
   item.is_only_a_name()
     or not item.has_timing()
@@ -143,7 +149,7 @@ fn governing_words(clauses: [Clause], position: Size, at: Size) -> [Token] {
 // A verb after "which" belongs to an aside.
 fn Clause.has_main_verb(self) -> Bool { @tokens[0].text != "which" and has_verb(@tokens) }
 
-fn has_verb(tokens: [Token]) -> Bool {
+pub fn has_verb(tokens: [Token]) -> Bool {
   tokens.any(token => {
     is_modal(token.text)
       or token.text[..] is "is" | "are" | "has" | "agrees" | "occurs" | "happens" | "takes"
@@ -151,7 +157,7 @@ fn has_verb(tokens: [Token]) -> Bool {
   })
 }
 
-fn is_modal(word: Str) -> Bool {
+pub fn is_modal(word: Str) -> Bool {
   word is "may" | "shall" | "must" | "can" | "cannot" | "will" | "should"
 }
 

@@ -19,14 +19,18 @@ const idioms: List<(List<Text>, Text)> = [
   ("no later than", "by"),
   ("not later than", "by"),
   ("on or after", "after"),
+  ("at or after", "after"),
+  ("upon or after", "after"),
   ("no earlier than", "after"),
   ("not earlier than", "after"),
   ("no sooner than", "after"),
+  ("not sooner than", "after"),
   ("later than", "after"),
   ("subsequent to", "after"),
   ("following", "after"),
   ("prior to", "before"),
   ("earlier than", "before"),
+  ("sooner than", "before"),
   ("ahead of", "before"),
   ("in advance of", "before"),
   ("preceding", "before"),
@@ -34,6 +38,21 @@ const idioms: List<(List<Text>, Text)> = [
   ("the same day as", "at"),
   ("later of", "whichever"),
   ("earlier of", "whichever"),
+  ("in the event that", "if"),
+  ("never", "not"),
+  ("in no event", "not"),
+  ("in no case", "not"),
+  ("at no time", "not"),
+  ("under no circumstances", "not"),
+  ("isn't", "not"),
+  ("aren't", "not"),
+  ("don't", "not"),
+  ("doesn't", "not"),
+  ("needn't", "not"),
+  ("can't", "cannot"),
+  ("won't", "cannot"),
+  ("mustn't", "cannot"),
+  ("shouldn't", "cannot"),
 ].map(((idiom, meaning)) => (idiom.words().map(word => "{word}"), "{meaning}"))
 
 // These make a window of a period before an event.

@@ -1,9 +1,10 @@
 // Reads phrases that tie one event to another with no period, such as "at closing" and "before the
 // final visit". They look just like "at the office", so they count only if the offer has that
 // event.
-import ./clauses { Clause, subjects }
+import ./clauses { Clause, has_verb, subjects }
 import ./names { Name }
 import ./phrases
+import ./stances { fronted_words, stance_of }
 import ./statements { means_done }
 import ./words { Span, Token, text_at }
 
@@ -24,14 +25,22 @@ pub fn relations_of(sentence: [Clause]) -> List<Relation> {
     if clause.has_timing() { continue }
     for at, token in clause.tokens {
       lead = clause.tokens[..at]
-      side = side_of(token.text, lead) else continue
-      (other, _) = names.read(clause.tokens[at + 1..]) else continue
+      written_side = side_of(token.text, lead) else continue
+      (other, size) = names.read(clause.tokens[at + 1..]) else continue
       if other.is_party() { continue }
       for subject in subjects(sentence, position) {
         if subject.is_document() or subject.key == other.key { continue }
-        if not is_direct(lead, subject) and not has_main_verb(lead) { continue }
+        side = meant_side(sentence, position, at, subject, written_side) else continue
+        fronted = fronted_words(sentence, position, at, subject)
+        is_direct = if fronted is some(words) {
+          not only_describes(words)
+        } else {
+          says_when(lead, subject, clause.tokens[at + 1 + size..])
+        }
+
+        if not is_direct and not has_main_verb(fronted else lead) { continue }
         span = token.span.through(other.span)
-        found.push(Relation { subject, side, other, span, is_direct: is_direct(lead, subject) })
+        found.push(Relation { subject, side, other, span, is_direct })
       }
     }
   }
@@ -60,21 +69,36 @@ fn has_main_verb(lead: [Token]) -> Bool {
 }
 
 fn side_of(word: Str, lead: [Token]) -> Side? {
-  side: Side = match word {
+  match word {
     "on" if ends_with_by_a_time(lead) => :by
     "at" | "on" | "upon" => :same_day
     "by" => :by
     "before" => :before
     "after" => :after
-    else => return none
+    else => none
   }
+}
 
-  if not lead.any(token => token.text[..] is "not" | "cannot") { return side }
-  match side {
-    :before => :after
-    :after => :before
-    :same_day | :by => none
+// The side on which the sentence puts the subject, if any, given the one that's written at `at`.
+fn meant_side(sentence: [Clause], position: Size, at: Size, subject: Name, side: Side) -> Side? {
+  match (stance_of(sentence, position, at, subject), side) {
+    (:demands, :before | :after) if at == 0 and is_alternative(sentence, position) => none
+    (:forbids, _) if at == 0 and follows_lone_side(sentence, position) => none
+    (:demands, _) => side
+    (:forbids, :before) => :after
+    (:forbids, :after) => :before
+    (:forbids, :same_day | :by) | (:mentions, _) => none
   }
+}
+
+// As "after closing" is in "at possession or after closing".
+fn is_alternative(sentence: [Clause], position: Size) -> Bool {
+  sentence[position].joint is :or_else or follows_lone_side(sentence, position)
+}
+
+// As "after closing" does in "before or after closing".
+fn follows_lone_side(sentence: [Clause], position: Size) -> Bool {
+  position > 0 and sentence[position - 1].tokens.last()?.text[..] is some("before" | "by" | "after")
 }
 
 // As in "due by noon on the day of closing".
@@ -82,10 +106,19 @@ fn ends_with_by_a_time(lead: [Token]) -> Bool {
   lead.last_where(token => not phrases.is_time_of_day(token.text))?.text == "by"
 }
 
-fn is_direct(lead: [Token], subject: Name) -> Bool {
-  last = lead.last() else return true
-  last.span.end == subject.span.end
-    or means_done(last.text)
+// Whether a phrase says when the subject happens, given the words on either side of it.
+fn says_when(lead: [Token], subject: Name, rest: [Token]) -> Bool {
+  last = lead.last_where(token => token.text != "not") else return true
+
+  // In "repairs after closing are at Buyer's cost", it only says which repairs are meant.
+  if last.span.end == subject.span.end { return has_verb(lead) or not only_describes(rest) }
+  means_done(last.text)
     or last.text[..] is "is" | "are" | "be" | ":" | "place"
     or last.text.trim_suffix("s") is "occur" | "happen" | "come" | "fall"
+}
+
+// As "repairs are Buyer's responsibility" does, but not "repairs are due".
+fn only_describes(words: [Token]) -> Bool {
+  words.find_last_where(token => token.text[..] is "is" | "are" | "be") is some(at)
+    and not means_done(text_at(words, at + 1))
 }

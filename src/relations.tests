@@ -17,16 +17,15 @@ test "a task that's said not to come before closing is written to follow it" {
 }
 
 // What a sentence says of the repairs and the visit.
-type Meaning = repairs_first | visit_first | neither
+table Meaning   | title: Str {
+  repairs_first | "Repairs, then Visit"
+  visit_first   | "Visit, then Repairs"
+  neither       | ""
+}
 
-fn meaning_of(sentence: Str) -> Meaning {
+fn titles_for(sentence: Str) -> Text {
   notes = notes_for("Repairs are due March 3, 2027. The visit is on March 4, 2027. {sentence}")
-  match notes[2..].map(note => note.title[..]) {
-    ["Repairs, then Visit"] => :repairs_first
-    ["Visit, then Repairs"] => :visit_first
-    [] => :neither
-    else => panic("it has other notes")
-  }
+  notes[2..].map(note => note.title).join("; ")
 }
 
 // Each way to time the repairs, with what it means and what forbidding it means.
@@ -97,7 +96,17 @@ test "an order is read only from words that demand it, or that forbid its opposi
   ] {
     for wording in wordings {
       sentence = frame.replace("#", wording.replace("*", timing))
-      expect (sentence, meaning_of(sentence)) == (sentence, expected)
+      expect "{sentence} {titles_for(sentence)}" == "{sentence} {expected.title}"
     }
   }
+}
+
+test "a timing that comes first isn't undone by what's said of its task afterward" {
+  (words, title) = each(
+    ("the deed shall be recorded", "Deed"),
+    ("Seller shall pay a credit not to exceed $5,000", "Credit"),
+    ("Seller shall deliver title which is marketable", "Title"),
+  )
+  note = notes_for("{late_repairs} At closing, {words}.")[2]
+  expect (note.title[..], note.value[..]) == (title, "Fri Feb 26, 2027")
 }

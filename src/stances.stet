@@ -1,0 +1,66 @@
+// Whether a sentence demands a timing such as "before closing", forbids it, or only mentions it.
+import ./clauses { Clause, has_verb, is_modal, naming_clause }
+import ./names { Name }
+import ./words { Token, text_at }
+
+// "Need not be done before closing" and "if it's done before closing" only mention the timing.
+pub type Stance = demands | forbids | mentions
+
+// The timing starts at `at`, in the clause at `position`.
+pub fn stance_of(sentence: [Clause], position: Size, at: Size, subject: Name) -> Stance {
+  clause = sentence[position]
+  source = naming_clause(sentence, position) else position
+  lead = clause.tokens[..at]
+  if clause.is_condition
+      or sentence[source].is_condition and not lead.any(token => is_modal(token.text)) {
+    return :mentions
+  }
+
+  if fronted_words(sentence, position, at, subject) is some(words) {
+    return stance_in(words, subject)
+  }
+
+  // As in "Repairs shall not be billed or done after closing".
+  if clause.joint is :or_else
+      and not has_verb(lead)
+      and sentence[..position].last_where(earlier => has_verb(earlier.tokens)) is some(main) {
+    return stance_in(main.tokens, subject)
+  }
+
+  stance_in(lead, subject)
+}
+
+// The words that a timing goes with if it comes first, as in "After closing, Seller shall not make
+// repairs". Any that follow both the verb and the subject are left out.
+pub fn fronted_words(sentence: [Clause], position: Size, at: Size, subject: Name) -> [Token]? {
+  if at > 0 or naming_clause(sentence, position) != position + 1 { return none }
+  words = sentence[position + 1].tokens[..]
+  through_subject = words.first_items(words.count(token => token.span.end <= subject.span.end))
+  if has_verb(through_subject) { through_subject } else { words }
+}
+
+fn stance_in(words: [Token], subject: Name) -> Stance {
+  if any at, token in words {
+    token.text == "no" and text_at(words, at + 1) is "duty" | "obligation" | "need" | "right"
+  } {
+    return :mentions
+  }
+
+  at = words.find_last_where(token => token.text[..] is "not" | "cannot") else return :demands
+  rest = words[at + 1..]
+  if rest.is_empty() { return :forbids }
+
+  // As in "repairs not covered by insurance must be done".
+  if at > 0 and not has_verb(words[..at + 1]) and has_verb(rest) { return :demands }
+
+  is_ban = words[at].text == "cannot"
+    or is_modal(text_at(words, at - 1))
+    or rest[0].text[..] is "to" | "due"
+
+  // As in "shall not be required to be done".
+  is_waiver = rest[1..].any(token => {
+    token.text == "to" and not (subject.span.start <= token.span.start < subject.span.end)
+  })
+
+  if is_ban and not is_waiver { :forbids } else { :mentions }
+}
