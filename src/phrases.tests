@@ -1,4 +1,5 @@
 import ./days
+import ./helpers { shown_for }
 
 fn shown(wording: Str) -> Text {
   join(words.tokens_of(wording))
@@ -42,4 +43,9 @@ test "a length that isn't a whole number of days is unclear" {
 test "other uses of a unit are left alone" {
   wording = each("a 30 year loan", "the day of closing", "$50 a day")
   expect shown(wording) == wording
+}
+
+test "the last part of a length isn't taken for all of it" {
+  length = each("fourty five days", "-5 days", "a week and two days", "5 through 10 days")
+  expect shown_for("Survey is due {length} after acceptance.") == "no date"
 }
