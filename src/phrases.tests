@@ -1,5 +1,6 @@
 import ./days
 import ./helpers { shown_for }
+import ./model
 
 fn shown(wording: Str) -> Text {
   join(words.tokens_of(wording))
@@ -48,4 +49,63 @@ test "other uses of a unit are left alone" {
 test "the last part of a length isn't taken for all of it" {
   length = each("fourty five days", "-5 days", "a week and two days", "5 through 10 days")
   expect shown_for("Survey is due {length} after acceptance.") == "no date"
+}
+
+// Says which sentence it was, if it fails.
+fn expect_no_date(timing: Str) {
+  expect "{timing}: {shown_for("Survey is due {timing}.")}" == "{timing}: no date"
+}
+
+// The word with a letter dropped, added, changed or swapped with the next.
+fn typos(word: Str) -> List<Text> {
+  var found: List<Text> = ["{word}q"]
+  for at in 0..word.size {
+    (start, letter, rest) = (word[..at], word[at..at + 1], word[at + 1..])
+    found += ["{start}{rest}", "{start}q{letter}{rest}", "{start}q{rest}"]
+    if not rest.is_empty() { found.push("{start}{rest[..1]}{letter}{rest[1..]}") }
+  }
+
+  found.filter(typo => typo != word)
+}
+
+type Compound = Int where 21 <= it <= 999
+
+test "a number of several words gets no date if one before the last is mistyped" (count: Compound) {
+  written = model.length(count, :days, :words).replace("-", " ")
+  parts = written.words().list()
+  for at in 0..parts.size - 2 {
+    for typo in typos(parts[at]) {
+      expect_no_date("{parts[..at].join(" ")} {typo} {parts[at + 1..].join(" ")} after acceptance")
+    }
+  }
+}
+
+test "nothing that changes a length is dropped from in front of it" {
+  last = each("5 days", "five (5) business days", "a day", "two weeks")
+  for first in ["2", "two", "a week", "one month", "a year", "3 days"] {
+    for joint in [" and ", " plus ", " less ", " or ", " to ", " through ", "—", " – ", "/"] {
+      expect_no_date("{first}{joint}{last} after acceptance")
+    }
+  }
+
+  for start in ["-", "−", "minus ", "negative ", "half of "] {
+    expect_no_date("{start}{last} after acceptance")
+  }
+}
+
+test "a fraction or a second number is never dropped" {
+  expect_no_date(
+    each(
+      "(.5 days after acceptance)",
+      "\n.5 days after acceptance",
+      "ten days (twenty one) after acceptance",
+      "5 or 9 February 2027",
+      "between the 5th and the 9th of February, 2027",
+    )
+  )
+}
+
+test "a label, a bullet or a word that isn't a number leaves a length as it is" {
+  start = each("Survey - ", "Survey–", "- ", "Notify the party ", "Rent of $50 a day, and keys ")
+  expect shown_for("{start}seven days after acceptance.") == "Mon Feb 8, 2027"
 }
