@@ -50,6 +50,8 @@
   since it forbids the days outside one.
 - "At least two but no more than five days before" stops short of its event, so it gets no date.
 - A window whose first day would be off the calendar still has its date, and its note says so.
+- A length gets no date if it's joined to another ("a week and two days"), has a minus sign, or has a
+  word in it that's one letter away from a number's ("fourty five").
 - A sentence that says "whichever" gets no dates. Nor do the periods in one that mentions weekends,
   holidays, a weekday or "counting", since it may have its own way to count.
 - An event that's given two different deadlines gets no date, even if they land on the same day.

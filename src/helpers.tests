@@ -37,8 +37,8 @@ pub fn notes_for(text: Str) -> List<Note> {
   review.of_offer(text, "", Trial { today: day("2027-02-01") }).notes
 }
 
-// What the margin has for a sentence, in an offer with an inspection on February 11 and a closing on
-// February 26. It's as in "Mon Feb 8, 2027", or "no date" if all of its notes say so.
+// What the margin has for a sentence, in an offer with an inspection on February 11 and a closing
+// on February 26. It's as in "Mon Feb 8, 2027", or "no date" if all of its notes say so.
 pub fn shown_for(sentence: Str) -> Text {
   dated = "Closing is on February 26, 2027. Inspection is due ten days after acceptance."
   var values = notes_for("{dated} {sentence}")[2..].map(note => note.value)

@@ -25,6 +25,27 @@ pub fn is_numeric(word: Str) -> Bool {
     or part is "hundred" | "hundredth" | "thousand" | "million" | "half"
 }
 
+// Whether a word is one slip away from a word that a number goes on from, as "fourty" is.
+pub fn is_misspelled(word: Str) -> Bool {
+  tens_stems.any(stem => is_typo(word, "{stem}y"))
+    or is_typo(word, "hundred")
+    or is_typo(word, "thousand")
+}
+
+// Whether just one letter was dropped, added or changed, or two were swapped.
+pub fn is_typo(word: Str, meant: Str) -> Bool {
+  var typed = word.bytes, wanted = meant.bytes
+  while not typed.is_empty() and typed.first() == wanted.first() {
+    (typed, wanted) = (typed[1..], wanted[1..])
+  }
+
+  while not typed.is_empty() and typed.last() == wanted.last() {
+    (typed, wanted) = (typed[..typed.size - 1], wanted[..wanted.size - 1])
+  }
+
+  max(typed.size, wanted.size) == 1 or typed is [first, second] and wanted == [second, first]
+}
+
 // Returns none unless the words give exactly one whole number, so "ten (12)" has none.
 pub fn value(words: [Str]) -> Size? {
   open = words.find("(") else return single_value(words)

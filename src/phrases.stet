@@ -90,7 +90,8 @@ fn join_dates_and_idioms(sentence: [Token]) -> List<Token> {
   var tokens = List<Token>(), rest = sentence
   while rest.first() is some(first) {
     if written_dates.read(rest) is some((kind, size)) {
-      tokens.push(joined(rest[..size], kind))
+      is_choice = size > 1 and first.text[0].is_digit() and ends_with_another_day(tokens)
+      tokens.push(joined(rest[..size], if is_choice { :unclear_date(:choice) } else { kind }))
       rest = rest[size..]
     } else if idioms.first_where(((idiom, _)) => starts_with(rest, idiom))
         is some((idiom, meaning)) {
@@ -114,6 +115,17 @@ fn join_dates_and_idioms(sentence: [Token]) -> List<Token> {
   tokens
 }
 
+// As in "5 or 9 February 2027", given the tokens before the 9.
+fn ends_with_another_day(tokens: [Token]) -> Bool {
+  joint = tokens.find_last_where(token => token.text != "the") else return false
+  joins_amounts(tokens[joint].text)
+    and numbers.digits_value(text_at(tokens, joint - 1)) is some(1..=31)
+}
+
+fn joins_amounts(word: Str) -> Bool {
+  word is "and" | "or" | "to" | "through" | "thru" | "plus" | "less" | "of" | "/" | "-" | "–" | "—"
+}
+
 fn starts_with(tokens: [Token], idiom: [Text]) -> Bool {
   every at, word in idiom { text_at(tokens, at) == word }
 }
@@ -124,7 +136,8 @@ fn join_lengths(sentence: [Token]) -> List<Token> {
     tokens.push(token)
     if length_at_end(tokens, text_at(sentence, at + 1)) is some((kind, start)) {
       length = tokens.split_off(start)
-      is_in_doubt = kind is :length(count, _) and contradicts(sentence[at + 1..], count)
+      is_in_doubt = kind is :length(count, _)
+        and (is_only_a_part(tokens, length[0]) or contradicts(sentence[at + 1..], count))
       tokens.push(joined(length, if is_in_doubt { :unclear_length(:unclear_number) } else { kind }))
     }
   }
@@ -132,13 +145,40 @@ fn join_lengths(sentence: [Token]) -> List<Token> {
   tokens
 }
 
+// Whether the tokens before a length belong to it too, as in "fourty five days", "-5 days" and "a
+// week and two days". `first` is the length's first token.
+fn is_only_a_part(before: [Token], first: Token) -> Bool {
+  last = before.last() else return false
+  earlier = before[..before.size - 1]
+  is_hyphen_a_sign =
+    last.span.end == first.span.start and earlier.last()?.span.end != last.span.start
+  last.text[..] is "minus" | "negative" | "−"
+    or last.text == "-" and is_hyphen_a_sign
+    or numbers.is_misspelled(last.text)
+    or numbers.is_typo(last.text, "and") and text_at(earlier, earlier.size - 1) == "hundred"
+    or joins_amounts(last.text) and ends_with_amount(earlier)
+}
+
+// A number, or a length of time in any unit.
+fn ends_with_amount(tokens: [Token]) -> Bool {
+  last = tokens.last() else return false
+  count = text_at(tokens, tokens.size - 2)
+  last.kind is :length(..) | :unclear_length(_)
+    or numbers.is_numeric(last.text)
+    or numbers.is_misspelled(last.text)
+    or is_unit(last.text) and (count is "a" | "an" | ")" or numbers.is_numeric(count))
+}
+
+fn is_unit(word: Str) -> Bool {
+  word.trim_suffix("s") is "day" | "week" | "hour" | "month" | "year"
+}
+
 // Whether the tokens after a length give another number for it, as in "ten days (12)".
 fn contradicts(rest: [Token], count: Size) -> Bool {
-  rest is [open, number, close, ..]
-    and open.text == "("
-    and close.text == ")"
-    and numbers.is_numeric(number.text)
-    and numbers.value([number.text]) != count
+  if text_at(rest, 0) != "(" { return false }
+  close = rest.find_where(token => token.text == ")") else return false
+  aside = rest[1..close].map(token => token.text[..])
+  not aside.is_empty() and number_start(rest[1..close]) == 0 and numbers.value(aside) != count
 }
 
 fn join_windows(sentence: [Token]) -> List<Token> {
@@ -208,8 +248,8 @@ pub fn is_time_of_day(word: Str) -> Bool {
 // If the tokens end with a length of time, returns it with the position where it starts.
 fn length_at_end(tokens: [Token], next: Str) -> (Kind, Size)? {
   var number_end = tokens.size - 1
+  if not is_unit(tokens[number_end].text) { return none }
   noun = tokens[number_end].text.trim_suffix("s")
-  if noun is not "day" | "week" | "hour" | "month" | "year" { return none }
 
   while text_at(tokens, number_end - 1) is "business" | "working" | "calendar" | "-" {
     number_end -= 1
@@ -230,7 +270,7 @@ fn length_at_end(tokens: [Token], next: Str) -> (Kind, Size)? {
   article = text_at(tokens, start - 1)
   is_one = article == "a" or article is "the" | "next" and noun == "day"
   if is_one and (is_directed or text_at(tokens, start - 2) == "within") {
-    return (length_of(if text_at(tokens, start - 2) == "half" { none } else { 1 }, unit), start - 1)
+    return (length_of(1, unit), start - 1)
   }
 
   if is_directed { (length_of(none, unit), start) } else { none }

@@ -53,7 +53,9 @@ fn is_word_char(char: Char) -> Bool {
 
 // As in ".5", which mustn't be read as the end of a sentence and a 5.
 fn starts_fraction(wording: Str, at: Size) -> Bool {
-  wording[at] == '.' and wording.get(at - 1) == ' ' and wording.get(at + 1) is some('0'..='9')
+  wording[at] == '.'
+    and wording.get(at - 1) is none | some(' ' | '\t' | '\n' | '(' | ':')
+    and wording.get(at + 1) is some('0'..='9')
 }
 
 // Keeps "walk-through", "buyer's", "1.5" and "2027-01-08" whole, but splits "ten-day".
