@@ -45,3 +45,8 @@ pub fn shown_for(sentence: Str) -> Text {
   values.dedup()
   values.join("; ")
 }
+
+// Says which sentence it was, if it fails.
+pub fn expect_no_date(timing: Str) {
+  expect "{timing}: {shown_for("Survey is due {timing}.")}" == "{timing}: no date"
+}

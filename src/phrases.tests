@@ -1,5 +1,5 @@
 import ./days
-import ./helpers { shown_for }
+import ./helpers { expect_no_date, shown_for }
 import ./model
 
 fn shown(wording: Str) -> Text {
@@ -49,11 +49,6 @@ test "other uses of a unit are left alone" {
 test "the last part of a length isn't taken for all of it" {
   length = each("fourty five days", "-5 days", "a week and two days", "5 through 10 days")
   expect shown_for("Survey is due {length} after acceptance.") == "no date"
-}
-
-// Says which sentence it was, if it fails.
-fn expect_no_date(timing: Str) {
-  expect "{timing}: {shown_for("Survey is due {timing}.")}" == "{timing}: no date"
 }
 
 // The word with a letter dropped, added, changed or swapped with the next.

@@ -1,4 +1,4 @@
-import ./helpers { shown_for }
+import ./helpers { expect_no_date, notes_for, shown_for }
 
 test "a choice of events gets no date" {
   timing = each(
@@ -6,4 +6,57 @@ test "a choice of events gets no date" {
     "two days after inspection or receipt of the report from Seller",
   )
   expect shown_for("Survey is due {timing}.") == "no date"
+}
+
+const ties: [Str; 7] = [
+  "two days after",
+  "within a week of",
+  "two days before",
+  "within five days before",
+  "at",
+  "by",
+  "on the same day as",
+]
+
+test "no kind of deadline is dated by the first of two events" {
+  tie = each(ties)
+  for rest in [
+    " or closing",
+    " or the appraisal",
+    " or the appraisal is complete",
+    " or receipt of the report from Seller",
+    " or the appraisal by Lender",
+    " or upon recording",
+    " or after the appraisal",
+    ", the appraisal or closing",
+    " and/or the appraisal",
+    "/appraisal",
+    " (or the appraisal)",
+    " and closing, whichever is later",
+  ] {
+    expect_no_date("{tie} inspection{rest}")
+  }
+
+  expect_no_date("{tie} recording or {tie} inspection")
+}
+
+test "a period isn't counted from the first of two events that it needs" {
+  expect_no_date("two days after inspection {each("and", "&")} appraisal")
+}
+
+test "what happens otherwise isn't a second event" {
+  tie = each(ties)
+  rest = each("this offer is void", "Buyer may cancel", "Seller forfeits the fee", "pay a fee")
+  expect shown_for("Seller shall deliver the survey {tie} inspection or {rest}.")
+    == shown_for("Seller shall deliver the survey {tie} inspection.")
+}
+
+test "a choice states no order, but a ban covers the first event too" {
+  (words, count) = each(
+    ("must be before inspection or closing", 0),
+    ("must be before inspection and closing, whichever is later", 0),
+    ("must be before inspection and closing", 1),
+    ("shall not be before inspection or closing", 1),
+  )
+  expect notes_for("Survey is May 3, 2027. Survey {words}.").size == 1 + count
 }
