@@ -54,6 +54,8 @@
   word in it that's one letter away from a number's ("fourty five").
 - A sentence that says "whichever" gets no dates. Nor do the periods in one that mentions weekends,
   holidays, a weekday or "counting", since it may have its own way to count.
+- A deadline that goes by one event or another gets no date, and "before inspection or closing" states
+  no order. A period after two events gets no date either, but "upon closing and funding" is at closing.
 - An event that's given two different deadlines gets no date, even if they land on the same day.
 - A date in digits is read only if it has one reading: 2/26/2027, but not 3/4/2027.
 - Names match whatever their case, hyphens and articles, and with or without "date" or "deadline".

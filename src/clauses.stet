@@ -161,6 +161,10 @@ pub fn is_modal(word: Str) -> Bool {
   word is "may" | "shall" | "must" | "can" | "cannot" | "will" | "should"
 }
 
+pub fn means_done(word: Str) -> Bool {
+  word is "complete" | "completed" | "done" | "finished" | "due" | "made" | "paid" | "delivered"
+}
+
 fn subject(tokens: [Token]) -> Name? {
   colon = tokens.find_where(token => token.text == ":") else return unlabeled_subject(tokens)
   label = unlabeled_subject(tokens[..colon])

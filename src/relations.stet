@@ -1,11 +1,11 @@
 // Reads phrases that tie one event to another with no period, such as "at closing" and "before the
 // final visit". They look just like "at the office", so they count only if the offer has that
 // event.
-import ./clauses { Clause, has_verb, subjects }
+import ./choices
+import ./clauses { Clause, has_verb, means_done, subjects }
 import ./names { Name }
 import ./phrases
-import ./stances { fronted_words, stance_of }
-import ./statements { means_done }
+import ./stances { Stance, fronted_words, stance_of }
 import ./words { Span, Token, text_at }
 
 pub type Side = same_day | by | before | after
@@ -17,9 +17,12 @@ pub data Relation {
   span: Span,
   // It says when the subject is due, and not when it's, say, "credited" or "refundable".
   is_direct: Bool,
+  // It's one of several ways to time the subject, as in "at inspection or closing".
+  is_choice: Bool,
 }
 
-pub fn relations_of(sentence: [Clause]) -> List<Relation> {
+// `tokens` is the whole sentence, with the asides that its clauses leave out.
+pub fn relations_of(sentence: [Clause], tokens: [Token]) -> List<Relation> {
   var found = List<Relation>()
   for position, clause in sentence {
     if clause.has_timing() { continue }
@@ -27,10 +30,14 @@ pub fn relations_of(sentence: [Clause]) -> List<Relation> {
       lead = clause.tokens[..at]
       written_side = side_of(token.text, lead) else continue
       (other, size) = names.read(clause.tokens[at + 1..]) else continue
-      if other.is_party() { continue }
+      if other.is_party() or at == 0 and follows_lone_side(sentence, position) { continue }
+      span = token.span.through(other.span)
+      has_rival =
+        at == 0 and clause.joint is :or_else or choices.more_events(tokens, span) is some(:or_else)
       for subject in subjects(sentence, position) {
         if subject.is_document() or subject.key == other.key { continue }
-        side = meant_side(sentence, position, at, subject, written_side) else continue
+        stance = stance_of(sentence, position, at, subject)
+        side = meant_side(written_side, stance) else continue
         fronted = fronted_words(sentence, position, at, subject)
         is_direct = if fronted is some(words) {
           not only_describes(words)
@@ -39,8 +46,10 @@ pub fn relations_of(sentence: [Clause]) -> List<Relation> {
         }
 
         if not is_direct and not has_main_verb(fronted else lead) { continue }
-        span = token.span.through(other.span)
-        found.push(Relation { subject, side, other, span, is_direct })
+
+        // What may not be before one event or another may be before neither.
+        is_choice = has_rival and stance is :demands or choices.says_whichever(tokens)
+        found.push(Relation { subject, side, other, span, is_direct, is_choice })
       }
     }
   }
@@ -79,21 +88,14 @@ fn side_of(word: Str, lead: [Token]) -> Side? {
   }
 }
 
-// The side on which the sentence puts the subject, if any, given the one that's written at `at`.
-fn meant_side(sentence: [Clause], position: Size, at: Size, subject: Name, side: Side) -> Side? {
-  match (stance_of(sentence, position, at, subject), side) {
-    (:demands, :before | :after) if at == 0 and is_alternative(sentence, position) => none
-    (:forbids, _) if at == 0 and follows_lone_side(sentence, position) => none
-    (:demands, _) => side
+// The side on which a sentence puts its subject, if any.
+fn meant_side(written: Side, stance: Stance) -> Side? {
+  match (stance, written) {
+    (:demands, _) => written
     (:forbids, :before) => :after
     (:forbids, :after) => :before
     (:forbids, :same_day | :by) | (:mentions, _) => none
   }
-}
-
-// As "after closing" is in "at possession or after closing".
-fn is_alternative(sentence: [Clause], position: Size) -> Bool {
-  sentence[position].joint is :or_else or follows_lone_side(sentence, position)
 }
 
 // As "after closing" does in "before or after closing".

@@ -1,5 +1,6 @@
 // Reads what a sentence says about when things happen.
-import ./clauses { Clause, forbids, subjects }
+import ./choices
+import ./clauses { Clause, forbids, means_done, subjects }
 import ./counting { Direction, Offset, Period, Unit }
 import ./days { Day, Weekday }
 import ./names { Name }
@@ -18,10 +19,12 @@ pub fn statements_of(sentence: [Clause], tokens: [Token]) -> List<Statement> {
   for position in 0..sentence.size { found += deadlines_in(sentence, position) }
 
   // These words may change the meaning of any deadline in their sentence.
-  is_choice = tokens.any(token => token.text == "whichever")
+  is_choice = choices.says_whichever(tokens)
   has_own_rule = tokens.any(token => is_about_counting(token.text))
   for edit statement in found {
-    if is_choice {
+    has_rival = statement.timing is :from_event(..)
+      and choices.more_events(tokens, statement.span) is not none
+    if is_choice or has_rival {
       statement.timing = :unclear(:choice)
     } else if has_own_rule and statement.timing is :from_event(..) | :from_date(..) {
       statement.timing = :unclear(:own_rule)
@@ -49,19 +52,10 @@ fn deadlines_in(sentence: [Clause], position: Size) -> List<Statement> {
     end = at + size
     span = clause.tokens[at].span.through(clause.tokens[end - 1].span)
     named = with_terms(subjects(sentence, position), clause, span)
-    has_rival = timing is :from_event(..)
-      and end == clause.tokens.size
-      and lists_more_events(sentence[position + 1..])
     is_forbidden = clause.tokens[at].kind is :window(..) and forbids(sentence, position, at)
     found.push(Statement {
       subjects: named,
-      timing: if is_forbidden {
-        :unclear(:forbidden)
-      } else if has_rival {
-        :unclear(:choice)
-      } else {
-        timing
-      },
+      timing: if is_forbidden { :unclear(:forbidden) } else { timing },
       span,
       is_history: timing is :on(_) and is_history(clause.tokens[..at], named),
     })
@@ -74,23 +68,6 @@ fn deadlines_in(sentence: [Clause], position: Size) -> List<Statement> {
 fn is_date_of_a_paper(clause: Clause, at: Size) -> Bool {
   text_at(clause.tokens, at - 1) == "dated"
     and clause.tokens.count(token => phrases.is_timing(token)) > 1
-}
-
-// As in "five days after inspection, survey or appraisal", given the clauses from "survey" on.
-fn lists_more_events(rest: [Clause]) -> Bool {
-  for clause in rest {
-    (_, size) = names.read(clause.tokens) else return false
-    is_event = size == clause.tokens.size
-      or size + 2 == clause.tokens.size and means_done(clause.tokens[size + 1].text)
-    if not is_event { return false }
-    if clause.joint is not :comma { return clause.joint is :and_also | :or_else }
-  }
-
-  false
-}
-
-pub fn means_done(word: Str) -> Bool {
-  word is "complete" | "completed" | "done" | "finished" | "due" | "made" | "paid" | "delivered"
 }
 
 // Whether a date says when something happened, given the words that lead up to it.

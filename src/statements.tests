@@ -46,7 +46,14 @@ test "a period isn't counted from the first of two events that it needs" {
 
 test "what happens otherwise isn't a second event" {
   tie = each(ties)
-  rest = each("this offer is void", "Buyer may cancel", "Seller forfeits the fee", "pay a fee")
+  rest = each(
+    "this offer is void",
+    "Buyer may cancel",
+    "Seller forfeits the fee",
+    "pay a fee",
+    "on such other date as the parties agree",
+    "sooner by agreement",
+  )
   expect shown_for("Seller shall deliver the survey {tie} inspection or {rest}.")
     == shown_for("Seller shall deliver the survey {tie} inspection.")
 }

@@ -23,7 +23,7 @@ pub fn read(wording: Str) -> Reading {
     tokens = phrases.join(written)
     sentence = clauses_of(tokens)
     for statement in statements_of(sentence, tokens) { reader.add_deadline(statement) }
-    ties += relations_of(sentence)
+    ties += relations_of(sentence, tokens)
     vague += vague_deadlines(sentence)
   }
 
@@ -111,12 +111,18 @@ fn Reader.knows(self, name: Name) -> Bool {
 
 fn Reader.add_same_day(edit self, relation: Relation) {
   offset: Offset = if relation.side is :by { :by } else { :period(same_day) }
-  timing = Timing.from_event(offset, relation.other)
+  timing: Timing = if relation.is_choice {
+    :unclear(:choice)
+  } else {
+    :from_event(offset, relation.other)
+  }
+
   @add_deadline(Statement { subjects: [relation.subject], timing, span: relation.span })
 }
 
 // An order with an unknown event is kept, so that the margin can say that it wasn't checked.
 fn Reader.add_order(edit self, relation: Relation) {
+  if relation.is_choice { return }
   if relation.side is :same_day or relation.side is :by and not @knows(relation.other) { return }
   (subject, other) = (@id_of(relation.subject), @id_of(relation.other))
   (earlier, later) = if relation.side is :after { (other, subject) } else { (subject, other) }

@@ -1,0 +1,50 @@
+// Notices when a timing goes by more than one event, of which the first mustn't be read alone.
+import ./clauses { Clause, Joint, clauses_of, has_verb, means_done }
+import ./names
+import ./words { Span, Token, text_at }
+
+// Such a word may change the meaning of any timing in its sentence.
+pub fn says_whichever(sentence: [Token]) -> Bool {
+  sentence.any(token => token.text == "whichever")
+}
+
+// If other events are listed after this phrase, returns whether that's with "and" or with "or".
+pub fn more_events(sentence: [Token], phrase: Span) -> Joint? {
+  rest = sentence[sentence.partition_point(token => token.span.start < phrase.end)..]
+  sign: Joint = match (text_at(rest, 0), text_at(rest, 1)) {
+    ("/", _) | ("(", "or") => :or_else
+    ("&", _) => :and_also
+    else => return last_joint(clauses_of(rest))
+  }
+
+  var listed = clauses_of(rest[1..])
+  if not listed.is_empty() { listed[0].joint = sign }
+  last_joint(listed)
+}
+
+// As in "five days after inspection, survey or appraisal", given the clauses from "survey" on.
+fn last_joint(listed: [Clause]) -> Joint? {
+  last = try listed.first_where(clause => clause.joint is not :comma or not is_event(clause))
+  if last.joint is :and_also | :or_else and is_event(last) { last.joint } else { none }
+}
+
+fn is_event(clause: Clause) -> Bool {
+  words = clause.tokens[..]
+
+  // As in "or upon recording" and "or the appraisal by Lender", but not "or Buyer may cancel". Nor
+  // is "or on such other day as is agreed" an event, since the parties can change any date.
+  could_be_longer = clause.joint is :or_else
+    and not has_verb(words)
+    and not clause.has_timing()
+    and not words.any(
+      word => word.text.starts_with("agree") or word.text[..] is "other" | "another"
+    )
+  (_, size) = names.read(words) else return could_be_longer and is_preposition(words[0].text)
+  size == words.size
+    or size + 2 == words.size and means_done(words[size + 1].text)
+    or could_be_longer and is_preposition(words[size].text)
+}
+
+fn is_preposition(word: Str) -> Bool {
+  word is "after" | "before" | "at" | "on" | "upon" | "by" | "from" | "to" | "in" | "under" | "with"
+}
