@@ -67,3 +67,12 @@ test "a choice states no order, but a ban covers the first event too" {
   )
   expect notes_for("Survey is May 3, 2027. Survey {words}.").size == 1 + count
 }
+
+test "a sentence that says which days count isn't dated by the office's rule instead" {
+  expect_no_date(
+    each(
+      "ten days (business days) after acceptance",
+      "ten days after acceptance, including the day of acceptance",
+    )
+  )
+}
