@@ -76,3 +76,40 @@ test "a sentence that says which days count isn't dated by the office's rule ins
     )
   )
 }
+
+// Each way to put a remark in a sentence that has a period.
+fn with_remark(remark: Str) -> List<Text> {
+  [
+    "Survey is due ten days ({remark}) after acceptance.",
+    "Survey is due ten days after acceptance ({remark}).",
+    "Survey is due ten days after acceptance, {remark}.",
+    "Survey is due within ten days before closing, {remark}.",
+    "The survey ({remark}) is due ten days after February 3, 2027.",
+  ]
+}
+
+test "no period is dated if a remark anywhere in its sentence says how to count" {
+  remark = each(
+    "business days",
+    "business days only",
+    "in calendar days",
+    "measured in working days",
+    "banking days",
+    "weekdays only",
+    "excluding non-business days",
+    "including the day of acceptance",
+    "excluding the first day",
+    "exclusive of the date of acceptance",
+    "starting with that day",
+    "inclusive",
+  )
+  for sentence in with_remark(remark) + ["Survey is due ten days (business) after acceptance."] {
+    expect "{sentence} {shown_for(sentence)}" == "{sentence} no date"
+  }
+}
+
+test "the same words in another sense leave a period its date" {
+  remark =
+    each("during business hours", "in working order", "including the fee", "inclusive of tax")
+  for sentence in with_remark(remark) { expect shown_for(sentence).ends_with("2027") }
+}
