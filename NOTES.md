@@ -53,7 +53,8 @@
 - A length gets no date if it's joined to another ("a week and two days"), has a minus sign, or has a
   word in it that's one letter away from a number's ("fourty five").
 - A sentence that says "whichever" gets no dates. Nor do the periods in one that mentions weekends,
-  holidays, a weekday or "counting", since it may have its own way to count.
+  holidays, a weekday, "counting", business days apart from a length, or a day to include or exclude,
+  since it may have its own way to count.
 - A deadline that goes by one event or another gets no date, and "before inspection or closing" states
   no order. A period after two events gets no date either, but "upon closing and funding" is at closing.
 - An event that's given two different deadlines gets no date, even if they land on the same day.

@@ -38,10 +38,11 @@ pub fn notes_for(text: Str) -> List<Note> {
 }
 
 // What the margin has for a sentence, in an offer with an inspection on February 11 and a closing
-// on February 26. It's as in "Mon Feb 8, 2027", or "no date" if all of its notes say so.
+// on February 26. It's as in "Mon Feb 8, 2027", or "no date" if none of its notes has one.
 pub fn shown_for(sentence: Str) -> Text {
   dated = "Closing is on February 26, 2027. Inspection is due ten days after acceptance."
-  var values = notes_for("{dated} {sentence}")[2..].map(note => note.value)
+  var values = notes_for("{dated} {sentence}")[2..]
+    .map(note => if note.status is :undated { "no date" } else { note.value })
   values.dedup()
   values.join("; ")
 }

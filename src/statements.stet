@@ -20,7 +20,7 @@ pub fn statements_of(sentence: [Clause], tokens: [Token]) -> List<Statement> {
 
   // These words may change the meaning of any deadline in their sentence.
   is_choice = choices.says_whichever(tokens)
-  has_own_rule = tokens.any(token => is_about_counting(token.text))
+  has_own_rule = any at in 0..tokens.size { is_about_counting(tokens, at) }
   for edit statement in found {
     has_rival = statement.timing is :from_event(..)
       and choices.more_events(tokens, statement.span) is not none
@@ -34,9 +34,19 @@ pub fn statements_of(sentence: [Clause], tokens: [Token]) -> List<Statement> {
   found
 }
 
-fn is_about_counting(word: Str) -> Bool {
-  singular = word.trim_suffix("s")
-  singular is "weekend" | "holiday" | "counting" or Weekday.from_name(singular) is not none
+// The "business days" of a length are part of its token, so they aren't seen here.
+fn is_about_counting(tokens: [Token], at: Size) -> Bool {
+  next = tokens[at + 1..].first_items(3)
+  match tokens[at].text[..] {
+    "weekend" | "weekends" | "weekday" | "weekdays" | "holiday" | "holidays" | "counting" => true
+    "business" | "working" | "calendar" | "banking" => text_at(next, 0) is "day" | "days"
+      or text_at(tokens, at - 1) == "(" and text_at(next, 0) == ")"
+    "inclusive" if text_at(next, 0) != "of" => true
+    "inclusive" | "exclusive" | "including" | "excluding" =>
+      next.any(token => token.text[..] is "day" | "date" or token.kind is :length(1, :days))
+    "starting" | "beginning" => next.any(token => token.text[..] is "day" | "date")
+    word => Weekday.from_name(word.trim_suffix("s")) is not none
+  }
 }
 
 fn deadlines_in(sentence: [Clause], position: Size) -> List<Statement> {
