@@ -113,3 +113,13 @@ test "the same words in another sense leave a period its date" {
     each("during business hours", "in working order", "including the fee", "inclusive of tax")
   for sentence in with_remark(remark) { expect shown_for(sentence).ends_with("2027") }
 }
+
+test "a day that's only roughly given isn't taken for the deadline" {
+  expect_no_date(
+    each(
+      "before the 5th day of February, 2027",
+      "on or about the fifth day before closing",
+      "the week of February 5, 2027",
+    )
+  )
+}
