@@ -1,4 +1,5 @@
 import ./helpers { expect_no_date, notes_for, shown_for }
+import ./model { Count }
 
 test "a choice of events gets no date" {
   timing = each(
@@ -122,4 +123,48 @@ test "a day that's only roughly given isn't taken for the deadline" {
       "the week of February 5, 2027",
     )
   )
+}
+
+const february_5: [Str; 6] = [
+  "February 5, 2027",
+  "5 February 2027",
+  "the 5th of February, 2027",
+  "the 5th day of February 2027",
+  "2027-02-05",
+  "Friday the 5th of February, 2027",
+]
+
+// Words around a date, which * stands for, and what the margin then has.
+const around_a_date: [(Str, Str); 12] = [
+  ("on *", "Fri Feb 5, 2027"),
+  ("on or before *", "Fri Feb 5, 2027"),
+  ("* or sooner", "Fri Feb 5, 2027"),
+  ("four days after *", "Tue Feb 9, 2027"),
+  ("before *", "no date"),
+  ("after *", "no date"),
+  ("on or about *", "no date"),
+  ("on or around *", "no date"),
+  ("roughly *", "no date"),
+  ("in the week of *", "no date"),
+  ("* or later", "no date"),
+  ("*, or thereabouts", "no date"),
+]
+
+test "the words around a date mean the same, however the date is written" {
+  date = each(february_5)
+  for (words, expected) in around_a_date {
+    sentence = "Seller shall deliver the survey {words.replace("*", date)}."
+    expect "{sentence} {shown_for(sentence)}" == "{sentence} {expected}"
+  }
+}
+
+test "a date on another weekday than it says has no date, however either is written" {
+  expect_no_date("{each("Tuesday", "Tue", "Tues,", "Thu.")} {each(february_5[..5])}")
+}
+
+test "a rough period has no date, however its length is written" (count: Count, unit: model.Unit) {
+  lead = each("about", "on or about", "around", "approximately", "roughly")
+  for numeral in model.Numeral.all {
+    expect_no_date("{lead} {model.length(count, unit, numeral)} after acceptance")
+  }
 }
