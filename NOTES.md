@@ -58,6 +58,8 @@
 - A deadline that goes by one event or another gets no date, and "before inspection or closing" states
   no order. A period after two events gets no date either, but "upon closing and funding" is at closing.
 - An event that's given two different deadlines gets no date, even if they land on the same day.
+- A date gets none if it's led by "before", "after", "about" or "the week of", is followed by "or
+  later", or follows the wrong weekday. Nor does a period that's led by "about" or "roughly".
 - A date in digits is read only if it has one reading: 2/26/2027, but not 3/4/2027.
 - Names match whatever their case, hyphens and articles, and with or without "date" or "deadline".
   A plural or a longer name is another event.

@@ -10,7 +10,7 @@ pub fn says_whichever(sentence: [Token]) -> Bool {
 
 // If other events are listed after this phrase, returns whether that's with "and" or with "or".
 pub fn more_events(sentence: [Token], phrase: Span) -> Joint? {
-  rest = sentence[sentence.partition_point(token => token.span.start < phrase.end)..]
+  rest = words.after(sentence, phrase)
   sign: Joint = match (text_at(rest, 0), text_at(rest, 1)) {
     ("/", _) | ("(", "or") => :or_else
     ("&", _) => :and_also
@@ -29,20 +29,20 @@ fn last_joint(listed: [Clause]) -> Joint? {
 }
 
 fn is_event(clause: Clause) -> Bool {
-  words = clause.tokens[..]
+  tokens = clause.tokens[..]
 
   // As in "or upon recording" and "or the appraisal by Lender", but not "or Buyer may cancel". Nor
   // is "or on such other day as is agreed" an event, since the parties can change any date.
   could_be_longer = clause.joint is :or_else
-    and not has_verb(words)
+    and not has_verb(tokens)
     and not clause.has_timing()
-    and not words.any(
-      word => word.text.starts_with("agree") or word.text[..] is "other" | "another"
+    and not tokens.any(
+      token => token.text.starts_with("agree") or token.text[..] is "other" | "another"
     )
-  (_, size) = names.read(words) else return could_be_longer and is_preposition(words[0].text)
-  size == words.size
-    or size + 2 == words.size and means_done(words[size + 1].text)
-    or could_be_longer and is_preposition(words[size].text)
+  (_, size) = names.read(tokens) else return could_be_longer and is_preposition(tokens[0].text)
+  size == tokens.size
+    or size + 2 == tokens.size and means_done(tokens[size + 1].text)
+    or could_be_longer and is_preposition(tokens[size].text)
 }
 
 fn is_preposition(word: Str) -> Bool {

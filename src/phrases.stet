@@ -35,6 +35,8 @@ const idioms: List<(List<Text>, Text)> = [
   ("in advance of", "before"),
   ("preceding", "before"),
   ("on or about", "about"),
+  ("on or around", "about"),
+  ("the week of", "about"),
   ("the same day as", "at"),
   ("later of", "whichever"),
   ("earlier of", "whichever"),
@@ -90,7 +92,8 @@ fn join_dates_and_idioms(sentence: [Token]) -> List<Token> {
   var tokens = List<Token>(), rest = sentence
   while rest.first() is some(first) {
     if written_dates.read(rest) is some((kind, size)) {
-      is_choice = size > 1 and first.text[0].is_digit() and ends_with_another_day(tokens)
+      is_day_first = size > 1 and (first.text == "the" or first.text[0].is_digit())
+      is_choice = is_day_first and ends_with_another_day(tokens)
       tokens.push(joined(rest[..size], if is_choice { :unclear_date(:choice) } else { kind }))
       rest = rest[size..]
     } else if idioms.first_where(((idiom, _)) => starts_with(rest, idiom))
@@ -117,9 +120,9 @@ fn join_dates_and_idioms(sentence: [Token]) -> List<Token> {
 
 // As in "5 or 9 February 2027", given the tokens before the 9.
 fn ends_with_another_day(tokens: [Token]) -> Bool {
-  joint = tokens.find_last_where(token => token.text != "the") else return false
-  joins_amounts(tokens[joint].text)
-    and numbers.digits_value(text_at(tokens, joint - 1)) is some(1..=31)
+  tokens is [.., day, joint]
+    and joins_amounts(joint.text)
+    and numbers.digits_value(day.text) is some(1..=31)
 }
 
 fn joins_amounts(word: Str) -> Bool {

@@ -26,6 +26,7 @@ fn goes_on(sentence: [Token], mark: Str, rest: [Token]) -> Bool {
   if next.text == "\n" { return false }
   match mark {
     "." => is_abbreviation(last) and not is_capitalized(next)
+      or is_short_weekday(last) and written_dates.read(rest) is not none
     "\n" => is_left_hanging(last)
       or next.text[..] is "day" | "days" | "business" | "calendar" | "week" | "weeks"
       or next.written[0] is 'a'..='z' and sentence.any(token => is_capitalized(token))
@@ -38,6 +39,10 @@ fn is_capitalized(token: Token) -> Bool { token.written[0] is 'A'..='Z' }
 fn is_abbreviation(word: Str) -> Bool {
   word is "a" | "p" | "m" | "no" | "st" | "inc"
     or word.size <= 4 and written_dates.month(word) is not none
+}
+
+fn is_short_weekday(word: Str) -> Bool {
+  written_dates.weekday(word) is not none and not word.ends_with("day")
 }
 
 // Whether no sentence would end with this word.

@@ -28,10 +28,18 @@ pub fn statements_of(sentence: [Clause], tokens: [Token]) -> List<Statement> {
       statement.timing = :unclear(:choice)
     } else if has_own_rule and statement.timing is :from_event(..) | :from_date(..) {
       statement.timing = :unclear(:own_rule)
+    } else if statement.timing is :on(_) and is_left_open(words.after(tokens, statement.span)) {
+      statement.timing = :unclear(:open_ended)
     }
   }
 
   found
+}
+
+// Whether the words after a date are "or later" or "or thereabouts".
+fn is_left_open(rest: [Token]) -> Bool {
+  at = if text_at(rest, 0) is "," | "(" { 1 } else { 0 }
+  text_at(rest, at) == "or" and text_at(rest, at + 1) is "later" | "thereabouts"
 }
 
 // The "business days" of a length are part of its token, so they aren't seen here.
@@ -108,12 +116,17 @@ fn timing_at(tokens: [Token], at: Size, is_window: Bool) -> (Timing, Size)? {
   match tokens[at].kind {
     :word | :mark => none
     :unclear_length(flaw) | :unclear_date(flaw) => (:unclear(flaw), 1)
-    _ if text_at(tokens, at - 1) is "about" | "around" | "approximately" =>
-      (:unclear(:open_ended), 1)
+    _ if is_rough(tokens[..at]) => (:unclear(:open_ended), 1)
     :date(_) if text_at(tokens, at - 1) is "before" | "after" => (:unclear(:open_ended), 1)
     :date(day) => (:on(day), 1)
     :length(count, unit) | :window(count, unit) => counted_at(tokens, at, count, unit, is_window)
   }
+}
+
+// Whether the words before a timing make it a rough one, as in "about the fifth day".
+fn is_rough(lead: [Token]) -> Bool {
+  last = lead.last_where(token => token.text != "the") else return false
+  last.text[..] is "about" | "around" | "approximately" | "roughly"
 }
 
 fn counted_at(

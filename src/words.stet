@@ -27,6 +27,11 @@ pub fn text_at(tokens: [Token], at: Int) -> Str {
   if 0 <= at < tokens.size { tokens[at].text } else { "" }
 }
 
+// The tokens that follow a phrase.
+pub fn after(tokens: [Token], phrase: Span) -> [Token] {
+  tokens[tokens.partition_point(token => token.span.start < phrase.end)..]
+}
+
 pub fn as_written(tokens: [Token]) -> Text { tokens.map(token => token.written).join(" ") }
 
 // A line break is a mark. Other white space is left out.

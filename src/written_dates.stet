@@ -6,11 +6,16 @@ import ./words { Kind, Token, text_at }
 
 // If the tokens start with a date, returns it with the number of tokens that it takes.
 pub fn read(tokens: [Token]) -> (Kind, Size)? {
-  weekday = Weekday.from_name(text_at(tokens, 0)) else return read_without_weekday(tokens)
+  named = weekday(text_at(tokens, 0)) else return read_without_weekday(tokens)
   start = past(tokens, 1, ",")
   (kind, size) = try read_without_weekday(tokens[start..])
-  is_mistaken = kind is :date(day) and days.weekday(day) != weekday
+  is_mistaken = kind is :date(day) and days.weekday(day) != named
   (if is_mistaken { :unclear_date(:no_such_date) } else { kind }, start + size)
+}
+
+// From its name or the start of that, such as "tue" or "thurs".
+pub fn weekday(word: Str) -> Weekday? {
+  try Weekday.all.first_where(day => word.size >= 3 and day.name.starts_with(word))
 }
 
 // The number of a month, from its name or the usual abbreviation.
@@ -46,10 +51,11 @@ fn month_first(tokens: [Token]) -> (Kind, Size)? {
   with_year(tokens, 2, try month(text_at(tokens, 0)), day)
 }
 
-// "26 February 2027" or "26th day of February, 2027"
+// "26 February 2027" or "the 26th day of February, 2027"
 fn day_first(tokens: [Token]) -> (Kind, Size)? {
-  day = try numbers.digits_value(text_at(tokens, 0))
-  at = past(tokens, past(tokens, 1, "day"), "of")
+  start = past(tokens, 0, "the")
+  day = try numbers.digits_value(text_at(tokens, start))
+  at = past(tokens, past(tokens, start + 1, "day"), "of")
   found = with_year(tokens, at + 1, try month(text_at(tokens, at)), day)
 
   // "Unit 5 may be shown" has no date in it.
