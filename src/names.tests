@@ -1,3 +1,5 @@
+import ./helpers { expect_no_date, notes_for }
+
 fn name(wording: Str) -> Name? { (try read(words.tokens_of(wording))).0 }
 fn key(wording: Str) -> Text { name(wording)?.key else panic("{wording} has no name") }
 
@@ -23,4 +25,9 @@ test "a longer name is another event" {
   expect key(each("acceptance of the repairs", "acceptance deadline")) != key("acceptance")
   expect key("closing of Buyer's home") != key("closing")
   expect key("Addendum A") != key("addendum")
+}
+
+test "an event that the offer never dates isn't taken for one with a like name" {
+  event = each("the 2nd inspection", "closing on Buyer's current home", "the inspection was waived")
+  expect_no_date("two days after {event}")
 }
