@@ -1,4 +1,4 @@
-import ./helpers { expect_no_date, notes_for }
+import ./helpers { expect_no_date, notes_for, shown_for }
 
 fn name(wording: Str) -> Name? { (try read(words.tokens_of(wording))).0 }
 fn key(wording: Str) -> Text { name(wording)?.key else panic("{wording} has no name") }
@@ -30,4 +30,50 @@ test "a longer name is another event" {
 test "an event that the offer never dates isn't taken for one with a like name" {
   event = each("the 2nd inspection", "closing on Buyer's current home", "the inspection was waived")
   expect_no_date("two days after {event}")
+}
+
+// Ways to tell events of one kind apart, in which * stands for a number and + for its ordinal.
+const numberings: [Str; 6] = [
+  "the + payment",
+  "Payment *",
+  "Payment #*",
+  "Payment No. *",
+  "the payment for Unit #*",
+  "the payment of the + installment",
+]
+
+type Few = Int where 1 <= it <= 4
+
+fn numbered(pattern: Str, number: Few) -> Text {
+  pattern.replace("*", "{number}").replace("+", ["1st", "2nd", "3rd", "4th"][number - 1])
+}
+
+test "a numbered event gives its date to just those that name its number" (dated: Few, named: Few) {
+  pattern = each(numberings)
+  notes = notes_for("""
+    {numbered(pattern, dated)} is due on March 1, 2027.
+    Keys are due 2 days after {numbered(pattern, named)}.
+    """)
+  expect notes.map(note => note.value[..])
+    == ["Mon Mar 1, 2027", if dated == named { "Wed Mar 3, 2027" } else { "no date" }]
+}
+
+test "an event's outcome is another event in any tense, unless it's that it's done" {
+  verb = each("is", "was", "has been", "are", "were", "have been")
+  for outcome in ["waived", "approved", "canceled"] {
+    expect_no_date("two days after the inspection {verb} {outcome}")
+  }
+
+  expect shown_for("Survey is due one day after the inspection {verb} completed.")
+    == "Fri Feb 12, 2027"
+}
+
+test "the closing of Buyer's own home is another event, with either word" {
+  home = each("Buyer's home", "Buyer's current residence", "the sale of Buyer's property")
+  expect_no_date("{each("two days after", "at")} closing {each("of", "on")} {home}")
+}
+
+test "this sale's closing is still closing when other words follow it" {
+  rest = each("on the property", "on Buyer's behalf", "by certified mail")
+  expect shown_for("Survey is due 3 days after closing {rest}.") == "Mon Mar 1, 2027"
 }
