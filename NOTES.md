@@ -62,7 +62,8 @@
   later", or follows the wrong weekday. Nor does a period that's led by "about" or "roughly".
 - A date in digits is read only if it has one reading: 2/26/2027, but not 3/4/2027.
 - Names match whatever their case, hyphens and articles, and with or without "date" or "deadline".
-  A plural or a longer name is another event.
+  A plural, a longer name or another number ("the 2nd deposit", "Deposit #2") is another event. So are
+  "closing on Buyer's home" and "the inspection is waived".
 - A date after "was" or "dated", the offer's own date and a date that stands alone aren't tasks, so
   they're never past closing or before acceptance.
 - A tried day replaces the acceptance date that the wording gives. If the wording leaves acceptance

@@ -56,15 +56,22 @@ pub fn of(tokens: [Token]) -> Name {
 // Passes over articles and amounts, as in "the $5,000 deposit".
 fn first_word(tokens: [Token], from: Size) -> Size? {
   at = from + (try tokens[from..].find_where(token => {
-    token.kind is not :word or not (articles.has(token.text) or token.text[0] is '$' | '0'..='9')
+    token.kind is not :word or not (articles.has(token.text) or is_amount(token.text))
   }))
 
   if is_name_word(tokens, at) { at } else { none }
 }
 
+// The "2nd" of "2nd deposit" isn't one, since it says which event is meant.
+fn is_amount(word: Str) -> Bool {
+  word[0] is '$' | '#' | '0'..='9' and word.last_bytes(2) is not "st" | "nd" | "rd" | "th"
+}
+
 // The position of the next word of the name that runs from `start` to `end`.
 fn next_word(tokens: [Token], start: Size, end: Size, ends_at_to: Bool) -> Size? {
   link = text_at(tokens, end)
+  if link == "no" and text_at(tokens, end + 1).parse_digits(10) is not none { return end + 1 }
+  if link == "on" and names_buyers_home(tokens[end + 1..]) { return first_word(tokens, end + 1) }
   if link is not "of" | "to" | "for" {
     // The "A" of "Addendum A" isn't an article.
     is_letter = link == "a" and tokens[end].written == "A"
@@ -77,6 +84,14 @@ fn next_word(tokens: [Token], start: Size, end: Size, ends_at_to: Bool) -> Size?
     or parties.has(tokens[at].text)
     or of(tokens[start..end]).is_landmark()
   if is_over { none } else { at }
+}
+
+// As in "closing on the sale of Buyer's current home", given the words after "on".
+fn names_buyers_home(tokens: [Token]) -> Bool {
+  start = tokens.find_where(token => token.text[..] is not "the" | "sale" | "of") else return false
+  tokens[start].text == "buyer's" and tokens[start + 1..].first_items(2).any(token => {
+    token.text[..] is "home" | "house" | "residence" | "property"
+  })
 }
 
 fn is_name_word(tokens: [Token], at: Size) -> Bool {
@@ -105,7 +120,7 @@ fn key_of(tokens: [Token]) -> Text {
 
   // The time allowed for accepting isn't the day on which the offer is accepted.
   if name != "acceptance deadline" { name = name.trim_suffix(" deadline") }
-  usual_name(name).replace(" ", "").replace("-", "")
+  usual_name(name).replace(" ", "").replace("-", "").replace("#", "")
 }
 
 fn usual_name(name: Str) -> Str {

@@ -166,7 +166,7 @@ fn event_at_start(tokens: [Token], ends_at_to: Bool = false) -> (Name, Size)? {
   (name, size) = try names.read(tokens, ends_at_to)
   state_at = match (text_at(tokens, size), text_at(tokens, size + 1)) {
     ("has" | "have", "been") => size + 2
-    ("is" | "are", _) => size + 1
+    ("is" | "are" | "was" | "were", _) => size + 1
     else => return (name, size)
   }
 

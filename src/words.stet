@@ -38,7 +38,7 @@ pub fn as_written(tokens: [Token]) -> Text { tokens.map(token => token.written).
 pub fn tokens_of(wording: Str) -> List<Token> {
   var tokens = List<Token>(), start = 0
   while wording.bytes.decode_char(start) is some((first, size)) {
-    is_word = is_word_char(first) or first == '$' or starts_fraction(wording, start)
+    is_word = is_word_char(first) or first == '$' or starts_number(wording, start)
     end = if is_word { word_end(wording, start + size) } else { start + size }
     if first == '\n' or not (first.is_space() or unicode.is_default_ignorable(first)) {
       written = wording[start..end]
@@ -56,11 +56,11 @@ fn is_word_char(char: Char) -> Bool {
   unicode.is_letter(char) or unicode.category(char).label is "Nd" | "No" | "Mn" | "Mc"
 }
 
-// As in ".5", which mustn't be read as the end of a sentence and a 5.
-fn starts_fraction(wording: Str, at: Size) -> Bool {
-  wording[at] == '.'
-    and wording.get(at - 1) is none | some(' ' | '\t' | '\n' | '(' | ':')
-    and wording.get(at + 1) is some('0'..='9')
+// As in "#2", and in ".5", which mustn't be read as the end of a sentence and a 5.
+fn starts_number(wording: Str, at: Size) -> Bool {
+  is_point =
+    wording[at] == '.' and wording.get(at - 1) is none | some(' ' | '\t' | '\n' | '(' | ':')
+  (is_point or wording[at] == '#') and wording.get(at + 1) is some('0'..='9')
 }
 
 // Keeps "walk-through", "buyer's", "1.5" and "2027-01-08" whole, but splits "ten-day".
