@@ -1,3 +1,5 @@
+import ./helpers { notes_for }
+
 fn split(wording: Str) -> Text {
   sentences_of(wording).map(tokens => tokens.map(token => token.written).join(" ")).join("|")
 }
@@ -17,4 +19,16 @@ test "a sentence can be wrapped over several lines, but not over a blank one" {
   expect split("The final\nvisit is twenty\n(20)\ndays after\nAcceptance")
     == "The final visit is twenty ( 20 ) days after Acceptance"
   expect split("Ten days after\n\nclosing") == "Ten days after|closing"
+}
+
+const closes = "Closing is on February 26, 2027."
+
+test "a task past closing isn't taken for a date that stands alone" {
+  wording = each(
+    "Repairs shall be made by 5 p.m. March 3, 2027.",
+    "Repairs:\nMarch 3, 2027",
+    "Repairs shall be completed\nMarch 3, 2027.",
+    "The contract is to be signed on March 3, 2027.",
+  )
+  expect notes_for("{closes} {wording}")[1].problems == ["5 days past Closing"]
 }
