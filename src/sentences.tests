@@ -32,3 +32,46 @@ test "a task past closing isn't taken for a date that stands alone" {
   )
   expect notes_for("{closes} {wording}")[1].problems == ["5 days past Closing"]
 }
+
+// Each note's title, date and problems.
+fn margin_of(wording: Str) -> List<Text> {
+  notes_for("{closes}\n{wording}").map(note => "{note.title} {note.value} {note.problems}")
+}
+
+const timings: [Str; 5] = [
+  "March 3, 2027",
+  "Wednesday, March 3, 2027",
+  "2027-03-03",
+  "30 days after acceptance",
+  "within the last 5 days before closing",
+]
+
+test "a line may be wrapped anywhere in a deadline, or just before it" {
+  lead = each("Repairs:", "Repairs are due", "Repairs shall be completed", "Repairs shall occur")
+  (timing, line_end) = (each(timings), each("\n", "\r\n"))
+  sentence = "{lead} {timing}."
+  for at in lead.size..sentence.size {
+    if sentence[at] != ' ' { continue }
+    wrapped = "{sentence[..at]}{line_end}{sentence[at + 1..]}"
+    expect (wrapped, margin_of(wrapped)) == (wrapped, margin_of(sentence))
+  }
+}
+
+test "a time of day changes no deadline" {
+  time = "{each("5 p.m.", "5:00 P.M.", "9 a.m.")}{each("", " EST", " Pacific Time", " local time")}"
+  for (lead, day) in [
+    ("by", "March 3, 2027"),
+    ("by", "on March 3, 2027"),
+    ("by", "Wednesday, March 3, 2027"),
+    ("no earlier than", "on the fifth day before closing"),
+  ] {
+    sentence = "Repairs shall be made {lead} {time} {day}."
+    expect (sentence, margin_of(sentence))
+      == (sentence, margin_of("Repairs shall be made {lead} {day.trim_prefix("on ")}."))
+  }
+}
+
+test "a date under a heading or an address still stands alone" {
+  above = each("OFFER TO PURCHASE", "14 Alder Lane", "Buyer is Jane Doe", "Date:", "Dated:")
+  expect notes_for("{above}\nJanuary 5, 2027").map(note => note.status) == [:fine]
+}
