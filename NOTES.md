@@ -65,7 +65,7 @@
   A plural, a longer name or another number ("the 2nd deposit", "Deposit #2") is another event. So are
   "closing on Buyer's home" and "the inspection is waived".
 - A date after "was" or "dated", the offer's own date and a date that stands alone aren't tasks, so
-  they're never past closing or before acceptance.
+  they're never past closing or before acceptance. One on the line below "Repairs:" doesn't stand alone.
 - A tried day replaces the acceptance date that the wording gives. If the wording leaves acceptance
   with no date, as in a circle, it has none on any tried day. The tried day is never saved.
 - A holiday's line is a mistake if its name could be more days: if it has a bare number in it, or

@@ -243,9 +243,18 @@ fn is_filler(word: Str) -> Bool {
     or is_time_of_day(word)
 }
 
-// Whether a word could be part of "5:00 p.m." or "noon".
+// Whether a word could be part of "5:00 p.m. Pacific Time" or "noon".
 pub fn is_time_of_day(word: Str) -> Bool {
-  word is "a" | "p" | "m" | "am" | "pm" | "noon" | "midnight" or word.get(0) is some('0'..='9')
+  word is "a" | "p" | "m" | "am" | "pm" | "noon" | "midnight"
+    or word.get(0) is some('0'..='9')
+    or word is "local" | "standard" | "daylight" | "time"
+    or is_time_zone(word)
+}
+
+pub fn is_time_zone(word: Str) -> Bool {
+  word is "eastern" | "central" | "mountain" | "pacific"
+    or word is "et" | "est" | "edt" | "ct" | "cst" | "cdt" | "mt" | "mst" | "mdt" | "pt" | "pst"
+      | "pdt"
 }
 
 // If the tokens end with a length of time, returns it with the position where it starts.

@@ -75,3 +75,8 @@ test "a date under a heading or an address still stands alone" {
   above = each("OFFER TO PURCHASE", "14 Alder Lane", "Buyer is Jane Doe", "Date:", "Dated:")
   expect notes_for("{above}\nJanuary 5, 2027").map(note => note.status) == [:fine]
 }
+
+test "a heading doesn't take the deadline of a task below it" {
+  line = each("5 days after acceptance, Buyer shall pay the fee.", "February 8, 2027: fee")
+  expect notes_for("Deadlines:\n{line}").map(note => note.title[..]) == ["Fee"]
+}

@@ -93,7 +93,7 @@ fn is_history(lead: [Token], named: [Name]) -> Bool {
   if named.any(name => name.is_landmark()) { return false }
   for token in reverse lead {
     if token.text[..] is "was" | "were" | "dated" { return true }
-    if token.text[..] is "due" | "by" | "shall" | "must" | "will" { return false }
+    if token.text[..] is "due" | "by" | "be" | "shall" | "must" | "will" { return false }
     if token.text[..] is "is" | "are" { break }
   }
 
