@@ -168,3 +168,8 @@ test "a rough period has no date, however its length is written" (count: Count, 
     expect_no_date("{lead} {model.length(count, unit, numeral)} after acceptance")
   }
 }
+
+test "a window in which neither party may do something sets no deadline" {
+  ban = each("Neither party may cancel", "No showings may occur", "Buyer agrees not to cancel")
+  expect shown_for("{ban} within five days before closing.") == "no date"
+}
