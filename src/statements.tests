@@ -173,3 +173,47 @@ test "a window in which neither party may do something sets no deadline" {
   ban = each("Neither party may cancel", "No showings may occur", "Buyer agrees not to cancel")
   expect shown_for("{ban} within five days before closing.") == "no date"
 }
+
+const bans: [Str; 14] = [
+  "Buyer can't cancel",
+  "Buyer won't cancel",
+  "Buyer shall never cancel",
+  "Buyer agrees not to cancel",
+  "Buyer is not permitted to cancel",
+  "Buyer isn't allowed to cancel",
+  "Buyer is prohibited from canceling",
+  "showings are forbidden",
+  "neither party may cancel",
+  "neither Buyer nor Seller shall cancel",
+  "no showings may occur",
+  "nobody may enter",
+  "Seller shall make no changes",
+  "in no event shall Buyer cancel",
+]
+
+// These have the same words, and forbid nothing in the window.
+const permissions: [Str; 6] = [
+  "Buyer may make at no cost a visit",
+  "Buyer shall check for no damage",
+  "Buyer may make no more than two visits",
+  "no more than two visits may be made",
+  "Seller shall remove prohibited items",
+  "Buyer shall inspect the items not yet repaired",
+]
+
+test "a window has a date exactly when its clause doesn't forbid something in it" {
+  window = each("within five days before closing", "during the two weeks prior to closing")
+  pattern = each("* +.", "+, *.", "Buyer shall pay the fee, and * +.")
+  for (clauses, expected) in [(bans[..], "no date"), (permissions[..], "Fri Feb 26, 2027")] {
+    for clause in clauses {
+      sentence = pattern.replace("*", clause).replace("+", window)
+      expect "{sentence} {shown_for(sentence)}" == "{sentence} {expected}"
+    }
+  }
+}
+
+test "a ban on the days outside a window leaves the window" {
+  ban = each("is never", "is in no event", "can't be", "is required, but never")
+  lead = each("more than", "earlier than")
+  expect shown_for("The visit {ban} {lead} five days before closing.") == "Fri Feb 26, 2027"
+}
