@@ -44,7 +44,8 @@
 - "Within ten days of" means after. Of closing it could mean either side, so it gets no date.
 - "At least" before a period gets the date on which the period ends. So does "no earlier than",
   before a period after an event.
-- "Will not", "should not", "can not" and "but not within" also forbid something in a window. Only the
+- "Will not", "can't", "never", "in no event", "agrees not to", "is not permitted", "shall make no" and
+  "but not within" also forbid something in a window. Only the
   verb that the window goes with counts, so another clause may forbid something else.
 - "Shall not be more than five days before", or "earlier than" or "sooner than", is a window too,
   since it forbids the days outside one.

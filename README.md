@@ -66,13 +66,13 @@ for "no".
   Chains, stated orders and the calendar go by that date.
 - Its note gives the first day allowed. That's counted back by the office's conventions and holidays,
   and is never moved off a closed day. It causes no conflict, even if it's before acceptance.
-- If the clause forbids something in the window ("may not", "shall not", "must not", "cannot"),
-  there's no date, and the margin says why.
+- If the clause forbids something in the window ("may not", "shall not", "must not", "cannot", "neither
+  party may", "no showings", "is prohibited"), there's no date, and the margin says why.
 
 The rule has limits. Only the last day is checked, so a conflict may be marked that you could avoid by
 doing the task earlier in its window. And it goes by the words above: "up to five days before" and "in
-the five days before" are read as plain "five days before", and "can't" and "neither party may" aren't
-seen to forbid. Plain "five days before", "at least", "no later than" and all periods after an event
+the five days before" are read as plain "five days before".
+Plain "five days before", "at least", "no later than" and all periods after an event
 give the one day on which the count ends, moved off a closed day as the office says.
 
 ## The office's file

@@ -118,10 +118,27 @@ fn is_list_item(item: Clause, last: Clause) -> Bool {
 
 // Whether the timing at position `at` of a clause says when something may not be done.
 pub fn forbids(clauses: [Clause], position: Size, at: Size) -> Bool {
-  if text_at(clauses[position].tokens, at - 1) == "not" { return true }
-  tokens = governing_words(clauses, position, at)
-  any index, token in tokens {
-    token.text == "cannot" or is_modal(token.text) and text_at(tokens, index + 1) == "not"
+  lead = clauses[position].tokens[..at]
+  lead.last_where(token => token.text[..] is not "more" | "than" | "before")?.text == "not"
+    or has_ban(lead)
+    or has_ban(governing_words(clauses, position, at))
+}
+
+fn has_ban(tokens: [Token]) -> Bool {
+  any at in 0..tokens.size { is_ban(tokens, at) }
+}
+
+fn is_ban(tokens: [Token], at: Size) -> Bool {
+  (previous, next) = (text_at(tokens, at - 1), text_at(tokens, at + 1))
+  match tokens[at].text[..] {
+    "cannot" | "neither" | "nobody" => true
+    "not" => is_modal(previous)
+      or previous is "agrees" | "agree"
+      or at == 0 and is_modal(next)  // As in "in no event shall".
+      or next is "permitted" | "allowed"
+    "no" => (at == 0 or is_light_verb(previous)) and next != "more"
+    "prohibited" | "forbidden" | "barred" => previous is "is" | "are" | "be"
+    else => false
   }
 }
 
@@ -152,6 +169,7 @@ fn Clause.has_main_verb(self) -> Bool { @tokens[0].text != "which" and has_verb(
 pub fn has_verb(tokens: [Token]) -> Bool {
   tokens.any(token => {
     is_modal(token.text)
+      or token.text == "not" and token.written.lower_ascii().replace("’", "'").ends_with("n't")
       or token.text[..] is "is" | "are" | "has" | "agrees" | "occurs" | "happens" | "takes"
         | "falls"
   })

@@ -71,7 +71,8 @@ const bans: [Str; 14] = [
   "*, Seller shall not make repairs",
 ]
 
-const remarks: [Str; 12] = [
+const remarks: [Str; 13] = [
+  "repairs are required, and no work shall be done *",
   "repairs need not be done *",
   "repairs don't have to be done *",
   "repairs are not required to be done *",

@@ -40,6 +40,9 @@ pub fn fronted_words(sentence: [Clause], position: Size, at: Size, subject: Name
 }
 
 fn stance_in(words: [Token], subject: Name) -> Stance {
+  // In "repairs are due soon, and no work is done after closing", the ban isn't the subject's.
+  if text_at(words, 0) is "no" | "neither" { return :mentions }
+
   if any at, token in words {
     token.text == "no" and text_at(words, at + 1) is "duty" | "obligation" | "need" | "right"
   } {
