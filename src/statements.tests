@@ -217,3 +217,8 @@ test "a ban on the days outside a window leaves the window" {
   lead = each("more than", "earlier than")
   expect shown_for("The visit {ban} {lead} five days before closing.") == "Fri Feb 26, 2027"
 }
+
+test "a task in the five days before closing isn't shown the seventh day before it" {
+  lead = each("in the", "less than", "up to")
+  expect_no_date("{lead} five days before closing")
+}
