@@ -1,5 +1,7 @@
 import ./helpers { expect_no_date, notes_for, shown_for }
 import ./model { Count }
+import ./review
+import ./schedule { Trial }
 
 test "a choice of events gets no date" {
   timing = each(
@@ -221,4 +223,52 @@ test "a ban on the days outside a window leaves the window" {
 test "a task in the five days before closing isn't shown the seventh day before it" {
   lead = each("in the", "less than", "up to")
   expect_no_date("{lead} five days before closing")
+}
+
+// Each of these could allow only the days from the end of its count, which * stands for, to
+// closing.
+const spans: [Str; 16] = [
+  "is within * before closing",
+  "is at most * before closing",
+  "is in the * before closing",
+  "is any time in the last * before closing",
+  "is over the final * before closing",
+  "is less than * before closing",
+  "is fewer than * before closing",
+  "is up to * before closing",
+  "is a maximum of * before closing",
+  "is no greater than * before closing",
+  "is on or after * before closing",
+  "is not before * before closing",
+  "shall not occur prior to * before closing",
+  "is * before closing at the earliest",
+  "is * before closing at most",
+  "is * before closing or later",
+]
+
+test "a task that may be confined to a span has closing's day or none, and never an earlier one" (
+  conventions: model.Conventions,
+  count: Count,
+  unit: model.Unit,
+) {
+  for span in spans {
+    sentence = "The visit {span.replace("*", model.length(count + 1, unit, :digits))}."
+    text = "Closing is on February 26, 2027. {sentence}"
+    shown =
+      review.of_offer(text, conventions.file(), Trial { today: model.new_year }).notes[1].value
+    expect (sentence[..], shown[..]) is (_, "Fri Feb 26, 2027" | "no date")
+  }
+}
+
+test "a period that only sets a least distance keeps its one day" {
+  words = each(
+    "The visit is no less than",
+    "The visit is not fewer than",
+    "The visit shall not be less than",
+    "The visit is a minimum of",
+    "The visit must be before",
+    "Buyer may move in",
+    "Seller shall clean up",
+  )
+  expect shown_for("{words} three days before closing.") == "Tue Feb 23, 2027"
 }
