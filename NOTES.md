@@ -1,9 +1,8 @@
 # Notes
 
 ## Open questions
-- Should "in the five days before closing" and "less than five days before closing" be windows? They
-  aren't among the owner's words for one, so they're read as plain "five days before", and rule 7
-  doesn't reach them.
+- Should "in the five days before closing", "up to" and "less than five days before closing" be windows?
+  They aren't among the owner's words for one, and a plain count would break rule 7, so they get no date.
 - Is a task that's put on both sides of closing written to follow it, as when it's both at closing and
   by closing, or counted back from closing and said to come after it? We say yes, so what's counted
   from it isn't marked. Likewise before acceptance.
@@ -47,7 +46,7 @@
 - "Will not", "can't", "never", "in no event", "agrees not to", "is not permitted", "shall make no" and
   "but not within" also forbid something in a window. Only the
   verb that the window goes with counts, so another clause may forbid something else.
-- "Shall not be more than five days before", or "earlier than" or "sooner than", is a window too,
+- "Shall not be more than five days before", or "earlier than", "sooner than" or "before", is a window too,
   since it forbids the days outside one.
 - "At least two but no more than five days before" stops short of its event, so it gets no date.
 - A window whose first day would be off the calendar still has its date, and its note says so.

@@ -70,10 +70,10 @@ for "no".
   party may", "no showings", "is prohibited"), there's no date, and the margin says why.
 
 The rule has limits. Only the last day is checked, so a conflict may be marked that you could avoid by
-doing the task earlier in its window. And it goes by the words above: "up to five days before" and "in
-the five days before" are read as plain "five days before".
-Plain "five days before", "at least", "no later than" and all periods after an event
-give the one day on which the count ends, moved off a closed day as the office says.
+doing the task earlier in its window. And it goes by the words above: "up to five days before", "in the
+five days before" and "less than five days before" get no date, and the margin asks you to reword them.
+Plain "five days before", "at least", "no later than" and all periods after an event give the one day on
+which the count ends, moved off a closed day as the office says.
 
 ## The office's file
 

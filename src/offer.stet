@@ -19,6 +19,7 @@ pub table Flaw   | explanation: Str {
   no_such_date   | "the calendar has no such date"
   unclear_date   | "its date needs a month's name and a year"
   open_ended     | "it doesn't say on or by one day"
+  unclear_span   | "it could mean one day or a span: write \"within\" or \"at least\""
   choice         | "it's a choice between dates"
   own_rule       | "its sentence has a counting rule of its own"
   forbidden      | "it forbids something on those days, and sets no deadline"

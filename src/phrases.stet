@@ -63,7 +63,13 @@ const window_leads: [Str; 9] = [
   "not earlier than", "no sooner than", "not sooner than",
 ]
 
-const outside_leads: [Str; 3] = ["more than", "earlier than", "sooner than"]
+const outside_leads: [Str; 5] = ["more than", "earlier than", "sooner than", "before", "prior to"]
+
+// These may mean a window too, or only its first day, or a window that's a day shorter.
+const loose_leads: [Str; 4] = ["up to", "maximum", "no greater than", "not greater than"]
+
+// So may these, unless they're denied, as in "no less than five days before".
+const inside_leads: [Str; 4] = ["less than", "fewer than", "after", "on or after"]
 
 const near_leads: [Str; 6] = [
   "at least", "less than", "fewer than", "later than", "no later than", "not later than",
@@ -200,6 +206,20 @@ fn join_windows(sentence: [Token]) -> List<Token> {
 // Whether the length at this position is led as in "more than five days before".
 pub fn is_outside_window(tokens: [Token], at: Size) -> Bool {
   counts_back(tokens, at) and lead_start(tokens[..at], outside_leads) is not none
+}
+
+// Whether the length at this position is led as in "up to five days before" or "in the five days
+// before". `is_banned` says whether its clause forbids that timing.
+pub fn has_loose_lead(tokens: [Token], at: Size, is_banned: Bool) -> Bool {
+  if not counts_back(tokens, at) { return false }
+  if lead_start(tokens[..at], loose_leads) is not none { return true }
+  if lead_start(tokens[..at], inside_leads) is some(start) {
+    return not is_banned and text_at(tokens, start - 1) is not "no" | "not"
+  }
+
+  article = if text_at(tokens, at - 1) is "last" | "final" { at - 2 } else { at - 1 }
+  text_at(tokens, article) == "the"
+    and text_at(tokens, article - 1) is "in" | "over" | "for" | "throughout"
 }
 
 fn counts_back(tokens: [Token], at: Size) -> Bool {

@@ -28,18 +28,34 @@ pub fn statements_of(sentence: [Clause], tokens: [Token]) -> List<Statement> {
       statement.timing = :unclear(:choice)
     } else if has_own_rule and statement.timing is :from_event(..) | :from_date(..) {
       statement.timing = :unclear(:own_rule)
-    } else if statement.timing is :on(_) and is_left_open(words.after(tokens, statement.span)) {
-      statement.timing = :unclear(:open_ended)
+    } else if is_left_open(words.after(tokens, statement.span)) {
+      statement.timing = left_open(statement.timing)
     }
   }
 
   found
 }
 
-// Whether the words after a date are "or later" or "or thereabouts".
+// Whether the words after a timing allow later days too, as "or later" and "at the earliest" do.
 fn is_left_open(rest: [Token]) -> Bool {
   at = if text_at(rest, 0) is "," | "(" { 1 } else { 0 }
-  text_at(rest, at) == "or" and text_at(rest, at + 1) is "later" | "thereabouts"
+  (text_at(rest, at), text_at(rest, at + 1), text_at(rest, at + 2)) is (
+    "or",
+    "later" | "thereabouts",
+    _,
+  )
+    | ("at", "most", _)
+    | ("at", "the", "earliest" | "most")
+}
+
+// A period after an event keeps its date, as it does after "no earlier than".
+fn left_open(timing: Timing) -> Timing {
+  match timing {
+    :on(_) => :unclear(:open_ended)
+    :from_event(:period(period), _) | :from_date(:period(period), _)
+      if period.direction is :before => :unclear(:unclear_span)
+    else => timing
+  }
 }
 
 // The "business days" of a length are part of its token, so they aren't seen here.
@@ -61,19 +77,27 @@ fn deadlines_in(sentence: [Clause], position: Size) -> List<Statement> {
   clause = sentence[position]
   var found = List<Statement>(), end = 0
   for at in 0..clause.tokens.size {
-    if at < end or is_date_of_a_paper(clause, at) { continue }
+    if at < end or not phrases.is_timing(clause.tokens[at]) or is_date_of_a_paper(clause, at) {
+      continue
+    }
 
     // What may not be done more than five days before closing has to be done within them.
+    is_banned = forbids(sentence, position, at)
     is_window = clause.tokens[at].kind is :window(..)
-      or phrases.is_outside_window(clause.tokens, at) and forbids(sentence, position, at)
+      or is_banned and phrases.is_outside_window(clause.tokens, at)
     (timing, size) = timing_at(clause.tokens, at, is_window) else continue
     end = at + size
     span = clause.tokens[at].span.through(clause.tokens[end - 1].span)
     named = with_terms(subjects(sentence, position), clause, span)
-    is_forbidden = clause.tokens[at].kind is :window(..) and forbids(sentence, position, at)
     found.push(Statement {
       subjects: named,
-      timing: if is_forbidden { :unclear(:forbidden) } else { timing },
+      timing: if is_banned and clause.tokens[at].kind is :window(..) {
+        :unclear(:forbidden)
+      } else if phrases.has_loose_lead(clause.tokens, at, is_banned) {
+        :unclear(:unclear_span)
+      } else {
+        timing
+      },
       span,
       is_history: timing is :on(_) and is_history(clause.tokens[..at], named),
     })

@@ -227,7 +227,8 @@ test "a task in the five days before closing isn't shown the seventh day before 
 
 // Each of these could allow only the days from the end of its count, which * stands for, to
 // closing.
-const spans: [Str; 16] = [
+const spans: [Str; 17] = [
+  "may not be canceled in the * before closing",
   "is within * before closing",
   "is at most * before closing",
   "is in the * before closing",
