@@ -54,3 +54,9 @@ test "one bad line leaves no office to count by" {
 }
 
 test "any text can be read" (text: Text) { _ = read("holiday: 2027-01-18 {text}\n{text}") }
+
+test "a range of holidays isn't taken for one day and its name" {
+  expect read(
+    "holiday: 2027-12-24 {each("- 26th", "till 26th", "Christmas through Dec 26th")}"
+  ).office is none
+}
