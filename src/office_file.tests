@@ -60,3 +60,30 @@ test "a range of holidays isn't taken for one day and its name" {
     "holiday: 2027-12-24 {each("- 26th", "till 26th", "Christmas through Dec 26th")}"
   ).office is none
 }
+
+test "a holiday's line is a mistake if anything joins another day to it" {
+  name = each("", "Christmas", "Christmas Eve")
+  for joint in [
+    " to ", " through ", " thru ", " until ", " till ", " and ", " & ", " + ", " - ", " – ", " -",
+    " , ", " /",
+  ] {
+    for other in [
+      "26", "26th", "the 26th", "Dec 26th", "December 26", "Dec26", "Monday", "2027-12-26",
+    ] {
+      line = "holiday: 2027-12-24 {name}{joint}{other}"
+      expect (line, read(line).office) is (_, none)
+    }
+  }
+}
+
+test "a name that joins no day to the holiday is only a name" {
+  name = each(
+    "Lewis and Clark Day",
+    "Easter Monday",
+    "Memorial Day - observed",
+    "Day after Thanksgiving",
+    "Founders' Day, office closed",
+    "May Day",
+  )
+  expect read("holiday: 2027-12-24 {name}").office is not none
+}
