@@ -68,7 +68,8 @@
   they're never past closing or before acceptance. One on the line below "Repairs:" doesn't stand alone.
 - A tried day replaces the acceptance date that the wording gives. If the wording leaves acceptance
   with no date, as in a circle, it has none on any tried day. The tried day is never saved.
-- A holiday's line is a mistake if its name could be more days: if it has a bare number in it, or
-  starts with "to", "through", "thru", "until" or "and".
+- A holiday's line is a mistake if its name could be more days: if it has a bare number in it, starts
+  with a word such as "to" or "and", or has such a word, a dash or a comma before a number, a month or
+  a weekday.
 - "Today" is the local date when the program started.
 - A file named by `--office` has to exist. A document that hasn't been changed is never written.

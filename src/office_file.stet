@@ -3,6 +3,10 @@ import time
 import unicode
 import ./days { Weekday }
 import ./office { Office, Roll }
+import ./words { text_at }
+import ./written_dates
+
+const ascii_digits = ascii_set("0123456789")
 
 // What an office starts from. It spells out the convention that applies when a line is left out.
 pub const template = """
@@ -125,7 +129,7 @@ fn add_holiday(edit office: Office, value: Str) -> Text {
     else fail Mistake { message: "Write a date such as 2027-01-18, and then its name." }
 
   if could_add_days(name) {
-    fail Mistake { message: "Give each day its own line, with no number in its name." }
+    fail Mistake { message: "Give each day its own line, with no other day or number in its name." }
   }
 
   office.holidays[date.day_number()] = name
@@ -134,9 +138,23 @@ fn add_holiday(edit office: Office, value: Str) -> Text {
 
 // The end of "2027-12-24 to 26th" or "2027-12-24 (2027-12-25)" mustn't be taken for a name.
 fn could_add_days(name: Str) -> Bool {
-  name.lower_ascii().words().first() is some("to" | "through" | "thru" | "until" | "and")
-    or name.words().any(
-      word => word.bytes.any(byte => byte.is_digit())
-        and not word.bytes.any(byte => byte.is_letter())
-    )
+  tokens = words.tokens_of(name).filter(token => token.text != "the")
+  has_bare_number = name.words().any(word => {
+    word.bytes.any(byte => byte.is_digit()) and not word.bytes.any(byte => byte.is_letter())
+  })
+
+  has_bare_number or is_joining_word(text_at(tokens, 0)) or any at, token in tokens {
+    (is_joining_word(token.text) or token.text[..] is "&" | "+" | "-" | "–" | "—" | "," | "/")
+      and could_start_a_day(text_at(tokens, at + 1))
+  }
+}
+
+fn is_joining_word(word: Str) -> Bool {
+  word is "to" | "through" | "thru" | "until" | "till" | "and"
+}
+
+fn could_start_a_day(word: Str) -> Bool {
+  word.get(0) is some('0'..='9')
+    or written_dates.month(word.trim_chars(ascii_digits)) is not none
+    or written_dates.weekday(word) is not none
 }
