@@ -104,3 +104,7 @@ test "a label, a bullet or a word that isn't a number leaves a length as it is" 
   start = each("Survey - ", "Survey–", "- ", "Notify the party ", "Rent of $50 a day, and keys ")
   expect shown_for("{start}seven days after acceptance.") == "Mon Feb 8, 2027"
 }
+
+test "a period that can't be read still has a note" {
+  expect shown_for("Repairs shall be made within 10 buisness days of acceptance.") == "no date"
+}
