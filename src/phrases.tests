@@ -108,3 +108,19 @@ test "a label, a bullet or a word that isn't a number leaves a length as it is" 
 test "a period that can't be read still has a note" {
   expect shown_for("Repairs shall be made within 10 buisness days of acceptance.") == "no date"
 }
+
+test "whether a period is noticed doesn't depend on the word for its side" {
+  side = each("after", "before", "of", "from")
+  for length in [
+    "10 banking days", "___ days", "[ten] days", "a few days", "several weeks", "10 weekdays",
+    "10 workdays",
+  ] {
+    sentence = "Repairs shall be made within {length} {side} acceptance."
+    expect "{sentence} {shown_for(sentence)}" == "{sentence} no date"
+  }
+}
+
+test "days that aren't a period have no note" {
+  expect shown_for(each("Rent is prorated for the days of occupancy.", "Showings are on weekdays."))
+    == ""
+}
