@@ -179,7 +179,7 @@ fn ends_with_amount(tokens: [Token]) -> Bool {
 }
 
 fn is_unit(word: Str) -> Bool {
-  word.trim_suffix("s") is "day" | "week" | "hour" | "month" | "year"
+  word.trim_suffix("s") is "day" | "week" | "hour" | "month" | "year" | "weekday" | "workday"
 }
 
 // Whether the tokens after a length give another number for it, as in "ten days (12)".
@@ -305,7 +305,11 @@ fn length_at_end(tokens: [Token], next: Str) -> (Kind, Size)? {
     return (length_of(1, unit), start - 1)
   }
 
-  if is_directed { (length_of(none, unit), start) } else { none }
+  // As in "within 10 banking days of", but not "the days of occupancy".
+  is_within = next is "of" | "from"
+    and tokens.last()?.text[..] is some("days" | "weeks")
+    and tokens[..start].last_items(5).any(token => token.text == "within")
+  if is_directed or is_within { (length_of(none, unit), start) } else { none }
 }
 
 fn unit_of(noun: Str, qualifiers: [Token]) -> Unit? {
