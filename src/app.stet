@@ -25,4 +25,9 @@ pub fn App.document(self, paper: Paper) -> edit Document {
   }
 }
 
-pub fn App.has_changes(self) -> Bool { @offer.is_changed() or @office.is_changed() }
+pub fn App.has_changes(self) -> Bool {
+  // The claims on saving and quitting go by this, so it mustn't leave out a document.
+  claim result == any paper: Paper { @document(paper).is_changed() }
+
+  @offer.is_changed() or @office.is_changed()
+}
