@@ -30,6 +30,7 @@ fn last_joint(listed: [Clause]) -> Joint? {
 
 fn is_event(clause: Clause) -> Bool {
   tokens = clause.tokens[..]
+  if clause.joint is :or_else and is_remedy(tokens[0].text) { return false }
 
   // As in "or upon recording" and "or the appraisal by Lender", but not "or Buyer may cancel". Nor
   // is "or on such other day as is agreed" an event, since the parties can change any date.
@@ -43,6 +44,11 @@ fn is_event(clause: Clause) -> Bool {
   size == tokens.size
     or size + 2 == tokens.size and means_done(tokens[size + 1].text)
     or could_be_longer and is_preposition(tokens[size].text)
+}
+
+// As in "before the visit or pay damages", which would otherwise pass for an event's name.
+fn is_remedy(word: Str) -> Bool {
+  word is "pay" | "forfeit" | "cancel" | "terminate" | "waive" | "waived"
 }
 
 fn is_preposition(word: Str) -> Bool {

@@ -39,16 +39,9 @@ pub fn fronted_words(sentence: [Clause], position: Size, at: Size, subject: Name
   if has_verb(through_subject) { through_subject } else { words }
 }
 
+// After "no" or "neither", as in "and no work is done after closing", it isn't about the subject.
 fn stance_in(words: [Token], subject: Name) -> Stance {
-  // In "repairs are due soon, and no work is done after closing", the ban isn't the subject's.
-  if text_at(words, 0) is "no" | "neither" { return :mentions }
-
-  if any at, token in words {
-    token.text == "no" and text_at(words, at + 1) is "duty" | "obligation" | "need" | "right"
-  } {
-    return :mentions
-  }
-
+  if text_at(words, 0) is "no" | "neither" or has_no_duty(words) { return :mentions }
   at = words.find_last_where(token => token.text[..] is "not" | "cannot") else return :demands
   rest = words[at + 1..]
   if rest.is_empty() { return :forbids }
@@ -66,4 +59,10 @@ fn stance_in(words: [Token], subject: Name) -> Stance {
   })
 
   if is_ban and not is_waiver { :forbids } else { :mentions }
+}
+
+fn has_no_duty(words: [Token]) -> Bool {
+  any at, token in words {
+    token.text == "no" and text_at(words, at + 1) is "duty" | "obligation" | "need" | "right"
+  }
 }

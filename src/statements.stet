@@ -39,13 +39,14 @@ pub fn statements_of(sentence: [Clause], tokens: [Token]) -> List<Statement> {
 // Whether the words after a timing allow later days too, as "or later" and "at the earliest" do.
 fn is_left_open(rest: [Token]) -> Bool {
   at = if text_at(rest, 0) is "," | "(" { 1 } else { 0 }
-  (text_at(rest, at), text_at(rest, at + 1), text_at(rest, at + 2)) is (
-    "or",
-    "later" | "thereabouts",
-    _,
-  )
-    | ("at", "most", _)
-    | ("at", "the", "earliest" | "most")
+  third = text_at(rest, at + 2)
+  match (text_at(rest, at), text_at(rest, at + 1)) {
+    // "Or later by agreement" leaves the deadline as it is.
+    ("or", "later") => third is not "by" | "if" | "as" | "with"
+    ("or", "thereabouts") | ("at", "most") => true
+    ("at", "the") => third is "earliest" | "most"
+    else => false
+  }
 }
 
 // A period after an event keeps its date, as it does after "no earlier than".

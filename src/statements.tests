@@ -54,6 +54,7 @@ test "what happens otherwise isn't a second event" {
     "Buyer may cancel",
     "Seller forfeits the fee",
     "pay a fee",
+    "pay damages",
     "on such other date as the parties agree",
     "sooner by agreement",
   )
@@ -137,10 +138,11 @@ const february_5: [Str; 6] = [
 ]
 
 // Words around a date, which * stands for, and what the margin then has.
-const around_a_date: [(Str, Str); 12] = [
+const around_a_date: [(Str, Str); 13] = [
   ("on *", "Fri Feb 5, 2027"),
   ("on or before *", "Fri Feb 5, 2027"),
   ("* or sooner", "Fri Feb 5, 2027"),
+  ("*, or later by agreement", "Fri Feb 5, 2027"),
   ("four days after *", "Tue Feb 9, 2027"),
   ("before *", "no date"),
   ("after *", "no date"),
