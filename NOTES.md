@@ -1,8 +1,18 @@
 # Notes
 
 ## Open questions
-- Should "in the five days before closing", "up to" and "less than five days before closing" be windows?
-  They aren't among the owner's words for one, and a plain count would break rule 7, so they get no date.
+- Should "in the five days before closing", "up to" and "less than five days before closing" be
+  windows? They aren't among the owner's words for one, and a plain count would break rule 7, so they
+  get no date.
+- Ctrl-C asks "Save before you quit?", and a plain `d` then discards. If she presses Ctrl-C to copy and
+  types on, she can lose her work. Should discarding need Ctrl-D, as replacing a file needs Ctrl-R?
+- Should a sentence such as "Days means business days" take the dates from the rest of the offer? We go
+  by the office's file, and heed a way to count only within its own sentence.
+- Are "acceptance by the lender", "notice from Seller" and "Deposit (B)" other events than acceptance,
+  notice and the deposit? We say no, since "acceptance by Seller" isn't, so they get that event's date.
+- "This offer must be accepted by February 12" dates acceptance on that day. Should it be only a limit?
+- Of two phrases such as "due by closing" and "due by inspection", the first gives the date and the
+  second is checked as an order, so a conflict may be marked. Should the earlier day be the date?
 - Is a task that's put on both sides of closing written to follow it, as when it's both at closing and
   by closing, or counted back from closing and said to come after it? We say yes, so what's counted
   from it isn't marked. Likewise before acceptance.
@@ -44,19 +54,20 @@
 - "At least" before a period gets the date on which the period ends. So does "no earlier than",
   before a period after an event.
 - "Will not", "can't", "never", "in no event", "agrees not to", "is not permitted", "shall make no" and
-  "but not within" also forbid something in a window. Only the
-  verb that the window goes with counts, so another clause may forbid something else.
-- "Shall not be more than five days before", or "earlier than", "sooner than" or "before", is a window too,
-  since it forbids the days outside one.
+  "but not within" also forbid something in a window. Only the verb that the window goes with counts, so
+  another clause may forbid something else.
+- "Shall not be more than five days before", or "earlier than", "sooner than" or "before", is a window
+  too, since it forbids the days outside one.
 - "At least two but no more than five days before" stops short of its event, so it gets no date.
 - A window whose first day would be off the calendar still has its date, and its note says so.
 - A length gets no date if it's joined to another ("a week and two days"), has a minus sign, or has a
   word in it that's one letter away from a number's ("fourty five").
-- A sentence that says "whichever" gets no dates. Nor do the periods in one that mentions weekends,
-  holidays, a weekday, "counting", business days apart from a length, or a day to include or exclude,
-  since it may have its own way to count.
+- A sentence that says "whichever" gets no dates or orders.
+- A period gets no date if its sentence mentions weekends, holidays, a weekday, "counting", business
+  days apart from a length, or a day to include or exclude, since it may have its own way to count.
 - A deadline that goes by one event or another gets no date, and "before inspection or closing" states
   no order. A period after two events gets no date either, but "upon closing and funding" is at closing.
+  "Or on such other date as the parties agree" changes nothing.
 - An event that's given two different deadlines gets no date, even if they land on the same day.
 - A date gets none if it's led by "before", "after", "about" or "the week of", is followed by "or
   later", or follows the wrong weekday. Nor does a period that's led by "about" or "roughly".

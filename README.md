@@ -103,8 +103,9 @@ They're about calls that return, so they don't rule out a panic.
   the offer's margin has no dates.
 
 **Conflicts**
-- A task is found past closing, or before acceptance, exactly when it lands there and isn't written to
-  be there, through a chain of any length. Closing is never excused for coming before acceptance.
+- A task is found past closing, or before acceptance, exactly when it lands there and wasn't read as
+  belonging there, through a chain of any length, or as a matter of record. No order or chain excuses
+  closing for coming before acceptance.
 - A task is found too late for another exactly when it lands after one that it's said to precede or is
   counted back from. It's found too early exactly when it lands before the one that it's counted
   forward from. No conflict is given twice.
@@ -113,7 +114,8 @@ They're about calls that return, so they don't rule out a panic.
   The words of a problem, the chain, and how a date is spelled are only tested.
 
 **The calendar**
-- The days that are tried are today through the same date next month, each with acceptance on that day.
+- The days that are tried are today through the same date next month, each with acceptance on that day,
+  unless the wording leaves acceptance with no date.
 - A day's verdict lists just the events that are past closing, otherwise out of order or undated, and
   goes by the worst of them. All fits exactly when there are none.
 - The stretches cover each day once and in order, and each has the verdict of all its days.
@@ -125,17 +127,20 @@ They're about calls that return, so they don't rule out a panic.
 - A save asks to replace just what the file held when it was last read or saved, unless you pressed
   Ctrl-R when asked about that file. The standard library compares the two at each save, and can miss
   another kind of program's write in the instant after that.
-- Quitting drops unsaved work only at `d`. Keeping it after a hangup or a signal is only tested.
+- Quitting drops unsaved work, in either document, only at `d`. Keeping it after a hangup or a signal
+  is only tested, and so is noticing changes to a file that doesn't exist yet.
 
-These are only tested too: reading the wording (including what's a window, what forbids and what's a
-matter of record) and the office's lines, which day is today, editing, and all that the screen shows.
+These are only tested too: reading the wording (including what's a window, what forbids, what states an
+order, which names are the same event and what's a matter of record) and the office's lines, which day
+is today, editing, and all that the screen shows.
 Drawn tests write out offers with any conventions, numbers in words and stated orders, and compare the
 margin's notes and the calendar on the screen with a model that counts by hand (src/model.tests).
+Others cross lists of wordings that must give no date or no order, and so cover just those lists.
 Saving is tested on a failing disk, and with two agents at once.
 
 ## The code
 
 In src/, `words`, `sentences`, `phrases`, `clauses`, `statements` and `relations` feed `wording`, which
-makes an `offer`. `counting`, `schedule` and `conflicts` make its `timeline`, and `month` makes one for
-each day. `margin` words the notes, `page` lays them out, and the views draw them. src/proofs has
-lemmas.
+makes an `offer`. `choices` and `stances` tell them when a timing isn't one plain demand. `counting`,
+`schedule` and `conflicts` make the offer's `timeline`, and `month` makes one for each day. `margin` words
+the notes, `page` lays them out, and the views draw them. src/proofs has lemmas.
