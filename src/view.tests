@@ -5,6 +5,8 @@ import ./helpers { day }
 
 with Fs, Disk, FileInfo, FileControl = FakeDisk.new(), Log = FakeLog.new()
 
+const ctrl_c = "\x03"
+const ctrl_d = "\x04"
 const ctrl_o = "\x0f"
 const ctrl_q = "\x11"
 const ctrl_r = "\x12"
@@ -132,6 +134,19 @@ test "quitting asks about unsaved changes to either document" {
   expect not desk.session.has_quit() and desk.app.has_changes()
   _ = desk.press("{ctrl_q}d")
   expect desk.session.has_quit() and Fs.files.is_empty()
+}
+
+test "typing on after Ctrl-C keeps her work, and Ctrl-D discards it" {
+  Fs.files["offer.txt"] = copy "Wording.".bytes
+  var desk = Desk("Wording.")
+  screen = desk.press("New words. {ctrl_c}and added")
+  expect not desk.session.has_quit()
+  expect screen.contains("Save before you quit?") and screen.contains("Ctrl-D")
+
+  screen_after = desk.press(escape)
+  expect screen_after.contains("New words. Wording.") and not screen_after.contains("you quit?")
+  _ = desk.press("{ctrl_q}{ctrl_d}")
+  expect desk.session.has_quit() and Fs.files["offer.txt"] == "Wording."
 }
 
 test "a save that fails says so, and doesn't quit" {
