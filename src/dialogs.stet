@@ -38,10 +38,10 @@ pub fn quit(edit app: App) {
 }
 
 pub fn show(edit app: App, paths: Paths) {
-  // Her unsaved work is dropped only at the key that says so.
+  // Her unsaved work is dropped only at Ctrl-D, which no typing can press.
   claim ui.quit never called
     or not app.has_changes()
-    or ui.is_pressed(key: :char('d')) returned true
+    or ui.is_pressed(key: :char('d'), mods: :ctrl) returned true
 
   // The only file that's replaced is the one that she was asked about.
   claim before storage.save(_, _, replacing) {

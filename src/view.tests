@@ -149,6 +149,25 @@ test "typing on after Ctrl-C keeps her work, and Ctrl-D discards it" {
   expect desk.session.has_quit() and Fs.files["offer.txt"] == "Wording."
 }
 
+test "on any screen, a typed character or a paste leaves her work in the editor or in its file" {
+  opening = each("", ctrl_c, ctrl_q, ctrl_s, ctrl_t, ctrl_o, "\x1bOP")
+  is_in_the_way = each(false, true)
+  var typing: List<Text> = ["\r", "\t", "é", "\x1b[200~d{ctrl_d}\x1b[201~"]
+  for byte in u8(' ')..=u8('~') { typing.push("{Char(byte)}") }
+  for typed in typing {
+    Fs.files["offer.txt"] = copy (if is_in_the_way { "theirs" } else { "" }).bytes
+    var desk = Desk("")
+    _ = desk.press("mine{opening}{typed}")
+    kept = if desk.session.has_quit() {
+      Fs.files["offer.txt"].utf8_lossy()
+    } else {
+      desk.app.offer.text()
+    }
+
+    expect (typed[..], kept.first_bytes(4)) == (typed[..], "mine")
+  }
+}
+
 test "a save that fails says so, and doesn't quit" {
   Fs.free_bytes = 0
   var desk = Desk()
