@@ -4,8 +4,6 @@
 - Should "in the five days before closing", "up to" and "less than five days before closing" be
   windows? They aren't among the owner's words for one, and a plain count would break rule 7, so they
   get no date.
-- Ctrl-C asks "Save before you quit?", and a plain `d` then discards. If she presses Ctrl-C to copy and
-  types on, she can lose her work. Should discarding need Ctrl-D, as replacing a file needs Ctrl-R?
 - Should a sentence such as "Days means business days" take the dates from the rest of the offer? We go
   by the office's file, and heed a way to count only within its own sentence.
 - Are "acceptance by the lender", "notice from Seller" and "Deposit (B)" other events than acceptance,
@@ -31,6 +29,7 @@
 6. What I typed isn't lost, and a save doesn't replace someone else's changes, unless I say so.
 7. A task that's allowed only within so many days before an event is never shown a day outside that
    span, which we call its window.
+8. No plain letter or other typed character ever discards my unsaved work.
 
 ## Other rules
 - Four orders are impossible: a task after closing, a task before acceptance, a deadline on the wrong

@@ -28,7 +28,7 @@ in office.txt in the current folder. Without `--accept`, acceptance is when the 
 | Ctrl-O | Edit the office's holidays and conventions. |
 | Tab | Go to the next problem. |
 | Ctrl-Z, Ctrl-R | Undo, redo. |
-| Ctrl-S, Ctrl-Q, F1 | Save, quit, help. |
+| Ctrl-S, Ctrl-Q, F1 | Save, quit, help. If you quit with unsaved work, `s` saves it, Ctrl-D discards it and Escape goes back. |
 
 If the terminal closes while you have unsaved work, that's added to drafter-unsaved.txt.
 
@@ -127,7 +127,7 @@ They're about calls that return, so they don't rule out a panic.
 - A save asks to replace just what the file held when it was last read or saved, unless you pressed
   Ctrl-R when asked about that file. The standard library compares the two at each save, and can miss
   another kind of program's write in the instant after that.
-- Quitting drops unsaved work, in either document, only at `d`. Keeping it after a hangup or a signal
+- Quitting drops unsaved work, in either document, only at Ctrl-D. Keeping it after a hangup or a signal
   is only tested, and so is noticing changes to a file that doesn't exist yet.
 
 These are only tested too: reading the wording (including what's a window, what forbids, what states an

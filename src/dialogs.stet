@@ -56,13 +56,14 @@ pub fn show(edit app: App, paths: Paths) {
       closing_keys(edit app)
     })
     :confirm_quit => ui.dialog("quit", "Save before you quit?", () => {
-      ui.text("Your changes aren't saved.")
+      ui.text("Your changes aren't saved. Ctrl-D discards them.")
       if ui.is_pressed(:char('s'), help: "save") {
         save(edit app, paths)
         if not app.has_changes() { ui.quit() }
       }
 
-      if ui.is_pressed(:char('d'), help: "discard") { ui.quit() }
+      // She may press Ctrl-C to copy and type on, so no plain letter discards.
+      if ui.is_pressed(:char('d'), mods: :ctrl, help: "discard") { ui.quit() }
       closing_keys(edit app)
     })
     :confirm_replace(paper) => ui.dialog("replace {paper.name}", "Replace the file?", () => {

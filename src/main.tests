@@ -77,6 +77,13 @@ test "an offer is saved on the way out" {
   expect main() == 0 and Fs.files["offer.txt"] == "Dear Seller"
 }
 
+test "a second Ctrl-C leaves the question up, with the work still there to save" {
+  run_as_written()
+  Stdin.after(1s, "Dear Seller\x03 and\x03")
+  Stdin.after(2s, "s")
+  expect main() == 0 and Fs.files["offer.txt"] == "Dear Seller"
+}
+
 test "a hangup keeps unsaved work, without touching the offer or earlier rescues" {
   run_as_written()
   write("offer.txt", "wording")

@@ -129,10 +129,10 @@ test "a save writes what has changed, and nothing else" {
 
 test "quitting asks about unsaved changes to either document" {
   var desk = Desk()
-  expect desk.press("{each("", ctrl_o)}x{each(ctrl_q, "\x03")}").contains("Save before you quit?")
+  expect desk.press("{each("", ctrl_o)}x{each(ctrl_q, ctrl_c)}").contains("Save before you quit?")
   _ = desk.press(escape)
   expect not desk.session.has_quit() and desk.app.has_changes()
-  _ = desk.press("{ctrl_q}d")
+  _ = desk.press("{ctrl_q}{ctrl_d}")
   expect desk.session.has_quit() and Fs.files.is_empty()
 }
 
