@@ -37,6 +37,14 @@ pub fn notes_for(text: Str) -> List<Note> {
   review.of_offer(text, "", Trial { today: day("2027-02-01") }).notes
 }
 
+// Each note, as in "Survey: Mon Feb 8, 2027 | 3 days past Closing", for an offer that's accepted on
+// February 1, 2027. The office has that month's holiday, and any conventions that are given.
+pub fn margin_for(text: Str, conventions: Str = "") -> List<Text> {
+  office = "holiday: 2027-02-15 Presidents' Day\n{conventions}"
+  review.of_offer(text, office, Trial { today: day("2027-01-08"), tried: day("2027-02-01") }).notes
+    .map(note => (["{note.title}: {note.value}"] + note.problems).join(" | "))
+}
+
 // What the margin has for a sentence, in an offer with an inspection on February 11 and a closing
 // on February 26. It's as in "Mon Feb 8, 2027", or "no date" if none of its notes has one.
 pub fn shown_for(sentence: Str) -> Text {

@@ -1,4 +1,4 @@
-import ./helpers { day, winter_office }
+import ./helpers { day, margin_for, winter_office }
 import ./schedule { Trial }
 
 // The notes for an offer that's accepted on Friday, January 8, unless another day is tried.
@@ -229,4 +229,26 @@ test "a task that follows acceptance isn't excused by what it's counted from" {
   text = "Disclosure is on January 5, 2027. Disclosure is before acceptance. {rest}"
   expect last_note("{text} The survey is 13 days before closing.")
     .starts_with("Survey: Wed Jan 6, 2027 | 2 days before Acceptance |")
+}
+
+const disagree = "no date | the offer and the office disagree on whether these are business days"
+
+test "plain days get no date if the offer says business days and the office doesn't" {
+  text = """
+    Inspection is due ten days after acceptance. The appraisal is due ten business days after
+    acceptance. The survey is due one week after acceptance. Days means business days.
+    """
+  (conventions, inspection) = each(("", disagree), ("days: business", "Tue Feb 16, 2027"))
+  expect margin_for(text, conventions)
+    == ["Inspection: {inspection}", "Appraisal: Tue Feb 16, 2027", "Survey: Mon Feb 8, 2027"]
+}
+
+test "a short period gets no date if the offer says calendar days and the office doesn't" {
+  text = """
+    All periods in this offer are counted in calendar days. The deposit is due three days after
+    acceptance. Inspection is due ten days after acceptance.
+    """
+  (short_period, deposit) = each(("5 days", disagree), ("none", "Thu Feb 4, 2027"))
+  expect margin_for(text, "short period: {short_period}")
+    == ["Deposit: {deposit}", "Inspection: Thu Feb 11, 2027"]
 }
