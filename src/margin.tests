@@ -252,3 +252,16 @@ test "a short period gets no date if the offer says calendar days and the office
   expect margin_for(text, "short period: {short_period}")
     == ["Deposit: {deposit}", "Inspection: Thu Feb 11, 2027"]
 }
+
+test "a window has no date either, nor has what's counted from it, but the same day has" {
+  text = """
+    Days means business days. {closes_february_26} The visit is within five days before closing.
+    Keys are due one business day after the visit. Possession is at closing. Funding is due by closing.
+    """
+  expect margin_for(text)[1..] == [
+    "Visit: {disagree}",
+    "Keys: no date | depends on Visit, whose days the offer and the office disagree on",
+    "Possession: Fri Feb 26, 2027",
+    "Funding: Fri Feb 26, 2027",
+  ]
+}

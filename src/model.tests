@@ -49,10 +49,14 @@ pub table Unit  | noun: Str {
   weeks         | "week"
 }
 
+fn Conventions.skips(self, count: Count, unit: Unit) -> Bool {
+  unit is :business_days or unit is :days and (@is_business or count <= @short_period)
+}
+
 // `step` is 1 to count forward, and -1 to count back.
 pub fn Conventions.count(self, from: Day, count: Count, unit: Unit, step: Int) -> Day {
   if count == 0 { return from }
-  skips = unit is :business_days or unit is :days and (@is_business or count <= @short_period)
+  skips = @skips(count, unit)
   var date = if @is_same_day { Day(from - step) } else { from }
   for _ in 0..count * if unit is :weeks { 7 } else { 1 } {
     date += step
@@ -128,8 +132,16 @@ type Style = sentence | duty | heading | run_on
 type Phrasing = before | not_later | on_or_before | after | not_before
 pub data Order { earlier: Task, later: Task, phrasing: Phrasing }
 
+// A sentence that says what plain days are.
+data Definition { is_business: Bool, is_first: Bool }
+
 // An offer, with a term and a style for each task, and then some orders.
-pub data Draft { terms: [Term; 5], styles: [Style; 5], drawn_orders: List<Order> }
+pub data Draft {
+  terms: [Term; 5],
+  styles: [Style; 5],
+  drawn_orders: List<Order>,
+  definition: Definition?,
+}
 
 fn Task.is_landmark(self) -> Bool { self is :acceptance | :closing }
 
@@ -157,8 +169,11 @@ pub fn Draft.written(self) -> List<Task> {
 }
 
 pub fn Draft.text(self) -> Text {
-  Task.all.map(task => sentence(task, @terms[Int(task)], @styles[Int(task)])).join("")
+  body = Task.all.map(task => sentence(task, @terms[Int(task)], @styles[Int(task)])).join("")
     + @orders().map(order => order_sentence(order)).join("")
+  definition = @definition else return body
+  says = "Days means {if definition.is_business { "business" } else { "calendar" }} days."
+  if definition.is_first { "{says} {body}" } else { "{body}\n\n{says}" }
 }
 
 fn order_sentence(order: Order) -> Text {
@@ -218,6 +233,10 @@ pub fn Deal.date(self, task: Task, links: Int = 0) -> Day? {
       rules = @conventions
       match link.side {
         _ if link.count == 0 => from
+        _
+          if link.unit is :days
+            and @draft.definition is some(definition)
+            and definition.is_business != rules.skips(link.count, link.unit) => return none
         :window => from
         :after => rules.moved(rules.count(from, link.count, link.unit, 1), rules.roll_after)
         :before => rules.moved(rules.count(from, link.count, link.unit, -1), rules.roll_before)
