@@ -4,8 +4,6 @@
 - Should "in the five days before closing", "up to" and "less than five days before closing" be
   windows? They aren't among the owner's words for one, and a plain count would break rule 7, so they
   get no date.
-- Should a sentence such as "Days means business days" take the dates from the rest of the offer? We go
-  by the office's file, and heed a way to count only within its own sentence.
 - Are "acceptance by the lender", "notice from Seller" and "Deposit (B)" other events than acceptance,
   notice and the deposit? We say no, since "acceptance by Seller" isn't, so they get that event's date.
 - "This offer must be accepted by February 12" dates acceptance on that day. Should it be only a limit?
@@ -64,6 +62,9 @@
 - A sentence that says "whichever" gets no dates or orders.
 - A period gets no date if its sentence mentions weekends, holidays, a weekday, "counting", business
   days apart from a length, or a day to include or exclude, since it may have its own way to count.
+- An offer that says that days are both kinds disagrees with every office. A deadline on the same day as
+  an event counts no days, so it keeps its date. "All days but weekends are business days" only defines
+  business days.
 - A deadline that goes by one event or another gets no date, and "before inspection or closing" states
   no order. A period after two events gets no date either, but "upon closing and funding" is at closing.
   "Or on such other date as the parties agree" changes nothing.

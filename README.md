@@ -52,6 +52,17 @@ is at or after closing. A task that's due "by", "on or before" or "no later than
 that ends at closing, has closing's date but isn't written to follow it. So what's counted from it is
 marked if it lands past closing.
 
+### What "days" are
+
+If any sentence says that days, or all periods, "mean", "are" or "are counted in" business days or
+calendar days, a period in plain days gets no date where your office would count it the other way. The
+margin says that the offer and the office disagree. That goes for windows too. Weeks, and periods that
+name their own kind of day, keep their dates, and defining "business days" changes nothing.
+
+The rule goes by those words alone. It misses "days are computed as business days", "weekends don't
+count" and "the inspection period is in business days". Those leave the other sentences' dates as the
+office counts them.
+
 ### Windows
 
     Buyer may make a walk-through within 5   │ ✓ Walk-through     Fri Feb 26, 2027
@@ -98,6 +109,8 @@ They're about calls that return, so they don't rule out a panic.
   no count of a day or more, other than a window, gives a closed day.
 - A task in a window has its event's date. The window's first day is where the count back ends, unmoved,
   and is never after that date. That the note shows that first day is only tested.
+- A period or a window in plain days has no date if the office would count it otherwise than the offer
+  was read to define days. Finding that definition is only tested.
 - Nothing that depends on a circle, an unnamed event or wording found unclear gets a date.
 - An office's file gives no conventions exactly when one of its lines is marked as a mistake, and then
   the offer's margin has no dates.
@@ -140,7 +153,7 @@ Saving is tested on a failing disk, and with two agents at once.
 
 ## The code
 
-In src/, `words`, `sentences`, `phrases`, `clauses`, `statements` and `relations` feed `wording`, which
-makes an `offer`. `choices` and `stances` tell them when a timing isn't one plain demand. `counting`,
-`schedule` and `conflicts` make the offer's `timeline`, and `month` makes one for each day. `margin` words
-the notes, `page` lays them out, and the views draw them. src/proofs has lemmas.
+In src/, `words`, `sentences`, `phrases`, `clauses`, `statements`, `relations` and `definitions` feed
+`wording`, which makes an `offer`. `choices` and `stances` tell them when a timing isn't one plain demand.
+`counting`, `schedule` and `conflicts` make the offer's `timeline`, and `month` makes one for each day.
+`margin` words the notes, `page` lays them out, and the views draw them. src/proofs has lemmas.

@@ -14,6 +14,9 @@ pub table Unit  | singular: Str  | plural: Str {
   weeks         | "week"         | "weeks"
 }
 
+// What an offer can say that its plain days are.
+pub type DayKind = Unit where it is :business_days | :calendar_days
+
 // As in "five business days after". A count of 0 means the same day as the event.
 pub data Period { count: Size, unit: Unit, direction: Direction }
 

@@ -11,7 +11,9 @@ fn dated_beside(sentence: Str) -> (Bool, Bool) {
 }
 
 // In each of these, * stands for a kind of day.
-const definitions: [Str; 17] = [
+const definitions: [Str; 19] = [
+  "12.3 Days means * days.",
+  "Unless otherwise stated days are * days.",
   "Days mean * days.",
   `"Days" means "* days".`,
   `The term “days” shall mean * days.`,

@@ -5,6 +5,7 @@ import ./days { Day }
 import ./offer { EventId, Offer, Order, acceptance, closing }
 import ./office { Office }
 import ./office_file { OfficeFile }
+import ./schedule { is_disputed }
 import ./timeline { Timeline }
 import ./wording { Mention, Reading }
 
@@ -82,7 +83,7 @@ fn deadline_note(
     status: :undated,
     title,
     value: "no date",
-    problems: [why_undated(offer, event)],
+    problems: [why_undated(offer, office, event)],
   }
 
   problems = timeline.conflicts[event].map(conflict => describe(offer, timeline, event, conflict))
@@ -149,7 +150,7 @@ fn adjustments(office: Office, event_day: Day, period: Period, day: Day) -> List
   found
 }
 
-fn why_undated(offer: Offer, event: EventId) -> Text {
+fn why_undated(offer: Offer, office: Office, event: EventId) -> Text {
   chain = offer.chain(event)
   root = offer.events[chain[chain.size - 1]]
   match root.rule {
@@ -160,8 +161,18 @@ fn why_undated(offer: Offer, event: EventId) -> Text {
     :unnamed => "depends on \"{root.name}\", and the offer doesn't say when that is"
     :unclear(flaw) if chain.size == 1 => flaw.explanation
     :unclear(_) => "depends on {root.name}, whose wording is unclear"
-    :on(_) | :today => "the count runs off the calendar"
+    :on(_) | :today => match chain.first_where(link => has_disputed_days(offer, office, link)) {
+      some(link) if link == event =>
+        "the offer and the office disagree on whether these are business days"
+      some(link) =>
+        "depends on {offer.events[link].name}, whose days the offer and the office disagree on"
+      none => "the count runs off the calendar"
+    }
   }
+}
+
+fn has_disputed_days(offer: Offer, office: Office, event: EventId) -> Bool {
+  offer.events[event].rule is :counted(offset, _) and is_disputed(offer, office, offset)
 }
 
 fn trail(links: [EventId], label: fn(EventId) -> Text) -> Text {

@@ -1,5 +1,5 @@
 // What an offer says about its events, apart from how it's worded.
-import ./counting { Offset }
+import ./counting { Offset, DayKind }
 import ./days { Day }
 
 // An event's position in its offer's list.
@@ -43,7 +43,12 @@ pub data Event {
 // The offer says that one event can't come after another.
 pub data Order { earlier: EventId, later: EventId }
 
-pub data Offer { events: List<Event>, orders: List<Order> = [] }
+pub data Offer {
+  events: List<Event>,
+  orders: List<Order> = [],
+  // What its plain days are said to be, as in "days means business days". It may say both kinds.
+  defined_days: List<DayKind> = [],
+}
   where events.size > closing
     and events.all(event => if event.rule is :counted(_, from) { from < events.size } else { true })
     and orders.all(order => order.earlier < events.size and order.later < events.size)

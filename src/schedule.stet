@@ -1,5 +1,5 @@
 // Follows an offer's chains of deadlines, to give each event its date.
-import ./counting
+import ./counting { Offset, Period }
 import ./days { Day }
 import ./offer { EventId, Offer, acceptance }
 import ./office { Office }
@@ -19,6 +19,18 @@ pub fn dates_of(offer: Offer, office: Office, trial: Trial) -> List<Day?> {
     if is_groundless(offer, group) {
       every event in 0..result.size {
         if group.has(event) { result[event] is none }
+      }
+    }
+  }
+
+  // No period of plain days gets a date that differs from the one that the offer's own days give.
+  claim every event in acceptance + 1..result.size {
+    if result[event] is some(day)
+        and offer.events[event].rule is :counted(:period(period), from)
+        and period.unit is :days {
+      every unit in offer.defined_days {
+        result[from] is some(start)
+          and counting.deadline(office, start, Period { ..period, unit }) == day
       }
     }
   }
@@ -49,6 +61,7 @@ pub fn dates_of(offer: Offer, office: Office, trial: Trial) -> List<Day?> {
         :today => trial.today
         :unnamed | :unclear(_) => none
         :counted(_, from) if not is_settled[from] => continue
+        :counted(offset, _) if is_disputed(offer, office, offset) => none
         :counted(offset, from) => count_from(office, dates[from], offset)
       }
 
@@ -63,7 +76,20 @@ pub fn dates_of(offer: Offer, office: Office, trial: Trial) -> List<Day?> {
   }
 }
 
-fn count_from(office: Office, event_day: Day?, offset: counting.Offset) -> Day? {
+// Whether the office would count these plain days as another kind than the offer says they are.
+pub fn is_disputed(offer: Offer, office: Office, offset: Offset) -> Bool {
+  period: Period = match offset {
+    :period(period) => period
+    :window(window) => window
+    :by => return false
+  }
+
+  period.unit is :days and period.count > 0 and offer.defined_days.any(unit => {
+    (unit is :business_days) != counting.counts_business_days(office, period)
+  })
+}
+
+fn count_from(office: Office, event_day: Day?, offset: Offset) -> Day? {
   counting.due_day(office, try event_day, offset)
 }
 
@@ -77,12 +103,20 @@ pub spec fn follows_rule(
   stated: Day? = match offer.events[event].rule {
     :on(day) => day
     :today => trial.today
+    :counted(:period(period), _) if is_counted_two_ways(offer, office, period) => none
+    :counted(:window(window), _) if is_counted_two_ways(offer, office, window) => none
     :counted(offset, from) if dates[from] is some(day) => counting.due_day(office, day, offset)
     :counted(..) | :unnamed | :unclear(_) => none
   }
 
   dates[event]
     == if event == acceptance and stated is not none { trial.tried else stated } else { stated }
+}
+
+spec fn is_counted_two_ways(offer: Offer, office: Office, period: Period) -> Bool {
+  if period.unit is not :days or period.count == 0 { return false }
+  is_business = office.plain_days_are_business or period.count <= office.short_period
+  offer.defined_days.has(if is_business { :calendar_days } else { :business_days })
 }
 
 // Whether each event of the group is unnamed, unclear, or counted from another in the group. A

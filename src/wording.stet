@@ -1,7 +1,8 @@
 // Turns an offer's wording into its events, and notes where each is mentioned.
 import ./clauses { clauses_of }
-import ./counting { Offset, same_day }
+import ./counting { Offset, DayKind, same_day }
 import ./days
+import ./definitions
 import ./names { Name }
 import ./offer { Event, EventId, Offer, Order, Rule, acceptance, closing }
 import ./phrases
@@ -19,7 +20,9 @@ pub data Reading { offer: Offer, mentions: List<Mention>, name_spans: List<Span>
 
 pub fn read(wording: Str) -> Reading {
   var reader = Reader {}, ties = List<Relation>(), vague = List<(Name, Span)>()
+  var defined_days = List<DayKind>()
   for written in sentences_of(wording) {
+    for unit in definitions.defined_days(written) { defined_days.push_unique(unit) }
     tokens = phrases.join(written)
     sentence = clauses_of(tokens)
     for statement in statements_of(sentence, tokens) { reader.add_deadline(statement) }
@@ -39,7 +42,7 @@ pub fn read(wording: Str) -> Reading {
   if reader.events[acceptance].rule is :unnamed { reader.events[acceptance].rule = :today }
   reader.mentions.sort_by_int(mention => mention.span.start)
   Reading {
-    offer: Offer { events: reader.events, orders: reader.orders },
+    offer: Offer { events: reader.events, orders: reader.orders, defined_days },
     mentions: reader.mentions,
     name_spans: reader.name_spans,
   }
