@@ -270,6 +270,28 @@ test "the calendar shows which acceptance days push a task past closing" {
   expect desk.press("{down}{right}{right}").contains("3 days past Closing")
 }
 
+test "no day fits once the offer has lapsed, and the margin says how late a tried day is" {
+  text = """
+    Closing is on February 26, 2027. This offer must be accepted by January 12, 2027.
+    Inspection is due ten days after acceptance.
+    """
+  var desk = Desk(text)
+  untried = desk.press("")
+  expect untried.contains("Fri Jan 22, 2027") and untried.contains("✓ 3 fine")
+
+  calendar = desk.press(ctrl_t)
+  expect calendar.contains("✓ Jan 8 to Jan 12: all fits") and calendar.contains("! Jan 13 to Feb 8")
+  expect calendar.contains("out of order: Acceptance")
+  expect desk.press("{down}{right}").contains("8 days late")
+
+  tried = desk.press("\r")
+  expect tried.contains("✗ Acceptance       Wed Jan 20, 2027") and tried.contains("8 days late")
+  expect tried.contains("✓ Inspection        Mon Feb 1, 2027")
+
+  var accepted = Desk(text.replace("must be accepted by", "was accepted on"))
+  expect accepted.press(ctrl_t).contains("✓ Jan 8 to Feb 8: all fits")
+}
+
 test "a day from the calendar dates the margin until it's reset" {
   var desk = Desk(tight_offer)
   screen = desk.press("{ctrl_t}{down}{down}\r")
