@@ -141,6 +141,7 @@ pub data Draft {
   styles: [Style; 5],
   drawn_orders: List<Order>,
   definition: Definition?,
+  is_acceptance_limited: Bool,
 }
 
 fn Task.is_landmark(self) -> Bool { self is :acceptance | :closing }
@@ -169,7 +170,7 @@ pub fn Draft.written(self) -> List<Task> {
 }
 
 pub fn Draft.text(self) -> Text {
-  body = Task.all.map(task => sentence(task, @terms[Int(task)], @styles[Int(task)])).join("")
+  body = Task.all.map(task => @sentence(task)).join("")
     + @orders().map(order => order_sentence(order)).join("")
   definition = @definition else return body
   says = "Days means {if definition.is_business { "business" } else { "calendar" }} days."
@@ -187,15 +188,22 @@ fn order_sentence(order: Order) -> Text {
   }
 }
 
-fn sentence(task: Task, term: Term, style: Style) -> Text {
-  timing = match term {
+// Whether the task is written with "on or before" or "no later than". A window has its own lead.
+fn Draft.is_limited(self, task: Task) -> Bool {
+  task is :acceptance and @is_acceptance_limited and @link(task)?.side is not some(:window)
+}
+
+fn Draft.sentence(self, task: Task) -> Text {
+  timing = match @terms[Int(task)] {
     :left_out => return ""
     :on(number) => {
       date = time.Date.from_day_number(new_year + number)
-      "on {["January", "February", "March"][date.month - 1]} {date.day}, 2027"
+      lead = if @is_limited(task) { "on or before" } else { "on" }
+      "{lead} {["January", "February", "March"][date.month - 1]} {date.day}, 2027"
     }
     :counted(link) => {
-      period = length(link.count, link.unit, link.numeral)
+      lead = if @is_limited(task) { "no later than " } else { "" }
+      period = "{lead}{length(link.count, link.unit, link.numeral)}"
       is_tied = link.count == 0 and link.from.is_landmark() and not task.is_landmark()
       match link.side {
         :after if is_tied => "at {link.from.name}"
@@ -207,7 +215,7 @@ fn sentence(task: Task, term: Term, style: Style) -> Text {
     }
   }
 
-  match style {
+  match @styles[Int(task)] {
     :sentence => "The {task.name} is due {timing}. "
     :duty => "Buyer shall complete the {task.name} {timing}; "
     :heading => "{task.name.upper_ascii()}: {timing}\n"
@@ -286,6 +294,16 @@ pub fn Deal.problems(self, task: Task) -> List<Text> {
   if @lead(:acceptance, task) is some(gap)
       and (task is :closing or not @draft.puts(task, false, :acceptance)) {
     found.push("{gap} before acceptance")
+  }
+
+  if @draft.is_limited(task)
+      and @draft.written().has(task)
+      and Deal { ..self, tried: none }.date(task) is some(limit)
+      and @tried is some(tried)
+      and tried > limit {
+    found.push(
+      "{(tried - limit).with_noun("day", "days")} late, due by {days.brief(limit).lower_ascii()}"
+    )
   }
 
   for other in Task.all {

@@ -49,3 +49,53 @@ test "a date that a period is only counted from isn't a task" {
   text = "Closing is March 1, 2027. Notice is due 90 days before May 20, 2027."
   expect month_of(text) == "Jan 8-Feb 8 fits"
 }
+
+const closes = "Closing is on February 26, 2027."
+
+// Each has January 12 for the last day on which the offer can be accepted.
+const limits: [Str; 24] = [
+  "This offer must be accepted by *.",
+  "This offer must be accepted on or before *.",
+  "This offer shall be accepted no later than *.",
+  "This offer is to be accepted not later than noon on *.",
+  "This offer shall be accepted by 5:00 p.m. Pacific Time, *.",
+  "This offer shall be accepted by the close of business on *.",
+  "This offer shall be accepted by Seller, in writing, by *.",
+  "This offer must be accepted on *.",
+  "This offer may be accepted until *.",
+  "If this offer is not accepted by *, it is void.",
+  "By *, this offer shall be accepted.",
+  "Acceptance is due by *.",
+  "Acceptance is due on * at the latest.",
+  "Acceptance is on *. This offer must be accepted by *.",
+  "This offer must be accepted by *. Acceptance is on *.",
+  "This offer shall be accepted within four days of January 8, 2027.",
+  "The offer date is January 8, 2027. Acceptance is due by the fourth day after the offer date.",
+  "This offer must be accepted at least 45 days before closing.",
+  "Seller must accept this offer by *.",
+  "This offer is void unless accepted by *.",
+  "This offer expires on *.",
+  "The acceptance deadline is *.",
+  "This offer is open until *.",
+  "This offer remains valid through *.",
+]
+
+test "all fits on just the days on which the offer can be accepted, however that's worded" {
+  for limit in limits {
+    sentence = limit.replace("*", "January 12, 2027")
+    expect "{sentence} {month_of("{closes} {sentence}")}"
+      == "{sentence} Jan 8-Jan 12 fits, Jan 13-Feb 8 out_of_order"
+  }
+}
+
+test "saying when the offer is accepted sets no limit" {
+  sentence = each(
+    "This offer was accepted on January 12, 2027.",
+    "This offer was accepted by Seller on January 12, 2027.",
+    "Acceptance is on January 12, 2027.",
+    "Acceptance is 45 days before closing.",
+    "This offer must be accepted no earlier than four days after January 8, 2027.",
+    "Buyer must pay the fee by mail, and acceptance is on January 12, 2027.",
+  )
+  expect month_of("{closes} {sentence}") == "Jan 8-Feb 8 fits"
+}
