@@ -6,7 +6,10 @@
   get no date.
 - Are "acceptance by the lender", "notice from Seller" and "Deposit (B)" other events than acceptance,
   notice and the deposit? We say no, since "acceptance by Seller" isn't, so they get that event's date.
-- "This offer must be accepted by February 12" dates acceptance on that day. Should it be only a limit?
+- Does "acceptance is due on January 12", with no "by" or "must", set a last day for acceptance? We say
+  no, as for "acceptance is on", so a later day can fit.
+- An offer that "must be accepted by January 12" and "was accepted on January 10" gives acceptance two
+  deadlines, so it has no date. Should the second be its date, and the first only its limit?
 - Of two phrases such as "due by closing" and "due by inspection", the first gives the date and the
   second is checked as an order, so a conflict may be marked. Should the earlier day be the date?
 - Is a task that's put on both sides of closing written to follow it, as when it's both at closing and
@@ -28,11 +31,15 @@
 7. A task that's allowed only within so many days before an event is never shown a day outside that
    span, which we call its window.
 8. No plain letter or other typed character ever discards my unsaved work.
+9. I'm never told that all fits on a day later than my offer says it must be accepted by.
 
 ## Other rules
-- Four orders are impossible: a task after closing, a task before acceptance, a deadline on the wrong
-  side of the event that it's counted from, and a breach of an order that the offer states. Two
-  things on the same day are never out of order.
+- Five orders are impossible: a task after closing, a task before acceptance, a deadline on the wrong
+  side of the event that it's counted from, a breach of an order that the offer states, and acceptance
+  after its last day. Two things on the same day are never out of order.
+- "Must be accepted on", "may be accepted until" and "at the latest" also set a last day for acceptance,
+  and so does a period, as in "accepted within three days of". The day on which the offer expires, or
+  that it's "open until", is a task, so it's marked if it comes before acceptance.
 - A condition, as in "if repairs are not done before closing", states no order and no same-day
   deadline. Nor do "need not be done before" and "before or after". "Is not before" means on or after.
 - A task is written to follow closing if it's at closing, counted forward from it or said to come

@@ -52,6 +52,13 @@ is at or after closing. A task that's due "by", "on or before" or "no later than
 that ends at closing, has closing's date but isn't written to follow it. So what's counted from it is
 marked if it lands past closing.
 
+### A last day for acceptance
+
+"This offer must be accepted by January 12, 2027" dates acceptance on that day until you try another. A
+tried day after it is an impossible order, in the margin and in the calendar, and the margin says how many
+days late it is. The other dates still follow the tried day. The same goes for "on or before", "no later
+than" and "acceptance is due by". "Was accepted on" and "acceptance is on" set no limit.
+
 ### What "days" are
 
 If any sentence says that days, or all periods, "mean", "are" or "are counted in" business days or
@@ -122,6 +129,7 @@ They're about calls that return, so they don't rule out a panic.
 - A task is found too late for another exactly when it lands after one that it's said to precede or is
   counted back from. It's found too early exactly when it lands before the one that it's counted
   forward from. No conflict is given twice.
+- Acceptance is found late exactly when it lands after the day that was read as the last one for it.
 - Each phrase that was read has a note. A deadline's has its date or "no date", and a problem for each
   conflict, and is marked impossible exactly when it has one. An order's says whether it's broken.
   The words of a problem, the chain, and how a date is spelled are only tested.
@@ -131,6 +139,8 @@ They're about calls that return, so they don't rule out a panic.
   unless the wording leaves acceptance with no date.
 - A day's verdict lists just the events that are past closing, otherwise out of order or undated, and
   goes by the worst of them. All fits exactly when there are none.
+- No day fits that's later than what was read as the last day for acceptance. Telling such a day from a
+  plain date is only tested.
 - The stretches cover each day once and in order, and each has the verdict of all its days.
 - While the calendar is up, no key changes the wording or the text of the office's rules.
 

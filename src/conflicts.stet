@@ -10,9 +10,15 @@ pub type Conflict =
   | before_acceptance
   | later_than(EventId)    // It has to come first.
   | earlier_than(EventId)  // It's counted forward from that event.
+  | lapsed(Day)            // It's acceptance, and that was the last day for it.
 
-// `dates` has an item for each of the offer's events.
-pub fn conflicts_of(offer: Offer, dates: [Day?], event: EventId) -> List<Conflict> {
+// `dates` has an item for each of the offer's events. `accept_by` is any last day for acceptance.
+pub fn conflicts_of(
+  offer: Offer,
+  dates: [Day?],
+  event: EventId,
+  accept_by: Day? = none,
+) -> List<Conflict> {
   require dates.size == offer.events.size, event < dates.size
   claim result.has(:past_closing)
     == (lands_after(dates, event, closing)
@@ -54,10 +60,20 @@ pub fn conflicts_of(offer: Offer, dates: [Day?], event: EventId) -> List<Conflic
       == (lands_after(dates, other, event) and is_counted(offer, event, :after, other))
   }
 
+  // Acceptance is late exactly when it lands after its last day.
+  claim every limit: Day {
+    result.has(:lapsed(limit))
+      == (event == acceptance and accept_by == limit and dates[event] is some(day) and day > limit)
+  }
+
   // Nothing is reported twice.
   claim every conflict in result { result.count_of(conflict) == 1 }
 
   var found = List<Conflict>()
+  if event == acceptance and accept_by is some(limit) and is_later(dates[event], limit) {
+    found.push(:lapsed(limit))
+  }
+
   if not offer.events[event].is_history {
     if is_later(dates[event], dates[closing])
         and not is_meant_to_be(offer, event, :after, closing) {

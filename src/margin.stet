@@ -114,6 +114,10 @@ pub fn describe(offer: Offer, timeline: Timeline, event: EventId, conflict: Conf
     :before_acceptance => ("before", acceptance)
     :later_than(other) => ("too late for", other)
     :earlier_than(other) => ("too early for", other)
+    :lapsed(limit) => {
+      late = timeline.day_of(event) - limit
+      return "{late.with_noun("day", "days")} late, due by {days.brief(limit)}"
+    }
   }
 
   gap = (timeline.day_of(event) - timeline.day_of(other)).abs()

@@ -3,7 +3,7 @@ import time
 import ./days { Day }
 import ./offer { EventId, Offer, acceptance }
 import ./office { Office }
-import ./schedule { Trial }
+import ./schedule { Trial, dates_of }
 import ./timeline { Timeline }
 
 // From worst to best.
@@ -39,6 +39,14 @@ pub fn try_each_day(offer: Offer, office: Office, today: Day) -> List<Timeline> 
   // No day is judged by another day's acceptance.
   claim every ahead, timeline in result {
     if timeline.dates[acceptance] is some(accepted) { accepted == today + ahead }
+  }
+
+  // No day fits that's later than the offer says it must be accepted by.
+  claim if offer.limits_acceptance
+      and dates_of(offer, office, Trial { today })[acceptance] is some(limit) {
+    every ahead, timeline in result {
+      if today + ahead > limit { verdict_of(timeline).outcome() is not :fits }
+    }
   }
 
   List.filled_by(last_day(today) - today + 1, ahead => Timeline(offer, office, Trial {

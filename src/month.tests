@@ -53,13 +53,15 @@ test "a date that a period is only counted from isn't a task" {
 const closes = "Closing is on February 26, 2027."
 
 // Each has January 12 for the last day on which the offer can be accepted.
-const limits: [Str; 24] = [
+const limits: [Str; 26] = [
   "This offer must be accepted by *.",
   "This offer must be accepted on or before *.",
   "This offer shall be accepted no later than *.",
   "This offer is to be accepted not later than noon on *.",
   "This offer shall be accepted by 5:00 p.m. Pacific Time, *.",
   "This offer shall be accepted by the close of business on *.",
+  "This offer shall be accepted by five o'clock (Pacific) on *.",
+  "Acceptance is due by the end of the day on *.",
   "This offer shall be accepted by Seller, in writing, by *.",
   "This offer must be accepted on *.",
   "This offer may be accepted until *.",
@@ -92,6 +94,8 @@ test "saying when the offer is accepted sets no limit" {
   sentence = each(
     "This offer was accepted on January 12, 2027.",
     "This offer was accepted by Seller on January 12, 2027.",
+    "This offer is accepted by both parties on January 12, 2027.",
+    "This offer will be accepted by Seller on January 12, 2027.",
     "Acceptance is on January 12, 2027.",
     "Acceptance is 45 days before closing.",
     "This offer must be accepted no earlier than four days after January 8, 2027.",

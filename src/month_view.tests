@@ -80,7 +80,7 @@ fn timeline_by_hand(deal: Deal) -> List<Text> {
     problems = deal.problems(task)
     [
       "{if problems.is_empty() { "✓" } else { "✗" }} {days.format("%a %b %-d", date).lower_ascii()} {task.name}",
-    ] + problems
+    ] + problems.map(problem => plain_words(problem))
   })
 }
 

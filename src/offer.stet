@@ -48,6 +48,8 @@ pub data Offer {
   orders: List<Order> = [],
   // What its plain days are said to be, as in "days means business days". It may say both kinds.
   defined_days: List<DayKind> = [],
+  // Acceptance's own rule gives the last day on which the offer can be accepted.
+  limits_acceptance: Bool = false,
 }
   where events.size > closing
     and events.all(event => if event.rule is :counted(_, from) { from < events.size } else { true })

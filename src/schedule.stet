@@ -76,6 +76,11 @@ pub fn dates_of(offer: Offer, office: Office, trial: Trial) -> List<Day?> {
   }
 }
 
+// The last day on which the offer can be accepted, if it sets one.
+pub fn last_day_to_accept(offer: Offer, office: Office, today: Day) -> Day? {
+  if offer.limits_acceptance { dates_of(offer, office, Trial { today })[acceptance] } else { none }
+}
+
 // Whether the office would count these plain days as another kind than the offer says they are.
 pub fn is_disputed(offer: Offer, office: Office, offset: Offset) -> Bool {
   period: Period = match offset {

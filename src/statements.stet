@@ -3,6 +3,7 @@ import ./choices
 import ./clauses { Clause, forbids, means_done, subjects }
 import ./counting { Direction, Offset, Period, Unit }
 import ./days { Day, Weekday }
+import ./limits
 import ./names { Name }
 import ./offer { Flaw }
 import ./phrases
@@ -34,6 +35,18 @@ pub fn statements_of(sentence: [Clause], tokens: [Token]) -> List<Statement> {
   }
 
   found
+}
+
+// Whether it says when the offer has to be accepted by. `tokens` is its whole sentence.
+pub fn Statement.limits_acceptance(self, tokens: [Token]) -> Bool {
+  if not @subjects.any(name => name.key == "acceptance") { return false }
+  match @timing {
+    :on(_) => limits.is_last_day(tokens, @span, counts_back: false)
+    :from_event(:period(period), _) | :from_date(:period(period), _) =>
+      limits.is_last_day(tokens, @span, counts_back: period.direction is :before)
+    // A day past the end of a window is already too late for the window's event.
+    :from_event(..) | :from_date(..) | :unclear(_) => false
+  }
 }
 
 // Whether the words after a timing allow later days too, as "or later" and "at the earliest" do.
@@ -117,6 +130,11 @@ fn is_date_of_a_paper(clause: Clause, at: Size) -> Bool {
 fn is_history(lead: [Token], named: [Name]) -> Bool {
   if named.any(name => name.is_landmark()) { return false }
   for token in reverse lead {
+    // "This offer is open until" gives the day on which it expires.
+    if token.text[..] is "until" | "through" and named.any(name => name.key == "offer") {
+      return false
+    }
+
     if token.text[..] is "was" | "were" | "dated" { return true }
     if token.text[..] is "due" | "by" | "be" | "shall" | "must" | "will" { return false }
     if token.text[..] is "is" | "are" { break }

@@ -5,7 +5,7 @@ import ./counting
 import ./days { Day }
 import ./offer { EventId, Offer }
 import ./office { Office }
-import ./schedule { Trial, dates_of }
+import ./schedule { Trial, dates_of, last_day_to_accept }
 
 // Each list has an item for each of the offer's events.
 pub data Timeline { dates: List<Day?>, conflicts: List<List<Conflict>> }
@@ -14,12 +14,14 @@ pub fn Timeline.new(offer: Offer, office: Office, trial: Trial) -> Timeline {
   claim result.dates == dates_of(offer, office, trial)
   claim result.conflicts.size == offer.events.size
   claim every event in 0..offer.events.size {
-    result.conflicts[event] == conflicts_of(offer, result.dates, event)
+    result.conflicts[event]
+      == conflicts_of(offer, result.dates, event, last_day_to_accept(offer, office, trial.today))
   }
 
   dates = dates_of(offer, office, trial)
+  accept_by = last_day_to_accept(offer, office, trial.today)
   Timeline {
-    conflicts: List.filled_by(dates.size, event => conflicts_of(offer, dates, event)),
+    conflicts: List.filled_by(dates.size, event => conflicts_of(offer, dates, event, accept_by)),
     dates,
   }
 }

@@ -20,12 +20,16 @@ pub data Reading { offer: Offer, mentions: List<Mention>, name_spans: List<Span>
 
 pub fn read(wording: Str) -> Reading {
   var reader = Reader {}, ties = List<Relation>(), vague = List<(Name, Span)>()
-  var defined_days = List<DayKind>()
+  var defined_days = List<DayKind>(), limits_acceptance = false
   for written in sentences_of(wording) {
     for unit in definitions.defined_days(written) { defined_days.push_unique(unit) }
     tokens = phrases.join(written)
     sentence = clauses_of(tokens)
-    for statement in statements_of(sentence, tokens) { reader.add_deadline(statement) }
+    for statement in statements_of(sentence, tokens) {
+      reader.add_deadline(statement)
+      if statement.limits_acceptance(tokens) { limits_acceptance = true }
+    }
+
     ties += relations_of(sentence, tokens)
     vague += vague_deadlines(sentence)
   }
@@ -42,7 +46,7 @@ pub fn read(wording: Str) -> Reading {
   if reader.events[acceptance].rule is :unnamed { reader.events[acceptance].rule = :today }
   reader.mentions.sort_by_int(mention => mention.span.start)
   Reading {
-    offer: Offer { events: reader.events, orders: reader.orders, defined_days },
+    offer: Offer { events: reader.events, orders: reader.orders, defined_days, limits_acceptance },
     mentions: reader.mentions,
     name_spans: reader.name_spans,
   }

@@ -1,0 +1,45 @@
+// Tells a last day, as in "must be accepted by", from the day on which something is said to happen.
+import ./clauses { is_modal }
+import ./names
+import ./phrases
+import ./words { Span, Token, text_at }
+
+// Whether the sentence allows no later day than the date or period at `timing`.
+pub fn is_last_day(sentence: [Token], timing: Span, counts_back: Bool) -> Bool {
+  lead = sentence[..sentence.partition_point(token => token.span.start < timing.start)]
+  verb_at = lead.find_last_where(token => is_modal(token.text) or is_being(token.text)) else 0
+  from_verb = lead[verb_at..]
+  is_denied = from_verb.any(token => token.text[..] is "not" | "cannot")
+  match lead.last_where(token => not is_filler(token.text))?.text[..] else "" {
+    "by" | "within" | "most" | "more" => true
+    "until" | "through" | "before" => not is_denied
+    "after" => is_denied  // "Later than" and "no earlier than" have both become "after".
+    "least" | "less" | "fewer" => counts_back
+    else => text_at(from_verb, 0) == "must"
+      or is_required_by(from_verb)
+      or allows_sooner(words.after(sentence, timing))
+  }
+}
+
+fn is_being(word: Str) -> Bool { word is "is" | "are" | "was" }
+
+// As in "shall be accepted by the close of business on", however the time of day is put.
+fn is_required_by(words: [Token]) -> Bool {
+  words.any(token => token.text[..] is "be" | "due" | "not" | "shall") and any at, token in words {
+    token.text == "by" and not (names.read(words[at + 1..]) is some((name, _)) and name.is_party())
+  }
+}
+
+// What can stand between a lead and its timing, as in "by noon on the" or "no more than".
+fn is_filler(word: Str) -> Bool {
+  word is "," | "on" | "at" | "the" | "than" or phrases.is_time_of_day(word)
+}
+
+fn allows_sooner(rest: [Token]) -> Bool {
+  at = if text_at(rest, 0) is "," | "(" { 1 } else { 0 }
+  (text_at(rest, at), text_at(rest, at + 1), text_at(rest, at + 2)) is (
+    "or",
+    "sooner" | "earlier" | "before",
+    _,
+  ) | ("at", "the", "latest")
+}
