@@ -1,3 +1,5 @@
+import ./helpers { margin_for }
+
 // The keys of the subjects of each clause that has a date or a length of time.
 fn about(sentence: Str) -> Text {
   clauses = clauses_of(phrases.join(words.tokens_of(sentence)))
@@ -58,4 +60,18 @@ test "a start and an expiration are events of their own" {
   expect about("The lease {each("begins", "shall begin")} in 3 days") == "leasebegins"
   expect about("This offer expires in 3 days") == "offerexpiration"
   expect about("This offer was accepted on May 3, 2027") == "acceptance"
+}
+
+test "an aside that starts with if doesn't name the task" {
+  text = """
+    Inspection is due ten days after acceptance. Repairs, if needed, are due five days after
+    inspection. The final visit is two days after repairs. The appraisal, if required, is due 21 days
+    after acceptance. The survey, if required, is due 14 days after acceptance.
+    """
+  expect margin_for(text)[1..] == [
+    "Repairs: Tue Feb 16, 2027",
+    "Final visit: Thu Feb 18, 2027",
+    "Appraisal: Mon Feb 22, 2027",
+    "Survey: Tue Feb 16, 2027",
+  ]
 }
