@@ -75,3 +75,51 @@ test "an aside that starts with if doesn't name the task" {
     "Survey: Tue Feb 16, 2027",
   ]
 }
+
+// An aside can stand at each *.
+const places_for_an_aside: [Str; 14] = [
+  "Repairs* are due five days after inspection.",
+  "Repairs* shall be completed on February 9, 2027.",
+  "Repairs are due* five days after inspection.",
+  "Seller* shall* make repairs* within five days after inspection.",
+  "Within five days after inspection* Seller shall make repairs.",
+  "At closing* Seller shall deliver the deed.",
+  "The appraisal* and the survey* are due 14 days after acceptance.",
+  "The survey is due 3 days after acceptance* repairs* five days after inspection.",
+  "The inspection* must be finished before closing.",
+  "Keys* are due at closing.",
+  "Keys* are due soon.",
+  "This offer* must be accepted by January 12, 2027.",
+  "Buyer may not* cancel within five days before closing.",
+  "The visit* is within five days before closing.",
+]
+
+test "a condition between commas changes nothing in the margin, wherever it stands" {
+  aside = each(
+    "if needed",
+    "if any",
+    "if required by the lender",
+    "if Buyer asks for them",
+    "if the appraisal is low",
+    "if needed and agreed",
+    "if not waived",
+    "unless waived",
+  )
+  dated = "Closing is on February 26, 2027. Inspection is due ten days after acceptance."
+  for pattern in places_for_an_aside {
+    plain = pattern.replace("acceptance*", "acceptance,").replace("*", "")
+    sentence = pattern.replace("*", ", {aside},")
+    expect "{sentence} {margin_for("{dated} {sentence}")}"
+      == "{sentence} {margin_for("{dated} {plain}")}"
+  }
+}
+
+test "an aside with a timing of its own leaves the task its name and its deadline" {
+  (aside, own) = each(
+    ("if requested within 3 days", ""),
+    ("if not waived within 3 days", ""),
+    ("if the survey is done within 3 days", "survey"),
+  )
+  expect about("Repairs, {aside}, are due in 9 days") == "{own}, repairs"
+  expect about("The deposit, if paid within 3 days, is refundable") == "deposit"
+}
