@@ -10,16 +10,30 @@ pub data Clause {
   joint: Joint,
   // It's led by "if" or "unless", or goes on from such a clause with no comma between.
   is_condition: Bool = false,
+  // It's in a condition that stands between commas.
+  is_aside: Bool = false,
   tokens: List<Token> = [],
   // Names that are defined as in `(the "Deposit")`, by where the word before them ends.
   terms: Map<Size, Name> = Map(),
 }
 
-// Leaves out asides in parentheses, unless they have a date or a length of time.
+// Leaves out asides in parentheses, and conditions between commas, unless they have a date or a
+// length of time.
 pub fn clauses_of(sentence: [Token]) -> List<Clause> {
   var clauses = List<Clause>(), clause = Clause { joint: :start }, rest = sentence
+  var aside_end = 0
   while rest.first() is some(token) {
     rest = rest[1..]
+    if token.text == "," and condition_at_start(rest) is some(aside) {
+      if not aside.any(word => phrases.is_timing(word)) {
+        rest = rest[aside.size..]
+        if clause.goes_on_with(rest[1..]) { rest = rest[1..] }
+        continue
+      }
+
+      aside_end = rest[aside.size].span.start
+    }
+
     if token.text == "(" and aside_at_start(rest) is some(aside) {
       if defined_term(aside) is some(term) and clause.tokens.last() is some(last) {
         clause.terms[last.span.end] = term
@@ -30,7 +44,7 @@ pub fn clauses_of(sentence: [Token]) -> List<Clause> {
       if not clause.tokens.is_empty() { clauses.push(clause) }
       is_condition = token.text[..] is "if" | "unless"
         or clause.is_condition and token.text[..] is "and" | "or" | "that"
-      clause = Clause { joint, is_condition }
+      clause = Clause { joint, is_condition, is_aside: token.span.start < aside_end }
     } else if token.kind is not :mark or token.text != "\"" and not clause.tokens.is_empty() {
       clause.tokens.push(token)
     }
@@ -55,6 +69,26 @@ fn aside_at_start(tokens: [Token]) -> [Token]? {
   if tokens[end].text == ")" { tokens[..end] } else { none }
 }
 
+// As in "if needed," without its comma.
+fn condition_at_start(tokens: [Token]) -> [Token]? {
+  if text_at(tokens, 0) is not "if" | "unless" { return none }
+  end = try tokens.find_where(token => token.text[..] is "," | ";")
+  if tokens[end].text == "," { tokens[..end] } else { none }
+}
+
+// Whether the words after an aside are more of this clause, as in "repairs, if needed, are due" and
+// "Seller shall, if asked, make repairs".
+fn Clause.goes_on_with(self, rest: [Token]) -> Bool {
+  next = text_at(rest, 0)
+  if @has_timing() or joint_of(next) is not none { return false }
+  last = @tokens.last() else return @joint is :and_also | :or_else
+  if is_auxiliary(last.text) or last.text == "cannot" {
+    is_auxiliary(next) or names.read(rest) is not none
+  } else {
+    names.read(rest) is none or next is "begins" | "starts" | "commences"
+  }
+}
+
 fn defined_term(aside: [Token]) -> Name? {
   quote = try aside.find_where(token => token.text == "\"")
   (try names.read(aside[quote + 1..])).0
@@ -75,7 +109,14 @@ pub fn subjects(clauses: [Clause], at: Size) -> List<Name> {
 // The position of the clause that names them.
 pub fn naming_clause(clauses: [Clause], at: Size) -> Size? {
   clause = clauses[at]
-  if subject(clause.tokens) is not none { return at }
+  if subject(clause.tokens) is not none and not clause.leaves_out_subject() { return at }
+
+  // In "repairs, if asked for within three days, are due in ten", the three days aren't the task's.
+  if clause.is_aside
+      and clauses[at..].first_where(later => not later.is_aside) is some(main)
+      and main.has_timing() {
+    return none
+  }
 
   // As in "Within three days after acceptance, Buyer shall pay the deposit".
   is_fronted = clause.joint is not :or_else
@@ -89,7 +130,17 @@ pub fn naming_clause(clauses: [Clause], at: Size) -> Size? {
     return at + 1
   }
 
-  clauses[..at].find_last_where(earlier => subject(earlier.tokens) is not none)
+  clauses[..at].find_last_where(
+    earlier => not earlier.is_aside and subject(earlier.tokens) is not none
+  )
+}
+
+// As an aside such as "if paid within three days" does.
+fn Clause.leaves_out_subject(self) -> Bool {
+  first = @tokens[0].text[..]
+  @is_aside
+    and not has_verb(@tokens)
+    and (first.ends_with("ed") or means_done(first) or first is "given" | "sent" | "necessary")
 }
 
 // The first clause of a list such as "inspection, appraisal and survey are due", given its last.

@@ -77,7 +77,7 @@ test "an aside that starts with if doesn't name the task" {
 }
 
 // An aside can stand at each *.
-const places_for_an_aside: [Str; 14] = [
+const places_for_an_aside: [Str; 16] = [
   "Repairs* are due five days after inspection.",
   "Repairs* shall be completed on February 9, 2027.",
   "Repairs are due* five days after inspection.",
@@ -87,6 +87,8 @@ const places_for_an_aside: [Str; 14] = [
   "The appraisal* and the survey* are due 14 days after acceptance.",
   "The survey is due 3 days after acceptance* repairs* five days after inspection.",
   "The inspection* must be finished before closing.",
+  "The appraisal and* the survey are due 14 days after acceptance.",
+  "The lease* begins two days after closing.",
   "Keys* are due at closing.",
   "Keys* are due soon.",
   "This offer* must be accepted by January 12, 2027.",
