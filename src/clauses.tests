@@ -125,3 +125,13 @@ test "an aside with a timing of its own leaves the task its name and its deadlin
   expect about("Repairs, {aside}, are due in 9 days") == "{own}, repairs"
   expect about("The deposit, if paid within 3 days, is refundable") == "deposit"
 }
+
+test "what an offer is contingent on Buyer obtaining is the task" {
+  text = """
+    This offer is contingent on Buyer obtaining financing within 21 days after acceptance. This offer
+    is contingent upon Buyer obtaining insurance within 9 days after acceptance. The appraisal is due
+    three days before financing.
+    """
+  expect margin_for(text)
+    == ["Financing: Mon Feb 22, 2027", "Insurance: Wed Feb 10, 2027", "Appraisal: Fri Feb 19, 2027"]
+}
