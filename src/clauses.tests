@@ -135,3 +135,25 @@ test "what an offer is contingent on Buyer obtaining is the task" {
   expect margin_for(text)
     == ["Financing: Mon Feb 22, 2027", "Insurance: Wed Feb 10, 2027", "Appraisal: Fri Feb 19, 2027"]
 }
+
+// In each of these, * stands for a party.
+const duties: [(Str, Str); 9] = [
+  ("This offer is contingent on * obtaining a loan", "Loan"),
+  ("This offer is subject to * providing the disclosures", "Disclosures"),
+  ("This offer is contingent upon * giving Seller notice", "Notice"),
+  ("This offer is contingent on * selling a home", "* selling a home"),
+  ("This offer is contingent on * closing on her home", "* closing"),
+  ("This offer is contingent on * approval", "* approval"),
+  ("This offer is contingent on *", "Deadline"),
+  (`Jane Doe (the "*") shall respond`, "Jane Doe"),
+  ("Seller shall give the Buyer *", "Deadline"),
+]
+
+test "a task is named for what's to be done, and never for Buyer or Seller alone" {
+  party = each("Buyer", "Seller", "Buyers", "Purchaser")
+  for (duty, title) in duties {
+    sentence = "{duty.replace("*", party)} within 9 days after acceptance."
+    expect "{sentence} {margin_for(sentence).join("; ")}"
+      == "{sentence} {title.replace("*", party)}: Wed Feb 10, 2027"
+  }
+}
