@@ -84,6 +84,8 @@
   "closing on Buyer's home" and "the inspection is waived".
 - An aside between commas that starts with "if" or "unless" never names the task. A date or a period in
   it is the task's only if the task has none of its own and the aside is about no other event.
+- Buyer or Seller alone never names a task. "Contingent on Buyer obtaining financing" is financing, and
+  so with the other verbs that add nothing, such as "providing". "Buyer selling her home" keeps its words.
 - A date after "was" or "dated", the offer's own date and a date that stands alone aren't tasks, so
   they're never past closing or before acceptance. One on the line below "Repairs:" doesn't stand alone.
 - A tried day replaces the acceptance date that the wording gives. If the wording leaves acceptance

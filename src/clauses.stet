@@ -234,7 +234,13 @@ pub fn means_done(word: Str) -> Bool {
   word is "complete" | "completed" | "done" | "finished" | "due" | "made" | "paid" | "delivered"
 }
 
+// Buyer or Seller alone is never an event.
 fn subject(tokens: [Token]) -> Name? {
+  name = try labeled_subject(tokens)
+  if name.is_principal() { none } else { name }
+}
+
+fn labeled_subject(tokens: [Token]) -> Name? {
   colon = tokens.find_where(token => token.text == ":") else return unlabeled_subject(tokens)
   label = unlabeled_subject(tokens[..colon])
   body = tokens[colon + 1..]
@@ -254,7 +260,7 @@ fn unlabeled_subject(tokens: [Token]) -> Name? {
   }
 
   if name.is_document() and verb is "contingent" | "subject" and action.size > 2 {
-    return (try names.read(action[2..])).0
+    return contingency(action[2..])
   }
 
   if name.is_document() and verb == "accepted" { return Name { ..name, key: "acceptance" } }
@@ -275,6 +281,18 @@ fn unlabeled_subject(tokens: [Token]) -> Name? {
   } else {
     name
   }
+}
+
+// What an offer is contingent on, as in "an inspection" or "Buyer obtaining financing".
+fn contingency(tokens: [Token]) -> Name? {
+  (name, size) = try names.read(tokens)
+  if not name.is_principal() { return name }
+  action = tokens[size..]
+  if is_light_gerund(text_at(action, 0)) { return task(action) }
+
+  // The party stays in the name, since Buyer's approval isn't Seller's.
+  end = (try task(action)).span.end
+  names.of(tokens[size - 1..tokens.count(token => token.span.end <= end)])
 }
 
 // The tokens from "Buyer" on, in "within three days after acceptance Buyer shall pay".
@@ -310,6 +328,11 @@ fn is_light_verb(word: Str) -> Bool {
     or word is "deliver" | "provide" | "give" | "send" | "submit"
 }
 
+fn is_light_gerund(word: Str) -> Bool {
+  stem = word.strip_suffix("ing") else return false
+  is_light_verb(stem) or is_light_verb("{stem}e") or stem == "submitt"
+}
+
 // "Shall close" and "shall close the sale" are closing, but "shall close the permits" isn't.
 fn closing_or_task(action: [Token]) -> Name? {
   if names.read(action[1..]) is some((object, _))
@@ -325,7 +348,7 @@ fn task(action: [Token]) -> Name? {
   _ = try names.read(action.first_items(1))
   (object, size) = names.read(action[1..]) else return names.of(action[..1])
   whole = names.of(action[..size + 1])
-  if not is_light_verb(action[0].text) { return whole }
+  if not is_light_verb(action[0].text) and not is_light_gerund(action[0].text) { return whole }
 
   // As in "give Seller written notice".
   if object.is_party() {

@@ -11,6 +11,9 @@ const parties = word_set("""
   buyer buyers seller sellers purchaser lender agent broker landlord tenant parties she he we they
   """)
 
+// The parties to the offer itself.
+const principals = word_set("buyer buyers seller sellers purchaser parties")
+
 // A name ends at any of these.
 const stop_words = word_set("""
   is are was were be been has have had do does shall must will may should can cannot not no due dated
@@ -25,6 +28,7 @@ const stop_words = word_set("""
 const documents = word_set("offer agreement contract date")
 
 pub fn Name.is_party(self) -> Bool { parties.has(@key) }
+pub fn Name.is_principal(self) -> Bool { principals.has(@key) }
 pub fn Name.is_document(self) -> Bool { documents.has(@key) }
 pub fn Name.is_landmark(self) -> Bool { @key[..] is "acceptance" | "closing" }
 

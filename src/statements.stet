@@ -150,7 +150,7 @@ fn with_terms(named: [Name], clause: Clause, deadline: Span) -> List<Name> {
   term = clause.terms.get(deadline.end) else clause.terms.get(subject_end) else return named
 
   // In `ten days after acceptance (the "Effective Date")`, the term may well mean acceptance.
-  if term.key == "effective" { return named }
+  if term.key == "effective" or term.is_principal() { return named }
   named.filter(name => name.is_landmark() and name.key != term.key) + [term]
 }
 
