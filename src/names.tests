@@ -1,4 +1,4 @@
-import ./helpers { expect_no_date, notes_for, shown_for }
+import ./helpers { expect_no_date, margin_for, notes_for, shown_for }
 
 fn name(wording: Str) -> Name? { (try read(words.tokens_of(wording))).0 }
 fn key(wording: Str) -> Text { name(wording)?.key else panic("{wording} has no name") }
@@ -76,4 +76,16 @@ test "the closing of Buyer's own home is another event, with either word" {
 test "this sale's closing is still closing when other words follow it" {
   rest = each("on the property", "on Buyer's behalf", "by certified mail")
   expect shown_for("Survey is due 3 days after closing {rest}.") == "Mon Mar 1, 2027"
+}
+
+test "acceptance by the lender isn't the offer's acceptance" {
+  text = """
+    The appraisal is due ten days after acceptance by the lender. Inspection is due ten days after
+    acceptance by Seller. The survey is due three days after acceptance by both parties.
+    """
+  expect margin_for(text) == [
+    `Appraisal: no date | depends on "Acceptance by the lender", and the offer doesn't say when that is`,
+    "Inspection: Thu Feb 11, 2027",
+    "Survey: Thu Feb 4, 2027",
+  ]
 }
