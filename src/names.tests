@@ -89,3 +89,75 @@ test "acceptance by the lender isn't the offer's acceptance" {
     "Survey: Thu Feb 4, 2027",
   ]
 }
+
+const outsiders: [Str; 10] = [
+  "the lender",
+  "Seller's lender",
+  "the Sellers' lender",
+  "Seller's agent",
+  "the bank",
+  "Sterling Bank",
+  "the mortgage lender",
+  "the building department",
+  "a third party",
+  "both lenders",
+]
+
+// In each of these, * stands for who accepts.
+const acceptances: [Str; 5] = [
+  "acceptance by *",
+  "the date of acceptance by *",
+  "acceptance of this offer by *",
+  "acceptance in writing by *",
+  "this offer is accepted by *",
+]
+
+test "acceptance by anyone else has just the date that the offer gives to that very event" {
+  dating = each("Acceptance by * is on", "This offer must be accepted by * no later than")
+  acceptance = each(acceptances)
+  for dated in outsiders {
+    for named in outsiders {
+      text = "{dating.replace("*", dated)} March 1, 2027. Keys are due 2 days after {acceptance.replace("*", named)}. Survey is due 2 days after acceptance."
+      expected = if dated == named { "Wed Mar 3, 2027" } else { "no date" }
+      expect "{text} {notes_for(text).map(note => note.value).join("; ")}"
+        == "{text} Mon Mar 1, 2027; {expected}; Wed Feb 3, 2027"
+    }
+  }
+}
+
+test "a period that also needs someone else's acceptance isn't counted from Seller's" {
+  both = each("Seller and the lender", "Buyer, Seller and the bank", "Seller or Seller's lender")
+  expect_no_date("two days after {each(acceptances).replace("*", both)}")
+}
+
+test "acceptance by Buyer, Seller or the parties, or by some means, is the offer's" {
+  acceptance = each(acceptances)
+  for who in [
+    "Seller",
+    "the Buyer",
+    "the Sellers",
+    "Purchaser",
+    "the parties",
+    "both parties",
+    "all parties",
+    "Buyer and Seller",
+    "both Buyer and Seller",
+    "either party",
+    "the last party to sign",
+    "both",
+    "Seller or Buyer may cancel",
+    "Seller, and the fee is refundable",
+    "certified mail",
+    "email",
+    "wire transfer",
+    "written notice to Seller",
+    "giving notice",
+    "Seller's signature",
+    "5 p.m.",
+    "noon",
+    "close of business",
+  ] {
+    sentence = "Survey is due two days after {acceptance.replace("*", who)}."
+    expect "{sentence} {shown_for(sentence)}" == "{sentence} Wed Feb 3, 2027"
+  }
+}
