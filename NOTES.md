@@ -4,8 +4,6 @@
 - Should "in the five days before closing", "up to" and "less than five days before closing" be
   windows? They aren't among the owner's words for one, and a plain count would break rule 7, so they
   get no date.
-- Are "acceptance by the lender", "notice from Seller" and "Deposit (B)" other events than acceptance,
-  notice and the deposit? We say no, since "acceptance by Seller" isn't, so they get that event's date.
 - Does "acceptance is due on January 12", with no "by" or "must", set a last day for acceptance? We say
   no, as for "acceptance is on", so a later day can fit.
 - An offer that "must be accepted by January 12" and "was accepted on January 10" gives acceptance two
@@ -82,6 +80,8 @@
 - Names match whatever their case, hyphens and articles, and with or without "date" or "deadline".
   A plural, a longer name or another number ("the 2nd deposit", "Deposit #2") is another event. So are
   "closing on Buyer's home" and "the inspection is waived".
+- "Acceptance by Seller and the lender" is two events, so what goes by it gets no date. "By certified
+  mail", "by giving notice" and "by close of business" name nobody, so that's still the offer's acceptance.
 - An aside between commas that starts with "if" or "unless" never names the task. A date or a period in
   it is the task's only if the task has none of its own and the aside is about no other event.
 - Buyer or Seller alone never names a task. "Contingent on Buyer obtaining financing" is financing, and

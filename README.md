@@ -47,6 +47,10 @@ that deadline. A circle, an event that the offer never dates, or wording such as
 no date, and the margin says why. It reads by patterns of English, and can miss a phrase or a
 condition on one, so check that each deadline has a note and that the note says what you meant.
 
+Acceptance by anyone but Buyer, Seller or the parties, such as "acceptance by Seller's lender", is an event
+of its own. So is acceptance by someone whom you give by name. Other events aren't told apart in that way:
+"notice from Seller" is notice and "Deposit (B)" is the deposit, so they get that event's date.
+
 A task that lands past closing is marked, unless you wrote that it, or a task that it's counted from,
 is at or after closing. A task that's due "by", "on or before" or "no later than" closing, or in a window
 that ends at closing, has closing's date but isn't written to follow it. So what's counted from it is
@@ -164,6 +168,7 @@ Saving is tested on a failing disk, and with two agents at once.
 ## The code
 
 In src/, `words`, `sentences`, `phrases`, `clauses`, `statements`, `relations` and `definitions` feed
-`wording`, which makes an `offer`. `choices` and `stances` tell them when a timing isn't one plain demand.
+`wording`, which makes an `offer`. `choices` and `stances` tell them when a timing isn't one plain demand,
+`acceptors` whose acceptance is meant, and `limits` whether a date is the last day for it.
 `counting`, `schedule` and `conflicts` make the offer's `timeline`, and `month` makes one for each day.
 `margin` words the notes, `page` lays them out, and the views draw them. src/proofs has lemmas.

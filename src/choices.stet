@@ -1,6 +1,7 @@
 // Notices when a timing goes by more than one event, of which the first mustn't be read alone.
+import ./acceptors
 import ./clauses { Clause, Joint, clauses_of, has_verb, means_done }
-import ./names
+import ./names { Name }
 import ./words { Span, Token, text_at }
 
 // Such a word may change the meaning of any timing in its sentence.
@@ -20,6 +21,24 @@ pub fn more_events(sentence: [Token], phrase: Span) -> Joint? {
   var listed = clauses_of(rest[1..])
   if not listed.is_empty() { listed[0].joint = sign }
   last_joint(listed)
+}
+
+// As in "acceptance by Seller and the lender".
+pub fn has_second_acceptance(sentence: [Token], event: Name) -> Bool {
+  if event.key != "acceptance" { return false }
+  rest = words.after(sentence, event.span)
+  start = acceptors.after_by(rest) else return false
+  var has_outsider = false
+  for clause in clauses_of(rest[start..]) {
+    is_outsider = acceptors.outsider_size(clause.tokens) == clause.tokens.size
+      and not is_remedy(clause.tokens[0].text)
+    is_principal = acceptors.is_principal(clause.tokens) and not has_verb(clause.tokens)
+    if clause.joint is :other or not (is_outsider or is_principal) { return false }
+    has_outsider = has_outsider or is_outsider
+    if has_outsider and clause.joint is :and_also | :or_else { return true }
+  }
+
+  false
 }
 
 // As in "five days after inspection, survey or appraisal", given the clauses from "survey" on.

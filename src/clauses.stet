@@ -1,4 +1,5 @@
 // Splits a sentence into clauses, and finds which event each clause is about.
+import ./acceptors
 import ./names { Name }
 import ./phrases
 import ./words { Token, text_at }
@@ -37,6 +38,11 @@ pub fn clauses_of(sentence: [Token]) -> List<Clause> {
     if token.text == "(" and aside_at_start(rest) is some(aside) {
       if defined_term(aside) is some(term) and clause.tokens.last() is some(last) {
         clause.terms[last.span.end] = term
+      }
+
+      // "Acceptance (by the lender)" says which event is meant.
+      if clause.tokens.last()?.text == "acceptance" and acceptors.after_by(aside) is not none {
+        clause.tokens.extend(aside)
       }
 
       rest = rest[aside.size + 1..]
@@ -263,7 +269,10 @@ fn unlabeled_subject(tokens: [Token]) -> Name? {
     return contingency(action[2..])
   }
 
-  if name.is_document() and verb == "accepted" { return Name { ..name, key: "acceptance" } }
+  if name.is_document() and verb == "accepted" {
+    return acceptors.with_outsider(Name { ..name, key: "acceptance" }, action[1..]).0
+  }
+
   if name.is_document() and verb is "expire" | "expires" {
     return Name { text: "{name.text} expiration", key: "{name.key}expiration", span: name.span }
   }

@@ -1,4 +1,5 @@
 // Reads the name of an event, and decides when two names mean the same event.
+import ./acceptors
 import ./words { Span, Token, as_written, text_at }
 
 // Names of the same event have the same key.
@@ -27,6 +28,7 @@ const stop_words = word_set("""
 // The names that the offer calls itself by.
 const documents = word_set("offer agreement contract date")
 
+pub fn is_article(word: Str) -> Bool { articles.has(word) }
 pub fn Name.is_party(self) -> Bool { parties.has(@key) }
 pub fn Name.is_principal(self) -> Bool { principals.has(@key) }
 pub fn Name.is_document(self) -> Bool { documents.has(@key) }
@@ -35,6 +37,13 @@ pub fn Name.is_landmark(self) -> Bool { @key[..] is "acceptance" | "closing" }
 // If the tokens start with a name, returns it with the number of tokens that it takes. A name can
 // go on after "to", as "repairs to the roof" does, unless `ends_at_to` is set.
 pub fn read(tokens: [Token], ends_at_to: Bool = false) -> (Name, Size)? {
+  (name, size) = try read_words(tokens, ends_at_to)
+  (event, more) = acceptors.with_outsider(name, tokens[size..], ends_at_to)
+  (event, size + more)
+}
+
+// The same, without any "by the lender".
+pub fn read_words(tokens: [Token], ends_at_to: Bool = false) -> (Name, Size)? {
   start = try first_word(tokens, 0)
   var end = start + 1
   while not parties.has(tokens[start].text)

@@ -128,6 +128,7 @@ test "acceptance by anyone else has just the date that the offer gives to that v
 test "a period that also needs someone else's acceptance isn't counted from Seller's" {
   both = each("Seller and the lender", "Buyer, Seller and the bank", "Seller or Seller's lender")
   expect_no_date("two days after {each(acceptances).replace("*", both)}")
+  expect_no_date("upon acceptance by {both}")
 }
 
 test "acceptance by Buyer, Seller or the parties, or by some means, is the offer's" {
@@ -160,4 +161,10 @@ test "acceptance by Buyer, Seller or the parties, or by some means, is the offer
     sentence = "Survey is due two days after {acceptance.replace("*", who)}."
     expect "{sentence} {shown_for(sentence)}" == "{sentence} Wed Feb 3, 2027"
   }
+}
+
+test "a sender, or a letter in parentheses, doesn't make another event" {
+  (dated, named) = each(("Notice", "notice from Seller"), ("The deposit", "Deposit (B)"))
+  expect margin_for("{dated} is due on March 1, 2027. Keys are due 2 days after {named}.")[1]
+    == "Keys: Wed Mar 3, 2027"
 }

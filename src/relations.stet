@@ -32,8 +32,9 @@ pub fn relations_of(sentence: [Clause], tokens: [Token]) -> List<Relation> {
       (other, size) = names.read(clause.tokens[at + 1..]) else continue
       if other.is_party() or at == 0 and follows_lone_side(sentence, position) { continue }
       span = token.span.through(other.span)
-      has_rival =
-        at == 0 and clause.joint is :or_else or choices.more_events(tokens, span) is some(:or_else)
+      has_rival = at == 0 and clause.joint is :or_else
+        or choices.more_events(tokens, span) is some(:or_else)
+        or choices.has_second_acceptance(tokens, other)
       for subject in subjects(sentence, position) {
         if subject.is_document() or subject.key == other.key { continue }
         stance = stance_of(sentence, position, at, subject)

@@ -1,4 +1,5 @@
 // Reads what a sentence says about when things happen.
+import ./acceptors
 import ./choices
 import ./clauses { Clause, forbids, means_done, subjects }
 import ./counting { Direction, Offset, Period, Unit }
@@ -23,8 +24,9 @@ pub fn statements_of(sentence: [Clause], tokens: [Token]) -> List<Statement> {
   is_choice = choices.says_whichever(tokens)
   has_own_rule = any at in 0..tokens.size { is_about_counting(tokens, at) }
   for edit statement in found {
-    has_rival = statement.timing is :from_event(..)
-      and choices.more_events(tokens, statement.span) is not none
+    has_rival = statement.timing is :from_event(_, event)
+      and (choices.more_events(tokens, statement.span) is not none
+        or choices.has_second_acceptance(tokens, event))
     if is_choice or has_rival {
       statement.timing = :unclear(:choice)
     } else if has_own_rule and statement.timing is :from_event(..) | :from_date(..) {
@@ -215,5 +217,7 @@ fn event_at_start(tokens: [Token], ends_at_to: Bool = false) -> (Name, Size)? {
 
   state = tokens.get(state_at) else return (name, size)
   first = tokens.count(token => token.span.start < name.span.start)
-  (if means_done(state.text) { name } else { names.of(tokens[first..state_at + 1]) }, state_at + 1)
+  outcome = if means_done(state.text) { name } else { names.of(tokens[first..state_at + 1]) }
+  (event, more) = acceptors.with_outsider(outcome, tokens[state_at + 1..], ends_at_to)
+  (event, state_at + 1 + more)
 }
