@@ -1,4 +1,4 @@
-import ./helpers { expect_no_date, notes_for, shown_for }
+import ./helpers { expect_no_date, margin_for, notes_for, shown_for }
 import ./model { Count }
 import ./review
 import ./schedule { Trial }
@@ -274,4 +274,15 @@ test "a period that only sets a least distance keeps its one day" {
     "Seller shall clean up",
   )
   expect shown_for("{words} three days before closing.") == "Tue Feb 23, 2027"
+}
+
+test "a day that the wording rules out isn't given as the deadline" {
+  text = """
+    Closing is on February 26, 2027. The inspection shall not be on February 5, 2027. The survey is
+    more than three days before closing.
+    """
+  expect margin_for(text)[1..] == [
+    "Inspection: no date | it rules out that day, and sets no deadline",
+    `Survey: no date | "more than" rules out the day on which the count ends: write "at least"`,
+  ]
 }
