@@ -286,3 +286,54 @@ test "a day that the wording rules out isn't given as the deadline" {
     `Survey: no date | "more than" rules out the day on which the count ends: write "at least"`,
   ]
 }
+
+test "a written date is given exactly when its clause doesn't forbid something on that day" {
+  day = "{each("on", "at noon on")} {each(february_5)}"
+  pattern = each("* +.", "+, *.", "Buyer shall pay the fee, and * +.")
+  for (clauses, expected) in [(bans[..], "no date"), (permissions[..], "Fri Feb 5, 2027")] {
+    for clause in clauses {
+      sentence = pattern.replace("*", clause).replace("+", day)
+      expect "{sentence} {shown_for(sentence)}" == "{sentence} {expected}"
+    }
+  }
+}
+
+// A "not" that's about the date, which * stands for, and one that's about something else.
+const denials: [(Str, Str); 16] = [
+  ("The survey is not on *", "no date"),
+  ("The survey isn't due on *", "no date"),
+  ("The survey is not to be done on *", "no date"),
+  ("The survey shall not be *", "no date"),
+  ("The survey may not be scheduled for *", "no date"),
+  ("The survey is required, but not on *", "no date"),
+  ("The survey shall not be ordered or done on *", "no date"),
+  ("If the survey is not done on *, Buyer may cancel", "Fri Feb 5, 2027"),
+  ("If Seller cannot attend on *, Buyer may cancel", "Fri Feb 5, 2027"),
+  ("The survey shall not be delayed past *", "Fri Feb 5, 2027"),
+  ("The survey shall not be done until *", "Fri Feb 5, 2027"),
+  ("The survey on * shall not be moved", "Fri Feb 5, 2027"),
+  ("The survey date of * may not be extended", "Fri Feb 5, 2027"),
+  ("The fee which shall not exceed $500 is due on *", "Fri Feb 5, 2027"),
+  ("The fee shall not exceed $500, payable on *", "Fri Feb 5, 2027"),
+  ("The survey may not be waived, and is on *", "Fri Feb 5, 2027"),
+]
+
+test "a denial takes a written date away only if it's about that day" {
+  for (words, expected) in denials {
+    sentence = "{words.replace("*", "February 5, 2027")}."
+    expect "{sentence} {shown_for(sentence)}" == "{sentence} {expected}"
+  }
+}
+
+test "more than a period gets no date, unless that's denied" (count: Count, unit: model.Unit) {
+  period = "{model.length(count, unit, :words)} {each("before", "after")}"
+  event = each("closing", "February 26, 2027")
+  expect_no_date("{each("more", "greater")} than {period} {event}")
+
+  // Before an event, a denial makes a window.
+  within = shown_for("The visit is within {period} {event}.")
+  expect within != "no date"
+  for denied in ["is no", "is not", "shall not be", "can't be", "is in no event"] {
+    expect shown_for("The visit {denied} more than {period} {event}.") == within
+  }
+}
