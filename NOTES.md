@@ -17,6 +17,8 @@
   tried day, as for any acceptance, despite rule 7, and mark it only if it's after the window's end.
 - "During the day before closing" is a window by the rule in README.md, so it gets closing's own day.
   Should it mean just the day before?
+- "Less than" or "later than three days after", and "earlier than three days before", still get the third
+  day, which they strictly rule out. Should they lose it, as "more than" does?
 
 ## Rules that must always hold
 1. Every date is the one that I'd get by counting by hand, with my office's conventions and holidays.
@@ -76,6 +78,8 @@
 - An event that's given two different deadlines gets no date, even if they land on the same day.
 - A date gets none if it's led by "before", "after", "about" or "the week of", is followed by "or
   later", or follows the wrong weekday. Nor does a period that's led by "about" or "roughly".
+- A date is ruled out by the words that forbid something in a window, and by "is not", if they go with its
+  verb. A condition rules out nothing, and nor do "not past" and "not until". "Greater than" is "more than".
 - A date in digits is read only if it has one reading: 2/26/2027, but not 3/4/2027.
 - Names match whatever their case, hyphens and articles, and with or without "date" or "deadline".
   A plural, a longer name or another number ("the 2nd deposit", "Deposit #2") is another event. So are

@@ -47,6 +47,9 @@ that deadline. A circle, an event that the offer never dates, or wording such as
 no date, and the margin says why. It reads by patterns of English, and can miss a phrase or a
 condition on one, so check that each deadline has a note and that the note says what you meant.
 
+A deadline gets no date if its wording rules that day out, as "shall not be on February 5, 2027" does, or "more than three
+days" before or after an event. "No more than" and "shall not be more than" have their dates.
+
 Acceptance by anyone but Buyer, Seller or the parties, such as "acceptance by Seller's lender", is an event
 of its own. So is acceptance by someone whom you give by name. Other events aren't told apart in that way:
 "notice from Seller" is notice and "Deposit (B)" is the deposit, so they get that event's date.

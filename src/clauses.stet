@@ -181,6 +181,36 @@ pub fn forbids(clauses: [Clause], position: Size, at: Size) -> Bool {
     or has_ban(governing_words(clauses, position, at))
 }
 
+// Whether the date at position `at` of a clause is a day on which something may not be done. A ban
+// that comes later, as in "closing on May 3, 2027 shall not be delayed", isn't about the day.
+pub fn rules_out_day(clauses: [Clause], position: Size, at: Size) -> Bool {
+  clause = clauses[position]
+  if clause.is_condition { return false }
+  lead = clause.tokens[..at]
+  last = lead.last_where(token => not leads_to_day(token.text))
+    else return at > 0 and forbids(clauses, position, at)
+  if last.text[..] is "until" | "through" | "past" | "beyond" | "exceed" | "dated" { return false }
+
+  // As in "shall not be ordered or done on" and "shall not, in any case, be on".
+  shares_verb = not has_verb(lead) and (clause.joint is :or_else or lead[0].text == "be")
+  last.text == "not"
+    or is_denied(if shares_verb { governing_words(clauses, position, at) } else { lead })
+}
+
+fn leads_to_day(word: Str) -> Bool { word is "on" | "at" or phrases.is_time_of_day(word) }
+
+// Whether the last verb is denied. It isn't in "the fee which shall not exceed $500 is due".
+pub fn is_denied(tokens: [Token]) -> Bool {
+  words = tokens[(tokens.find_last_where(token => token.text == ":") else -1) + 1..]
+  verb_at = words.find_last_where(token => has_verb([token]) or token.text[..] is "was" | "were")
+    else return has_ban(words)
+  any at, token in words {
+    is_ban(words, at) and (at >= verb_at - 1 or token.text[..] is "no" | "neither" | "nobody")
+      or token.text == "not"
+        and (at == verb_at or at == verb_at + 1 and words[verb_at].text[..] is "is" | "are")
+  }
+}
+
 fn has_ban(tokens: [Token]) -> Bool {
   any at in 0..tokens.size { is_ban(tokens, at) }
 }
@@ -193,7 +223,8 @@ fn is_ban(tokens: [Token], at: Size) -> Bool {
       or previous is "agrees" | "agree"
       or at == 0 and is_modal(next)  // As in "in no event shall".
       or next is "permitted" | "allowed"
-    "no" => (at == 0 or is_light_verb(previous)) and next != "more"
+    "no" =>
+      (at == 0 or is_light_verb(previous)) and next != "more" and next.parse_digits(10) is none
     "prohibited" | "forbidden" | "barred" => previous is "is" | "are" | "be"
     else => false
   }

@@ -23,6 +23,8 @@ pub table Flaw   | explanation: Str {
   choice         | "it's a choice between dates"
   own_rule       | "its sentence has a counting rule of its own"
   forbidden      | "it forbids something on those days, and sets no deadline"
+  ruled_out      | "it rules out that day, and sets no deadline"
+  more_than      | "\"more than\" rules out the day on which the count ends: write \"at least\""
   two_deadlines  | "it's given two different deadlines"
 }
 

@@ -208,6 +208,12 @@ pub fn is_outside_window(tokens: [Token], at: Size) -> Bool {
   counts_back(tokens, at) and lead_start(tokens[..at], outside_leads) is not none
 }
 
+// Whether the length at this position is led by "more than", and not by "no more than".
+pub fn is_exceeded(tokens: [Token], at: Size) -> Bool {
+  start = lead_start(tokens[..at], ["more than", "greater than"]) else return false
+  text_at(tokens, start - 1) is not "no" | "not" | "nor"
+}
+
 // Whether the length at this position is led as in "up to five days before" or "in the five days
 // before". `is_banned` says whether its clause forbids that timing.
 pub fn has_loose_lead(tokens: [Token], at: Size, is_banned: Bool) -> Bool {

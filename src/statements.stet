@@ -107,10 +107,8 @@ fn deadlines_in(sentence: [Clause], position: Size) -> List<Statement> {
     named = with_terms(subjects(sentence, position), clause, span)
     found.push(Statement {
       subjects: named,
-      timing: if is_banned and clause.tokens[at].kind is :window(..) {
-        :unclear(:forbidden)
-      } else if phrases.has_loose_lead(clause.tokens, at, is_banned) {
-        :unclear(:unclear_span)
+      timing: if objection(sentence, position, at, timing, is_banned) is some(flaw) {
+        :unclear(flaw)
       } else {
         timing
       },
@@ -120,6 +118,27 @@ fn deadlines_in(sentence: [Clause], position: Size) -> List<Statement> {
   }
 
   found
+}
+
+// Why the words around a timing, which is at `at` in the clause at `position`, leave it no date.
+fn objection(
+  sentence: [Clause],
+  position: Size,
+  at: Size,
+  timing: Timing,
+  is_banned: Bool,
+) -> Flaw? {
+  tokens = sentence[position].tokens[..]
+  if is_banned and tokens[at].kind is :window(..) { return :forbidden }
+  if phrases.has_loose_lead(tokens, at, is_banned) { return :unclear_span }
+  match timing {
+    :on(_) if clauses.rules_out_day(sentence, position, at) => :ruled_out
+    :from_event(..) | :from_date(..)
+      if phrases.is_exceeded(tokens, at)
+        and not is_banned
+        and not clauses.is_denied(tokens[..at]) => :more_than
+    else => none
+  }
 }
 
 // As in "Buyer shall review the report dated May 3, 2027 within five days after acceptance".

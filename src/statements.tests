@@ -299,7 +299,7 @@ test "a written date is given exactly when its clause doesn't forbid something o
 }
 
 // A "not" that's about the date, which * stands for, and one that's about something else.
-const denials: [(Str, Str); 16] = [
+const denials: [(Str, Str); 23] = [
   ("The survey is not on *", "no date"),
   ("The survey isn't due on *", "no date"),
   ("The survey is not to be done on *", "no date"),
@@ -307,6 +307,13 @@ const denials: [(Str, Str); 16] = [
   ("The survey may not be scheduled for *", "no date"),
   ("The survey is required, but not on *", "no date"),
   ("The survey shall not be ordered or done on *", "no date"),
+  ("The survey is not scheduled on *", "no date"),
+  ("The survey shall not be on or before *", "no date"),
+  ("The survey shall not, in any case, be on *", "no date"),
+  ("Seller shall pay a credit not to exceed $500 on *", "Fri Feb 5, 2027"),
+  ("Repairs that are not covered must be done on *", "Fri Feb 5, 2027"),
+  ("No extensions: the survey is on *", "Fri Feb 5, 2027"),
+  ("No. 2 deposit is due on *", "Fri Feb 5, 2027"),
   ("If the survey is not done on *, Buyer may cancel", "Fri Feb 5, 2027"),
   ("If Seller cannot attend on *, Buyer may cancel", "Fri Feb 5, 2027"),
   ("The survey shall not be delayed past *", "Fri Feb 5, 2027"),
