@@ -125,6 +125,11 @@ test "acceptance by anyone else has just the date that the offer gives to that v
   }
 }
 
+test "who accepts is heeded in parentheses too" {
+  expect_no_date("two days after acceptance (by the lender)")
+  expect shown_for("Survey is due two days after acceptance (by Seller).") == "Wed Feb 3, 2027"
+}
+
 test "a period that also needs someone else's acceptance isn't counted from Seller's" {
   both = each("Seller and the lender", "Buyer, Seller and the bank", "Seller or Seller's lender")
   expect_no_date("two days after {each(acceptances).replace("*", both)}")
@@ -157,6 +162,8 @@ test "acceptance by Buyer, Seller or the parties, or by some means, is the offer
     "5 p.m.",
     "noon",
     "close of business",
+    "both sides",
+    "the undersigned Purchasers",
   ] {
     sentence = "Survey is due two days after {acceptance.replace("*", who)}."
     expect "{sentence} {shown_for(sentence)}" == "{sentence} Wed Feb 3, 2027"
