@@ -344,3 +344,7 @@ test "more than a period gets no date, unless that's denied" (count: Count, unit
     expect shown_for("The visit {denied} more than {period} {event}.") == within
   }
 }
+
+test "during the day before closing is the day before closing" {
+  expect shown_for("The walk-through is during the day before closing.") == "Thu Feb 25, 2027"
+}
