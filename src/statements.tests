@@ -348,3 +348,22 @@ test "more than a period gets no date, unless that's denied" (count: Count, unit
 test "during the day before closing is the day before closing" {
   expect shown_for("The walk-through is during the day before closing.") == "Thu Feb 25, 2027"
 }
+
+test "during adds nothing to the day before or after an event" (conventions: model.Conventions) {
+  day = "the {each("day", "business day", "calendar day")} {each("before", "prior to", "after")}"
+  for clause in ["The visit is * closing.", "* February 16, 2027, Buyer may make a visit."] {
+    (plain, during) = (clause.replace("*", day), clause.replace("*", "during {day}"))
+    [expected, found] = [plain, during].map(sentence => {
+      text = "Closing is on February 16, 2027. {sentence}"
+      note = review.of_offer(text, conventions.file(), Trial { today: model.new_year }).notes[1]
+      ([note.title, note.value] + note.problems + note.details).join(" | ")
+    }) else panic("there are two sentences")
+
+    expect found == expected
+  }
+}
+
+test "within the day before is still a window, and a ban during that day still sets no deadline" {
+  expect shown_for("The visit is within the day before closing.") == "Fri Feb 26, 2027"
+  expect shown_for("Buyer may not cancel during the day before closing.") == "no date"
+}
