@@ -15,8 +15,6 @@
   from it isn't marked. Likewise before acceptance.
 - If acceptance is itself in a window, should a tried day outside that window be marked? We show the
   tried day, as for any acceptance, despite rule 7, and mark it only if it's after the window's end.
-- "During the day before closing" is a window by the rule in README.md, so it gets closing's own day.
-  Should it mean just the day before?
 - "Less than" or "later than three days after", and "earlier than three days before", still get the third
   day, which they strictly rule out. Should they lose it, as "more than" does?
 
@@ -63,6 +61,7 @@
 - "Shall not be more than five days before", or "earlier than", "sooner than" or "before", is a window
   too, since it forbids the days outside one.
 - "At least two but no more than five days before" stops short of its event, so it gets no date.
+- What's forbidden "during the day before" an event gets no date, as in a window.
 - A window whose first day would be off the calendar still has its date, and its note says so.
 - A length gets no date if it's joined to another ("a week and two days"), has a minus sign, or has a
   word in it that's one letter away from a number's ("fourty five").

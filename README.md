@@ -86,7 +86,7 @@ office counts them.
 
 A period before an event or a date is a *window*, a span of days that ends there, if it's led by
 "within", "during", "no more than", "at most", "no earlier than" or "no sooner than", also with "not"
-for "no".
+for "no". But "during the day before closing" means just the day before.
 - The task's date is the last day allowed, which is the event's own day, even if that's a closed day.
   Chains, stated orders and the calendar go by that date.
 - Its note gives the first day allowed. That's counted back by the office's conventions and holidays,

@@ -113,6 +113,7 @@ fn is_name_word(tokens: [Token], at: Size) -> Bool {
     return true
   }
 
+  if token.text == "during" and tokens.get(at + 1)?.kind is some(:length(..)) { return false }
   token.kind is :word
     and token.text[0] != '$'
     and not articles.has(token.text)

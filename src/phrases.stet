@@ -203,6 +203,13 @@ fn join_windows(sentence: [Token]) -> List<Token> {
   tokens
 }
 
+// "During the day before closing" is just that day, though it's led as a window is.
+pub fn is_window(token: Token) -> Bool {
+  token.kind is :window(..)
+    and token.written.lower_ascii().words().list() is not ["during", "the", "day"]
+      | ["during", "the", "business" | "working" | "calendar", "day"]
+}
+
 // Whether the length at this position is led as in "more than five days before".
 pub fn is_outside_window(tokens: [Token], at: Size) -> Bool {
   counts_back(tokens, at) and lead_start(tokens[..at], outside_leads) is not none

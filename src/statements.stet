@@ -99,7 +99,7 @@ fn deadlines_in(sentence: [Clause], position: Size) -> List<Statement> {
 
     // What may not be done more than five days before closing has to be done within them.
     is_banned = forbids(sentence, position, at)
-    is_window = clause.tokens[at].kind is :window(..)
+    is_window = phrases.is_window(clause.tokens[at])
       or is_banned and phrases.is_outside_window(clause.tokens, at)
     (timing, size) = timing_at(clause.tokens, at, is_window) else continue
     end = at + size
