@@ -1,4 +1,4 @@
-import ./helpers { notes_for }
+import ./helpers { margin_for, notes_for }
 
 const late_repairs = "Repairs are due March 3, 2027. Closing is on February 26, 2027."
 
@@ -110,4 +110,13 @@ test "a timing that comes first isn't undone by what's said of its task afterwar
   )
   note = notes_for("{late_repairs} At closing, {words}.")[2]
   expect (note.title[..], note.value[..]) == (title, "Fri Feb 26, 2027")
+}
+
+test "a task that's not until closing is written to follow it" {
+  text = """
+    Closing is on February 26, 2027. Possession is 30 days after acceptance. Possession is not until
+    closing.
+    """
+  expect margin_for(text)[1..]
+    == ["Possession: Wed Mar 3, 2027", "Closing, then Possession: in order"]
 }
