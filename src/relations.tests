@@ -29,7 +29,7 @@ fn titles_for(sentence: Str) -> Text {
 }
 
 // Each way to time the repairs, with what it means and what forbidding it means.
-const timings: [(Str, Meaning, Meaning); 9] = [
+const timings: [(Str, Meaning, Meaning); 12] = [
   ("before the visit", :repairs_first, :visit_first),
   ("prior to the visit", :repairs_first, :visit_first),
   ("earlier than the visit", :repairs_first, :visit_first),
@@ -37,6 +37,9 @@ const timings: [(Str, Meaning, Meaning); 9] = [
   ("after the visit", :visit_first, :repairs_first),
   ("later than the visit", :visit_first, :repairs_first),
   ("following the visit", :visit_first, :repairs_first),
+  ("until the visit", :neither, :visit_first),
+  ("till the visit", :neither, :visit_first),
+  ("until after the visit", :neither, :visit_first),
   ("before or after the visit", :neither, :neither),
   ("before, at or after the visit", :neither, :neither),
 ]
