@@ -39,7 +39,8 @@
   and so does a period, as in "accepted within three days of". The day on which the offer expires, or
   that it's "open until", is a task, so it's marked if it comes before acceptance.
 - A condition, as in "if repairs are not done before closing", states no order and no same-day
-  deadline. Nor do "need not be done before" and "before or after". "Is not before" means on or after.
+  deadline. Nor do "need not be done before" and "before or after". "Is not before" means on or after, and
+  so does "not until".
 - A task is written to follow closing if it's at closing, counted forward from it or said to come
   after it, and so is whatever is counted from such a task. Likewise before acceptance.
 - A task that's due by closing, or in a window that ends there, isn't written to follow it, whatever

@@ -128,6 +128,7 @@ pub fn naming_clause(clauses: [Clause], at: Size) -> Size? {
   is_fronted = clause.joint is not :or_else
     and not (at > 0 and clauses[at - 1].is_only_a_name() and not clauses[at - 1].is_condition)
     and (phrases.is_timing(clause.tokens[0])
+      or clause.tokens[0].text == "until" and not clause.has_timing()
       or clause.tokens[0].text[..] is "within" | "during" | "by" | "on" | "at" | "upon" | "before"
         | "after")
   if is_fronted

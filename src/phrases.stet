@@ -34,6 +34,7 @@ const idioms: List<(List<Text>, Text)> = [
   ("ahead of", "before"),
   ("in advance of", "before"),
   ("preceding", "before"),
+  ("till", "until"),
   ("on or about", "about"),
   ("on or around", "about"),
   ("the week of", "about"),

@@ -29,7 +29,9 @@ pub fn relations_of(sentence: [Clause], tokens: [Token]) -> List<Relation> {
     for at, token in clause.tokens {
       lead = clause.tokens[..at]
       written_side = side_of(token.text, lead) else continue
-      (other, size) = names.read(clause.tokens[at + 1..]) else continue
+      is_until = token.text == "until"
+      start = if is_until and text_at(clause.tokens, at + 1) == "after" { at + 2 } else { at + 1 }
+      (other, size) = names.read(clause.tokens[start..]) else continue
       if other.is_party() or at == 0 and follows_lone_side(sentence, position) { continue }
       span = token.span.through(other.span)
       has_rival = at == 0 and clause.joint is :or_else
@@ -38,12 +40,15 @@ pub fn relations_of(sentence: [Clause], tokens: [Token]) -> List<Relation> {
       for subject in subjects(sentence, position) {
         if subject.is_document() or subject.key == other.key { continue }
         stance = stance_of(sentence, position, at, subject)
+
+        // "Not until closing" is "not before closing", but "may stay until closing" sets no order.
+        if is_until and stance is not :forbids { continue }
         side = meant_side(written_side, stance) else continue
         fronted = fronted_words(sentence, position, at, subject)
         is_direct = if fronted is some(words) {
           not only_describes(words)
         } else {
-          says_when(lead, subject, clause.tokens[at + 1 + size..])
+          says_when(lead, subject, clause.tokens[start + size..])
         }
 
         if not is_direct and not has_main_verb(fronted else lead) { continue }
@@ -83,7 +88,7 @@ fn side_of(word: Str, lead: [Token]) -> Side? {
     "on" if ends_with_by_a_time(lead) => :by
     "at" | "on" | "upon" => :same_day
     "by" => :by
-    "before" => :before
+    "before" | "until" => :before
     "after" => :after
     else => none
   }
