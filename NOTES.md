@@ -1,20 +1,10 @@
 # Notes
 
 ## Open questions
-- Should "in the five days before closing", "up to" and "less than five days before closing" be
-  windows? They aren't among the owner's words for one, and a plain count would break rule 7, so they
-  get no date.
 - Does "acceptance is due on January 12", with no "by" or "must", set a last day for acceptance? We say
   no, as for "acceptance is on", so a later day can fit.
 - An offer that "must be accepted by January 12" and "was accepted on January 10" gives acceptance two
   deadlines, so it has no date. Should the second be its date, and the first only its limit?
-- Of two phrases such as "due by closing" and "due by inspection", the first gives the date and the
-  second is checked as an order, so a conflict may be marked. Should the earlier day be the date?
-- Is a task that's put on both sides of closing written to follow it, as when it's both at closing and
-  by closing, or counted back from closing and said to come after it? We say yes, so what's counted
-  from it isn't marked. Likewise before acceptance.
-- If acceptance is itself in a window, should a tried day outside that window be marked? We show the
-  tried day, as for any acceptance, despite rule 7, and mark it only if it's after the window's end.
 - "Less than" or "later than three days after", and "earlier than three days before", still get the third
   day, which they strictly rule out. Should they lose it, as "more than" does?
 
@@ -27,7 +17,8 @@
 5. If a period or an office rule could mean two things, I get no date, and never a guess.
 6. What I typed isn't lost, and a save doesn't replace someone else's changes, unless I say so.
 7. A task that's allowed only within so many days before an event is never shown a day outside that
-   span, which we call its window.
+   span, which we call its window. But a tried day is shown even outside acceptance's own window. It's
+   marked only if it's after the window's end.
 8. No plain letter or other typed character ever discards my unsaved work.
 9. I'm never told that all fits on a day later than my offer says it must be accepted by.
 
@@ -45,6 +36,10 @@
   after it, and so is whatever is counted from such a task. Likewise before acceptance.
 - A task that's due by closing, or in a window that ends there, isn't written to follow it, whatever
   it or closing is counted from. Nor is one that's counted back from closing or said to come before it.
+- A task that's put on both sides of closing is written to follow it, as when it's both at closing and
+  by closing, or counted back from closing and said to come after it. Likewise before acceptance.
+- Of two phrases such as "due by closing" and "due by inspection", the first gives the date, and the
+  second is checked as an order.
 - "Before or at closing", "by or at closing", "no later than the same day as closing" and "by noon on
   the day of closing" mean by closing.
 - A task that's due by acceptance, or in a window before it, is written to precede it. One that's

@@ -265,3 +265,28 @@ test "a window has no date either, nor has what's counted from it, but the same 
     "Funding: Fri Feb 26, 2027",
   ]
 }
+
+test "of two phrases that say what a task is due by, the first gives its date" {
+  text = """
+    {closes_february_26} Inspection is due ten days after acceptance. Funding is due by closing.
+    Funding is due by inspection.
+    """
+  expect margin_for(text)[2..] == [
+    "Funding: Fri Feb 26, 2027 | 15 days too late for Inspection",
+    "Funding, then Inspection: out of order",
+  ]
+}
+
+test "a task that's counted back from closing and said to come after it is written to follow it" {
+  text = """
+    {closes_february_26} Funding is 1 day before closing. Funding is after closing. Repairs are due
+    4 days after funding.
+    """
+  expect margin_for(text)[3] == "Repairs: Mon Mar 1, 2027"
+}
+
+test "a tried day is shown outside acceptance's own window, and marked only after its end" {
+  (end, problem) = each(("February 26", ""), ("January 29", " | 3 days too late for Survey"))
+  text = "Survey is on {end}, 2027. Acceptance is within five days before the survey."
+  expect margin_for(text)[1] == "Acceptance: Mon Feb 1, 2027{problem}"
+}
