@@ -81,8 +81,9 @@
   "closing on Buyer's home" and "the inspection is waived".
 - "Acceptance by Seller and the lender" is two events, so what goes by it gets no date. "By certified
   mail", "by giving notice" and "by close of business" name nobody, so that's still the offer's acceptance.
-- An aside between commas that starts with "if" or "unless" never names the task. A date or a period in
-  it is the task's only if the task has none of its own and the aside is about no other event.
+- An aside between commas that starts with "if" or "unless" never names the task. It ends at its first
+  comma. A date or a period in it is the task's only if the task has none of its own and the aside is
+  about no other event.
 - Buyer or Seller alone never names a task. "Contingent on Buyer obtaining financing" is financing, and
   so with the other verbs that add nothing, such as "providing". "Buyer selling her home" keeps its words.
 - A date after "was" or "dated", the offer's own date and a date that stands alone aren't tasks, so

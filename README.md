@@ -121,7 +121,7 @@ They're about calls that return, so they don't rule out a panic.
 - Each date is the one that the conventions, weekdays and holidays give, counted from the date before it
   in its chain. A tried day takes the place of acceptance's. If neither `closed day` line says `stay`,
   no count of a day or more, other than a window, gives a closed day.
-- A task in a window has its event's date. The window's first day is where the count back ends, unmoved,
+- A task in a window has its event's date, if any. The window's first day is where the count back ends, unmoved,
   and is never after that date. That the note shows that first day is only tested.
 - A period or a window in plain days has no date if the office would count it otherwise than the offer
   was read to define days. Finding that definition is only tested.
@@ -160,9 +160,9 @@ They're about calls that return, so they don't rule out a panic.
 - Quitting drops unsaved work, in either document, only at Ctrl-D. Keeping it after a hangup or a signal
   is only tested, and so is noticing changes to a file that doesn't exist yet.
 
-These are only tested too: reading the wording (including what's a window, what forbids, what states an
-order, which names are the same event and what's a matter of record) and the office's lines, which day
-is today, editing, and all that the screen shows.
+These are only tested too: reading the wording (including what's a window, what forbids or rules out a day,
+what states an order, what names a task, which names are the same event and what's a matter of record) and
+the office's lines, which day is today, editing, and all that the screen shows.
 Drawn tests write out offers with any conventions, numbers in words and stated orders, and compare the
 margin's notes and the calendar on the screen with a model that counts by hand (src/model.tests).
 Others cross lists of wordings that must give no date or no order, and so cover just those lists.

@@ -3,7 +3,7 @@ import time
 import ./conflicts { Conflict, conflicts_of }
 import ./counting
 import ./days { Day }
-import ./offer { EventId, Offer }
+import ./offer { EventId, Offer, acceptance }
 import ./office { Office }
 import ./schedule { Trial, dates_of, last_day_to_accept }
 
@@ -13,9 +13,12 @@ pub data Timeline { dates: List<Day?>, conflicts: List<List<Conflict>> }
 pub fn Timeline.new(offer: Offer, office: Office, trial: Trial) -> Timeline {
   claim result.dates == dates_of(offer, office, trial)
   claim result.conflicts.size == offer.events.size
+
+  // Any last day for acceptance is the date that it has when no day is tried.
   claim every event in 0..offer.events.size {
-    result.conflicts[event]
-      == conflicts_of(offer, result.dates, event, last_day_to_accept(offer, office, trial.today))
+    untried = dates_of(offer, office, Trial { today: trial.today })[acceptance]
+    limit = if offer.limits_acceptance { untried } else { none }
+    result.conflicts[event] == conflicts_of(offer, result.dates, event, limit)
   }
 
   dates = dates_of(offer, office, trial)

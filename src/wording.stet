@@ -1,6 +1,6 @@
 // Turns an offer's wording into its events, and notes where each is mentioned.
 import ./clauses { clauses_of }
-import ./counting { Offset, DayKind, same_day }
+import ./counting { DayKind, Offset, same_day }
 import ./days
 import ./definitions
 import ./names { Name }
