@@ -2,6 +2,7 @@
 import ./acceptors
 import ./clauses { Clause, Joint, clauses_of, has_verb, means_done }
 import ./names { Name }
+import ./phrases
 import ./words { Span, Token, text_at }
 
 // Such a word may change the meaning of any timing in its sentence.
@@ -28,8 +29,11 @@ pub fn has_second_acceptance(sentence: [Token], event: Name) -> Bool {
   if event.key != "acceptance" { return false }
   rest = words.after(sentence, event.span)
   start = acceptors.after_by(rest) else return false
+
+  // The list ends before the next timing, so the rest of a long sentence needn't be read.
+  size = (rest[start..].find_where(token => phrases.is_timing(token)) else rest.size) + 1
   var has_outsider = false
-  for clause in clauses_of(rest[start..]) {
+  for clause in clauses_of(rest[start..].first_items(size)) {
     is_outsider = acceptors.outsider_size(clause.tokens) == clause.tokens.size
       and not is_remedy(clause.tokens[0].text)
     is_principal = acceptors.is_principal(clause.tokens) and not has_verb(clause.tokens)

@@ -204,7 +204,7 @@ fn leads_to_day(word: Str) -> Bool { word is "on" | "at" or phrases.is_time_of_d
 // Whether the last verb is denied. It isn't in "the fee which shall not exceed $500 is due".
 pub fn is_denied(tokens: [Token]) -> Bool {
   words = tokens[(tokens.find_last_where(token => token.text == ":") else -1) + 1..]
-  verb_at = words.find_last_where(token => has_verb([token]) or token.text[..] is "was" | "were")
+  verb_at = words.find_last_where(token => is_verb(token) or token.text[..] is "was" | "were")
     else return has_ban(words)
   any at, token in words {
     is_ban(words, at) and (at >= verb_at - 1 or token.text[..] is "no" | "neither" | "nobody")
@@ -256,13 +256,12 @@ fn governing_words(clauses: [Clause], position: Size, at: Size) -> [Token] {
 // A verb after "which" belongs to an aside.
 fn Clause.has_main_verb(self) -> Bool { @tokens[0].text != "which" and has_verb(@tokens) }
 
-pub fn has_verb(tokens: [Token]) -> Bool {
-  tokens.any(token => {
-    is_modal(token.text)
-      or token.text == "not" and token.written.lower_ascii().replace("’", "'").ends_with("n't")
-      or token.text[..] is "is" | "are" | "has" | "agrees" | "occurs" | "happens" | "takes"
-        | "falls"
-  })
+pub fn has_verb(tokens: [Token]) -> Bool { tokens.any(token => is_verb(token)) }
+
+fn is_verb(token: Token) -> Bool {
+  is_modal(token.text)
+    or token.text == "not" and token.written.lower_ascii().replace("’", "'").ends_with("n't")
+    or token.text[..] is "is" | "are" | "has" | "agrees" | "occurs" | "happens" | "takes" | "falls"
 }
 
 pub fn is_modal(word: Str) -> Bool {
