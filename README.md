@@ -47,8 +47,8 @@ that deadline. A circle, an event that the offer never dates, or wording such as
 no date, and the margin says why. It reads by patterns of English, and can miss a phrase or a
 condition on one, so check that each deadline has a note and that the note says what you meant.
 
-A deadline gets no date if its wording rules that day out, as "shall not be on February 5, 2027" does, or "more than three
-days" before or after an event. "No more than" and "shall not be more than" have their dates.
+A deadline gets no date if its wording rules that day out, as "shall not be on February 5, 2027" does, or
+"more than three days" before or after an event. "No more than" and "shall not be more than" have their dates.
 
 Acceptance by anyone but Buyer, Seller or the parties, such as "acceptance by Seller's lender", is an event
 of its own. So is acceptance by someone whom you give by name. Other events aren't told apart in that way:
@@ -97,8 +97,8 @@ for "no". But "during the day before closing" means just the day before.
 The rule has limits. Only the last day is checked, so a conflict may be marked that you could avoid by
 doing the task earlier in its window. And it goes by the words above: "up to five days before", "in the
 five days before" and "less than five days before" get no date, and the margin asks you to reword them.
-Plain "five days before", "at least", "no later than" and all periods after an event give the one day on
-which the count ends, moved off a closed day as the office says.
+Plain "five days before", "at least", "no later than" and all periods after an event, other than "more
+than", give the one day on which the count ends, moved off a closed day as the office says.
 
 ## The office's file
 
@@ -121,8 +121,8 @@ They're about calls that return, so they don't rule out a panic.
 - Each date is the one that the conventions, weekdays and holidays give, counted from the date before it
   in its chain. A tried day takes the place of acceptance's. If neither `closed day` line says `stay`,
   no count of a day or more, other than a window, gives a closed day.
-- A task in a window has its event's date, if any. The window's first day is where the count back ends, unmoved,
-  and is never after that date. That the note shows that first day is only tested.
+- A task in a window has its event's date, if any. The window's first day is where the count back ends,
+  unmoved, and is never after that date. That the note shows that first day is only tested.
 - A period or a window in plain days has no date if the office would count it otherwise than the offer
   was read to define days. Finding that definition is only tested.
 - Nothing that depends on a circle, an unnamed event or wording found unclear gets a date.

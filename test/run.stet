@@ -62,6 +62,9 @@ fn main() {
   ])
   if io.read_text("offer.txt") != wording { panic("it didn't save what was typed") }
 
+  run_through([("Mon Jan 18, 2027", "New words. \x03and added"), ("Ctrl-D discards", "\x04")])
+  if io.read_text("offer.txt") != wording { panic("Ctrl-D saved what it should have discarded") }
+
   io.save("offer.txt", long_offer())
   run_through([("1000 fine", ctrl_t), ("no date: Closing", "\r"), ("Trying acceptance", ctrl_q)])
   if io.read_text("offer.txt") != long_offer() { panic("trying a day altered the wording") }
