@@ -1,12 +1,15 @@
 # Notes
 
 ## Open questions
-- Does "acceptance is due on January 12", with no "by" or "must", set a last day for acceptance? We say
-  no, as for "acceptance is on", so a later day can fit.
-- An offer that "must be accepted by January 12" and "was accepted on January 10" gives acceptance two
-  deadlines, so it has no date. Should the second be its date, and the first only its limit?
-- "Less than" or "later than three days after", and "earlier than three days before", still get the third
-  day, which they strictly rule out. Should they lose it, as "more than" does?
+- Is "A, but no earlier than five days before closing" a floor or a window? We say a floor, so it has a
+  date and no last day. But if its count ends on a closed day, it isn't moved back as other limits are,
+  since that would show a day that the wording forbids (rule 7).
+- Does "the earlier of five days after inspection or closing" have two readings, as it does with
+  "whichever"? We say yes, unless its limits have labels, though labels otherwise change nothing.
+- Should "and no later than closing", "but not after closing" or "but by closing" be a cap? We say no, so
+  each still states an order.
+- "Earlier than three days after" and "later than three days before" still get the third day, which they
+  strictly rule out. Should they lose it too?
 
 ## Rules that must always hold
 1. Every date is the one that I'd get by counting by hand, with my office's conventions and holidays.
@@ -21,14 +24,21 @@
    marked only if it's after the window's end.
 8. No plain letter or other typed character ever discards my unsaved work.
 9. I'm never told that all fits on a day later than my offer says it must be accepted by.
+10. A task with several limits has the date of the one that my wording picks, and is never shown a day
+    later than its cap. But a tried day is shown even after acceptance's cap, and is marked.
+11. If any of a task's limits has no date, the task has none.
 
 ## Other rules
-- Five orders are impossible: a task after closing, a task before acceptance, a deadline on the wrong
-  side of the event that it's counted from, a breach of an order that the offer states, and acceptance
-  after its last day. Two things on the same day are never out of order.
-- "Must be accepted on", "may be accepted until" and "at the latest" also set a last day for acceptance,
-  and so does a period, as in "accepted within three days of". The day on which the offer expires, or
-  that it's "open until", is a task, so it's marked if it comes before acceptance.
+- Six orders are impossible: a task after closing, a task before acceptance, a deadline on the wrong
+  side of the event that it's counted from, a breach of an order that the offer states, a floor that's
+  later than its cap, and acceptance after its last day. Two things on the same day are never out of order.
+- "Acceptance is due on", "must be accepted on", "may be accepted until" and "at the latest" also set a
+  last day for acceptance, and so does a period, as in "accepted within three days of". The day on which
+  the offer expires, or that it's "open until", is a task, so it's marked if it comes before acceptance.
+- If the offer also "was accepted on" a date, that's acceptance's date, and the last day has a note of its
+  own. "Acceptance is on" another day is still a second deadline.
+- "Less than" or "later than three days after", and "earlier than three days before", get no date, unless
+  that's denied.
 - A condition, as in "if repairs are not done before closing", states no order and no same-day
   deadline. Nor do "need not be done before" and "before or after". "Is not before" means on or after, and
   so does "not until".
@@ -61,20 +71,31 @@
 - A window whose first day would be off the calendar still has its date, and its note says so.
 - A length gets no date if it's joined to another ("a week and two days"), has a minus sign, or has a
   word in it that's one letter away from a number's ("fourty five").
-- A sentence that says "whichever" gets no dates or orders.
+- A sentence gets no dates or orders if it has a "whichever" or a "later of" that isn't read as a choice.
+- A period from a choice of events goes by the event that's picked, even if both counts end on one day.
+- "Five days after inspection or February 20, 2027, whichever is earlier" has one reading, since a date
+  isn't an event. After a period from a date, a second date has two.
+- A cap or a floor belongs to the deadline before it in its sentence, if that's the same task's. One that
+  gives only a time of day changes nothing. "But not until" is a floor too.
+- "At closing, but no later than" a day before closing is too early for closing. A floor that puts it
+  after closing isn't marked.
+- "By" several events and no date or period, as in "by funding, but no later than closing", dates only a
+  task that has no other deadline. Otherwise a cap or a floor is checked as an order, and a choice isn't.
+- A cap on acceptance is a last day for it. A tried day before acceptance's floor isn't marked.
 - A period gets no date if its sentence mentions weekends, holidays, a weekday, "counting", business
   days apart from a length, or a day to include or exclude, since it may have its own way to count.
 - An offer that says that days are both kinds disagrees with every office. A deadline on the same day as
   an event counts no days, so it keeps its date. "All days but weekends are business days" only defines
   business days.
-- A deadline that goes by one event or another gets no date, and "before inspection or closing" states
-  no order. A period after two events gets no date either, but "upon closing and funding" is at closing.
+- "Before inspection or closing" states no order, even with "whichever". A period before two events gets
+  no date, unless it says which, but "upon closing and funding" is at closing.
   "Or on such other date as the parties agree" changes nothing.
 - An event that's given two different deadlines gets no date, even if they land on the same day.
 - A date gets none if it's led by "before", "after", "about" or "the week of", is followed by "or
   later", or follows the wrong weekday. Nor does a period that's led by "about" or "roughly".
 - A date is ruled out by the words that forbid something in a window, and by "is not", if they go with its
-  verb. A condition rules out nothing, and nor do "not past" and "not until". "Greater than" is "more than".
+  verb. A condition rules out nothing, and nor do "not past" and "not until". "Greater than" is "more than",
+  "fewer than" is "less than", and "sooner than" is "earlier than".
 - A date in digits is read only if it has one reading: 2/26/2027, but not 3/4/2027.
 - Names match whatever their case, hyphens and articles, and with or without "date" or "deadline".
   A plural, a longer name or another number ("the 2nd deposit", "Deposit #2") is another event. So are
