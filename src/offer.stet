@@ -25,6 +25,7 @@ pub table Flaw   | explanation: Str {
   forbidden      | "it forbids something on those days, and sets no deadline"
   ruled_out      | "it rules out that day, and sets no deadline"
   more_than      | "\"more than\" rules out the day on which the count ends: write \"at least\""
+  strict_lead    | "it rules out the day on which the count ends: write \"within\" or \"at least\""
   two_deadlines  | "it's given two different deadlines"
 }
 

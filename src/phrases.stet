@@ -72,6 +72,9 @@ const loose_leads: [Str; 4] = ["up to", "maximum", "no greater than", "not great
 // So may these, unless they're denied, as in "no less than five days before".
 const inside_leads: [Str; 4] = ["less than", "fewer than", "after", "on or after"]
 
+const strict_leads_after: [Str; 3] = ["less than", "fewer than", "later than"]
+const strict_leads_before: [Str; 2] = ["earlier than", "sooner than"]
+
 const near_leads: [Str; 6] = [
   "at least", "less than", "fewer than", "later than", "no later than", "not later than",
 ]
@@ -220,6 +223,14 @@ pub fn is_outside_window(tokens: [Token], at: Size) -> Bool {
 pub fn is_exceeded(tokens: [Token], at: Size) -> Bool {
   start = lead_start(tokens[..at], ["more than", "greater than"]) else return false
   text_at(tokens, start - 1) is not "no" | "not" | "nor"
+}
+
+// Whether the length at this position is led as in "less than three days after", which leaves out
+// the third day. "No less than" and "on or later than" don't.
+pub fn has_strict_lead(tokens: [Token], at: Size) -> Bool {
+  leads: [Str] = if counts_back(tokens, at) { strict_leads_before } else { strict_leads_after }
+  start = lead_start(tokens[..at], leads) else return false
+  text_at(tokens, start - 1) is not "no" | "not" | "nor" | "or"
 }
 
 // Whether the length at this position is led as in "up to five days before" or "in the five days

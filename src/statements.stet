@@ -133,12 +133,18 @@ fn objection(
   if phrases.has_loose_lead(tokens, at, is_banned) { return :unclear_span }
   match timing {
     :on(_) if clauses.rules_out_day(sentence, position, at) => :ruled_out
-    :from_event(..) | :from_date(..)
-      if phrases.is_exceeded(tokens, at)
-        and not is_banned
-        and not clauses.is_denied(tokens[..at]) => :more_than
+    :from_event(..) | :from_date(..) if not is_banned => {
+      flaw = try excluding_lead(tokens, at)
+      if clauses.is_denied(tokens[..at]) { none } else { flaw }
+    }
     else => none
   }
+}
+
+// Whether the words that lead a length rule out the day on which its count ends, and how.
+fn excluding_lead(tokens: [Token], at: Size) -> Flaw? {
+  if phrases.is_exceeded(tokens, at) { return :more_than }
+  if phrases.has_strict_lead(tokens, at) { :strict_lead } else { none }
 }
 
 // As in "Buyer shall review the report dated May 3, 2027 within five days after acceptance".

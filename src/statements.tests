@@ -367,3 +367,32 @@ test "within the day before is still a window, and a ban during that day still s
   expect shown_for("The visit is within the day before closing.") == "Fri Feb 26, 2027"
   expect shown_for("Buyer may not cancel during the day before closing.") == "no date"
 }
+
+test "a survey that's less than three days after acceptance has no date" {
+  expect margin_for("The survey is less than three days after acceptance.") == [
+    `Survey: no date | it rules out the day on which the count ends: write "within" or "at least"`,
+  ]
+}
+
+test "a lead that leaves out the last day of a count gets no date, unless it's denied" {
+  (lead, side, if_denied) = each(
+    ("less than", "after", "Mon Mar 1, 2027"),
+    ("fewer than", "after", "Mon Mar 1, 2027"),
+    ("later than", "after", "Mon Mar 1, 2027"),
+    ("earlier than", "before", "Fri Feb 26, 2027"),
+    ("sooner than", "before", "Fri Feb 26, 2027"),
+  )
+  timing = "{lead} three days {side} {each("closing", "February 26, 2027")}"
+  expect_no_date(timing)
+  for denied in [
+    "is no",
+    "is not",
+    "shall not be",
+    "can't be",
+    "is in no event",
+    "is required, but in no event",
+  ] {
+    sentence = "The visit {denied} {timing}."
+    expect "{sentence} {shown_for(sentence)}" == "{sentence} {if_denied}"
+  }
+}
