@@ -16,6 +16,7 @@ pub fn is_last_day(sentence: [Token], timing: Span, counts_back: Bool) -> Bool {
     "after" => is_denied  // "Later than" and "no earlier than" have both become "after".
     "least" | "less" | "fewer" => counts_back
     else => text_at(from_verb, 0) == "must"
+      or from_verb.any(token => token.text == "due")
       or is_required_by(from_verb)
       or allows_sooner(words.after(sentence, timing))
   }
@@ -25,7 +26,7 @@ fn is_being(word: Str) -> Bool { word is "is" | "are" | "was" }
 
 // As in "shall be accepted by the close of business on", however the time of day is put.
 fn is_required_by(words: [Token]) -> Bool {
-  words.any(token => token.text[..] is "be" | "due" | "not" | "shall") and any at, token in words {
+  words.any(token => token.text[..] is "be" | "not" | "shall") and any at, token in words {
     token.text == "by" and not (names.read(words[at + 1..]) is some((name, _)) and name.is_party())
   }
 }

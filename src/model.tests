@@ -193,6 +193,12 @@ fn Draft.is_limited(self, task: Task) -> Bool {
   task is :acceptance and @is_acceptance_limited and @link(task)?.side is not some(:window)
 }
 
+// "Acceptance is due" sets a last day with no such lead.
+fn Draft.has_last_day(self, task: Task) -> Bool {
+  is_due = @styles[Int(task)] is :sentence and @link(task)?.side is not some(:window)
+  @is_limited(task) or task is :acceptance and is_due
+}
+
 fn Draft.sentence(self, task: Task) -> Text {
   timing = match @terms[Int(task)] {
     :left_out => return ""
@@ -296,7 +302,7 @@ pub fn Deal.problems(self, task: Task) -> List<Text> {
     found.push("{gap} before acceptance")
   }
 
-  if @draft.is_limited(task)
+  if @draft.has_last_day(task)
       and @draft.written().has(task)
       and Deal { ..self, tried: none }.date(task) is some(limit)
       and @tried is some(tried)

@@ -53,7 +53,7 @@ test "a date that a period is only counted from isn't a task" {
 const closes = "Closing is on February 26, 2027."
 
 // Each has January 12 for the last day on which the offer can be accepted.
-const limits: [Str; 26] = [
+const limits: [Str; 29] = [
   "This offer must be accepted by *.",
   "This offer must be accepted on or before *.",
   "This offer shall be accepted no later than *.",
@@ -68,6 +68,9 @@ const limits: [Str; 26] = [
   "If this offer is not accepted by *, it is void.",
   "By *, this offer shall be accepted.",
   "Acceptance is due by *.",
+  "Acceptance is due on *.",
+  "Acceptance is due at noon on *.",
+  "Acceptance is due four days after January 8, 2027.",
   "Acceptance is due on * at the latest.",
   "Acceptance is on *. This offer must be accepted by *.",
   "This offer must be accepted by *. Acceptance is on *.",
