@@ -172,6 +172,6 @@ Saving is tested on a failing disk, and with two agents at once.
 
 In src/, `words`, `sentences`, `phrases`, `clauses`, `statements`, `relations` and `definitions` feed
 `wording`, which makes an `offer`. `choices` and `stances` tell them when a timing isn't one plain demand,
-`acceptors` whose acceptance is meant, and `limits` whether a date is the last day for it.
+`acceptors` whose acceptance is meant, and `last_days` whether a date is the last day for it.
 `counting`, `schedule` and `conflicts` make the offer's `timeline`, and `month` makes one for each day.
 `margin` words the notes, `page` lays them out, and the views draw them. src/proofs has lemmas.

@@ -42,10 +42,19 @@ pub fn try_each_day(offer: Offer, office: Office, today: Day) -> List<Timeline> 
   }
 
   // No day fits that's later than the offer says it must be accepted by.
-  claim if offer.limits_acceptance
+  claim if offer.last_day == acceptance
       and dates_of(offer, office, Trial { today })[acceptance] is some(limit) {
     every ahead, timeline in result {
       if today + ahead > limit { verdict_of(timeline).outcome() is not :fits }
+    }
+  }
+
+  // The same goes for a last day that stands apart from acceptance's date, even one with no date.
+  claim if offer.last_day is some(last) and last != acceptance {
+    every ahead, timeline in result {
+      if verdict_of(timeline).outcome() is :fits {
+        timeline.dates[last] is some(limit) and today + ahead <= limit
+      }
     }
   }
 

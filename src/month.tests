@@ -86,8 +86,11 @@ const limits: [Str; 29] = [
 ]
 
 test "all fits on just the days on which the offer can be accepted, however that's worded" {
+  accepted = each("", " The offer was accepted on January {each(11, 14)}, 2027.")
   for limit in limits {
-    sentence = limit.replace("*", "January 12, 2027")
+    // That would be two dates for acceptance.
+    if not accepted.is_empty() and limit.contains("Acceptance is on") { continue }
+    sentence = "{limit.replace("*", "January 12, 2027")}{accepted}"
     expect "{sentence} {month_of("{closes} {sentence}")}"
       == "{sentence} Jan 8-Jan 12 fits, Jan 13-Feb 8 out_of_order"
   }

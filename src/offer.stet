@@ -51,12 +51,14 @@ pub data Offer {
   orders: List<Order> = [],
   // What its plain days are said to be, as in "days means business days". It may say both kinds.
   defined_days: List<DayKind> = [],
-  // Acceptance's own rule gives the last day on which the offer can be accepted.
-  limits_acceptance: Bool = false,
+  // The event whose rule gives the last day on which the offer can be accepted. That's acceptance
+  // itself, unless acceptance has another date.
+  last_day: EventId? = none,
 }
   where events.size > closing
     and events.all(event => if event.rule is :counted(_, from) { from < events.size } else { true })
     and orders.all(order => order.earlier < events.size and order.later < events.size)
+    and if last_day is some(event) { event < events.size } else { true }
 
 // The event, the one that it's counted from, and so on. A circle is followed once around.
 pub fn Offer.chain(self, event: EventId) -> List<EventId> {

@@ -77,8 +77,15 @@ pub fn dates_of(offer: Offer, office: Office, trial: Trial) -> List<Day?> {
 }
 
 // The last day on which the offer can be accepted, if it sets one.
-pub fn last_day_to_accept(offer: Offer, office: Office, today: Day) -> Day? {
-  if offer.limits_acceptance { dates_of(offer, office, Trial { today })[acceptance] } else { none }
+pub fn last_day_to_accept(offer: Offer, office: Office, trial: Trial) -> Day? {
+  event = try offer.last_day
+
+  // A tried day would take the place of acceptance's own last day.
+  dates_of(
+    offer,
+    office,
+    if event == acceptance { Trial { today: trial.today } } else { trial },
+  )[event]
 }
 
 // Whether the office would count these plain days as another kind than the offer says they are.

@@ -4,7 +4,7 @@ import ./choices
 import ./clauses { Clause, forbids, means_done, subjects }
 import ./counting { Direction, Offset, Period, Unit }
 import ./days { Day, Weekday }
-import ./limits
+import ./last_days
 import ./names { Name }
 import ./offer { Flaw }
 import ./phrases
@@ -12,8 +12,17 @@ import ./words { Span, Token, text_at }
 
 pub type Timing = on(Day) | from_event(Offset, Name) | from_date(Offset, Day) | unclear(Flaw)
 
+// What a statement's date is to acceptance.
+pub type Bearing = plain | last_day | accepted
+
 // `span` is the phrase that gives the timing. A deadline whose task has no name has no subjects.
-pub data Statement { subjects: List<Name>, timing: Timing, span: Span, is_history: Bool = false }
+pub data Statement {
+  subjects: List<Name>,
+  timing: Timing,
+  span: Span,
+  is_history: Bool = false,
+  bearing: Bearing = :plain,
+}
 
 // `tokens` is the whole sentence, with the asides that its clauses leave out.
 pub fn statements_of(sentence: [Clause], tokens: [Token]) -> List<Statement> {
@@ -34,21 +43,26 @@ pub fn statements_of(sentence: [Clause], tokens: [Token]) -> List<Statement> {
     } else if is_left_open(words.after(tokens, statement.span)) {
       statement.timing = left_open(statement.timing)
     }
+
+    statement.bearing = bearing_of(statement, tokens)
   }
 
   found
 }
 
-// Whether it says when the offer has to be accepted by. `tokens` is its whole sentence.
-pub fn Statement.limits_acceptance(self, tokens: [Token]) -> Bool {
-  if not @subjects.any(name => name.key == "acceptance") { return false }
-  match @timing {
-    :on(_) => limits.is_last_day(tokens, @span, counts_back: false)
-    :from_event(:period(period), _) | :from_date(:period(period), _) =>
-      limits.is_last_day(tokens, @span, counts_back: period.direction is :before)
+// `tokens` is the statement's whole sentence.
+pub fn bearing_of(statement: Statement, tokens: [Token]) -> Bearing {
+  if not statement.subjects.any(name => name.key == "acceptance") { return :plain }
+  counts_back = match statement.timing {
+    :on(_) | :unclear(_) => false
+    :from_event(:period(period), _) | :from_date(:period(period), _) => period.direction is :before
     // A day past the end of a window is already too late for the window's event.
-    :from_event(..) | :from_date(..) | :unclear(_) => false
+    :from_event(..) | :from_date(..) => return :plain
   }
+
+  if last_days.is_last_day(tokens, statement.span, counts_back) { return :last_day }
+  is_accepted = statement.timing is :on(_) and last_days.is_in_the_past(tokens, statement.span)
+  if is_accepted { :accepted } else { :plain }
 }
 
 // Whether the words after a timing allow later days too, as "or later" and "at the earliest" do.

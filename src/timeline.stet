@@ -14,15 +14,20 @@ pub fn Timeline.new(offer: Offer, office: Office, trial: Trial) -> Timeline {
   claim result.dates == dates_of(offer, office, trial)
   claim result.conflicts.size == offer.events.size
 
-  // Any last day for acceptance is the date that it has when no day is tried.
+  // Any last day for acceptance is the date that it has when no day is tried, unless the last
+  // day is an event of its own.
   claim every event in 0..offer.events.size {
     untried = dates_of(offer, office, Trial { today: trial.today })[acceptance]
-    limit = if offer.limits_acceptance { untried } else { none }
+    limit = match offer.last_day {
+      some(last) => if last == acceptance { untried } else { result.dates[last] }
+      none => none
+    }
+
     result.conflicts[event] == conflicts_of(offer, result.dates, event, limit)
   }
 
   dates = dates_of(offer, office, trial)
-  accept_by = last_day_to_accept(offer, office, trial.today)
+  accept_by = last_day_to_accept(offer, office, trial)
   Timeline {
     conflicts: List.filled_by(dates.size, event => conflicts_of(offer, dates, event, accept_by)),
     dates,

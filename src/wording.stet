@@ -20,20 +20,18 @@ pub data Reading { offer: Offer, mentions: List<Mention>, name_spans: List<Span>
 
 pub fn read(wording: Str) -> Reading {
   var reader = Reader {}, ties = List<Relation>(), vague = List<(Name, Span)>()
-  var defined_days = List<DayKind>(), limits_acceptance = false
+  var defined_days = List<DayKind>(), statements = List<Statement>()
   for written in sentences_of(wording) {
     for unit in definitions.defined_days(written) { defined_days.push_unique(unit) }
     tokens = phrases.join(written)
     sentence = clauses_of(tokens)
-    for statement in statements_of(sentence, tokens) {
-      reader.add_deadline(statement)
-      if statement.limits_acceptance(tokens) { limits_acceptance = true }
-    }
-
+    statements += statements_of(sentence, tokens)
     ties += relations_of(sentence, tokens)
     vague += vague_deadlines(sentence)
   }
 
+  reader.is_accepted = statements.any(statement => statement.bearing is :accepted)
+  for statement in statements { reader.add_deadline(statement) }
   reader.add_relations(ties)
 
   // A task that's due at a time we can't read would otherwise go unchecked without a word.
@@ -46,7 +44,12 @@ pub fn read(wording: Str) -> Reading {
   if reader.events[acceptance].rule is :unnamed { reader.events[acceptance].rule = :today }
   reader.mentions.sort_by_int(mention => mention.span.start)
   Reading {
-    offer: Offer { events: reader.events, orders: reader.orders, defined_days, limits_acceptance },
+    offer: Offer {
+      events: reader.events,
+      orders: reader.orders,
+      defined_days,
+      last_day: reader.last_day,
+    },
     mentions: reader.mentions,
     name_spans: reader.name_spans,
   }
@@ -61,6 +64,9 @@ type Reader {
   orders: List<Order> = [],
   mentions: List<Mention> = [],
   name_spans: List<Span> = [],
+  // The offer says on which date it was accepted.
+  is_accepted: Bool = false,
+  last_day: EventId? = none,
 }
 
 fn Reader.add_deadline(edit self, statement: Statement) {
@@ -72,16 +78,29 @@ fn Reader.add_deadline(edit self, statement: Statement) {
   }
 
   for subject in statement.subjects {
-    event = @id_of(subject)
+    var event = @id_of(subject), is_history = statement.is_history
+    if event == acceptance and statement.bearing is :last_day {
+      if @is_accepted {
+        (event, is_history) = (@last_day else @add_last_day(:unnamed), true)
+      }
+
+      @last_day = event
+    }
+
     @mentions.push(Mention { span: statement.span, topic: :deadline(event) })
     edit known = @events[event]
     if known.rule is :unnamed {
-      (known.rule, known.is_history) = (rule, statement.is_history)
+      (known.rule, known.is_history) = (rule, is_history)
     } else {
-      known.is_history = known.is_history and statement.is_history
+      known.is_history = known.is_history and is_history
       known.rule = if restates(rule, known.rule) { rule } else { :unclear(:two_deadlines) }
     }
   }
+}
+
+// It's only a limit on acceptance, and not a task.
+fn Reader.add_last_day(edit self, take rule: Rule) -> EventId {
+  @add(Event { name: "Last day to accept", rule, is_history: true })
 }
 
 // "At closing" gives the same deadline as an earlier "by closing", and says more.

@@ -6,11 +6,9 @@ import ./words { Span, Token, text_at }
 
 // Whether the sentence allows no later day than the date or period at `timing`.
 pub fn is_last_day(sentence: [Token], timing: Span, counts_back: Bool) -> Bool {
-  lead = sentence[..sentence.partition_point(token => token.span.start < timing.start)]
-  verb_at = lead.find_last_where(token => is_modal(token.text) or is_being(token.text)) else 0
-  from_verb = lead[verb_at..]
+  from_verb = lead_from_verb(sentence, timing)
   is_denied = from_verb.any(token => token.text[..] is "not" | "cannot")
-  match lead.last_where(token => not is_filler(token.text))?.text[..] else "" {
+  match from_verb.last_where(token => not is_filler(token.text))?.text[..] else "" {
     "by" | "within" | "most" | "more" => true
     "until" | "through" | "before" => not is_denied
     "after" => is_denied  // "Later than" and "no earlier than" have both become "after".
@@ -20,6 +18,18 @@ pub fn is_last_day(sentence: [Token], timing: Span, counts_back: Bool) -> Bool {
       or is_required_by(from_verb)
       or allows_sooner(words.after(sentence, timing))
   }
+}
+
+// Whether the date at `timing` is led as in "was accepted on".
+pub fn is_in_the_past(sentence: [Token], timing: Span) -> Bool {
+  from_verb = lead_from_verb(sentence, timing)
+  text_at(from_verb, 0) == "was" and text_at(from_verb, 1) is not "not" | "to"
+}
+
+// The words that lead up to a timing, from the last verb among them.
+fn lead_from_verb(sentence: [Token], timing: Span) -> [Token] {
+  lead = sentence[..sentence.partition_point(token => token.span.start < timing.start)]
+  lead[(lead.find_last_where(token => is_modal(token.text) or is_being(token.text)) else 0)..]
 }
 
 fn is_being(word: Str) -> Bool { word is "is" | "are" | "was" }
