@@ -1,6 +1,7 @@
 import time
 import ./counting { Period }
 import ./days { Day }
+import ./limits { Limit, Limits, Pick, Role }
 import ./margin { Note }
 import ./offer { Event, EventId, Offer, Order, Rule }
 import ./office { Office }
@@ -25,6 +26,19 @@ pub fn days_after(count: Size, from: EventId) -> Rule {
 
 pub fn days_before(count: Size, from: EventId) -> Rule {
   :counted(:period(Period { count, unit: :days, direction: :before }), from)
+}
+
+// Each limit is given as the rule that it would be by itself.
+pub fn limited(list: [(Role, Rule)], pick: Pick = :earlier, picks_event: Bool = false) -> Rule {
+  :limited(Limits {
+    list: list.map(((role, rule)) => match rule {
+      :on(date) => Limit { role, basis: :on(date) }
+      :counted(offset, from) => Limit { role, basis: :counted(offset, from) }
+      else => panic("that isn't a limit")
+    }),
+    pick,
+    picks_event,
+  })
 }
 
 // The first two rules are for acceptance and closing.

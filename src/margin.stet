@@ -165,7 +165,9 @@ fn why_undated(offer: Offer, office: Office, event: EventId) -> Text {
     :unnamed => "depends on \"{root.name}\", and the offer doesn't say when that is"
     :unclear(flaw) if chain.size == 1 => flaw.explanation
     :unclear(_) => "depends on {root.name}, whose wording is unclear"
-    :on(_) | :today => match chain.first_where(link => has_disputed_days(offer, office, link)) {
+    :on(_) | :today | :limited(_) => match chain.first_where(
+      link => has_disputed_days(offer, office, link)
+    ) {
       some(link) if link == event =>
         "the offer and the office disagree on whether these are business days"
       some(link) =>

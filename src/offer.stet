@@ -1,6 +1,7 @@
 // What an offer says about its events, apart from how it's worded.
 import ./counting { Offset, DayKind }
 import ./days { Day }
+import ./limits { Limits }
 
 // An event's position in its offer's list.
 pub type EventId = Size
@@ -32,9 +33,20 @@ pub table Flaw   | explanation: Str {
 pub type Rule =
   | on(Day)
   | counted(offset: Offset, from: EventId)
+  | limited(Limits)
   | today    // Acceptance, in an offer that doesn't say when that is.
   | unnamed  // The offer refers to the event, but never says when it is.
   | unclear(Flaw)
+
+// Whether the test holds for each event that the rule goes by.
+pub fn Rule.all_sources(self, holds: fn(EventId) -> Bool) -> Bool {
+  match self {
+    :counted(_, from) => holds(from)
+    :limited(limits) =>
+      limits.list.all(limit => if limit.basis is :counted(_, from) { holds(from) } else { true })
+    :on(_) | :today | :unnamed | :unclear(_) => true
+  }
+}
 
 pub data Event {
   name: Text,
@@ -56,7 +68,7 @@ pub data Offer {
   last_day: EventId? = none,
 }
   where events.size > closing
-    and events.all(event => if event.rule is :counted(_, from) { from < events.size } else { true })
+    and events.all(event => event.rule.all_sources(from => from < events.size))
     and orders.all(order => order.earlier < events.size and order.later < events.size)
     and if last_day is some(event) { event < events.size } else { true }
 

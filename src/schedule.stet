@@ -1,7 +1,8 @@
 // Follows an offer's chains of deadlines, to give each event its date.
 import ./counting { Offset, Period }
 import ./days { Day }
-import ./offer { EventId, Offer, acceptance }
+import ./limits { Basis, Dated, Limits, Ruling }
+import ./offer { EventId, Offer, Rule, acceptance }
 import ./office { Office }
 
 // `tried` is an acceptance day to use in place of the one that the offer gives.
@@ -51,18 +52,17 @@ pub fn dates_of(offer: Offer, office: Office, trial: Trial) -> List<Day?> {
       invariant is_settled.count(settled => not settled)
         <= waiting - if has_progressed { 1 } else { 0 }
       invariant has_progressed or every passed in 0..event {
-        is_settled[passed]
-          or offer.events[passed].rule is :counted(_, from) and not is_settled[from]
+        is_settled[passed] or not is_ready(offer.events[passed].rule, is_settled)
       }
 
-      if is_settled[event] { continue }
-      stated: Day? = match offer.events[event].rule {
+      rule = offer.events[event].rule
+      if is_settled[event] or not rule.all_sources(from => is_settled[from]) { continue }
+      stated: Day? = match rule {
         :on(day) => day
         :today => trial.today
         :unnamed | :unclear(_) => none
-        :counted(_, from) if not is_settled[from] => continue
-        :counted(offset, _) if is_disputed(offer, office, offset) => none
-        :counted(offset, from) => count_from(office, dates[from], offset)
+        :counted(offset, from) => day_of(offer, office, dates, :counted(offset, from))
+        :limited(limits) => ruling_of(offer, office, dates, limits)?.day
       }
 
       is_tried = event == acceptance and stated is not none and trial.tried is not none
@@ -101,8 +101,30 @@ pub fn is_disputed(offer: Offer, office: Office, offset: Offset) -> Bool {
   })
 }
 
-fn count_from(office: Office, event_day: Day?, offset: Offset) -> Day? {
-  counting.due_day(office, try event_day, offset)
+// The date that a limit has by itself, given the dates of the offer's events.
+pub fn day_of(offer: Offer, office: Office, dates: [Day?], basis: Basis) -> Day? {
+  match basis {
+    :on(day) => day
+    :counted(offset, _) if is_disputed(offer, office, offset) => none
+    :counted(offset, from) => counting.due_day(office, try dates[from], offset)
+  }
+}
+
+// Returns none if any of the limits has no date.
+pub fn ruling_of(offer: Offer, office: Office, dates: [Day?], limits: Limits) -> Ruling? {
+  var dated = List<Dated>()
+  for limit in limits.list {
+    day = try day_of(offer, office, dates, limit.basis)
+    rank = if limits.picks_event and limit.basis is :counted(_, from) {
+      try dates[from]
+    } else {
+      day
+    }
+
+    dated.push(Dated { day, rank })
+  }
+
+  limits.ruling(dated)
 }
 
 pub spec fn follows_rule(
@@ -118,6 +140,7 @@ pub spec fn follows_rule(
     :counted(:period(period), _) if is_counted_two_ways(offer, office, period) => none
     :counted(:window(window), _) if is_counted_two_ways(offer, office, window) => none
     :counted(offset, from) if dates[from] is some(day) => counting.due_day(office, day, offset)
+    :limited(limits) => ruling_of(offer, office, dates, limits)?.day
     :counted(..) | :unnamed | :unclear(_) => none
   }
 
@@ -131,13 +154,16 @@ spec fn is_counted_two_ways(offer: Offer, office: Office, period: Period) -> Boo
   offer.defined_days.has(if is_business { :calendar_days } else { :business_days })
 }
 
-// Whether each event of the group is unnamed, unclear, or counted from another in the group. A
-// circle is such a group, and so is a circle with everything that depends on it.
+// Whether each event of the group is unnamed, unclear, or has a limit that's counted from another
+// in the group. A circle is such a group, and so is a circle with everything that depends on it.
 pub spec fn is_groundless(offer: Offer, group: Set<Int>) -> Bool {
   every event in 0..offer.events.size {
     if group.has(event) {
       match offer.events[event].rule {
         :counted(_, from) => group.has(from)
+        :limited(limits) => any limit in limits.list {
+          limit.basis is :counted(_, from) and group.has(from)
+        }
         :unnamed | :unclear(_) => true
         :on(_) | :today => false
       }
@@ -155,9 +181,19 @@ spec fn is_right_so_far(
   every event in 0..offer.events.size {
     if is_settled[event] {
       follows_rule(offer, office, trial, dates, event)
-        and if offer.events[event].rule is :counted(_, from) { is_settled[from] } else { true }
+        and is_ready(offer.events[event].rule, is_settled)
     } else {
       dates[event] is none
     }
+  }
+}
+
+spec fn is_ready(rule: Rule, is_settled: [Bool]) -> Bool {
+  match rule {
+    :counted(_, from) => is_settled[from]
+    :limited(limits) => every limit in limits.list {
+      if limit.basis is :counted(_, from) { is_settled[from] }
+    }
+    :on(_) | :today | :unnamed | :unclear(_) => true
   }
 }

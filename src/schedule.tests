@@ -1,4 +1,4 @@
-import ./helpers { day, days_after, days_before, offer_with, winter_office }
+import ./helpers { day, days_after, days_before, limited, offer_with, winter_office }
 import ./offer { Rule }
 
 fn shown(rules: [Rule], tried: Day? = none) -> Text {
@@ -30,4 +30,20 @@ test "a tried day replaces the offer's acceptance day, and moves only what depen
 
 test "trying a day doesn't give dates to a circle that runs through acceptance" {
   expect shown([days_before(30, 1), days_after(30, 0)], day("2027-01-20")) == "-, -"
+}
+
+test "each limit is moved off a closed day by itself, and the result isn't moved again" {
+  saturday = Rule.on(day("2027-01-16"))
+  expect shown([:today, limited([(:option, days_after(8, 0)), (:option, saturday)], :later)])
+    == "Jan 8, Jan 19"
+  expect shown([:today, limited([(:option, days_after(8, 0)), (:cap, saturday)]), days_after(3, 1)])
+    == "Jan 8, Jan 16, Jan 19"
+}
+
+test "a limit with no date leaves its task none, even if it couldn't have governed" {
+  for role in [limits.Role.option, :floor, :cap] {
+    task = limited([(:option, :on(day("2027-01-11"))), (role, days_after(90, 2))])
+    source = each(Rule.unnamed, :unclear(:choice), days_after(1, 1))
+    expect shown([:today, task, source]) == "Jan 8, -, -"
+  }
 }

@@ -14,6 +14,7 @@ fn shown(events: [Event], event: EventId) -> Text {
   match events[event].rule {
     :on(day) => days.brief(day) + if events[event].is_history { " (history)" } else { "" }
     :counted(offset, from) => "{offset} {events[from].name}"
+    :limited(limits) => "{limits.list.size} limits"
     :unclear(flaw) => flaw.name
     :today | :unnamed => panic("a mentioned event has a rule")
   }
