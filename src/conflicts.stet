@@ -1,8 +1,9 @@
 // Finds the deadlines that land in an impossible order.
 part proofs/conflicts
 
-import ./counting { Direction }
+import ./counting { Direction, Offset }
 import ./days { Day }
+import ./limits { Basis, Ruling }
 import ./offer { EventId, Offer, Order, acceptance, closing }
 
 pub type Conflict =
@@ -11,13 +12,16 @@ pub type Conflict =
   | later_than(EventId)    // It has to come first.
   | earlier_than(EventId)  // It's counted forward from that event.
   | lapsed(Day)            // It's acceptance, and that was the last day for it.
+  | floor_after_cap(floor: Day, cap: Day)
 
-// `dates` has an item for each of the offer's events. `accept_by` is any last day for acceptance.
+// `dates` has an item for each of the offer's events. `accept_by` is any last day for acceptance,
+// and `ruling` says how the event's limits work out, if it has several.
 pub fn conflicts_of(
   offer: Offer,
   dates: [Day?],
   event: EventId,
   accept_by: Day? = none,
+  ruling: Ruling? = none,
 ) -> List<Conflict> {
   require dates.size == offer.events.size, event < dates.size
   claim result.has(:past_closing)
@@ -51,19 +55,27 @@ pub fn conflicts_of(
     result.has(:later_than(other))
       == (lands_after(dates, event, other)
         and (offer.orders.has(Order { earlier: event, later: other })
-          or is_counted(offer, event, :before, other)))
+          or is_held_to(offer, event, ruling, :before, other)))
   }
 
   // It's too early for another exactly when it lands before the one that it's counted forward from.
   claim every other: EventId {
     result.has(:earlier_than(other))
-      == (lands_after(dates, other, event) and is_counted(offer, event, :after, other))
+      == (lands_after(dates, other, event) and is_held_to(offer, event, ruling, :after, other))
   }
 
   // Acceptance is late exactly when it lands after its last day.
   claim every limit: Day {
     result.has(:lapsed(limit))
       == (event == acceptance and accept_by == limit and dates[event] is some(day) and day > limit)
+  }
+
+  // A floor is marked exactly when it's later than the cap.
+  claim every floor: Day {
+    every cap: Day {
+      result.has(:floor_after_cap(floor, cap))
+        == (ruling is some(ruled) and ruled.floor == floor and ruled.cap == cap and floor > cap)
+    }
   }
 
   // Nothing is reported twice.
@@ -87,11 +99,25 @@ pub fn conflicts_of(
     }
   }
 
-  if offer.events[event].rule is :counted(offset, from) {
-    match offset.direction() {
-      :after => if is_later(dates[from], dates[event]) { found.push(:earlier_than(from)) }
-      :before => if is_later(dates[event], dates[from]) { found.push(:later_than(from)) }
+  rule = offer.events[event].rule
+  if rule is :counted(offset, from) and wrong_side(dates, event, offset, from) is some(conflict) {
+    found.push(conflict)
+  }
+
+  if rule is :limited(limits) and ruling is some(ruled) {
+    // A limit that merely loses a choice causes no conflict.
+    for at in [ruled.picked, ruled.governing] {
+      if limits.list[at].basis is :counted(offset, from)
+          and wrong_side(dates, event, offset, from) is some(conflict) {
+        found.push_unique(conflict)
+      }
     }
+  }
+
+  if ruling is some(ruled)
+      and (ruled.floor, ruled.cap) is (some(floor), some(cap))
+      and floor > cap {
+    found.push(:floor_after_cap(floor, cap))
   }
 
   for order in offer.orders {
@@ -103,52 +129,54 @@ pub fn conflicts_of(
   found
 }
 
+fn wrong_side(dates: [Day?], event: EventId, offset: Offset, from: EventId) -> Conflict? {
+  match offset.direction() {
+    :after if is_later(dates[from], dates[event]) => :earlier_than(from)
+    :before if is_later(dates[event], dates[from]) => :later_than(from)
+    else => none
+  }
+}
+
 fn is_later(date: Day?, other: Day?) -> Bool {
   date is some(day) and other is some(other_day) and day > other_day
 }
 
-// Whether the wording itself puts the event, or one that it's counted from, on that side of the
-// landmark, as in "possession is two days after closing".
+// Whether the wording itself puts the event, or one that any of its limits is counted from, on that
+// side of the landmark, as in "possession is two days after closing".
 fn is_meant_to_be(offer: Offer, event: EventId, side: Direction, landmark: EventId) -> Bool {
   require event < offer.events.size
   claim result == is_written_to_be(offer, event, side, landmark)
 
   other_side: Direction = if side is :after { :before } else { :after }
-  chain = offer.chain(event)
-  for at, link in chain {
-    invariant every passed in chain[..at] { is_silent(offer, passed, landmark) }
-    invariant if at < chain.size {
-      is_written_to_be(offer, event, side, landmark)
-        == is_written_to_be(offer, chain[at], side, landmark)
+  var reached: List<EventId> = [event], seen = Set.of([event]), at = 0
+  while reached.get(at) is some(task) {
+    at += 1
+    if is_ordered(offer, task, side, landmark) { return true }
+
+    // What's due by closing doesn't follow it, whatever it or closing is counted from. Nor does
+    // what follows acceptance precede it.
+    is_barred = is_ordered(offer, task, other_side, landmark)
+    for basis in offer.events[task].rule.bases() {
+      :counted(offset, from) = basis else continue
+      if from == landmark {
+        if offset.direction() == side or offset is :period(period) and period.count == 0 {
+          return true
+        }
+      } else if not is_barred and not seen.has(from) {
+        seen.add(from)
+        reached.push(from)
+      }
     }
-
-    proof one_link(offer, link, side, landmark)
-    if is_put(offer, link, side, landmark) { return true }
-
-    // What's due by closing doesn't follow it, whatever it's counted from. Nor does what follows
-    // acceptance precede it.
-    if is_put(offer, link, other_side, landmark) { return false }
-  }
-
-  prove every links: Links {
-    not is_written_within(offer, event, side, landmark, links.count)
-  } by {
-    silent_chain(offer, chain, event, side, landmark, links.count)
   }
 
   false
 }
 
-fn is_put(offer: Offer, event: EventId, side: Direction, landmark: EventId) -> Bool {
-  order = match side {
+fn is_ordered(offer: Offer, event: EventId, side: Direction, landmark: EventId) -> Bool {
+  offer.orders.has(match side {
     :after => Order { earlier: landmark, later: event }
     :before => Order { earlier: event, later: landmark }
-  }
-
-  offer.orders.has(order)
-    or offer.events[event].rule is :counted(offset, from)
-      and from == landmark
-      and (offset.direction() == side or offset is :period(period) and period.count == 0)
+  })
 }
 
 // The rest says what the wording means, for the claims above. It calls none of the code.
@@ -159,8 +187,8 @@ spec fn is_written_to_be(offer: Offer, event: EventId, side: Direction, landmark
   any links: Links { is_written_within(offer, event, side, landmark, links.count) }
 }
 
-// A task is written to be on a side of the landmark if its own wording says so. If that says
-// nothing of the landmark, it goes by the event that it's counted from, up to `links` times.
+// A task is written to be on a side of the landmark if its own wording says so, or if it leans on
+// an event that is, up to `links` times.
 spec fn is_written_within(
   offer: Offer,
   event: EventId,
@@ -168,42 +196,81 @@ spec fn is_written_within(
   landmark: EventId,
   links: Int,
 ) -> Bool {
-  if not is_silent(offer, event, landmark) { return says(offer, event, side, landmark) }
-  links > 0
-    and offer.events.get(event)?.rule is some(:counted(_, from))
-    and is_written_within(offer, from, side, landmark, links - 1)
+  says(offer, event, side, landmark)
+    or links > 0 and any from in 0..offer.events.size {
+      leans_on(offer, event, from, side, landmark)
+        and is_written_within(offer, from, side, landmark, links - 1)
+    }
 }
 
-spec fn is_silent(offer: Offer, event: EventId, landmark: EventId) -> Bool {
-  not says(offer, event, :after, landmark) and not says(offer, event, :before, landmark)
+// One of its limits is counted from that other event, and it isn't said to be on the other side.
+spec fn leans_on(
+  offer: Offer,
+  event: EventId,
+  from: EventId,
+  side: Direction,
+  landmark: EventId,
+) -> Bool {
+  (earlier, later) = if side is :after { (event, landmark) } else { (landmark, event) }
+  from != landmark
+    and not offer.orders.has(Order { earlier, later })
+    and any basis in bases_of(offer, event) { basis is :counted(_, source) and source == from }
 }
 
 // A task that's at the landmark, as in "at closing", counts as being on both sides of it.
 spec fn says(offer: Offer, event: EventId, side: Direction, landmark: EventId) -> Bool {
   (earlier, later) = if side is :after { (landmark, event) } else { (event, landmark) }
-  offer.orders.has(Order { earlier, later })
-    or is_counted(offer, event, side, landmark)
-    or offer.events.get(event)?.rule is some(:counted(:period(period), from))
-      and from == landmark
-      and period.count == 0
+  offer.orders.has(Order { earlier, later }) or any basis in bases_of(offer, event) {
+    is_counted(basis, side, landmark)
+      or basis is :counted(:period(period), from) and from == landmark and period.count == 0
+  }
+}
+
+spec fn bases_of(offer: Offer, event: EventId) -> [Basis] {
+  match offer.events.get(event)?.rule {
+    some(:on(day)) => [:on(day)]
+    some(:counted(offset, from)) => [:counted(offset, from)]
+    some(:limited(limits)) => limits.list.map(limit => limit.basis)
+    else => []
+  }
+}
+
+// Of several limits, only the option that's picked and the limit that governs hold a task to a
+// side.
+spec fn is_held_to(
+  offer: Offer,
+  event: EventId,
+  ruling: Ruling?,
+  side: Direction,
+  from: EventId,
+) -> Bool {
+  match offer.events[event].rule {
+    :counted(offset, source) => is_counted(:counted(offset, source), side, from)
+    :limited(limits) => ruling is some(ruled) and any at, limit in limits.list {
+      (at == ruled.picked or at == ruled.governing) and is_counted(limit.basis, side, from)
+    }
+    else => false
+  }
 }
 
 // A task that's due by an event, or in a window that ends there, is counted back from it.
-spec fn is_counted(offer: Offer, event: EventId, side: Direction, from: EventId) -> Bool {
-  offer.events.get(event)?.rule is some(:counted(offset, source))
-    and source == from
-    and match offset {
-      :period(period) => period.direction == side
-      :window(_) | :by => side is :before
-    }
+spec fn is_counted(basis: Basis, side: Direction, from: EventId) -> Bool {
+  basis is :counted(offset, source) and source == from and match offset {
+    :period(period) => period.direction == side
+    :on_or_after => side is :after
+    :window(_) | :by | :at_earliest(_) => side is :before
+  }
 }
 
 spec fn puts_something_at_or_after_closing(offer: Offer) -> Bool {
-  offer.orders.any(order => order.earlier == closing) or offer.events.any(event => {
-    event.rule is :counted(:period(period), from)
-      and from == closing
-      and (period.count == 0 or period.direction is :after)
-  })
+  offer.orders.any(order => order.earlier == closing) or any event in 0..offer.events.size {
+    any basis in bases_of(offer, event) {
+      basis is :counted(offset, from)
+        and from == closing
+        and (offset is :on_or_after
+          or offset is :period(period) and (period.count == 0 or period.direction is :after))
+    }
+  }
 }
 
 pub spec fn lands_after(dates: [Day?], event: Int, other: Int) -> Bool {

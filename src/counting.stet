@@ -31,7 +31,8 @@ pub Period is Shown {
 pub type Window = Period where it.direction is :before
 
 // How a task is timed from an event. With `by`, it may be on the event's day or any day before.
-pub type Offset = period(Period) | window(Window) | by
+// Only a limit is `on_or_after`, or `at_earliest`, as in "but no earlier than five days before".
+pub type Offset = period(Period) | window(Window) | by | on_or_after | at_earliest(Window)
 
 pub const same_day = Period { count: 0, unit: :days, direction: :after }
 
@@ -39,32 +40,47 @@ pub Offset is Shown {
   fn text(self) -> Text {
     match self {
       :period(period) => "{period}"
+      :at_earliest(window) => "{window}"
       :window(window) => if window.count == 0 { "{window}" } else { "within {window}" }
-      :by => "{same_day}"
+      :by | :on_or_after => "{same_day}"
     }
   }
 }
 
 pub fn Offset.direction(self) -> Direction {
-  claim (result is :after) == (self is :period(period) and period.direction is :after)
+  claim (result is :after)
+    == (self is :on_or_after or self is :period(period) and period.direction is :after)
 
   match self {
     :period(period) => period.direction
-    :window(_) | :by => :before
+    :on_or_after => :after
+    :window(_) | :by | :at_earliest(_) => :before
   }
 }
 
 // A task's date. If it may be done up to its event, that's the event's day, even a closed one.
 pub fn due_day(office: Office, event_day: Day, offset: Offset) -> Day? {
-  claim if offset is :period(period) {
-    result == deadline(office, event_day, period)
-  } else {
-    result == event_day
+  claim match offset {
+    :period(period) => result == deadline(office, event_day, period)
+    :window(_) | :by | :on_or_after => result == event_day
+    :at_earliest(window) => result == floor_day(office, event_day, window)
   }
 
   match offset {
     :period(period) => deadline(office, event_day, period)
-    :window(_) | :by => event_day
+    :window(_) | :by | :on_or_after => event_day
+    :at_earliest(window) => floor_day(office, event_day, window)
+  }
+}
+
+// A floor that's counted back is dated as any deadline is, but never moved to a day that it
+// forbids.
+fn floor_day(office: Office, event_day: Day, window: Window) -> Day? {
+  moved = try deadline(office, event_day, window)
+  if window.count == 0 {
+    moved
+  } else {
+    max(moved, try last_counted_day(office, event_day, window))
   }
 }
 

@@ -93,7 +93,7 @@ fn deadline_note(
     workings = match offset {
       :period(period) => adjustments(office, timeline.day_of(from), period, day)
       :window(window) => window_details(office, timeline.day_of(from), window)
-      :by => []
+      :by | :on_or_after | :at_earliest(_) => []
     }
 
     note.details = ["{offset} {offer.events[from].name}"]
@@ -114,6 +114,8 @@ pub fn describe(offer: Offer, timeline: Timeline, event: EventId, conflict: Conf
     :before_acceptance => ("before", acceptance)
     :later_than(other) => ("too late for", other)
     :earlier_than(other) => ("too early for", other)
+    :floor_after_cap(floor, cap) =>
+      return "its floor is {(floor - cap).with_noun("day", "days")} later than its cap"
     :lapsed(limit) => {
       late = timeline.day_of(event) - limit
       return "{late.with_noun("day", "days")} late, due by {days.brief(limit)}"

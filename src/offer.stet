@@ -1,7 +1,7 @@
 // What an offer says about its events, apart from how it's worded.
 import ./counting { Offset, DayKind }
 import ./days { Day }
-import ./limits { Limits }
+import ./limits { Basis, Limits }
 
 // An event's position in its offer's list.
 pub type EventId = Size
@@ -45,6 +45,16 @@ pub fn Rule.all_sources(self, holds: fn(EventId) -> Bool) -> Bool {
     :limited(limits) =>
       limits.list.all(limit => if limit.basis is :counted(_, from) { holds(from) } else { true })
     :on(_) | :today | :unnamed | :unclear(_) => true
+  }
+}
+
+// What the rule goes by, in the order of the wording.
+pub fn Rule.bases(self) -> List<Basis> {
+  match self {
+    :on(day) => [:on(day)]
+    :counted(offset, from) => [:counted(offset, from)]
+    :limited(limits) => limits.list.map(limit => limit.basis)
+    :today | :unnamed | :unclear(_) => []
   }
 }
 

@@ -92,8 +92,8 @@ pub fn last_day_to_accept(offer: Offer, office: Office, trial: Trial) -> Day? {
 pub fn is_disputed(offer: Offer, office: Office, offset: Offset) -> Bool {
   period: Period = match offset {
     :period(period) => period
-    :window(window) => window
-    :by => return false
+    :window(window) | :at_earliest(window) => window
+    :by | :on_or_after => return false
   }
 
   period.unit is :days and period.count > 0 and offer.defined_days.any(unit => {
@@ -138,7 +138,8 @@ pub spec fn follows_rule(
     :on(day) => day
     :today => trial.today
     :counted(:period(period), _) if is_counted_two_ways(offer, office, period) => none
-    :counted(:window(window), _) if is_counted_two_ways(offer, office, window) => none
+    :counted(:window(window) | :at_earliest(window), _)
+      if is_counted_two_ways(offer, office, window) => none
     :counted(offset, from) if dates[from] is some(day) => counting.due_day(office, day, offset)
     :limited(limits) => ruling_of(offer, office, dates, limits)?.day
     :counted(..) | :unnamed | :unclear(_) => none

@@ -3,9 +3,10 @@ import time
 import ./conflicts { Conflict, conflicts_of }
 import ./counting
 import ./days { Day }
+import ./limits { Ruling }
 import ./offer { EventId, Offer, acceptance }
 import ./office { Office }
-import ./schedule { Trial, dates_of, last_day_to_accept }
+import ./schedule { Trial, dates_of, last_day_to_accept, ruling_of }
 
 // Each list has an item for each of the offer's events.
 pub data Timeline { dates: List<Day?>, conflicts: List<List<Conflict>> }
@@ -23,14 +24,30 @@ pub fn Timeline.new(offer: Offer, office: Office, trial: Trial) -> Timeline {
       none => none
     }
 
-    result.conflicts[event] == conflicts_of(offer, result.dates, event, limit)
+    result.conflicts[event] == conflicts_of(
+      offer,
+      result.dates,
+      event,
+      limit,
+      ruling_for(offer, office, result.dates, event),
+    )
   }
 
   dates = dates_of(offer, office, trial)
   accept_by = last_day_to_accept(offer, office, trial)
   Timeline {
-    conflicts: List.filled_by(dates.size, event => conflicts_of(offer, dates, event, accept_by)),
+    conflicts: List.filled_by(dates.size, event => {
+      conflicts_of(offer, dates, event, accept_by, ruling_for(offer, office, dates, event))
+    }),
     dates,
+  }
+}
+
+fn ruling_for(offer: Offer, office: Office, dates: [Day?], event: EventId) -> Ruling? {
+  if offer.events[event].rule is :limited(limits) {
+    ruling_of(offer, office, dates, limits)
+  } else {
+    none
   }
 }
 

@@ -1,36 +1,19 @@
 // Lemmas for the claim that a chain is followed as the wording means.
 part of conflicts
 
-// Says what `is_written_to_be` means for one link of a chain, with no count of links.
-proof fn one_link(offer: Offer, event: EventId, side: Direction, landmark: EventId) {
-  claim if not is_silent(offer, event, landmark) {
-    is_written_to_be(offer, event, side, landmark) == says(offer, event, side, landmark)
+// A task is written to be wherever an event that it leans on is.
+proof fn one_link(offer: Offer, event: EventId, from: EventId, side: Direction, landmark: EventId) {
+  require from < offer.events.size, leans_on(offer, event, from, side, landmark)
+  claim if is_written_to_be(offer, from, side, landmark) {
+    is_written_to_be(offer, event, side, landmark)
   }
 
-  claim if is_silent(offer, event, landmark)
-      and offer.events.get(event)?.rule is some(:counted(_, from)) {
-    is_written_to_be(offer, event, side, landmark) == is_written_to_be(offer, from, side, landmark)
-  }
-
-  some_count(offer, event, side, landmark, Links { count: 0 })
-  if offer.events.get(event)?.rule is some(:counted(_, from)) {
-    prove every links: Links {
-      if is_silent(offer, event, landmark)
-          and is_written_within(offer, from, side, landmark, links.count) {
-        is_written_to_be(offer, event, side, landmark)
-      }
-    } by {
-      some_count(offer, event, side, landmark, Links { count: max(links.count, 0) + 1 })
+  prove every links: Links {
+    if is_written_within(offer, from, side, landmark, links.count) {
+      is_written_to_be(offer, event, side, landmark)
     }
-
-    prove every links: Links {
-      if is_silent(offer, event, landmark)
-          and is_written_within(offer, event, side, landmark, links.count) {
-        is_written_to_be(offer, from, side, landmark)
-      }
-    } by {
-      some_count(offer, from, side, landmark, Links { count: links.count - 1 })
-    }
+  } by {
+    some_count(offer, event, side, landmark, Links { count: max(links.count, 0) + 1 })
   }
 }
 
@@ -47,28 +30,29 @@ proof fn some_count(
   }
 }
 
-// A chain that never mentions the landmark, even one that ends in a circle, is on neither side.
-proof fn silent_chain(
+// If no task of a group is said to be on that side, and they lean only on each other, none is
+// written to be there, even if they're in a circle.
+proof fn silent_group(
   offer: Offer,
-  chain: [EventId],
-  event: EventId,
+  group: [EventId],
   side: Direction,
   landmark: EventId,
   links: Int,
 ) {
-  require chain.has(event)
-  require every link in chain {
-    is_silent(offer, link, landmark)
-      and if offer.events.get(link)?.rule is some(:counted(_, from)) {
-        chain.has(from)
-      } else {
-        true
-      }
-  }
+  require every task in group { is_silent_in(offer, group, task, side, landmark) }
+  claim every task in group { not is_written_within(offer, task, side, landmark, links) }
 
-  claim not is_written_within(offer, event, side, landmark, links)
+  if links > 0 { silent_group(offer, group, side, landmark, links - 1) }
+}
 
-  if links > 0 and offer.events.get(event)?.rule is some(:counted(_, from)) {
-    silent_chain(offer, chain, from, side, landmark, links - 1)
+spec fn is_silent_in(
+  offer: Offer,
+  group: [EventId],
+  task: EventId,
+  side: Direction,
+  landmark: EventId,
+) -> Bool {
+  not says(offer, task, side, landmark) and every from in 0..offer.events.size {
+    if leans_on(offer, task, from, side, landmark) { group.has(from) }
   }
 }
