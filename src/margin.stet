@@ -1,11 +1,12 @@
 // Words the notes that stand beside an offer or an office's file.
 import ./conflicts { Conflict }
-import ./counting { Period, Window }
+import ./counting { Offset, Period, Window }
 import ./days { Day }
+import ./limits { Basis, Limit, Limits }
 import ./offer { EventId, Offer, Order, acceptance, closing }
 import ./office { Office }
 import ./office_file { OfficeFile }
-import ./schedule { is_disputed }
+import ./schedule { is_disputed, ruling_of }
 import ./timeline { Timeline }
 import ./wording { Mention, Reading }
 
@@ -47,6 +48,7 @@ pub fn for_offer(
       var note = deadline_note(reading.offer, office, timeline, event, mention.span.start)
       if is_trial and event == acceptance and note.status is not :undated {
         note.details = ["the day being tried, in place of the one that's written"]
+          + limit_details(reading.offer, office, timeline, event)
       }
 
       note
@@ -83,22 +85,21 @@ fn deadline_note(
     status: :undated,
     title,
     value: "no date",
-    problems: [why_undated(offer, office, event)],
+    problems: [why_undated(offer, office, timeline, event)],
+    details: limit_details(offer, office, timeline, event),
   }
 
   problems = timeline.conflicts[event].map(conflict => describe(offer, timeline, event, conflict))
   status: Status = if problems.is_empty() { :fine } else { :impossible }
   var note = Note { at, status, title, value: days.full(day), problems }
-  if offer.events[event].rule is :counted(offset, from) {
-    workings = match offset {
-      :period(period) => adjustments(office, timeline.day_of(from), period, day)
-      :window(window) => window_details(office, timeline.day_of(from), window)
-      :by | :on_or_after | :at_earliest(_) => []
-    }
+  note.details = if offer.events[event].rule is :counted(offset, from) {
+    ["{offset} {offer.events[from].name}"] + workings(office, timeline.day_of(from), offset, day)
+  } else {
+    limit_details(offer, office, timeline, event)
+  }
 
-    note.details = ["{offset} {offer.events[from].name}"]
-      + workings
-      + [trail(offer.chain(event)[1..], link => dated(offer, timeline, link))]
+  if timeline.source(event) is not none {
+    note.details.push(trail(timeline.chain(event)[1..], link => dated(offer, timeline, link)))
   }
 
   if not office.is_business_day(day) and not offer.events[event].is_history {
@@ -106,6 +107,66 @@ fn deadline_note(
   }
 
   note
+}
+
+// If the event has several limits, lists each with its own date, and says which governs.
+fn limit_details(offer: Offer, office: Office, timeline: Timeline, event: EventId) -> List<Text> {
+  :limited(limits) = offer.events[event].rule else return []
+  governing = ruling_of(offer, office, timeline.dates, limits)?.governing
+  own_days = limits.list.map(limit => schedule.day_of(offer, office, timeline.dates, limit.basis))
+  years = Set.of(own_days.filter_map(day => days.format("%Y", try day)))
+  var details = choice_heading(limits)
+  for at, limit in limits.list {
+    day = own_days[at] else {
+      details.push("{limit_name(offer, limit)}: no date")
+      continue
+    }
+
+    date = if years.size > 1 { days.format("%b %-d, %Y", day) } else { days.brief(day) }
+    details.push(
+      "{limit_name(offer, limit)}: {date}{if governing == at { " (governs)" } else { "" }}"
+    )
+    if limit.basis is :counted(offset, from) {
+      details += workings(office, timeline.day_of(from), offset, day)
+    }
+  }
+
+  details
+}
+
+fn choice_heading(limits: Limits) -> List<Text> {
+  match (limits.list.count(limit => limit.role is :option), limits.pick) {
+    (1, _) => []
+    (2, _) => ["the {limits.pick.name} of"]
+    (_, :earlier) => ["the earliest of"]
+    (_, :later) => ["the latest of"]
+  }
+}
+
+// As in "no later than 3 days before Closing".
+fn limit_name(offer: Offer, limit: Limit) -> Text {
+  lead = match limit.role {
+    :option => ""
+    :floor => "no earlier than "
+    :cap => "no later than "
+  }
+
+  match limit.basis {
+    :on(_) => "{lead}the written date"
+    :counted(:by | :on_or_after, from) if limit.role is not :option =>
+      "{lead}{offer.events[from].name}"
+    :counted(offset, from) => "{lead}{offset} {offer.events[from].name}"
+  }
+}
+
+// How the count from an event's day came to end on `day`.
+fn workings(office: Office, event_day: Day, offset: Offset, day: Day) -> List<Text> {
+  match offset {
+    :period(period) => adjustments(office, event_day, period, day)
+    :at_earliest(window) => adjustments(office, event_day, window, day)
+    :window(window) => window_details(office, event_day, window)
+    :by | :on_or_after => []
+  }
 }
 
 pub fn describe(offer: Offer, timeline: Timeline, event: EventId, conflict: Conflict) -> Text {
@@ -156,19 +217,21 @@ fn adjustments(office: Office, event_day: Day, period: Period, day: Day) -> List
   found
 }
 
-fn why_undated(offer: Offer, office: Office, event: EventId) -> Text {
-  chain = offer.chain(event)
-  root = offer.events[chain[chain.size - 1]]
-  match root.rule {
-    :counted(_, again) => {
-      links = trail(chain[1..] + [again], link => offer.events[link].name)
-      "{if again == event { "in" } else { "depends on" }} a circle: {offer.events[event].name} {links}"
-    }
-    :unnamed => "depends on \"{root.name}\", and the offer doesn't say when that is"
+fn why_undated(offer: Offer, office: Office, timeline: Timeline, event: EventId) -> Text {
+  chain = timeline.chain(event)
+  root = chain[chain.size - 1]
+  if timeline.source(root) is some(again) {
+    links = trail(chain[1..] + [again], link => offer.events[link].name)
+    return "{if again == event { "in" } else { "depends on" }} a circle: {offer.events[event].name} {links}"
+  }
+
+  name = offer.events[root].name
+  match offer.events[root].rule {
+    :unnamed => "depends on \"{name}\", and the offer doesn't say when that is"
     :unclear(flaw) if chain.size == 1 => flaw.explanation
-    :unclear(_) => "depends on {root.name}, whose wording is unclear"
-    :on(_) | :today | :limited(_) => match chain.first_where(
-      link => has_disputed_days(offer, office, link)
+    :unclear(_) => "depends on {name}, whose wording is unclear"
+    else => match chain.first_where(
+      link => has_disputed_days(offer, office, timeline.followed[link])
     ) {
       some(link) if link == event =>
         "the offer and the office disagree on whether these are business days"
@@ -179,8 +242,8 @@ fn why_undated(offer: Offer, office: Office, event: EventId) -> Text {
   }
 }
 
-fn has_disputed_days(offer: Offer, office: Office, event: EventId) -> Bool {
-  offer.events[event].rule is :counted(offset, _) and is_disputed(offer, office, offset)
+fn has_disputed_days(offer: Offer, office: Office, basis: Basis?) -> Bool {
+  basis is some(:counted(offset, _)) and is_disputed(offer, office, offset)
 }
 
 fn trail(links: [EventId], label: fn(EventId) -> Text) -> Text {

@@ -1,4 +1,5 @@
-import ./helpers { day, margin_for, winter_office }
+import ./helpers { day, days_after, days_before, limited, margin_for, offer_with, winter_office }
+import ./offer { Rule }
 import ./schedule { Trial }
 
 // The notes for an offer that's accepted on Friday, January 8, unless another day is tried.
@@ -316,4 +317,37 @@ test "an accepted offer keeps its date if its last day has none, and the reverse
   other = each("Acceptance is on", "The offer was to be accepted on")
   expect last_note("Acceptance is due on January 12, 2027. {other} January 11, 2027.")
     == "Acceptance: no date | it's given two different deadlines"
+}
+
+// The note of a task, in an offer that's accepted on February 1 and closes on the 26th.
+fn task_note(task: Rule) -> Text {
+  var offer = offer_with([:on(february_1), :on(day("2027-02-26")), task, :unnamed])
+  for at, name in ["Acceptance", "Closing", "Task", "Funding"] { offer.events[at].name = name }
+  timeline = Timeline(offer, winter_office(), Trial { today: february_1 })
+  note = deadline_note(offer, winter_office(), timeline, 2, 0)
+  ([note.value] + note.problems + note.details).join(" | ")
+}
+
+test "a note lists each limit with its own date, and its chain follows the one that governs" {
+  expect task_note(limited([
+    (:option, days_after(26, acceptance)),
+    (:option, days_before(7, closing)),
+  ]))
+    == "Fri Feb 19, 2027 | the earlier of | 26 days after Acceptance: Mar 1 | moved from Feb 27, a Saturday | 7 days before Closing: Feb 19 (governs) | ← Closing Feb 26"
+  expect task_note(limited([(:option, days_after(25, acceptance)), (:cap, :counted(:by, closing))]))
+    == "Fri Feb 26, 2027 | 25 days after Acceptance: Feb 26 (governs) | no later than Closing: Feb 26 | ← Acceptance Feb 1"
+}
+
+test "limits that fall in different years are shown with them" {
+  expect task_note(limited([(:option, :on(day("2027-02-05"))), (:cap, :on(day("2028-01-05")))]))
+    == "Fri Feb 5, 2027 | the written date: Feb 5, 2027 (governs) | no later than the written date: Jan 5, 2028"
+}
+
+test "a note says which limit has no date, and why" {
+  (from, reason, name) = each(
+    (3, `depends on "Funding", and the offer doesn't say when that is`, "Funding"),
+    (2, "in a circle: Task ← Task", "Task"),
+  )
+  expect task_note(limited([(:option, days_after(1, acceptance)), (:cap, days_after(1, from))]))
+    == "no date | {reason} | 1 day after Acceptance: Feb 2 | no later than 1 day after {name}: no date"
 }

@@ -81,29 +81,3 @@ pub data Offer {
     and events.all(event => event.rule.all_sources(from => from < events.size))
     and orders.all(order => order.earlier < events.size and order.later < events.size)
     and if last_day is some(event) { event < events.size } else { true }
-
-// The event, the one that it's counted from, and so on. A circle is followed once around.
-pub fn Offer.chain(self, event: EventId) -> List<EventId> {
-  claim result.first() == event
-  claim every at in 1..result.size { @source(result[at - 1]) == result[at] }
-  claim if result.last() is some(end) and @source(end) is some(from) { result.has(from) }
-
-  var links: List<EventId> = [event], seen = Set.of([event]), last = event
-  while @source(last) is some(from) and not seen.has(from) {
-    invariant links.last() == last
-    invariant every id: EventId {
-      if seen.has(id) { links.has(id) }
-    }
-
-    links.push(from)
-    seen.add(from)
-    last = from
-  }
-
-  links
-}
-
-// The event that this one is counted from.
-pub fn Offer.source(self, event: EventId) -> EventId? {
-  if @events.get(event)?.rule is some(:counted(_, from)) { from } else { none }
-}

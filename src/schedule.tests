@@ -1,5 +1,6 @@
 import ./helpers { day, days_after, days_before, limited, offer_with, winter_office }
 import ./offer { Rule }
+import ./timeline { Timeline }
 
 fn shown(rules: [Rule], tried: Day? = none) -> Text {
   dates = dates_of(offer_with(rules), winter_office(), Trial { today: day("2027-01-08"), tried })
@@ -14,7 +15,7 @@ test "a chain is followed in whatever order it's written, from each date as it w
 test "a circle has no dates, and nor does what depends on it" {
   rules = [Rule.today, days_after(4, 0), days_after(1, 3), days_before(1, 2), days_after(1, 3)]
   expect shown(rules) == "Jan 8, Jan 12, -, -, -"
-  expect offer_with(rules).chain(4) == [4, 3, 2]
+  expect Timeline(offer_with(rules), winter_office(), Trial { today: 0 }).chain(4) == [4, 3, 2]
   expect shown([:today, days_after(0, 1)]) == "Jan 8, -"
 }
 

@@ -3,13 +3,19 @@ import time
 import ./conflicts { Conflict, conflicts_of }
 import ./counting
 import ./days { Day }
-import ./limits { Ruling }
+import ./limits { Basis, Ruling }
 import ./offer { EventId, Offer, acceptance }
 import ./office { Office }
 import ./schedule { Trial, dates_of, last_day_to_accept, ruling_of }
 
 // Each list has an item for each of the offer's events.
-pub data Timeline { dates: List<Day?>, conflicts: List<List<Conflict>> }
+pub data Timeline {
+  dates: List<Day?>,
+  conflicts: List<List<Conflict>>,
+  // What each event's chain follows. Of several limits, it's the one that governs, or else the
+  // first that has no date.
+  followed: List<Basis?>,
+}
 
 pub fn Timeline.new(offer: Offer, office: Office, trial: Trial) -> Timeline {
   claim result.dates == dates_of(offer, office, trial)
@@ -39,8 +45,49 @@ pub fn Timeline.new(offer: Offer, office: Office, trial: Trial) -> Timeline {
     conflicts: List.filled_by(dates.size, event => {
       conflicts_of(offer, dates, event, accept_by, ruling_for(offer, office, dates, event))
     }),
+    followed: List.filled_by(dates.size, event => followed_basis(offer, office, dates, event)),
     dates,
   }
+}
+
+fn followed_basis(offer: Offer, office: Office, dates: [Day?], event: EventId) -> Basis? {
+  match offer.events[event].rule {
+    :on(day) => :on(day)
+    :counted(offset, from) => :counted(offset, from)
+    :limited(limits) => match ruling_of(offer, office, dates, limits) {
+      some(ruling) => limits.list[ruling.governing].basis
+      none => limits.list.first_where(
+        limit => schedule.day_of(offer, office, dates, limit.basis) is none
+      )?.basis
+    }
+    :today | :unnamed | :unclear(_) => none
+  }
+}
+
+// The event, the one that it's counted from, and so on. A circle is followed once around.
+pub fn Timeline.chain(self, event: EventId) -> List<EventId> {
+  claim result.first() == event
+  claim every at in 1..result.size { @source(result[at - 1]) == result[at] }
+  claim if result.last() is some(end) and @source(end) is some(from) { result.has(from) }
+
+  var links: List<EventId> = [event], seen = Set.of([event]), last = event
+  while @source(last) is some(from) and not seen.has(from) {
+    invariant links.last() == last
+    invariant every id: EventId {
+      if seen.has(id) { links.has(id) }
+    }
+
+    links.push(from)
+    seen.add(from)
+    last = from
+  }
+
+  links
+}
+
+// The event that this one is counted from.
+pub fn Timeline.source(self, event: EventId) -> EventId? {
+  if @followed.get(event) is some(some(:counted(_, from))) { from } else { none }
 }
 
 fn ruling_for(offer: Offer, office: Office, dates: [Day?], event: EventId) -> Ruling? {
@@ -55,8 +102,12 @@ fn ruling_for(offer: Offer, office: Office, dates: [Day?], event: EventId) -> Ru
 pub fn Timeline.years_without_holidays(self, offer: Offer, office: Office) -> List<Int> {
   var years = Set<Int>()
   for event, date in @dates {
-    if date is some(day) and offer.events[event].rule is :counted(offset, from) {
-      years.extend([year_of(day), year_of(@day_of(from))])
+    if date is none { continue }
+    rule = offer.events[event].rule
+    for basis in rule.bases() {
+      :counted(offset, from) = basis else continue
+      end = if rule is :limited(_) { schedule.day_of(offer, office, @dates, basis) } else { date }
+      years.extend([year_of(end else panic("each limit has a date")), year_of(@day_of(from))])
       if offset is :window(window)
           and counting.first_day(office, @day_of(from), window) is some(first) {
         years.add(year_of(first))

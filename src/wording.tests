@@ -197,7 +197,7 @@ test "a name that only resembles an event's doesn't refer to it" {
   )
   offer = read("Inspection is May 3, 2027. Repairs are due 2 days after {event}.").offer
   repairs = offer.events.find_where(found => found.name == "Repairs") else panic("no repairs")
-  expect offer.source(repairs) is some(from) and offer.events[from].rule is :unnamed
+  expect offer.events[repairs].rule is :counted(_, from) and offer.events[from].rule is :unnamed
 }
 
 test "closing is still closing when it's given another name" {
