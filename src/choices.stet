@@ -3,11 +3,18 @@ import ./acceptors
 import ./clauses { Clause, Joint, clauses_of, has_verb, means_done }
 import ./names { Name }
 import ./phrases
+import ./statements { Timing }
 import ./words { Span, Token, text_at }
 
 // Such a word may change the meaning of any timing in its sentence.
 pub fn says_whichever(sentence: [Token]) -> Bool {
   sentence.any(token => token.text == "whichever")
+}
+
+// Whether the event that ends this phrase is only the first of several.
+pub fn has_rival(sentence: [Token], timing: Timing, phrase: Span) -> Bool {
+  timing is :from_event(_, event)
+    and (more_events(sentence, phrase) is not none or has_second_acceptance(sentence, event))
 }
 
 // If other events are listed after this phrase, returns whether that's with "and" or with "or".
@@ -70,10 +77,10 @@ fn is_event(clause: Clause) -> Bool {
 }
 
 // As in "before the visit or pay damages", which would otherwise pass for an event's name.
-fn is_remedy(word: Str) -> Bool {
+pub fn is_remedy(word: Str) -> Bool {
   word is "pay" | "forfeit" | "cancel" | "terminate" | "waive" | "waived"
 }
 
-fn is_preposition(word: Str) -> Bool {
+pub fn is_preposition(word: Str) -> Bool {
   word is "after" | "before" | "at" | "on" | "upon" | "by" | "from" | "to" | "in" | "under" | "with"
 }

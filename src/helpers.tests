@@ -3,10 +3,12 @@ import ./counting { Period }
 import ./days { Day }
 import ./limits { Limit, Limits, Pick, Role }
 import ./margin { Note }
+import ./month
 import ./offer { Event, EventId, Offer, Order, Rule }
 import ./office { Office }
 import ./review
 import ./schedule { Trial }
+import ./wording
 
 pub fn day(written: Str) -> Day {
   (time.Date.parse(written) else panic("{written} isn't a date")).day_number()
@@ -72,4 +74,24 @@ pub fn shown_for(sentence: Str) -> Text {
 // Says which sentence it was, if it fails.
 pub fn expect_no_date(timing: Str) {
   expect "{timing}: {shown_for("Survey is due {timing}.")}" == "{timing}: no date"
+}
+
+// The notes of an offer, each as in "Survey: Mon Feb 8, 2027 | a problem | a detail". The office
+// has the sample's holidays, and today is January 8, 2027.
+pub fn full_notes(text: Str, tried: Str = "2027-02-01") -> List<Text> {
+  office = "holiday: 2027-01-18 King Day\nholiday: 2027-02-15 Presidents' Day"
+  review.of_offer(text, office, Trial { today: day("2027-01-08"), tried: day(tried) }).notes
+    .map(note => (["{note.title}: {note.value}"] + note.problems + note.details).join(" | "))
+}
+
+// Which days of the coming month fit, as in "Jan 8-Jan 12 fits, Jan 13-Feb 8 out_of_order".
+pub fn month_of(text: Str) -> Text {
+  today = day("2027-01-08")
+  verdicts = month.try_each_day(wording.read(text).offer, winter_office(), today)
+    .map(timeline => month.verdict_of(timeline))
+  lines = month.stretches(today, verdicts).map(stretch => {
+    "{days.brief(stretch.first)}-{days.brief(stretch.last)} {stretch.verdict.outcome().name}"
+  })
+
+  lines.join(", ")
 }

@@ -1,16 +1,4 @@
-import ./helpers { day, winter_office }
-import ./wording
-
-fn month_of(text: Str) -> Text {
-  today = day("2027-01-08")
-  verdicts = try_each_day(wording.read(text).offer, winter_office(), today)
-    .map(timeline => verdict_of(timeline))
-  lines = stretches(today, verdicts).map(stretch => {
-    "{days.brief(stretch.first)}-{days.brief(stretch.last)} {stretch.verdict.outcome().name}"
-  })
-
-  lines.join(", ")
-}
+import ./helpers { day, month_of }
 
 expect last_day(day("2027-01-31")) == day("2027-02-28")
 expect last_day(day("2027-12-15")) == day("2028-01-15")

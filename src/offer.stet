@@ -27,6 +27,8 @@ pub table Flaw   | explanation: Str {
   ruled_out      | "it rules out that day, and sets no deadline"
   more_than      | "\"more than\" rules out the day on which the count ends: write \"at least\""
   strict_lead    | "it rules out the day on which the count ends: write \"within\" or \"at least\""
+  unread_limit   | "one of its limits isn't a date, a period or a named event"
+  window_limit   | "one of its limits is a window, which can't be compared"
   two_deadlines  | "it's given two different deadlines"
 }
 

@@ -283,7 +283,7 @@ fn lead_start(tokens: [Token], leads: [Str]) -> Size? {
 
 // What can stand between a lead and its length, as in "within a period of five days" or "no earlier
 // than noon on the date that is five days".
-fn is_filler(word: Str) -> Bool {
+pub fn is_filler(word: Str) -> Bool {
   word is "the" | "a" | "last" | "final" | "period" | "of" | "on" | "date" | "that" | "which" | "is"
     or is_time_of_day(word)
 }

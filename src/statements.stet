@@ -8,9 +8,15 @@ import ./last_days
 import ./names { Name }
 import ./offer { Flaw }
 import ./phrases
+import ./several { Several }
 import ./words { Span, Token, text_at }
 
-pub type Timing = on(Day) | from_event(Offset, Name) | from_date(Offset, Day) | unclear(Flaw)
+pub type Timing =
+  | on(Day)
+  | from_event(Offset, Name)
+  | from_date(Offset, Day)
+  | limited(Several)
+  | unclear(Flaw)
 
 // What a statement's date is to acceptance.
 pub type Bearing = plain | last_day | accepted
@@ -31,12 +37,9 @@ pub fn statements_of(sentence: [Clause], tokens: [Token]) -> List<Statement> {
 
   // These words may change the meaning of any deadline in their sentence.
   is_choice = choices.says_whichever(tokens)
-  has_own_rule = any at in 0..tokens.size { is_about_counting(tokens, at) }
+  has_own_rule = says_how_to_count(tokens)
   for edit statement in found {
-    has_rival = statement.timing is :from_event(_, event)
-      and (choices.more_events(tokens, statement.span) is not none
-        or choices.has_second_acceptance(tokens, event))
-    if is_choice or has_rival {
+    if is_choice or choices.has_rival(tokens, statement.timing, statement.span) {
       statement.timing = :unclear(:choice)
     } else if has_own_rule and statement.timing is :from_event(..) | :from_date(..) {
       statement.timing = :unclear(:own_rule)
@@ -57,7 +60,7 @@ pub fn bearing_of(statement: Statement, tokens: [Token]) -> Bearing {
     :on(_) | :unclear(_) => false
     :from_event(:period(period), _) | :from_date(:period(period), _) => period.direction is :before
     // A day past the end of a window is already too late for the window's event.
-    :from_event(..) | :from_date(..) => return :plain
+    :from_event(..) | :from_date(..) | :limited(_) => return :plain
   }
 
   if last_days.is_last_day(tokens, statement.span, counts_back) { return :last_day }
@@ -86,6 +89,10 @@ fn left_open(timing: Timing) -> Timing {
       if period.direction is :before => :unclear(:unclear_span)
     else => timing
   }
+}
+
+pub fn says_how_to_count(tokens: [Token]) -> Bool {
+  any at in 0..tokens.size { is_about_counting(tokens, at) }
 }
 
 // The "business days" of a length are part of its token, so they aren't seen here.
@@ -196,7 +203,7 @@ fn with_terms(named: [Name], clause: Clause, deadline: Span) -> List<Name> {
 }
 
 // If a timing starts at this position, returns it with the number of tokens that it takes.
-fn timing_at(tokens: [Token], at: Size, is_window: Bool) -> (Timing, Size)? {
+pub fn timing_at(tokens: [Token], at: Size, is_window: Bool) -> (Timing, Size)? {
   match tokens[at].kind {
     :word | :mark => none
     :unclear_length(flaw) | :unclear_date(flaw) => (:unclear(flaw), 1)
@@ -246,7 +253,7 @@ fn counted_at(
 }
 
 // "The inspection is completed" is the inspection, but "the inspection is waived" is another event.
-fn event_at_start(tokens: [Token], ends_at_to: Bool = false) -> (Name, Size)? {
+pub fn event_at_start(tokens: [Token], ends_at_to: Bool = false) -> (Name, Size)? {
   (name, size) = try names.read(tokens, ends_at_to)
   state_at = match (text_at(tokens, size), text_at(tokens, size + 1)) {
     ("has" | "have", "been") => size + 2

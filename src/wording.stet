@@ -1,14 +1,15 @@
 // Turns an offer's wording into its events, and notes where each is mentioned.
-import ./clauses { clauses_of }
 import ./counting { DayKind, Offset, same_day }
 import ./days
 import ./definitions
+import ./limits { Limit, Limits }
 import ./names { Name }
 import ./offer { Event, EventId, Offer, Order, Rule, acceptance, closing }
-import ./phrases
-import ./relations { Relation, relations_of, vague_deadlines }
+import ./relations { Relation }
+import ./sayings
 import ./sentences { sentences_of }
-import ./statements { Statement, Timing, statements_of }
+import ./several { Several }
+import ./statements { Statement, Timing }
 import ./words { Span }
 
 // A phrase that gives an event its deadline, or that puts two events in order.
@@ -23,11 +24,10 @@ pub fn read(wording: Str) -> Reading {
   var defined_days = List<DayKind>(), statements = List<Statement>()
   for written in sentences_of(wording) {
     for unit in definitions.defined_days(written) { defined_days.push_unique(unit) }
-    tokens = phrases.join(written)
-    sentence = clauses_of(tokens)
-    statements += statements_of(sentence, tokens)
-    ties += relations_of(sentence, tokens)
-    vague += vague_deadlines(sentence)
+    said = sayings.of(written)
+    statements += said.statements
+    ties += said.relations
+    vague += said.vague
   }
 
   reader.is_accepted = statements.any(statement => statement.bearing is :accepted)
@@ -160,11 +160,25 @@ fn Reader.rule_for(edit self, timing: Timing) -> Rule {
   match timing {
     :on(day) => :on(day)
     :unclear(flaw) => :unclear(flaw)
+    :limited(worded) => :limited(@limits_for(worded))
     :from_event(offset, name) => :counted(offset, @id_of(name))
     :from_date(offset, day) => {
       :counted(offset, @add(Event { name: days.full(day), rule: :on(day), is_history: true }))
     }
   }
+}
+
+fn Reader.limits_for(edit self, worded: Several) -> Limits {
+  list = worded.parts.map(part => match @rule_for(part.timing) {
+    :on(day) => Limit { role: part.role, basis: :on(day) }
+    :counted(offset, from) => Limit {
+      role: part.role,
+      basis: :counted(worded.meaning(part.role, offset), from),
+    }
+    else => panic("limits that have a flaw were read as unclear")
+  })
+
+  Limits { list, pick: worded.pick, picks_event: worded.picks_event }
 }
 
 // An event is unnamed until some statement says when it is.

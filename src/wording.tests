@@ -231,7 +231,8 @@ test "an order can be stated in either direction" {
 }
 
 test "a deadline and an order can share a sentence" {
-  expect understood("Repairs are due 5 days after acceptance, but no later than closing.")
+  joint = each("and no later than", "but before", "but not after")
+  expect understood("Repairs are due 5 days after acceptance, {joint} closing.")
     == "Repairs: 5 days after Acceptance; Repairs <= Closing"
 }
 

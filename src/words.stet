@@ -32,6 +32,16 @@ pub fn after(tokens: [Token], phrase: Span) -> [Token] {
   tokens[tokens.partition_point(token => token.span.start < phrase.end)..]
 }
 
+pub fn Span.holds(self, offset: Size) -> Bool { @start <= offset < @end }
+
+// The tokens that aren't in any of the spans, which are in the order of the wording.
+pub fn without(tokens: [Token], spans: [Span]) -> List<Token> {
+  tokens.filter(token => {
+    next = spans.partition_point(span => span.end <= token.span.start)
+    not (spans.get(next) is some(span) and span.holds(token.span.start))
+  })
+}
+
 pub fn as_written(tokens: [Token]) -> Text { tokens.map(token => token.written).join(" ") }
 
 // A line break is a mark. Other white space is left out.

@@ -1,0 +1,119 @@
+import ./helpers { full_notes, margin_for, month_of, shown_for }
+
+const closes = "Closing is on February 26, 2027."
+const inspected = "{closes} Inspection is due ten days after acceptance."
+
+test "a cap shortens a deadline, and what's counted from it can land past closing" {
+  cap = each(
+    "no later than",
+    "not later than",
+    "in no event later than",
+    "in any event no later than",
+  )
+  text = "{inspected} Repairs are due 20 days after inspection, but {cap} closing. The final visit is three days after repairs."
+  expect full_notes(text)[2..] == [
+    "Repairs: Fri Feb 26, 2027 | 20 days after Inspection: Mar 3 | no later than Closing: Feb 26 (governs) | ← Closing Feb 26",
+    "Final visit: Mon Mar 1, 2027 | 3 days past Closing | 3 days after Repairs | ← Repairs Feb 26 ← Closing Feb 26",
+  ]
+}
+
+test "a cap can pull a task before the event that it's counted from" {
+  text = """
+    Closing is on February 19, 2027. Inspection is due 17 days after acceptance. Repairs are due five
+    days after inspection, but no later than three days before closing.
+    """
+  expect margin_for(text)[1..] == [
+    "Inspection: Thu Feb 18, 2027",
+    "Repairs: Tue Feb 16, 2027 | 2 days too early for Inspection",
+  ]
+}
+
+test "a floor at closing holds a task back, and writes it to follow closing" {
+  floor = each("not before", "no earlier than", "not earlier than", "no sooner than", "not until")
+  (count, date) = each((20, "Fri Feb 26"), (30, "Wed Mar 3"))
+  expect margin_for(
+    "{closes} Possession is {count} days after acceptance, but {floor} closing."
+  )[1..] == ["Possession: {date}, 2027"]
+}
+
+test "a floor that's later than the cap is out of order, and the cap gives the date" {
+  both = each(
+    "no earlier than February 17, 2027 and no later than 14 days before closing",
+    "no later than 14 days before closing, and not before February 17, 2027",
+    "not before February 17, 2027 {each("nor later than", "or after")} 14 days before closing",
+  )
+  text = "{closes} The survey is due ten days after acceptance, but {both}."
+  expect margin_for(text)[1..]
+    == ["Survey: Fri Feb 12, 2027 | its floor is 5 days later than its cap"]
+  expect month_of(text) == "Jan 8-Feb 8 out_of_order"
+}
+
+test "a cap finds its deadline wherever it stands after it" {
+  cap = "but no later than {each("closing", "noon on the day of closing", "the close of business on February 26, 2027")}"
+  for words in [
+    "Repairs are due 20 days after inspection *.",
+    "Repairs are due 20 days after inspection (*).",
+    "Repairs are due 20 days after inspection at Seller's cost, *.",
+    "Repairs are due 20 days after inspection, weather permitting, *.",
+    "Repairs are due 20 days after inspection if Buyer asks for them, *.",
+    "Repairs are due 20 days after inspection, or on such other date as the parties agree, *.",
+    "Within 20 days after inspection, *, Seller shall make repairs.",
+    "Within 20 days after inspection, Seller shall make repairs, *.",
+    "Seller has 20 days after inspection to make repairs, *.",
+    "Seller has 20 days after inspection, *, to make repairs.",
+    `Work is due 20 days after inspection, * (the "Repairs").`,
+  ] {
+    sentence = words.replace("*", cap)
+    expect (sentence, margin_for("{inspected} {sentence}")[2..])
+      == (sentence, ["Repairs: Fri Feb 26, 2027"])
+  }
+}
+
+test "a cap on another task, in another sentence or on the time of day leaves a deadline alone" {
+  rest = each(
+    ", and Seller shall remove the shed, but no later than closing",
+    ". Repairs must be done no later than closing",
+    ". Repairs may be put off, but no later than closing",
+    ", but no later than 5:00 p.m. on that day",
+  )
+  expect margin_for("{inspected} Repairs are due 20 days after inspection{rest}.")[2]
+    .starts_with("Repairs: Wed Mar 3, 2027 | 5 days past Closing")
+}
+
+test "a cap or a floor that has no date leaves its task none" {
+  bound = each("no later than", "no earlier than", "not before")
+  for limit in [
+    "funding",
+    "two days after funding",
+    "February 30, 2027",
+    "March 3",
+    "48 hours before closing",
+    "about March 3, 2027",
+    "the Friday before closing",
+    "Seller is ready",
+    "closing or funding",
+    "closing and funding",
+    "within five days before closing",
+    "two days after the survey",
+    "five days before closing, excluding weekends",
+    "more than five days before closing",
+    "",
+  ] {
+    sentence = "The survey is due on February 5, 2027, but {bound} {limit}."
+    expect "{sentence} {shown_for(sentence)}" == "{sentence} no date"
+  }
+}
+
+test "a window can't have a cap" {
+  text = "{closes} The walk-through is within five days before closing, but no later than February 24, 2027."
+  expect margin_for(text)[1..]
+    == ["Walk-through: no date | one of its limits is a window, which can't be compared"]
+}
+
+test "a floor that's counted back is never moved to a day that it forbids" {
+  floor = each("no earlier than", "not before")
+  (count, conventions, date) =
+    each((4, "", "Mon Feb 22"), (5, "", "Sun Feb 21"), (5, "closed day before: next", "Mon Feb 22"))
+  text = "{closes} The visit is ten days after acceptance, but {floor} {count} days before closing."
+  expect margin_for(text, conventions)[1..] == ["Visit: {date}, 2027"]
+}
