@@ -42,15 +42,23 @@ pub fn closing_marks(opener: Str, rest: [Token]) -> Size {
 
 // If the tokens start with a joining word and a cap or a floor, returns that and their number.
 fn part_after(tokens: [Token], is_first: Bool) -> (Part, Size)? {
+  (role, start, end) = try lead_after(tokens, is_first)
+  (timing, size) = try limit_at_start(tokens[end..], is_led: end > start)
+  (Part { role, timing, span: tokens[start].span.through(tokens[end + size - 1].span) }, end + size)
+}
+
+// The same for just the words that lead it, with where they start and end.
+fn lead_after(tokens: [Token], is_first: Bool) -> (Role, Size, Size)? {
   joint_at = if text_at(tokens, 0) == "," { 1 } else { 0 }
   joint = text_at(tokens, joint_at)
   if joint is not "but" | "and" | "or" | "nor" { return none }
-  at = past_emphasis(tokens, joint_at + 1)
-  (role, size) = try role_at_start(tokens[at..], is_denied: not is_first and joint is "or" | "nor")
-  rest = tokens[at + size..]
-  (timing, taken) = try limit_at_start(rest, is_led: size > 0)
-  end = at + size + taken
-  (Part { role, timing, span: tokens[at].span.through(tokens[end - 1].span) }, end)
+  start = past_emphasis(tokens, joint_at + 1)
+
+  // The "no" of "no later than closing or before the visit" may not cover "before".
+  is_denied =
+    not is_first and (joint == "nor" or joint == "or" and text_at(tokens, start) == "after")
+  (role, size) = try role_at_start(tokens[start..], is_denied)
+  (role, start, start + size)
 }
 
 // Passes over "in any event".
@@ -92,11 +100,8 @@ fn limit_at_start(tokens: [Token], is_led: Bool) -> (Timing, Size)? {
   if is_only_a_time(words) { return none }
   if not is_led and words[0].kind is :window(count, unit) { words[0].kind = :length(count, unit) }
   item = items.read(words) else return (:unclear(:unread_limit), words.size)
-  rest = tokens[item.size..]
-  is_followed_by_bound =
-    role_at_start(rest.last_items(max(rest.size - 1, 0)), is_denied: true) is not none
-  has_rival =
-    not is_followed_by_bound and choices.has_rival(tokens, item.timing, tokens[item.size - 1].span)
+  has_rival = lead_after(tokens[item.size..], is_first: false) is none
+    and choices.has_rival(tokens, item.timing, tokens[item.size - 1].span)
   (if has_rival { :unclear(:choice) } else { item.timing }, item.size)
 }
 

@@ -117,3 +117,44 @@ test "a floor that's counted back is never moved to a day that it forbids" {
   text = "{closes} The visit is ten days after acceptance, but {floor} {count} days before closing."
   expect margin_for(text, conventions)[1..] == ["Visit: {date}, 2027"]
 }
+
+test "an event's own day can have a cap or a floor" {
+  (words, expected) = each(
+    ("at closing, but no later than March 1, 2027", "Fri Feb 26, 2027"),
+    (
+      "at closing, but no later than February 24, 2027",
+      "Wed Feb 24, 2027 | 2 days too early for Closing",
+    ),
+    ("at closing, but not before March 1, 2027", "Mon Mar 1, 2027"),
+    ("by closing, but no later than February 24, 2027", "Wed Feb 24, 2027"),
+    ("by closing, but no later than inspection", "Thu Feb 11, 2027"),
+    ("upon inspection, but not before closing", "Fri Feb 26, 2027"),
+    (
+      "at funding, but no later than {each("closing", "March 1, 2027")}",
+      `no date | depends on "Funding", and the offer doesn't say when that is`,
+    ),
+  )
+  expect margin_for("{inspected} The keys and the deed are due {words}.")[2..]
+    == ["Keys: {expected}", "Deed: {expected}"]
+}
+
+test "a place or a party isn't an event with a cap" {
+  words = each("at the title company", "by Seller", "by a licensed contractor", "at Seller's cost")
+  cap = each("closing", "February 26, 2027")
+  expect shown_for("The work shall be done {words}, but no later than {cap}.") == "Fri Feb 26, 2027"
+}
+
+test "by an event with a cap states two orders, for a task that has another deadline" {
+  text = "{inspected} Repairs are due by inspection, but no later than closing. Repairs are due on February 17, 2027."
+  expect margin_for(text)[2..] == [
+    "Repairs, then Inspection: out of order",
+    "Repairs, then Closing: in order",
+    "Repairs: Wed Feb 17, 2027 | 6 days too late for Inspection",
+  ]
+}
+
+test "or before doesn't make a floor of what follows a cap" {
+  expect shown_for(
+    "The survey is on February 5, 2027, but no later than closing or before inspection."
+  ) == "no date"
+}

@@ -3,9 +3,11 @@
 // event.
 import ./choices
 import ./clauses { Clause, has_verb, means_done, subjects }
+import ./counting { Offset, same_day }
 import ./names { Name }
 import ./phrases
 import ./stances { Stance, fronted_words, stance_of }
+import ./statements { Statement, Timing }
 import ./words { Span, Token, text_at }
 
 pub type Side = same_day | by | before | after
@@ -19,6 +21,29 @@ pub data Relation {
   is_direct: Bool,
   // It's one of several ways to time the subject, as in "at inspection or closing".
   is_choice: Bool,
+  // The whole deadline, if this is the first of several limits.
+  limited: Statement? = none,
+}
+
+// The deadline that it gives, if it gives one.
+pub fn Relation.deadline(self) -> Statement {
+  offset: Offset = if @side is :by { :by } else { :period(same_day) }
+  timing: Timing = if @is_choice { :unclear(:choice) } else { :from_event(offset, @other) }
+  @limited else Statement { subjects: [@subject], timing, span: @span }
+}
+
+// The orders that it may state, if it gives no deadline. A cap or a floor is one, but no choice is.
+pub fn Relation.orders(self) -> List<Relation> {
+  some(:limited(limits)) = @limited?.timing else return [self]
+  limits.parts.filter_map(part => {
+    :from_event(_, other) = part.timing else return none
+    order = Relation { ..self, other, span: part.span, limited: none }
+    match part.role {
+      :option => Relation { ..order, is_choice: limits.is_choice() }
+      :floor => Relation { ..order, side: :after, is_direct: true }
+      :cap => Relation { ..order, side: :by, is_direct: true }
+    }
+  })
 }
 
 // `tokens` is the whole sentence, with the asides that its clauses leave out.

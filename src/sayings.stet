@@ -2,11 +2,12 @@
 // only the first, and the others are then added to it.
 import ./bounds { Bounds }
 import ./clauses { Clause, clauses_of, has_verb, subjects }
+import ./items
 import ./names { Name }
 import ./phrases
 import ./relations { Relation, relations_of, vague_deadlines }
-import ./several { Part }
-import ./statements { Statement, says_how_to_count, statements_of }
+import ./several { Part, Several }
+import ./statements { Statement, bearing_of, says_how_to_count, statements_of }
 import ./words { Span, Token }
 
 pub data Sayings {
@@ -33,6 +34,8 @@ type Draft {
   clauses: List<Clause>,
   statements: List<Statement>,
   relations: List<Relation>,
+  // The phrases such as "at closing" that have been made statements, to take more limits.
+  promoted: List<Relation> = [],
 }
 
 fn Draft.new(take tokens: List<Token>) -> Draft {
@@ -47,11 +50,43 @@ fn Draft.new(take tokens: List<Token>) -> Draft {
 
 // Returns false if no deadline of the same task comes before them.
 fn Draft.add_bounds(edit self, found: Bounds) -> Bool {
-  at = @statements.find_last_where(statement => statement.span.start < found.span.start)
-    else return false
-  if not @is_one_task(@statements[at], found.span) { return false }
+  start = found.span.start
+  at = match @statements.find_last_where(statement => statement.span.start < start) {
+    some(last) if @is_one_task(@statements[last], found.span) => last
+    else => {
+      tie = @relations.last_where(relation => relation.span.start < start and is_own_day(relation))
+        else return false
+      if not @is_one_task(@deadline_at(tie.span), found.span) { return false }
+      @promote(tie.span)
+    }
+  }
+
   add_parts(edit @statements[at], found.parts)
   true
+}
+
+// "By John Smith" isn't a day in "acceptance by John Smith".
+fn is_own_day(relation: Relation) -> Bool {
+  relation.side is :same_day | :by
+    and items.could_be_event(relation.other)
+    and not relation.subject.span.holds(relation.other.span.start)
+}
+
+// The deadline that a phrase such as "at closing" gives to all its subjects.
+fn Draft.deadline_at(self, phrase: Span) -> Statement {
+  ties = @relations.filter(relation => relation.span == phrase)
+  var deadline = Statement { ..ties[0].deadline(), subjects: ties.map(tie => tie.subject) }
+  deadline.bearing = bearing_of(deadline, @tokens)
+  deadline
+}
+
+// Makes that phrase a statement, and returns its position among them.
+fn Draft.promote(edit self, phrase: Span) -> Size {
+  at = @statements.partition_point(statement => statement.span.start < phrase.start)
+  @statements.insert(at, @deadline_at(phrase))
+  @promoted += @relations.filter(relation => relation.span == phrase)
+  @relations.retain(relation => relation.span != phrase)
+  at
 }
 
 // Whether no clause between a deadline and a later phrase turns to another task.
@@ -79,16 +114,37 @@ fn add_parts(edit statement: Statement, parts: [Part]) {
 
 // `whole` is the sentence with all its limits.
 fn Draft.finish(take self, whole: [Token]) -> Sayings {
-  var found = take @statements
-  for edit statement in found {
-    :limited(limits) = statement.timing else continue
+  has_own_rule = says_how_to_count(whole)
+  var said = Sayings { statements: [], relations: @relations, vague: vague_deadlines(@clauses) }
+  for statement in @statements {
+    :limited(limits) = statement.timing else {
+      said.statements.push(statement)
+      continue
+    }
+
+    counts = limits.parts.any(part => several.is_period(part.timing))
+    ties = @promoted.filter(tie => tie.span.start == statement.span.start)
     if limits.flaw() is some(flaw) {
-      statement.timing = :unclear(flaw)
-    } else if limits.parts.any(part => several.is_period(part.timing))
-        and says_how_to_count(whole) {
-      statement.timing = :unclear(:own_rule)
+      said.statements.push(Statement { ..statement, timing: :unclear(flaw) })
+    } else if counts and has_own_rule {
+      said.statements.push(Statement { ..statement, timing: :unclear(:own_rule) })
+    } else if ties.first() is some(first) and is_only_a_tie(first, statement, limits) {
+      said.relations += ties.map(tie => Relation {
+        ..tie,
+        limited: Statement { ..statement, subjects: [tie.subject] },
+      })
+    } else {
+      said.statements.push(statement)
     }
   }
 
-  Sayings { statements: found, relations: take @relations, vague: vague_deadlines(@clauses) }
+  said
+}
+
+// As "due by closing" does, "due by funding or closing, whichever is earlier" only dates a task
+// that has no other deadline.
+fn is_only_a_tie(first: Relation, deadline: Statement, limits: Several) -> Bool {
+  (first.side is :by or not first.is_direct)
+    and deadline.bearing is not :last_day
+    and limits.parts[1..].all(part => part.timing is :from_event(:by, _))
 }

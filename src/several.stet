@@ -55,5 +55,5 @@ pub fn Several.meaning(self, role: Role, offset: Offset) -> Offset {
 
 // Whether it's a period, and not a written date or an event's own day.
 pub fn is_period(timing: Timing) -> Bool {
-  (timing is :from_event(offset, _) | :from_date(offset, _)) and offset is not :by
+  (timing is :from_event(:period(period), _) | :from_date(:period(period), _)) and period.count > 0
 }

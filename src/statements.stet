@@ -59,6 +59,7 @@ pub fn bearing_of(statement: Statement, tokens: [Token]) -> Bearing {
   counts_back = match statement.timing {
     :on(_) | :unclear(_) => false
     :from_event(:period(period), _) | :from_date(:period(period), _) => period.direction is :before
+    :from_event(:by, _) => return :last_day
     // A day past the end of a window is already too late for the window's event.
     :from_event(..) | :from_date(..) | :limited(_) => return :plain
   }

@@ -1,5 +1,5 @@
 // Turns an offer's wording into its events, and notes where each is mentioned.
-import ./counting { DayKind, Offset, same_day }
+import ./counting { DayKind, same_day }
 import ./days
 import ./definitions
 import ./limits { Limit, Limits }
@@ -114,36 +114,34 @@ fn Reader.add_relations(edit self, take ties: List<Relation>) {
   loop {
     count = waiting.size
     for relation in replace(edit waiting, []) {
-      if @gives_deadline(relation) { @add_same_day(relation) } else { waiting.push(relation) }
+      if @gives_deadline(relation) {
+        @add_deadline(relation.deadline())
+      } else {
+        waiting.push(relation)
+      }
     }
 
     if waiting.size == count { break }
   }
 
   for relation in waiting {
-    if relation.is_direct and @knows(relation.subject) { @add_order(relation) }
+    for order in relation.orders() {
+      if order.is_direct and @knows(order.subject) { @add_order(order) }
+    }
   }
 }
 
 fn Reader.gives_deadline(self, relation: Relation) -> Bool {
+  if relation.limited is not none { return not @has_rule(relation.subject) }
   if relation.side is :before | :after or not @knows(relation.other) { return false }
   if @knows(relation.subject) { return relation.is_direct and relation.side is :same_day }
   relation.is_direct or relation.other.is_landmark()
 }
 
-fn Reader.knows(self, name: Name) -> Bool {
-  name.is_landmark() or @ids.get(name.key) is some(id) and @events[id].rule is not :unnamed
-}
+fn Reader.knows(self, name: Name) -> Bool { name.is_landmark() or @has_rule(name) }
 
-fn Reader.add_same_day(edit self, relation: Relation) {
-  offset: Offset = if relation.side is :by { :by } else { :period(same_day) }
-  timing: Timing = if relation.is_choice {
-    :unclear(:choice)
-  } else {
-    :from_event(offset, relation.other)
-  }
-
-  @add_deadline(Statement { subjects: [relation.subject], timing, span: relation.span })
+fn Reader.has_rule(self, name: Name) -> Bool {
+  @ids.get(name.key) is some(id) and @events[id].rule is not :unnamed
 }
 
 // An order with an unknown event is kept, so that the margin can say that it wasn't checked.
