@@ -50,11 +50,13 @@ fn is_lead(token: Token) -> Bool {
     or word is "within" | "least" | "close" | "business" | "end" | "day"
 }
 
-// An event that the offer never dates looks just like "at the title company" or "by check".
+// An event that the offer never dates looks just like "at the title company", "by check" or the end
+// of "or this offer is void".
 pub fn could_be_event(name: Name) -> Bool {
   text = name.text.lower_ascii()
   head = text.words().list().split_where(word => word is "of" | "to" | "for")[0]
   not name.is_party()
+    and not text.words().any(word => word is "is" | "are" | "was" | "were" | "been")
     and not head.any(word => word is "other" | "another" or word.starts_with("agreed"))
     and not (head.first() is some(first) and choices.is_remedy(first))
     and not (head.last() is some(last) and names_no_event(last))

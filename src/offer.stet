@@ -21,7 +21,10 @@ pub table Flaw   | explanation: Str {
   unclear_date   | "its date needs a month's name and a year"
   open_ended     | "it doesn't say on or by one day"
   unclear_span   | "it could mean one day or a span: write \"within\" or \"at least\""
-  choice         | "it's a choice between dates"
+  choice         | "it's a choice that doesn't say which to pick, the earlier or the later"
+  other_pick     | "a choice has to be of the earlier or the later of dates, periods or events"
+  two_readings   | "it has two readings, as the period may run from either event: write \"or at\" for an event's own day"
+  nested_choice  | "one of its limits is another choice"
   own_rule       | "its sentence has a counting rule of its own"
   forbidden      | "it forbids something on those days, and sets no deadline"
   ruled_out      | "it rules out that day, and sets no deadline"

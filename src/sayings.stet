@@ -5,6 +5,7 @@ import ./clauses { Clause, clauses_of, has_verb, subjects }
 import ./items
 import ./names { Name }
 import ./phrases
+import ./picks { Choice }
 import ./relations { Relation, relations_of, vague_deadlines }
 import ./several { Part, Several }
 import ./statements { Statement, bearing_of, says_how_to_count, statements_of }
@@ -18,15 +19,32 @@ pub data Sayings {
 
 pub fn of(written: [Token]) -> Sayings {
   whole = phrases.join(written)
-  var all_bounds = bounds.find(whole)
+  var all_choices = picks.find(whole), unbound = Set<Span>()
   loop {
-    var draft = Draft(words.without(whole, all_bounds.map(found => found.span)))
-    count = all_bounds.size
-    all_bounds.retain(found => draft.add_bounds(found))
+    tokens = picks.reduced(whole, all_choices)
+    var all_bounds = bounds.find(tokens).filter(found => not unbound.has(found.span))
+    var draft = Draft(words.without(tokens, all_bounds.map(found => found.span)))
+    counts = (all_choices.size, unbound.size)
+    all_choices.retain(choice => nests_in(edit all_bounds, choice) or draft.add_choice(choice))
+    for found in all_bounds {
+      if not draft.add_bounds(found) { unbound.add(found.span) }
+    }
 
     // Words that had no deadline to limit are put back, to be read by themselves.
-    if all_bounds.size == count { return draft.finish(whole) }
+    if (all_choices.size, unbound.size) == counts { return draft.finish(whole) }
   }
+}
+
+// If the choice is a cap or a floor, gives that a flaw and returns true.
+fn nests_in(edit all_bounds: List<Bounds>, choice: Choice) -> Bool {
+  edit outer =
+    all_bounds.first_where(found => found.span.holds(choice.first.end - 1)) else return false
+  outer.parts[0].timing = match choice.others[0].timing {
+    :unclear(flaw) => :unclear(flaw)
+    else => :unclear(:nested_choice)
+  }
+
+  true
 }
 
 type Draft {
@@ -48,6 +66,24 @@ fn Draft.new(take tokens: List<Token>) -> Draft {
   }
 }
 
+// Returns false if its first option isn't a deadline.
+fn Draft.add_choice(edit self, choice: Choice) -> Bool {
+  at = @statements.find_where(statement => choice.first.holds(statement.span.start)) else {
+    tie = @relations.last_where(
+      relation => choice.first.holds(relation.span.start) and is_own_day(relation)
+    ) else return false
+    @promote(tie.span)
+  }
+
+  edit statement = @statements[at]
+  add_parts(
+    edit statement,
+    Several { ..several.of(statement.timing, statement.span), pick: choice.pick },
+    choice.others,
+  )
+  true
+}
+
 // Returns false if no deadline of the same task comes before them.
 fn Draft.add_bounds(edit self, found: Bounds) -> Bool {
   start = found.span.start
@@ -61,7 +97,8 @@ fn Draft.add_bounds(edit self, found: Bounds) -> Bool {
     }
   }
 
-  add_parts(edit @statements[at], found.parts)
+  edit statement = @statements[at]
+  add_parts(edit statement, several.of(statement.timing, statement.span), found.parts)
   true
 }
 
@@ -105,8 +142,7 @@ fn Draft.is_one_task(self, deadline: Statement, phrase: Span) -> Bool {
   true
 }
 
-fn add_parts(edit statement: Statement, parts: [Part]) {
-  var limits = several.of(statement.timing, statement.span)
+fn add_parts(edit statement: Statement, take limits: Several, parts: [Part]) {
   limits.parts.extend(parts)
   statement.timing = :limited(limits)
   statement.span = statement.span.through(parts[parts.size - 1].span)

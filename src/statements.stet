@@ -39,7 +39,9 @@ pub fn statements_of(sentence: [Clause], tokens: [Token]) -> List<Statement> {
   is_choice = choices.says_whichever(tokens)
   has_own_rule = says_how_to_count(tokens)
   for edit statement in found {
-    if is_choice or choices.has_rival(tokens, statement.timing, statement.span) {
+    if is_choice {
+      statement.timing = :unclear(:other_pick)
+    } else if choices.has_rival(tokens, statement.timing, statement.span) {
       statement.timing = :unclear(:choice)
     } else if has_own_rule and statement.timing is :from_event(..) | :from_date(..) {
       statement.timing = :unclear(:own_rule)

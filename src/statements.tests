@@ -5,7 +5,7 @@ import ./schedule { Trial }
 
 test "a choice of events gets no date" {
   timing = each(
-    "at inspection or closing, whichever is later",
+    "at inspection or closing",
     "two days after inspection or receipt of the report from Seller",
   )
   expect shown_for("Survey is due {timing}.") == "no date"

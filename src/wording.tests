@@ -158,9 +158,9 @@ test "wording that could mean two things isn't guessed at" {
     ("about ten days after acceptance", "open_ended"),
     ("five days after inspection or appraisal", "choice"),
     ("five days after inspection and appraisal are complete", "choice"),
-    ("five days after the later of inspection and appraisal", "choice"),
-    ("five days after the earlier of inspection and appraisal", "choice"),
-    ("five days after acceptance, whichever is first", "choice"),
+    ("five days after the later of inspection and appraisal", "other_pick"),
+    ("five days after the earlier of inspection and appraisal", "other_pick"),
+    ("five days after acceptance, whichever is first", "other_pick"),
     ("five days after acceptance, holidays aside", "own_rule"),
     ("five days after acceptance, counting that day", "own_rule"),
     ("five days after acceptance, excluding weekends", "own_rule"),
@@ -178,7 +178,7 @@ test "wording that could mean two things isn't guessed at" {
 test "an event may be given the same deadline twice, but not two different ones" {
   expect understood("Survey is 2 days after acceptance. The survey is two days after acceptance.")
     == "Survey: 2 days after Acceptance; Survey: 2 days after Acceptance"
-  rest = each(". Survey is on May 3, 2027", " or 5 days before closing", " plus two days")
+  rest = each(". Survey is on May 3, 2027", " and 5 days before closing", " plus two days")
   expect understood("Survey is 2 days after acceptance{rest}.")
     == "Survey: two_deadlines; Survey: two_deadlines"
 }

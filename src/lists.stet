@@ -1,0 +1,121 @@
+// Reads a list of limits, as in "A, B or C, whichever is earliest", without judging what it means.
+import ./choices
+import ./clauses { Joint, has_verb }
+import ./items
+import ./limits { Pick }
+import ./names
+import ./phrases
+import ./statements { Timing }
+import ./words { Span, Token, text_at }
+
+pub data Entry {
+  joint: Joint,
+  follows_comma: Bool,
+  timing: Timing,
+  span: Span,
+  // It isn't led by a word such as "at", so it could be counted from by an earlier period.
+  is_bare: Bool,
+  // Words such as "at the office" follow it, which the next entry could belong to.
+  has_tail: Bool,
+}
+
+// `end` is the position after the list.
+pub data Listing {
+  entries: List<Entry> = [],
+  // What a "whichever" after it picks.
+  closing: Pick? = none,
+  is_nested: Bool = false,
+  end: Size,
+}
+
+// Reads as many limits as are listed from this position on.
+pub fn read(tokens: [Token], start: Size) -> Listing {
+  var list = Listing { end: start }, joint = Joint.start, follows_comma = false, at = start
+  while items.read(tokens[at..]) is some(item) {
+    end = at + item.size
+    tail = items.phrase_at_start(tokens[end..])
+    is_bare = not items.leads_to_day(tokens[at].text)
+    is_in_tail = list.entries.last()?.has_tail == true and item.timing is :from_event(:by, _)
+    if is_in_tail or not is_remark(tail) { break }
+
+    span = tokens[at].span.through(tokens[end - 1].span)
+    has_tail = not tail.is_empty() and not only_says_who(tail)
+    list.entries.push(Entry { joint, follows_comma, timing: item.timing, span, is_bare, has_tail })
+    list.end = end + tail.size
+    if list.closing is not none { list.is_nested = true }
+    if closing_at(tokens[list.end..]) is some((pick, size)) {
+      (list.closing, list.end) = (pick, list.end + size)
+    }
+
+    (joint, follows_comma, at) = joint_at(tokens, list.end) else break
+    if not list.goes_on(joint, follows_comma) { break }
+  }
+
+  list
+}
+
+pub fn Listing.conjunctions(self) -> List<Entry> {
+  @entries.filter(entry => entry.joint is :and_also | :or_else)
+}
+
+// A comma after the last item, or ", and" after the first, starts another clause.
+fn Listing.goes_on(self, joint: Joint, follows_comma: Bool) -> Bool {
+  last = @entries[@entries.size - 1].joint
+  match joint {
+    :or_else => true
+    _ if @closing is not none => false
+    :and_also => not follows_comma or last is :comma
+    else => last is :start | :comma
+  }
+}
+
+// What joins two entries, whether it has a comma, and the position after it.
+fn joint_at(tokens: [Token], at: Size) -> (Joint, Bool, Size)? {
+  has_comma = text_at(tokens, at) is "," | ";"
+  next = if has_comma { at + 1 } else { at }
+  match text_at(tokens, next) {
+    "or" => (:or_else, has_comma, next + 1)
+    "and" | "&" => (:and_also, has_comma, next + 1)
+    else => if has_comma { (:comma, true, next) } else { none }
+  }
+}
+
+// Whether the words after a limit say nothing more of when, as "from Seller" doesn't.
+fn is_remark(tail: [Token]) -> Bool {
+  first = tail.first() else return true
+  choices.is_preposition(first.text) and not has_verb(tail) and every at, token in tail {
+    not phrases.is_timing(token)
+      and token.text[..] is not "before" | "after"
+      and not (items.leads_to_day(token.text) and items.read(tail[at..]) is not none)
+  }
+}
+
+fn only_says_who(tail: [Token]) -> Bool {
+  tail[0].text[..] is "by" | "from"
+    and names.read(tail[1..]) is some((name, size))
+    and name.is_party()
+    and size + 1 == tail.size
+}
+
+// If the tokens start as ", whichever comes first" does, returns what it picks and their number.
+fn closing_at(tokens: [Token]) -> (Pick, Size)? {
+  start = if text_at(tokens, 0) is "," | "(" { 1 } else { 0 }
+  if not (try tokens.get(start)).written.equals_no_case_ascii("whichever") { return none }
+  words = items.phrase_at_start(tokens[start + 1..])
+  [word] = words.filter(token => not only_links(token.text)) else return none
+  end = start + 1 + words.size
+  is_bracketed = text_at(tokens, 0) == "(" and text_at(tokens, end) == ")"
+  (try pick_of(word.text), if is_bracketed { end + 1 } else { end })
+}
+
+fn only_links(word: Str) -> Bool {
+  word is "date" | "day" | "event" | "is" | "comes" | "occurs" | "shall" | "be" | "occur" | "the"
+}
+
+fn pick_of(word: Str) -> Pick? {
+  match word {
+    "earlier" | "earliest" | "sooner" | "soonest" | "first" => :earlier
+    "later" | "latest" | "last" => :later
+    else => none
+  }
+}

@@ -1,0 +1,161 @@
+import ./helpers { expect_no_date, full_notes, margin_for, month_of, shown_for }
+import ./offer
+
+const closes = "Closing is on February 26, 2027."
+const inspected = "{closes} Inspection is due ten days after acceptance."
+
+const loan = """
+  {closes} Loan approval is due 25 days after acceptance or 7 days before closing, whichever is earlier.
+  The appraisal is due three days before loan approval.
+  """
+
+test "a choice has one note, and its chain follows the limit that governs" {
+  expect full_notes(loan)[1..] == [
+    "Loan approval: Fri Feb 19, 2027 | the earlier of | 25 days after Acceptance: Feb 26 | 7 days before Closing: Feb 19 (governs) | ← Closing Feb 26",
+    "Appraisal: Tue Feb 16, 2027 | 3 days before Loan approval | ← Loan approval Feb 19 ← Closing Feb 26",
+  ]
+  expect full_notes(loan, "2027-01-11")[1..] == [
+    "Loan approval: Fri Feb 5, 2027 | the earlier of | 25 days after Acceptance: Feb 5 (governs) | 7 days before Closing: Feb 19 | ← Acceptance Jan 11",
+    "Appraisal: Tue Feb 2, 2027 | 3 days before Loan approval | ← Loan approval Feb 5 ← Acceptance Jan 11",
+  ]
+}
+
+test "the calendar picks afresh for each day" {
+  expect month_of(loan) == "Jan 8-Feb 8 fits"
+  expect month_of(loan.replace("earlier", "later"))
+    == "Jan 8-Feb 1 fits, Feb 2-Feb 6 past_closing, Feb 7-Feb 8 past_closing"
+}
+
+test "whichever picks the earlier or the later, in any of its wordings" {
+  (words, date) = each(
+    (
+      each("is earlier", "is sooner", "comes first", "occurs first", "date is the earlier"),
+      "Fri Feb 5, 2027",
+    ),
+    (each("is later", "comes last", "occurs last", "is latest"), "Fri Feb 26, 2027"),
+  )
+  for options in [
+    "on February 5, 2027 or at closing",
+    "at closing or February 5, 2027",
+    "by closing or four days after acceptance",
+    "within four days of acceptance by Seller, or on February 26, 2027",
+    "on February 5, 2027, one day after inspection, or closing",
+    "at inspection or at closing or no later than noon on February 5, 2027",
+  ] {
+    for pattern in [
+      "The survey is due *, #.",
+      "*, #, Seller shall deliver the survey.",
+      "Survey: * (#).",
+    ] {
+      sentence = pattern.replace("*", options).replace("#", "whichever {words}")
+      expect "{sentence} {margin_for("{inspected} {sentence}")[2..].join("; ")}"
+        == "{sentence} Survey: {date}"
+    }
+  }
+}
+
+test "a limit that loses a choice causes no conflict" {
+  text = """
+    Closing is on February 19, 2027. Inspection is due 17 days after acceptance. Repairs are due five
+    days after inspection or three days before closing, whichever is earlier.
+    """
+  expect margin_for(text)[1..] == ["Inspection: Thu Feb 18, 2027", "Repairs: Tue Feb 16, 2027"]
+}
+
+test "an event's own day is by it in a choice of the earlier, and on or after it in one of the later" {
+  (pick, other, problem) =
+    each(("earlier", "March 1", " | 3 days past Closing"), ("later", "February 5", ""))
+  text = "{closes} Funding is due {each("at", "by")} closing or {other}, 2027, whichever is {pick}. Keys are due 3 days after funding."
+  expect margin_for(text)[1..] == ["Funding: Fri Feb 26, 2027", "Keys: Mon Mar 1, 2027{problem}"]
+}
+
+test "the margin says why a task with several limits has no date" {
+  text = """
+    {inspected} The survey is due on February 5, 2027 or ten days after funding, whichever is earlier.
+    Repairs are due five days after inspection or closing, whichever is earlier. The walk-through is
+    within five days before closing, but no later than February 24, 2027. The deposit is due on
+    February 3, 2027 or two days after the appraisal, whichever is earlier. The appraisal is due 20 days
+    after the deposit.
+    """
+  expect margin_for(text) == [
+    "Closing: Fri Feb 26, 2027",
+    "Inspection: Thu Feb 11, 2027",
+    `Survey: no date | depends on "Funding", and the offer doesn't say when that is`,
+    "Repairs: no date | {offer.Flaw.two_readings.explanation}",
+    "Walk-through: no date | {offer.Flaw.window_limit.explanation}",
+    "Deposit: no date | in a circle: Deposit ← Appraisal ← Deposit",
+    "Appraisal: no date | in a circle: Appraisal ← Deposit ← Appraisal",
+  ]
+  expect margin_for(text.replace("or closing", "or at closing"))[3] == "Repairs: Tue Feb 16, 2027"
+}
+
+test "a choice that can't be read has one note, which says why" {
+  for (timing, flaw) in [
+    ("two days after acceptance or five days before closing", offer.Flaw.choice),
+    ("on February 5, 2027 or closing", :choice),
+    ("by closing or five days after inspection", :choice),
+    ("on February 5, 2027 or at closing, whichever Buyer prefers", :other_pick),
+    ("on February 5, 2027 or at closing, whichever is longer", :other_pick),
+    ("on February 5, 2027 or at closing, whichever is later than inspection", :other_pick),
+    ("two days after February 3, 2027 or February 9, 2027, whichever is later", :two_readings),
+    ("two days after inspection, acceptance, or closing, whichever is latest", :two_readings),
+    ("on February 5, 2027 or within two days before closing, whichever is later", :window_limit),
+    ("on February 5, 2027 or March 3, whichever is earlier", :unclear_date),
+    (
+      "at inspection or closing, whichever is later, or February 5, 2027, whichever is earlier",
+      :nested_choice,
+    ),
+    (
+      "two days after inspection and closing or February 5, 2027, whichever is earlier",
+      :nested_choice,
+    ),
+    (
+      "on February 5, 2027, but no later than inspection or closing, whichever is earlier",
+      :nested_choice,
+    ),
+    (
+      "at closing or two days after acceptance, whichever is earlier, excluding weekends",
+      :own_rule,
+    ),
+  ] {
+    expect (timing, margin_for("{inspected} The survey is due {timing}.")[2..])
+      == (timing, ["Survey: no date | {flaw.explanation}"])
+  }
+}
+
+test "a choice isn't made among just those of its options that could be read" {
+  unread = each(
+    "when Seller is ready",
+    "about ten days after acceptance",
+    "more than a week after inspection",
+  )
+  for options in [
+    "at closing, * or February 5, 2027",
+    "*, February 5, 2027 or at closing",
+    "* or February 5, 2027 or at closing",
+    "at closing, February 5, 2027 or *",
+    "at closing or * or February 5, 2027",
+  ] {
+    expect_no_date("{options.replace("*", unread)}, whichever is earliest")
+  }
+}
+
+test "a choice leaves the other deadlines of its sentence their dates" {
+  text = """
+    {closes} Inspection is due ten days after acceptance, and on February 5, 2027 or at closing,
+    whichever is later, Seller shall deliver the deed, and the survey is due two days after inspection.
+    """
+  expect margin_for(text)[1..]
+    == ["Inspection: Thu Feb 11, 2027", "Deed: Fri Feb 26, 2027", "Survey: Tue Feb 16, 2027"]
+}
+
+test "an or that isn't between limits leaves a date alone" {
+  rest = each(
+    "by check or by money order",
+    "to Seller or escrow",
+    "or at Buyer's option",
+    "or lose the house",
+    "or terminate",
+  )
+  expect shown_for("Buyer shall pay the fee on February 5, 2027 {rest}.") == "Fri Feb 5, 2027"
+}
