@@ -43,7 +43,7 @@ pub fn phrase_at_start(tokens: [Token]) -> [Token] {
 pub fn leads_to_day(word: Str) -> Bool { word is "at" | "on" | "upon" | "by" }
 
 // As in "by the close of business on" and "at least".
-fn is_lead(token: Token) -> Bool {
+pub fn is_lead(token: Token) -> Bool {
   word = token.text[..]
   leads_to_day(word)
     or phrases.is_filler(word)

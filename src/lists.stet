@@ -28,30 +28,74 @@ pub data Listing {
   end: Size,
 }
 
-// Reads as many limits as are listed from this position on.
-pub fn read(tokens: [Token], start: Size) -> Listing {
+// Reads as many limits as are listed from this position on. `is_open` says that they follow words
+// such as "the later of".
+pub fn read(tokens: [Token], start: Size, is_open: Bool) -> Listing {
   var list = Listing { end: start }, joint = Joint.start, follows_comma = false, at = start
-  while items.read(tokens[at..]) is some(item) {
+  loop {
+    inner = if joint is not :start or is_open { opening_size(tokens[at..]) } else { 0 }
+    at += inner
+    item = items.read(tokens[at..]) else return list
     end = at + item.size
     tail = items.phrase_at_start(tokens[end..])
-    is_bare = not items.leads_to_day(tokens[at].text)
-    is_in_tail = list.entries.last()?.has_tail == true and item.timing is :from_event(:by, _)
-    if is_in_tail or not is_remark(tail) { break }
+    if list.entries.last()?.has_tail == true and item.timing is :from_event(:by, _) { return list }
 
-    span = tokens[at].span.through(tokens[end - 1].span)
-    has_tail = not tail.is_empty() and not only_says_who(tail)
-    list.entries.push(Entry { joint, follows_comma, timing: item.timing, span, is_bare, has_tail })
-    list.end = end + tail.size
-    if list.closing is not none { list.is_nested = true }
-    if closing_at(tokens[list.end..]) is some((pick, size)) {
-      (list.closing, list.end) = (pick, list.end + size)
+    // Any words can follow the option that "the later of" is waiting for.
+    is_awaited = is_open and joint is :and_also | :or_else and list.conjunctions().is_empty()
+    is_last = not is_remark(tail)
+    if is_last and not is_awaited { return list }
+
+    list.entries.push(Entry {
+      joint,
+      follows_comma,
+      timing: item.timing,
+      span: tokens[at].span.through(tokens[end - 1].span),
+      is_bare: not items.leads_to_day(tokens[at].text),
+      has_tail: not tail.is_empty() and not only_says_who(tail),
+    })
+
+    list.is_nested = list.is_nested or inner > 0 or list.closing is not none
+    list.end = end
+    if is_last { return list }
+
+    at = end + tail.size
+    if closing_at(tokens[at..]) is some((pick, size)) {
+      at += size
+      (list.closing, list.end) = (pick, at)
     }
 
-    (joint, follows_comma, at) = joint_at(tokens, list.end) else break
-    if not list.goes_on(joint, follows_comma) { break }
+    (joint, follows_comma, at) = joint_at(tokens, at) else return list
+    if not list.goes_on(joint, follows_comma, is_open) { return list }
   }
+}
 
-  list
+// Whether another option follows that couldn't be read, as in "or when Seller is ready". What
+// happens otherwise, as in "or Buyer may cancel", isn't one.
+pub fn goes_on_unread(tokens: [Token], list: Listing) -> Bool {
+  some((:or_else, _, at)) = joint_at(tokens, list.end) else return false
+  next = items.phrase_at_start(tokens[at..])
+  text_at(next, 0) is "when" | "once"
+    or not has_verb(next) and next.any(token => phrases.is_timing(token))
+}
+
+// What a token such as "later of" picks.
+pub fn opening_pick(token: Token) -> Pick? {
+  (word, rest) = token.written.cut(' ')
+  if token.text == "whichever" and rest is not none { pick_of(word.lower_ascii()) } else { none }
+}
+
+// How many tokens start another choice, as "on the later of" and "five days after the later of" do.
+fn opening_size(tokens: [Token]) -> Size {
+  lead = items.phrase_at_start(tokens)
+  is_opening = tokens.get(lead.size) is some(next)
+    and opening_pick(next) is not none
+    and lead.all(token => {
+      items.is_lead(token)
+        or phrases.is_timing(token)
+        or token.text[..] is "after" | "before" | "from"
+    })
+
+  if is_opening { lead.size + 1 } else { 0 }
 }
 
 pub fn Listing.conjunctions(self) -> List<Entry> {
@@ -59,12 +103,12 @@ pub fn Listing.conjunctions(self) -> List<Entry> {
 }
 
 // A comma after the last item, or ", and" after the first, starts another clause.
-fn Listing.goes_on(self, joint: Joint, follows_comma: Bool) -> Bool {
+fn Listing.goes_on(self, joint: Joint, follows_comma: Bool, is_open: Bool) -> Bool {
   last = @entries[@entries.size - 1].joint
   match joint {
     :or_else => true
     _ if @closing is not none => false
-    :and_also => not follows_comma or last is :comma
+    :and_also => not follows_comma or last is :comma or last is :start and is_open
     else => last is :start | :comma
   }
 }

@@ -40,7 +40,11 @@ const idioms: List<(List<Text>, Text)> = [
   ("the week of", "about"),
   ("the same day as", "at"),
   ("later of", "whichever"),
+  ("latest of", "whichever"),
   ("earlier of", "whichever"),
+  ("earliest of", "whichever"),
+  ("sooner of", "whichever"),
+  ("to occur of", "whichever"),
   ("in the event that", "if"),
   ("never", "not"),
   ("in no event", "not"),

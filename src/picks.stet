@@ -21,18 +21,50 @@ pub data Choice {
   pick: Pick,
 }
 
-pub fn find(sentence: [Token]) -> List<Choice> {
+// `labeled` has the offset of each token that had a label, such as "(a)".
+pub fn find(sentence: [Token], labeled: Set<Size>) -> List<Choice> {
   var found = List<Choice>(), end = 0
   for at, token in sentence {
+    opening = lists.opening_pick(token)
     could_start =
       phrases.is_timing(token) or items.leads_to_day(token.text) or token.text == "within"
-    if at < end or not could_start { continue }
-    list = lists.read(sentence, at)
+    if at < end or opening is none and not could_start { continue }
+
+    // In "Seller has the later of A or B to make repairs", the list ends before "to".
+    start = if opening is not none and text_at(sentence, at - 1) == "the" { at - 1 } else { at }
+    size = if is_allowance(sentence[..start]) {
+      sentence[at..].find_where(next => next.text == "to")
+    } else {
+      none
+    }
+
+    first = if opening is none {
+      at
+    } else if text_at(sentence, at + 1) == ":" {
+      at + 2
+    } else {
+      at + 1
+    }
+
+    list = lists.read(
+      sentence[..size.map(count => at + count) else sentence.size],
+      first,
+      opening is not none,
+    )
     end = list.end
-    if choice_of(sentence, at, list) is some(choice) { found.push(choice) }
+    if choice_of(sentence, Found { list, start, opening, labeled }) is some(choice) {
+      found.push(choice)
+    }
   }
 
   found
+}
+
+// A list, with the position of its first token or of the "the later of" that opens it.
+data Found { list: Listing, start: Size, opening: Pick?, labeled: read Set<Size> }
+
+fn is_allowance(before: [Token]) -> Bool {
+  before.last_where(token => token.text != "until")?.text[..] is some("has" | "have")
 }
 
 // The sentence with only the first option of each choice.
@@ -42,33 +74,61 @@ pub fn reduced(sentence: [Token], all: [Choice]) -> List<Token> {
     .map(token => leads.get(token.span.start) else token)
 }
 
-// The list starts at position `at` of the sentence.
-fn choice_of(sentence: [Token], at: Size, list: Listing) -> Choice? {
-  if not list.entries.any(entry => entry.joint is :or_else)
-      or is_only_the_end(sentence[..at], sentence[at], list) {
-    return none
-  }
-
-  // "By check or on demand" needn't be about dates at all.
-  is_about_dates = list.entries.any(entry => entry.timing is not :from_event(:by, _))
-  if list.closing is none and not is_about_dates { return none }
+fn choice_of(sentence: [Token], found: Found) -> Choice? {
+  list = found.list
+  if not is_choice(found) or is_only_the_end(sentence, found) { return none }
 
   first = list.entries[0]
   rest = words.after(sentence, first.span)
-  tail_size = items.phrase_at_start(rest).size
   end = list.end + bounds.closing_marks("", sentence[list.end..])
-  cut = rest[tail_size].span.through(sentence[end - 1].span)
-  Choice {
+  cut = rest[items.phrase_at_start(rest).size].span.through(sentence[end - 1].span)
+  var choice = Choice {
     first: first.span,
     cuts: [cut],
-    lead: if first.timing is :from_event(:by, _) { as_lead(sentence[at]) } else { none },
-    others: if flaw_of(sentence, list) is some(flaw) {
+    others: if flaw_of(sentence, found) is some(flaw) {
       [Part { role: :option, timing: :unclear(flaw), span: cut }]
     } else {
       list.entries[1..].map(entry => Part { role: :option, timing: entry.timing, span: entry.span })
     },
-    pick: list.closing else :earlier,
+    pick: found.opening else list.closing else :earlier,
   }
+
+  if found.opening is not none {
+    choice.cut_opening(sentence, found.start, first)
+  } else if first.timing is :from_event(:by, _) {
+    choice.lead = as_lead(sentence[found.start])
+  }
+
+  choice
+}
+
+fn is_choice(found: Found) -> Bool {
+  list = found.list
+  if found.opening is not none { return not list.conjunctions().is_empty() }
+
+  // "By check or on demand" needn't be about dates at all.
+  list.entries.any(entry => entry.joint is :or_else)
+    and (list.closing is not none
+      or list.is_nested
+      or list.entries.any(entry => entry.timing is not :from_event(:by, _)))
+}
+
+// Takes out "the later of", at position `start`, and leaves words that read as one deadline.
+fn Choice.cut_opening(edit self, sentence: [Token], start: Size, first: Entry) {
+  var cut = Span { start: sentence[start].span.start, end: first.span.start }
+  if first.timing is :from_event(:by, event) {
+    cut.end = event.span.start
+    previous = text_at(sentence, start - 1)
+    if items.leads_to_day(previous) {
+      @lead = as_lead(sentence[start - 1])
+    } else if previous is not "before" | "after" | "until" | "from" | "of" {
+      @lead = Token { ..sentence[start], kind: :word, text: "at" }
+      cut.start = sentence[start].span.end
+    }
+  }
+
+  @first.start = @lead?.span.start else @first.start
+  @cuts.insert(0, cut)
 }
 
 // A "by" isn't left as it was written, or "accepted by inspection" would say who accepts.
@@ -76,37 +136,63 @@ fn as_lead(token: Token) -> Token {
   if token.written.equals_no_case_ascii("by") { Token { ..token, written: "" } } else { token }
 }
 
-// Whether the list may go on from options that couldn't be read. `start` is its first token.
-fn is_only_the_end(before: [Token], start: Token, list: Listing) -> Bool {
+// Whether the list may go on from options that couldn't be read.
+fn is_only_the_end(sentence: [Token], found: Found) -> Bool {
+  before = sentence[..found.start]
   joint =
     before.find_last_where(token => token.text[..] is "," | ";" | "and" | "or") else return false
   lead = before[joint + 1..]
   not has_verb(lead) and match text_at(before, joint) {
     "or" => true
-    "," => list.entries[1].follows_comma
+    "," if found.opening is none => found.list.entries[1].follows_comma
       or lead.any(token => token.text == "than")
-      or lead.is_empty() and phrases.is_timing(start)
+      or lead.is_empty() and phrases.is_timing(sentence[found.start])
     else => false
   }
 }
 
-fn flaw_of(sentence: [Token], list: Listing) -> Flaw? {
-  if list.closing is none { return :choice }
-  if list.is_nested or list.entries.any(entry => entry.joint is :and_also) { return :nested_choice }
-  if any at in 0..list.entries.size { has_two_readings(list.entries, at) } { return :two_readings }
-  has_outsider = list.entries.any(
-    entry => entry.timing is :from_event(_, event)
-      and choices.has_second_acceptance(sentence, event)
-  )
-  if has_outsider { :choice } else { none }
+fn flaw_of(sentence: [Token], found: Found) -> Flaw? {
+  entries = found.list.entries
+  if found.opening is none and found.list.closing is none { return :choice }
+  if is_nested(found) { return :nested_choice }
+  if lists.goes_on_unread(sentence, found.list) { return :unread_limit }
+  if any at in 0..entries.size { has_two_readings(entries, at, found.labeled) } {
+    return :two_readings
+  }
+
+  if entries.any(entry => {
+    entry.timing is :from_event(_, event) and choices.has_second_acceptance(sentence, event)
+  }) {
+    return :choice
+  }
+
+  // "Before the earlier of" is as open as "before" is with one date.
+  is_open_ended = text_at(sentence, found.start - 1) is "before" | "after"
+    and entries.any(entry => entry.timing is :on(_))
+  if is_open_ended { :open_ended } else { none }
+}
+
+// Whether its words group the options, as in "the later of A and B, or C".
+fn is_nested(found: Found) -> Bool {
+  joints = found.list.conjunctions()
+  found.list.is_nested
+    or joints.any(entry => entry.joint != joints[0].joint)
+    or found.opening is some(pick) and match found.list.closing {
+      some(closing) => closing != pick or joints.size > 1
+      none => joints.any(entry => entry.follows_comma != joints[0].follows_comma)
+    }
 }
 
 // Whether this entry is a period that could also run from those after it, as in "five days after
 // inspection or closing". It can't in "A, five days after inspection, or closing", which has no
-// other "or".
-fn has_two_readings(entries: [Entry], at: Size) -> Bool {
+// other "or", nor if it and the next each have a label.
+fn has_two_readings(entries: [Entry], at: Size, labeled: Set<Size>) -> Bool {
   period = entries[at]
-  if not is_period(period.timing) { return false }
+  if not is_period(period.timing)
+      or entries[at..].first_items(2).all(entry => labeled.has(entry.span.start)) {
+    return false
+  }
+
   rest = entries[at + 1..]
   run = rest[..rest.find_where(entry => not could_count_from(period, entry)) else rest.size]
   run.any(entry => entry.joint is not :comma)

@@ -159,3 +159,80 @@ test "an or that isn't between limits leaves a date alone" {
   )
   expect shown_for("Buyer shall pay the fee on February 5, 2027 {rest}.") == "Fri Feb 5, 2027"
 }
+
+test "the earlier or the later of some limits can come first, with or without labels" {
+  (words, date) = each(
+    (each("earlier", "earliest", "sooner"), "Fri Feb 5, 2027"),
+    (each("later", "latest"), "Fri Feb 26, 2027"),
+  )
+  for options in [
+    "February 5, 2027 or closing",
+    "closing and February 5, 2027",
+    "the closing date or four days after acceptance",
+    "(a) four days after acceptance or (b) closing",
+    "(1) four days after acceptance, and (2) 25 days after acceptance",
+    ": (i) the day of closing; (ii) inspection; or (iii) February 5, 2027",
+    "February 5, 2027, one day after inspection, or closing",
+    "inspection or closing or February 5, 2027",
+  ] {
+    for pattern in [
+      "The survey is due on *.",
+      "The survey is due no later than *.",
+      "The survey is *.",
+      "On *, Seller shall deliver the survey.",
+      "Seller shall deliver the survey by * to Buyer.",
+    ] {
+      sentence = pattern.replace("*", "the {words} of {options}")
+      expect "{sentence} {margin_for("{inspected} {sentence}")[2..].join("; ")}"
+        == "{sentence} Survey: {date}"
+    }
+  }
+}
+
+test "closing can be a choice with a cap, which isn't moved off a closed day" {
+  text = """
+    Loan approval is due 30 days after acceptance. Closing is on the later of (a) February 26, 2027 or
+    (b) five days after loan approval, but in no event later than March 6, 2027.
+    """
+  (tried, date) =
+    each(("2027-02-01", "Sat Mar 6"), ("2027-01-11", "Fri Feb 26"), ("2027-01-25", "Mon Mar 1"))
+  expect full_notes(text, tried)[1].starts_with("Closing: {date}, 2027 | the later of |")
+  expect month_of(text) == "Jan 8-Feb 3 fits, Feb 4-Feb 8 past_closing"
+}
+
+test "the earlier of gets no date where its options aren't plain" {
+  for (timing, flaw) in [
+    ("on the earlier of five days after inspection or closing", offer.Flaw.two_readings),
+    ("five days after (a) inspection or (b) closing, whichever is earlier", :two_readings),
+    ("on the earlier of February 5, 2027 or the later of inspection and closing", :nested_choice),
+    ("on the earlier of the later of inspection and closing or February 5, 2027", :nested_choice),
+    ("on the later of inspection and closing, or February 5, 2027", :nested_choice),
+    ("on the later of inspection or closing, or February 5, 2027", :nested_choice),
+    ("on the later of inspection or closing, whichever is earlier", :nested_choice),
+    ("on February 5, 2027, but not before the later of inspection and closing", :nested_choice),
+    ("on February 5, 2027, but no later than the later of inspection and closing", :nested_choice),
+    ("before the earlier of two days after inspection or February 5, 2027", :open_ended),
+    ("on the earlier of February 5, 2027", :other_pick),
+    ("on the earlier of February 5, 2027 or when Seller is ready", :other_pick),
+    ("on the earliest of February 5, 2027 or closing or when Seller is ready", :unread_limit),
+    ("on the last to occur of February 5, 2027 and closing", :other_pick),
+  ] {
+    expect "{timing}: {margin_for("{inspected} The survey is due {timing}.")[2..].join("; ")}"
+      == "{timing}: Survey: no date | {flaw.explanation}"
+  }
+}
+
+test "a choice of events in an order, a condition or another sentence changes no date" {
+  rest = each(
+    "Repairs must be done before the earlier of inspection or closing.",
+    "Repairs must be done by the earlier of inspection or closing.",
+    "If repairs are not done by inspection or closing, whichever is later, Buyer may cancel.",
+    "Repairs shall be credited at the later of inspection and closing.",
+  )
+  expect margin_for("{inspected} Repairs are due on February 17, 2027. {rest}")[2..]
+    == ["Repairs: Wed Feb 17, 2027"]
+}
+
+test "a lone number in parentheses isn't taken for a label" {
+  expect_no_date("within (5) ten days after acceptance")
+}

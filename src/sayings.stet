@@ -3,6 +3,7 @@
 import ./bounds { Bounds }
 import ./clauses { Clause, clauses_of, has_verb, subjects }
 import ./items
+import ./labels
 import ./names { Name }
 import ./phrases
 import ./picks { Choice }
@@ -18,8 +19,9 @@ pub data Sayings {
 }
 
 pub fn of(written: [Token]) -> Sayings {
-  whole = phrases.join(written)
-  var all_choices = picks.find(whole), unbound = Set<Span>()
+  unlabeled = labels.remove(written)
+  whole = phrases.join(unlabeled.tokens)
+  var all_choices = picks.find(whole, unlabeled.starts), unbound = Set<Span>()
   loop {
     tokens = picks.reduced(whole, all_choices)
     var all_bounds = bounds.find(tokens).filter(found => not unbound.has(found.span))
