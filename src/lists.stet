@@ -1,6 +1,6 @@
 // Reads a list of limits, as in "A, B or C, whichever is earliest", without judging what it means.
 import ./choices
-import ./clauses { Joint, has_verb }
+import ./clauses { Joint, has_verb, is_modal }
 import ./items
 import ./limits { Pick }
 import ./names
@@ -40,10 +40,11 @@ pub fn read(tokens: [Token], start: Size, is_open: Bool) -> Listing {
     tail = items.phrase_at_start(tokens[end..])
     if list.entries.last()?.has_tail == true and item.timing is :from_event(:by, _) { return list }
 
-    // Any words can follow the option that "the later of" is waiting for.
+    // Any words can follow the option that "the later of" is waiting for. A fronted list may run
+    // straight on, as in "five days after inspection and appraisal Seller shall".
     is_awaited = is_open and joint is :and_also | :or_else and list.conjunctions().is_empty()
     is_last = not is_remark(tail)
-    if is_last and not is_awaited { return list }
+    if is_last and not is_awaited and not starts_with_duty(tail) { return list }
 
     list.entries.push(Entry {
       joint,
@@ -76,6 +77,15 @@ pub fn goes_on_unread(tokens: [Token], list: Listing) -> Bool {
   next = items.phrase_at_start(tokens[at..])
   text_at(next, 0) is "when" | "once"
     or not has_verb(next) and next.any(token => phrases.is_timing(token))
+}
+
+// Whether more names follow, so that the last entries may be the subjects of another clause, as in
+// "ten days after acceptance and inspection, appraisal and survey are due".
+pub fn goes_on_with_name(tokens: [Token], list: Listing) -> Bool {
+  (joint, has_comma, at) = joint_at(tokens, list.end) else return false
+  next = items.phrase_at_start(tokens[at..])
+  (name, size) = names.read(next) else return false
+  not name.is_party() and (joint is :comma and size == next.size or not has_comma)
 }
 
 // What a token such as "later of" picks.
@@ -132,6 +142,10 @@ fn is_remark(tail: [Token]) -> Bool {
       and token.text[..] is not "before" | "after"
       and not (items.leads_to_day(token.text) and items.read(tail[at..]) is not none)
   }
+}
+
+fn starts_with_duty(tail: [Token]) -> Bool {
+  names.read(tail) is some((name, size)) and name.is_party() and is_modal(text_at(tail, size))
 }
 
 fn only_says_who(tail: [Token]) -> Bool {

@@ -19,6 +19,8 @@ pub data Choice {
   // The other options, or just one that's unclear if the choice can't be read.
   others: List<Part>,
   pick: Pick,
+  // The first option is a period, and the others are events that it may run from instead.
+  picks_event: Bool,
 }
 
 // `labeled` has the offset of each token that had a label, such as "(a)".
@@ -32,7 +34,8 @@ pub fn find(sentence: [Token], labeled: Set<Size>) -> List<Choice> {
 
     // In "Seller has the later of A or B to make repairs", the list ends before "to".
     start = if opening is not none and text_at(sentence, at - 1) == "the" { at - 1 } else { at }
-    size = if is_allowance(sentence[..start]) {
+    period_at = if opening is none { none } else { period_before(sentence[..start]) }
+    size = if is_allowance(sentence[..period_at else start]) {
       sentence[at..].find_where(next => next.text == "to")
     } else {
       none
@@ -52,7 +55,7 @@ pub fn find(sentence: [Token], labeled: Set<Size>) -> List<Choice> {
       opening is not none,
     )
     end = list.end
-    if choice_of(sentence, Found { list, start, opening, labeled }) is some(choice) {
+    if choice_of(sentence, Found { list, start, opening, period_at, labeled }) is some(choice) {
       found.push(choice)
     }
   }
@@ -61,7 +64,19 @@ pub fn find(sentence: [Token], labeled: Set<Size>) -> List<Choice> {
 }
 
 // A list, with the position of its first token or of the "the later of" that opens it.
-data Found { list: Listing, start: Size, opening: Pick?, labeled: read Set<Size> }
+// `period_at` is the position of the length in "five days after the later of".
+data Found { list: Listing, start: Size, opening: Pick?, period_at: Size?, labeled: read Set<Size> }
+
+// If the tokens end as "five days after" does, returns the position of the length.
+fn period_before(tokens: [Token]) -> Size? {
+  if text_at(tokens, tokens.size - 1) is not "after" | "before" | "from" | "of" { return none }
+  at = try tokens.find_last_where(token => phrases.is_timing(token))
+  if phrases.side_position(tokens, at) == tokens.size - 1 and tokens[at].kind is not :date(_) {
+    at
+  } else {
+    none
+  }
+}
 
 fn is_allowance(before: [Token]) -> Bool {
   before.last_where(token => token.text != "until")?.text[..] is some("has" | "have")
@@ -76,7 +91,8 @@ pub fn reduced(sentence: [Token], all: [Choice]) -> List<Token> {
 
 fn choice_of(sentence: [Token], found: Found) -> Choice? {
   list = found.list
-  if not is_choice(found) or is_only_the_end(sentence, found) { return none }
+  needs_all = needs_each_event(sentence, found)
+  if not (needs_all or is_choice(found)) or is_only_the_end(sentence, found) { return none }
 
   first = list.entries[0]
   rest = words.after(sentence, first.span)
@@ -85,16 +101,18 @@ fn choice_of(sentence: [Token], found: Found) -> Choice? {
   var choice = Choice {
     first: first.span,
     cuts: [cut],
-    others: if flaw_of(sentence, found) is some(flaw) {
+    others: if flaw_of(sentence, found, needs_all) is some(flaw) {
       [Part { role: :option, timing: :unclear(flaw), span: cut }]
     } else {
       list.entries[1..].map(entry => Part { role: :option, timing: entry.timing, span: entry.span })
     },
-    pick: found.opening else list.closing else :earlier,
+    pick: found.opening else list.closing else :later,
+    picks_event: needs_all or found.period_at is not none,
   }
 
   if found.opening is not none {
     choice.cut_opening(sentence, found.start, first)
+    if found.period_at is some(at) { choice.first.start = sentence[at].span.start }
   } else if first.timing is :from_event(:by, _) {
     choice.lead = as_lead(sentence[found.start])
   }
@@ -111,6 +129,20 @@ fn is_choice(found: Found) -> Bool {
     and (list.closing is not none
       or list.is_nested
       or list.entries.any(entry => entry.timing is not :from_event(:by, _)))
+}
+
+// As in "five days after inspection and appraisal", which runs from the later.
+fn needs_each_event(sentence: [Token], found: Found) -> Bool {
+  list = found.list
+  [first, _, ..] = list.entries else return false
+  joints = list.conjunctions()
+  (first.timing is :from_event(:period(period), _) | :from_date(:period(period), _))
+    and period.direction is :after
+    and (found.opening, list.closing, list.is_nested) is (none, none, false)
+    and not joints.is_empty()
+    and joints.all(entry => entry.joint is :and_also)
+    and list.entries[1..].all(entry => entry.is_bare and entry.timing is :from_event(:by, _))
+    and not lists.goes_on_with_name(sentence, list)
 }
 
 // Takes out "the later of", at position `start`, and leaves words that read as one deadline.
@@ -151,12 +183,12 @@ fn is_only_the_end(sentence: [Token], found: Found) -> Bool {
   }
 }
 
-fn flaw_of(sentence: [Token], found: Found) -> Flaw? {
+fn flaw_of(sentence: [Token], found: Found, needs_all: Bool) -> Flaw? {
   entries = found.list.entries
-  if found.opening is none and found.list.closing is none { return :choice }
+  if found.opening is none and found.list.closing is none and not needs_all { return :choice }
   if is_nested(found) { return :nested_choice }
   if lists.goes_on_unread(sentence, found.list) { return :unread_limit }
-  if any at in 0..entries.size { has_two_readings(entries, at, found.labeled) } {
+  if not needs_all and any at in 0..entries.size { has_two_readings(entries, at, found.labeled) } {
     return :two_readings
   }
 
@@ -167,7 +199,8 @@ fn flaw_of(sentence: [Token], found: Found) -> Flaw? {
   }
 
   // "Before the earlier of" is as open as "before" is with one date.
-  is_open_ended = text_at(sentence, found.start - 1) is "before" | "after"
+  is_open_ended = found.period_at is none
+    and text_at(sentence, found.start - 1) is "before" | "after"
     and entries.any(entry => entry.timing is :on(_))
   if is_open_ended { :open_ended } else { none }
 }
@@ -176,6 +209,7 @@ fn flaw_of(sentence: [Token], found: Found) -> Flaw? {
 fn is_nested(found: Found) -> Bool {
   joints = found.list.conjunctions()
   found.list.is_nested
+    or found.period_at is not none and found.list.entries.any(entry => is_period(entry.timing))
     or joints.any(entry => entry.joint != joints[0].joint)
     or found.opening is some(pick) and match found.list.closing {
       some(closing) => closing != pick or joints.size > 1

@@ -236,3 +236,93 @@ test "a choice of events in an order, a condition or another sentence changes no
 test "a lone number in parentheses isn't taken for a label" {
   expect_no_date("within (5) ten days after acceptance")
 }
+
+const appraised =
+  "Inspection is due ten days after acceptance. The appraisal is due 14 days after acceptance."
+
+test "a period can run from the earlier or the later of some events" {
+  both = each("the later of inspection and appraisal", "inspection and appraisal")
+  text = """
+    {appraised} Repairs are due three days after {both}. The report is due one day after the earlier of
+    inspection or appraisal. The survey is due on the earliest of February 17, 2027, one week after
+    inspection, or 8 days after acceptance.
+    """
+  expect margin_for(text)[2..]
+    == ["Repairs: Fri Feb 19, 2027", "Report: Fri Feb 12, 2027", "Survey: Tue Feb 9, 2027"]
+  expect full_notes(text)[2]
+    == "Repairs: Fri Feb 19, 2027 | the later of | 3 days after Inspection: Feb 16 | moved from Feb 14, a Sunday | 3 days after Appraisal: Feb 19 (governs) | ← Appraisal Feb 16 ← Acceptance Feb 1"
+}
+
+test "a period from the later of some events can be worded in many ways" {
+  events = each(
+    "the later of inspection and appraisal",
+    "the later of (a) the appraisal or (b) the inspection",
+    "the later of inspection or February 16, 2027",
+    "the later of February 16, 2027 and inspection",
+    "the latest of acceptance, appraisal and inspection",
+    "inspection and appraisal are complete",
+    "inspection & appraisal",
+    "acceptance, inspection, and the appraisal",
+  )
+  for pattern in [
+    "Repairs are due three days after *.",
+    "Repairs are due three days after *, but no later than March 1, 2027.",
+    "Seller shall make repairs within three days of * at Seller's cost.",
+    "Within three days after *, Seller shall make repairs.",
+    "Within three days after * Seller shall make repairs.",
+    "Seller has three days from * to make repairs.",
+  ] {
+    sentence = pattern.replace("*", events)
+    expect "{sentence} {margin_for("{appraised} {sentence}")[2..].join("; ")}"
+      == "{sentence} Repairs: Fri Feb 19, 2027"
+  }
+}
+
+test "a period runs from the event that's picked, even if both counts end on one day" {
+  text = """
+    Inspection is on February 3, 2027. The appraisal is on February 4, 2027. Repairs are due three days
+    after inspection and appraisal
+    """
+  expect full_notes("{text}.")[2]
+    .ends_with("(governs) | moved from Feb 7, a Sunday | ← Appraisal Feb 4")
+  expect margin_for("{text}, but no later than inspection.")[2]
+    == "Repairs: Wed Feb 3, 2027 | 1 day too early for Appraisal"
+}
+
+test "a period from a choice can't be a window or one limit among others" {
+  for (timing, flaw) in [
+    ("within two days before the earlier of inspection or closing", offer.Flaw.window_limit),
+    ("two days after the later of inspection or ten days after acceptance", :nested_choice),
+    (
+      "two days after the later of inspection and closing, or February 5, 2027, whichever is earlier",
+      :nested_choice,
+    ),
+    (
+      "on February 5, 2027 or two days after the later of inspection and closing, whichever is earlier",
+      :nested_choice,
+    ),
+    (
+      "on February 5, 2027, but no later than two days after inspection and closing",
+      :nested_choice,
+    ),
+    (
+      "on February 5, 2027, but not before two days after the later of inspection and closing",
+      :nested_choice,
+    ),
+    ("more than two days after the later of inspection and closing", :more_than),
+  ] {
+    expect "{timing}: {margin_for("{inspected} The survey is due {timing}.")[2..].join("; ")}"
+      == "{timing}: Survey: no date | {flaw.explanation}"
+  }
+}
+
+test "the subjects of the next clause aren't events that a period waits for" {
+  rest = each(
+    ", and inspection, appraisal and survey",
+    " and inspection, appraisal and survey",
+    " and inspection and survey",
+  )
+  text = "The fee is due one day after acceptance{rest} are due on February 5, 2027."
+  expect margin_for(text)[0].starts_with("Fee: no date")
+    and margin_for(text)[1] == "Inspection: Fri Feb 5, 2027"
+}

@@ -78,11 +78,19 @@ fn Draft.add_choice(edit self, choice: Choice) -> Bool {
   }
 
   edit statement = @statements[at]
-  add_parts(
-    edit statement,
-    Several { ..several.of(statement.timing, statement.span), pick: choice.pick },
-    choice.others,
-  )
+  limits = Several {
+    ..several.of(statement.timing, statement.span),
+    pick: choice.pick,
+    picks_event: choice.picks_event,
+  }
+
+  others = choice.others.map(part => if choice.picks_event {
+    Part { ..part, timing: several.run_from(statement.timing, part.timing) }
+  } else {
+    part
+  })
+
+  add_parts(edit statement, limits, others)
   true
 }
 

@@ -57,3 +57,13 @@ pub fn Several.meaning(self, role: Role, offset: Offset) -> Offset {
 pub fn is_period(timing: Timing) -> Bool {
   (timing is :from_event(:period(period), _) | :from_date(:period(period), _)) and period.count > 0
 }
+
+// The same period, counted from another event's own day or from a written date.
+pub fn run_from(period: Timing, start: Timing) -> Timing {
+  (:from_event(offset, _) | :from_date(offset, _)) = period else return period
+  match start {
+    :on(day) => :from_date(offset, day)
+    :from_event(_, event) => :from_event(offset, event)
+    else => start
+  }
+}

@@ -157,9 +157,7 @@ test "wording that could mean two things isn't guessed at" {
     ("before March 3, 2027", "open_ended"),
     ("about ten days after acceptance", "open_ended"),
     ("five days after inspection or appraisal", "choice"),
-    ("five days after inspection and appraisal are complete", "choice"),
-    ("five days after the later of inspection and appraisal", "other_pick"),
-    ("five days after the earlier of inspection and appraisal", "other_pick"),
+    ("five days before inspection and appraisal", "choice"),
     ("five days after acceptance, whichever is first", "other_pick"),
     ("five days after acceptance, holidays aside", "own_rule"),
     ("five days after acceptance, counting that day", "own_rule"),
