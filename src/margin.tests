@@ -351,3 +351,9 @@ test "a note says which limit has no date, and why" {
   expect task_note(limited([(:option, days_after(1, acceptance)), (:cap, days_after(1, from))]))
     == "no date | {reason} | 1 day after Acceptance: Feb 2 | no later than 1 day after {name}: no date"
 }
+
+test "a tried day's note still lists the limits of the last day for acceptance" {
+  text = "{closes_february_26} This offer must be accepted by January 12, 2027 or 30 days before closing, whichever is later."
+  expect last_note(text, tried: february_1)
+    == "Acceptance: Mon Feb 1, 2027 | 5 days late, due by Jan 27 | the day being tried, in place of the one that's written | the later of | the written date: Jan 12 | 30 days before Closing: Jan 27 (governs)"
+}

@@ -41,7 +41,7 @@ test "a date that a period is only counted from isn't a task" {
 const closes = "Closing is on February 26, 2027."
 
 // Each has January 12 for the last day on which the offer can be accepted.
-const limits: [Str; 29] = [
+const limits: [Str; 36] = [
   "This offer must be accepted by *.",
   "This offer must be accepted on or before *.",
   "This offer shall be accepted no later than *.",
@@ -67,6 +67,13 @@ const limits: [Str; 29] = [
   "This offer must be accepted at least 45 days before closing.",
   "Seller must accept this offer by *.",
   "This offer is void unless accepted by *.",
+  "This offer must be accepted by * or 30 days before closing, whichever is earlier.",
+  "This offer shall be accepted by the later of 60 days before closing or *.",
+  "This offer shall be accepted by closing or *, whichever comes first.",
+  "The survey was on *. This offer shall be accepted by the earlier of the survey or closing.",
+  "This offer must be accepted by January 20, 2027, but in no event later than *.",
+  "Acceptance is due on January 9, 2027, but no earlier than *.",
+  "Acceptance is on January 9, 2027, but no later than *.",
   "This offer expires on *.",
   "The acceptance deadline is *.",
   "This offer is open until *.",

@@ -42,6 +42,7 @@ pub fn read(wording: Str) -> Reading {
   }
 
   if reader.events[acceptance].rule is :unnamed { reader.events[acceptance].rule = :today }
+  if reader.last_day is none { reader.last_day = reader.add_cap_as_last_day() }
   reader.mentions.sort_by_int(mention => mention.span.start)
   Reading {
     offer: Offer {
@@ -101,6 +102,17 @@ fn Reader.add_deadline(edit self, statement: Statement) {
 // It's only a limit on acceptance, and not a task.
 fn Reader.add_last_day(edit self, take rule: Rule) -> EventId {
   @add(Event { name: "Last day to accept", rule, is_history: true })
+}
+
+// As in "acceptance is 45 days before closing, but no later than January 20, 2027".
+fn Reader.add_cap_as_last_day(edit self) -> EventId? {
+  :limited(limits) = @events[acceptance].rule else return none
+  caps = limits.list.filter(limit => limit.role is :cap).map(cap => Limit { ..cap, role: :option })
+  if caps.is_empty() {
+    none
+  } else {
+    @add_last_day(:limited(Limits { list: caps, pick: :earlier }))
+  }
 }
 
 // "At closing" gives the same deadline as an earlier "by closing", and says more.
