@@ -66,7 +66,7 @@ pub fn Conventions.count(self, from: Day, count: Count, unit: Unit, step: Int) -
   date
 }
 
-fn Conventions.moved(self, counted: Day, roll: Roll) -> Day {
+pub fn Conventions.moved(self, counted: Day, roll: Roll) -> Day {
   var date = counted
   while roll is not :stay and not @is_open(date) {
     date += if roll is :next { 1 } else { -1 }

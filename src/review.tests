@@ -1,4 +1,5 @@
 // These tests write whole offers out in words, and compare the margin with a plain model's dates.
+import ./limits_model
 import ./model { Conventions, Count, Deal, Draft, Numeral, Unit, Winter, new_year }
 
 type DayOfMonth = Int where 1 <= it <= 31
@@ -46,6 +47,37 @@ test "the margin agrees with dates worked out by hand" (
     is_tried = task is :acceptance and tried is not none
     expect (note.details.first_where(detail => detail.starts_with("←")) else "").lower_ascii()
       == if is_tried { "" } else { deal.trail(task) }
+  }
+}
+
+test "tasks that have several limits agree with dates worked out by hand" (
+  deal: limits_model.Deal,
+) {
+  trial = Trial { today: new_year, tried: Day(new_year + deal.accepted) }
+  notes = of_offer(deal.text(), deal.conventions.file(), trial).notes
+  expect notes.map(note => note.title.lower_ascii()) == deal.noted().map(task => "{task.name}")
+
+  dates = deal.dates()
+  for at, task in deal.noted() {
+    note = notes[at]
+    outcome = deal.outcome(task, dates) else {
+      expect (note.value[..], note.status) == ("no date", :undated)
+      continue
+    }
+
+    expect note.value == days.full(outcome.day)
+    expect note.problems.map(problem => problem.lower_ascii()).sorted()
+      == deal.problems(task, outcome, dates)
+    expect (note.details.first_where(detail => detail.starts_with("←")) else "").lower_ascii()
+      == deal.trail(task, dates)
+
+    // Each limit's line ends with its own date, and any year.
+    listed = note.details.filter_map(detail => detail.cut_text(": ").1)
+    if outcome.own_days.size == 1 { continue }
+    expect listed.map(line => copy line.trim_suffix(" (governs)").cut(',').0)
+      == outcome.own_days.map(day => days.brief(day))
+    expect listed.count(line => line.ends_with("(governs)")) == 1
+      and listed[outcome.governing].ends_with("(governs)")
   }
 }
 
