@@ -1,10 +1,10 @@
 // Finds the deadlines that land in an impossible order.
 part proofs/conflicts
 
-import ./counting { Direction, Offset }
+import ./counting { Direction }
 import ./days { Day }
 import ./limits { Basis, Ruling }
-import ./offer { EventId, Offer, Order, acceptance, closing }
+import ./offer { EventId, Offer, Order, Rule, acceptance, closing }
 
 pub type Conflict =
   | past_closing
@@ -99,20 +99,10 @@ pub fn conflicts_of(
     }
   }
 
-  rule = offer.events[event].rule
-  if rule is :counted(offset, from) and wrong_side(dates, event, offset, from) is some(conflict) {
-    found.push(conflict)
-  }
-
-  if rule is :limited(limits) and ruling is some(ruled) {
-    // A limit that merely loses a choice causes no conflict.
-    for at in [ruled.picked, ruled.governing] {
-      if limits.list[at].basis is :counted(offset, from)
-          and wrong_side(dates, event, offset, from) is some(conflict) {
-        found.push_unique(conflict)
-      }
-    }
-  }
+  // Of several limits, one that merely loses a choice causes no conflict.
+  (picked, governing) = binding_bases(offer.events[event].rule, ruling)
+  if wrong_side(dates, event, picked) is some(conflict) { found.push(conflict) }
+  if wrong_side(dates, event, governing) is some(conflict) { found.push_unique(conflict) }
 
   if ruling is some(ruled)
       and (ruled.floor, ruled.cap) is (some(floor), some(cap))
@@ -129,7 +119,18 @@ pub fn conflicts_of(
   found
 }
 
-fn wrong_side(dates: [Day?], event: EventId, offset: Offset, from: EventId) -> Conflict? {
+// What the event would be counted from but for a floor or a cap, and what it is counted from.
+fn binding_bases(rule: Rule, ruling: Ruling?) -> (Basis?, Basis?) {
+  match (rule, ruling) {
+    (:counted(offset, from), _) => (Basis.counted(offset, from), none)
+    (:limited(limits), some(ruled)) =>
+      (limits.list[ruled.picked].basis, limits.list[ruled.governing].basis)
+    else => (none, none)
+  }
+}
+
+fn wrong_side(dates: [Day?], event: EventId, basis: Basis?) -> Conflict? {
+  :counted(offset, from) = try basis else return none
   match offset.direction() {
     :after if is_later(dates[from], dates[event]) => :earlier_than(from)
     :before if is_later(dates[event], dates[from]) => :later_than(from)
@@ -146,30 +147,74 @@ fn is_later(date: Day?, other: Day?) -> Bool {
 fn is_meant_to_be(offer: Offer, event: EventId, side: Direction, landmark: EventId) -> Bool {
   require event < offer.events.size
   claim result == is_written_to_be(offer, event, side, landmark)
+  claim if result and side is :after and landmark == closing {
+    puts_something_at_or_after_closing(offer)
+  }
 
-  other_side: Direction = if side is :after { :before } else { :after }
   var reached: List<EventId> = [event], seen = Set.of([event]), at = 0
   while reached.get(at) is some(task) {
-    at += 1
-    if is_ordered(offer, task, side, landmark) { return true }
-
-    // What's due by closing doesn't follow it, whatever it or closing is counted from. Nor does
-    // what follows acceptance precede it.
-    is_barred = is_ordered(offer, task, other_side, landmark)
-    for basis in offer.events[task].rule.bases() {
-      :counted(offset, from) = basis else continue
-      if from == landmark {
-        if offset.direction() == side or offset is :period(period) and period.count == 0 {
-          return true
+    invariant at <= reached.size and reached.first() == event
+    invariant every id: EventId { seen.has(id) == reached.has(id) }
+    invariant every other in reached {
+      other < offer.events.size
+        and if is_written_to_be(offer, other, side, landmark) {
+          is_written_to_be(offer, event, side, landmark)
+        } else {
+          true
         }
-      } else if not is_barred and not seen.has(from) {
+    }
+
+    invariant every passed in reached[..at] { is_silent_in(offer, reached, passed, side, landmark) }
+
+    if is_put(offer, task, side, landmark) {
+      proof some_count(offer, task, side, landmark, Links { count: 0 })
+      return true
+    }
+
+    for from in leaned_on(offer, task, side, landmark) {
+      proof one_link(offer, task, from, side, landmark)
+      if not seen.has(from) {
         seen.add(from)
         reached.push(from)
       }
     }
+
+    at += 1
+  }
+
+  prove every links: Links {
+    not is_written_within(offer, event, side, landmark, links.count)
+  } by {
+    silent_group(offer, reached, side, landmark, links.count)
   }
 
   false
+}
+
+fn is_put(offer: Offer, event: EventId, side: Direction, landmark: EventId) -> Bool {
+  require event < offer.events.size
+  claim result == says(offer, event, side, landmark)
+
+  is_ordered(offer, event, side, landmark) or offer.events[event].rule.bases().any(basis => {
+    basis is :counted(offset, from)
+      and from == landmark
+      and (offset.direction() == side or offset is :period(period) and period.count == 0)
+  })
+}
+
+// The events whose side of the landmark this one takes. What's due by closing doesn't follow it,
+// whatever closing is counted from. Nor does what's said to come before it.
+fn leaned_on(offer: Offer, event: EventId, side: Direction, landmark: EventId) -> List<EventId> {
+  require event < offer.events.size
+  claim every from: EventId {
+    result.has(from) == leans_on(offer, event, from, side, landmark)
+  }
+
+  claim every from in result { from < offer.events.size }
+
+  if is_ordered(offer, event, if side is :after { :before } else { :after }, landmark) { return [] }
+  offer.events[event].rule.bases()
+    .filter_map(basis => if basis is :counted(_, from) and from != landmark { from } else { none })
 }
 
 fn is_ordered(offer: Offer, event: EventId, side: Direction, landmark: EventId) -> Bool {

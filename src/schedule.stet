@@ -1,7 +1,9 @@
 // Follows an offer's chains of deadlines, to give each event its date.
+part proofs/schedule
+
 import ./counting { Offset, Period }
 import ./days { Day }
-import ./limits { Basis, Dated, Limits, Ruling }
+import ./limits { Basis, Dated, Limits, Ruling, is_ruling }
 import ./offer { EventId, Offer, Rule, acceptance }
 import ./office { Office }
 
@@ -36,6 +38,17 @@ pub fn dates_of(offer: Offer, office: Office, trial: Trial) -> List<Day?> {
     }
   }
 
+  // A task with several limits has a date only if they all have, and it's never later than a cap.
+  claim every event in 0..result.size {
+    if result[event] is some(day) and offer.events[event].rule is :limited(limits) {
+      is_tried = event == acceptance and trial.tried is not none
+      every limit in limits.list {
+        own_day(offer, office, result, limit.basis) is some(own)
+          and (limit.role is not :cap or day <= own or is_tried)
+      }
+    }
+  }
+
   claim terminates
 
   var dates: List<Day?> = List.filled(offer.events.size, none)
@@ -66,8 +79,19 @@ pub fn dates_of(offer: Offer, office: Office, trial: Trial) -> List<Day?> {
       }
 
       is_tried = event == acceptance and stated is not none and trial.tried is not none
+      spec earlier = dates
       dates[event] = if is_tried { trial.tried } else { stated }
       is_settled[event] = true
+      prove every other in 0..offer.events.size {
+        if is_settled[other] and offer.events[other].rule is :limited(limits) {
+          ruled_day(offer, office, dates, limits) == ruled_day(offer, office, earlier, limits)
+        }
+      } by {
+        if offer.events[other].rule is :limited(limits) {
+          same_ruling(offer, office, earlier, dates, limits)
+        }
+      }
+
       has_progressed = true
     }
 
@@ -103,6 +127,8 @@ pub fn is_disputed(offer: Offer, office: Office, offset: Offset) -> Bool {
 
 // The date that a limit has by itself, given the dates of the offer's events.
 pub fn day_of(offer: Offer, office: Office, dates: [Day?], basis: Basis) -> Day? {
+  claim result == own_day(offer, office, dates, basis)
+
   match basis {
     :on(day) => day
     :counted(offset, _) if is_disputed(offer, office, offset) => none
@@ -112,8 +138,18 @@ pub fn day_of(offer: Offer, office: Office, dates: [Day?], basis: Basis) -> Day?
 
 // Returns none if any of the limits has no date.
 pub fn ruling_of(offer: Offer, office: Office, dates: [Day?], limits: Limits) -> Ruling? {
+  claim (result is none)
+    == any limit in limits.list { own_day(offer, office, dates, limit.basis) is none }
+  claim if result is some(ruling) {
+    own = limits.list.map(limit => as_dated(offer, office, dates, limits, limit.basis))
+    ruling == limits.ruling(own) and is_ruling(limits, own, ruling)
+  }
+
   var dated = List<Dated>()
-  for limit in limits.list {
+  for at, limit in limits.list {
+    invariant dated
+      == limits.list[..at].map(done => as_dated(offer, office, dates, limits, done.basis))
+
     day = try day_of(offer, office, dates, limit.basis)
     rank = if limits.picks_event and limit.basis is :counted(_, from) {
       try dates[from]
@@ -137,16 +173,49 @@ pub spec fn follows_rule(
   stated: Day? = match offer.events[event].rule {
     :on(day) => day
     :today => trial.today
-    :counted(:period(period), _) if is_counted_two_ways(offer, office, period) => none
-    :counted(:window(window) | :at_earliest(window), _)
-      if is_counted_two_ways(offer, office, window) => none
-    :counted(offset, from) if dates[from] is some(day) => counting.due_day(office, day, offset)
-    :limited(limits) => ruling_of(offer, office, dates, limits)?.day
-    :counted(..) | :unnamed | :unclear(_) => none
+    :counted(offset, from) => own_day(offer, office, dates, :counted(offset, from))
+    :limited(limits) => ruled_day(offer, office, dates, limits)
+    :unnamed | :unclear(_) => none
   }
 
   dates[event]
     == if event == acceptance and stated is not none { trial.tried else stated } else { stated }
+}
+
+spec fn ruled_day(offer: Offer, office: Office, dates: [Day?], limits: Limits) -> Day? {
+  if any limit in limits.list { own_day(offer, office, dates, limit.basis) is none } { return none }
+  limits.ruling(limits.list.map(limit => as_dated(offer, office, dates, limits, limit.basis))).day
+}
+
+spec fn own_day(offer: Offer, office: Office, dates: [Day?], basis: Basis) -> Day? {
+  match basis {
+    :on(day) => day
+    :counted(:period(period), _) if is_counted_two_ways(offer, office, period) => none
+    :counted(:window(window) | :at_earliest(window), _)
+      if is_counted_two_ways(offer, office, window) => none
+    :counted(offset, from) if dates.get(from) is some(some(day)) =>
+      counting.due_day(office, day, offset)
+    :counted(..) => none
+  }
+}
+
+// It means something only for a limit that has a date.
+spec fn as_dated(
+  offer: Offer,
+  office: Office,
+  dates: [Day?],
+  limits: Limits,
+  basis: Basis,
+) -> Dated {
+  day = own_day(offer, office, dates, basis) else 0
+  Dated {
+    day,
+    rank: if limits.picks_event and basis is :counted(_, from) {
+      (dates.get(from) else none) else 0
+    } else {
+      day
+    },
+  }
 }
 
 spec fn is_counted_two_ways(offer: Offer, office: Office, period: Period) -> Bool {

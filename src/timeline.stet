@@ -39,6 +39,15 @@ pub fn Timeline.new(offer: Offer, office: Office, trial: Trial) -> Timeline {
     )
   }
 
+  // The chain of a task that has several limits follows the one that governs.
+  claim result.followed.size == offer.events.size
+  claim every event in 0..offer.events.size {
+    if offer.events[event].rule is :limited(limits)
+        and ruling_of(offer, office, result.dates, limits) is some(ruling) {
+      result.followed[event] == limits.list.get(ruling.governing)?.basis
+    }
+  }
+
   dates = dates_of(offer, office, trial)
   accept_by = last_day_to_accept(offer, office, trial)
   Timeline {
