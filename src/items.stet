@@ -57,7 +57,7 @@ pub fn could_be_event(name: Name) -> Bool {
   head = text.words().list().split_where(word => word is "of" | "to" | "for")[0]
   not name.is_party()
     and not text.words().any(word => word is "is" | "are" | "was" | "were" | "been")
-    and not head.any(word => word is "other" | "another" or word.starts_with("agreed"))
+    and not head.any(word => word is "other" | "another" | "agreed" | "agreeable")
     and not (head.first() is some(first) and choices.is_remedy(first))
     and not (head.last() is some(last) and names_no_event(last))
 }
@@ -65,5 +65,5 @@ pub fn could_be_event(name: Name) -> Bool {
 fn names_no_event(word: Str) -> Bool {
   word is "office" | "company" | "property" | "premises" | "contractor" | "inspector"
     or word is "cost" | "expense" | "option" | "mail" | "email" | "check" | "wire" | "cash"
-    or word is "sooner" | "thereabouts"
+    or word is "sooner" | "thereabouts" | "lapses" | "terminates"
 }

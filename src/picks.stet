@@ -5,6 +5,7 @@ import ./clauses { has_verb }
 import ./items
 import ./limits { Pick }
 import ./lists { Entry, Listing }
+import ./names { Name }
 import ./offer { Flaw }
 import ./phrases
 import ./several { Part, is_period }
@@ -21,6 +22,8 @@ pub data Choice {
   pick: Pick,
   // The first option is a period, and the others are events that it may run from instead.
   picks_event: Bool,
+  // It's a choice only if the offer dates these, since they may be no events at all.
+  doubts: List<Name>,
 }
 
 // `labeled` has the offset of each token that had a label, such as "(a)".
@@ -108,6 +111,11 @@ fn choice_of(sentence: [Token], found: Found) -> Choice? {
     },
     pick: found.opening else list.closing else :later,
     picks_event: needs_all or found.period_at is not none,
+    doubts: if found.opening is none and list.closing is none {
+      doubts_in(sentence, list)
+    } else {
+      []
+    },
   }
 
   if found.opening is not none {
@@ -118,6 +126,14 @@ fn choice_of(sentence: [Token], found: Found) -> Choice? {
   }
 
   choice
+}
+
+// "And paid by Buyer" looks just like "and appraisal by Lender".
+fn doubts_in(sentence: [Token], list: Listing) -> List<Name> {
+  list.entries[1..].filter_map(entry => {
+    :from_event(:by, event) = entry.timing else return none
+    if items.phrase_at_start(words.after(sentence, entry.span)).is_empty() { none } else { event }
+  })
 }
 
 fn is_choice(found: Found) -> Bool {

@@ -156,6 +156,9 @@ test "an or that isn't between limits leaves a date alone" {
     "or at Buyer's option",
     "or lose the house",
     "or terminate",
+    "or give notice to Seller",
+    "or the offer lapses",
+    "or on a mutually agreeable date",
   )
   expect shown_for("Buyer shall pay the fee on February 5, 2027 {rest}.") == "Fri Feb 5, 2027"
 }
@@ -325,4 +328,14 @@ test "the subjects of the next clause aren't events that a period waits for" {
   text = "The fee is due one day after acceptance{rest} are due on February 5, 2027."
   expect margin_for(text)[0].starts_with("Fee: no date")
     and margin_for(text)[1] == "Inspection: Fri Feb 5, 2027"
+}
+
+test "more that's to be done isn't a second event that a period waits for" {
+  rest = each(
+    "paid by Buyer",
+    "delivered to Buyer",
+    "payable at the office",
+    "signed by Seller and returned",
+  )
+  expect shown_for("The survey is due ten days after acceptance and {rest}.") == "Thu Feb 11, 2027"
 }

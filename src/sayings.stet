@@ -16,12 +16,35 @@ pub data Sayings {
   statements: List<Statement>,
   relations: List<Relation>,
   vague: List<(Name, Span)>,
+  // It may read otherwise once it's known which events the offer dates.
+  has_doubts: Bool = false,
 }
 
-pub fn of(written: [Token]) -> Sayings {
+// What each sentence says.
+pub fn of_each(sentences: [List<Token>]) -> List<Sayings> {
+  var all = sentences.map(written => of(written, Set()))
+  var dated = Set<Text>.of(["acceptance", "closing"])
+  for said in all {
+    for statement in said.statements { dated.extend(statement.subjects.map(name => name.key)) }
+    dated.extend(
+      said.relations.filter(relation => is_own_day(relation)).map(tie => tie.subject.key)
+    )
+  }
+
+  for at, edit said in all {
+    if said.has_doubts { said = of(sentences[at], dated) }
+  }
+
+  all
+}
+
+// `dated` has the key of each event that's known to have a deadline.
+fn of(written: [Token], dated: Set<Text>) -> Sayings {
   unlabeled = labels.remove(written)
   whole = phrases.join(unlabeled.tokens)
   var all_choices = picks.find(whole, unlabeled.starts), unbound = Set<Span>()
+  has_doubts = all_choices.any(choice => not choice.doubts.is_empty())
+  all_choices.retain(choice => choice.doubts.all(name => dated.has(name.key)))
   loop {
     tokens = picks.reduced(whole, all_choices)
     var all_bounds = bounds.find(tokens).filter(found => not unbound.has(found.span))
@@ -33,7 +56,9 @@ pub fn of(written: [Token]) -> Sayings {
     }
 
     // Words that had no deadline to limit are put back, to be read by themselves.
-    if (all_choices.size, unbound.size) == counts { return draft.finish(whole) }
+    if (all_choices.size, unbound.size) == counts {
+      return Sayings { ..draft.finish(whole), has_doubts }
+    }
   }
 }
 

@@ -22,9 +22,12 @@ pub data Reading { offer: Offer, mentions: List<Mention>, name_spans: List<Span>
 pub fn read(wording: Str) -> Reading {
   var reader = Reader {}, ties = List<Relation>(), vague = List<(Name, Span)>()
   var defined_days = List<DayKind>(), statements = List<Statement>()
-  for written in sentences_of(wording) {
+  sentences = sentences_of(wording)
+  for written in sentences {
     for unit in definitions.defined_days(written) { defined_days.push_unique(unit) }
-    said = sayings.of(written)
+  }
+
+  for said in sayings.of_each(sentences) {
     statements += said.statements
     ties += said.relations
     vague += said.vague
