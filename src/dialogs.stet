@@ -4,7 +4,7 @@ import extra/term_ui as ui
 import ./app { App, Paper }
 import ./storage { ChangedElsewhere, Paths }
 
-const wording_examples: [Str; 7] = [
+const wording_examples: [Str; 9] = [
   "Closing is on February 16, 2027.",
   "Inspection is due ten days after acceptance.",
   "Seller shall make repairs within 5 business days of inspection.",
@@ -12,6 +12,8 @@ const wording_examples: [Str; 7] = [
   "Possession is at closing.",
   "Repairs must be finished before the final visit.",
   `Buyer may object within a week of acceptance (the "Objection").`,
+  "Funding is at closing or March 1, 2027, whichever is later.",
+  "Keys are due a week after repairs, but no later than closing.",
 ]
 
 const keys = """

@@ -354,6 +354,27 @@ test "no key, click or paste in the calendar alters the wording" (events: List<t
 
 test "F1 shows the help until Escape" {
   var desk = Desk()
-  expect desk.press("\x1bOP").contains("Wording that gets a date")
+  help = desk.press("\x1bOP")
+  expect help.contains("Wording that gets a date")
+  expect help.contains("whichever is later") and help.contains("but no later than closing")
+  expect help.contains("Ctrl-Y  put it back") and help.contains("go back")
   expect not desk.press(escape).contains("Wording that gets a date")
+}
+
+test "the margin shows each limit of a choice, and which governs" {
+  var desk = Desk("""
+    Closing is on February 26, 2027.
+    Loan approval is due 25 days after acceptance or 7 days before closing, whichever is earlier.
+    """)
+  expect desk.press("").lines()[2..8].map(line => line.split_text("│").list()[1].trim()).join("\n")
+    == """
+      ✓ Loan approval     Tue Feb 2, 2027
+      the earlier of
+      25 days after Acceptance: Feb 2
+      (governs)
+      7 days before Closing: Feb 19
+      ← Acceptance Jan 8
+      """
+  expect desk.press(ctrl_t).contains("✓ Jan 8 to Feb 8: all fits")
+  expect desk.press("{down}{down}{down}\r").contains("← Closing Feb 26")
 }
