@@ -1,7 +1,7 @@
 // Finds the deadlines that land in an impossible order.
 part proofs/conflicts
 
-import ./counting { Direction }
+import ./counting { Direction, Offset }
 import ./days { Day }
 import ./limits { Basis, Ruling }
 import ./offer { EventId, Offer, Order, Rule, acceptance, closing }
@@ -151,7 +151,7 @@ fn is_meant_to_be(offer: Offer, event: EventId, side: Direction, landmark: Event
     puts_something_at_or_after_closing(offer)
   }
 
-  var reached: List<EventId> = [event], seen = Set.of([event]), at = 0
+  var reached: List<EventId> = [event], seen = Set.of([event]), sources = List<EventId>(), at = 0
   while reached.get(at) is some(task) {
     invariant at <= reached.size and reached.first() == event
     invariant every id: EventId { seen.has(id) == reached.has(id) }
@@ -171,7 +171,8 @@ fn is_meant_to_be(offer: Offer, event: EventId, side: Direction, landmark: Event
       return true
     }
 
-    for from in leaned_on(offer, task, side, landmark) {
+    find_leaned_on(offer, task, side, landmark, edit sources)
+    for from in sources {
       proof one_link(offer, task, from, side, landmark)
       if not seen.has(from) {
         seen.add(from)
@@ -195,26 +196,52 @@ fn is_put(offer: Offer, event: EventId, side: Direction, landmark: EventId) -> B
   require event < offer.events.size
   claim result == says(offer, event, side, landmark)
 
-  is_ordered(offer, event, side, landmark) or offer.events[event].rule.bases().any(basis => {
-    basis is :counted(offset, from)
-      and from == landmark
-      and (offset.direction() == side or offset is :period(period) and period.count == 0)
-  })
+  is_ordered(offer, event, side, landmark) or match offer.events[event].rule {
+    :counted(offset, from) => from == landmark and reaches(offset, side)
+    :limited(limits) => limits.list.any(limit => {
+      limit.basis is :counted(offset, from) and from == landmark and reaches(offset, side)
+    })
+    :on(_) | :today | :unnamed | :unclear(_) => false
+  }
 }
 
-// The events whose side of the landmark this one takes. What's due by closing doesn't follow it,
-// whatever closing is counted from. Nor does what's said to come before it.
-fn leaned_on(offer: Offer, event: EventId, side: Direction, landmark: EventId) -> List<EventId> {
+fn reaches(offset: Offset, side: Direction) -> Bool {
+  offset.direction() == side or offset is :period(period) and period.count == 0
+}
+
+// Lists the events whose side of the landmark this one takes. What's due by closing doesn't follow
+// it, whatever closing is counted from. Nor does what's said to come before it. The list is reused,
+// since the calendar does this for each link of each chain.
+fn find_leaned_on(
+  offer: Offer,
+  event: EventId,
+  side: Direction,
+  landmark: EventId,
+  edit found: List<EventId>,
+) {
   require event < offer.events.size
   claim every from: EventId {
-    result.has(from) == leans_on(offer, event, from, side, landmark)
+    found.has(from) == leans_on(offer, event, from, side, landmark)
   }
 
-  claim every from in result { from < offer.events.size }
+  claim every from in found { from < offer.events.size }
 
-  if is_ordered(offer, event, if side is :after { :before } else { :after }, landmark) { return [] }
-  offer.events[event].rule.bases()
-    .filter_map(basis => if basis is :counted(_, from) and from != landmark { from } else { none })
+  found.clear()
+  if is_ordered(offer, event, if side is :after { :before } else { :after }, landmark) { return }
+  match offer.events[event].rule {
+    :counted(_, from) => if from != landmark { found.push(from) }
+    :limited(limits) => for at, limit in limits.list {
+      invariant every id: EventId {
+        found.has(id)
+          == (id != landmark and any passed in 0..at {
+            limits.list[passed].basis is :counted(_, source) and source == id
+          })
+      }
+
+      if limit.basis is :counted(_, from) and from != landmark { found.push(from) }
+    }
+    :on(_) | :today | :unnamed | :unclear(_) => {}
+  }
 }
 
 fn is_ordered(offer: Offer, event: EventId, side: Direction, landmark: EventId) -> Bool {

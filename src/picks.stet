@@ -28,6 +28,7 @@ pub data Choice {
 
 // `labeled` has the offset of each token that had a label, such as "(a)".
 pub fn find(sentence: [Token], labeled: Set<Size>) -> List<Choice> {
+  if not sentence.any(token => token.text[..] is "or" | "and" | "&") { return [] }
   var found = List<Choice>(), end = 0
   for at, token in sentence {
     opening = lists.opening_pick(token)

@@ -54,6 +54,12 @@ fn long_offer() -> Text {
   text + "Step0 is due one day after acceptance."
 }
 
+// The same, with a choice and a cap in each link.
+fn long_offer_with_limits() -> Text {
+  limits = " or January 4, 2000, whichever is later, but no later than December 31, 2999.\n"
+  long_offer().replace(".\n", limits)
+}
+
 fn main() {
   run_through([
     ("Type the offer here", wording),
@@ -68,4 +74,7 @@ fn main() {
   io.save("offer.txt", long_offer())
   run_through([("1000 fine", ctrl_t), ("no date: Closing", "\r"), ("Trying acceptance", ctrl_q)])
   if io.read_text("offer.txt") != long_offer() { panic("trying a day altered the wording") }
+
+  io.save("offer.txt", long_offer_with_limits())
+  run_through([("1000 fine", ctrl_t), ("no date: Closing", "\r"), ("Trying acceptance", ctrl_q)])
 }
