@@ -158,3 +158,8 @@ test "or before doesn't make a floor of what follows a cap" {
     "The survey is on February 5, 2027, but no later than closing or before inspection."
   ) == "no date"
 }
+
+test "a cap after a condition limits the task that the condition is on" {
+  text = "{inspected} Repairs are due 20 days after inspection if the loan is approved by February 5, 2027, but no later than closing."
+  expect margin_for(text)[2..] == ["Repairs: Fri Feb 26, 2027", "Loan: Fri Feb 5, 2027"]
+}

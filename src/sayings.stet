@@ -122,9 +122,9 @@ fn Draft.add_choice(edit self, choice: Choice) -> Bool {
 // Returns false if no deadline of the same task comes before them.
 fn Draft.add_bounds(edit self, found: Bounds) -> Bool {
   start = found.span.start
-  at = match @statements.find_last_where(statement => statement.span.start < start) {
-    some(last) if @is_one_task(@statements[last], found.span) => last
-    else => {
+  at = match @statement_before(found.span) {
+    some(last) => last
+    none => {
       tie = @relations.last_where(relation => relation.span.start < start and is_own_day(relation))
         else return false
       if not @is_one_task(@deadline_at(tie.span), found.span) { return false }
@@ -135,6 +135,24 @@ fn Draft.add_bounds(edit self, found: Bounds) -> Bool {
   edit statement = @statements[at]
   add_parts(edit statement, several.of(statement.timing, statement.span), found.parts)
   true
+}
+
+// The position of the deadline that these words could limit. In "repairs are due in ten days if the
+// loan is approved by May 3, but ...", it's that of the repairs.
+fn Draft.statement_before(self, phrase: Span) -> Size? {
+  earlier =
+    @statements[..@statements.partition_point(statement => statement.span.start < phrase.start)]
+  if earlier.find_last_where(statement => not @is_in_condition(statement)) is some(main)
+      and @is_one_task(earlier[main], phrase) {
+    return main
+  }
+
+  if @is_one_task(try earlier.last(), phrase) { earlier.size - 1 } else { none }
+}
+
+fn Draft.is_in_condition(self, deadline: Statement) -> Bool {
+  next = @clauses.partition_point(clause => clause.tokens[0].span.start <= deadline.span.start)
+  @clauses[next - 1].is_condition
 }
 
 // "By John Smith" isn't a day in "acceptance by John Smith".

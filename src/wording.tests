@@ -260,3 +260,18 @@ test "any jumble of contract words can be read" (choices: List<u8>) {
     expect mention.span.start < mention.span.end <= wording.size
   }
 }
+
+const limit_phrases = """
+  the survey is due|Seller has|this offer must be accepted|Seller shall pay|to|on|at|by|closing|inspection
+  acceptance|May 3, 2027|five days after|two days before|within|or|and|nor|,|;|:|(|)|(a)|(1)|(2)|.|if|that
+  the later of|the earliest of|, whichever is later|whichever|but|no later than|no earlier than|not before
+  in no event|in any event|noon|by Seller|is complete|the
+  """
+
+test "any jumble of limits can be read" (choices: List<u8>) {
+  known = limit_phrases.replace("\n", "|").split('|').map(phrase => "{phrase}")
+  wording = choices.map(choice => known[choice % known.size]).join(" ")
+  for mention in read(wording).mentions {
+    expect mention.span.start < mention.span.end <= wording.size
+  }
+}
