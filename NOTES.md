@@ -6,8 +6,8 @@
   since that would show a day that the wording forbids (rule 7).
 - Does "the earlier of five days after inspection or closing" have two readings, as it does with
   "whichever"? We say yes, unless its limits have labels, though labels otherwise change nothing.
-- Should "and no later than closing", "but not after closing" or "but by closing" be a cap? We say no, so
-  each still states an order.
+- Should "and no later than closing", "and in no event later than closing", "but not after closing" or
+  "but by closing" be a cap? We say no, so each still states an order.
 - "Earlier than three days after" and "later than three days before" still get the third day, which they
   strictly rule out. Should they lose it too?
 
@@ -35,10 +35,7 @@
 - "Acceptance is due on", "must be accepted on", "may be accepted until" and "at the latest" also set a
   last day for acceptance, and so does a period, as in "accepted within three days of". The day on which
   the offer expires, or that it's "open until", is a task, so it's marked if it comes before acceptance.
-- If the offer also "was accepted on" a date, that's acceptance's date, and the last day has a note of its
-  own. "Acceptance is on" another day is still a second deadline.
-- "Less than" or "later than three days after", and "earlier than three days before", get no date, unless
-  that's denied.
+- "Acceptance is on" another day than its last is still a second deadline.
 - A condition, as in "if repairs are not done before closing", states no order and no same-day
   deadline. Nor do "need not be done before" and "before or after". "Is not before" means on or after, and
   so does "not until".
@@ -46,6 +43,7 @@
   after it, and so is whatever is counted from such a task. Likewise before acceptance.
 - A task that's due by closing, or in a window that ends there, isn't written to follow it, whatever
   it or closing is counted from. Nor is one that's counted back from closing or said to come before it.
+  But a task with several limits is, if another of them is, unless it's said to come before closing.
 - A task that's put on both sides of closing is written to follow it, as when it's both at closing and
   by closing, or counted back from closing and said to come after it. Likewise before acceptance.
 - Of two phrases such as "due by closing" and "due by inspection", the first gives the date, and the
@@ -81,6 +79,9 @@
   after closing isn't marked.
 - "By" several events and no date or period, as in "by funding, but no later than closing", dates only a
   task that has no other deadline. Otherwise a cap or a floor is checked as an order, and a choice isn't.
+- A place, a party or a way to pay, as in "at the title company, but no later than closing", isn't a limit.
+  With more words after it, as in "and paid by Buyer", a second name is an event only if the offer dates it.
+- Of two caps the earlier counts, and of two floors the later.
 - A cap on acceptance is a last day for it. A tried day before acceptance's floor isn't marked.
 - A period gets no date if its sentence mentions weekends, holidays, a weekday, "counting", business
   days apart from a length, or a day to include or exclude, since it may have its own way to count.

@@ -48,7 +48,8 @@ no date, and the margin says why. It reads by patterns of English, and can miss 
 condition on one, so check that each deadline has a note and that the note says what you meant.
 
 A deadline gets no date if its wording rules that day out, as "shall not be on February 5, 2027" does, or
-"more than three days" before or after an event. "No more than" and "shall not be more than" have their dates.
+"more than three days" before or after an event. So do "less than" or "later than three days after", and
+"earlier than three days before". With "no" or "not", as in "shall not be more than", they have their dates.
 
 Acceptance by anyone but Buyer, Seller or the parties, such as "acceptance by Seller's lender", is an event
 of its own. So is acceptance by someone whom you give by name. Other events aren't told apart in that way:
@@ -59,12 +60,57 @@ is at or after closing. A task that's due "by", "on or before" or "no later than
 that ends at closing, has closing's date but isn't written to follow it. So what's counted from it is
 marked if it lands past closing.
 
+### Several limits
+
+    Loan approval is due 25 days after       │ ✓ Loan approval    Fri Feb 19, 2027
+    acceptance or 7 days before closing,     │   the earlier of
+    whichever is earlier.                    │   25 days after Acceptance: Feb 26
+                                             │   7 days before Closing: Feb 19
+                                             │   (governs)
+                                             │   ← Closing Feb 26
+
+A *limit* is a written date, a period or an event's own day. These are read, within one sentence:
+
+| Form | Wording |
+|-|-|
+| A choice | "A or B, whichever is earlier", also "is sooner", "comes first" or "occurs first". Likewise "is later", "comes last" or "occurs last". "The earlier of A or B", "the later of A and B", and "earliest" or "latest" of more. Labels such as "(a)" may be used. |
+| A period from a choice | "Five days after the later of inspection and appraisal", or just "after inspection and appraisal" |
+| A cap | "A, but no later than B", also "not later than" or "in no event later than" |
+| A floor | "A, but no earlier than B", also "not earlier than" or "not before" |
+
+A limit or a choice may have both a floor and a cap, and so may closing and the last day for acceptance.
+Each limit is dated by itself, and moved off a closed day, and then they're compared. The result isn't
+moved again. The note lists each limit and says which governs, which on a tie is the first written. The
+chain follows that one, and the calendar picks afresh for each day.
+
+- It's an impossible order if a cap or a floor pulls the task to the wrong side of the event that it would
+  otherwise be counted from, or if the floor is later than the cap. Then the cap gives the date. A limit
+  that merely loses a choice causes no conflict.
+- A task is written to follow closing, or to precede acceptance, if any of its limits is. An event's own
+  day means "by" that event in a cap or a choice of the earlier, and "on or after" it in a floor or a
+  choice of the later.
+
+There's no date, and the margin says why, if:
+- any limit has none, even one that couldn't have governed, or a circle runs through any of them.
+- a limit is a window or another choice.
+- the wording has two readings, as "five days after inspection or closing, whichever is earlier" has.
+  Write "or at closing", or label each limit.
+- "or" doesn't say which to pick, or "whichever" picks in some other way.
+
+These aren't read as limits:
+- Another sentence. There "no later than closing" is an order, and a date or a period is a second deadline.
+- A cap or a floor in other words, such as "and no later than" or "but not after", which is taken as
+  another sentence would be. "But in no event shall repairs be later than closing" is missed altogether.
+- An event that comes first with no "at", "on" or "by", unless "the earlier of" or "the later of" leads it.
+
 ### A last day for acceptance
 
 "This offer must be accepted by January 12, 2027" dates acceptance on that day until you try another. A
 tried day after it is an impossible order, in the margin and in the calendar, and the margin says how many
 days late it is. The other dates still follow the tried day. The same goes for "on or before", "no later
-than" and "acceptance is due by". "Was accepted on" and "acceptance is on" set no limit.
+than", "acceptance is due by" and "acceptance is due on". "Was accepted on" and "acceptance is on" set no
+limit. If the offer has a last day and also "was accepted on" a date, that's acceptance's date, and it's
+marked if it's late. The last day then has a note of its own.
 
 ### What "days" are
 
@@ -97,8 +143,8 @@ for "no". But "during the day before closing" means just the day before.
 The rule has limits. Only the last day is checked, so a conflict may be marked that you could avoid by
 doing the task earlier in its window. And it goes by the words above: "up to five days before", "in the
 five days before" and "less than five days before" get no date, and the margin asks you to reword them.
-Plain "five days before", "at least", "no later than" and all periods after an event, other than "more
-than", give the one day on which the count ends, moved off a closed day as the office says.
+Plain "five days before", "at least", "no later than" and all periods after an event, other than those
+that rule it out, give the one day on which the count ends, moved off a closed day as the office says.
 
 ## The office's file
 
@@ -120,22 +166,28 @@ They're about calls that return, so they don't rule out a panic.
 **Dates**
 - Each date is the one that the conventions, weekdays and holidays give, counted from the date before it
   in its chain. A tried day takes the place of acceptance's. If neither `closed day` line says `stay`,
-  no count of a day or more, other than a window, gives a closed day.
+  no count of a day or more gives a closed day, other than a window or a floor that's counted back.
+- A task with several limits has the date of the option that's picked, raised to any floor and then cut
+  to any cap. So it's never later than its cap, unless it's acceptance on a tried day. It has a date only
+  if each limit has. Its chain follows the limit that governs, which on a tie is the first written.
+  Reading the limits, listing them in the note, and holding back the move of a floor are only tested.
 - A task in a window has its event's date, if any. The window's first day is where the count back ends,
   unmoved, and is never after that date. That the note shows that first day is only tested.
 - A period or a window in plain days has no date if the office would count it otherwise than the offer
   was read to define days. Finding that definition is only tested.
-- Nothing that depends on a circle, an unnamed event or wording found unclear gets a date.
+- Nothing that depends on a circle, an unnamed event or wording found unclear gets a date, whichever
+  of its limits that's through.
 - An office's file gives no conventions exactly when one of its lines is marked as a mistake, and then
   the offer's margin has no dates.
 
 **Conflicts**
 - A task is found past closing, or before acceptance, exactly when it lands there and wasn't read as
-  belonging there, through a chain of any length, or as a matter of record. No order or chain excuses
-  closing for coming before acceptance.
+  belonging there, through any limit and a chain of any length, or as a matter of record. No order or
+  chain excuses closing for coming before acceptance.
 - A task is found too late for another exactly when it lands after one that it's said to precede or is
   counted back from. It's found too early exactly when it lands before the one that it's counted
-  forward from. No conflict is given twice.
+  forward from. Of several limits, only the option that's picked and the limit that governs count.
+- A floor is marked exactly when it's later than its cap. No conflict is given twice.
 - Acceptance is found late exactly when it lands after the day that was read as the last one for it.
 - Each phrase that was read has a note. A deadline's has its date or "no date", and a problem for each
   conflict, and is marked impossible exactly when it has one. An order's says whether it's broken.
@@ -165,6 +217,7 @@ what states an order, what names a task, which names are the same event and what
 the office's lines, which day is today, editing, and all that the screen shows.
 Drawn tests write out offers with any conventions, numbers in words and stated orders, and compare the
 margin's notes and the calendar on the screen with a model that counts by hand (src/model.tests).
+The notes of tasks with several limits have a model of their own (src/limits_model.tests).
 Others cross lists of wordings that must give no date or no order, and so cover just those lists.
 Saving is tested on a failing disk, and with two agents at once.
 
@@ -173,5 +226,7 @@ Saving is tested on a failing disk, and with two agents at once.
 In src/, `words`, `sentences`, `phrases`, `clauses`, `statements`, `relations` and `definitions` feed
 `wording`, which makes an `offer`. `choices` and `stances` tell them when a timing isn't one plain demand,
 `acceptors` whose acceptance is meant, and `last_days` whether a date is the last day for it.
-`counting`, `schedule` and `conflicts` make the offer's `timeline`, and `month` makes one for each day.
-`margin` words the notes, `page` lays them out, and the views draw them. src/proofs has lemmas.
+`sayings` reads a sentence with only each task's first limit, and then adds the others as `several`. It
+finds them by `picks` and `bounds`, which use `lists`, `items` and `labels`.
+`counting`, `limits`, `schedule` and `conflicts` make the offer's `timeline`, and `month` makes one for each
+day. `margin` words the notes, `page` lays them out, and the views draw them. src/proofs has lemmas.
