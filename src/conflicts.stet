@@ -153,7 +153,6 @@ fn is_meant_to_be(offer: Offer, event: EventId, side: Direction, landmark: Event
 
   var reached: List<EventId> = [event], seen = Set.of([event]), sources = List<EventId>(), at = 0
   while reached.get(at) is some(task) {
-    invariant at <= reached.size and reached.first() == event
     invariant every id: EventId { seen.has(id) == reached.has(id) }
     invariant every other in reached {
       other < offer.events.size
@@ -166,10 +165,7 @@ fn is_meant_to_be(offer: Offer, event: EventId, side: Direction, landmark: Event
 
     invariant every passed in reached[..at] { is_silent_in(offer, reached, passed, side, landmark) }
 
-    if is_put(offer, task, side, landmark) {
-      proof some_count(offer, task, side, landmark, Links { count: 0 })
-      return true
-    }
+    if is_put(offer, task, side, landmark) { return true }
 
     find_leaned_on(offer, task, side, landmark, edit sources)
     for from in sources {

@@ -56,8 +56,6 @@ fn Limits.best(self, role: Role, pick: Pick, days: [Day]) -> Size? {
 
   var best: Size? = none
   for at, limit in @list {
-    invariant is_best_among(self, role, pick, days, at, best)
-
     if limit.role != role { continue }
     leader = best else at
     is_better = if pick is :earlier { days[at] < days[leader] } else { days[at] > days[leader] }

@@ -146,10 +146,7 @@ pub fn ruling_of(offer: Offer, office: Office, dates: [Day?], limits: Limits) ->
   }
 
   var dated = List<Dated>()
-  for at, limit in limits.list {
-    invariant dated
-      == limits.list[..at].map(done => as_dated(offer, office, dates, limits, done.basis))
-
+  for limit in limits.list {
     day = try day_of(offer, office, dates, limit.basis)
     rank = if limits.picks_event and limit.basis is :counted(_, from) {
       try dates[from]

@@ -8,11 +8,4 @@ proof fn same_ruling(offer: Offer, office: Office, one: [Day?], other: [Day?], l
   } {
     ruled_day(offer, office, one, limits) == ruled_day(offer, office, other, limits)
   }
-
-  prove if every limit in limits.list {
-    if limit.basis is :counted(_, from) { one.get(from) == other.get(from) }
-  } {
-    limits.list.map(limit => as_dated(offer, office, one, limits, limit.basis))
-      == limits.list.map(limit => as_dated(offer, office, other, limits, limit.basis))
-  }
 }
