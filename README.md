@@ -167,10 +167,11 @@ They're about calls that return, so they don't rule out a panic.
 - Each date is the one that the conventions, weekdays and holidays give, counted from the date before it
   in its chain. A tried day takes the place of acceptance's. If neither `closed day` line says `stay`,
   no count of a day or more gives a closed day, other than a window or a floor that's counted back.
-- A task with several limits has the date of the option that's picked, raised to any floor and then cut
+- A task with several limits has the date of its earlier or later option, raised to any floor and then cut
   to any cap. So it's never later than its cap, unless it's acceptance on a tried day. It has a date only
   if each limit has. Its chain follows the limit that governs, which on a tie is the first written.
-  Reading the limits, listing them in the note, and holding back the move of a floor are only tested.
+  A floor that's counted back is never moved to before the end of its count. Reading the limits, and
+  listing them in the note, are only tested.
 - A task in a window has its event's date, if any. The window's first day is where the count back ends,
   unmoved, and is never after that date. That the note shows that first day is only tested.
 - A period or a window in plain days has no date if the office would count it otherwise than the offer

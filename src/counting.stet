@@ -76,6 +76,12 @@ pub fn due_day(office: Office, event_day: Day, offset: Offset) -> Day? {
 // A floor that's counted back is dated as any deadline is, but never moved to a day that it
 // forbids.
 fn floor_day(office: Office, event_day: Day, window: Window) -> Day? {
+  claim if result is some(day) and window.count > 0 {
+    deadline(office, event_day, window) is some(usual)
+      and last_counted_day(office, event_day, window) is some(first)
+      and day == if usual < first { first } else { usual }
+  }
+
   moved = try deadline(office, event_day, window)
   if window.count == 0 {
     moved
