@@ -1,15 +1,13 @@
 # Notes
 
 ## Open questions
-- Is "A, but no earlier than five days before closing" a floor or a window? We say a floor, so it has a
-  date and no last day. But if its count ends on a closed day, it isn't moved back as other limits are,
-  since that would show a day that the wording forbids (rule 7).
-- Does "the earlier of five days after inspection or closing" have two readings, as it does with
-  "whichever"? We say yes, unless its limits have labels, though labels otherwise change nothing.
-- Should "and no later than closing", "and in no event later than closing", "but not after closing" or
-  "but by closing" be a cap? We say no, so each still states an order.
-- "Earlier than three days after" and "later than three days before" still get the third day, which they
-  strictly rule out. Should they lose it too?
+- With "Effective Date" or "Contract Date" listed, is a lone "effective" or "this contract" acceptance? Names
+  match without "date", but "insurance, effective March 1, 2027" would then move acceptance. We say only
+  where something is counted from it, as in "ten days after the contract".
+- Is "the settlement statement" the same event as "the closing statement"? We say no, since the office lists
+  neither. Nor is "settlement on Buyer's home" the same as "closing on Buyer's home".
+- Should "but on or before", "and by" or "and not after" be a cap, or "and no earlier than" a floor by
+  itself? We say no, so each still states an order.
 
 ## Rules that must always hold
 1. Every date is the one that I'd get by counting by hand, with my office's conventions and holidays.
@@ -27,6 +25,9 @@
 10. A task with several limits has the date of the one that my wording picks, and is never shown a day
     later than its cap. But a tried day is shown even after acceptance's cap, and is marked.
 11. If any of a task's limits has no date, the task has none.
+12. An offer that uses my office's names for acceptance and closing gets the dates and marks that it would
+    get with the usual words.
+13. A name that my office doesn't list is read as it would be if the office listed none.
 
 ## Other rules
 - Six orders are impossible: a task after closing, a task before acceptance, a deadline on the wrong
@@ -75,6 +76,12 @@
   isn't an event. After a period from a date, a second date has two.
 - A cap or a floor belongs to the deadline before it in its sentence, if that's the same task's. One that
   gives only a time of day changes nothing. "But not until" is a floor too.
+- "And no later than", "and in no event later than", "but not after" and "but by" are caps after the same
+  task's deadline. They aren't if they lead into another task, as in "and no later than closing, Seller
+  shall deliver the deed". "But by Seller", "by courier" and "by appointment" say who or how, and not when.
+- "But no earlier than five days before closing" is a floor and not a window. If its count ends on a closed
+  day it isn't moved back, since that would show a day that the wording forbids.
+- "The earlier of five days after inspection or closing" has two readings, unless its limits have labels.
 - "At closing, but no later than" a day before closing is too early for closing. A floor that puts it
   after closing isn't marked.
 - "By" several events and no date or period, as in "by funding, but no later than closing", dates only a
@@ -97,10 +104,15 @@
 - A date is ruled out by the words that forbid something in a window, and by "is not", if they go with its
   verb. A condition rules out nothing, and nor do "not past" and "not until". "Greater than" is "more than",
   "fewer than" is "less than", and "sooner than" is "earlier than".
+- "Earlier than three days after" and "later than three days before" get no date, unless they're denied.
 - A date in digits is read only if it has one reading: 2/26/2027, but not 3/4/2027.
 - Names match whatever their case, hyphens and articles, and with or without "date" or "deadline".
   A plural, a longer name or another number ("the 2nd deposit", "Deposit #2") is another event. So are
   "closing on Buyer's home" and "the inspection is waived".
+- A name that the office lists takes the usual word's place in "the Effective Date of this agreement" and
+  "ratification by the lender" too. It may be broken over two lines.
+- A line of names is a mistake if one of them is blank, means the other event too, could be two names
+  ("Settlement or Completion") or can't be an event's name ("Buyer", "ten days"), or if `none` is among others.
 - "Acceptance by Seller and the lender" is two events, so what goes by it gets no date. "By certified
   mail", "by giving notice" and "by close of business" name nobody, so that's still the offer's acceptance.
 - An aside between commas that starts with "if" or "unless" never names the task. It ends at its first
