@@ -48,8 +48,8 @@ no date, and the margin says why. It reads by patterns of English, and can miss 
 condition on one, so check that each deadline has a note and that the note says what you meant.
 
 A deadline gets no date if its wording rules that day out, as "shall not be on February 5, 2027" does, or
-"more than three days" before or after an event. So do "less than" or "later than three days after", and
-"earlier than three days before". With "no" or "not", as in "shall not be more than", they have their dates.
+"more than three days" before or after an event. So do "less than", "earlier than" and "later than"
+such a period. With "no" or "not", as in "shall not be more than", they have their dates.
 
 Acceptance by anyone but Buyer, Seller or the parties, such as "acceptance by Seller's lender", is an event
 of its own. So is acceptance by someone whom you give by name. Other events aren't told apart in that way:

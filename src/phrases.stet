@@ -76,8 +76,10 @@ const loose_leads: [Str; 4] = ["up to", "maximum", "no greater than", "not great
 // So may these, unless they're denied, as in "no less than five days before".
 const inside_leads: [Str; 4] = ["less than", "fewer than", "after", "on or after"]
 
-const strict_leads_after: [Str; 3] = ["less than", "fewer than", "later than"]
-const strict_leads_before: [Str; 2] = ["earlier than", "sooner than"]
+// These leave out the day on which a count ends, in either direction.
+const strict_leads: [Str; 5] = [
+  "less than", "fewer than", "later than", "earlier than", "sooner than",
+]
 
 const near_leads: [Str; 6] = [
   "at least", "less than", "fewer than", "later than", "no later than", "not later than",
@@ -232,8 +234,7 @@ pub fn is_exceeded(tokens: [Token], at: Size) -> Bool {
 // Whether the length at this position is led as in "less than three days after", which leaves out
 // the third day. "No less than" and "on or later than" don't.
 pub fn has_strict_lead(tokens: [Token], at: Size) -> Bool {
-  leads: [Str] = if counts_back(tokens, at) { strict_leads_before } else { strict_leads_after }
-  start = lead_start(tokens[..at], leads) else return false
+  start = lead_start(tokens[..at], strict_leads) else return false
   text_at(tokens, start - 1) is not "no" | "not" | "nor" | "or"
 }
 

@@ -379,6 +379,9 @@ test "a lead that leaves out the last day of a count gets no date, unless it's d
     ("less than", "after", "Mon Mar 1, 2027"),
     ("fewer than", "after", "Mon Mar 1, 2027"),
     ("later than", "after", "Mon Mar 1, 2027"),
+    ("earlier than", "after", "Mon Mar 1, 2027"),
+    ("sooner than", "after", "Mon Mar 1, 2027"),
+    ("later than", "before", "Tue Feb 23, 2027"),
     ("earlier than", "before", "Fri Feb 26, 2027"),
     ("sooner than", "before", "Fri Feb 26, 2027"),
   )
@@ -395,4 +398,16 @@ test "a lead that leaves out the last day of a count gets no date, unless it's d
     sentence = "The visit {denied} {timing}."
     expect "{sentence} {shown_for(sentence)}" == "{sentence} {if_denied}"
   }
+}
+
+test "earlier than a period after, and later than a period before, have a date only with no" {
+  text = """
+    Closing is on February 26, 2027. The survey is * earlier than three days after acceptance. The
+    final visit is * later than three days before closing.
+    """
+  why = `it rules out the day on which the count ends: write "within" or "at least"`
+  expect margin_for(text.replace("* ", ""))[1..]
+    == ["Survey: no date | {why}", "Final visit: no date | {why}"]
+  expect margin_for(text.replace("*", "no"))[1..]
+    == ["Survey: Thu Feb 4, 2027", "Final visit: Tue Feb 23, 2027"]
 }
