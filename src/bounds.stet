@@ -1,14 +1,21 @@
 // Reads a cap or a floor, as in "but no earlier than February 17, 2027 and no later than closing".
 import ./choices
+import ./clauses { clauses_of, has_verb }
 import ./items
 import ./limits { Role }
+import ./names
 import ./phrases
 import ./several { Part }
 import ./statements { Timing }
 import ./words { Span, Token, text_at }
 
 // All that follows one "but". `span` takes in the punctuation that sets it off.
-pub data Bounds { parts: List<Part>, span: Span }
+pub data Bounds {
+  parts: List<Part>,
+  span: Span,
+  // Its first words often do another job, as in "but by closing, Seller shall deliver the deed".
+  is_loose: Bool,
+}
 
 const floor_words: [Str; 4] = [
   "no earlier than", "not earlier than", "no sooner than", "not sooner than",
@@ -19,6 +26,8 @@ pub fn find(sentence: [Token]) -> List<Bounds> {
   for at, token in sentence {
     if at < end or token.text != "but" { continue }
     var parts = List<Part>(), next = at
+    loose = loose_cap(sentence[at..])
+    if loose is some((cap, size)) { (parts, next) = ([cap], at + size) }
     while part_after(sentence[next..], is_first: parts.is_empty()) is some((part, size)) {
       parts.push(part)
       next += size
@@ -27,7 +36,8 @@ pub fn find(sentence: [Token]) -> List<Bounds> {
     if parts.is_empty() { continue }
     start = if at > end and text_at(sentence, at - 1) is "," | "(" | ";" { at - 1 } else { at }
     end = next + closing_marks(sentence[start].text, sentence[next..])
-    found.push(Bounds { parts, span: sentence[start].span.through(sentence[end - 1].span) })
+    span = sentence[start].span.through(sentence[end - 1].span)
+    found.push(Bounds { parts, span, is_loose: loose is not none })
   }
 
   found
@@ -43,6 +53,55 @@ pub fn closing_marks(opener: Str, rest: [Token]) -> Size {
 // If the tokens start with a joining word and a cap or a floor, returns that and their number.
 fn part_after(tokens: [Token], is_first: Bool) -> (Part, Size)? {
   (role, start, end) = try lead_after(tokens, is_first)
+  part_at(tokens, role, start, end)
+}
+
+// The same for a cap that starts with "but by".
+fn loose_cap(tokens: [Token]) -> (Part, Size)? {
+  start = past_emphasis(tokens, 1)
+  first = try tokens.get(start)
+
+  // It isn't "on or before". A "by" that leads a choice has lost what was written.
+  is_by = first.text == "by" and first.written.lower_ascii().words().first() is none | some("by")
+  if is_by and says_when(tokens[start..]) { part_at(tokens, :cap, start, start + 1) } else { none }
+}
+
+// Whether the tokens start as "by closing" does, and not as "by Seller" or "by appointment" does.
+fn says_when(tokens: [Token]) -> Bool {
+  item = items.read(tokens) else return false
+  :from_event(:by, event) = item.timing else return true
+
+  // As in "by a written request may be extended".
+  not has_verb(items.phrase_at_start(tokens[item.size..])) and not is_a_means(event.text)
+}
+
+fn is_a_means(name: Str) -> Bool {
+  text = name.lower_ascii()
+  text.starts_with("wire ") or text.ends_with("written notice") or text.words().any(word => {
+    word is "agreement" | "consent" | "appointment" | "courier" | "hand" | "fax" | "e-mail"
+      | "phone"
+  })
+}
+
+// Whether the words after a phrase are a task that still needs a timing, which the phrase may give.
+pub fn leads_into_task(rest: [Token]) -> Bool {
+  size = (rest.find_where(token => phrases.is_timing(token)) else rest.size) + 1
+  following = clauses_of(rest.first_items(size))
+  if following.first()?.joint is not some(:start | :comma) { return false }
+
+  // The first clause of "Buyer and Seller shall sign" is only a party.
+  following.first_where(clause => not is_only_a_party(clause.tokens)) is some(next)
+    and names.read(next.tokens) is not none
+    and has_verb(next.tokens)
+    and not next.has_timing()
+}
+
+fn is_only_a_party(tokens: [Token]) -> Bool {
+  names.read(tokens) is some((name, size)) and name.is_party() and size == tokens.size
+}
+
+// The cap or floor whose leading words run from `start` to `end`, and the position after it.
+fn part_at(tokens: [Token], role: Role, start: Size, end: Size) -> (Part, Size)? {
   (timing, size) = try limit_at_start(tokens[end..], is_led: end > start)
   (Part { role, timing, span: tokens[start].span.through(tokens[end + size - 1].span) }, end + size)
 }
@@ -53,6 +112,11 @@ fn lead_after(tokens: [Token], is_first: Bool) -> (Role, Size, Size)? {
   joint = text_at(tokens, joint_at)
   if joint is not "but" | "and" | "or" | "nor" { return none }
   start = past_emphasis(tokens, joint_at + 1)
+  if joint == "but"
+      and text_at(tokens, start) == "not"
+      and tokens.get(start + 1)?.written.lower_ascii() == "after" {
+    return (:cap, start, start + 2)
+  }
 
   // The "no" of "no later than closing or before the visit" may not cover "before".
   is_denied =

@@ -2,6 +2,7 @@ import ./helpers { full_notes, margin_for, month_of, shown_for }
 
 const closes = "Closing is on February 26, 2027."
 const inspected = "{closes} Inspection is due ten days after acceptance."
+const cap_leads: [Str; 3] = ["but no later than", "but not after", "but by"]
 
 test "a cap shortens a deadline, and what's counted from it can land past closing" {
   cap = each(
@@ -9,6 +10,10 @@ test "a cap shortens a deadline, and what's counted from it can land past closin
     "not later than",
     "in no event later than",
     "in any event no later than",
+    "not after",
+    "in no event after",
+    "by",
+    "in any event by",
   )
   text = "{inspected} Repairs are due 20 days after inspection, but {cap} closing. The final visit is three days after repairs."
   expect full_notes(text)[2..] == [
@@ -49,7 +54,7 @@ test "a floor that's later than the cap is out of order, and the cap gives the d
 }
 
 test "a cap finds its deadline wherever it stands after it" {
-  cap = "but no later than {each("closing", "noon on the day of closing", "the close of business on February 26, 2027")}"
+  cap = "{each(cap_leads)} {each("closing", "noon on the day of closing", "the close of business on February 26, 2027")}"
   for words in [
     "Repairs are due 20 days after inspection *.",
     "Repairs are due 20 days after inspection (*).",
@@ -162,4 +167,65 @@ test "or before doesn't make a floor of what follows a cap" {
 test "a cap after a condition limits the task that the condition is on" {
   text = "{inspected} Repairs are due 20 days after inspection if the loan is approved by February 5, 2027, but no later than closing."
   expect margin_for(text)[2..] == ["Repairs: Fri Feb 26, 2027", "Loan: Fri Feb 5, 2027"]
+}
+
+test "a cap can be worded in other ways" {
+  (limit, expected) = each(
+    ("closing", "Fri Feb 26, 2027"),
+    ("three days before closing", "Tue Feb 23, 2027"),
+    ("February 24, 2027", "Wed Feb 24, 2027"),
+    ("March 9, 2027", "Wed Mar 3, 2027 | 5 days past Closing"),
+    ("5:00 p.m.", "Wed Mar 3, 2027 | 5 days past Closing"),
+    ("funding", `no date | depends on "Funding", and the offer doesn't say when that is`),
+    ("the earlier of closing or acceptance", "no date | one of its limits is another choice"),
+  )
+  cap = "{each(",", "")} {each(cap_leads)} {limit}"
+  expect margin_for("{closes} Repairs are due 30 days after acceptance{cap}.")[1..]
+    == ["Repairs: {expected}"]
+}
+
+test "a cap in other words may follow a floor or a choice" {
+  first = each(
+    "ten days after acceptance, but not before March 1, 2027",
+    "the later of inspection and 30 days after acceptance",
+    "30 days after acceptance or at closing, whichever is later",
+    "20 days after inspection and acceptance",
+  )
+  expect shown_for("Repairs are due {first}{each(",", "")} {each(cap_leads)} closing.")
+    == "Fri Feb 26, 2027"
+}
+
+test "words that lead into another task aren't a cap on the one before" {
+  task = each(
+    ", Seller shall deliver the deed",
+    " Seller shall deliver the deed",
+    ", if asked, Seller shall deliver the deed",
+    ", Buyer and Seller shall sign the deed",
+    ", the deed must be delivered",
+  )
+  text = "{closes} Repairs are due 30 days after acceptance, but by closing{task}."
+  expect margin_for(text)[1].starts_with("Repairs: Wed Mar 3, 2027 | 5 days past Closing")
+}
+
+test "a cap in other words may come before a task that has its own deadline" {
+  rest = each(", the survey is due", ", and the survey is due", "; Buyer shall make a survey")
+  text = "{closes} Repairs are due 30 days after acceptance {each(cap_leads)} closing{rest} two days before closing."
+  expect margin_for(text)[1..] == ["Repairs: Fri Feb 26, 2027", "Survey: Wed Feb 24, 2027"]
+}
+
+test "but by isn't a cap if it says who or how" {
+  for words in [
+    "Seller",
+    "a licensed contractor",
+    "certified mail",
+    "wire transfer",
+    "courier",
+    "appointment only",
+    "mutual agreement, the time may be extended",
+    "a written request may be extended",
+    "no means at Buyer's cost",
+  ] {
+    sentence = "Repairs are due ten days after acceptance, but by {words}."
+    expect "{sentence} {shown_for(sentence)}" == "{sentence} Thu Feb 11, 2027"
+  }
 }

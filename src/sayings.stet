@@ -122,12 +122,12 @@ fn Draft.add_choice(edit self, choice: Choice) -> Bool {
 // Returns false if no deadline of the same task comes before them.
 fn Draft.add_bounds(edit self, found: Bounds) -> Bool {
   start = found.span.start
-  at = match @statement_before(found.span) {
+  at = match @statement_before(found) {
     some(last) => last
     none => {
       tie = @relations.last_where(relation => relation.span.start < start and is_own_day(relation))
         else return false
-      if not @is_one_task(@deadline_at(tie.span), found.span) { return false }
+      if not @takes(@deadline_at(tie.span), found) { return false }
       @promote(tie.span)
     }
   }
@@ -139,15 +139,25 @@ fn Draft.add_bounds(edit self, found: Bounds) -> Bool {
 
 // The position of the deadline that these words could limit. In "repairs are due in ten days if the
 // loan is approved by May 3, but ...", it's that of the repairs.
-fn Draft.statement_before(self, phrase: Span) -> Size? {
-  earlier =
-    @statements[..@statements.partition_point(statement => statement.span.start < phrase.start)]
+fn Draft.statement_before(self, found: Bounds) -> Size? {
+  start = found.span.start
+  earlier = @statements[..@statements.partition_point(statement => statement.span.start < start)]
   if earlier.find_last_where(statement => not @is_in_condition(statement)) is some(main)
-      and @is_one_task(earlier[main], phrase) {
+      and @takes(earlier[main], found) {
     return main
   }
 
-  if @is_one_task(try earlier.last(), phrase) { earlier.size - 1 } else { none }
+  if @takes(try earlier.last(), found) { earlier.size - 1 } else { none }
+}
+
+// Whether these later words limit this deadline, and no other task.
+fn Draft.takes(self, deadline: Statement, found: Bounds) -> Bool {
+  // In "Within ten days after inspection, but by closing, Seller shall ...", the task is its own.
+  is_fronted = deadline.subjects.any(name => name.span.start >= found.span.end)
+  @is_one_task(deadline, found.span)
+    and (not found.is_loose
+      or is_fronted
+      or not bounds.leads_into_task(words.after(@tokens, found.span)))
 }
 
 fn Draft.is_in_condition(self, deadline: Statement) -> Bool {

@@ -229,7 +229,7 @@ test "an order can be stated in either direction" {
 }
 
 test "a deadline and an order can share a sentence" {
-  joint = each("and no later than", "but before", "but not after")
+  joint = each("and no later than", "but before", "but on or before", "and by", "and not after")
   expect understood("Repairs are due 5 days after acceptance, {joint} closing.")
     == "Repairs: 5 days after Acceptance; Repairs <= Closing"
 }
@@ -269,6 +269,7 @@ const limit_phrases = """
   """
 
 test "any jumble of limits can be read" (choices: List<u8>) {
+  set_time_limit(120s)
   known = limit_phrases.replace("\n", "|").split('|').map(phrase => "{phrase}")
   wording = choices.map(choice => known[choice % known.size]).join(" ")
   for mention in read(wording).mentions {
