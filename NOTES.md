@@ -8,6 +8,9 @@
   neither. Nor is "settlement on Buyer's home" the same as "closing on Buyer's home".
 - Should "but on or before", "and by" or "and not after" be a cap, or "and no earlier than" a floor by
   itself? We say no, so each still states an order.
+- Possession is after closing, and "funding is 3 days before possession, and no later than closing". Is funding
+  written to follow closing? We say yes, as with "but no later than", since one of its limits is. So what's
+  counted from it isn't marked past closing, though it would be if those words were an order.
 
 ## Rules that must always hold
 1. Every date is the one that I'd get by counting by hand, with my office's conventions and holidays.
@@ -79,6 +82,9 @@
 - "And no later than", "and in no event later than", "but not after" and "but by" are caps after the same
   task's deadline. They aren't if they lead into another task, as in "and no later than closing, Seller
   shall deliver the deed". "But by Seller", "by courier" and "by appointment" say who or how, and not when.
+- Before "and no later than" or "but by", a name that the offer never dates is a limit only after "due", "is",
+  "are" or "upon". So "made by a plumber and no later than closing" is by closing. With no comma, "and no later
+  than" after a condition is part of that condition.
 - "But no earlier than five days before closing" is a floor and not a window. If its count ends on a closed
   day it isn't moved back, since that would show a day that the wording forbids.
 - "The earlier of five days after inspection or closing" has two readings, unless its limits have labels.

@@ -3,18 +3,21 @@ import ./choices
 import ./clauses { clauses_of, has_verb }
 import ./items
 import ./limits { Role }
-import ./names
+import ./names { Name }
 import ./phrases
 import ./several { Part }
 import ./statements { Timing }
 import ./words { Span, Token, text_at }
 
-// All that follows one "but". `span` takes in the punctuation that sets it off.
+// All that follows one "but", or the "and" of "and no later than". `span` takes in the punctuation
+// that sets it off.
 pub data Bounds {
   parts: List<Part>,
   span: Span,
   // Its first words often do another job, as in "but by closing, Seller shall deliver the deed".
   is_loose: Bool,
+  // It starts with "and" and no comma, so it's more of the clause before it.
+  runs_on: Bool,
 }
 
 const floor_words: [Str; 4] = [
@@ -24,11 +27,15 @@ const floor_words: [Str; 4] = [
 pub fn find(sentence: [Token]) -> List<Bounds> {
   var found = List<Bounds>(), end = 0
   for at, token in sentence {
-    if at < end or token.text != "but" { continue }
+    if at < end or token.text[..] is not "but" | "and" { continue }
     var parts = List<Part>(), next = at
     loose = loose_cap(sentence[at..])
+    if loose is none and token.text == "and" { continue }
     if loose is some((cap, size)) { (parts, next) = ([cap], at + size) }
-    while part_after(sentence[next..], is_first: parts.is_empty()) is some((part, size)) {
+
+    // A loose cap may turn out to be the task's deadline, which the next words then limit.
+    while not (loose is not none and starts_afresh(sentence[next..]))
+        and part_after(sentence[next..], is_first: parts.is_empty()) is some((part, size)) {
       parts.push(part)
       next += size
     }
@@ -37,10 +44,21 @@ pub fn find(sentence: [Token]) -> List<Bounds> {
     start = if at > end and text_at(sentence, at - 1) is "," | "(" | ";" { at - 1 } else { at }
     end = next + closing_marks(sentence[start].text, sentence[next..])
     span = sentence[start].span.through(sentence[end - 1].span)
-    found.push(Bounds { parts, span, is_loose: loose is not none })
+    runs_on = sentence[start].text == "and"
+    found.push(Bounds { parts, span, is_loose: loose is not none, runs_on })
   }
 
   found
+}
+
+fn starts_afresh(tokens: [Token]) -> Bool {
+  rest = if text_at(tokens, 0) == "," { tokens[1..] } else { tokens }
+  text_at(rest, 0) == "but" or starts_with_and_cap(rest)
+}
+
+// As "and no later than" and "and in no event later than" do.
+pub fn starts_with_and_cap(tokens: [Token]) -> Bool {
+  text_at(tokens, 0) == "and" and lead_after(tokens, is_first: true) is some((:cap, _, _))
 }
 
 // How many of the tokens only close off an aside, as in "has ten days, but ..., to make repairs".
@@ -56,8 +74,12 @@ fn part_after(tokens: [Token], is_first: Bool) -> (Part, Size)? {
   part_at(tokens, role, start, end)
 }
 
-// The same for a cap that starts with "but by".
+// The same for a cap that starts with "but by" or "and no later than".
 fn loose_cap(tokens: [Token]) -> (Part, Size)? {
+  if text_at(tokens, 0) == "and" {
+    return if starts_with_and_cap(tokens) { part_after(tokens, is_first: true) } else { none }
+  }
+
   start = past_emphasis(tokens, 1)
   first = try tokens.get(start)
 
@@ -72,11 +94,11 @@ fn says_when(tokens: [Token]) -> Bool {
   :from_event(:by, event) = item.timing else return true
 
   // As in "by a written request may be extended".
-  not has_verb(items.phrase_at_start(tokens[item.size..])) and not is_a_means(event.text)
+  not has_verb(items.phrase_at_start(tokens[item.size..])) and not is_a_means(event)
 }
 
-fn is_a_means(name: Str) -> Bool {
-  text = name.lower_ascii()
+pub fn is_a_means(name: Name) -> Bool {
+  text = name.text.lower_ascii()
   text.starts_with("wire ") or text.ends_with("written notice") or text.words().any(word => {
     word is "agreement" | "consent" | "appointment" | "courier" | "hand" | "fax" | "e-mail"
       | "phone"

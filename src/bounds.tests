@@ -2,7 +2,15 @@ import ./helpers { full_notes, margin_for, month_of, shown_for }
 
 const closes = "Closing is on February 26, 2027."
 const inspected = "{closes} Inspection is due ten days after acceptance."
-const cap_leads: [Str; 3] = ["but no later than", "but not after", "but by"]
+
+const cap_leads: [Str; 6] = [
+  "but no later than",
+  "but not after",
+  "but by",
+  "and no later than",
+  "and not later than",
+  "and in no event later than",
+]
 
 test "a cap shortens a deadline, and what's counted from it can land past closing" {
   cap = each(
@@ -203,7 +211,8 @@ test "words that lead into another task aren't a cap on the one before" {
     ", Buyer and Seller shall sign the deed",
     ", the deed must be delivered",
   )
-  text = "{closes} Repairs are due 30 days after acceptance, but by closing{task}."
+  lead = each("but by", "and no later than")
+  text = "{closes} Repairs are due 30 days after acceptance, {lead} closing{task}."
   expect margin_for(text)[1].starts_with("Repairs: Wed Mar 3, 2027 | 5 days past Closing")
 }
 
@@ -228,4 +237,52 @@ test "but by isn't a cap if it says who or how" {
     sentence = "Repairs are due ten days after acceptance, but by {words}."
     expect "{sentence} {shown_for(sentence)}" == "{sentence} Thu Feb 11, 2027"
   }
+}
+
+test "and no later than isn't a cap unless the same task's deadline comes before it" {
+  for (sentence, expected) in [
+    ("Repairs shall be made by a plumber and * closing", "Fri Feb 26, 2027"),
+    ("The fee is due by wire transfer and * February 5, 2027", "Fri Feb 5, 2027"),
+    ("The signing shall take place at First Title and * February 5, 2027", "Fri Feb 5, 2027"),
+    (
+      "The fee is paid in person and * February 5, 2027, but not before acceptance",
+      "Fri Feb 5, 2027",
+    ),
+    ("The fee is paid in person and * March 5, 2027 and * closing", "Fri Feb 26, 2027"),
+    (
+      "Repairs are due on February 17, 2027, and the fee is paid in person and * February 5, 2027",
+      "Wed Feb 17, 2027; Fri Feb 5, 2027",
+    ),
+    (
+      "Repairs are due on February 17, 2027 if notice is given in writing and * February 5, 2027",
+      "Wed Feb 17, 2027; Fri Feb 5, 2027",
+    ),
+    (
+      "Repairs are due on February 17, 2027 if notice is given at inspection and * February 5, 2027",
+      "Wed Feb 17, 2027; Fri Feb 5, 2027",
+    ),
+    (
+      "Repairs are due on February 17, 2027 if notice is given by February 9, 2027 and * February 5, 2027",
+      "Wed Feb 17, 2027; Fri Feb 5, 2027",
+    ),
+  ] {
+    expect "{sentence}: {shown_for("{sentence.replace("*", "no later than")}.")}"
+      == "{sentence}: {expected}"
+  }
+}
+
+test "and no later than limits an event's own day" {
+  (words, expected) = each(
+    ("shall be delivered at closing", "Fri Feb 26, 2027"),
+    ("shall be delivered at inspection", "Thu Feb 11, 2027"),
+    ("are due at funding", "no date"),
+    ("shall be delivered upon funding", "no date"),
+  )
+  expect shown_for("The keys {words} and no later than March 1, 2027.") == expected
+}
+
+test "a floor may follow a cap in other words" {
+  floor = each("and no earlier than", "but not before", ", but not before")
+  text = "{closes} The survey is due ten days after acceptance, {each(cap_leads)} closing {floor} February 17, 2027."
+  expect margin_for(text)[1..] == ["Survey: Wed Feb 17, 2027"]
 }

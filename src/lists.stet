@@ -1,4 +1,5 @@
 // Reads a list of limits, as in "A, B or C, whichever is earliest", without judging what it means.
+import ./bounds
 import ./choices
 import ./clauses { Joint, has_verb, is_modal }
 import ./items
@@ -67,6 +68,10 @@ pub fn read(tokens: [Token], start: Size, is_open: Bool) -> Listing {
 
     (joint, follows_comma, at) = joint_at(tokens, at) else return list
     if not list.goes_on(joint, follows_comma, is_open) { return list }
+
+    // "And no later than" starts a cap, unless "the later of" is still waiting for an option.
+    is_complete = not is_open or not list.conjunctions().is_empty()
+    if is_complete and bounds.starts_with_and_cap(tokens[at - 1..]) { return list }
   }
 }
 

@@ -215,11 +215,20 @@ test "a task that's due by closing isn't excused by what it's counted from" {
   rest = each(
     "Closing is 3 days before possession. Funding is due by closing.",
     "Closing is 3 days before possession. Funding is within five days before closing.",
-    "{closes_february_26} Funding is 3 days before possession, and no later than closing.",
+    "{closes_february_26} Funding is 3 days before possession, and on or before closing.",
+    "{closes_february_26} Funding is 3 days before possession. Funding is no later than closing.",
   )
   text = "Possession is on March 1, 2027. Possession is after closing. {rest}"
   expect last_note("{text} Repairs are due 3 days after funding.")
     .starts_with("Repairs: Mon Mar 1, 2027 | 3 days past Closing |")
+}
+
+test "a cap at closing doesn't undo another limit that's written to follow closing" {
+  text = """
+    {closes_february_26} Possession is on March 1, 2027. Possession is after closing. Funding is 3 days
+    before possession, {each("but", "and")} no later than closing. Repairs are due 3 days after funding.
+    """
+  expect last_note(text).starts_with("Repairs: Mon Mar 1, 2027 | 3 days after Funding |")
 }
 
 test "a task that follows acceptance isn't excused by what it's counted from" {

@@ -10,7 +10,7 @@ import ./picks { Choice }
 import ./relations { Relation, relations_of, vague_deadlines }
 import ./several { Part, Several }
 import ./statements { Statement, bearing_of, says_how_to_count, statements_of }
-import ./words { Span, Token }
+import ./words { Span, Token, text_at }
 
 pub data Sayings {
   statements: List<Statement>,
@@ -51,13 +51,11 @@ fn of(written: [Token], dated: Set<Text>) -> Sayings {
     var draft = Draft(words.without(tokens, all_bounds.map(found => found.span)))
     counts = (all_choices.size, unbound.size)
     all_choices.retain(choice => nests_in(edit all_bounds, choice) or draft.add_choice(choice))
-    for found in all_bounds {
-      if not draft.add_bounds(found) { unbound.add(found.span) }
-    }
+    unbound.extend(draft.add_all_bounds(all_bounds, dated))
 
     // Words that had no deadline to limit are put back, to be read by themselves.
     if (all_choices.size, unbound.size) == counts {
-      return Sayings { ..draft.finish(whole), has_doubts }
+      return Sayings { ..draft.finish(whole), has_doubts: has_doubts or not unbound.is_empty() }
     }
   }
 }
@@ -119,8 +117,22 @@ fn Draft.add_choice(edit self, choice: Choice) -> Bool {
   true
 }
 
+// Returns the spans of those to put back. A loose cap that's put back may be the deadline that
+// later words limit, so those wait for the next draft.
+fn Draft.add_all_bounds(edit self, all_bounds: [Bounds], dated: Set<Text>) -> List<Span> {
+  var unbound = List<Span>(), last_loose: Size? = none
+  for at, found in all_bounds {
+    waits = last_loose is some(last) and (not found.is_loose or at == last + 1)
+    if @add_bounds(found, dated) or waits { continue }
+    unbound.push(found.span)
+    if found.is_loose { last_loose = at }
+  }
+
+  unbound
+}
+
 // Returns false if no deadline of the same task comes before them.
-fn Draft.add_bounds(edit self, found: Bounds) -> Bool {
+fn Draft.add_bounds(edit self, found: Bounds, dated: Set<Text>) -> Bool {
   start = found.span.start
   at = match @statement_before(found) {
     some(last) => last
@@ -128,6 +140,9 @@ fn Draft.add_bounds(edit self, found: Bounds) -> Bool {
       tie = @relations.last_where(relation => relation.span.start < start and is_own_day(relation))
         else return false
       if not @takes(@deadline_at(tie.span), found) { return false }
+
+      // "Made by a plumber and no later than closing" has only one limit.
+      if found.is_loose and not dated.has(tie.other.key) and not @is_due_at(tie) { return false }
       @promote(tie.span)
     }
   }
@@ -152,12 +167,30 @@ fn Draft.statement_before(self, found: Bounds) -> Size? {
 
 // Whether these later words limit this deadline, and no other task.
 fn Draft.takes(self, deadline: Statement, found: Bounds) -> Bool {
+  if not @is_one_task(deadline, found.span) { return false }
+  if not found.is_loose { return true }
+
   // In "Within ten days after inspection, but by closing, Seller shall ...", the task is its own.
   is_fronted = deadline.subjects.any(name => name.span.start >= found.span.end)
-  @is_one_task(deadline, found.span)
-    and (not found.is_loose
-      or is_fronted
-      or not bounds.leads_into_task(words.after(@tokens, found.span)))
+  (is_fronted or not bounds.leads_into_task(words.after(@tokens, found.span)))
+    and not (found.runs_on and @ends_with_another_task(deadline, found.span))
+}
+
+// Whether the clause before a phrase is about something else, as "if notice is given in writing"
+// is.
+fn Draft.ends_with_another_task(self, deadline: Statement, phrase: Span) -> Bool {
+  position = @clauses.partition_point(clause => clause.tokens[0].span.start < phrase.start) - 1
+  clause = @clauses[position]
+  clause.tokens[0].span.start >= deadline.span.end
+    and (clause.is_condition or has_verb(clause.tokens))
+    and subjects(@clauses, position) != deadline.subjects
+}
+
+// Whether a phrase says when, as in "is due at funding", even if the offer never dates its event.
+fn Draft.is_due_at(self, tie: Relation) -> Bool {
+  at = @tokens.partition_point(token => token.span.start < tie.span.start)
+  (text_at(@tokens, at) == "upon" or text_at(@tokens, at - 1) is "due" | "is" | "are")
+    and not bounds.is_a_means(tie.other)
 }
 
 fn Draft.is_in_condition(self, deadline: Statement) -> Bool {

@@ -229,7 +229,7 @@ test "an order can be stated in either direction" {
 }
 
 test "a deadline and an order can share a sentence" {
-  joint = each("and no later than", "but before", "but on or before", "and by", "and not after")
+  joint = each("but before", "but on or before", "and by", "and not after")
   expect understood("Repairs are due 5 days after acceptance, {joint} closing.")
     == "Repairs: 5 days after Acceptance; Repairs <= Closing"
 }
@@ -265,7 +265,7 @@ const limit_phrases = """
   the survey is due|Seller has|this offer must be accepted|Seller shall pay|to|on|at|by|closing|inspection
   acceptance|May 3, 2027|five days after|two days before|within|or|and|nor|,|;|:|(|)|(a)|(1)|(2)|.|if|that
   the later of|the earliest of|, whichever is later|whichever|but|no later than|no earlier than|not before
-  in no event|in any event|noon|by Seller|is complete|the
+  in no event|in any event|not after|noon|by Seller|is complete|the
   """
 
 test "any jumble of limits can be read" (choices: List<u8>) {
