@@ -5,6 +5,8 @@ short period: none
 day one: next day
 closed day after: next
 closed day before: previous
+acceptance is called: none
+closing is called: none
 
 holiday: 2027-01-01 New Year's Day
 holiday: 2027-01-18 King Day

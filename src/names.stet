@@ -120,11 +120,20 @@ fn is_name_word(tokens: [Token], at: Size) -> Bool {
     and not stop_words.has(token.text)
 }
 
-fn key_of(tokens: [Token]) -> Text {
-  whole = tokens
+// The words with no capitals, spaces, hyphens or articles.
+pub fn spelling(tokens: [Token]) -> Text { run_together(without_articles(tokens)) }
+
+fn without_articles(tokens: [Token]) -> Text {
+  tokens
     .filter(token => not articles.has(token.text) or token.written == "A")
     .map(token => token.text)
     .join(" ")
+}
+
+fn run_together(name: Str) -> Text { name.replace(" ", "").replace("-", "").replace("#", "") }
+
+fn key_of(tokens: [Token]) -> Text {
+  whole = without_articles(tokens)
   var name = whole[..]
   for prefix in ["date of ", "day of ", "end of ", "completion of "] {
     name = name.trim_prefix(prefix)
@@ -134,7 +143,7 @@ fn key_of(tokens: [Token]) -> Text {
 
   // The time allowed for accepting isn't the day on which the offer is accepted.
   if name != "acceptance deadline" { name = name.trim_suffix(" deadline") }
-  usual_name(name).replace(" ", "").replace("-", "").replace("#", "")
+  run_together(usual_name(name))
 }
 
 fn usual_name(name: Str) -> Str {

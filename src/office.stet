@@ -1,4 +1,5 @@
 // An office's holidays and counting conventions.
+import ./aliases { Alias }
 import ./days { Day, Weekday }
 
 // What becomes of a deadline that lands on a weekend or a holiday.
@@ -15,6 +16,8 @@ pub data Office {
   counts_event_day: Bool = false,
   roll_after: Roll = :next,
   roll_before: Roll = :previous,
+  // Its own names for acceptance and closing.
+  aliases: List<Alias> = [],
 }
 
 pub fn Office.is_business_day(self, day: Day) -> Bool {

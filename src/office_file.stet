@@ -1,9 +1,10 @@
 // Reads the file in which an office states its conventions and holidays.
 import time
 import unicode
+import ./aliases
 import ./days { Weekday }
 import ./office { Office, Roll }
-import ./words { text_at }
+import ./words { Landmark, text_at }
 import ./written_dates
 
 const ascii_digits = ascii_set("0123456789")
@@ -17,6 +18,8 @@ pub const template = """
   day one: next day
   closed day after: next
   closed day before: previous
+  acceptance is called: none
+  closing is called: none
 
   # Add a line like this for each holiday:
   # holiday: 2027-01-18 King Day
@@ -79,8 +82,10 @@ fn apply(edit office: Office, edit stated: Set<Text>, line: Str) -> Text {
     }
     "closed day after" => set_roll(edit office.roll_after, value, "after")
     "closed day before" => set_roll(edit office.roll_before, value, "before")
+    "acceptance is called" => add_aliases(edit office, written, :acceptance)
+    "closing is called" => add_aliases(edit office, written, :closing)
     else => fail Mistake {
-      message: "Start with weekend:, days:, short period:, day one:, closed day after:, closed day before: or holiday:",
+      message: "Start with weekend:, days:, short period:, day one:, closed day after:, closed day before:, acceptance is called:, closing is called: or holiday:",
     }
   }
 
@@ -120,6 +125,21 @@ fn set_roll(edit roll: Roll, value: Str, side: Str) -> Text {
   roll = Roll.from_name(value) else fail Mistake { message: "Write next, previous or stay." }
   effect = if roll is :stay { "stays there" } else { "moves to the {roll.name} business day" }
   "A deadline {side} an event that lands on a closed day {effect}."
+}
+
+fn add_aliases(edit office: Office, value: Str, landmark: Landmark) -> Text {
+  if value.equals_no_case_ascii("none") { return "There's no other name for {landmark.name}." }
+  for name in value.split(',') {
+    spellings = aliases.of(name, landmark)
+      else fail Mistake { message: "Write none, or events' names with commas between them." }
+    if spellings.any(alias => alias.clashes(office.aliases)) {
+      fail Mistake { message: "\"{name.trim()}\" can't mean both acceptance and closing." }
+    }
+
+    office.aliases += spellings
+  }
+
+  "In an offer, each of these means {landmark.name}."
 }
 
 fn add_holiday(edit office: Office, value: Str) -> Text {

@@ -87,3 +87,51 @@ test "a name that joins no day to the holiday is only a name" {
   )
   expect read("holiday: 2027-12-24 {name}").office is not none
 }
+
+test "a line lists the office's names for acceptance or closing, or none" {
+  file = read("Acceptance is called: Effective Date,Ratification\nclosing is called: NONE")
+  expect file.lines.map(line => line.message)
+    == ["In an offer, each of these means acceptance.", "There's no other name for closing."]
+  expect file.office is some(office) and office.aliases.all(alias => alias.landmark is :acceptance)
+}
+
+test "a line of names is a mistake unless each is one event's name" {
+  listed = each(
+    "",
+    ",",
+    "Settlement,",
+    "Settlement,, Completion",
+    "none, Settlement",
+    "Settlement or Completion",
+    "Settlement, and Completion",
+    "Settlement; Completion",
+    "Settlement/Completion",
+    `"Settlement"`,
+    "the",
+    "Date",
+    "Due",
+    "Buyer",
+    "ten days",
+    "February 26",
+    "no later than",
+  )
+  file = read("{each("acceptance", "closing")} is called: {listed}")
+  expect file.office is none and file.lines.map(line => line.is_mistake) == [true]
+}
+
+test "no name means both events, and neither line is stated twice" {
+  line = each(
+    "closing is called: {each("Effective Date", "Settlement, the effective day", "Date of Sign-Off")}",
+    "closing is called: {each("Acceptance", "Mutual Acceptance")}",
+    "acceptance is called: {each("none", "Ratification")}",
+  )
+  file = read("acceptance is called: Effective Date, Signoff\n{line}")
+  expect file.office is none and file.lines.map(found => found.is_mistake) == [false, true]
+  expect read("acceptance is called: Close of Escrow").office is none
+}
+
+test "an event's usual name may be listed for it" {
+  expect read("closing is called: Closing Date, Close of Escrow, closing").office is not none
+}
+
+test "any names can be read" (text: Text) { _ = read("closing is called: {text}") }

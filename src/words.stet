@@ -19,6 +19,9 @@ pub type Kind =
   | date(Day)
   | unclear_date(Flaw)
 
+// The two events that every offer has.
+pub type Landmark = acceptance | closing
+
 // `text` is for comparing: it's in lower case, with plain quotes and apostrophes.
 pub data Token { kind: Kind, text: Text, written: Text, span: Span }
 
