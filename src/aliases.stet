@@ -1,16 +1,30 @@
 // An office's own names for acceptance and closing, such as "Effective Date" and "Settlement".
 import ./names
 import ./phrases
-import ./words { Landmark, Token }
+import ./words { Landmark, Token, as_written, text_at }
 
 // One way to write such a name. `spelling` has no capitals, spaces, hyphens or articles.
-pub data Alias { spelling: Text, landmark: Landmark }
+pub data Alias {
+  spelling: Text,
+  landmark: Landmark,
+  // It's also ordinary wording, as in "this contract" and "insurance, effective May 3, 2027".
+  is_ordinary: Bool,
+}
 
 // The ways to write a name that an office lists, or none if it couldn't be one event's name.
 pub fn of(listed: Str, landmark: Landmark) -> List<Alias>? {
   tokens = words.tokens_of(listed)
   if not is_one_name(tokens) { return none }
-  [names.spelling(tokens), names.of(tokens).key].map(spelling => Alias { spelling, landmark })
+  (whole, name) = (names.spelling(tokens), names.of(tokens))
+
+  // "Under Contract Date" is a name, but "under this contract" isn't.
+  is_ordinary = name.is_document()
+    or name.key == "effective"
+    or name.key != whole and names.read(tokens)?.1 != tokens.size
+  [
+    Alias { spelling: whole, landmark, is_ordinary: is_ordinary and name.key == whole },
+    Alias { spelling: name.key, landmark, is_ordinary },
+  ]
 }
 
 fn is_one_name(tokens: [Token]) -> Bool {
@@ -25,4 +39,78 @@ fn is_one_name(tokens: [Token]) -> Bool {
 pub fn Alias.clashes(self, known: [Alias]) -> Bool {
   Landmark.from_name(@spelling) is some(usual) and usual != @landmark
     or known.any(other => other.spelling == @spelling and other.landmark != @landmark)
+}
+
+// Makes one token of each listed name. It keeps its own text, since it may turn out to be only a
+// part of a name, as in "the settlement statement". The module `names` decides that.
+pub fn join(take tokens: List<Token>, known: [Alias]) -> List<Token> {
+  if known.is_empty() { return tokens }
+  var joined = List<Token>(), at = 0
+  while at < tokens.size {
+    (landmark, end) = longest_at(tokens, at, known) else {
+      joined.push(tokens[at])
+      at += 1
+      continue
+    }
+
+    name = tokens[at..end].filter(token => token.kind is :word)
+    joined.push(Token {
+      kind: :word,
+      text: names.without_articles(name),
+      written: as_written(name),
+      span: tokens[at].span.through(tokens[end - 1].span),
+      stands_for: landmark,
+    })
+
+    at = end
+  }
+
+  joined
+}
+
+// What the longest listed name that starts here stands for, and the position after it.
+fn longest_at(tokens: [Token], start: Size, known: [Alias]) -> (Landmark, Size)? {
+  var spelled = "", found: (Landmark, Size)? = none
+  for at in start..tokens.size {
+    if at > start and is_passed_over(tokens, at, follows_name: found?.1 == at) { continue }
+    letters = names.spelling(tokens[at..at + 1])
+    spelled.add(letters)
+    if tokens[at].kind is not :word
+        or letters.is_empty()
+        or not known.any(alias => alias.spelling.starts_with(spelled)) {
+      break
+    }
+
+    if known.first_where(alias => {
+      alias.spelling == spelled
+        and (not alias.is_ordinary or is_used_as_day(tokens[..start], text_at(tokens, at + 1)))
+    }) is some(alias) {
+      found = (alias.landmark, at + 1)
+    }
+  }
+
+  found
+}
+
+// Whether a name can go on past this article or line break. `follows_name` says that it could also
+// end there, as "settlement" does above a line that starts with "Date:" or "Date of possession".
+fn is_passed_over(tokens: [Token], at: Size, follows_name: Bool) -> Bool {
+  if tokens[at].text != "\n" {
+    return not follows_name and names.spelling(tokens[at..at + 1]).is_empty()
+  }
+
+  text_at(tokens, at - 1) != "\n" and not (follows_name and text_at(tokens, at + 2) is ":" | "of")
+}
+
+// As in "the effective day" and "ten days after the contract", given the words on either side.
+fn is_used_as_day(before: [Token], next: Str) -> Bool {
+  lead =
+    before.last_items(4).filter(token => token.text != "\n" and not names.is_article(token.text))
+  next is "date" | "day" | "deadline"
+    or (text_at(lead, lead.size - 2), text_at(lead, lead.size - 1)) is (
+      _,
+      "after" | "before" | "from" | "following",
+    )
+      | ("date" | "day" | "days", "of")
+      | ("prior", "to")
 }

@@ -48,9 +48,10 @@ pub fn offer_with(rules: [Rule], orders: [Order] = []) -> Offer {
   Offer { events: rules.map(rule => Event { name: "", rule }), orders }
 }
 
-// The margin of an offer that's accepted on Monday, February 1, 2027, by the usual conventions.
-pub fn notes_for(text: Str) -> List<Note> {
-  review.of_offer(text, "", Trial { today: day("2027-02-01") }).notes
+// The margin of an offer that's accepted on Monday, February 1, 2027, in an office with these
+// lines.
+pub fn notes_for(text: Str, office: Str = "") -> List<Note> {
+  review.of_offer(text, office, Trial { today: day("2027-02-01") }).notes
 }
 
 // Each note, as in "Survey: Mon Feb 8, 2027 | 3 days past Closing", for an offer that's accepted on

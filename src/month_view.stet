@@ -56,7 +56,7 @@ fn draw_month(text: Str, office_text: Str, today: Day, selected: Day) {
   office = office_file.read(office_text).office
     else return ui.column(height: :fill, padding: (1, 1), () => ui.text(review.office_mistake))
 
-  offer = wording.read(text).offer
+  offer = wording.read(text, office.aliases).offer
   timelines = month.try_each_day(offer, office, today)
   verdicts = timelines.map(timeline => month.verdict_of(timeline))
   chosen = timelines[selected - today]

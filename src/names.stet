@@ -58,6 +58,34 @@ pub fn read_words(tokens: [Token], ends_at_to: Bool = false) -> (Name, Size)? {
 pub fn of(tokens: [Token]) -> Name {
   require not tokens.is_empty()
 
+  in_usual_words(tokens) else as_worded(tokens)
+}
+
+// The name with "acceptance" or "closing" in place of the office's word, if that makes it the event
+// itself. Any other name keeps its words, so a settlement statement isn't a closing statement.
+fn in_usual_words(tokens: [Token]) -> Name? {
+  first = try tokens.find_where(token => token.stands_for is not none)
+  last = try tokens.find_last_where(token => token.stands_for is not none)
+
+  // With "Completion" listed too, it's the last of two in "completion of settlement".
+  for at in [first, last] {
+    usual = (try tokens[at].stands_for).name
+    var reworded = copy tokens
+    (reworded[at].text, reworded[at].written) = (usual, usual)
+    name = as_worded(reworded)
+    if is_about_landmark(name.key) { return name }
+  }
+
+  none
+}
+
+// These are the keys that come from the event's own name, as for "closing shall begin".
+fn is_about_landmark(key: Str) -> Bool {
+  key.trim_suffix("begins").trim_suffix("starts").trim_suffix("commences") is "acceptance"
+    | "closing" | "acceptancedeadline"
+}
+
+fn as_worded(tokens: [Token]) -> Name {
   written = as_written(tokens)
   Name {
     text: written.first_bytes(1).upper_ascii() + written[written.first_bytes(1).size..],
@@ -69,7 +97,9 @@ pub fn of(tokens: [Token]) -> Name {
 // Passes over articles and amounts, as in "the $5,000 deposit".
 fn first_word(tokens: [Token], from: Size) -> Size? {
   at = from + (try tokens[from..].find_where(token => {
-    token.kind is not :word or not (articles.has(token.text) or is_amount(token.text))
+    token.kind is not :word
+      or token.stands_for is not none
+      or not (articles.has(token.text) or is_amount(token.text))
   }))
 
   if is_name_word(tokens, at) { at } else { none }
@@ -123,7 +153,7 @@ fn is_name_word(tokens: [Token], at: Size) -> Bool {
 // The words with no capitals, spaces, hyphens or articles.
 pub fn spelling(tokens: [Token]) -> Text { run_together(without_articles(tokens)) }
 
-fn without_articles(tokens: [Token]) -> Text {
+pub fn without_articles(tokens: [Token]) -> Text {
   tokens
     .filter(token => not articles.has(token.text) or token.written == "A")
     .map(token => token.text)

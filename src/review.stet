@@ -31,7 +31,7 @@ pub fn of_offer(text: Str, office_text: Str, trial: Trial) -> Review {
 
   // Otherwise the notes go by this wording, these conventions and this acceptance day.
   claim if office_file.read(office_text).office is some(office)
-      and wording.read(text) returns reading
+      and wording.read(text, office.aliases) returns reading
       and Timeline(reading.offer, office, trial) returns timeline {
     result.accepted == timeline.dates[acceptance]
       and result.notes.size == reading.mentions.size
@@ -41,7 +41,7 @@ pub fn of_offer(text: Str, office_text: Str, trial: Trial) -> Review {
   }
 
   office = office_file.read(office_text).office else return Review { warning: office_mistake }
-  reading = wording.read(text)
+  reading = wording.read(text, office.aliases)
   timeline = Timeline(reading.offer, office, trial)
   Review {
     notes: margin.for_offer(reading, office, timeline, trial.tried is not none),

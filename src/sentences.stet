@@ -1,4 +1,5 @@
 // Splits wording into sentences, whether it's written as paragraphs, wrapped lines or a list.
+import ./aliases { Alias }
 import ./clauses { has_verb, means_done }
 import ./numbers
 import ./phrases
@@ -6,8 +7,8 @@ import ./words { Token, text_at }
 import ./written_dates
 
 // The tokens of each sentence, without its line breaks and its final punctuation.
-pub fn sentences_of(wording: Str) -> List<List<Token>> {
-  tokens = words.tokens_of(wording)
+pub fn sentences_of(wording: Str, known: [Alias] = []) -> List<List<Token>> {
+  tokens = aliases.join(words.tokens_of(wording), known)
   var sentences = List<List<Token>>(), sentence = List<Token>()
   for at, token in tokens {
     if token.text[..] is not "." | "!" | "?" | "\n" {

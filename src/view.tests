@@ -378,3 +378,29 @@ test "the margin shows each limit of a choice, and which governs" {
   expect desk.press(ctrl_t).contains("✓ Jan 8 to Feb 8: all fits")
   expect desk.press("{down}{down}{down}\r").contains("← Closing Feb 26")
 }
+
+test "the office's names take effect in the margin and the calendar once they're listed" {
+  text = """
+    Settlement shall be on February 26, 2027. Inspection is due ten days after the Effective Date.
+    Repairs are due 20 days after inspection.
+    """
+  var desk = Desk(text)
+  desk.app.trial.tried = day("2027-02-01")
+  unlisted = desk.press("")
+  expect unlisted.contains("✓ Settlement       Fri Feb 26, 2027")
+  expect unlisted.contains("? 2 with no date  ✓ 1 fine")
+
+  lines =
+    "acceptance is called: Effective Date, Binding Agreement Date\rclosing is called: Settlement\r"
+  expect desk.press("{ctrl_o}{lines}").contains("✓ 3 fine")
+  listed = desk.press(ctrl_o)
+  expect listed.contains("✓ Closing          Fri Feb 26, 2027")
+  expect listed.contains("✓ Inspection       Thu Feb 11, 2027")
+  expect listed.contains("✗ Repairs           Wed Mar 3, 2027")
+  expect listed.contains("5 days past Closing") and listed.contains("← Acceptance Feb 1")
+
+  calendar = desk.press(ctrl_t)
+  expect calendar.contains("✓ Jan 8 to Jan 26: all fits") and calendar.contains("✗ Jan 27 to Feb 8")
+  expect calendar.contains("past closing: Repairs") and calendar.contains("Fri Feb 26  Closing")
+  expect desk.app.offer.text() == text and not desk.app.offer.is_changed()
+}

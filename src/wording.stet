@@ -1,4 +1,5 @@
 // Turns an offer's wording into its events, and notes where each is mentioned.
+import ./aliases { Alias }
 import ./counting { DayKind, same_day }
 import ./days
 import ./definitions
@@ -19,10 +20,11 @@ pub type Topic = deadline(EventId) | order(Order)
 // `mentions` is in the order of the wording, and `name_spans` has each name that was recognized.
 pub data Reading { offer: Offer, mentions: List<Mention>, name_spans: List<Span> }
 
-pub fn read(wording: Str) -> Reading {
+// `known` has the office's names for acceptance and closing.
+pub fn read(wording: Str, known: [Alias] = []) -> Reading {
   var reader = Reader {}, ties = List<Relation>(), vague = List<(Name, Span)>()
   var defined_days = List<DayKind>(), statements = List<Statement>()
-  sentences = sentences_of(wording)
+  sentences = sentences_of(wording, known)
   for written in sentences {
     for unit in definitions.defined_days(written) { defined_days.push_unique(unit) }
   }

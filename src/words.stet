@@ -23,7 +23,14 @@ pub type Kind =
 pub type Landmark = acceptance | closing
 
 // `text` is for comparing: it's in lower case, with plain quotes and apostrophes.
-pub data Token { kind: Kind, text: Text, written: Text, span: Span }
+pub data Token {
+  kind: Kind,
+  text: Text,
+  written: Text,
+  span: Span,
+  // It's the whole of a name that the office lists for this event. See the module `aliases`.
+  stands_for: Landmark? = none,
+}
 
 // The text of a token, or "" past either end.
 pub fn text_at(tokens: [Token], at: Int) -> Str {
