@@ -1,4 +1,10 @@
-import ./helpers { margin_for }
+import ./days { Day }
+import ./helpers { margin_for, notes_for }
+import ./limits_model
+import ./margin { Note }
+import ./model
+import ./review
+import ./schedule { Trial }
 
 const ours = """
   acceptance is called: Effective Date, Binding Agreement Date
@@ -28,7 +34,7 @@ test "a listed name can be in a choice, a window or a cap" {
     "Walk-through: Fri Feb 26, 2027",
     "Repairs: Fri Feb 26, 2027",
   ]
-  expect helpers.notes_for(text, ours)[2].details.has("first day Feb 21")
+  expect notes_for(text, ours)[2].details.has("first day Feb 21")
 }
 
 test "a longer name, or one that isn't listed, is another event" {
@@ -98,4 +104,93 @@ test "ordinary wording isn't taken for a listed name" {
     "Settlement on Buyer's home is on February 5, 2027",
   )
   expect margin_for("{closes} {sentence}.", office) == margin_for("{closes} {sentence}.")
+}
+
+// In each of these, * stands for acceptance and + for closing.
+const uses: [Str; 18] = [
+  "The survey is due two days after * by the lender",
+  "The survey is due two days after * (by the lender)",
+  "The survey is due two days after * by Seller and the lender",
+  "* by the bank is on February 5, 2027. The survey is due two days after acceptance by the bank",
+  "* is due by January 12, 2027",
+  "* was on January 5, 2027",
+  "The * deadline is February 5, 2027. The survey is due two days after the acceptance deadline",
+  "The survey is due within two days of +",
+  "The survey is due two days after + of the sale",
+  "The survey is due two days after + is completed",
+  "The survey is due two days after completion of +",
+  "The survey is due by noon on the day of +",
+  "The survey is due at + or upon * by Seller",
+  "The survey is due before + or upon *",
+  "Buyer has 40 days after * to inspect",
+  "Buyer shall complete + within 30 days after *",
+  "+ shall begin on February 5, 2027. The survey is due two days after closing begins",
+  "The survey is on March 3, 2027, and is not until +",
+]
+
+test "a listed name is read as the usual word wherever that has a meaning of its own" {
+  (accepted, closed) = each(
+    ("Effective Date", "Settlement"),
+    ("Agreement Date", "Agreed Transfer Date"),
+    ("Ratification", "Completion"),
+  )
+  office = "acceptance is called: {accepted}\nclosing is called: {closed}"
+  for words in uses {
+    usual = words.replace("*", "acceptance").replace("+", "closing")
+    listed = words.replace("*", accepted).replace("+", closed)
+    expect (listed, margin_for("{closes} {listed}.", office))
+      == (listed, margin_for("{closes} {usual}."))
+  }
+}
+
+test "a period that leaves out the Effective Date has a counting rule of its own" {
+  name = each("Effective Date", "Binding Agreement Date")
+  expect margin_for("The survey is due ten days after acceptance, excluding the {name}.", ours)
+    == ["Survey: no date | its sentence has a counting rule of its own"]
+}
+
+// Writes each "acceptance" and "closing" in the way that the next bit of `mix` says.
+fn reworded(text: Str, mix: u32) -> Text {
+  var changed = "", end = 0, count = 0
+  for token in words.tokens_of(text) {
+    name = match token.text[..] {
+      "acceptance" => if count % 2 == 0 { "Effective Date" } else { "binding agreement date" }
+      "closing" => "Settlement"
+      else => continue
+    }
+
+    count += 1
+    if (mix >> (count % 32)) & 1 == 1 { continue }
+    changed.add("{text[end..token.span.start]}{name}")
+    end = token.span.end
+  }
+
+  changed + text[end..]
+}
+
+test "any mix of the office's names and the usual words has the same margin" (
+  draft: model.Draft,
+  deal: limits_model.Deal,
+  mix: u32,
+) {
+  trial = Trial { today: model.new_year, tried: Day(model.new_year + deal.accepted) }
+  office = deal.conventions.file()
+  for text in [draft.text(), deal.text()] {
+    usual = review.of_offer(text, office, trial)
+    listed = review.of_offer(reworded(text, mix), "{office}\n{ours}", trial)
+    expect listed.accepted == usual.accepted
+    expect listed.notes.map(note => Note { ..note, at: 0 })
+      == usual.notes.map(note => Note { ..note, at: 0 })
+  }
+}
+
+test "names that the office doesn't list are read as if it listed none" (draft: model.Draft) {
+  (name, other) = each(
+    ("settlement statement", "closing statement"),
+    ("final settlement", "final closing"),
+    ("effective date of the policy", "ratification"),
+    ("binding agreement fee", "agreement date"),
+  )
+  text = draft.text().lower_ascii().replace("survey", name).replace("inspection", other)
+  expect notes_for(text, ours) == notes_for(text)
 }

@@ -67,9 +67,11 @@ fn is_event(clause: Clause) -> Bool {
   could_be_longer = clause.joint is :or_else
     and not has_verb(tokens)
     and not clause.has_timing()
-    and not tokens.any(
-      token => token.text.starts_with("agree") or token.text[..] is "other" | "another"
-    )
+    and not tokens.any(token => {
+      token.text.starts_with("agree") and token.stands_for is none
+        or token.text[..] is "other" | "another"
+    })
+
   (_, size) = names.read(tokens) else return could_be_longer and is_preposition(tokens[0].text)
   size == tokens.size
     or size + 2 == tokens.size and means_done(tokens[size + 1].text)

@@ -41,7 +41,9 @@ pub fn clauses_of(sentence: [Token]) -> List<Clause> {
       }
 
       // "Acceptance (by the lender)" says which event is meant.
-      if clause.tokens.last()?.text == "acceptance" and acceptors.after_by(aside) is not none {
+      if clause.tokens.last() is some(last)
+          and (last.text == "acceptance" or last.stands_for is some(:acceptance))
+          and acceptors.after_by(aside) is not none {
         clause.tokens.extend(aside)
       }
 

@@ -107,11 +107,14 @@ fn is_about_counting(tokens: [Token], at: Size) -> Bool {
       or text_at(tokens, at - 1) == "(" and text_at(next, 0) == ")"
     "inclusive" if text_at(next, 0) != "of" => true
     "inclusive" | "exclusive" | "including" | "excluding" =>
-      next.any(token => token.text[..] is "day" | "date" or token.kind is :length(1, :days))
+      next.any(token => has_day_word(token) or token.kind is :length(1, :days))
     "starting" | "beginning" => next.any(token => token.text[..] is "day" | "date")
     word => Weekday.from_name(word.trim_suffix("s")) is not none
   }
 }
+
+// An office's name, such as "Effective Date", is one token.
+fn has_day_word(token: Token) -> Bool { token.text.words().any(word => word is "day" | "date") }
 
 fn deadlines_in(sentence: [Clause], position: Size) -> List<Statement> {
   clause = sentence[position]
