@@ -116,7 +116,10 @@
   A plural, a longer name or another number ("the 2nd deposit", "Deposit #2") is another event. So are
   "closing on Buyer's home" and "the inspection is waived".
 - A name that the office lists takes the usual word's place in "the Effective Date of this agreement" and
-  "ratification by the lender" too. It may be broken over two lines.
+  "ratification by the lender" too. So "the ratification deadline" is the acceptance deadline, and not
+  acceptance. It may be broken over two lines.
+- In `ten days after acceptance (the "Effective Date")`, the term names acceptance and not the task. The same
+  goes for any name of acceptance or closing that's put in quotes after a period from that event.
 - A line of names is a mistake if one of them is blank, means the other event too, could be two names
   ("Settlement or Completion") or can't be an event's name ("Buyer", "ten days"), or if `none` is among others.
 - "Acceptance by Seller and the lender" is two events, so what goes by it gets no date. "By certified

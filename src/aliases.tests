@@ -194,3 +194,17 @@ test "names that the office doesn't list are read as if it listed none" (draft: 
   text = draft.text().lower_ascii().replace("survey", name).replace("inspection", other)
   expect notes_for(text, ours) == notes_for(text)
 }
+
+test "a term in quotes that names the event counted from isn't the task's name" {
+  (accepted, closed) = each(("Effective Date", "Settlement"), ("Acceptance Date", "Closing"))
+  text = """
+    Closing is 25 days after acceptance (the "{accepted}").
+    The visit is two days before closing (the "{closed}").
+    """
+  expect margin_for(text, ours) == ["Closing: Fri Feb 26, 2027", "Visit: Wed Feb 24, 2027"]
+}
+
+test "a listed name in quotes can date its event" {
+  expect margin_for(`The transfer is on February 26, 2027 (the "Settlement").`, ours)
+    == ["Closing: Fri Feb 26, 2027"]
+}

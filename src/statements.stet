@@ -131,7 +131,7 @@ fn deadlines_in(sentence: [Clause], position: Size) -> List<Statement> {
     (timing, size) = timing_at(clause.tokens, at, is_window) else continue
     end = at + size
     span = clause.tokens[at].span.through(clause.tokens[end - 1].span)
-    named = with_terms(subjects(sentence, position), clause, span)
+    named = with_terms(subjects(sentence, position), clause, timing, span)
     found.push(Statement {
       subjects: named,
       timing: if objection(sentence, position, at, timing, is_banned) is some(flaw) {
@@ -199,12 +199,18 @@ fn is_history(lead: [Token], named: [Name]) -> Bool {
 
 // A term that's defined straight after a subject or its deadline is that event's name. Acceptance
 // and closing keep their own names too.
-fn with_terms(named: [Name], clause: Clause, deadline: Span) -> List<Name> {
+fn with_terms(named: [Name], clause: Clause, timing: Timing, deadline: Span) -> List<Name> {
   subject_end = named.last()?.span.end else deadline.end
   term = clause.terms.get(deadline.end) else clause.terms.get(subject_end) else return named
 
   // In `ten days after acceptance (the "Effective Date")`, the term may well mean acceptance.
   if term.key == "effective" or term.is_principal() { return named }
+
+  // It surely does if the office lists it, and then it isn't a deadline that's counted from itself.
+  if term.is_landmark() and timing is :from_event(_, event) and event.key == term.key {
+    return named
+  }
+
   named.filter(name => name.is_landmark() and name.key != term.key) + [term]
 }
 
