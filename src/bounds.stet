@@ -1,6 +1,6 @@
 // Reads a cap or a floor, as in "but no earlier than February 17, 2027 and no later than closing".
 import ./choices
-import ./clauses { clauses_of, has_verb }
+import ./clauses { clauses_of, has_verb, is_light_verb }
 import ./items
 import ./limits { Role }
 import ./names { Name }
@@ -93,8 +93,10 @@ fn says_when(tokens: [Token]) -> Bool {
   item = items.read(tokens) else return false
   :from_event(:by, event) = item.timing else return true
 
-  // As in "by a written request may be extended".
-  not has_verb(items.phrase_at_start(tokens[item.size..])) and not is_a_means(event)
+  // As in "by a plumber" and "by written request may be extended".
+  text_at(tokens, 1) is not "a" | "an"
+    and not has_verb(items.phrase_at_start(tokens[item.size..]))
+    and not is_a_means(event)
 }
 
 pub fn is_a_means(name: Name) -> Bool {
@@ -114,8 +116,13 @@ pub fn leads_into_task(rest: [Token]) -> Bool {
   // The first clause of "Buyer and Seller shall sign" is only a party.
   following.first_where(clause => not is_only_a_party(clause.tokens)) is some(next)
     and names.read(next.tokens) is not none
-    and has_verb(next.tokens)
+    and not starts_proviso(next.tokens[0].text)
+    and (has_verb(next.tokens) or is_light_verb(next.tokens[0].text))
     and not next.has_timing()
+}
+
+fn starts_proviso(word: Str) -> Bool {
+  word is "provided" | "assuming" | "except" | "otherwise" | "failing" | "so" | "because" | "since"
 }
 
 fn is_only_a_party(tokens: [Token]) -> Bool {

@@ -210,6 +210,7 @@ test "words that lead into another task aren't a cap on the one before" {
     ", if asked, Seller shall deliver the deed",
     ", Buyer and Seller shall sign the deed",
     ", the deed must be delivered",
+    ", deliver the deed",
   )
   lead = each("but by", "and no later than")
   text = "{closes} Repairs are due 30 days after acceptance, {lead} closing{task}."
@@ -222,6 +223,13 @@ test "a cap in other words may come before a task that has its own deadline" {
   expect margin_for(text)[1..] == ["Repairs: Fri Feb 26, 2027", "Survey: Wed Feb 24, 2027"]
 }
 
+test "a proviso after a cap isn't another task" {
+  proviso =
+    each("provided Buyer is ready", "otherwise Buyer may cancel", "failing which Buyer may cancel")
+  text = "{closes} Repairs are due 30 days after acceptance, {each(cap_leads)} closing, {proviso}."
+  expect margin_for(text)[1..] == ["Repairs: Fri Feb 26, 2027"]
+}
+
 test "but by isn't a cap if it says who or how" {
   for words in [
     "Seller",
@@ -231,7 +239,8 @@ test "but by isn't a cap if it says who or how" {
     "courier",
     "appointment only",
     "mutual agreement, the time may be extended",
-    "a written request may be extended",
+    "a plumber",
+    "written request may be extended",
     "no means at Buyer's cost",
   ] {
     sentence = "Repairs are due ten days after acceptance, but by {words}."

@@ -366,7 +366,7 @@ fn is_auxiliary(word: Str) -> Bool {
 }
 
 // Such a verb adds nothing to its object: to deliver the deposit is the event "deposit".
-fn is_light_verb(word: Str) -> Bool {
+pub fn is_light_verb(word: Str) -> Bool {
   word is "complete" | "finish" | "perform" | "conduct" | "make" | "obtain" | "pay" | "deposit"
     or word is "deliver" | "provide" | "give" | "send" | "submit"
 }
