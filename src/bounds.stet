@@ -109,7 +109,8 @@ pub fn is_a_means(name: Name) -> Bool {
 
 // Whether the words after a phrase are a task that still needs a timing, which the phrase may give.
 pub fn leads_into_task(rest: [Token]) -> Bool {
-  size = (rest.find_where(token => phrases.is_timing(token)) else rest.size) + 1
+  size =
+    (rest.find_where(token => phrases.is_timing(token) or token.text == ";") else rest.size) + 1
   following = clauses_of(rest.first_items(size))
   if following.first()?.joint is not some(:start | :comma) { return false }
 

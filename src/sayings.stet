@@ -122,13 +122,18 @@ fn Draft.add_choice(edit self, choice: Choice) -> Bool {
 fn Draft.add_all_bounds(edit self, all_bounds: [Bounds], dated: Set<Text>) -> List<Span> {
   var unbound = List<Span>(), last_loose: Size? = none
   for at, found in all_bounds {
-    waits = last_loose is some(last) and (not found.is_loose or at == last + 1)
+    waits = last_loose is some(last)
+      and (not found.is_loose or at == last + 1 and @adjoins(all_bounds[last].span, found.span))
     if @add_bounds(found, dated) or waits { continue }
     unbound.push(found.span)
     if found.is_loose { last_loose = at }
   }
 
   unbound
+}
+
+fn Draft.adjoins(self, phrase: Span, next: Span) -> Bool {
+  words.after(@tokens, phrase).size == words.after(@tokens, next).size
 }
 
 // Returns false if no deadline of the same task comes before them.
@@ -139,10 +144,10 @@ fn Draft.add_bounds(edit self, found: Bounds, dated: Set<Text>) -> Bool {
     none => {
       tie = @relations.last_where(relation => relation.span.start < start and is_own_day(relation))
         else return false
-      if not @takes(@deadline_at(tie.span), found) { return false }
 
       // "Made by a plumber and no later than closing" has only one limit.
       if found.is_loose and not dated.has(tie.other.key) and not @is_due_at(tie) { return false }
+      if not @takes(@deadline_at(tie.span), found) { return false }
       @promote(tie.span)
     }
   }
