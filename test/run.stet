@@ -60,6 +60,12 @@ fn long_offer_with_limits() -> Text {
   long_offer().replace(".\n", limits)
 }
 
+// The same chain in the office's words, with a closing and a cap at it in each link.
+fn long_offer_in_our_words() -> Text {
+  chain = long_offer().replace(".\n", " and no later than Settlement.\n")
+  "Settlement is on December 31, 2999. {chain.replace("acceptance", "the Effective Date")}"
+}
+
 fn main() {
   run_through([
     ("Type the offer here", wording),
@@ -77,4 +83,8 @@ fn main() {
 
   io.save("offer.txt", long_offer_with_limits())
   run_through([("1000 fine", ctrl_t), ("no date: Closing", "\r"), ("Trying acceptance", ctrl_q)])
+
+  io.save("offer.txt", long_offer_in_our_words())
+  io.save("office.txt", "acceptance is called: Effective Date\nclosing is called: Settlement")
+  run_through([("1001 fine", ctrl_t), ("all fits", "\r"), ("Trying acceptance", ctrl_q)])
 }
