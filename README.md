@@ -25,7 +25,7 @@ in office.txt in the current folder. Without `--accept`, acceptance is when the 
 | Key | |
 |-|-|
 | Ctrl-T | Try every acceptance day in the coming month. Arrows choose a day, Enter uses it in the margin, and `r` resets that. Tab and Page Down scroll long lists. |
-| Ctrl-O | Edit the office's holidays and conventions. |
+| Ctrl-O | Edit the office's holidays, conventions and names for acceptance and closing. |
 | Tab | Go to the next problem. |
 | Ctrl-Z, Ctrl-R | Undo, redo. |
 | Ctrl-S, Ctrl-Q, F1 | Save, quit, help. If you quit with unsaved work, `s` saves it, Ctrl-D discards it and Escape goes back. |
@@ -75,7 +75,7 @@ A *limit* is a written date, a period or an event's own day. These are read, wit
 |-|-|
 | A choice | "A or B, whichever is earlier", also "is sooner", "comes first" or "occurs first". Likewise "is later", "comes last" or "occurs last". "The earlier of A or B", "the later of A and B", and "earliest" or "latest" of more. Labels such as "(a)" may be used. |
 | A period from a choice | "Five days after the later of inspection and appraisal", or just "after inspection and appraisal" |
-| A cap | "A, but no later than B", also "not later than" or "in no event later than" |
+| A cap | "A, but no later than B", also "not later than" or "in no event later than", and each of those with "and". Also "but not after" or "but by" |
 | A floor | "A, but no earlier than B", also "not earlier than" or "not before" |
 
 A limit or a choice may have both a floor and a cap, and so may closing and the last day for acceptance.
@@ -99,8 +99,10 @@ There's no date, and the margin says why, if:
 
 These aren't read as limits:
 - Another sentence. There "no later than closing" is an order, and a date or a period is a second deadline.
-- A cap or a floor in other words, such as "and no later than" or "but not after", which is taken as
-  another sentence would be. "But in no event shall repairs be later than closing" is missed altogether.
+- A cap or a floor in other words, such as "but on or before" or a lone "and no earlier than", which is
+  taken as another sentence would be. "But in no event shall repairs be later than closing" is missed altogether.
+- "And no later than" or "but by", if it leads into another task, as in "and no later than closing, Seller
+  shall deliver the deed". Nor is "but by Seller" or "but by courier", though an unlisted way gives no date.
 - An event that comes first with no "at", "on" or "by", unless "the earlier of" or "the later of" leads it.
 
 ### A last day for acceptance
@@ -156,7 +158,15 @@ that rule it out, give the one day on which the count ends, moved off a closed d
 | `day one:` | `next day`, or `same day` to count the event's own day |
 | `closed day after:` | `next`, `previous` or `stay`, for where a deadline after an event goes if it lands on a weekend or a holiday |
 | `closed day before:` | `previous`, `next` or `stay`, for a deadline before an event |
+| `acceptance is called:` | `none`, or names with commas between them, such as `Effective Date, Binding Agreement Date` |
+| `closing is called:` | `none`, or names such as `Settlement` |
 | `holiday:` | a date and a name, such as `2027-01-18 King Day`, on a line for each. None is built in. |
+
+An offer can use a listed name wherever it could say "acceptance" or "closing", and can mix it with the usual
+word. The margin and the calendar still say Acceptance and Closing. Names match as events' names do, so "the
+settlement date" is closing, and "the settlement statement" is another event. "Effective", "contract",
+"agreement" and "offer" are ordinary words too, so they need their "date" unless something is counted from
+them. A line with nothing after its colon is a mistake, and so is a name that's on both lines.
 
 ## What's proved, and what's tested
 
@@ -214,11 +224,12 @@ They're about calls that return, so they don't rule out a panic.
   is only tested, and so is noticing changes to a file that doesn't exist yet.
 
 These are only tested too: reading the wording (including what's a window, what forbids or rules out a day,
-what states an order, what names a task, which names are the same event and what's a matter of record) and
-the office's lines, which day is today, editing, and all that the screen shows.
+what states an order, what names a task, which names are the same event, the office's own names and
+what's a matter of record) and the office's lines, which day is today, editing, and all that the screen shows.
 Drawn tests write out offers with any conventions, numbers in words and stated orders, and compare the
 margin's notes and the calendar on the screen with a model that counts by hand (src/model.tests).
 The notes of tasks with several limits have a model of their own (src/limits_model.tests).
+The same offers are written with a drawn mix of the office's names, and have to get the same margin.
 Others cross lists of wordings that must give no date or no order, and so cover just those lists.
 Saving is tested on a failing disk, and with two agents at once.
 
@@ -227,6 +238,7 @@ Saving is tested on a failing disk, and with two agents at once.
 In src/, `words`, `sentences`, `phrases`, `clauses`, `statements`, `relations` and `definitions` feed
 `wording`, which makes an `offer`. `choices` and `stances` tell them when a timing isn't one plain demand,
 `acceptors` whose acceptance is meant, and `last_days` whether a date is the last day for it.
+`aliases` makes one token of each name that the office lists, and `names` reads that as the usual word.
 `sayings` reads a sentence with only each task's first limit, and then adds the others as `several`. It
 finds them by `picks` and `bounds`, which use `lists`, `items` and `labels`.
 `counting`, `limits`, `schedule` and `conflicts` make the offer's `timeline`, and `month` makes one for each
