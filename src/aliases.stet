@@ -70,9 +70,9 @@ pub fn join(take tokens: List<Token>, known: [Alias]) -> List<Token> {
 
 // What the longest listed name that starts here stands for, and the position after it.
 fn longest_at(tokens: [Token], start: Size, known: [Alias]) -> (Landmark, Size)? {
-  var spelled = "", found: (Landmark, Size)? = none
+  var spelled = "", found: (Landmark, Size)? = none, follows_name = false
   for at in start..tokens.size {
-    if at > start and is_passed_over(tokens, at, follows_name: found?.1 == at) { continue }
+    if at > start and is_passed_over(tokens, at, follows_name) { continue }
     letters = names.spelling(tokens[at..at + 1])
     spelled.add(letters)
     if tokens[at].kind is not :word
@@ -81,12 +81,13 @@ fn longest_at(tokens: [Token], start: Size, known: [Alias]) -> (Landmark, Size)?
       break
     }
 
-    if known.first_where(alias => {
+    spelled_out = known.first_where(alias => {
       alias.spelling == spelled
         and (not alias.is_ordinary or is_used_as_day(tokens[..start], text_at(tokens, at + 1)))
-    }) is some(alias) {
-      found = (alias.landmark, at + 1)
-    }
+    })
+
+    follows_name = spelled_out is not none
+    if spelled_out is some(alias) { found = (alias.landmark, at + 1) }
   }
 
   found
@@ -106,11 +107,8 @@ fn is_passed_over(tokens: [Token], at: Size, follows_name: Bool) -> Bool {
 fn is_used_as_day(before: [Token], next: Str) -> Bool {
   lead =
     before.last_items(4).filter(token => token.text != "\n" and not names.is_article(token.text))
+  (earlier, last) = (text_at(lead, lead.size - 2), text_at(lead, lead.size - 1))
   next is "date" | "day" | "deadline"
-    or (text_at(lead, lead.size - 2), text_at(lead, lead.size - 1)) is (
-      _,
-      "after" | "before" | "from" | "following",
-    )
-      | ("date" | "day" | "days", "of")
-      | ("prior", "to")
+    or last is "after" | "before" | "from" | "following"
+    or (earlier, last) is ("date" | "day" | "days", "of") | ("prior", "to")
 }

@@ -79,7 +79,12 @@ test "a listed name can be spelled in several ways" {
 }
 
 test "a listed name doesn't take in the start of what follows it" {
-  next = each("\nDate: January 8, 2027", "\nDate of inspection: February 5, 2027", "\n\nDate")
+  next = each(
+    "\nDate: January 8, 2027",
+    "\nDate of inspection: February 5, 2027",
+    "\nThe date of inspection is February 5, 2027",
+    "\n\nDate",
+  )
   office = "closing is called: Settlement Date"
   expect margin_for("{closes} Possession: at settlement{next}", office)[1]
     == "Possession: Fri Feb 26, 2027"
