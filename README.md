@@ -170,68 +170,71 @@ them. A line with nothing after its colon is a mistake, and so is a name that's 
 
 ## What's proved, and what's tested
 
-The proofs start from the deadlines and conventions as they were read, and stop short of the screen.
-They're about calls that return, so they don't rule out a panic.
+The proofs start from the offer and the office's rules as the program read them. **Reading them is only
+tested**, so a misread sentence can get a wrong date and a tick, and a missed one gets no note. That includes
+what's a cap, a window, an order or a last day for acceptance, which task it belongs to, what the offer says
+"days" are, and which names mean the same event, your office's among them. REVIEWS.md has known misreadings.
+The proofs also stop short of the screen, and don't rule out a crash.
 
 **Dates**
 - Each date is the one that the conventions, weekdays and holidays give, counted from the date before it
-  in its chain. A tried day takes the place of acceptance's. If neither `closed day` line says `stay`,
-  no count of a day or more gives a closed day, other than a window or a floor that's counted back.
-- A task with several limits has the date of its earlier or later option, raised to any floor and then cut
-  to any cap. So it's never later than its cap, unless it's acceptance on a tried day. It has a date only
-  if each limit has. Its chain follows the limit that governs, which on a tie is the first written.
-  A floor that's counted back is never moved to before the end of its count. Reading the limits, and
-  listing them in the note, are only tested.
+  in its chain. A tried day takes the place of acceptance's date, unless the wording leaves it with none.
+- If neither `closed day` line says `stay`, a period of a day or more never gives a closed day, unless it's
+  a window or a floor that's counted back.
+- A task with several limits has the earlier or the later date of its choice, raised to any floor and then
+  cut to any cap. So it's never later than its cap, unless it's acceptance on a tried day. It has a date only
+  if each limit has. The limit that gives the date governs, and on a tie that's the first written.
+- A floor that's counted back, as in "but no earlier than five days before closing", is never moved to an
+  earlier day because the office is closed.
 - A task in a window has its event's date, if any. The window's first day is where the count back ends,
-  unmoved, and is never after that date. That the note shows that first day is only tested.
-- A period or a window in plain days has no date if the office would count it otherwise than the offer
-  was read to define days. Finding that definition is only tested.
-- Nothing that depends on a circle, an unnamed event or wording found unclear gets a date, whichever
-  of its limits that's through.
-- An office's file gives no conventions exactly when one of its lines is marked as a mistake, and then
-  the offer's margin has no dates.
+  unmoved, and is never after that date.
+- A period or a window in plain days has no date if the offer and the office disagree on what "days" are.
+- Nothing that depends on a circle, an unnamed event or wording found unclear gets a date, even if only
+  one of its limits does.
+- While any line of the office's file is a mistake, the offer's margin has no dates.
 
 **Conflicts**
-- A task is found past closing, or before acceptance, exactly when it lands there and wasn't read as
-  belonging there, through any limit and a chain of any length, or as a matter of record. No order or
-  chain excuses closing for coming before acceptance.
+- Two things are compared only if both have dates. So if closing has no date, or goes by a name that isn't
+  recognized, nothing is marked past closing. No day in the calendar then fits.
+- A task is found past closing, or before acceptance, exactly when it lands there, unless it's written to be
+  there or is counted from a task that is, through a chain of any length. Dates of record, as in "the roof
+  was replaced on", are left out too. Closing before acceptance is always found.
 - A task is found too late for another exactly when it lands after one that it's said to precede or is
   counted back from. It's found too early exactly when it lands before the one that it's counted
-  forward from. Of several limits, only the option that's picked and the limit that governs count.
+  forward from. Of several limits, only the one that its choice picks and the one that governs count.
 - A floor is marked exactly when it's later than its cap. No conflict is given twice.
-- Acceptance is found late exactly when it lands after the day that was read as the last one for it.
-- Each phrase that was read has a note. A deadline's has its date or "no date", and a problem for each
-  conflict, and is marked impossible exactly when it has one. An order's says whether it's broken.
-  The words of a problem, the chain, and how a date is spelled are only tested.
+- Acceptance is found late exactly when it lands after its last day.
+- Each phrase that was read has a note. A deadline's note has its date or "no date", lists a problem for each
+  conflict, and is marked impossible exactly when it has one. An order's note says whether it's broken.
+  The rest of a note is only tested: the task's name, the words of a problem, the chain, the list of limits,
+  a window's first day, and how a date is spelled.
 
 **The calendar**
-- The days that are tried are today through the same date next month, each with acceptance on that day,
-  unless the wording leaves acceptance with no date.
-- A day's verdict lists just the events that are past closing, otherwise out of order or undated, and
-  goes by the worst of them. All fits exactly when there are none.
-- No day fits that's later than what was read as the last day for acceptance. Telling such a day from a
-  plain date is only tested.
-- The stretches cover each day once and in order, and each has the verdict of all its days.
+- Each day from today through the same date next month is tried as the day of acceptance.
+- Each day lists just the events that are past closing, otherwise out of order or undated, and is marked by
+  the worst of them. All fits exactly when there are none.
+- No day fits that's later than the last day for acceptance.
+- The ranges below the calendar cover each day once and in order, and what a range says holds for all its days.
 - While the calendar is up, no key changes the wording or the text of the office's rules.
+
+That the calendar goes by the same wording, rules and names as the margin is only tested.
 
 **Saving**
 - Apart from drafter-unsaved.txt, only a save writes a file. It writes just a document that has changed,
   and that counts as saved only once it's written. Which file each one goes to is only tested.
-- A save asks to replace just what the file held when it was last read or saved, unless you pressed
-  Ctrl-R when asked about that file. The standard library compares the two at each save, and can miss
-  another kind of program's write in the instant after that.
+- Each save checks that the file is as you last opened or saved it, unless you pressed Ctrl-R when asked
+  about that file. It can miss another kind of program's write in the instant after the check.
 - Quitting drops unsaved work, in either document, only at Ctrl-D. Keeping it after a hangup or a signal
   is only tested, and so is noticing changes to a file that doesn't exist yet.
 
-These are only tested too: reading the wording (including what's a window, what forbids or rules out a day,
-what states an order, what names a task, which names are the same event, the office's own names and
-what's a matter of record) and the office's lines, which day is today, editing, and all that the screen shows.
-Drawn tests write out offers with any conventions, numbers in words and stated orders, and compare the
-margin's notes and the calendar on the screen with a model that counts by hand (src/model.tests).
-The notes of tasks with several limits have a model of their own (src/limits_model.tests).
-The same offers are written with a drawn mix of the office's names, and have to get the same margin.
-Others cross lists of wordings that must give no date or no order, and so cover just those lists.
-Saving is tested on a failing disk, and with two agents at once.
+**Tests**
+
+Editing, and which day is today, are only tested too. Some tests write random offers, with any conventions,
+numbers in words and stated orders, and compare the margin's notes and the calendar on the screen with a model
+that counts by hand (src/model.tests). Tasks with several limits have a model of their own
+(src/limits_model.tests). Both kinds of offer are also written in a mix of the office's names, and have to get
+the same margin. Other tests combine lists of wordings that must give no date or no order, and so cover just
+those lists. Saving is tested on a failing disk, and with two agents at once.
 
 ## The code
 
