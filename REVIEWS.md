@@ -81,3 +81,92 @@ Each of these was seen, and may be deliberate.
   - In NOTES.md's question on funding, "Recording is five days after funding" is Mar 3, and isn't past closing.
 
 One 36 KB sentence, with 1,000 of "in person and no later than closing", took 19 s to show. No real offer is like that.
+
+## January 8, 2027, second review, at f4c7508
+
+The first review went for caps and the office's names, so I went for the rest. I ran about 400 wordings through the
+built program in a terminal: lengths, written dates, wrapped lines and lists, stated orders, conditions, windows,
+an offer's expiry and what "days" are. These all worked: the editing keys, paste and undo, control characters in
+the file, a file deleted while open, a dangling link, one file as both offer and office, a refused save on quitting,
+keys pressed in the calendar, a hangup while suspended, the years 0 and 9999, and 60 KB of prose. I saw no panic,
+no lost work and no mistake in the counting. The first review's bugs aren't repeated here.
+
+Each offer below starts with "Closing is on February 26, 2027.", unless it dates closing itself. It uses the sample
+office, and is run with `--accept 2027-02-01`.
+
+### Bugs, worst first
+
+1. **"After closing" about something else excuses late repairs, and turns the calendar backwards.**
+   - Input: "Repairs are due 30 days after acceptance, and after closing, Seller has no further obligation." The
+     same with "; after closing, there is no warranty" or ", and after closing Buyer is responsible for the property".
+   - Input: "Repairs are due 30 days after acceptance. If, for any reason, repairs are made after closing, Seller
+     shall pay $500." The same with "If, however,", or with "Repairs completed after closing are a breach" as the
+     second sentence.
+   - Right: repairs are Wed Mar 3, 5 days past closing, and Jan 8 to Jan 27 fit. Nothing says that they belong after
+     closing (NOTES.md, rule 3), and a condition states no order. "If for any reason", with no commas, is read rightly.
+   - Seen: "✓ Repairs Wed Mar 3" and "✓ Closing, then Repairs: in order". In the calendar, Jan 8 to Jan 26 are "out of
+     order", and Jan 27 to Feb 8 are "all fits".
+
+2. **A period that can't be counted is dropped before "from" and a date, so its start becomes the deadline.**
+   - Input: "Repairs are due one month from February 10, 2027." The same with "30 consecutive days from", "30 banking
+     days from", "one year from" or a form's blank, "____ days from".
+   - Right: no date, and a reason, as with "one month after acceptance" (rules 1 and 5). By hand, a month is Mar 10,
+     which is past closing.
+   - Seen: "✓ Repairs Wed Feb 10" and "Jan 8 to Feb 8: all fits". Likewise "72 hours from February 25, 2027" is
+     ✓ Feb 25, and "Closing is two months from January 15, 2027" puts closing on Jan 15.
+
+3. **A task's date is shown as a bare "Date" with a tick, and is never checked.**
+   - Input: "Repairs must be finished by Fri., March 5, 2027." The same with "by Fri. Mar. 5, 2027" or "by 5:00 p.m.
+     Mar. 5, 2027".
+   - Input: "March 5, 2027 is the deadline for repairs."
+   - Right: repairs are 7 days past closing (rule 3), as with "by Friday, Mar. 5, 2027" and "The deadline for
+     repairs is March 5, 2027". None of these dates stands alone.
+   - Seen: "✓ Date Fri Mar 5", no note for repairs, and "Jan 8 to Feb 8: all fits".
+   - Closing is lost in the same way. "Closing is on Fri., Feb. 26, 2027. Repairs are due 30 days after acceptance."
+     has "✓ Date Fri Feb 26" and "✓ Repairs Wed Mar 3". So has "February 26, 2027 is the closing date".
+
+4. **The calendar says that all fits after the offer has expired.**
+   - Input: "This agreement is open for acceptance until January 12, 2027." The same with "This offer, which expires
+     on January 12, 2027, is for cash", "This offer has an expiration date of ...", "This offer ends on ..." and
+     "This offer is revoked at 5 p.m. on ...".
+   - Right: Jan 13 to Feb 8 don't fit (rule 9, and NOTES.md on the day that an offer expires), as with "This offer is
+     open for acceptance until January 12, 2027".
+   - Seen: "✓ Agreement Tue Jan 12" or "✓ Offer Tue Jan 12", and "Jan 8 to Feb 8: all fits".
+   - A contingency goes unchecked too. "This agreement is conditioned upon loan approval on March 5, 2027" is
+     "✓ Agreement Fri Mar 5" and all fits, though it's 7 days past closing.
+
+5. **A line break inside a name counts from the wrong event.**
+   - Input: "Inspection is due 5 days after acceptance. The Inspection Report is due 24 days after acceptance. Repairs
+     are due 5 days after the Inspection Report.", with a line break before the last word, as in text pasted from a form.
+   - Right: repairs are Tue Mar 2, 4 days past closing, as they are on one line or with a small "r" after the break.
+   - Seen: "✓ Repairs Tue Feb 16, 5 days after Inspection". Jan 27 to Feb 2 are wrongly among the days that fit.
+
+6. **"Days means business days" is missed if a word comes after "means".**
+   - Input: `"Days" means only business days. The survey is due 20 days after acceptance.` The same with `"Days"
+     means, unless stated otherwise, business days`.
+   - Right: no date, as without "only". README.md promises that for any sentence that says that days "mean" business
+     days. In business days the survey is Tue Mar 2, past closing.
+   - Seen: "✓ Survey Mon Feb 22".
+
+7. **Minor: a deadline that's said twice in the same words gets no date, if it's counted from a date.**
+   - Input: "The survey is due 3 days after February 1, 2027.", twice.
+   - Right: Thu Feb 4. "10 days after acceptance", said twice, keeps its date.
+   - Seen: no date, "it's given two different deadlines".
+
+### For the owner to decide
+
+Each of these was seen, and may be deliberate.
+
+- **Should a date of record get the same tick as a task that was checked?** Each of these has a tick on Mar 5, after
+  closing, and all fits: "The inspection deadline was extended to March 5, 2027", and a form's "Repair Deadline
+  ........ March 5, 2027". NOTES.md leaves out a date after "was" and one that stands alone, but the margin doesn't
+  say that they weren't checked. Saying so would also expose bugs 3 and 4.
+- **Is ordering a thing the same event as finishing it?** With "Inspection must be ordered within 3 days after
+  acceptance", "10 days after inspection is completed" is counted from the ordering. And "The inspection period runs
+  from February 10, 2027 for one month" dates the period Feb 10, so what follows it is counted from its start.
+- **Should other words rule a day out?** "The survey may be on any day except February 10, 2027" is ✓ Feb 10. "Repairs
+  shall not be done 10 days after acceptance" is ✓ Feb 11.
+- **Should a holiday's line be refused if it adds a day in words?** "Thanksgiving and the day after" and "Retreat (two
+  days)" are taken as names, and close just one day.
+- **Should Ctrl-Z suspend the program?** It's undo in the editor, but in the calendar, the help and the question on
+  quitting it drops to the shell. `fg` brings the work back.
