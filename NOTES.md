@@ -1,16 +1,7 @@
 # Notes
 
 ## Open questions
-- With "Effective Date" or "Contract Date" listed, is a lone "effective" or "this contract" acceptance? Names
-  match without "date", but "insurance, effective March 1, 2027" would then move acceptance. We say only
-  where something is counted from it, as in "ten days after the contract".
-- Is "the settlement statement" the same event as "the closing statement"? We say no, since the office lists
-  neither. Nor is "settlement on Buyer's home" the same as "closing on Buyer's home".
-- Should "but on or before", "and by" or "and not after" be a cap, or "and no earlier than" a floor by
-  itself? We say no, so each still states an order.
-- Possession is after closing, and "funding is 3 days before possession, and no later than closing". Is funding
-  written to follow closing? We say yes, as with "but no later than", since one of its limits is. So what's
-  counted from it isn't marked past closing, though it would be if those words were an order.
+None.
 
 ## Rules that must always hold
 1. Every date is the one that I'd get by counting by hand, with my office's conventions and holidays.
@@ -82,6 +73,9 @@
 - "And no later than", "and in no event later than", "but not after" and "but by" are caps after the same
   task's deadline. They aren't if they lead into another task, as in "and no later than closing, Seller
   shall deliver the deed". "But by Seller", "by courier" and "by appointment" say who or how, and not when.
+- "But on or before", "and by", "and not after" and a lone "and no earlier than" each state an order.
+- If possession is after closing, "3 days before possession, and no later than closing" is written to follow
+  closing, since one of its limits is. So what's counted from that task isn't marked past closing.
 - Before "and no later than" or "but by", a name that the offer never dates is a limit only after "due", "is",
   "are" or "upon". So "made by a plumber and no later than closing" is by closing. With no comma, "and no later
   than" after a condition is part of that condition.
@@ -118,6 +112,10 @@
 - A name that the office lists takes the usual word's place in "the Effective Date of this agreement" and
   "ratification by the lender" too. So "the ratification deadline" is the acceptance deadline, and not
   acceptance. It may be broken over two lines.
+- With "Effective Date" or "Contract Date" listed, a lone "effective" or "this contract" is acceptance only
+  where something is counted from it, as in "ten days after the contract".
+- "The settlement statement" isn't "the closing statement", even with Settlement listed. Nor is "settlement on
+  Buyer's home" the same as "closing on Buyer's home".
 - In `ten days after acceptance (the "Effective Date")`, the term names acceptance and not the task. The same
   goes for any name of acceptance or closing that's put in quotes after a period from that event.
 - A line of names is a mistake if one of them is blank, means the other event too, could be two names
