@@ -1,4 +1,4 @@
-import ./helpers { notes_for }
+import ./helpers { margin_for, month_of, notes_for }
 
 fn split(wording: Str) -> Text {
   sentences_of(wording).map(tokens => tokens.map(token => token.written).join(" ")).join("|")
@@ -79,4 +79,47 @@ test "a date under a heading or an address still stands alone" {
 test "a heading doesn't take the deadline of a task below it" {
   line = each("5 days after acceptance, Buyer shall pay the fee.", "February 8, 2027: fee")
   expect notes_for("Deadlines:\n{line}").map(note => note.title[..]) == ["Fee"]
+}
+
+// Fills each line with as many words as fit.
+fn wrapped_at(text: Str, width: Int) -> Text {
+  var lines = List<Text>()
+  for word in text.words() {
+    if lines.last() is some(last) and last.size + 1 + word.size <= width {
+      lines[lines.size - 1].add(" {word}")
+    } else {
+      lines.push(word)
+    }
+  }
+
+  lines.join("\n")
+}
+
+test "text that's pasted from a form has the same dates at any width" {
+  form = """
+    The Closing Date is February 26, 2027. The Inspection is due 5 days after Acceptance. The
+    Inspection Report is due 24 days after Acceptance. Repairs are due 5 days after the Inspection
+    Report. The Title Commitment is due 10 days after Acceptance. The Title Objection is due 5 days
+    after the Title Commitment.
+    """
+  text = wrapped_at(form, each(10..101))
+  expect margin_for(text) == [
+    "Closing: Fri Feb 26, 2027",
+    "Inspection: Mon Feb 8, 2027",
+    "Inspection Report: Thu Feb 25, 2027",
+    "Repairs: Tue Mar 2, 2027 | 4 days past Closing",
+    "Title Commitment: Thu Feb 11, 2027",
+    "Title Objection: Tue Feb 16, 2027",
+  ]
+  expect month_of(text) == "Jan 8-Jan 26 fits, Jan 27-Feb 8 past_closing"
+}
+
+test "deadlines on lines of their own need no full stops" {
+  text = """
+    {closes}{each(" ", "\n")}Inspection is due 5 days after acceptance
+    Repairs are due 5 days after inspection
+    Final visit is two days before closing{each("", ".")}
+    """
+  expect margin_for(text)[1..]
+    == ["Inspection: Mon Feb 8, 2027", "Repairs: Tue Feb 16, 2027", "Final visit: Wed Feb 24, 2027"]
 }
