@@ -111,7 +111,9 @@ test "text that's pasted from a form has the same dates at any width" {
     "Title Commitment: Thu Feb 11, 2027",
     "Title Objection: Tue Feb 16, 2027",
   ]
-  expect month_of(text) == "Jan 8-Jan 26 fits, Jan 27-Feb 8 past_closing"
+
+  // From February 3 on, the report is past closing too.
+  expect month_of(text) == "Jan 8-Jan 26 fits, Jan 27-Feb 2 past_closing, Feb 3-Feb 8 past_closing"
 }
 
 test "deadlines on lines of their own need no full stops" {
@@ -122,4 +124,95 @@ test "deadlines on lines of their own need no full stops" {
     """
   expect margin_for(text)[1..]
     == ["Inspection: Mon Feb 8, 2027", "Repairs: Tue Feb 16, 2027", "Final visit: Wed Feb 24, 2027"]
+}
+
+// Whole sentences, with many places at which a line could seem to end.
+const prose = """
+  The Inspection is due 5 days after Acceptance.
+  The Inspection Report is due twenty-four (24) days after Acceptance.
+  Repairs are due 5 days after the Inspection Report is delivered to Buyer.
+  Within 5 days after the Title Commitment Seller shall deliver the Lien Release.
+  The Title Commitment is due on Wed. February 10, 2027 and the Title Objection is due a week later.
+  Buyer shall deliver Earnest Money within three business days of Mutual Acceptance.
+  Buyer and Seller shall sign the Closing Statement 2 days before Closing.
+  The Final Walk-Through is within five days before the Closing Date.
+  If the loan is denied Buyer shall give Seller written Notice by 5 p.m. on Feb. 9, 2027.
+  The survey is due on the later of: (a) March 1, 2027; or (b) Closing.
+  The fee is due 30 days after Acceptance, and at Closing Seller shall deliver the Warranty Deed.
+  The appraisal is due 9 days after Acceptance; Buyer shall pay Deposit 2 in 9 days, holidays aside.
+  The rent is due 3 days after Deposit 2.
+  Loan Approval is due 30 days after the Effective Date of this Agreement.
+  Seller agrees Buyer may make a visit 3 days after Loan Approval, but no later than Closing.
+  Repairs must be finished before the Final Walk-Through.
+  The roof was replaced on June 1, 2025.
+  This offer expires January 12, 2027.
+  """
+
+type Paragraph = List<u8> where it.size <= 8
+
+fn paragraph_of(choices: Paragraph) -> Text {
+  choices.map(choice => prose.lines()[choice % prose.lines().size]).join(" ")
+}
+
+const listed = "acceptance is called: Effective Date"
+
+test "rewrapping a paragraph of whole sentences changes no note" (
+  choices: Paragraph,
+  width: u8,
+  has_names: Bool,
+  is_crlf: Bool,
+) {
+  (text, office) = ("{closes} {paragraph_of(choices)}", if has_names { listed } else { "" })
+  wrapped =
+    wrapped_at(text, 20 + Int(width) % 100).replace("\n", if is_crlf { "\r\n" } else { "\n" })
+  expect (wrapped, margin_for(wrapped, office)) == (wrapped, margin_for(text, office))
+}
+
+test "a line break at any space or hyphen in a sentence changes no note" {
+  text = "{closes} {each(prose.lines())}"
+  expected = margin_for(text, listed)
+  for at in 0..text.size {
+    if text[at] is not ' ' | '-' { continue }
+    wrapped = "{text[..at + 1].trim_end()}\n{text[at + 1..]}"
+    expect (wrapped, margin_for(wrapped, listed)) == (wrapped, expected)
+  }
+}
+
+const own_lines: [Str; 9] = [
+  "Inspection is due 5 days after acceptance",
+  "Repairs are due 5 days after the Inspection",
+  "Title Commitment: March 1, 2027",
+  "The survey is due 3 days after inspection and repairs",
+  "Buyer shall pay the deposit within 3 days after Acceptance",
+  "Within 3 days after acceptance, Buyer shall pay the fee",
+  "Financing is due 30 days after acceptance, but no later than closing",
+  "Possession is at closing",
+  "February 8, 2027: rent",
+]
+
+// Says which lines they were, if it fails.
+fn expect_apart(above: Str, below: Str) {
+  for ending in ["", "."] {
+    expect (above, below, margin_of("{above}\n{below}{ending}"))
+      == (above, below, margin_of("{above}\n\n{below}{ending}"))
+  }
+}
+
+test "a list's items and deadlines on lines of their own read as if a blank line were between them" {
+  (first, second) = each(("", ""), ("- ", "- "), ("1. ", "2. "), ("(a) ", "(b) "))
+  above = each(own_lines)
+  for below in own_lines { expect_apart("{first}{above}", "{second}{below}") }
+}
+
+test "so do a heading or a form's field, and the line below it" {
+  heading = each(
+    "OFFER TO PURCHASE 14 ALDER LANE",
+    "Deadlines:",
+    "Important dates",
+    "Closing",
+    "3. Title and Survey",
+    "Buyer's Duties",
+    "Buyer: Jane Doe",
+  )
+  for below in own_lines { expect_apart(heading, below) }
 }
