@@ -22,6 +22,7 @@ None.
 12. An offer that uses my office's names for acceptance and closing gets the dates and marks that it would
     get with the usual words.
 13. A name that my office doesn't list is read as it would be if the office listed none.
+14. Rewrapping a paragraph of whole sentences changes no date or mark.
 
 ## Other rules
 - Six orders are impossible: a task after closing, a task before acceptance, a deadline on the wrong
@@ -111,7 +112,7 @@ None.
   "closing on Buyer's home" and "the inspection is waived".
 - A name that the office lists takes the usual word's place in "the Effective Date of this agreement" and
   "ratification by the lender" too. So "the ratification deadline" is the acceptance deadline, and not
-  acceptance. It may be broken over two lines.
+  acceptance.
 - With "Effective Date" or "Contract Date" listed, a lone "effective" or "this contract" is acceptance only
   where something is counted from it, as in "ten days after the contract".
 - "The settlement statement" isn't "the closing statement", even with Settlement listed. Nor is "settlement on
@@ -129,6 +130,7 @@ None.
   so with the other verbs that add nothing, such as "providing". "Buyer selling her home" keeps its words.
 - A date after "was" or "dated", the offer's own date and a date that stands alone aren't tasks, so
   they're never past closing or before acceptance. One on the line below "Repairs:" doesn't stand alone.
+- A word may be wrapped at its hyphen, as in "walk-through".
 - A tried day replaces the acceptance date that the wording gives. If the wording leaves acceptance
   with no date, as in a circle, it has none on any tried day. The tried day is never saved.
 - A holiday's line is a mistake if its name could be more days: if it has a bare number in it, starts

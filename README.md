@@ -47,6 +47,15 @@ that deadline. A circle, an event that the offer never dates, or wording such as
 no date, and the margin says why. It reads by patterns of English, and can miss a phrase or a
 condition on one, so check that each deadline has a note and that the note says what you meant.
 
+A line break inside a sentence reads as a space. The lines above a full stop are one sentence, back to a blank
+line, a list's item, a heading, or a line that's complete and has a new statement below it. Lines that no full
+stop ends are read one by one, unless a line plainly goes on. Where the words can't settle it:
+- A short line that has no verb or timing is a heading, unless its last word and the next are side by side
+  elsewhere in the offer. So "Earnest", alone on its line, is cut off from "Money is due".
+- But "The Property" runs on into "Survey is due", as "The Title" would into "Objection is due".
+- A line with no full stop can run on into a sentence right below it, and text that's all in capitals can be
+  cut at the wrong place. A blank line always keeps two lines apart.
+
 A deadline gets no date if its wording rules that day out, as "shall not be on February 5, 2027" does, or
 "more than three days" before or after an event. So do "less than", "earlier than" and "later than"
 such a period. With "no" or "not", as in "shall not be more than", they have their dates.
@@ -238,7 +247,7 @@ those lists. Saving is tested on a failing disk, and with two agents at once.
 
 ## The code
 
-In src/, `words`, `sentences`, `phrases`, `clauses`, `statements`, `relations` and `definitions` feed
+In src/, `words`, `sentences`, `line_breaks`, `phrases`, `clauses`, `statements`, `relations` and `definitions` feed
 `wording`, which makes an `offer`. `choices` and `stances` tell them when a timing isn't one plain demand,
 `acceptors` whose acceptance is meant, and `last_days` whether a date is the last day for it.
 `aliases` makes one token of each name that the office lists, and `names` reads that as the usual word.

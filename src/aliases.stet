@@ -41,8 +41,8 @@ pub fn Alias.clashes(self, known: [Alias]) -> Bool {
     or known.any(other => other.spelling == @spelling and other.landmark != @landmark)
 }
 
-// Makes one token of each listed name. It keeps its own text, since it may turn out to be only a
-// part of a name, as in "the settlement statement". The module `names` decides that.
+// Makes one token of each listed name in a sentence. It keeps its own text, since it may turn out
+// to be only a part of a name, as in "the settlement statement". The module `names` decides that.
 pub fn join(take tokens: List<Token>, known: [Alias]) -> List<Token> {
   if known.is_empty() { return tokens }
   var joined = List<Token>(), at = 0
@@ -53,7 +53,7 @@ pub fn join(take tokens: List<Token>, known: [Alias]) -> List<Token> {
       continue
     }
 
-    name = tokens[at..end].filter(token => token.kind is :word)
+    name = tokens[at..end]
     joined.push(Token {
       kind: :word,
       text: names.without_articles(name),
@@ -72,8 +72,10 @@ pub fn join(take tokens: List<Token>, known: [Alias]) -> List<Token> {
 fn longest_at(tokens: [Token], start: Size, known: [Alias]) -> (Landmark, Size)? {
   var spelled = "", found: (Landmark, Size)? = none, follows_name = false
   for at in start..tokens.size {
-    if at > start and is_passed_over(tokens, at, follows_name) { continue }
     letters = names.spelling(tokens[at..at + 1])
+
+    // A name can go on past an article, unless it could also end there.
+    if at > start and letters.is_empty() and not follows_name { continue }
     spelled.add(letters)
     if tokens[at].kind is not :word
         or letters.is_empty()
@@ -93,20 +95,9 @@ fn longest_at(tokens: [Token], start: Size, known: [Alias]) -> (Landmark, Size)?
   found
 }
 
-// Whether a name can go on past this article or line break. `follows_name` says that it could also
-// end there, as "settlement" does above a line that starts with "Date:" or "Date of possession".
-fn is_passed_over(tokens: [Token], at: Size, follows_name: Bool) -> Bool {
-  if tokens[at].text != "\n" {
-    return not follows_name and names.spelling(tokens[at..at + 1]).is_empty()
-  }
-
-  text_at(tokens, at - 1) != "\n" and not (follows_name and text_at(tokens, at + 2) is ":" | "of")
-}
-
 // As in "the effective day" and "ten days after the contract", given the words on either side.
 fn is_used_as_day(before: [Token], next: Str) -> Bool {
-  lead =
-    before.last_items(4).filter(token => token.text != "\n" and not names.is_article(token.text))
+  lead = before.last_items(4).filter(token => not names.is_article(token.text))
   (earlier, last) = (text_at(lead, lead.size - 2), text_at(lead, lead.size - 1))
   next is "date" | "day" | "deadline"
     or last is "after" | "before" | "from" | "following"

@@ -3,6 +3,7 @@ import unicode
 import ./counting { Unit }
 import ./days { Day }
 import ./offer { Flaw }
+import ./written_dates
 
 // A range of bytes in the wording.
 pub data Span { start: Size, end: Size }
@@ -31,6 +32,8 @@ pub data Token {
   // It's the whole of a name that the office lists for this event. See the module `aliases`.
   stands_for: Landmark? = none,
 }
+
+pub fn Token.is_capitalized(self) -> Bool { @written[0] is 'A'..='Z' }
 
 // The text of a token, or "" past either end.
 pub fn text_at(tokens: [Token], at: Int) -> Str {
@@ -61,7 +64,12 @@ pub fn tokens_of(wording: Str) -> List<Token> {
     is_word = is_word_char(first) or first == '$' or starts_number(wording, start)
     end = if is_word { word_end(wording, start + size) } else { start + size }
     if first == '\n' or not (first.is_space() or unicode.is_default_ignorable(first)) {
-      written = wording[start..end]
+      written = if is_word {
+        wording[start..end].replace("\r", "").replace("\n", "")
+      } else {
+        wording[start..end]
+      }
+
       kind: Kind = if is_word { :word } else { :mark }
       tokens.push(Token { kind, text: plain(written), written, span: Span { start, end } })
     }
@@ -87,11 +95,20 @@ fn starts_number(wording: Str, at: Size) -> Bool {
 fn word_end(wording: Str, from: Size) -> Size {
   var end = from
   while wording.bytes.decode_char(end) is some((char, size)) {
-    if not is_word_char(char) and not joins(wording[..end], char, wording[end + size..]) { break }
-    end += size
+    rest = if char == '-' { past_wrap(wording[end + size..]) } else { wording[end + size..] }
+    if not is_word_char(char) and not joins(wording[..end], char, rest) { break }
+    end = wording.size - rest.size
   }
 
   end
+}
+
+// A line may be wrapped at the hyphen in "walk-through", but "Repairs-" may also have a date below
+// it.
+fn past_wrap(rest: Str) -> Str {
+  below = rest.trim_prefix("\r").strip_prefix("\n") else return rest
+  (word, _) = unicode.split_prefix_where(below, unicode.is_letter)
+  if word.is_empty() or written_dates.month(word.lower_ascii()) is not none { rest } else { below }
 }
 
 fn joins(before: Str, mark: Char, after: Str) -> Bool {

@@ -1,0 +1,282 @@
+// Tells a line break that ends a heading, a list's item or a line of its own from one that only
+// wraps a sentence.
+import ./aliases { Alias }
+import ./clauses { clauses_of, has_verb, is_light_verb, is_modal, means_done }
+import ./items
+import ./names
+import ./numbers
+import ./phrases
+import ./words { Token, text_at }
+import ./written_dates
+
+// The part of a line that's in one passage, which runs to a full stop or to its paragraph's end.
+pub data Line {
+  tokens: List<Token> = [],
+  // No other passage comes before it on its line.
+  is_at_margin: Bool,
+  // It starts an item of a list.
+  is_item: Bool,
+}
+
+// How many tokens on each side of a break are looked at, so that a long sentence is read quickly.
+const reach = 60
+
+// The office's names, and each two words with capitals that the offer has side by side on a line.
+pub type Vocabulary { known: List<Alias>, pairs: Set<Text> }
+
+pub fn Vocabulary.new(offer: [Token], known: [Alias]) -> Vocabulary {
+  var pairs = Set<Text>()
+  for at in 1..offer.size {
+    if offer[at - 1].is_capitalized() and offer[at].is_capitalized() {
+      pairs.add(names.spelling(offer[at - 1..at + 1]))
+    }
+  }
+
+  Vocabulary { known, pairs }
+}
+
+fn Vocabulary.has_name_with(self, first: Token, second: Token) -> Bool {
+  pair = names.spelling([first, second])
+  is_name_word(second) and (@pairs.has(pair) or @known.any(alias => alias.spelling.contains(pair)))
+}
+
+fn Vocabulary.phrases_of(self, tokens: [Token]) -> List<Token> {
+  phrases.join(aliases.join(tokens, @known))
+}
+
+// The sentences of a passage. If it has a full stop, the lines above that are one sentence, back to
+// a line that plainly starts one. Any other line stands by itself, unless it plainly goes on.
+pub fn sentences_in(
+  lines: [Line],
+  has_full_stop: Bool,
+  vocabulary: Vocabulary,
+) -> List<List<Token>> {
+  var runs = List<Line>()
+  for line in lines {
+    if edit runs.last() is some(above) and goes_on(above.tokens, line, vocabulary) {
+      above.tokens.extend(line.tokens)
+    } else {
+      runs.push(line)
+    }
+  }
+
+  var start = runs.size - 1
+  while has_full_stop
+      and start > 0
+      and not starts_sentence(runs[start - 1], runs[start..], vocabulary) {
+    start -= 1
+  }
+
+  runs[..start].map(run => run.tokens) + [runs[start..].flat_map(run => run.tokens)]
+}
+
+// Whether a line plainly goes on from the words above it, even if no full stop follows.
+fn goes_on(above: [Token], line: Line, vocabulary: Vocabulary) -> Bool {
+  (last, next) = (above[above.size - 1], line.tokens[0])
+  if is_left_hanging(text_at(above, above.size - 2), last.text) { return true }
+  if line.is_item { return false }
+  is_known_name = vocabulary.has_name_with(last, next)
+  awaits_timing(last.text) and is_bare_timing(line.tokens)
+    or only_continues(next.text) and text_at(line.tokens, 1) != ":"
+    or is_lower_case(next) and above.any(token => token.is_capitalized())
+    or is_known_name and names.read(above)?.1 == above.size
+    or (is_known_name or ends_inside_name(above, next))
+      and not starts_statement(vocabulary.phrases_of(line.tokens.first_items(reach)), true)
+}
+
+// Whether the first of these lines starts the sentence that they end with a full stop.
+fn starts_sentence(line_above: Line, lines: [Line], vocabulary: Vocabulary) -> Bool {
+  if lines[0].is_item { return true }
+  above = vocabulary.phrases_of(line_above.tokens.last_items(reach))
+  below =
+    vocabulary.phrases_of(lines.first_items(reach).flat_map(line => line.tokens).first_items(reach))
+  last = above[above.size - 1]
+  if last.text[..] is ";" | "provided" | "agrees" | "agree" | "not" { return false }
+  if is_modal(text_at(above, above.size - 2)) and is_light_verb(last.text) { return false }
+  stands_alone = below is [only] and only.kind is :date(_)
+  if not could_be_sentence(below) and not stands_alone { return false }
+  if has_opening_word(below) { return true }
+  if not has_any_verb(above) and not has_timing(above) {
+    return is_heading(above, line_above.is_at_margin, below)
+  }
+
+  if stands_alone or not is_complete(above, below[0]) { return false }
+  ends_with_day = last.kind is :date(_) or ends_with_landmark(above) and not last.is_capitalized()
+
+  // A timing with no verb or label before it may be the one that the line above is waiting for.
+  lead = below[..below.find_where(token => phrases.is_timing(token)) else below.size]
+  is_its_own = has_any_verb(lead) or has_colon(lead) or text_at(below, 1) is ":" | "is"
+  ends_with_day and below[0].is_capitalized()
+    or starts_statement(below, false) and (is_its_own or ends_with_day or has_timing(above))
+}
+
+// As "The" and "Within" are, unless every word has a capital.
+fn has_opening_word(words: [Token]) -> Bool {
+  words[0].is_capitalized()
+    and not (words[0].text == "in" and words.get(1)?.is_capitalized() == true)  // "Move In Date"
+    and (words[0].text[..] is "the" | "this" | "all" | "any" or leads_to_main_clause(words[0].text))
+    and words.any(token => is_any_verb(token) and not token.is_capitalized())
+}
+
+fn leads_to_main_clause(word: Str) -> Bool {
+  word is "if" | "unless" | "when" | "once" | "should" | "in" | "within" | "during"
+    or word is "after" | "before" | "upon" | "on" | "at" | "by"
+}
+
+// Whether a line that has no verb and no timing is a heading or a form's field, and not the first
+// words of the sentence below it.
+fn is_heading(words: [Token], is_at_margin: Bool, below: [Token]) -> Bool {
+  (last, next) = (words[words.size - 1], below[0])
+
+  // It's longer than the "HOA" of "HOA Documents".
+  if is_in_capitals(words) and not is_in_capitals(below) and last.text.size > 3 { return true }
+  if not is_at_margin { return false }
+  first = words.first_where(token => token.kind is :word) else return true
+  if last.text == ":" { return true }
+  if first.is_capitalized() and not next.is_capitalized() and not phrases.is_timing(next) {
+    return false
+  }
+
+  // As in "Buyer's Duties" and "After Closing".
+  if words.size == 2 and first.text.ends_with("'s") { return true }
+  if words.size == 2 and leads_to_main_clause(first.text) and ends_with_landmark(words) {
+    return not is_party(next)
+  }
+
+  is_title = (is_name_word(first) or names.is_article(first.text))
+    and words.split_where(token => token.text == "(")[0].count(token => is_lower_case(token)) <= 3
+  (is_title or has_colon(words))
+    and (not ends_inside_name(words, next) or starts_with_landmark(below) or next.text == last.text)
+}
+
+// Whether the words can end a sentence. "If the loan fails", "..., and at closing" and "..., and
+// the Inspection" can't.
+fn is_complete(words: [Token], next: Token) -> Bool {
+  if lacks_main_clause(words) { return false }
+  ending = words[(words.find_last_where(token => token.text[..] is "and" | ";") else -1) + 1..]
+  last = clauses_of(ending).last() else return true
+
+  // "And no later than closing" is more likely a cap, unless Buyer or Seller comes next.
+  if lacks_main_clause(ending) { return ending[0].text == "by" and not is_party(next) }
+  not (names.read(last.tokens)?.1 == last.tokens.size and words[words.size - 1].is_capitalized())
+}
+
+fn lacks_main_clause(words: [Token]) -> Bool {
+  comma = words.find_where(token => token.text == ",") else words.size
+  (leads_to_main_clause(words[0].text) or phrases.is_timing(words[0]))
+    and not has_colon(words)
+    and not has_any_verb(words[comma..])
+}
+
+// Whether the words start a statement of their own, and don't just finish a name, as "Report is
+// delivered" and "Report and the survey is due" may. If the line above is likely to have ended in
+// that name, even "Report is delivered on May 3, 2027" doesn't.
+fn starts_statement(words: [Token], is_likely_a_name: Bool) -> Bool {
+  start = words.find_where(token => token.text[..] is not "-" | "•" | "*" | "\"") else return false
+  if phrases.is_timing(words[start]) { return could_be_sentence(words[start..]) }
+  (_, size) = names.read(words[start..]) else return false
+  rest = words[start + size..]
+  clause = rest[..rest.find_where(token => ends_clause(token.text)) else rest.size]
+  is_timed = says_when(clause)
+  if is_an_outcome(clause) { return is_timed and not is_likely_a_name }
+  text_at(rest, 0) == ":"
+    or is_timed and text_at(rest, 0) is not "dated" | "on" | "by" | "within"
+    or clause.first() is some(verb) and is_any_verb(verb)
+}
+
+fn ends_clause(word: Str) -> Bool {
+  word is "," | ";" | "(" | "and" | "or" | "but" | "if" | "unless" | "that" | "which"
+}
+
+// As in "is delivered" and "occurs", which may follow the event that a period is counted from.
+fn is_an_outcome(words: [Token]) -> Bool {
+  state = match (text_at(words, 0), text_at(words, 1)) {
+    ("has" | "have", "been") => words[2..]
+    ("is" | "are" | "was" | "were", _) => words[1..]
+    ("occurs" | "happens" | "takes" | "ends" | "expires" | "begins", _) => return true
+    else => return false
+  }
+
+  names.read(state.first_items(1)) is not none or text_at(state, 0) is "completed" | "done"
+}
+
+// They have a verb or a label, or are like "Keys at closing".
+fn could_be_sentence(words: [Token]) -> Bool {
+  has_any_verb(words) or has_colon(words) or is_name_word(words[0]) and says_when(words[1..])
+}
+
+fn says_when(words: [Token]) -> Bool {
+  any at, token in words {
+    phrases.is_timing(token)
+      or token.text[..] is "before" | "after"
+      or items.leads_to_day(token.text) and starts_with_landmark(words[at + 1..])
+  }
+}
+
+fn starts_with_landmark(words: [Token]) -> Bool {
+  names.read(words) is some((name, _)) and name.is_landmark()
+}
+
+fn ends_with_landmark(words: [Token]) -> Bool {
+  words is [.., lead, last] and not is_name_word(lead) and starts_with_landmark([last])
+}
+
+// As in "the Inspection" or "Buyer's Inspection", if the next word is "Report".
+fn ends_inside_name(above: [Token], next: Token) -> Bool {
+  lead = above.find_last_where(token => not token.is_capitalized() or leads_name(token.text))
+    else return false
+  leads_name(above[lead].text)
+    and lead < above.size - 1
+    and next.is_capitalized()
+    and is_name_word(next)
+    and not is_party(next)
+}
+
+// A line can end with such a word, or break off there just before its date or period.
+fn awaits_timing(word: Str) -> Bool {
+  word is ":" | "last" | "final" | "occur" | "happen" | "place" | "close" or means_done(word)
+}
+
+// Whether a line starts with a timing that has no task of its own there.
+fn is_bare_timing(tokens: [Token]) -> Bool {
+  line = phrases.join(tokens)
+  phrases.is_timing(line[0]) and not has_verb(line) and not has_colon(line)
+}
+
+// Whether no sentence would start with this word.
+fn only_continues(word: Str) -> Bool {
+  word is "day" | "days" | "business" | "calendar" | "week" | "weeks" | "period" | "provided"
+    or word is "is" | "are" | "shall" | "must" | "of" | "than" | "and" | "or" | "but"
+}
+
+// Whether no sentence would end with this word.
+fn is_left_hanging(previous: Str, word: Str) -> Bool {
+  word is "," | "the" | "a" | "an" | "and" | "or" | "is" | "are" | "be" | "due" | "shall" | "must"
+    or word is "within" | "after" | "before" | "of" | "from" | "prior" | "to" | "than" | "on" | "by"
+    or word is "during" | "most" | "at" | "upon" | "until" | "for" | "with" | "this" | "written"
+    or word is "if" | "unless" | "but" | "that" | "when" | "once" | "&" | "was" | "were"
+    or (previous, word) is ("of", ":") | ("in", "no")
+    or word.ends_with("'s")
+    or numbers.is_numeric(word) and not word[0].is_digit()
+    or written_dates.month(word) is not none
+}
+
+fn is_any_verb(token: Token) -> Bool {
+  has_verb([token])
+    or token.text[..] is "was" | "were" | "have" | "agree" | "means" | "expires" | "ends" | "begins"
+}
+
+fn is_name_word(token: Token) -> Bool {
+  token.kind is :word and (token.text[0].is_digit() or names.read([token]) is not none)
+}
+
+fn is_in_capitals(tokens: [Token]) -> Bool {
+  tokens.all(token => token.written == token.written.upper_ascii())
+}
+
+fn is_lower_case(token: Token) -> Bool { token.written[0] is 'a'..='z' }
+fn leads_name(word: Str) -> Bool { names.is_article(word) or word.ends_with("'s") }
+fn is_party(token: Token) -> Bool { names.of([token]).is_party() }
+fn has_any_verb(tokens: [Token]) -> Bool { tokens.any(token => is_any_verb(token)) }
+fn has_timing(tokens: [Token]) -> Bool { tokens.any(token => phrases.is_timing(token)) }
+fn has_colon(tokens: [Token]) -> Bool { tokens.any(token => token.text == ":") }
