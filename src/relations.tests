@@ -1,4 +1,4 @@
-import ./helpers { margin_for, notes_for }
+import ./helpers { margin_for, month_of, notes_for }
 
 const late_repairs = "Repairs are due March 3, 2027. Closing is on February 26, 2027."
 
@@ -122,4 +122,29 @@ test "a task that's not until closing is written to follow it" {
     """
   expect margin_for(text)[1..]
     == ["Possession: Wed Mar 3, 2027", "Closing, then Possession: in order"]
+}
+
+const repairs_in_30 = "Closing is on February 26, 2027. Repairs are due 30 days after acceptance"
+
+test "commas around in no event leave a cap a cap" {
+  text = "{repairs_in_30}{each(" but, in no event,", ", and in no event,")} later than closing."
+  expect margin_for(text)[1..] == ["Repairs: Fri Feb 26, 2027"]
+  expect month_of(text) == "Jan 8-Feb 8 fits"
+}
+
+test "late repairs aren't excused by other talk of what comes after closing" {
+  rest = each(
+    ", and after closing, Seller has no further obligation.",
+    ". If, for any reason, repairs are made after closing, Seller shall pay $500.",
+    ". Repairs completed after closing are a breach.",
+    ". Repairs shall, in no event, be later than closing.",
+  )
+  text = "{repairs_in_30}{rest}"
+  expect margin_for(text)[1].starts_with("Repairs: Wed Mar 3, 2027 | 5 days past Closing")
+  expect month_of(text) == "Jan 8-Jan 27 fits, Jan 28-Feb 8 past_closing"
+}
+
+test "repairs that shall be done after closing are unmarked" {
+  expect margin_for("{repairs_in_30}. Repairs shall be done after closing.")[1..]
+    == ["Repairs: Wed Mar 3, 2027", "Closing, then Repairs: in order"]
 }
