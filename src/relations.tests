@@ -57,7 +57,11 @@ const demands: [Str; 9] = [
   "*, repairs must be finished",
 ]
 
-const bans: [Str; 14] = [
+const bans: [Str; 18] = [
+  "repairs shall, in no event, be done *",
+  "repairs are required but, under no circumstances, *",
+  "repairs shall not, in any event, be done *",
+  "repairs shall not be done, for any reason, *",
   "repairs are not *",
   "repairs are never *",
   "repairs aren't *",
@@ -74,7 +78,13 @@ const bans: [Str; 14] = [
   "*, Seller shall not make repairs",
 ]
 
-const remarks: [Str; 13] = [
+const remarks: [Str; 19] = [
+  "repairs are required, and *, Seller has no further obligation",
+  "repairs are required; *, there is no warranty",
+  "repairs are required, and * Buyer is responsible for the property",
+  "repairs completed * are a breach",
+  "if, for any reason, repairs are made *, Seller shall pay $500",
+  "Seller shall pay $500, if, however, repairs are made *",
   "repairs are required, and no work shall be done *",
   "repairs need not be done *",
   "repairs don't have to be done *",
@@ -147,4 +157,69 @@ test "late repairs aren't excused by other talk of what comes after closing" {
 test "repairs that shall be done after closing are unmarked" {
   expect margin_for("{repairs_in_30}. Repairs shall be done after closing.")[1..]
     == ["Repairs: Wed Mar 3, 2027", "Closing, then Repairs: in order"]
+}
+
+// These don't plainly put the repairs at *, though they may be taken to for another event.
+const doubts: [Str; 23] = [
+  "to the extent that repairs are made *, Seller shall pay $500",
+  "where, for any reason, repairs are made *, Seller pays $500",
+  "repairs are required, and * Seller owes nothing",
+  "repairs not covered by insurance must be done *",
+  "repairs may be done *",
+  "repairs made *",
+  "repairs made *, however, are a breach",
+  "repairs that are made * will cost Seller $500",
+  "repairs not made by then shall be done *",
+  "repairs are a breach when made *",
+  "repairs shall be done * only if Buyer agrees",
+  "repairs are required, with payment due *",
+  "repairs are required, and Seller is done *",
+  "repairs are required, and *, no warranty",
+  "repairs are Buyer's problem, *",
+  "repairs are required but not, for any reason, *",
+  "*, repairs will void the warranty",
+  "*, Seller may make repairs",
+  "if for any reason, repairs are made *, Seller shall pay $500",
+  "if Seller is late, and repairs are made *, Seller shall pay $500",
+  "in the event, for any reason, repairs are made *, Seller shall pay $500",
+  "nothing here means that repairs shall be done *",
+  "no visits, surveys or repairs shall be done *",
+]
+
+const plain_demands: [Str; 6] = [
+  "repairs take place *",
+  "repairs: *",
+  "repairs and painting shall be done *",
+  "repairs shall be done, at Seller's cost, *",
+  "the parties agree that repairs shall be done *",
+  "if needed, repairs shall be done *",
+]
+
+test "a task on the wrong side of closing or acceptance is unmarked only if it's plainly put there" {
+  (date, timing, opposite, mark) = each(
+    (
+      "March 3",
+      each("after closing", "later than closing"),
+      "before closing",
+      "5 days past Closing",
+    ),
+    ("January 27", "before acceptance", "after acceptance", "5 days before Acceptance"),
+  )
+  dated = "Repairs are due {date}, 2027. Closing is on February 26, 2027."
+  for (wordings, phrase, is_marked) in [
+    (bans[..], timing, true),
+    (remarks[..], timing, true),
+    (doubts[..], timing, true),
+    (demands[..], opposite, true),
+    (remarks[..], opposite, true),
+    (demands[..].filter(words => not doubts.has(words)), timing, false),
+    (plain_demands[..], timing, false),
+    (bans[..], opposite, false),
+  ] {
+    for wording in wordings {
+      sentence = wording.replace("*", phrase)
+      expect "{sentence}: {notes_for("{dated} {sentence}.")[0].problems.has(mark)}"
+        == "{sentence}: {is_marked}"
+    }
+  }
 }
