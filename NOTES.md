@@ -35,6 +35,9 @@ None.
 - A condition, as in "if repairs are not done before closing", states no order and no same-day
   deadline. Nor do "need not be done before" and "before or after". "Is not before" means on or after, and
   so does "not until".
+- "In no event" and the like read the same with or without commas around them.
+- A phrase that leads into other words, as in "and after closing, Seller has no duty", isn't about the task
+  before it. Nor does "repairs made after the visit are a breach" state an order.
 - A task is written to follow closing if it's at closing, counted forward from it or said to come
   after it, and so is whatever is counted from such a task. Likewise before acceptance.
 - A task that's due by closing, or in a window that ends there, isn't written to follow it, whatever

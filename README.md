@@ -69,6 +69,10 @@ is at or after closing. A task that's due "by", "on or before" or "no later than
 that ends at closing, has closing's date but isn't written to follow it. So what's counted from it is
 marked if it lands past closing.
 
+Only a plain demand puts a task after closing, or before acceptance, as "repairs shall be done after closing"
+and "possession is not before closing" do. In doubt the task is marked, and no order is noted. That goes for
+"may be done after closing", a heading, what could be a condition, and words that follow an unrelated "not".
+
 ### Several limits
 
     Loan approval is due 25 days after       │ ✓ Loan approval    Fri Feb 19, 2027
@@ -248,7 +252,7 @@ those lists. Saving is tested on a failing disk, and with two agents at once.
 ## The code
 
 In src/, `words`, `sentences`, `line_breaks`, `phrases`, `clauses`, `statements`, `relations` and `definitions` feed
-`wording`, which makes an `offer`. `choices` and `stances` tell them when a timing isn't one plain demand,
+`wording`, which makes an `offer`. `choices`, `stances` and `excuses` tell them when a timing isn't one plain demand,
 `acceptors` whose acceptance is meant, and `last_days` whether a date is the last day for it.
 `aliases` makes one token of each name that the office lists, and `names` reads that as the usual word.
 `sayings` reads a sentence with only each task's first limit, and then adds the others as `several`. It

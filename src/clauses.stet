@@ -22,7 +22,7 @@ pub data Clause {
 // length of time.
 pub fn clauses_of(sentence: [Token]) -> List<Clause> {
   var clauses = List<Clause>(), clause = Clause { joint: :start }, rest = sentence
-  var aside_end = 0
+  var aside_end = 0, condition_end = 0
   while rest.first() is some(token) {
     rest = rest[1..]
     if token.text == "," and condition_at_start(rest) is some(aside) {
@@ -50,7 +50,16 @@ pub fn clauses_of(sentence: [Token]) -> List<Clause> {
       rest = rest[aside.size + 1..]
     } else if joint_of(token.text) is some(joint) {
       if not clause.tokens.is_empty() { clauses.push(clause) }
+
+      // The condition in "if, for any reason, repairs are late" goes on past both commas.
+      if token.text[..] is "if" | "unless"
+          and text_at(rest, 0) == ","
+          and rest[1..].first_where(next => next.text == ",") is some(comma) {
+        condition_end = comma.span.end
+      }
+
       is_condition = token.text[..] is "if" | "unless"
+        or token.span.start < condition_end
         or clause.is_condition and token.text[..] is "and" | "or" | "that"
       clause = Clause { joint, is_condition, is_aside: token.span.start < aside_end }
     } else if token.kind is not :mark or token.text != "\"" and not clause.tokens.is_empty() {
@@ -79,7 +88,7 @@ fn aside_at_start(tokens: [Token]) -> [Token]? {
 
 // As in "if needed," without its comma.
 fn condition_at_start(tokens: [Token]) -> [Token]? {
-  if text_at(tokens, 0) is not "if" | "unless" { return none }
+  if text_at(tokens, 0) is not "if" | "unless" or text_at(tokens, 1) == "," { return none }
   end = try tokens.find_where(token => token.text[..] is "," | ";")
   if tokens[end].text == "," { tokens[..end] } else { none }
 }
@@ -360,7 +369,7 @@ fn from_main_verb(tokens: [Token]) -> [Token] {
   tokens[start..]
 }
 
-fn is_auxiliary(word: Str) -> Bool {
+pub fn is_auxiliary(word: Str) -> Bool {
   word is "shall" | "must" | "will" | "may" | "should" | "agrees" | "agree" | "has" | "have" | "to"
     or word is "is" | "are" | "was" | "be" | "does" | "not" | "also" | "promptly"
 }

@@ -1,4 +1,5 @@
 // Joins the words of each date, length of time and idiom in a sentence into one token.
+import ./clauses
 import ./counting { Unit }
 import ./numbers
 import ./words { Kind, Token, as_written, text_at }
@@ -116,6 +117,7 @@ fn join_dates_and_idioms(sentence: [Token]) -> List<Token> {
         is some((idiom, meaning)) {
       tokens.push(joined(rest[..idiom.size], :word, meaning))
       rest = rest[idiom.size..]
+      if meaning == "not" and idiom.size > 1 { rest = drop_commas_around(edit tokens, rest) }
     } else {
       tokens.push(first)
       rest = rest[1..]
@@ -132,6 +134,22 @@ fn join_dates_and_idioms(sentence: [Token]) -> List<Token> {
   }
 
   tokens
+}
+
+// "But, in no event, later than" reads as it does with no commas. The tokens end with that denial.
+// Returns what's left of the rest.
+fn drop_commas_around(edit tokens: List<Token>, rest: [Token]) -> [Token] {
+  if text_at(tokens, tokens.size - 2) == "," and awaits_denial(text_at(tokens, tokens.size - 3)) {
+    _ = tokens.remove(tokens.size - 2)
+  }
+
+  previous = text_at(tokens, tokens.size - 2)
+  is_set_off = text_at(rest, 0) == "," and (previous is "" | "," | ";" or awaits_denial(previous))
+  if is_set_off { rest[1..] } else { rest }
+}
+
+fn awaits_denial(word: Str) -> Bool {
+  word is "but" | "and" | "is" | "are" | "be" or clauses.is_modal(word)
 }
 
 // As in "5 or 9 February 2027", given the tokens before the 9.

@@ -4,6 +4,7 @@
 import ./choices
 import ./clauses { Clause, has_verb, means_done, subjects }
 import ./counting { Offset, same_day }
+import ./excuses { Phrase }
 import ./names { Name }
 import ./phrases
 import ./stances { Stance, fronted_words, stance_of }
@@ -58,11 +59,20 @@ pub fn relations_of(sentence: [Clause], tokens: [Token]) -> List<Relation> {
       start = if is_until and text_at(clause.tokens, at + 1) == "after" { at + 2 } else { at + 1 }
       (other, size) = names.read(clause.tokens[start..]) else continue
       if other.is_party() or at == 0 and follows_lone_side(sentence, position) { continue }
+      rest = clause.tokens[start + size..]
+      if at == 0
+          and clause.joint is not :or_else
+          and written_side is not :by
+          and leads_elsewhere(sentence, position, rest) {
+        continue
+      }
+
       span = token.span.through(other.span)
       has_rival = at == 0 and clause.joint is :or_else
         or choices.more_events(tokens, span) is some(:or_else)
         or choices.has_second_acceptance(tokens, other)
-      for subject in subjects(sentence, position) {
+      named = subjects(sentence, position)
+      for subject in named {
         if subject.is_document() or subject.key == other.key { continue }
         stance = stance_of(sentence, position, at, subject)
 
@@ -73,10 +83,21 @@ pub fn relations_of(sentence: [Clause], tokens: [Token]) -> List<Relation> {
         is_direct = if fronted is some(words) {
           not only_describes(words)
         } else {
-          says_when(lead, subject, clause.tokens[start + size..])
+          says_when(lead, subject, rest)
         }
 
         if not is_direct and not has_main_verb(fronted else lead) { continue }
+        phrase = Phrase {
+          position,
+          start: at,
+          end: start + size,
+          subject: named[named.size - 1],
+          stance,
+        }
+
+        if is_excuse(subject, side, other) and not excuses.is_plain(sentence, tokens, phrase) {
+          continue
+        }
 
         // What may not be before one event or another may be before neither.
         is_choice = has_rival and stance is :demands or choices.says_whichever(tokens)
@@ -86,6 +107,27 @@ pub fn relations_of(sentence: [Clause], tokens: [Token]) -> List<Relation> {
   }
 
   found
+}
+
+// Whether the order would put something after closing, or before acceptance.
+fn is_excuse(subject: Name, side: Side, other: Name) -> Bool {
+  (earlier, later) = if side is :after { (other, subject) } else { (subject, other) }
+  side is :before | :after and (earlier.key == "closing" or later.key == "acceptance")
+}
+
+// Whether a phrase that starts its clause belongs to words that name no task, as in "..., and after
+// closing, Seller has no duty". `rest` is what follows it in its clause.
+fn leads_elsewhere(sentence: [Clause], position: Size, rest: [Token]) -> Bool {
+  next = match sentence.get(position + 1) {
+    some(clause) if rest.is_empty() and clause.joint is :comma => clause.tokens[..]
+    else => rest
+  }
+
+  clauses.naming_clause(sentence, position) is some(source)
+    and source < position
+    and has_verb(next)
+    and not (has_verb(next[..1]) or choices.is_preposition(next[0].text))
+    and next[0].text[..] is not "which" | "whichever"
 }
 
 // What the sentence says is due without giving a date or a period, with the span of each "due".
@@ -143,9 +185,11 @@ fn ends_with_by_a_time(lead: [Token]) -> Bool {
 fn says_when(lead: [Token], subject: Name, rest: [Token]) -> Bool {
   last = lead.last_where(token => token.text != "not") else return true
 
-  // In "repairs after closing are at Buyer's cost", it only says which repairs are meant.
-  if last.span.end == subject.span.end { return has_verb(lead) or not only_describes(rest) }
-  means_done(last.text)
+  // In "repairs made after closing are at Buyer's cost", it only says which repairs are meant.
+  has_subject = lead.any(token => token.span.end == subject.span.end)
+  if has_subject and not has_verb(lead) and only_describes(rest) { return false }
+  last.span.end == subject.span.end
+    or means_done(last.text)
     or last.text[..] is "is" | "are" | "be" | ":" | "place"
     or last.text.trim_suffix("s") is "occur" | "happen" | "come" | "fall"
 }

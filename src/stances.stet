@@ -1,5 +1,5 @@
 // Whether a sentence demands a timing such as "before closing", forbids it, or only mentions it.
-import ./clauses { Clause, has_verb, is_modal, naming_clause }
+import ./clauses { Clause, has_verb, is_modal, means_done, naming_clause }
 import ./names { Name }
 import ./words { Token, text_at }
 
@@ -27,7 +27,25 @@ pub fn stance_of(sentence: [Clause], position: Size, at: Size, subject: Name) ->
     return stance_in(main.tokens, subject)
   }
 
+  if source < position and not has_verb(lead) and interrupted_ban(sentence, position) is some(ban) {
+    return stance_in(ban, subject)
+  }
+
   stance_in(lead, subject)
+}
+
+// The words before the commas in "repairs shall not, for any reason, be after closing".
+fn interrupted_ban(sentence: [Clause], position: Size) -> [Token]? {
+  for at in reverse 0..position {
+    if sentence[at + 1].joint is not :comma or sentence[at].is_condition { return none }
+    words = sentence[at].tokens[..]
+    last = words[words.size - 1].text[..]
+    is_denied = words.any(token => token.text[..] is "not" | "cannot")
+    if is_denied and (last is "not" | "cannot" | "be" or means_done(last)) { return words }
+    if has_verb(words) { return none }
+  }
+
+  none
 }
 
 // The words that a timing goes with if it comes first, as in "After closing, Seller shall not make

@@ -1,0 +1,123 @@
+// An order that puts a task after closing, or before acceptance, keeps it from being marked there.
+// Such an order is read only from wording that's known to demand it, so a doubt leaves the mark.
+import ./choices
+import ./clauses { Clause, has_verb, is_auxiliary, is_light_verb, is_modal, means_done }
+import ./names { Name }
+import ./stances { Stance, fronted_words }
+import ./words { Token, text_at }
+
+// A phrase such as "after closing", which runs from `start` to `end` in the clause at `position`.
+// Of several subjects, it has the last.
+pub data Phrase { position: Size, start: Size, end: Size, subject: Name, stance: Stance }
+
+// `tokens` is the whole sentence, with the words that join its clauses.
+pub fn is_plain(sentence: [Clause], tokens: [Token], phrase: Phrase) -> Bool {
+  if is_supposed(sentence, tokens, phrase.position) or not ends_plainly(sentence, phrase) {
+    return false
+  }
+
+  if phrase.stance is :demands and follows_denial(sentence, tokens, phrase) { return false }
+  if fronted_words(sentence, phrase.position, phrase.start, phrase.subject) is some(words) {
+    return has_verb(words) and is_demand(words, phrase)
+  }
+
+  (earlier, clause) = (sentence[..phrase.position], sentence[phrase.position])
+  lead = clause.tokens[..phrase.start]
+  main = earlier.last_where(other => has_verb(other.tokens) or other.has_timing())
+  if lead.all(token => token.text == "not") {
+    // As in "repairs are due in ten days, and after closing", with no more to come.
+    return phrase.end == clause.tokens.size
+      and sentence.get(phrase.position + 1)?.joint is not some(:comma)
+      and main is some(stated)
+      and (stated.has_timing() or is_demand(stated.tokens, phrase))
+  }
+
+  // "Repairs Made After Closing" may be only a heading.
+  is_stated = has_verb(lead)
+    or main is not none
+    or lead.any(token => token.text[..] is ":" | "due" | "be" or means_happen(token.text))
+  is_stated and is_demand(lead, phrase)
+}
+
+// Whether the clause may only be supposed, as in "to the extent that repairs are made after
+// closing" and "if Seller is late, and repairs are made after closing, Seller shall pay".
+fn is_supposed(sentence: [Clause], tokens: [Token], position: Size) -> Bool {
+  at = tokens.partition_point(token => token.span.start < sentence[position].tokens[0].span.start)
+  if text_at(tokens, at - 1) == "that" and not is_assertion(text_at(tokens, at - 2)) { return true }
+  start = sentence[..position].find_last_where(clause => supposes(clause)) else return false
+  start > 0 and not has_verb(sentence[start].tokens) or sentence[position + 1..].any(later => {
+    later.joint is :comma | :other and not choices.is_preposition(later.tokens[0].text)
+  })
+}
+
+fn is_assertion(word: Str) -> Bool {
+  word.trim_suffix("s") is "agree" | "agreed" | "understand" | "understood" | "acknowledge" | "say"
+}
+
+fn supposes(clause: Clause) -> Bool {
+  clause.is_condition
+    or clause.tokens.map(token => token.text[..]) is ["when" | "where" | "whether" | "should", ..]
+      | ["in", "case", ..]
+      | ["in", "the", "event", ..]
+}
+
+// Whether the words after the phrase leave it a demand. They don't in "repairs that are made after
+// closing are a breach" or "after closing only if Buyer agrees".
+fn ends_plainly(sentence: [Clause], phrase: Phrase) -> Bool {
+  rest = sentence[phrase.position].tokens[phrase.end..]
+  is_about_event = rest.size <= 3 and rest.last() is some(last) and is_doing(last.text)
+  (is_about_event or not has_verb(rest))
+    and text_at(rest, 0) is not "only" | ":"
+    and not sentence[phrase.position + 1..].any(later => {
+      later.joint is :comma and has_verb(later.tokens[..1])
+    })
+}
+
+// As in "nothing here says that repairs shall be done after closing".
+fn follows_denial(sentence: [Clause], tokens: [Token], phrase: Phrase) -> Bool {
+  phrase_start = sentence[phrase.position].tokens[phrase.start].span.start
+  var start = 0
+  for at, token in tokens[..tokens.partition_point(token => token.span.start < phrase_start)] {
+    if token.text[..] is ";" | "but" or token.text == "and" and text_at(tokens, at - 1) == "," {
+      start = token.span.start
+    }
+  }
+
+  sentence[..phrase.position + 1].any(clause => any at, token in clause.tokens {
+    start <= token.span.start < phrase_start
+      and token.text[..] is "not" | "cannot" | "no" | "neither" | "nor" | "nothing"
+      and text_at(clause.tokens, at - 1) != "at"
+  })
+}
+
+// Whether the words say no more than that the subject is to be done, as in "repairs shall be made"
+// and "Seller must complete the repairs". "May" only allows it.
+fn is_demand(words: [Token], phrase: Phrase) -> Bool {
+  name = phrase.subject.span
+  verb_at = words.find_where(token => has_verb([token])) else words.size
+  has_subject = words.any(token => name.holds(token.span.start))
+  every at, token in words {
+    word = token.text[..]
+    if token.span.start < name.end and at < verb_at or name.holds(token.span.start) {
+      true
+    } else if has_subject and at < verb_at < words.size {
+      // As in "repairs at Seller's cost shall", but not "repairs not made by then shall".
+      word is not "not" | "which" and not means_done(word)
+    } else if word is "may" | "can" {
+      phrase.stance is :forbids
+    } else {
+      is_auxiliary(word)
+        or is_modal(word)
+        or is_doing(word)
+        or is_light_verb(word)
+        or names.is_article(word)
+        or word is ":" | "required" | "scheduled" | "close" | "begin" | "start" | "commence"
+    }
+  }
+}
+
+fn is_doing(word: Str) -> Bool { means_done(word) or means_happen(word) }
+
+fn means_happen(word: Str) -> Bool {
+  word.trim_suffix("s") is "occur" | "happen" | "come" | "fall" | "take" | "place"
+}
