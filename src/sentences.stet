@@ -101,13 +101,14 @@ fn item_starts(paragraph: [Token]) -> Set<Size> {
 // The bullet that a line starts with, or else its label's punctuation and its place in its list.
 fn marker_at_start(line: [Token]) -> (Text, Int?)? {
   first = line[0]
+  if text_at(line, 2) == "m" { return none }  // It's "A.M."
   at = if first.text == "(" { 1 } else { 0 }
   if text_at(line, at + 1) is "." | ")" and place_of(text_at(line, at)) is some(place) {
     return (line[at + 1].text, place)
   }
 
   if first.text[0].is_digit() and first.text.has('.') { return ("1.1", none) }
-  if first.kind is :mark and first.text[..] is not "\n" | "(" | "\"" | "'" | "‘" | "&" | "_" {
+  if first.kind is :mark and first.text[..] is not "\n" | "(" | ")" | "\"" | "'" | "‘" | "&" | "_" {
     (first.text, none)
   } else {
     none

@@ -136,7 +136,7 @@ const prose = """
   Buyer shall deliver Earnest Money within three business days of Mutual Acceptance.
   Buyer and Seller shall sign the Closing Statement 2 days before Closing.
   The Final Walk-Through is within five days before the Closing Date.
-  If the loan is denied Buyer shall give Seller written Notice by 5 p.m. on Feb. 9, 2027.
+  If the loan is denied Buyer shall give Seller written Notice by 9:00 A.M. on Feb. 9, 2027.
   The survey is due on the later of: (a) March 1, 2027; or (b) Closing.
   The fee is due 30 days after Acceptance, and at Closing Seller shall deliver the Warranty Deed.
   The appraisal is due 9 days after Acceptance; Buyer shall pay Deposit 2 in 9 days, holidays aside.
@@ -144,6 +144,7 @@ const prose = """
   Loan Approval is due 30 days after the Effective Date of this Agreement.
   Seller agrees Buyer may make a visit 3 days after Loan Approval, but no later than Closing.
   Repairs must be finished before the Final Walk-Through.
+  The key is due by 9:00 A.M. on the fifth day before Closing.
   The roof was replaced on June 1, 2025.
   This offer expires January 12, 2027.
   """
