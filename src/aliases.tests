@@ -1,5 +1,5 @@
 import ./days { Day }
-import ./helpers { margin_for, notes_for }
+import ./helpers { day, margin_for, notes_for }
 import ./limits_model
 import ./margin { Note }
 import ./model
@@ -212,4 +212,38 @@ test "a term in quotes that names the event counted from isn't the task's name" 
 test "a listed name in quotes can date its event" {
   expect margin_for(`The transfer is on February 26, 2027 (the "Settlement").`, ours)
     == ["Closing: Fri Feb 26, 2027"]
+}
+
+const papers = "acceptance is called: Effective Date, Contract Date"
+
+test "a lease's effective date isn't acceptance" {
+  text = """
+    {closes} Repairs are due 60 days after acceptance. The effective date for the lease was June 1,
+    2025.
+    """
+  repairs = review.of_offer(text, papers, Trial { today: day("2027-01-08") }).notes[1]
+  expect (repairs.value[..], repairs.problems) == ("Tue Mar 9, 2027", ["11 days past Closing"])
+}
+
+test "the day on which this contract expires isn't the Contract Date" {
+  text = """
+    {closes} This contract expires on February 24, 2027. The deposit shall be refunded five days after
+    this contract expires.
+    """
+  expect margin_for(text, papers)[2].starts_with("Deposit: no date")
+}
+
+test "what goes by a name that the offer defines as something else has no date" {
+  (meaning, inspection) = each(
+    (
+      "the day on which the lender approves the short sale",
+      `no date | depends on "Effective Date", which this offer defines as something else`,
+    ),
+    (each("the date of acceptance", "the date on which the last party signs"), "Thu Feb 11, 2027"),
+  )
+  text = """
+    {closes} "Effective Date" means {meaning}. Inspection is due ten days after the Effective Date. The
+    survey is due three days after acceptance.
+    """
+  expect margin_for(text, papers)[1..] == ["Inspection: {inspection}", "Survey: Thu Feb 4, 2027"]
 }

@@ -175,3 +175,16 @@ test "a sender, or a letter in parentheses, doesn't make another event" {
   expect margin_for("{dated} is due on March 1, 2027. Keys are due 2 days after {named}.")[1]
     == "Keys: Wed Mar 3, 2027"
 }
+
+test "the closing agent doesn't date closing" {
+  (agent, office) = each(("closing", ""), ("settlement", "closing is called: Settlement"))
+  text = """
+    Closing is on February 26, 2027. The {agent} agent shall record the deed within 2 business days
+    after closing. The final visit is two days before closing.
+    """
+  expect margin_for(text, office) == [
+    "Closing: Fri Feb 26, 2027",
+    "Record the deed: Tue Mar 2, 2027",
+    "Final visit: Wed Feb 24, 2027",
+  ]
+}
