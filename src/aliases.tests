@@ -247,3 +247,100 @@ test "what goes by a name that the offer defines as something else has no date" 
     """
   expect margin_for(text, papers)[1..] == ["Inspection: {inspection}", "Survey: Thu Feb 4, 2027"]
 }
+
+test "another thing's date, and what happens to the contract, read as with no names listed" {
+  date = each("effective date", "Contract Date")
+  for owner in [
+    "for the lease",
+    "on the policy",
+    "for Buyer's insurance",
+    "under the loan agreement",
+  ] {
+    for words in [
+      "The * was June 1, 2025",
+      "The * is March 5, 2027",
+      "Rent is due 5 days after the *",
+    ] {
+      text = "{closes} {words.replace("*", "{date} {owner}")}."
+      expect (text, margin_for(text, papers)) == (text, margin_for(text))
+    }
+  }
+
+  for words in [
+    "expires", "ends", "is completed", "has been signed", "terminates", "for the roof",
+  ] {
+    text = "{closes} Its {date} is May 3, 2027. Rent is due 5 days after the contract {words}."
+    expect (text, margin_for(text, papers)) == (text, margin_for(text))
+  }
+}
+
+test "this offer's own date is still acceptance when such words follow it" {
+  words = each(
+    "The * for this Agreement is January 5, 2027",
+    "The * on January 5, 2027 starts all periods",
+    "Buyer has ten days after the * for the inspection",
+    "Buyer shall apply within ten days after the * for a loan",
+    "Rent is due 5 days after the * on the terms below",
+    "The lease ends 30 days after its *",
+  )
+  expect margin_for("{words.replace("*", each("Effective Date", "Contract Date"))}.", papers)
+    == margin_for("{words.replace("*", "acceptance")}.")
+}
+
+// Ways to say that the name at * is the day at +.
+const defining: [Str; 7] = [
+  `"*" means +`,
+  `The term “*”, as used in this offer, shall mean +`,
+  "The * is +",
+  "The * of this Agreement shall be +",
+  "*: +",
+  "* is defined as +",
+  `All periods run from + (the "*")`,
+]
+
+// Each day, with whether it's acceptance and whether it's closing.
+const meanings: [(Str, Bool, Bool); 13] = [
+  ("the date of acceptance", true, false),
+  ("the day on which Seller accepts this offer", true, false),
+  ("the date on which the last party signs", true, true),
+  (
+    "the date when the last one of Buyer and Seller has signed and delivered this offer",
+    true,
+    true,
+  ),
+  ("the date of closing", false, true),
+  ("the day on which the deed is recorded", false, true),
+  ("the day on which the lender approves the short sale", false, false),
+  ("the date of acceptance by the lender", false, false),
+  ("the date of acceptance of the repairs", false, false),
+  ("the date on which the association signs", false, false),
+  ("the date on which both parties sign the lease", false, false),
+  ("the date on which the parties have signed and the court has approved", false, false),
+  ("the day that the lawsuit ends", false, false),
+]
+
+test "a listed name that the offer defines keeps its date only if it's defined as its own event" {
+  (name, is_closing, date) =
+    each(("Effective Date", false, "Thu Feb 4, 2027"), ("Settlement", true, "Mon Mar 1, 2027"))
+  (words, is_first) = (each(defining), each(true, false))
+  for (meaning, is_acceptance, means_closing) in meanings {
+    definition = "{words.replace("*", name).replace("+", meaning)}."
+    use = "{closes} The survey is due three days after the {name}. The fee is due at closing."
+    notes = notes_for(if is_first { "{definition} {use}" } else { "{use} {definition}" }, ours)
+    is_same = if is_closing { means_closing } else { is_acceptance }
+    expect "{definition} {notes.map(note => note.value).join("; ")}"
+      == "{definition} Fri Feb 26, 2027; {if is_same { date } else { "no date" }}; Fri Feb 26, 2027"
+  }
+}
+
+test "a name that's defined as something else has no date wherever it's used" {
+  use = each(
+    "The survey is due 3 days after the Effective Date of this Agreement",
+    "Seller shall deliver the survey on the Effective Date",
+    "The survey is due on March 1, 2027, but no later than the Effective Date",
+    "The Effective Date is February 5, 2027",
+    `"Contract Date" means the Effective Date. The survey is due 3 days after the Contract Date`,
+  )
+  notes = margin_for(use + `. "Effective Date" means approval by the lender.`, papers)
+  expect notes is [note] and note.contains(": no date | ") and note.contains("defines")
+}

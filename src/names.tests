@@ -188,3 +188,32 @@ test "the closing agent doesn't date closing" {
     "Final visit: Wed Feb 24, 2027",
   ]
 }
+
+test "a person who's named after an event reads as that person, and is never the event" {
+  (event, office) =
+    each(("closing", ""), ("Closing", ""), ("Settlement", "closing is called: Settlement"))
+  person = if event == "closing" { "agent" } else { "Agent" }
+  for words in [
+    "The * shall record the deed within 2 business days after closing",
+    "Within 2 days after closing, the * shall record the deed",
+    "The * has until March 5, 2027 to record the deed",
+    "At closing, the * shall deliver the keys",
+    "The deed shall be recorded by the *",
+    "Buyer shall deliver the deposit to the * within 3 days after acceptance",
+    "The fee is due two days after the * receives the funds",
+    "The fee is due on March 5, 2027, and shall be paid after the * is notified",
+  ] {
+    [found, expected] = ["{event} {person}", "agent"].map(who => {
+      margin_for("Closing is on February 26, 2027. {words.replace("*", who)}.", office)
+        .map(note => note.cut_text(" | depends").0 + "")
+    }) else panic("there are two offers")
+
+    expect (words, found) == (words, expected)
+  }
+}
+
+test "a duty of an event's agent, broker or lender doesn't date that event" {
+  who = "{each("closing", "acceptance", "inspection")} {each("agent", "broker", "lender")}"
+  expect margin_for("The {who} shall deliver the deed on March 1, 2027.")
+    == ["Deed: Mon Mar 1, 2027"]
+}
