@@ -131,6 +131,8 @@ None.
   about no other event.
 - Buyer or Seller alone never names a task. "Contingent on Buyer obtaining financing" is financing, and
   so with the other verbs that add nothing, such as "providing". "Buyer selling her home" keeps its words.
+- The closing agent is a person wherever it's named. So is any other agent, broker or lender who's given a duty,
+  as in "the escrow agent shall".
 - A date after "was" or "dated", the offer's own date and a date that stands alone aren't tasks, so
   they're never past closing or before acceptance. One on the line below "Repairs:" doesn't stand alone.
 - A word may be wrapped at its hyphen, as in "walk-through".

@@ -302,6 +302,12 @@ fn labeled_subject(tokens: [Token]) -> Name? {
 
 fn unlabeled_subject(tokens: [Token]) -> Name? {
   (name, size) = names.read(tokens) else return unlabeled_subject(try from_party(tokens))
+
+  // "The escrow agent" and "the closing lender" are people, and not those events.
+  if text_at(tokens, size) is "agent" | "broker" | "lender" | "closingagent" {
+    return unlabeled_subject(tokens[size..])
+  }
+
   action = from_main_verb(tokens[size..])
   verb = text_at(action, 0)
   if verb == "close" and (name.is_party() or name.key[..] is "sale" | "escrow" | "transaction") {

@@ -10,6 +10,7 @@ fn word_set(list: Str) -> Set<Text> { Set.of(list.words().map(word => "{word}"))
 const articles = word_set("the a an this any all its their his her")
 const parties = word_set("""
   buyer buyers seller sellers purchaser lender agent broker landlord tenant parties she he we they
+  closingagent
   """)
 
 // The parties to the offer itself.

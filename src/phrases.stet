@@ -118,6 +118,9 @@ fn join_dates_and_idioms(sentence: [Token]) -> List<Token> {
       tokens.push(joined(rest[..idiom.size], :word, meaning))
       rest = rest[idiom.size..]
       if meaning == "not" and idiom.size > 1 { rest = drop_commas_around(edit tokens, rest) }
+    } else if starts_with_closing_agent(rest) {
+      tokens.push(joined(rest[..2], :word, "closingagent"))
+      rest = rest[2..]
     } else {
       tokens.push(first)
       rest = rest[1..]
@@ -134,6 +137,14 @@ fn join_dates_and_idioms(sentence: [Token]) -> List<Token> {
   }
 
   tokens
+}
+
+// It's a person, but in "two days after closing Agent shall" there's an event and then a person.
+fn starts_with_closing_agent(tokens: [Token]) -> Bool {
+  tokens is [event, person, ..]
+    and (event.text == "closing" or event.stands_for is some(:closing))
+    and person.text == "agent"
+    and (event.is_capitalized() or not person.is_capitalized())
 }
 
 // "But, in no event, later than" reads as it does with no commas. The tokens end with that denial.
