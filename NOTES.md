@@ -20,7 +20,7 @@ None.
     later than its cap. But a tried day is shown even after acceptance's cap, and is marked.
 11. If any of a task's limits has no date, the task has none.
 12. An offer that uses my office's names for acceptance and closing gets the dates and marks that it would
-    get with the usual words.
+    get with the usual words, unless it gives such a name to something else.
 13. A name that my office doesn't list is read as it would be if the office listed none.
 14. Rewrapping a paragraph of whole sentences changes no date or mark.
 
@@ -118,6 +118,8 @@ None.
   acceptance.
 - With "Effective Date" or "Contract Date" listed, a lone "effective" or "this contract" is acceptance only
   where something is counted from it, as in "ten days after the contract".
+- "Ten days after the Effective Date for the inspection" is counted from the inspection's effective date, and so
+  has no date, unless someone "has" those days. "For a loan" and "for this agreement" leave it acceptance.
 - "The settlement statement" isn't "the closing statement", even with Settlement listed. Nor is "settlement on
   Buyer's home" the same as "closing on Buyer's home".
 - In `ten days after acceptance (the "Effective Date")`, the term names acceptance and not the task. The same

@@ -179,7 +179,10 @@ An offer can use a listed name wherever it could say "acceptance" or "closing", 
 word. The margin and the calendar still say Acceptance and Closing. Names match as events' names do, so "the
 settlement date" is closing, and "the settlement statement" is another event. "Effective", "contract",
 "agreement" and "offer" are ordinary words too, so they need their "date" unless something is counted from
-them. A line with nothing after its colon is a mistake, and so is a name that's on both lines.
+them, and "after this contract expires" isn't counted from one. A date that's listed for acceptance is something
+else's in "the effective date for the lease", "on the policy" or "under the loan", and in "its effective date
+was". The usual words aren't told apart in that way, and nor are closing's names, so "the closing date for the
+lease" is closing. A line with nothing after its colon is a mistake, and so is a name that's on both lines.
 
 ## What's proved, and what's tested
 

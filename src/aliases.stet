@@ -2,6 +2,7 @@
 import ./names
 import ./phrases
 import ./words { Landmark, Token, as_written, text_at }
+import ./written_dates
 
 // One way to write such a name. `spelling` has no capitals, spaces, hyphens or articles.
 pub data Alias {
@@ -70,7 +71,7 @@ pub fn join(take tokens: List<Token>, known: [Alias]) -> List<Token> {
 
 // What the longest listed name that starts here stands for, and the position after it.
 fn longest_at(tokens: [Token], start: Size, known: [Alias]) -> (Landmark, Size)? {
-  var spelled = "", found: (Landmark, Size)? = none, follows_name = false
+  var spelled = "", found: (Alias, Size)? = none, follows_name = false
   for at in start..tokens.size {
     letters = names.spelling(tokens[at..at + 1])
 
@@ -83,23 +84,68 @@ fn longest_at(tokens: [Token], start: Size, known: [Alias]) -> (Landmark, Size)?
       break
     }
 
+    (before, after) = (tokens[..start], tokens[at + 1..])
     spelled_out = known.first_where(alias => {
       alias.spelling == spelled
-        and (not alias.is_ordinary or is_used_as_day(tokens[..start], text_at(tokens, at + 1)))
+        and (not alias.is_ordinary or is_used_as_day(before, text_at(after, 0)))
     })
 
     follows_name = spelled_out is not none
-    if spelled_out is some(alias) { found = (alias.landmark, at + 1) }
+    if spelled_out is some(alias) { found = (alias, at + 1) }
   }
 
-  found
+  (alias, end) = try found
+  date_end = if text_at(tokens, end) == "date" { end + 1 } else { end }
+  others_have_one =
+    alias.landmark is :acceptance and (alias.is_ordinary or tokens[date_end - 1].text == "date")
+  if others_have_one and is_anothers(tokens[..start], tokens[date_end..]) { return none }
+  (alias.landmark, end)
 }
 
-// As in "the effective day" and "ten days after the contract", given the words on either side.
+// As in "the effective day" and "ten days after the contract", given the words on either side. It
+// isn't in "ten days after the contract expires".
 fn is_used_as_day(before: [Token], next: Str) -> Bool {
-  lead = before.last_items(4).filter(token => not names.is_article(token.text))
-  (earlier, last) = (text_at(lead, lead.size - 2), text_at(lead, lead.size - 1))
+  (earlier, last) = last_words(before)
+  is_counted_from = last is "after" | "before" | "from" | "following"
+    or (earlier, last) is ("days", "of") | ("prior", "to")
   next is "date" | "day" | "deadline"
-    or last is "after" | "before" | "from" | "following"
-    or (earlier, last) is ("date" | "day" | "days", "of") | ("prior", "to")
+    or (earlier, last) is ("date" | "day", "of")
+    or is_counted_from and not names.is_verb(next)
+}
+
+// The last two, apart from articles.
+fn last_words(tokens: [Token]) -> (Str, Str) {
+  words = tokens.last_items(4)
+  last = words.find_last_where(token => not names.is_article(token.text)) else -1
+  earlier = words[..max(last, 0)].find_last_where(token => not names.is_article(token.text)) else -1
+  (text_at(words, earlier), text_at(words, last))
+}
+
+// As in "the effective date for the lease" and "its effective date was", given the words on either
+// side of the name.
+fn is_anothers(before: [Token], after: [Token]) -> Bool {
+  is_subject = last_words(before).1 is not "after" | "before" | "from" | "following" | "of" | "to"
+    | "than" | "on" | "by" | "at" | "upon" | "until"
+  if is_subject and text_at(before, before.size - 1) is "its" | "their" { return true }
+  if text_at(after, 0) is not "for" | "on" | "under" { return false }
+  owner = after[1..]
+  (_, size) = names.read(owner) else return false
+  if written_dates.read(owner) is not none or owner[..size].all(token => means_this_sale(token)) {
+    return false
+  }
+
+  // The words go with the verb in "has ten days after the Effective Date for the inspection" and
+  // "shall apply within ten days after the Effective Date for a loan".
+  is_subject
+    or (owner[0].text == "the" or owner[0].text.ends_with("'s"))
+      and not before.last_items(10).any(token => token.text[..] is "has" | "have")
+}
+
+fn means_this_sale(token: Token) -> Bool {
+  name = names.of([token])
+  names.is_article(token.text)
+    or name.is_document()
+    or name.is_principal()
+    or token.text[..] is "sale" | "purchase" | "transaction" | "property" | "purposes" | "of"
+      | "terms" | "below" | "above"
 }

@@ -16,12 +16,15 @@ const parties = word_set("""
 // The parties to the offer itself.
 const principals = word_set("buyer buyers seller sellers purchaser parties")
 
-// A name ends at any of these.
-const stop_words = word_set("""
-  is are was were be been has have had do does shall must will may should can cannot not no due dated
+const verbs = word_set("""
+  is are was were be been has have had do does shall must will may should can cannot due dated
   occur occurs happen happens take takes fall falls come comes follow follows end ends expire expires
   run runs last lasts need needs agree agrees remains scheduled completed done
-  within after before by on at upon in into from until about as with under per via of to for
+  """)
+
+// A name ends at a verb, or at any of these.
+const stop_words = word_set("""
+  not no within after before by on at upon in into from until about as with under per via of to for
   and or but that which if unless when then thereafter later earlier whichever plus minus
   it there also only promptly exactly noon midnight am pm p m
   """)
@@ -30,6 +33,7 @@ const stop_words = word_set("""
 const documents = word_set("offer agreement contract date")
 
 pub fn is_article(word: Str) -> Bool { articles.has(word) }
+pub fn is_verb(word: Str) -> Bool { verbs.has(word) }
 pub fn Name.is_party(self) -> Bool { parties.has(@key) }
 pub fn Name.is_principal(self) -> Bool { principals.has(@key) }
 pub fn Name.is_document(self) -> Bool { documents.has(@key) }
@@ -148,6 +152,7 @@ fn is_name_word(tokens: [Token], at: Size) -> Bool {
   token.kind is :word
     and token.text[0] != '$'
     and not articles.has(token.text)
+    and not verbs.has(token.text)
     and not stop_words.has(token.text)
 }
 
