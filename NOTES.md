@@ -120,6 +120,8 @@ None.
   where something is counted from it, as in "ten days after the contract".
 - "Ten days after the Effective Date for the inspection" is counted from the inspection's effective date, and so
   has no date, unless someone "has" those days. "For a loan" and "for this agreement" leave it acceptance.
+- A listed name that the offer defines as something else has no date, even if the offer gives it one. A written
+  date is something else too, as in `"Effective Date" means March 1, 2027`.
 - "The settlement statement" isn't "the closing statement", even with Settlement listed. Nor is "settlement on
   Buyer's home" the same as "closing on Buyer's home".
 - In `ten days after acceptance (the "Effective Date")`, the term names acceptance and not the task. The same

@@ -184,6 +184,13 @@ else's in "the effective date for the lease", "on the policy" or "under the loan
 was". The usual words aren't told apart in that way, and nor are closing's names, so "the closing date for the
 lease" is closing. A line with nothing after its colon is a mistake, and so is a name that's on both lines.
 
+If an offer defines a listed name as something else, what goes by that name gets no date, and the margin says
+why. A definition says that the name "means", "refers to" or "is defined as" something, or that it's "the day"
+or "the date" of something, or it puts the name in quotes and parentheses after such a day. The name keeps its
+date only if the definition speaks of nothing but acceptance or the parties' signing, or for closing's names,
+of closing, signing, the deed or title. Any word that isn't known to belong there takes the date away. A
+definition in other words is missed, and so is one of "acceptance" or "closing" itself.
+
 ## What's proved, and what's tested
 
 The proofs start from the offer and the office's rules as the program read them. **Reading them is only
@@ -257,7 +264,8 @@ those lists. Saving is tested on a failing disk, and with two agents at once.
 In src/, `words`, `sentences`, `line_breaks`, `phrases`, `clauses`, `statements`, `relations` and `definitions` feed
 `wording`, which makes an `offer`. `choices`, `stances` and `excuses` tell them when a timing isn't one plain demand,
 `acceptors` whose acceptance is meant, and `last_days` whether a date is the last day for it.
-`aliases` makes one token of each name that the office lists, and `names` reads that as the usual word.
+`aliases` makes one token of each name that the office lists, and `names` reads that as the usual word,
+unless `redefinitions` finds that the offer means something else by it.
 `sayings` reads a sentence with only each task's first limit, and then adds the others as `several`. It
 finds them by `picks` and `bounds`, which use `lists`, `items` and `labels`.
 `counting`, `limits`, `schedule` and `conflicts` make the offer's `timeline`, and `month` makes one for each

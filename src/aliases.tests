@@ -288,7 +288,9 @@ test "this offer's own date is still acceptance when such words follow it" {
 }
 
 // Ways to say that the name at * is the day at +.
-const defining: [Str; 7] = [
+const defining: [Str; 9] = [
+  "'*' refers to +",
+  "+ shall be the *",
   `"*" means +`,
   `The term “*”, as used in this offer, shall mean +`,
   "The * is +",

@@ -229,6 +229,7 @@ fn why_undated(offer: Offer, office: Office, timeline: Timeline, event: EventId)
   match offer.events[root].rule {
     :unnamed => "depends on \"{name}\", and the offer doesn't say when that is"
     :unclear(flaw) if chain.size == 1 => flaw.explanation
+    :unclear(:redefined) => "depends on \"{name}\", which this offer defines as something else"
     :unclear(_) => "depends on {name}, whose wording is unclear"
     else => match chain.first_where(
       link => has_disputed_days(offer, office, timeline.followed[link])

@@ -3,9 +3,15 @@ import ./acceptors
 import ./words { Span, Token, as_written, text_at }
 
 // Names of the same event have the same key.
-pub data Name { text: Text, key: Text, span: Span }
+pub data Name {
+  text: Text,
+  key: Text,
+  span: Span,
+  // The office lists it for acceptance or closing, but the offer defines it as something else.
+  is_redefined: Bool = false,
+}
 
-fn word_set(list: Str) -> Set<Text> { Set.of(list.words().map(word => "{word}")) }
+pub fn word_set(list: Str) -> Set<Text> { Set.of(list.words().map(word => "{word}")) }
 
 const articles = word_set("the a an this any all its their his her")
 const parties = word_set("""
@@ -78,11 +84,16 @@ fn in_usual_words(tokens: [Token]) -> Name? {
     var reworded = copy tokens
     (reworded[at].text, reworded[at].written) = (usual, usual)
     name = as_worded(reworded)
-    if is_about_landmark(name.key) { return name }
+    if not is_about_landmark(name.key) { continue }
+    if not tokens[at].is_redefined { return name }
+    return Name { ..as_worded(tokens), key: "\"{own_key(tokens[at])}\"", is_redefined: true }
   }
 
   none
 }
+
+// The key that a listed name would have if the office didn't list it.
+pub fn own_key(listed: Token) -> Text { key_of([listed]) }
 
 // These are the keys that come from the event's own name, as for "closing shall begin".
 fn is_about_landmark(key: Str) -> Bool {

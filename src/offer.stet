@@ -33,6 +33,7 @@ pub table Flaw   | explanation: Str {
   unread_limit   | "one of its limits isn't a date, a period or a named event"
   window_limit   | "one of its limits is a window, which can't be compared"
   two_deadlines  | "it's given two different deadlines"
+  redefined      | "your office lists this name, but this offer defines it as something else"
 }
 
 pub type Rule =

@@ -204,7 +204,7 @@ fn with_terms(named: [Name], clause: Clause, timing: Timing, deadline: Span) -> 
   term = clause.terms.get(deadline.end) else clause.terms.get(subject_end) else return named
 
   // In `ten days after acceptance (the "Effective Date")`, the term may well mean acceptance.
-  if term.key == "effective" or term.is_principal() { return named }
+  if term.key == "effective" or term.is_redefined or term.is_principal() { return named }
 
   // It surely does if the office lists it, and then it isn't a deadline that's counted from itself.
   if term.is_landmark() and timing is :from_event(_, event) and event.key == term.key {

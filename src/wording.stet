@@ -6,6 +6,7 @@ import ./definitions
 import ./limits { Limit, Limits }
 import ./names { Name }
 import ./offer { Event, EventId, Offer, Order, Rule, acceptance, closing }
+import ./redefinitions
 import ./relations { Relation }
 import ./sayings
 import ./sentences { sentences_of }
@@ -24,7 +25,8 @@ pub data Reading { offer: Offer, mentions: List<Mention>, name_spans: List<Span>
 pub fn read(wording: Str, known: [Alias] = []) -> Reading {
   var reader = Reader {}, ties = List<Relation>(), vague = List<(Name, Span)>()
   var defined_days = List<DayKind>(), statements = List<Statement>()
-  sentences = sentences_of(wording, known)
+  var sentences = sentences_of(wording, known)
+  redefinitions.mark(edit sentences)
   for written in sentences {
     for unit in definitions.defined_days(written) { defined_days.push_unique(unit) }
   }
@@ -97,7 +99,7 @@ fn Reader.add_deadline(edit self, statement: Statement) {
     edit known = @events[event]
     if known.rule is :unnamed {
       (known.rule, known.is_history) = (rule, is_history)
-    } else {
+    } else if not subject.is_redefined {
       known.is_history = known.is_history and is_history
       known.rule = if restates(rule, known.rule) { rule } else { :unclear(:two_deadlines) }
     }
@@ -155,7 +157,9 @@ fn Reader.gives_deadline(self, relation: Relation) -> Bool {
   relation.is_direct or relation.other.is_landmark()
 }
 
-fn Reader.knows(self, name: Name) -> Bool { name.is_landmark() or @has_rule(name) }
+fn Reader.knows(self, name: Name) -> Bool {
+  name.is_landmark() or name.is_redefined or @has_rule(name)
+}
 
 fn Reader.has_rule(self, name: Name) -> Bool {
   @ids.get(name.key) is some(id) and @events[id].rule is not :unnamed
@@ -200,7 +204,8 @@ fn Reader.limits_for(edit self, worded: Several) -> Limits {
 fn Reader.id_of(edit self, name: Name) -> EventId {
   @name_spans.push(name.span)
   if @ids.get(name.key) is some(id) { return id }
-  id = @add(Event { name: name.text, rule: :unnamed })
+  rule: Rule = if name.is_redefined { :unclear(:redefined) } else { :unnamed }
+  id = @add(Event { name: name.text, rule })
   @ids[name.key] = id
   id
 }

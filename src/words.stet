@@ -31,6 +31,8 @@ pub data Token {
   span: Span,
   // It's the whole of a name that the office lists for this event. See the module `aliases`.
   stands_for: Landmark? = none,
+  // The offer defines that name as something else. See the module `redefinitions`.
+  is_redefined: Bool = false,
 }
 
 pub fn Token.is_capitalized(self) -> Bool { @written[0] is 'A'..='Z' }
