@@ -1,5 +1,5 @@
 import ./days
-import ./helpers { expect_no_date, shown_for }
+import ./helpers { expect_no_date, margin_for, month_of, shown_for }
 import ./model
 
 fn shown(wording: Str) -> Text {
@@ -123,4 +123,24 @@ test "whether a period is noticed doesn't depend on the word for its side" {
 test "days that aren't a period have no note" {
   expect shown_for(each("Rent is prorated for the days of occupancy.", "Showings are on weekdays."))
     == ""
+}
+
+const closes = "Closing is on February 26, 2027."
+
+test "the start of a period that can't be counted isn't its deadline" {
+  period = each(
+    "one month from",
+    "one month after",
+    "72 hours from",
+    "30 banking days from",
+    "____ days from",
+  )
+  text = "{closes} Repairs are due {period} February 10, 2027."
+  expect margin_for(text)[1..] is [repairs] and repairs.starts_with("Repairs: no date")
+  expect month_of(text) == "Jan 8-Feb 8 undated"
+}
+
+test "a period that can be counted runs from its date" {
+  expect margin_for("{closes} Repairs are due 20 days from February 10, 2027.")[1..]
+    == ["Repairs: Tue Mar 2, 2027 | 4 days past Closing"]
 }
