@@ -144,3 +144,93 @@ test "a period that can be counted runs from its date" {
   expect margin_for("{closes} Repairs are due 20 days from February 10, 2027.")[1..]
     == ["Repairs: Tue Mar 2, 2027 | 4 days past Closing"]
 }
+
+const uncountable: [Str; 18] = [
+  "1 banking day",
+  "72 hrs.",
+  "one month",
+  "a month",
+  "one (1) year",
+  "72 hours",
+  "an hour",
+  "a fortnight",
+  "two business weeks",
+  "30 banking days",
+  "30 consecutive days",
+  "____ days",
+  "____ day(s)",
+  "a few days",
+  "ten (12) days",
+  "1.5 weeks",
+  "about ten days",
+  "a one-month period",
+]
+
+test "a period that can't be counted has one note, with no date and one reason, whatever its start" {
+  words = each(
+    "Repairs are due *.",
+    "Seller shall make repairs within *.",
+    "*, Seller shall make repairs.",
+  )
+  length = each(uncountable)
+  expected = margin_for("{closes} {words.replace("*", "{length} after acceptance")}")[1..]
+  expect expected is [note] and note.contains(": no date")
+  for side in ["from", "after", "following", "before", "prior to"] {
+    for start in [
+      "acceptance",
+      "February 10, 2027",
+      "Wednesday, the 10th of February, 2027",
+      "2/20/2027",
+      "5 p.m. on February 10, 2027",
+      "the date of February 10, 2027",
+      "February 10",
+    ] {
+      sentence = words.replace("*", "{length} {side} {start}")
+      expect (sentence, margin_for("{closes} {sentence}")[1..]) == (sentence, expected)
+    }
+  }
+}
+
+test "nor does its start date a task that has no name, closing or a limit" {
+  period = "{each(uncountable)} {each("from", "beginning on", "starting")} February 10, 2027"
+  for words in [
+    "It is due *",
+    "Closing is *",
+    "Repairs are due *, but no later than March 9, 2027",
+    "Repairs are due on March 9, 2027, but no later than *",
+    "Repairs are due * or on March 9, 2027, whichever is earlier",
+  ] {
+    sentence = words.replace("*", period)
+    notes = margin_for("{sentence}.")
+    expect not notes.is_empty() and notes.all(note => note.contains(": no date"))
+  }
+}
+
+test "a date isn't the deadline if it starts a period whose length isn't even recognized" {
+  expect_no_date(
+    each(
+      "____ from *",
+      "a reasonable time from *",
+      "within a reasonable time of *",
+      "one quarter from *",
+      "30 dyas from *",
+      "one month (roughly) from *",
+      "one month, counted from *",
+      "one month from and including *",
+      "from * for one month",
+    ).replace("*", "February 10, 2027")
+  )
+}
+
+test "a week from a date is counted, but a rate or a term that runs from closing is no deadline" {
+  (words, expected) = each(
+    ("Repairs are due a week from February 10, 2027", "Wed Feb 17, 2027"),
+    ("Rent is $50 a day from February 10, 2027", "Wed Feb 10, 2027"),
+    ("Buyer may use the garage from February 10, 2027", "Wed Feb 10, 2027"),
+    ("Rent is $900 a month from closing", ""),
+    ("Seller warrants the roof for one year from closing", ""),
+    ("Rent is prorated for the days from closing to possession", ""),
+    ("Buyer shall obtain a 30 year loan from the bank", ""),
+  )
+  expect shown_for("{words}.") == expected
+}
