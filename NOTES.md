@@ -23,6 +23,7 @@ None.
     get with the usual words, unless it gives such a name to something else.
 13. A name that my office doesn't list is read as it would be if the office listed none.
 14. Rewrapping a paragraph of whole sentences changes no date or mark.
+15. A period that can't be counted never gets a date, whatever it's counted from.
 
 ## Other rules
 - Six orders are impossible: a task after closing, a task before acceptance, a deadline on the wrong
@@ -68,6 +69,10 @@ None.
 - A window whose first day would be off the calendar still has its date, and its note says so.
 - A length gets no date if it's joined to another ("a week and two days"), has a minus sign, or has a
   word in it that's one letter away from a number's ("fourty five").
+- A length is also a period before "from", or before "beginning", "starting" or "commencing" and a date. It isn't
+  in a rate ("$50 a day from"), or in "for one year from" an event. Only "from" lets it be counted.
+- A date after "from" gets none if a number, a blank or a unit of time comes just before that and isn't a price,
+  or if "for one month" or the like follows.
 - A sentence gets no dates or orders if it has a "whichever" or a "later of" that isn't read as a choice.
 - A period from a choice of events goes by the event that's picked, even if both counts end on one day.
 - "Five days after inspection or February 20, 2027, whichever is earlier" has one reading, since a date

@@ -44,7 +44,8 @@ If the terminal closes while you have unsaved work, that's added to drafter-unsa
 
 It counts days, business days, calendar days and weeks. A name in quotes, as in the last line, names
 that deadline. A circle, an event that the offer never dates, or wording such as "ten (12) days" gets
-no date, and the margin says why. It reads by patterns of English, and can miss a phrase or a
+no date, and the margin says why. So does a period in other units, such as "one month from February 10,
+2027", whose start is never shown as its deadline. It reads by patterns of English, and can miss a phrase or a
 condition on one, so check that each deadline has a note and that the note says what you meant.
 
 A line break inside a sentence reads as a space. The lines above a full stop are one sentence, back to a blank

@@ -1,6 +1,7 @@
 // Joins the words of each date, length of time and idiom in a sentence into one token.
 import ./clauses
 import ./counting { Unit }
+import ./names
 import ./numbers
 import ./words { Kind, Token, as_written, text_at }
 import ./written_dates
@@ -89,11 +90,20 @@ const near_leads: [Str; 6] = [
 const longest_lead = 3
 
 pub fn join(sentence: [Token]) -> List<Token> {
-  join_windows(join_lengths(join_dates_and_idioms(sentence)))
+  var tokens = join_windows(join_lengths(join_dates_and_idioms(sentence)))
+  for at in 0..tokens.size {
+    if tokens[at].kind is :date(_) and starts_unread_period(tokens[..at], tokens[at + 1..]) {
+      tokens[at].kind = :unclear_date(:unclear_number)
+    }
+  }
+
+  tokens
 }
 
 // Whether the token is a date or a length of time.
 pub fn is_timing(token: Token) -> Bool { token.kind is not :word | :mark }
+
+pub fn is_date(token: Token) -> Bool { token.kind is :date(_) | :unclear_date(_) }
 
 // Where "before" or "after" belongs, for the length at this position.
 pub fn side_position(tokens: [Token], at: Size) -> Size {
@@ -182,7 +192,7 @@ fn join_lengths(sentence: [Token]) -> List<Token> {
   var tokens = List<Token>()
   for at, token in sentence {
     tokens.push(token)
-    if length_at_end(tokens, text_at(sentence, at + 1)) is some((kind, start)) {
+    if length_at_end(tokens, sentence[at + 1..]) is some((kind, start)) {
       length = tokens.split_off(start)
       is_in_doubt = kind is :length(count, _)
         and (is_only_a_part(tokens, length[0]) or contradicts(sentence[at + 1..], count))
@@ -219,6 +229,7 @@ fn ends_with_amount(tokens: [Token]) -> Bool {
 
 fn is_unit(word: Str) -> Bool {
   word.trim_suffix("s") is "day" | "week" | "hour" | "month" | "year" | "weekday" | "workday"
+    or word.trim_suffix("s") is "fortnight" | "hr" | "wk" | "mo" | "yr"
 }
 
 // Whether the tokens after a length give another number for it, as in "ten days (12)".
@@ -227,6 +238,32 @@ fn contradicts(rest: [Token], count: Size) -> Bool {
   close = rest.find_where(token => token.text == ")") else return false
   aside = rest[1..close].map(token => token.text[..])
   not aside.is_empty() and number_start(rest[1..close]) == 0 and numbers.value(aside) != count
+}
+
+// Whether a date is the start of a period whose length wasn't recognized, as in "a reasonable time
+// from" and "from May 3, 2027 for one month", given the tokens on either side of it.
+fn starts_unread_period(before: [Token], after: [Token]) -> Bool {
+  at = before.find_last_where(token => {
+    token.text == "of" and before.last_items(5).any(lead => lead.text == "within")
+      or not is_filler(token.text) and token.text[..] is not "and" | "including"
+  }) else return false
+
+  lead = before[..at].last_items(4)
+  if before[at].text[..] is not "from" | "of"
+      or lead.any(token => is_price(token.text) or token.kind is :length(..)) {
+    return false
+  }
+
+  lead.any(token => hints_at_length(token))
+    or text_at(after, 0) == "for" and after.first_items(4).any(token => is_unit(token.text))
+}
+
+fn hints_at_length(token: Token) -> Bool {
+  word = token.text[..]
+  token.kind is :unclear_length(_)
+    or is_unit(word)
+    or word is "_" | "time" | "quarter" | "minutes"
+    or numbers.is_numeric(word)
 }
 
 fn join_windows(sentence: [Token]) -> List<Token> {
@@ -337,10 +374,18 @@ pub fn is_time_zone(word: Str) -> Bool {
 }
 
 // If the tokens end with a length of time, returns it with the position where it starts.
-fn length_at_end(tokens: [Token], next: Str) -> (Kind, Size)? {
+fn length_at_end(tokens: [Token], rest: [Token]) -> (Kind, Size)? {
   var number_end = tokens.size - 1
-  if not is_unit(tokens[number_end].text) { return none }
-  noun = tokens[number_end].text.trim_suffix("s")
+  last = tokens[number_end].text[..]
+
+  // "One-month" is one word, since it's more often a part of a name.
+  if last.cut_last('-') is (count, some(unit)) and is_unit(unit) and numbers.is_numeric(count) {
+    is_period = has_start(tokens[..number_end], rest)
+    return if is_period { (:unclear_length(:unknown_unit), number_end) } else { none }
+  }
+
+  if not is_unit(last) { return none }
+  noun = last.trim_suffix("s")
 
   while text_at(tokens, number_end - 1) is "business" | "working" | "calendar" | "-" {
     number_end -= 1
@@ -348,7 +393,7 @@ fn length_at_end(tokens: [Token], next: Str) -> (Kind, Size)? {
 
   unit = unit_of(noun, tokens[number_end..])
   start = number_start(tokens[..number_end])
-  is_directed = next is "after" | "before"
+  is_directed = has_start(tokens[..start], rest)
   if start < number_end {
     // "A 30 year loan" isn't a deadline.
     if unit is none and not is_directed and text_at(tokens, start - 1) != "within" { return none }
@@ -358,18 +403,51 @@ fn length_at_end(tokens: [Token], next: Str) -> (Kind, Size)? {
     )
   }
 
-  article = text_at(tokens, start - 1)
-  is_one = article == "a" or article is "the" | "next" and noun == "day"
-  if is_one and (is_directed or text_at(tokens, start - 2) == "within") {
-    return (length_of(1, unit), start - 1)
+  (article, next) = (text_at(tokens, start - 1), text_at(rest, 0))
+  has_side = next is "after" | "before"
+  is_one = article is "a" | "an" and is_directed
+    or article is "the" | "next" and noun == "day" and has_side
+  is_led = text_at(tokens, start - 2) == "within"
+    and (article == "a" or article is "the" | "next" and noun == "day")
+  if is_one or is_led { return (length_of(1, unit), start - 1) }
+
+  // As in "within 10 banking days of" and "____ days from", but not "the days of occupancy".
+  is_within = next is "of" | "from"
+    and last is "days" | "weeks"
+    and tokens[..start].last_items(5).any(token => token.text == "within")
+  has_count = last != noun or article == "_" or numbers.is_numeric(text_at(tokens, start - 2))
+  is_uncounted = is_directed and has_count and not names.is_article(article)
+  if has_side or is_within or is_uncounted { (length_of(none, unit), start) } else { none }
+}
+
+// Whether the words after a length say what it's counted from, given those on either side of it.
+fn has_start(lead: [Token], after: [Token]) -> Bool {
+  if text_at(after, 0) is "after" | "before" { return true }
+
+  // As in "$50 a day from".
+  if text_at(lead, lead.size - 1) == "a" and lead.last_items(3).any(token => is_price(token.text)) {
+    return false
   }
 
-  // As in "within 10 banking days of", but not "the days of occupancy".
-  is_within = next is "of" | "from"
-    and tokens.last()?.text[..] is some("days" | "weeks")
-    and tokens[..start].last_items(5).any(token => token.text == "within")
-  if is_directed or is_within { (length_of(none, unit), start) } else { none }
+  at = match after.first_items(3).map(token => token.text[..]) {
+    ["(", "s", ")"] => 3
+    ["period", ..] | [",", "beginning" | "starting" | "commencing", ..] => 1
+    else => 0
+  }
+
+  is_from_date = after.size > at
+    and after[at + 1..].first_where(token => not is_filler(token.text)) is some(first)
+    and is_date(first)
+  match text_at(after, at) {
+    "after" | "before" => true
+    // "For one year from closing" is how long something lasts.
+    "from" => is_from_date or not lead.last_items(2).any(token => token.text == "for")
+    "beginning" | "starting" | "commencing" => is_from_date
+    else => false
+  }
 }
+
+fn is_price(word: Str) -> Bool { word.starts_with("$") or word == "dollars" }
 
 fn unit_of(noun: Str, qualifiers: [Token]) -> Unit? {
   is_business = qualifiers.any(token => token.text[..] is "business" | "working")

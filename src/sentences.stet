@@ -65,7 +65,7 @@ fn goes_on(before: [Token], mark: Str, after: [Token]) -> Bool {
 const longest_date = 9
 
 fn is_abbreviation(word: Str) -> Bool {
-  word is "a" | "p" | "m" | "no" | "st" | "inc"
+  word is "a" | "p" | "m" | "no" | "st" | "inc" | "hr" | "hrs" | "wks" | "mos" | "yr" | "yrs"
     or word.size <= 4 and written_dates.month(word) is not none
 }
 

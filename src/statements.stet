@@ -216,6 +216,20 @@ fn with_terms(named: [Name], clause: Clause, timing: Timing, deadline: Span) -> 
 
 // If a timing starts at this position, returns it with the number of tokens that it takes.
 pub fn timing_at(tokens: [Token], at: Size, is_window: Bool) -> (Timing, Size)? {
+  (timing, size) = try own_timing_at(tokens, at, is_window)
+
+  // The date that an uncounted period runs from is a part of it, and no deadline of its own.
+  if timing is :unclear(_)
+      and not phrases.is_date(tokens[at])
+      and tokens[at + size..].find_where(token => phrases.is_timing(token)) is some(ahead)
+      and phrases.is_date(tokens[at + size + ahead]) {
+    return (timing, size + ahead + 1)
+  }
+
+  (timing, size)
+}
+
+fn own_timing_at(tokens: [Token], at: Size, is_window: Bool) -> (Timing, Size)? {
   match tokens[at].kind {
     :word | :mark => none
     :unclear_length(flaw) | :unclear_date(flaw) => (:unclear(flaw), 1)
