@@ -157,3 +157,19 @@ test "a task is named for what's to be done, and never for Buyer or Seller alone
       == "{sentence} {title.replace("*", party)}: Wed Feb 10, 2027"
   }
 }
+
+test "a date with abbreviations in it, or one that comes first, dates its task" {
+  repairs = each(
+    "Repairs must be finished by Fri., March 5, 2027.",
+    "Repairs must be finished by 5:00 p.m. Mar. 5, 2027.",
+    "March 5, 2027 is the deadline for repairs.",
+  )
+  expect margin_for("Closing is on February 26, 2027. {repairs}")[1..]
+    == ["Repairs: Fri Mar 5, 2027 | 7 days past Closing"]
+}
+
+test "and so it dates closing" {
+  closing = each("Closing is on Fri., Feb. 26, 2027.", "February 26, 2027 is the closing date.")
+  expect margin_for("{closing} Repairs are due 30 days after acceptance.")
+    == ["Closing: Fri Feb 26, 2027", "Repairs: Wed Mar 3, 2027 | 5 days past Closing"]
+}

@@ -12,6 +12,7 @@ const ctrl_q = "\x11"
 const ctrl_r = "\x12"
 const ctrl_s = "\x13"
 const ctrl_t = "\x14"
+const ctrl_z = "\x1a"
 const up = "\x1b[A"
 const down = "\x1b[B"
 const right = "\x1b[C"
@@ -403,4 +404,24 @@ test "the office's names take effect in the margin and the calendar once they're
   expect calendar.contains("✓ Jan 8 to Jan 26: all fits") and calendar.contains("✗ Jan 27 to Feb 8")
   expect calendar.contains("past closing: Repairs") and calendar.contains("Fri Feb 26  Closing")
   expect desk.app.offer.text() == text and not desk.app.offer.is_changed()
+}
+
+test "the screen says which dates weren't checked" {
+  closes = "Closing is on February 26, 2027."
+  var desk = Desk(
+    "The roof was replaced on June 1, 2025.\nThe survey is due three days after acceptance.\n{closes}"
+  )
+  desk.app.trial.tried = day("2027-02-01")
+  (roof, rest) = desk.press("").cut_text("Survey")
+  expect roof.contains("Sun Jun 1, 2025") and roof.contains("not checked")
+  expect rest is some(below) and below.contains("Thu Feb 4") and not below.contains("checked")
+  expect desk.press(ctrl_t).contains("Jan 8 to Feb 8: all fits")
+  _ = desk.press(escape)
+
+  warning = "Nothing was checked against closing"
+  desk.app.offer.go_to(desk.app.offer.text().size)
+  screen = desk.press(backspace.repeat(closes.size))
+  expect screen.contains("Sun Jun 1, 2025") and screen.contains("Thu Feb 4")
+  expect screen.contains(warning) and not screen.contains("✗")
+  expect not desk.press(ctrl_z).contains(warning) and desk.app.offer.text().ends_with(closes)
 }
