@@ -173,3 +173,41 @@ test "and so it dates closing" {
   expect margin_for("{closing} Repairs are due 30 days after acceptance.")
     == ["Closing: Fri Feb 26, 2027", "Repairs: Wed Mar 3, 2027 | 5 days past Closing"]
 }
+
+// Ways to give a task, at +, the date at *.
+const datings: [Str; 8] = [
+  "+ must be finished by *",
+  "* is the deadline for +",
+  "*, is the deadline for the +",
+  "* shall be the + deadline",
+  "* is the date of +",
+  "* is the last day to complete the +",
+  "* is the day on which the + must be done",
+  "The fee is refundable, and * is the due date for +",
+]
+
+test "a date reaches its task, however it's abbreviated and whichever comes first" {
+  time = each("", "5:00 p.m. ", "5 P.M., ", "9 a.m. on ")
+  date =
+    "{time}{each("", "Friday, ", "Fri. ", "Fri., ")}{each("March 5,", "Mar. 5,", "5 Mar.")} 2027"
+  for words in datings {
+    for (task, other, expected) in [
+      ("survey", "Closing is on February 26", "Survey: Fri Mar 5, 2027 | 7 days past Closing"),
+      ("closing", "Keys are due March 1", "Closing: Fri Mar 5, 2027"),
+    ] {
+      sentence = words.replace("*", date).replace("+", task)
+      notes = margin_for("{other}, 2027. {sentence}.")[1..]
+      expect "{sentence}: {notes.join("; ").replace(" deadline:", ":")}" == "{sentence}: {expected}"
+    }
+  }
+}
+
+test "a date that comes first is no task's unless it's called a deadline or a date" {
+  words = each("is a holiday", "is Buyer's birthday", "is not the deadline for repairs")
+  expect margin_for("March 5, 2027 {words}.") == ["Date: Fri Mar 5, 2027"]
+}
+
+test "the deadline for acceptance isn't the day of acceptance" {
+  expect margin_for("January 12, 2027 is the deadline for acceptance.")
+    == margin_for("The deadline for acceptance is January 12, 2027.")
+}

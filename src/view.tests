@@ -425,3 +425,30 @@ test "the screen says which dates weren't checked" {
   expect screen.contains(warning) and not screen.contains("✗")
   expect not desk.press(ctrl_z).contains(warning) and desk.app.offer.text().ends_with(closes)
 }
+
+// Each sentence has one date, which is after closing's.
+table Dated | sentence: Str                               | is_task: Bool {
+  task      | "The survey is due March 5, 2027."          | true
+  counted   | "Repairs are due 60 days after acceptance." | true
+  record    | "The roof was replaced on March 6, 2027."   | false
+  alone     | "March 7, 2027."                            | false
+  own_date  | "This offer is dated March 8, 2027."        | false
+  unread    | "March 9, 2027 ends the time to object."    | false
+}
+
+test "each date past closing is marked, or else the screen says that it wasn't checked" (
+  drawn: Set<Dated>,
+  columns: u8,
+) {
+  (closing, is_dated) = each(
+    ("Closing is on February 26, 2027.", true),
+    (each("", "Closing is on February 30, 2027.", "Closing is 5 days after funding."), false),
+  )
+  text = ([closing] + drawn.keys().map(dated => dated.sentence)).join("\n\n")
+  var desk = Desk(text, (80 + Int(columns) / 4, 50))
+  screen = desk.press("")
+  count = drawn.count(dated => dated.is_task)
+  expect screen.count("not checked") == drawn.size - count
+  expect screen.count("past Closing") == if is_dated { count } else { 0 }
+  expect screen.contains("Nothing was checked against closing") == (count > 0 and not is_dated)
+}
