@@ -142,6 +142,8 @@ None.
   so with the other verbs that add nothing, such as "providing". "Buyer selling her home" keeps its words.
 - The closing agent is a person wherever it's named. So is any other agent, broker or lender who's given a duty,
   as in "the escrow agent shall".
+- A date that comes first is a task's if it "is" or "shall be" closing, a "deadline", a "date", or "the day" of
+  something. "The deadline for acceptance" is a task, so it's marked if it comes before acceptance.
 - A date after "was" or "dated", the offer's own date and a date that stands alone aren't tasks, so
   they're never past closing or before acceptance. One on the line below "Repairs:" doesn't stand alone.
 - A word may be wrapped at its hyphen, as in "walk-through".

@@ -39,6 +39,7 @@ If the terminal closes while you have unsaved work, that's added to drafter-unsa
     Seller shall make repairs within 5 business days of inspection.
     The final visit is two days before closing.
     Possession is at closing.
+    Fri., Feb. 5, 2027 is the deadline for the survey.
     Repairs must be finished before the final visit.
     Buyer may object within a week of acceptance (the "Objection").
 

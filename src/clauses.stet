@@ -25,6 +25,17 @@ pub fn clauses_of(sentence: [Token]) -> List<Clause> {
   var aside_end = 0, condition_end = 0
   while rest.first() is some(token) {
     rest = rest[1..]
+
+    // As in "March 5, 2027, is the deadline", but not "the closing date, March 5, 2027, is ...".
+    if token.text == ","
+        and text_at(rest, 0) is "is" | "shall" | "will"
+        and after_date(clause.tokens) is some([])
+        and (clause.joint is not :comma
+          or clauses.last() is some(time)
+            and time.tokens.all(word => phrases.is_time_of_day(word.text))) {
+      continue
+    }
+
     if token.text == "," and condition_at_start(rest) is some(aside) {
       if not aside.any(word => phrases.is_timing(word)) {
         rest = rest[aside.size..]
@@ -285,8 +296,61 @@ pub fn means_done(word: Str) -> Bool {
 
 // Buyer or Seller alone is never an event.
 fn subject(tokens: [Token]) -> Name? {
-  name = try labeled_subject(tokens)
+  name = try (subject_after_date(tokens) else labeled_subject(tokens))
   if name.is_principal() { none } else { name }
+}
+
+// If the tokens start with a date and any time of day, returns the others.
+fn after_date(tokens: [Token]) -> [Token]? {
+  at = try tokens.find_where(token => token.text != "on" and not phrases.is_time_of_day(token.text))
+  if phrases.is_date(tokens[at]) { tokens[at + 1..] } else { none }
+}
+
+// As in "March 5, 2027 is the closing date" and "is the deadline for repairs", but not "is a
+// holiday".
+fn subject_after_date(tokens: [Token]) -> Name? {
+  rest = try after_date(tokens)
+  words = match (text_at(rest, 0), text_at(rest, 1)) {
+    ("is", _) => rest[1..]
+    ("shall" | "will", "be") => rest[2..]
+    else => return none
+  }
+
+  at = try words.find_where(token => {
+    token.text[..] is not "the" | "last" | "final" | "due" and not token.text.ends_with("'s")
+  })
+
+  whole = names.read(words)
+  if words[at].text[..] is "deadline" | "date" | "day"
+      and owner_of_day(words[at + 1..]) is some(owner) {
+    // The time allowed for accepting isn't the day on which the offer is accepted.
+    is_limit = at > 1 or words[at].text == "deadline" or text_at(words, at + 1) == "for"
+    if owner.key != "acceptance" or not is_limit { return owner }
+    return whole?.0 else names.of(words[1..at + 1])
+  }
+
+  (name, size) = try whole
+  if name.is_landmark()
+      or words[size - 1].text.ends_with("deadline")
+      or words[size - 1].text.ends_with("date") {
+    name
+  } else {
+    none
+  }
+}
+
+// Whose day it is, given words such as "for repairs", "to close" or "on which repairs are due".
+fn owner_of_day(tokens: [Token]) -> Name? {
+  match (text_at(tokens, 0), text_at(tokens, 1)) {
+    ("to", "close") => closing_or_task(tokens[1..])
+    ("to", _) => task(tokens[1..])
+    ("for" | "of", next) if is_light_gerund(next) => task(tokens[1..])
+    ("for" | "of", _) => unlabeled_subject(tokens[1..])
+    _ if tokens.any(token => token.text[..] is "was" | "were") => none
+    ("on" | "by", "which") => unlabeled_subject(tokens[2..])
+    ("when", _) => unlabeled_subject(tokens[1..])
+    else => none
+  }
 }
 
 fn labeled_subject(tokens: [Token]) -> Name? {

@@ -51,14 +51,20 @@ fn in_paragraph(tokens: [Token], vocabulary: Vocabulary) -> List<List<Token>> {
 
 // Whether a sentence carries on past a mark that could end it.
 fn goes_on(before: [Token], mark: Str, after: [Token]) -> Bool {
-  rest = after.first_items(2 * longest_date).filter(token => token.text != "\n")
+  rest = after.first_items(3 * longest_date).filter(token => token.text[..] is not "\n" | ".")
   next = rest.first() else return false
   last = text_at(before, before.size - 1)
-  mark == "."
-    and (is_abbreviation(last) and not next.is_capitalized()
-      or (last == "m" or is_short_weekday(last)) and written_dates.read(rest) is not none
-      or last is "a" | "p" and next.text == "m"
-      or last == "m" and (phrases.is_time_zone(next.text) or next.written == "ON"))
+  if mark != "." { return false }
+  if written_dates.read(rest) is some((_, size)) {
+    // In "Showings end at 5 p.m. March 5, 2027 is the deadline", the date starts a sentence.
+    starts_sentence = (text_at(rest, size), text_at(rest, size + 1)) == ("is", "the")
+    if is_short_weekday(last) or last == "m" and not starts_sentence { return true }
+  }
+
+  next.written[..] is "," | "at" and is_short_weekday(last)
+    or is_abbreviation(last) and not next.is_capitalized()
+    or last is "a" | "p" and next.text == "m"
+    or last == "m" and (phrases.is_time_zone(next.text) or next.written == "ON")
 }
 
 // In tokens, as in "Friday, the 5th day of March, 2027".
