@@ -1,7 +1,9 @@
 # Notes
 
 ## Open questions
-None.
+- Should a date that's "not checked" lose its tick? We kept the tick and the count of "fine", since you asked for
+  words in the note and said that it's no conflict.
+- Should "repairs may be done after closing" excuse late repairs? We say no, since it only allows them there.
 
 ## Rules that must always hold
 1. Every date is the one that I'd get by counting by hand, with my office's conventions and holidays.
@@ -24,6 +26,7 @@ None.
 13. A name that my office doesn't list is read as it would be if the office listed none.
 14. Rewrapping a paragraph of whole sentences changes no date or mark.
 15. A period that can't be counted never gets a date, whatever it's counted from.
+16. I can always tell from the editor's screen when a date wasn't checked against closing.
 
 ## Other rules
 - Six orders are impossible: a task after closing, a task before acceptance, a deadline on the wrong

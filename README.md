@@ -75,6 +75,14 @@ Only a plain demand puts a task after closing, or before acceptance, as "repairs
 and "possession is not before closing" do. In doubt the task is marked, and no order is noted. That goes for
 "may be done after closing", a heading, what could be a condition, and words that follow an unrelated "not".
 
+### What wasn't checked
+
+A date that isn't read as a task's, such as a date of record or one that stands alone, is never compared with
+closing or acceptance. It keeps its tick, and its note says "not checked". A last day for acceptance that has a
+note of its own says "checked only against Acceptance". While a task or acceptance has a date in the margin and
+closing has none, the editor says that nothing was checked against closing. None of these is a conflict, or
+changes the calendar.
+
 ### Several limits
 
     Loan approval is due 25 days after       │ ✓ Loan approval    Fri Feb 19, 2027
@@ -221,6 +229,8 @@ The proofs also stop short of the screen, and don't rule out a crash.
 **Conflicts**
 - Two things are compared only if both have dates. So if closing has no date, or goes by a name that isn't
   recognized, nothing is marked past closing. No day in the calendar then fits.
+- The warning that nothing was checked against closing is raised exactly when closing has no date and a task
+  or acceptance has one in the margin. Drawing it, and drawing "not checked", are only tested.
 - A task is found past closing, or before acceptance, exactly when it lands there, unless it's written to be
   there or is counted from a task that is, through a chain of any length. Dates of record, as in "the roof
   was replaced on", are left out too. Closing before acceptance is always found.
@@ -231,6 +241,7 @@ The proofs also stop short of the screen, and don't rule out a crash.
 - Acceptance is found late exactly when it lands after its last day.
 - Each phrase that was read has a note. A deadline's note has its date or "no date", lists a problem for each
   conflict, and is marked impossible exactly when it has one. An order's note says whether it's broken.
+  A date that was read as no task's has "not checked" in its note, unless it's the last day for acceptance.
   The rest of a note is only tested: the task's name, the words of a problem, the chain, the list of limits,
   a window's first day, and how a date is spelled.
 

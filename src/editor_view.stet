@@ -68,6 +68,12 @@ fn draw_placeholder(edit frame: Frame, placeholder: Str, width: Size) {
 
 // `undated_label` says what the notes with a question mark are.
 pub fn status_line(review: Review, undated_label: Str) {
+  // It has a row of its own, so that the counts can't crowd it out.
+  if review.lacks_closing {
+    message = " Nothing was checked against closing, which has no date."
+    ui.styled_text([Run { text: message, style: Style { color: :yellow, bold: true } }])
+  }
+
   var runs: List<Run> = [Run { text: " " }]
   for (status, label) in [
     (Status.impossible, "out of order"),

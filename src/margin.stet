@@ -21,6 +21,8 @@ pub data Note {
   title: Text = "",
   value: Text = "",
   problems: List<Text> = [],
+  // Says so if its date is left out of the checks against closing. It's no problem.
+  caveat: Text = "",
   details: List<Text> = [],
 }
 
@@ -41,6 +43,9 @@ pub fn for_offer(
   // Each phrase has a note, which says what the timeline has for it.
   claim result.size == reading.mentions.size
   claim every at, mention in reading.mentions { reports(result[at], mention, timeline) }
+  claim every at, mention in reading.mentions {
+    owns_up(result[at], mention, reading.offer, timeline)
+  }
 
   reading.mentions.map(mention => match mention.topic {
     :order(order) => order_note(reading.offer, timeline, order, mention.span.start)
@@ -92,6 +97,14 @@ fn deadline_note(
   problems = timeline.conflicts[event].map(conflict => describe(offer, timeline, event, conflict))
   status: Status = if problems.is_empty() { :fine } else { :impossible }
   var note = Note { at, status, title, value: days.full(day), problems }
+  if offer.events[event].is_history {
+    note.caveat = if offer.last_day == event {
+      "checked only against Acceptance"
+    } else {
+      "not checked: not read as a task"
+    }
+  }
+
   note.details = if offer.events[event].rule is :counted(offset, from) {
     ["{offset} {offer.events[from].name}"] + workings(office, timeline.day_of(from), offset, day)
   } else {
@@ -265,6 +278,21 @@ pub spec fn reports(note: Note, mention: Mention, timeline: Timeline) -> Bool {
     :deadline(event) => reports_deadline(note, event, timeline)
     :order(order) => reports_order(note, order, timeline)
   }
+}
+
+// A date that isn't a task's says "not checked", unless it's the last day for acceptance, and no
+// task's date has a caveat.
+pub spec fn owns_up(note: Note, mention: Mention, offer: Offer, timeline: Timeline) -> Bool {
+  :deadline(event) = mention.topic else return true
+  (some(some(_)), some(stated)) =
+    (timeline.dates.get(event), offer.events.get(event)) else return true
+  if not stated.is_history { return note.caveat == "" }
+  note.caveat
+    == if offer.last_day == event {
+      "checked only against Acceptance"
+    } else {
+      "not checked: not read as a task"
+    }
 }
 
 spec fn reports_deadline(note: Note, event: EventId, timeline: Timeline) -> Bool {

@@ -314,6 +314,8 @@ test "an offer that was accepted has that date, and its last day is only a limit
   notes = notes_of(text)
   expect notes[..2] == ["Last day to accept: Tue Jan 12, 2027", "Acceptance: {acceptance_note}"]
   expect notes[2].starts_with("Inspection: {inspection} | 10 days after Acceptance")
+  expect helpers.notes_for(text).map(note => note.caveat[..])
+    == ["checked only against Acceptance", "", ""]
 }
 
 test "an accepted offer keeps its date if its last day has none, and the reverse isn't guessed" {

@@ -90,6 +90,10 @@ fn note_rows(note: Note, margin_width: Size) -> List<List<Run>> {
     rows += prose_rows(problem, Style { ..style, bold: false }, width)
   }
 
+  if not note.caveat.is_empty() {
+    rows += prose_rows(note.caveat, Style { color: :yellow }, width)
+  }
+
   for detail in note.details { rows += prose_rows(detail, Style { dim: true }, width) }
   for at, edit row in rows {
     row.insert(0, Run { text: if at == 0 { "{mark_of(note.status)} " } else { "  " }, style })

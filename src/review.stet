@@ -15,6 +15,8 @@ pub data Review {
   phrase_spans: List<Span> = [],
   accepted: Day? = none,
   warning: Text = "",
+  // Some task has a date, but closing has none.
+  lacks_closing: Bool = false,
 }
 
 pub const office_mistake = "No dates until the office's rules are mended (Ctrl-O)."
@@ -37,7 +39,20 @@ pub fn of_offer(text: Str, office_text: Str, trial: Trial) -> Review {
       and result.notes.size == reading.mentions.size
       and every at, mention in reading.mentions {
         margin.reports(result.notes[at], mention, timeline)
+          and margin.owns_up(result.notes[at], mention, reading.offer, timeline)
       }
+  }
+
+  // No date in the margin is taken to have been compared with a closing that has none.
+  claim if office_file.read(office_text).office is some(office)
+      and wording.read(text, office.aliases) returns reading
+      and Timeline(reading.offer, office, trial) returns timeline {
+    result.lacks_closing
+      == (timeline.dates[offer.closing] is none and any mention in reading.mentions {
+        mention.topic is :deadline(event)
+          and timeline.dates.get(event) is some(some(_))
+          and reading.offer.events.get(event)?.is_history == false
+      })
   }
 
   office = office_file.read(office_text).office else return Review { warning: office_mistake }
@@ -49,6 +64,11 @@ pub fn of_offer(text: Str, office_text: Str, trial: Trial) -> Review {
     phrase_spans: reading.mentions.map(mention => mention.span),
     accepted: timeline.dates[acceptance],
     warning: holiday_warning(timeline.years_without_holidays(reading.offer, office)),
+    lacks_closing: timeline.dates[offer.closing] is none and reading.mentions.any(mention => {
+      mention.topic is :deadline(event)
+        and timeline.dates[event] is not none
+        and not reading.offer.events[event].is_history
+    }),
   }
 }
 

@@ -423,7 +423,8 @@ test "the screen says which dates weren't checked" {
   screen = desk.press(backspace.repeat(closes.size))
   expect screen.contains("Sun Jun 1, 2025") and screen.contains("Thu Feb 4")
   expect screen.contains(warning) and not screen.contains("✗")
-  expect not desk.press(ctrl_z).contains(warning) and desk.app.offer.text().ends_with(closes)
+  expect not desk.press(ctrl_z.repeat(closes.size)).contains(warning)
+  expect desk.app.offer.text().ends_with(closes)
 }
 
 // Each sentence has one date, which is after closing's.
