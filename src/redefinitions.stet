@@ -148,7 +148,8 @@ fn starts_anew(token: Token) -> Bool { phrases.is_timing(token) or token.text ==
 
 // As in `the day on which the lender approves (the "Effective Date")`, given the words before "(".
 fn day_before_term(tokens: [Token]) -> List<Token>? {
-  words = phrases.join(tokens)
+  // It doesn't reach back past another term.
+  words = phrases.join(tokens[(tokens.find_last_where(token => token.text == "\"") else -1) + 1..])
   start = try words.find_last_where(token => token.text[..] is "date" | "day" | "upon" | "when")
   without_timing(words[start..])
 }

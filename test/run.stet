@@ -66,6 +66,11 @@ fn long_offer_in_our_words() -> Text {
   "Settlement is on December 31, 2999. {chain.replace("acceptance", "the Effective Date")}"
 }
 
+// The same chain as one paragraph of capitalized names, with a line break inside each name.
+fn long_wrapped_offer() -> Text {
+  long_offer().replace("\n", " ").replace("step", "Step").replace("Step", "the Next\nStep")
+}
+
 fn main() {
   run_through([
     ("Type the offer here", wording),
@@ -83,6 +88,9 @@ fn main() {
 
   io.save("offer.txt", long_offer_with_limits())
   run_through([("1000 fine", ctrl_t), ("no date: Closing", "\r"), ("Trying acceptance", ctrl_q)])
+
+  io.save("offer.txt", long_wrapped_offer())
+  run_through([("1000 fine", ""), ("Nothing was checked against closing", ctrl_q)])
 
   io.save("offer.txt", long_offer_in_our_words())
   io.save("office.txt", "acceptance is called: Effective Date\nclosing is called: Settlement")
