@@ -43,11 +43,11 @@ If the terminal closes while you have unsaved work, that's added to drafter-unsa
     Repairs must be finished before the final visit.
     Buyer may object within a week of acceptance (the "Objection").
 
-It counts days, business days, calendar days and weeks. A name in quotes, as in the last line, names
-that deadline. A circle, an event that the offer never dates, or wording such as "ten (12) days" gets
-no date, and the margin says why. So does a period in other units, such as "one month from February 10,
-2027", whose start is never shown as its deadline. It reads by patterns of English, and can miss a phrase or a
-condition on one, so check that each deadline has a note and that the note says what you meant.
+It counts days, business days, calendar days and weeks. A name in quotes, as in the last line, names that
+deadline. A circle, an event that the offer never dates, or wording such as "ten (12) days" gets no date, and
+the margin says why. So does a period in other units, such as "one month from February 10, 2027", whose start is
+never shown as its deadline. It reads by patterns of English, and can miss a phrase or a condition on one, so
+check that each deadline has a note and that the note says what you meant.
 
 A line break inside a sentence reads as a space. The lines above a full stop are one sentence, back to a blank
 line, a list's item, a heading, or a line that's complete and has a new statement below it. Lines that no full
@@ -171,6 +171,22 @@ five days before" and "less than five days before" get no date, and the margin a
 Plain "five days before", "at least", "no later than" and all periods after an event, other than those
 that rule it out, give the one day on which the count ends, moved off a closed day as the office says.
 
+### Wording that can still get a wrong tick
+
+REVIEWS.md has an example of each.
+- "And no later than" is taken as a cap even if another task follows it, when that's like "the deed and keys
+  shall be delivered" or has no subject. It's lost as a cap before "regardless of" or "subject to".
+- An expiry such as "this agreement is open for acceptance until" or "this offer, which expires on" is taken for
+  the offer's own date, and so is "this agreement is conditioned upon loan approval on". Its note says "not
+  checked", but the calendar can say that all fits.
+- "Days means only business days" is missed, and so is "including acceptance" as a way to count.
+- "No earlier than A and no later than B" has A's date, and B isn't checked.
+- "Prior to the third day after", "any day except" a date and "shall not be done 10 days after" get the day that
+  they rule out.
+- "After closing falls through" counts from closing, and "after inspection is completed" counts from a deadline
+  to order the inspection.
+- A holiday named "Thanksgiving and the day after" closes just one day.
+
 ## The office's file
 
 | Line | Choices, with the default first |
@@ -188,8 +204,8 @@ that rule it out, give the one day on which the count ends, moved off a closed d
 An offer can use a listed name wherever it could say "acceptance" or "closing", and can mix it with the usual
 word. The margin and the calendar still say Acceptance and Closing. Names match as events' names do, so "the
 settlement date" is closing, and "the settlement statement" is another event. "Effective", "contract",
-"agreement" and "offer" are ordinary words too, so they need their "date" unless something is counted from
-them, and "after this contract expires" isn't counted from one. A date that's listed for acceptance is something
+"agreement" and "offer" are ordinary words too, so they need their "date" unless something is counted from them,
+and "after this contract expires" isn't counted from one. A date that's listed for acceptance is something
 else's in "the effective date for the lease", "on the policy" or "under the loan", and in "its effective date
 was". The usual words aren't told apart in that way, and nor are closing's names, so "the closing date for the
 lease" is closing. A line with nothing after its colon is a mistake, and so is a name that's on both lines.
@@ -205,9 +221,9 @@ definition in other words is missed, and so is one of "acceptance" or "closing" 
 
 The proofs start from the offer and the office's rules as the program read them. **Reading them is only
 tested**, so a misread sentence can get a wrong date and a tick, and a missed one gets no note. That includes
-what's a cap, a window, an order or a last day for acceptance, which task it belongs to, what the offer says
-"days" are, and which names mean the same event, your office's among them. REVIEWS.md has known misreadings.
-The proofs also stop short of the screen, and don't rule out a crash.
+where a sentence ends, what's a cap, a window, an order or a last day for acceptance, which task it belongs to,
+what the offer says "days" are, and which names mean the same event, your office's among them. REVIEWS.md has
+known misreadings. The proofs also stop short of the screen, and don't rule out a crash.
 
 **Dates**
 - Each date is the one that the conventions, weekdays and holidays give, counted from the date before it
@@ -270,7 +286,8 @@ numbers in words and stated orders, and compare the margin's notes and the calen
 that counts by hand (src/model.tests). Tasks with several limits have a model of their own
 (src/limits_model.tests). Both kinds of offer are also written in a mix of the office's names, and have to get
 the same margin. Other tests combine lists of wordings that must give no date or no order, and so cover just
-those lists. Saving is tested on a failing disk, and with two agents at once.
+those lists. Rewrapping is tested on paragraphs that are drawn from a list of sentences. Saving is tested on a
+failing disk, and with two agents at once.
 
 ## The code
 

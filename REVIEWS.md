@@ -1,5 +1,8 @@
 # Reviews
 
+Bugs 1 and 3 of the first review, and bugs 1, 2, 3 and 5 of the second, have since been mended. A date that's left
+out of the checks, and a closing that has no date, are now said on the screen. The rest is still open.
+
 ## January 8, 2027, at 4f4cad0
 
 I read the code and ran the built program in a terminal. I tried about 300 wordings by hand, most of them caps
