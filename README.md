@@ -55,7 +55,7 @@ stop ends are read one by one, unless a line plainly goes on. Where the words ca
 - A short line that has no verb or timing is a heading, unless its last word and the next are side by side
   elsewhere in the offer. So "Earnest", alone on its line, is cut off from "Money is due".
 - But "The Property" runs on into "Survey is due", as "The Title" would into "Objection is due".
-- A line with no full stop can run on into a sentence right below it, and text that's all in capitals can be
+- A line with no full stop can run on into a sentence right below it, and text that's all in one case can be
   cut at the wrong place. A blank line always keeps two lines apart.
 
 A deadline gets no date if its wording rules that day out, as "shall not be on February 5, 2027" does, or

@@ -102,12 +102,16 @@ fn starts_sentence(line_above: Line, lines: [Line], vocabulary: Vocabulary) -> B
 
   if stands_alone or not is_complete(above, below[0]) { return false }
   ends_with_day = last.kind is :date(_) or ends_with_landmark(above) and not last.is_capitalized()
+  if ends_with_day and below[0].is_capitalized() { return true }
 
   // A timing with no verb or label before it may be the one that the line above is waiting for.
   lead = below[..below.find_where(token => phrases.is_timing(token)) else below.size]
   is_its_own = has_any_verb(lead) or has_colon(lead) or text_at(below, 1) is ":" | "is"
-  ends_with_day and below[0].is_capitalized()
-    or starts_statement(below, false) and (is_its_own or ends_with_day or has_timing(above))
+  starts_statement(below, is_lower_case(below[0])) and (is_its_own or says_when(last_part(above)))
+}
+
+fn last_part(words: [Token]) -> [Token] {
+  words[(words.find_last_where(token => token.text[..] is "and" | ";") else -1) + 1..]
 }
 
 // As "The" and "Within" are, unless every word has a capital.
@@ -153,12 +157,13 @@ fn is_heading(words: [Token], is_at_margin: Bool, below: [Token]) -> Bool {
 // the Inspection" can't.
 fn is_complete(words: [Token], next: Token) -> Bool {
   if lacks_main_clause(words) { return false }
-  ending = words[(words.find_last_where(token => token.text[..] is "and" | ";") else -1) + 1..]
+  ending = last_part(words)
   last = clauses_of(ending).last() else return true
 
   // "And no later than closing" is more likely a cap, unless Buyer or Seller comes next.
   if lacks_main_clause(ending) { return ending[0].text == "by" and not is_party(next) }
-  not (names.read(last.tokens)?.1 == last.tokens.size and words[words.size - 1].is_capitalized())
+  could_be_one_name = words[words.size - 1].is_capitalized() or is_lower_case(next)
+  not (could_be_one_name and names.read(last.tokens)?.1 == last.tokens.size)
 }
 
 fn lacks_main_clause(words: [Token]) -> Bool {

@@ -170,7 +170,8 @@ test "rewrapping a paragraph of whole sentences changes no note" (
 }
 
 test "a line break at any space or hyphen in a sentence changes no note" {
-  text = "{closes} {each(prose.lines())}"
+  written = "{closes} {each(prose.lines())}"
+  text = each(written, written.lower_ascii())
   expected = margin_for(text, listed)
   for at in 0..text.size {
     if text[at] is not ' ' | '-' { continue }
