@@ -57,7 +57,12 @@ pub fn without(tokens: [Token], spans: [Span]) -> List<Token> {
   })
 }
 
-pub fn as_written(tokens: [Token]) -> Text { tokens.map(token => token.written).join(" ") }
+pub fn as_written(tokens: [Token]) -> Text {
+  unwrapped(tokens.map(token => token.written).join(" "))
+}
+
+// Without the line break in a word that's wrapped at its hyphen.
+fn unwrapped(written: Str) -> Text { written.replace("-\r\n", "-").replace("-\n", "-") }
 
 // A line break is a mark. Other white space is left out.
 pub fn tokens_of(wording: Str) -> List<Token> {
@@ -66,14 +71,10 @@ pub fn tokens_of(wording: Str) -> List<Token> {
     is_word = is_word_char(first) or first == '$' or starts_number(wording, start)
     end = if is_word { word_end(wording, start + size) } else { start + size }
     if first == '\n' or not (first.is_space() or unicode.is_default_ignorable(first)) {
-      written = if is_word {
-        wording[start..end].replace("\r", "").replace("\n", "")
-      } else {
-        wording[start..end]
-      }
-
+      written = wording[start..end]
       kind: Kind = if is_word { :word } else { :mark }
-      tokens.push(Token { kind, text: plain(written), written, span: Span { start, end } })
+      text = if is_word { plain(unwrapped(written)) } else { plain(written) }
+      tokens.push(Token { kind, text, written, span: Span { start, end } })
     }
 
     start = end
