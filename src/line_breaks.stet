@@ -97,7 +97,8 @@ fn starts_sentence(line_above: Line, lines: [Line], vocabulary: Vocabulary) -> B
   if not could_be_sentence(below) and not stands_alone { return false }
   if has_opening_word(below) { return true }
   if not has_any_verb(above) and not has_timing(above) {
-    return is_heading(above, line_above.is_at_margin, below)
+    if is_heading(above, line_above.is_at_margin, below) { return true }
+    if not could_be_sentence(above) or not says_when(above) { return false }
   }
 
   if stands_alone or not is_complete(above, below[0]) { return false }
@@ -107,7 +108,8 @@ fn starts_sentence(line_above: Line, lines: [Line], vocabulary: Vocabulary) -> B
   // A timing with no verb or label before it may be the one that the line above is waiting for.
   lead = below[..below.find_where(token => phrases.is_timing(token)) else below.size]
   is_its_own = has_any_verb(lead) or has_colon(lead) or text_at(below, 1) is ":" | "is"
-  starts_statement(below, is_lower_case(below[0])) and (is_its_own or says_when(last_part(above)))
+  is_waiting = not says_when(if has_any_verb(last_part(above)) { last_part(above) } else { above })
+  starts_statement(below, is_lower_case(below[0])) and (is_its_own or not is_waiting)
 }
 
 fn last_part(words: [Token]) -> [Token] {

@@ -180,7 +180,9 @@ test "a line break at any space or hyphen in a sentence changes no note" {
   }
 }
 
-const own_lines: [Str; 9] = [
+const own_lines: [Str; 11] = [
+  "KEYS: by acceptance",
+  "Deed at closing",
   "Inspection is due 5 days after acceptance",
   "Repairs are due 5 days after the Inspection",
   "Title Commitment: March 1, 2027",
@@ -201,7 +203,8 @@ fn expect_apart(above: Str, below: Str) {
 }
 
 test "a list's items and deadlines on lines of their own read as if a blank line were between them" {
-  (first, second) = each(("", ""), ("- ", "- "), ("1. ", "2. "), ("(a) ", "(b) "))
+  (first, second) =
+    each(("", ""), ("It's agreed. ", ""), ("- ", "- "), ("1. ", "2. "), ("(a) ", "(b) "))
   above = each(own_lines)
   for below in own_lines { expect_apart("{first}{above}", "{second}{below}") }
 }
