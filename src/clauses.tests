@@ -1,4 +1,4 @@
-import ./helpers { margin_for }
+import ./helpers { margin_for, month_of }
 
 // The keys of the subjects of each clause that has a date or a length of time.
 fn about(sentence: Str) -> Text {
@@ -210,4 +210,12 @@ test "a date that comes first is no task's unless it's called a deadline or a da
 test "the deadline for acceptance isn't the day of acceptance" {
   expect margin_for("January 12, 2027 is the deadline for acceptance.")
     == margin_for("The deadline for acceptance is January 12, 2027.")
+}
+
+test "the last day to close is closing" {
+  text =
+    "February 26, 2027 shall be the last day to close. Repairs are due 30 days after acceptance."
+  expect margin_for(text)
+    == ["Closing: Fri Feb 26, 2027", "Repairs: Wed Mar 3, 2027 | 5 days past Closing"]
+  expect month_of(text) == "Jan 8-Jan 27 fits, Jan 28-Feb 8 past_closing"
 }

@@ -339,3 +339,13 @@ test "more that's to be done isn't a second event that a period waits for" {
   )
   expect shown_for("The survey is due ten days after acceptance and {rest}.") == "Thu Feb 11, 2027"
 }
+
+test "a note lists all three limits of a choice of the latest" {
+  text = """
+    {closes} The survey is due on the latest of (a) February 10, 2027, (b) 5 days after acceptance, or (c) 14 days before closing.
+    """
+  expect full_notes(text)[1..] == [
+    "Survey: Fri Feb 12, 2027 | the latest of | the written date: Feb 10 | 5 days after Acceptance: Feb 8 | moved from Feb 6, a Saturday | 14 days before Closing: Feb 12 (governs) | ← Closing Feb 26",
+  ]
+  expect month_of(text) == "Jan 8-Feb 8 fits"
+}

@@ -223,3 +223,12 @@ test "a task on the wrong side of closing or acceptance is unmarked only if it's
     }
   }
 }
+
+test "what should be done after closing is put there, and what can be isn't" {
+  text = """
+    Closing is on February 26, 2027. The survey is due 30 days after acceptance. The survey should be done after closing.
+    """
+  expect margin_for(text)[1..] == ["Survey: Wed Mar 3, 2027", "Closing, then Survey: in order"]
+  expect margin_for(text.replace("should", "can"))[1..]
+    == ["Survey: Wed Mar 3, 2027 | 5 days past Closing"]
+}

@@ -221,3 +221,18 @@ test "so do a heading or a form's field, and the line below it" {
   )
   for below in own_lines { expect_apart(heading, below) }
 }
+
+test "numbered paragraphs need no full stops, even if one is wrapped" {
+  text = """
+    4.1 Closing is on February 26, 2027
+    4.2 Inspection is due 10 days after
+    acceptance
+    4.3 Repairs are due 20 days after inspection
+    """
+  expect margin_for(text) == [
+    "Closing: Fri Feb 26, 2027",
+    "Inspection: Thu Feb 11, 2027",
+    "Repairs: Wed Mar 3, 2027 | 5 days past Closing",
+  ]
+  expect month_of(text) == "Jan 8-Jan 26 fits, Jan 27-Feb 8 past_closing"
+}

@@ -7,11 +7,13 @@ with Fs, Disk, FileInfo, FileControl = FakeDisk.new(), Log = FakeLog.new()
 
 const ctrl_c = "\x03"
 const ctrl_d = "\x04"
+const ctrl_k = "\x0b"
 const ctrl_o = "\x0f"
 const ctrl_q = "\x11"
 const ctrl_r = "\x12"
 const ctrl_s = "\x13"
 const ctrl_t = "\x14"
+const ctrl_y = "\x19"
 const ctrl_z = "\x1a"
 const up = "\x1b[A"
 const down = "\x1b[B"
@@ -452,4 +454,42 @@ test "each date past closing is marked, or else the screen says that it wasn't c
   expect screen.count("not checked") == drawn.size - count
   expect screen.count("past Closing") == if is_dated { count } else { 0 }
   expect screen.contains("Nothing was checked against closing") == (count > 0 and not is_dated)
+}
+
+test "the editor and the calendar both warn of a year that has no holidays listed" {
+  var desk =
+    Desk("Closing is on January 14, 2028. The survey is due 3 business days before closing.")
+  desk.app.trial.tried = day("2027-02-01")
+  warning = "No holidays are listed for 2028."
+  editor = desk.press("")
+  expect editor.contains("✓ Survey           Tue Jan 11, 2028") and editor.contains(warning)
+  calendar = desk.press(ctrl_t)
+  expect calendar.contains("If accepted on") and calendar.contains(warning)
+}
+
+test "acceptance that's in a circle has no date on any tried day" {
+  var desk = Desk("""
+    Acceptance is 3 days after the survey. The survey is due 2 days after acceptance. Closing is on February 26, 2027.
+    """)
+  desk.app.trial.tried = day("2027-02-01")
+  editor = desk.press("")
+  expect editor.lines()[0].contains("Acceptance has no date")
+  expect editor.contains("in a circle: Acceptance") and editor.contains("in a circle: Survey")
+  calendar = desk.press(ctrl_t)
+  expect calendar.contains("? Jan 8 to Feb 8") and calendar.contains("no date: Acceptance, Survey")
+}
+
+test "Ctrl-K cuts a line, and Ctrl-Y puts it back" {
+  survey = "The survey is due three days after acceptance."
+  text = "Closing is on February 26, 2027.\n{survey}"
+  var desk = Desk(text)
+  desk.app.trial.tried = day("2027-02-01")
+  warning = "Nothing was checked against closing"
+  cut = desk.press(ctrl_k)
+  expect desk.app.offer.text() == "\n{survey}"
+  expect cut.contains("Thu Feb 4, 2027") and cut.contains("(not saved)") and cut.contains(warning)
+
+  restored = desk.press(ctrl_y)
+  expect desk.app.offer.text() == text
+  expect not restored.contains("(not saved)") and not restored.contains(warning)
 }
