@@ -1,7 +1,7 @@
 // Reads who accepts. Acceptance by anyone but Buyer, Seller or the parties is an event of its own.
 import ./names { Name }
 import ./phrases
-import ./words { Token, as_written, text_at }
+import ./words { Token, as_written, literal_at, text_at }
 
 // If the name is acceptance and the tokens after it give an outsider, returns that event. Otherwise
 // it returns the same name. The number is how many of the tokens it takes.
@@ -19,10 +19,10 @@ pub fn with_outsider(name: Name, rest: [Token], ends_at_to: Bool = false) -> (Na
   (event, start + size)
 }
 
-// Where the acceptor starts. It goes by what was written, since "no later than" has become "by".
+// Where the acceptor starts. Only "by" itself can lead one, and not "no later than".
 pub fn after_by(tokens: [Token]) -> Size? {
   at = if (text_at(tokens, 0), text_at(tokens, 1)) is ("in", "writing") { 2 } else { 0 }
-  if (try tokens.get(at)).written.equals_no_case_ascii("by") { at + 1 } else { none }
+  if literal_at(tokens, at) == "by" { at + 1 } else { none }
 }
 
 // Whether the tokens start as "Seller" or "both parties" do, and not as "Seller's lender" does.

@@ -7,7 +7,7 @@ import ./names { Name }
 import ./phrases
 import ./several { Part }
 import ./statements { Timing }
-import ./words { Span, Token, text_at }
+import ./words { Span, Token, literal_at, text_at }
 
 // All that follows one "but", or the "and" of "and no later than". `span` takes in the punctuation
 // that sets it off.
@@ -19,10 +19,6 @@ pub data Bounds {
   // It starts with "and" and no comma, so it's more of the clause before it.
   runs_on: Bool,
 }
-
-const floor_words: [Str; 4] = [
-  "no earlier than", "not earlier than", "no sooner than", "not sooner than",
-]
 
 pub fn find(sentence: [Token]) -> List<Bounds> {
   var found = List<Bounds>(), end = 0
@@ -83,8 +79,8 @@ fn loose_cap(tokens: [Token]) -> (Part, Size)? {
   start = past_emphasis(tokens, 1)
   first = try tokens.get(start)
 
-  // It isn't "on or before". A "by" that leads a choice has lost what was written.
-  is_by = first.text == "by" and first.written.lower_ascii().words().first() is none | some("by")
+  // "But on or before" states an order instead.
+  is_by = first.text == "by" and first.sense is :literal | :by_when
   if is_by and says_when(tokens[start..]) { part_at(tokens, :cap, start, start + 1) } else { none }
 }
 
@@ -144,7 +140,7 @@ fn lead_after(tokens: [Token], is_first: Bool) -> (Role, Size, Size)? {
   start = past_emphasis(tokens, joint_at + 1)
   if joint == "but"
       and text_at(tokens, start) == "not"
-      and tokens.get(start + 1)?.written.lower_ascii() == "after" {
+      and literal_at(tokens, start + 1) == "after" {
     return (:cap, start, start + 2)
   }
 
@@ -166,15 +162,14 @@ fn past_emphasis(tokens: [Token], from: Size) -> Size {
   if text_at(tokens, at + 3) == "," { at + 4 } else { at + 3 }
 }
 
-// It goes by what was written, since "no later than" and "on or before" have both become "by".
+// Whether the tokens start a cap or a floor, and how many of them say so.
 // `is_denied` says that an earlier "not" covers these words too.
 fn role_at_start(tokens: [Token], is_denied: Bool) -> (Role, Size)? {
   first = try tokens.first()
-  written = first.written.lower_ascii()
-  if first.text == "by" and written.contains("later than") { return (:cap, 1) }
+  if first.sense is :no_later_than | :no_later_than_at { return (:cap, 1) }
 
   // "No earlier than five days" is one token if "before" follows.
-  if floor_words.any(lead => written.starts_with(lead)) {
+  if first.sense is :no_earlier_than {
     return (:floor, if phrases.is_timing(first) { 0 } else { 1 })
   }
 
@@ -182,7 +177,7 @@ fn role_at_start(tokens: [Token], is_denied: Bool) -> (Role, Size)? {
   side = try tokens.get(at)
   match side.text[..] {
     "before" | "until" => (:floor, at + 1)
-    "after" if is_denied or side.written.equals_no_case_ascii("later than") => (:cap, at + 1)
+    "after" if is_denied or side.sense is :later_than => (:cap, at + 1)
     else => none
   }
 }

@@ -282,7 +282,7 @@ pub fn has_verb(tokens: [Token]) -> Bool { tokens.any(token => is_verb(token)) }
 
 fn is_verb(token: Token) -> Bool {
   is_modal(token.text)
-    or token.text == "not" and token.written.lower_ascii().replace("’", "'").ends_with("n't")
+    or token.sense is :contraction
     or token.text[..] is "is" | "are" | "has" | "agrees" | "occurs" | "happens" | "takes" | "falls"
 }
 

@@ -7,7 +7,7 @@ import ./limits { Pick }
 import ./names
 import ./phrases
 import ./statements { Timing }
-import ./words { Span, Token, text_at }
+import ./words { Span, Token, literal_at, text_at }
 
 pub data Entry {
   joint: Joint,
@@ -95,8 +95,7 @@ pub fn goes_on_with_name(tokens: [Token], list: Listing) -> Bool {
 
 // What a token such as "later of" picks.
 pub fn opening_pick(token: Token) -> Pick? {
-  (word, rest) = token.written.cut(' ')
-  if token.text == "whichever" and rest is not none { pick_of(word.lower_ascii()) } else { none }
+  if token.sense is :opens(pick) { pick } else { none }
 }
 
 // How many tokens start another choice, as "on the later of" and "five days after the later of" do.
@@ -163,7 +162,7 @@ fn only_says_who(tail: [Token]) -> Bool {
 // If the tokens start as ", whichever comes first" does, returns what it picks and their number.
 fn closing_at(tokens: [Token]) -> (Pick, Size)? {
   start = if text_at(tokens, 0) is "," | "(" { 1 } else { 0 }
-  if not (try tokens.get(start)).written.equals_no_case_ascii("whichever") { return none }
+  if literal_at(tokens, start) != "whichever" { return none }
   words = items.phrase_at_start(tokens[start + 1..])
   [word] = words.filter(token => not only_links(token.text)) else return none
   end = start + 1 + words.size

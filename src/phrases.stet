@@ -1,68 +1,10 @@
 // Joins the words of each date, length of time and idiom in a sentence into one token.
-import ./clauses
 import ./counting { Unit }
+import ./idioms
 import ./names
 import ./numbers
-import ./words { Kind, Token, as_written, text_at }
+import ./words { Kind, Token, as_written, joined, text_at }
 import ./written_dates
-
-// Each idiom becomes the one word that it means. Where one starts another, the longer is first.
-const idioms: List<(List<Text>, Text)> = [
-  ("on or before", "by"),
-  ("at or before", "by"),
-  ("on or prior to", "by"),
-  ("at or prior to", "by"),
-  ("by or on", "by"),
-  ("by or at", "by"),
-  ("before or on", "by"),
-  ("before or at", "by"),
-  ("prior to or on", "by"),
-  ("prior to or at", "by"),
-  ("no later than", "by"),
-  ("not later than", "by"),
-  ("on or after", "after"),
-  ("at or after", "after"),
-  ("upon or after", "after"),
-  ("no earlier than", "after"),
-  ("not earlier than", "after"),
-  ("no sooner than", "after"),
-  ("not sooner than", "after"),
-  ("later than", "after"),
-  ("subsequent to", "after"),
-  ("following", "after"),
-  ("prior to", "before"),
-  ("earlier than", "before"),
-  ("sooner than", "before"),
-  ("ahead of", "before"),
-  ("in advance of", "before"),
-  ("preceding", "before"),
-  ("till", "until"),
-  ("on or about", "about"),
-  ("on or around", "about"),
-  ("the week of", "about"),
-  ("the same day as", "at"),
-  ("later of", "whichever"),
-  ("latest of", "whichever"),
-  ("earlier of", "whichever"),
-  ("earliest of", "whichever"),
-  ("sooner of", "whichever"),
-  ("to occur of", "whichever"),
-  ("in the event that", "if"),
-  ("never", "not"),
-  ("in no event", "not"),
-  ("in no case", "not"),
-  ("at no time", "not"),
-  ("under no circumstances", "not"),
-  ("isn't", "not"),
-  ("aren't", "not"),
-  ("don't", "not"),
-  ("doesn't", "not"),
-  ("needn't", "not"),
-  ("can't", "cannot"),
-  ("won't", "cannot"),
-  ("mustn't", "cannot"),
-  ("shouldn't", "cannot"),
-].map(((idiom, meaning)) => (idiom.words().map(word => "{word}"), "{meaning}"))
 
 // These make a window of a period before an event.
 const window_leads: [Str; 9] = [
@@ -110,11 +52,6 @@ pub fn side_position(tokens: [Token], at: Size) -> Size {
   if text_at(tokens, at + 1) == "period" { at + 2 } else { at + 1 }
 }
 
-fn joined(tokens: [Token], kind: Kind, text: Str = "") -> Token {
-  span = tokens[0].span.through(tokens[tokens.size - 1].span)
-  Token { kind, text, written: as_written(tokens), span }
-}
-
 fn join_dates_and_idioms(sentence: [Token]) -> List<Token> {
   var tokens = List<Token>(), rest = sentence
   while rest.first() is some(first) {
@@ -123,54 +60,12 @@ fn join_dates_and_idioms(sentence: [Token]) -> List<Token> {
       is_choice = is_day_first and ends_with_another_day(tokens)
       tokens.push(joined(rest[..size], if is_choice { :unclear_date(:choice) } else { kind }))
       rest = rest[size..]
-    } else if idioms.first_where(((idiom, _)) => starts_with(rest, idiom))
-        is some((idiom, meaning)) {
-      tokens.push(joined(rest[..idiom.size], :word, meaning))
-      rest = rest[idiom.size..]
-      if meaning == "not" and idiom.size > 1 { rest = drop_commas_around(edit tokens, rest) }
-    } else if starts_with_closing_agent(rest) {
-      tokens.push(joined(rest[..2], :word, "closingagent"))
-      rest = rest[2..]
     } else {
-      tokens.push(first)
-      rest = rest[1..]
-    }
-
-    // "No later than at closing" and "by the same day as closing" both mean by closing.
-    if tokens is [.., before, last]
-        and before.text == "by"
-        and last.text == "at"
-        and text_at(rest, 0) is not "least" | "most" {
-      pair = tokens.split_off(tokens.size - 2)
-      tokens.push(joined(pair, :word, "by"))
+      rest = idioms.read_next(edit tokens, rest)
     }
   }
 
   tokens
-}
-
-// It's a person, but in "two days after closing Agent shall" there's an event and then a person.
-fn starts_with_closing_agent(tokens: [Token]) -> Bool {
-  tokens is [event, person, ..]
-    and (event.text == "closing" or event.stands_for is some(:closing))
-    and person.text == "agent"
-    and (event.is_capitalized() or not person.is_capitalized())
-}
-
-// "But, in no event, later than" reads as it does with no commas. The tokens end with that denial.
-// Returns what's left of the rest.
-fn drop_commas_around(edit tokens: List<Token>, rest: [Token]) -> [Token] {
-  if text_at(tokens, tokens.size - 2) == "," and awaits_denial(text_at(tokens, tokens.size - 3)) {
-    _ = tokens.remove(tokens.size - 2)
-  }
-
-  previous = text_at(tokens, tokens.size - 2)
-  is_set_off = text_at(rest, 0) == "," and (previous is "" | "," | ";" or awaits_denial(previous))
-  if is_set_off { rest[1..] } else { rest }
-}
-
-fn awaits_denial(word: Str) -> Bool {
-  word is "but" | "and" | "is" | "are" | "be" or clauses.is_modal(word)
 }
 
 // As in "5 or 9 February 2027", given the tokens before the 9.
@@ -182,10 +77,6 @@ fn ends_with_another_day(tokens: [Token]) -> Bool {
 
 fn joins_amounts(word: Str) -> Bool {
   word is "and" | "or" | "to" | "through" | "thru" | "plus" | "less" | "of" | "/" | "-" | "–" | "—"
-}
-
-fn starts_with(tokens: [Token], idiom: [Text]) -> Bool {
-  every at, word in idiom { text_at(tokens, at) == word }
 }
 
 fn join_lengths(sentence: [Token]) -> List<Token> {
@@ -272,7 +163,7 @@ fn join_windows(sentence: [Token]) -> List<Token> {
     tokens.push(token)
     if counts_back(sentence, at) and window_at_end(tokens) is some((kind, start)) {
       window = tokens.split_off(start)
-      tokens.push(joined(window, kind))
+      tokens.push(joined(window, kind, sense: window[0].sense))
     }
   }
 

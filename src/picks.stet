@@ -171,7 +171,7 @@ fn Choice.cut_opening(edit self, sentence: [Token], start: Size, first: Entry) {
     if items.leads_to_day(previous) {
       @lead = as_lead(sentence[start - 1])
     } else if previous is not "before" | "after" | "until" | "from" | "of" {
-      @lead = Token { ..sentence[start], kind: :word, text: "at" }
+      @lead = Token { ..sentence[start], kind: :word, text: "at", sense: :synonym }
       cut.start = sentence[start].span.end
     }
   }
@@ -180,9 +180,13 @@ fn Choice.cut_opening(edit self, sentence: [Token], start: Size, first: Entry) {
   @cuts.insert(0, cut)
 }
 
-// A "by" isn't left as it was written, or "accepted by inspection" would say who accepts.
+// A "by" that leads a choice says when, so "accepted by inspection or ..." doesn't say who accepts.
 fn as_lead(token: Token) -> Token {
-  if token.written.equals_no_case_ascii("by") { Token { ..token, written: "" } } else { token }
+  if token.text == "by" and token.sense is :literal {
+    Token { ..token, sense: :by_when }
+  } else {
+    token
+  }
 }
 
 // Whether the list may go on from options that couldn't be read.

@@ -2,6 +2,7 @@
 import unicode
 import ./counting { Unit }
 import ./days { Day }
+import ./limits { Pick }
 import ./offer { Flaw }
 import ./written_dates
 
@@ -23,10 +24,29 @@ pub type Kind =
 // The two events that every offer has.
 pub type Landmark = acceptance | closing
 
-// `text` is for comparing: it's in lower case, with plain quotes and apostrophes.
+// An idiom is read as one word, as "no later than" is read as "by". This is what else it says.
+pub type Sense =
+  | literal           // It's no idiom.
+  | synonym           // It says no more than that word, as with "following" and "on or before".
+  | no_later_than     // This "by" can start a cap, or lead a length.
+  | no_later_than_at  // This one can start a cap, but a number after it is a time of day.
+  | by_when           // It starts with "by" itself, but can't say who, as in "by or at".
+  | no_earlier_than   // This "after" can start a floor, and so can a window that it leads.
+  | later_than        // This "after" plainly leaves out the day itself.
+  | earlier_than      // So does this "before".
+  | on_or_after       // It leads a length as "after" does, which "following" doesn't.
+  | prior_to          // It leads a length as "before" does, which "preceding" doesn't.
+  | opens(Pick)       // This "whichever" comes before its options, as "later of" does.
+  | contraction       // This "not" has a verb in it, as "isn't" does.
+
 pub data Token {
   kind: Kind,
+  // The word that it's read as, in lower case and with plain quotes and apostrophes. A date or a
+  // length has none.
   text: Text,
+  sense: Sense = :literal,
+  // This is only for showing a name, and for telling capitals. What it means is in the fields
+  // above.
   written: Text,
   span: Span,
   // It's the whole of a name that the office lists for this event. See the module `aliases`.
@@ -35,11 +55,22 @@ pub data Token {
   is_redefined: Bool = false,
 }
 
+// Makes one token of several.
+pub fn joined(tokens: [Token], kind: Kind, text: Str = "", sense: Sense = :literal) -> Token {
+  span = tokens[0].span.through(tokens[tokens.size - 1].span)
+  Token { kind, text, sense, written: as_written(tokens), span }
+}
+
 pub fn Token.is_capitalized(self) -> Bool { @written[0] is 'A'..='Z' }
 
 // The text of a token, or "" past either end.
 pub fn text_at(tokens: [Token], at: Int) -> Str {
   if 0 <= at < tokens.size { tokens[at].text } else { "" }
+}
+
+// The same, but "" for an idiom, so that "by" is only the word itself.
+pub fn literal_at(tokens: [Token], at: Int) -> Str {
+  if 0 <= at < tokens.size and tokens[at].sense is :literal { tokens[at].text } else { "" }
 }
 
 // The tokens that follow a phrase.
