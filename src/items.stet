@@ -3,6 +3,7 @@ import ./choices
 import ./names { Name }
 import ./phrases
 import ./statements { Timing, event_at_start, timing_at }
+import ./windows
 import ./words { Token, text_at }
 
 // An event's own day is read as "by" that event. `size` is how many tokens the limit takes.
@@ -14,7 +15,7 @@ pub fn read(tokens: [Token]) -> Item? {
   lead = words[..words.find_where(token => not is_lead(token)) else words.size]
   if words.find_where(token => phrases.is_timing(token)) is some(at) {
     if at > lead.size { return none }
-    (timing, size) = try timing_at(words, at, phrases.is_window(words[at]))
+    (timing, size) = try timing_at(words, at, windows.is_window(words[at]))
     return Item { timing, size: at + size }
   }
 

@@ -3,36 +3,12 @@ import ./counting { Unit }
 import ./idioms
 import ./names
 import ./numbers
-import ./words { Kind, Token, as_written, joined, text_at }
+import ./windows
+import ./words { Kind, Token, joined, text_at }
 import ./written_dates
 
-// These make a window of a period before an event.
-const window_leads: [Str; 9] = [
-  "within", "during", "at most", "no more than", "not more than", "no earlier than",
-  "not earlier than", "no sooner than", "not sooner than",
-]
-
-const outside_leads: [Str; 5] = ["more than", "earlier than", "sooner than", "before", "prior to"]
-
-// These may mean a window too, or only its first day, or a window that's a day shorter.
-const loose_leads: [Str; 4] = ["up to", "maximum", "no greater than", "not greater than"]
-
-// So may these, unless they're denied, as in "no less than five days before".
-const inside_leads: [Str; 4] = ["less than", "fewer than", "after", "on or after"]
-
-// These leave out the day on which a count ends, in either direction.
-const strict_leads: [Str; 5] = [
-  "less than", "fewer than", "later than", "earlier than", "sooner than",
-]
-
-const near_leads: [Str; 6] = [
-  "at least", "less than", "fewer than", "later than", "no later than", "not later than",
-]
-
-const longest_lead = 3
-
 pub fn join(sentence: [Token]) -> List<Token> {
-  var tokens = join_windows(join_lengths(join_dates_and_idioms(sentence)))
+  var tokens = windows.join(join_lengths(join_dates_and_idioms(sentence)))
   for at in 0..tokens.size {
     if tokens[at].kind is :date(_) and starts_unread_period(tokens[..at], tokens[at + 1..]) {
       tokens[at].kind = :unclear_date(:unclear_number)
@@ -87,11 +63,19 @@ fn join_lengths(sentence: [Token]) -> List<Token> {
       length = tokens.split_off(start)
       is_in_doubt = kind is :length(count, _)
         and (is_only_a_part(tokens, length[0]) or contradicts(sentence[at + 1..], count))
-      tokens.push(joined(length, if is_in_doubt { :unclear_length(:unclear_number) } else { kind }))
+      meant: Kind = if is_in_doubt { :unclear_length(:unclear_number) } else { kind }
+      tokens.push(
+        joined(length, meant, sense: if is_the_day(length) { :the_day } else { :literal })
+      )
     }
   }
 
   tokens
+}
+
+fn is_the_day(length: [Token]) -> Bool {
+  length.map(token => token.text[..]) is ["the", "day"]
+    | ["the", "business" | "working" | "calendar", "day"]
 }
 
 // Whether the tokens before a length belong to it too, as in "fourty five days", "-5 days" and "a
@@ -155,92 +139,6 @@ fn hints_at_length(token: Token) -> Bool {
     or is_unit(word)
     or word is "_" | "time" | "quarter" | "minutes"
     or numbers.is_numeric(word)
-}
-
-fn join_windows(sentence: [Token]) -> List<Token> {
-  var tokens = List<Token>()
-  for at, token in sentence {
-    tokens.push(token)
-    if counts_back(sentence, at) and window_at_end(tokens) is some((kind, start)) {
-      window = tokens.split_off(start)
-      tokens.push(joined(window, kind, sense: window[0].sense))
-    }
-  }
-
-  tokens
-}
-
-// "During the day before closing" is just that day, though it's led as a window is.
-pub fn is_window(token: Token) -> Bool {
-  token.kind is :window(..)
-    and token.written.lower_ascii().words().list() is not ["during", "the", "day"]
-      | ["during", "the", "business" | "working" | "calendar", "day"]
-}
-
-// Whether the length at this position is led as in "more than five days before".
-pub fn is_outside_window(tokens: [Token], at: Size) -> Bool {
-  counts_back(tokens, at) and lead_start(tokens[..at], outside_leads) is not none
-}
-
-// Whether the length at this position is led by "more than", and not by "no more than".
-pub fn is_exceeded(tokens: [Token], at: Size) -> Bool {
-  start = lead_start(tokens[..at], ["more than", "greater than"]) else return false
-  text_at(tokens, start - 1) is not "no" | "not" | "nor"
-}
-
-// Whether the length at this position is led as in "less than three days after", which leaves out
-// the third day. "No less than" and "on or later than" don't.
-pub fn has_strict_lead(tokens: [Token], at: Size) -> Bool {
-  start = lead_start(tokens[..at], strict_leads) else return false
-  text_at(tokens, start - 1) is not "no" | "not" | "nor" | "or"
-}
-
-// Whether the length at this position is led as in "up to five days before" or "in the five days
-// before". `is_banned` says whether its clause forbids that timing.
-pub fn has_loose_lead(tokens: [Token], at: Size, is_banned: Bool) -> Bool {
-  if not counts_back(tokens, at) { return false }
-  if lead_start(tokens[..at], loose_leads) is not none { return true }
-  if lead_start(tokens[..at], inside_leads) is some(start) {
-    return not is_banned and text_at(tokens, start - 1) is not "no" | "not"
-  }
-
-  article = if text_at(tokens, at - 1) is "last" | "final" { at - 2 } else { at - 1 }
-  text_at(tokens, article) == "the"
-    and text_at(tokens, article - 1) is "in" | "over" | "for" | "throughout"
-}
-
-fn counts_back(tokens: [Token], at: Size) -> Bool {
-  tokens[at].kind is :length(..) and text_at(tokens, side_position(tokens, at)) == "before"
-}
-
-// If the tokens end with a lead and a length, returns their kind with the position where they
-// start.
-fn window_at_end(tokens: [Token]) -> (Kind, Size)? {
-  :length(count, unit) = tokens[tokens.size - 1].kind else return none
-  lead = tokens[..tokens.size - 1]
-  window_start = lead_start(lead, window_leads)
-  start = try (window_start else lead_start(lead, outside_leads))
-  if ends_with_near_limit(lead[..start]) { return (:unclear_length(:unclear_number), start) }
-  (:window(count, unit), try window_start)
-}
-
-// "At least two but no more than five days before closing" doesn't allow the day of closing.
-fn ends_with_near_limit(tokens: [Token]) -> Bool {
-  last = tokens.find_last_where(token => token.text[..] is not "," | "and" | "but" | "or" | "nor")
-    else return false
-  start = number_start(tokens[..last + 1])
-  start <= last and lead_start(tokens[..start], near_leads) is not none
-}
-
-// If the tokens end with one of these leads, returns the position where it starts. It goes by what
-// was written, since "no earlier than" and "later than" have both become "after".
-fn lead_start(tokens: [Token], leads: [Str]) -> Size? {
-  end = 1 + (try tokens.find_last_where(token => not is_filler(token.text)))
-  for start in max(end - longest_lead, 0)..end {
-    if leads.has(as_written(tokens[start..end]).lower_ascii()) { return start }
-  }
-
-  none
 }
 
 // What can stand between a lead and its length, as in "within a period of five days" or "no earlier
@@ -359,7 +257,7 @@ fn length_of(count: Size?, unit: Unit?) -> Kind {
 }
 
 // Where the number at the end of the tokens starts. It takes in all of "five (5) to ten (10)".
-fn number_start(tokens: [Token]) -> Size {
+pub fn number_start(tokens: [Token]) -> Size {
   var start = tokens.size
   for at in reverse 0..tokens.size {
     word = tokens[at].text[..]

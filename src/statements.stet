@@ -5,10 +5,12 @@ import ./clauses { Clause, forbids, means_done, subjects }
 import ./counting { Direction, Offset, Period, Unit }
 import ./days { Day, Weekday }
 import ./last_days
+import ./leads
 import ./names { Name }
 import ./offer { Flaw }
 import ./phrases
 import ./several { Several }
+import ./windows
 import ./words { Span, Token, text_at }
 
 pub type Timing =
@@ -126,8 +128,8 @@ fn deadlines_in(sentence: [Clause], position: Size) -> List<Statement> {
 
     // What may not be done more than five days before closing has to be done within them.
     is_banned = forbids(sentence, position, at)
-    is_window = phrases.is_window(clause.tokens[at])
-      or is_banned and phrases.is_outside_window(clause.tokens, at)
+    is_window =
+      windows.is_window(clause.tokens[at]) or is_banned and windows.is_outside(clause.tokens, at)
     (timing, size) = timing_at(clause.tokens, at, is_window) else continue
     end = at + size
     span = clause.tokens[at].span.through(clause.tokens[end - 1].span)
@@ -157,21 +159,15 @@ fn objection(
 ) -> Flaw? {
   tokens = sentence[position].tokens[..]
   if is_banned and tokens[at].kind is :window(..) { return :forbidden }
-  if phrases.has_loose_lead(tokens, at, is_banned) { return :unclear_span }
+  if windows.is_doubtful(tokens, at, is_banned) { return :unclear_span }
   match timing {
     :on(_) if clauses.rules_out_day(sentence, position, at) => :ruled_out
     :from_event(..) | :from_date(..) if not is_banned => {
-      flaw = try excluding_lead(tokens, at)
+      flaw = try leads.exclusion(tokens[..at])
       if clauses.is_denied(tokens[..at]) { none } else { flaw }
     }
     else => none
   }
-}
-
-// Whether the words that lead a length rule out the day on which its count ends, and how.
-fn excluding_lead(tokens: [Token], at: Size) -> Flaw? {
-  if phrases.is_exceeded(tokens, at) { return :more_than }
-  if phrases.has_strict_lead(tokens, at) { :strict_lead } else { none }
 }
 
 // As in "Buyer shall review the report dated May 3, 2027 within five days after acceptance".

@@ -38,6 +38,7 @@ pub type Sense =
   | prior_to          // It leads a length as "before" does, which "preceding" doesn't.
   | opens(Pick)       // This "whichever" comes before its options, as "later of" does.
   | contraction       // This "not" has a verb in it, as "isn't" does.
+  | the_day           // This length is "the day" or "the business day", with any "during".
 
 pub data Token {
   kind: Kind,
