@@ -1,6 +1,7 @@
 // An office's own names for acceptance and closing, such as "Effective Date" and "Settlement".
 import ./names
 import ./phrases
+import ./verbs
 import ./words { Landmark, Token, as_written, text_at }
 import ./written_dates
 
@@ -110,7 +111,7 @@ fn is_used_as_day(before: [Token], next: Str) -> Bool {
     or (earlier, last) is ("days", "of") | ("prior", "to")
   next is "date" | "day" | "deadline"
     or (earlier, last) is ("date" | "day", "of")
-    or is_counted_from and not names.is_verb(next)
+    or is_counted_from and not verbs.ends_name(next)
 }
 
 // The last two, apart from articles.

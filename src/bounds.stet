@@ -1,12 +1,13 @@
 // Reads a cap or a floor, as in "but no earlier than February 17, 2027 and no later than closing".
 import ./choices
-import ./clauses { clauses_of, has_verb, is_light_verb }
+import ./clauses { clauses_of }
 import ./items
 import ./limits { Role }
 import ./names { Name }
 import ./phrases
 import ./several { Part }
 import ./statements { Timing }
+import ./verbs { has_verb, is_light_verb }
 import ./words { Span, Token, literal_at, text_at }
 
 // All that follows one "but", or the "and" of "and no later than". `span` takes in the punctuation

@@ -1,9 +1,10 @@
 // Notices when a timing goes by more than one event, of which the first mustn't be read alone.
 import ./acceptors
-import ./clauses { Clause, Joint, clauses_of, has_verb, means_done }
+import ./clauses { Clause, Joint, clauses_of }
 import ./names { Name }
 import ./phrases
 import ./statements { Timing }
+import ./verbs { has_verb, means_done }
 import ./words { Span, Token, text_at }
 
 // Such a word may change the meaning of any timing in its sentence.
@@ -42,7 +43,7 @@ pub fn has_second_acceptance(sentence: [Token], event: Name) -> Bool {
   var has_outsider = false
   for clause in clauses_of(rest[start..].first_items(size)) {
     is_outsider = acceptors.outsider_size(clause.tokens) == clause.tokens.size
-      and not is_remedy(clause.tokens[0].text)
+      and not verbs.is_remedy(clause.tokens[0].text)
     is_principal = acceptors.is_principal(clause.tokens) and not has_verb(clause.tokens)
     if clause.joint is :other or not (is_outsider or is_principal) { return false }
     has_outsider = has_outsider or is_outsider
@@ -60,7 +61,7 @@ fn last_joint(listed: [Clause]) -> Joint? {
 
 fn is_event(clause: Clause) -> Bool {
   tokens = clause.tokens[..]
-  if clause.joint is :or_else and is_remedy(tokens[0].text) { return false }
+  if clause.joint is :or_else and verbs.is_remedy(tokens[0].text) { return false }
 
   // As in "or upon recording" and "or the appraisal by Lender", but not "or Buyer may cancel". Nor
   // is "or on such other day as is agreed" an event, since the parties can change any date.
@@ -76,11 +77,6 @@ fn is_event(clause: Clause) -> Bool {
   size == tokens.size
     or size + 2 == tokens.size and means_done(tokens[size + 1].text)
     or could_be_longer and is_preposition(tokens[size].text)
-}
-
-// As in "before the visit or pay damages", which would otherwise pass for an event's name.
-pub fn is_remedy(word: Str) -> Bool {
-  word is "pay" | "forfeit" | "cancel" | "terminate" | "waive" | "waived"
 }
 
 pub fn is_preposition(word: Str) -> Bool {

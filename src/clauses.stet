@@ -2,6 +2,9 @@
 import ./acceptors
 import ./names { Name }
 import ./phrases
+import ./verbs {
+  has_verb, is_light_gerund, is_light_verb, is_modal, is_verb, means_done, precedes_action,
+}
 import ./words { Token, text_at }
 
 // What comes between a clause and the one before it.
@@ -110,8 +113,8 @@ fn Clause.goes_on_with(self, rest: [Token]) -> Bool {
   next = text_at(rest, 0)
   if @has_timing() or joint_of(next) is not none { return false }
   last = @tokens.last() else return @joint is :and_also | :or_else
-  if is_auxiliary(last.text) or last.text == "cannot" {
-    is_auxiliary(next) or names.read(rest) is not none
+  if precedes_action(last.text) or last.text == "cannot" {
+    precedes_action(next) or names.read(rest) is not none
   } else {
     names.read(rest) is none or next is "begins" | "starts" | "commences"
   }
@@ -192,7 +195,7 @@ fn is_list_item(item: Clause, last: Clause) -> Bool {
   timing_at = last.tokens.find_where(token => phrases.is_timing(token)) else 0
   item.is_only_a_name()
     or not item.has_timing()
-      and not last.tokens.any(token => is_auxiliary(token.text))
+      and not last.tokens.any(token => precedes_action(token.text))
       and not has_verb(last.tokens[..timing_at])
       and subject(item.tokens)?.span.end == item.tokens.last()?.span.end
 }
@@ -226,7 +229,7 @@ fn leads_to_day(word: Str) -> Bool { word is "on" | "at" or phrases.is_time_of_d
 // Whether the last verb is denied. It isn't in "the fee which shall not exceed $500 is due".
 pub fn is_denied(tokens: [Token]) -> Bool {
   words = tokens[(tokens.find_last_where(token => token.text == ":") else -1) + 1..]
-  verb_at = words.find_last_where(token => is_verb(token) or token.text[..] is "was" | "were")
+  verb_at = words.find_last_where(token => is_verb(token) or verbs.is_past(token.text))
     else return has_ban(words)
   any at, token in words {
     is_ban(words, at) and (at >= verb_at - 1 or token.text[..] is "no" | "neither" | "nobody")
@@ -263,12 +266,12 @@ fn governing_words(clauses: [Clause], position: Size, at: Size) -> [Token] {
   // Any other verb after the timing may be its event's, as in "before closing occurs".
   if clause.tokens.any(token => is_modal(token.text)) { return clause.tokens }
 
-  earlier = clauses[..position].find_last_where(other => other.has_main_verb())
+  earlier = clauses[..position].find_last_where(other => other.has_own_verb())
   is_fronted = clauses.get(position + 1) is some(next)
     and next.joint is :comma
-    and (earlier is none or at == 0 and (next.has_main_verb() or clause.joint is not :comma))
+    and (earlier is none or at == 0 and (next.has_own_verb() or clause.joint is not :comma))
   if is_fronted
-      and clauses[position + 1..].find_where(other => other.has_main_verb()) is some(ahead) {
+      and clauses[position + 1..].find_where(other => other.has_own_verb()) is some(ahead) {
     return clauses[position + 1 + ahead].tokens
   }
 
@@ -276,23 +279,7 @@ fn governing_words(clauses: [Clause], position: Size, at: Size) -> [Token] {
 }
 
 // A verb after "which" belongs to an aside.
-fn Clause.has_main_verb(self) -> Bool { @tokens[0].text != "which" and has_verb(@tokens) }
-
-pub fn has_verb(tokens: [Token]) -> Bool { tokens.any(token => is_verb(token)) }
-
-fn is_verb(token: Token) -> Bool {
-  is_modal(token.text)
-    or token.sense is :contraction
-    or token.text[..] is "is" | "are" | "has" | "agrees" | "occurs" | "happens" | "takes" | "falls"
-}
-
-pub fn is_modal(word: Str) -> Bool {
-  word is "may" | "shall" | "must" | "can" | "cannot" | "will" | "should"
-}
-
-pub fn means_done(word: Str) -> Bool {
-  word is "complete" | "completed" | "done" | "finished" | "due" | "made" | "paid" | "delivered"
-}
+fn Clause.has_own_verb(self) -> Bool { @tokens[0].text != "which" and has_verb(@tokens) }
 
 // Buyer or Seller alone is never an event.
 fn subject(tokens: [Token]) -> Name? {
@@ -346,7 +333,7 @@ fn owner_of_day(tokens: [Token]) -> Name? {
     ("to", _) => task(tokens[1..])
     ("for" | "of", next) if is_light_gerund(next) => task(tokens[1..])
     ("for" | "of", _) => unlabeled_subject(tokens[1..])
-    _ if tokens.any(token => token.text[..] is "was" | "were") => none
+    _ if tokens.any(token => verbs.is_past(token.text)) => none
     ("on" | "by", "which") => unlabeled_subject(tokens[2..])
     ("when", _) => unlabeled_subject(tokens[1..])
     else => none
@@ -430,29 +417,13 @@ fn from_party(tokens: [Token]) -> [Token]? {
 // The tokens from "pay" on, in "shall pay the fee" or "has ten days after acceptance to pay the
 // fee".
 fn from_main_verb(tokens: [Token]) -> [Token] {
-  start = tokens.find_where(token => not is_auxiliary(token.text)) else tokens.size
+  start = tokens.find_where(token => not precedes_action(token.text)) else tokens.size
   if text_at(tokens, start - 1) is "has" | "have"
       and tokens[start..].find_where(token => token.text == "to") is some(to) {
     return tokens[start + to + 1..]
   }
 
   tokens[start..]
-}
-
-pub fn is_auxiliary(word: Str) -> Bool {
-  word is "shall" | "must" | "will" | "may" | "should" | "agrees" | "agree" | "has" | "have" | "to"
-    or word is "is" | "are" | "was" | "be" | "does" | "not" | "also" | "promptly"
-}
-
-// Such a verb adds nothing to its object: to deliver the deposit is the event "deposit".
-pub fn is_light_verb(word: Str) -> Bool {
-  word is "complete" | "finish" | "perform" | "conduct" | "make" | "obtain" | "pay" | "deposit"
-    or word is "deliver" | "provide" | "give" | "send" | "submit"
-}
-
-fn is_light_gerund(word: Str) -> Bool {
-  stem = word.strip_suffix("ing") else return false
-  is_light_verb(stem) or is_light_verb("{stem}e") or stem == "submitt"
 }
 
 // "Shall close" and "shall close the sale" are closing, but "shall close the permits" isn't.

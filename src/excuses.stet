@@ -1,9 +1,12 @@
 // An order that puts a task after closing, or before acceptance, keeps it from being marked there.
 // Such an order is read only from wording that's known to demand it, so a doubt leaves the mark.
 import ./choices
-import ./clauses { Clause, has_verb, is_auxiliary, is_light_verb, is_modal, means_done }
+import ./clauses { Clause }
 import ./names { Name }
 import ./stances { Stance, fronted_words }
+import ./verbs {
+  has_verb, is_light_verb, is_modal, is_part_of_happen, is_verb, means_done, precedes_action,
+}
 import ./words { Token, text_at }
 
 // A phrase such as "after closing", which runs from `start` to `end` in the clause at `position`.
@@ -35,7 +38,7 @@ pub fn is_plain(sentence: [Clause], tokens: [Token], phrase: Phrase) -> Bool {
   // "Repairs Made After Closing" may be only a heading.
   is_stated = has_verb(lead)
     or main is not none
-    or lead.any(token => token.text[..] is ":" | "due" | "be" or means_happen(token.text))
+    or lead.any(token => token.text[..] is ":" | "due" | "be" or is_part_of_happen(token.text))
   is_stated and is_demand(lead, phrase)
 }
 
@@ -69,7 +72,7 @@ fn ends_plainly(sentence: [Clause], phrase: Phrase) -> Bool {
   (is_about_event or not has_verb(rest))
     and text_at(rest, 0) is not "only" | ":"
     and not sentence[phrase.position + 1..].any(later => {
-      later.joint is :comma and has_verb(later.tokens[..1])
+      later.joint is :comma and is_verb(later.tokens[0])
     })
 }
 
@@ -94,7 +97,7 @@ fn follows_denial(sentence: [Clause], tokens: [Token], phrase: Phrase) -> Bool {
 // and "Seller must complete the repairs". "May" only allows it.
 fn is_demand(words: [Token], phrase: Phrase) -> Bool {
   name = phrase.subject.span
-  verb_at = words.find_where(token => has_verb([token])) else words.size
+  verb_at = words.find_where(token => is_verb(token)) else words.size
   has_subject = words.any(token => name.holds(token.span.start))
   every at, token in words {
     word = token.text[..]
@@ -106,7 +109,7 @@ fn is_demand(words: [Token], phrase: Phrase) -> Bool {
     } else if word is "may" | "can" {
       phrase.stance is :forbids
     } else {
-      is_auxiliary(word)
+      precedes_action(word)
         or is_modal(word)
         or is_doing(word)
         or is_light_verb(word)
@@ -116,8 +119,4 @@ fn is_demand(words: [Token], phrase: Phrase) -> Bool {
   }
 }
 
-fn is_doing(word: Str) -> Bool { means_done(word) or means_happen(word) }
-
-fn means_happen(word: Str) -> Bool {
-  word.trim_suffix("s") is "occur" | "happen" | "come" | "fall" | "take" | "place"
-}
+fn is_doing(word: Str) -> Bool { means_done(word) or is_part_of_happen(word) }

@@ -1,6 +1,6 @@
 // Reads each idiom as one word, so that "prior to" and "ahead of" are both "before". Where it
 // matters which was used, the token's `sense` says so.
-import ./clauses
+import ./verbs
 import ./words { Sense, Token, joined, text_at }
 
 data Idiom { words: List<Text>, read_as: Text, sense: Sense }
@@ -90,5 +90,5 @@ fn drop_commas_around(edit tokens: List<Token>, rest: [Token]) -> [Token] {
 }
 
 fn awaits_denial(word: Str) -> Bool {
-  word is "but" | "and" | "is" | "are" | "be" or clauses.is_modal(word)
+  word is "but" | "and" | "is" | "are" | "be" or verbs.is_modal(word)
 }

@@ -1,8 +1,8 @@
 // Reads one limit, from words that are about nothing else.
-import ./choices
 import ./names { Name }
 import ./phrases
 import ./statements { Timing, event_at_start, timing_at }
+import ./verbs
 import ./windows
 import ./words { Token, text_at }
 
@@ -59,7 +59,7 @@ pub fn could_be_event(name: Name) -> Bool {
   not name.is_party()
     and not text.words().any(word => word is "is" | "are" | "was" | "were" | "been")
     and not head.any(word => word is "other" | "another" | "agreed" | "agreeable")
-    and not (head.first() is some(first) and choices.is_remedy(first))
+    and not (head.first() is some(first) and verbs.is_remedy(first))
     and not (head.last() is some(last) and names_no_event(last))
 }
 

@@ -1,7 +1,7 @@
 // Tells a last day, as in "must be accepted by", from the day on which something is said to happen.
-import ./clauses { is_modal }
 import ./names
 import ./phrases
+import ./verbs { is_modal }
 import ./words { Span, Token, text_at }
 
 // Whether the sentence allows no later day than the date or period at `timing`.
@@ -29,10 +29,10 @@ pub fn is_in_the_past(sentence: [Token], timing: Span) -> Bool {
 // The words that lead up to a timing, from the last verb among them.
 fn lead_from_verb(sentence: [Token], timing: Span) -> [Token] {
   lead = sentence[..sentence.partition_point(token => token.span.start < timing.start)]
-  lead[(lead.find_last_where(token => is_modal(token.text) or is_being(token.text)) else 0)..]
+  verb_at =
+    lead.find_last_where(token => is_modal(token.text) or token.text[..] is "is" | "are" | "was")
+  lead[(verb_at else 0)..]
 }
-
-fn is_being(word: Str) -> Bool { word is "is" | "are" | "was" }
 
 // As in "shall be accepted by the close of business on", however the time of day is put.
 fn is_required_by(words: [Token]) -> Bool {

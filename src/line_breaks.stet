@@ -1,11 +1,14 @@
 // Tells a line break that ends a heading, a list's item or a line of its own from one that only
 // wraps a sentence.
 import ./aliases { Alias }
-import ./clauses { clauses_of, has_verb, is_light_verb, is_modal, means_done }
+import ./clauses { clauses_of }
 import ./items
 import ./names
 import ./numbers
 import ./phrases
+import ./verbs {
+  has_sentence_verb, has_verb, is_light_verb, is_modal, is_sentence_verb, means_done,
+}
 import ./words { Token, text_at }
 import ./written_dates
 
@@ -96,7 +99,7 @@ fn starts_sentence(line_above: Line, lines: [Line], vocabulary: Vocabulary) -> B
   stands_alone = below is [only] and only.kind is :date(_)
   if not could_be_sentence(below) and not stands_alone { return false }
   if has_opening_word(below) { return true }
-  if not has_any_verb(above) and not has_timing(above) {
+  if not has_sentence_verb(above) and not has_timing(above) {
     if is_heading(above, line_above.is_at_margin, below) { return true }
     if not could_be_sentence(above) or not says_when(above) { return false }
   }
@@ -107,8 +110,9 @@ fn starts_sentence(line_above: Line, lines: [Line], vocabulary: Vocabulary) -> B
 
   // A timing with no verb or label before it may be the one that the line above is waiting for.
   lead = below[..below.find_where(token => phrases.is_timing(token)) else below.size]
-  is_its_own = has_any_verb(lead) or has_colon(lead) or text_at(below, 1) is ":" | "is"
-  is_waiting = not says_when(if has_any_verb(last_part(above)) { last_part(above) } else { above })
+  is_its_own = has_sentence_verb(lead) or has_colon(lead) or text_at(below, 1) is ":" | "is"
+  is_waiting =
+    not says_when(if has_sentence_verb(last_part(above)) { last_part(above) } else { above })
   starts_statement(below, is_lower_case(below[0])) and (is_its_own or not is_waiting)
 }
 
@@ -121,7 +125,7 @@ fn has_opening_word(words: [Token]) -> Bool {
   words[0].is_capitalized()
     and not (words[0].text == "in" and words.get(1)?.is_capitalized() == true)  // "Move In Date"
     and (words[0].text[..] is "the" | "this" | "all" | "any" or leads_to_main_clause(words[0].text))
-    and words.any(token => is_any_verb(token) and not token.is_capitalized())
+    and words.any(token => is_sentence_verb(token) and not token.is_capitalized())
 }
 
 fn leads_to_main_clause(word: Str) -> Bool {
@@ -172,7 +176,7 @@ fn lacks_main_clause(words: [Token]) -> Bool {
   comma = words.find_where(token => token.text == ",") else words.size
   (leads_to_main_clause(words[0].text) or phrases.is_timing(words[0]))
     and not has_colon(words)
-    and not has_any_verb(words[comma..])
+    and not has_sentence_verb(words[comma..])
 }
 
 // Whether the words start a statement of their own, and don't just finish a name, as "Report is
@@ -188,7 +192,7 @@ fn starts_statement(words: [Token], is_likely_a_name: Bool) -> Bool {
   if is_an_outcome(clause) { return is_timed and not is_likely_a_name }
   text_at(rest, 0) == ":"
     or is_timed and text_at(rest, 0) is not "dated" | "on" | "by" | "within"
-    or clause.first() is some(verb) and is_any_verb(verb)
+    or clause.first() is some(verb) and is_sentence_verb(verb)
 }
 
 fn ends_clause(word: Str) -> Bool {
@@ -197,19 +201,14 @@ fn ends_clause(word: Str) -> Bool {
 
 // As in "is delivered" and "occurs", which may follow the event that a period is counted from.
 fn is_an_outcome(words: [Token]) -> Bool {
-  state = match (text_at(words, 0), text_at(words, 1)) {
-    ("has" | "have", "been") => words[2..]
-    ("is" | "are" | "was" | "were", _) => words[1..]
-    ("occurs" | "happens" | "takes" | "ends" | "expires" | "begins", _) => return true
-    else => return false
-  }
-
-  names.read(state.first_items(1)) is not none or text_at(state, 0) is "completed" | "done"
+  at = verbs.state_position(words)
+    else return text_at(words, 0) is "occurs" | "happens" | "takes" | "ends" | "expires" | "begins"
+  names.read(words[at..].first_items(1)) is not none or text_at(words, at) is "completed" | "done"
 }
 
 // They have a verb or a label, or are like "Keys at closing".
 fn could_be_sentence(words: [Token]) -> Bool {
-  has_any_verb(words) or has_colon(words) or is_name_word(words[0]) and says_when(words[1..])
+  has_sentence_verb(words) or has_colon(words) or is_name_word(words[0]) and says_when(words[1..])
 }
 
 fn says_when(words: [Token]) -> Bool {
@@ -268,11 +267,6 @@ fn is_left_hanging(previous: Str, word: Str) -> Bool {
     or written_dates.month(word) is not none
 }
 
-fn is_any_verb(token: Token) -> Bool {
-  has_verb([token])
-    or token.text[..] is "was" | "were" | "have" | "agree" | "means" | "expires" | "ends" | "begins"
-}
-
 fn is_name_word(token: Token) -> Bool {
   token.kind is :word and (token.text[0].is_digit() or names.read([token]) is not none)
 }
@@ -284,6 +278,5 @@ fn is_in_capitals(tokens: [Token]) -> Bool {
 fn is_lower_case(token: Token) -> Bool { token.written[0] is 'a'..='z' }
 fn leads_name(word: Str) -> Bool { names.is_article(word) or word.ends_with("'s") }
 fn is_party(token: Token) -> Bool { names.of([token]).is_party() }
-fn has_any_verb(tokens: [Token]) -> Bool { tokens.any(token => is_any_verb(token)) }
 fn has_timing(tokens: [Token]) -> Bool { tokens.any(token => phrases.is_timing(token)) }
 fn has_colon(tokens: [Token]) -> Bool { tokens.any(token => token.text == ":") }

@@ -1,12 +1,13 @@
 // Reads a list of limits, as in "A, B or C, whichever is earliest", without judging what it means.
 import ./bounds
 import ./choices
-import ./clauses { Joint, has_verb, is_modal }
+import ./clauses { Joint }
 import ./items
 import ./limits { Pick }
 import ./names
 import ./phrases
 import ./statements { Timing }
+import ./verbs { has_verb, is_modal }
 import ./words { Span, Token, literal_at, text_at }
 
 pub data Entry {

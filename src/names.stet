@@ -1,6 +1,7 @@
 // Reads the name of an event, and decides when two names mean the same event.
 import ./acceptors
-import ./words { Span, Token, as_written, text_at }
+import ./verbs
+import ./words { Span, Token, as_written, text_at, word_set }
 
 // Names of the same event have the same key.
 pub data Name {
@@ -11,8 +12,6 @@ pub data Name {
   is_redefined: Bool = false,
 }
 
-pub fn word_set(list: Str) -> Set<Text> { Set.of(list.words().map(word => "{word}")) }
-
 const articles = word_set("the a an this any all its their his her")
 const parties = word_set("""
   buyer buyers seller sellers purchaser lender agent broker landlord tenant parties she he we they
@@ -21,12 +20,6 @@ const parties = word_set("""
 
 // The parties to the offer itself.
 const principals = word_set("buyer buyers seller sellers purchaser parties")
-
-const verbs = word_set("""
-  is are was were be been has have had do does shall must will may should can cannot due dated
-  occur occurs happen happens take takes fall falls come comes follow follows end ends expire expires
-  run runs last lasts need needs agree agrees remains scheduled completed done
-  """)
 
 // A name ends at a verb, or at any of these.
 const stop_words = word_set("""
@@ -39,7 +32,6 @@ const stop_words = word_set("""
 const documents = word_set("offer agreement contract date")
 
 pub fn is_article(word: Str) -> Bool { articles.has(word) }
-pub fn is_verb(word: Str) -> Bool { verbs.has(word) }
 pub fn Name.is_party(self) -> Bool { parties.has(@key) }
 pub fn Name.is_principal(self) -> Bool { principals.has(@key) }
 pub fn Name.is_document(self) -> Bool { documents.has(@key) }
@@ -163,7 +155,7 @@ fn is_name_word(tokens: [Token], at: Size) -> Bool {
   token.kind is :word
     and token.text[0] != '$'
     and not articles.has(token.text)
-    and not verbs.has(token.text)
+    and not verbs.ends_name(token.text)
     and not stop_words.has(token.text)
 }
 

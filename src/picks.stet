@@ -1,7 +1,6 @@
 // Finds each choice among limits in a sentence, and decides whether it has one reading.
 import ./bounds
 import ./choices
-import ./clauses { has_verb }
 import ./items
 import ./limits { Pick }
 import ./lists { Entry, Listing }
@@ -9,6 +8,7 @@ import ./names { Name }
 import ./offer { Flaw }
 import ./phrases
 import ./several { Part, is_period }
+import ./verbs { has_verb }
 import ./words { Span, Token, text_at }
 
 pub data Choice {

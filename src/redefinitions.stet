@@ -1,8 +1,8 @@
 // Finds each of the office's names that an offer defines as something else, as in `"Effective Date"
 // means the day on which the lender approves`.
-import ./names { word_set }
+import ./names
 import ./phrases
-import ./words { Landmark, Token, text_at }
+import ./words { Landmark, Token, text_at, word_set }
 
 const acceptance_words = word_set("acceptance accept accepts accepted ratified ratification")
 const closing_words = word_set("closing close closes closed consummation deed title")

@@ -2,13 +2,14 @@
 // final visit". They look just like "at the office", so they count only if the offer has that
 // event.
 import ./choices
-import ./clauses { Clause, has_verb, means_done, subjects }
+import ./clauses { Clause, subjects }
 import ./counting { Offset, same_day }
 import ./excuses { Phrase }
 import ./names { Name }
 import ./phrases
 import ./stances { Stance, fronted_words, stance_of }
 import ./statements { Statement, Timing }
+import ./verbs { has_verb, is_verb, means_done, means_happen }
 import ./words { Span, Token, text_at }
 
 pub type Side = same_day | by | before | after
@@ -86,7 +87,7 @@ pub fn relations_of(sentence: [Clause], tokens: [Token]) -> List<Relation> {
           says_when(lead, subject, rest)
         }
 
-        if not is_direct and not has_main_verb(fronted else lead) { continue }
+        if not is_direct and not verbs.has_binding_verb(fronted else lead) { continue }
         phrase = Phrase {
           position,
           start: at,
@@ -126,7 +127,7 @@ fn leads_elsewhere(sentence: [Clause], position: Size, rest: [Token]) -> Bool {
   clauses.naming_clause(sentence, position) is some(source)
     and source < position
     and has_verb(next)
-    and not (has_verb(next[..1]) or choices.is_preposition(next[0].text))
+    and not (is_verb(next[0]) or choices.is_preposition(next[0].text))
     and next[0].text[..] is not "which" | "whichever"
 }
 
@@ -143,11 +144,6 @@ pub fn vague_deadlines(sentence: [Clause]) -> List<(Name, Span)> {
   }
 
   found
-}
-
-// "The deed shall be recorded" has one, and "payable in cash" doesn't.
-fn has_main_verb(lead: [Token]) -> Bool {
-  lead.any(token => token.text[..] is "is" | "are" | "shall" | "must" | "will")
 }
 
 fn side_of(word: Str, lead: [Token]) -> Side? {
@@ -190,8 +186,8 @@ fn says_when(lead: [Token], subject: Name, rest: [Token]) -> Bool {
   if has_subject and not has_verb(lead) and only_describes(rest) { return false }
   last.span.end == subject.span.end
     or means_done(last.text)
-    or last.text[..] is "is" | "are" | "be" | ":" | "place"
-    or last.text.trim_suffix("s") is "occur" | "happen" | "come" | "fall"
+    or last.text[..] is "is" | "are" | "be" | ":"
+    or means_happen(last.text)
 }
 
 // As "repairs are Buyer's responsibility" does, but not "repairs are due".

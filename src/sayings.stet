@@ -1,7 +1,7 @@
 // Reads all that a sentence says of its tasks. A deadline with several limits is read as if it had
 // only the first, and the others are then added to it.
 import ./bounds { Bounds }
-import ./clauses { Clause, clauses_of, has_verb, subjects }
+import ./clauses { Clause, clauses_of, subjects }
 import ./items
 import ./labels
 import ./names { Name }
@@ -10,6 +10,7 @@ import ./picks { Choice }
 import ./relations { Relation, relations_of, vague_deadlines }
 import ./several { Part, Several }
 import ./statements { Statement, bearing_of, says_how_to_count, statements_of }
+import ./verbs { has_verb }
 import ./words { Span, Token, text_at }
 
 pub data Sayings {

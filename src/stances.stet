@@ -1,6 +1,7 @@
 // Whether a sentence demands a timing such as "before closing", forbids it, or only mentions it.
-import ./clauses { Clause, has_verb, is_modal, means_done, naming_clause }
+import ./clauses { Clause, naming_clause }
 import ./names { Name }
+import ./verbs { has_verb, is_modal, means_done }
 import ./words { Token, text_at }
 
 // "Need not be done before closing" and "if it's done before closing" only mention the timing.

@@ -1,7 +1,7 @@
 // Reads what a sentence says about when things happen.
 import ./acceptors
 import ./choices
-import ./clauses { Clause, forbids, means_done, subjects }
+import ./clauses { Clause, forbids, subjects }
 import ./counting { Direction, Offset, Period, Unit }
 import ./days { Day, Weekday }
 import ./last_days
@@ -10,6 +10,7 @@ import ./names { Name }
 import ./offer { Flaw }
 import ./phrases
 import ./several { Several }
+import ./verbs { means_done }
 import ./windows
 import ./words { Span, Token, text_at }
 
@@ -277,12 +278,7 @@ fn counted_at(
 // "The inspection is completed" is the inspection, but "the inspection is waived" is another event.
 pub fn event_at_start(tokens: [Token], ends_at_to: Bool = false) -> (Name, Size)? {
   (name, size) = try names.read(tokens, ends_at_to)
-  state_at = match (text_at(tokens, size), text_at(tokens, size + 1)) {
-    ("has" | "have", "been") => size + 2
-    ("is" | "are" | "was" | "were", _) => size + 1
-    else => return (name, size)
-  }
-
+  state_at = size + (verbs.state_position(tokens[size..]) else return (name, size))
   state = tokens.get(state_at) else return (name, size)
   first = tokens.count(token => token.span.start < name.span.start)
   outcome = if means_done(state.text) { name } else { names.of(tokens[first..state_at + 1]) }

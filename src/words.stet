@@ -162,3 +162,5 @@ fn plain(written: Str) -> Text {
   if written is "“" | "”" { return "\"" }
   unicode.lower(unicode.nfc(written)).replace("’", "'").replace("‐", "-").replace("‑", "-")
 }
+
+pub fn word_set(list: Str) -> Set<Text> { Set.of(list.words().map(word => "{word}")) }
