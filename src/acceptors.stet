@@ -1,6 +1,7 @@
 // Reads who accepts. Acceptance by anyone but Buyer, Seller or the parties is an event of its own.
+import ./lexicon { is_article }
 import ./names { Name }
-import ./phrases
+import ./times_of_day { is_time_zone }
 import ./words { Token, as_written, literal_at, text_at }
 
 // If the name is acceptance and the tokens after it give an outsider, returns that event. Otherwise
@@ -34,8 +35,7 @@ pub fn is_principal(tokens: [Token]) -> Bool {
 }
 
 fn is_quantifier(word: Str) -> Bool {
-  names.is_article(word)
-    or word is "both" | "either" | "each" | "of" | "other" | "last" | "undersigned"
+  is_article(word) or word is "both" | "either" | "each" | "of" | "other" | "last" | "undersigned"
 }
 
 // If the tokens start with someone else, returns how many of them that takes.
@@ -65,5 +65,5 @@ fn says_how_or_when(word: Str) -> Bool {
       | "letter"
     or word is "signature" | "check" | "wire" | "transfer" | "cash" | "money"
     or word is "close" | "end" | "day" | "date" | "deadline" | "eod" | "o'clock" | "time"
-    or phrases.is_time_zone(word)
+    or is_time_zone(word)
 }

@@ -1,4 +1,5 @@
 // An office's own names for acceptance and closing, such as "Effective Date" and "Settlement".
+import ./lexicon { is_article, leads_to_event }
 import ./names
 import ./phrases
 import ./verbs
@@ -117,16 +118,17 @@ fn is_used_as_day(before: [Token], next: Str) -> Bool {
 // The last two, apart from articles.
 fn last_words(tokens: [Token]) -> (Str, Str) {
   words = tokens.last_items(4)
-  last = words.find_last_where(token => not names.is_article(token.text)) else -1
-  earlier = words[..max(last, 0)].find_last_where(token => not names.is_article(token.text)) else -1
+  last = words.find_last_where(token => not is_article(token.text)) else -1
+  earlier = words[..max(last, 0)].find_last_where(token => not is_article(token.text)) else -1
   (text_at(words, earlier), text_at(words, last))
 }
 
 // As in "the effective date for the lease" and "its effective date was", given the words on either
 // side of the name.
 fn is_anothers(before: [Token], after: [Token]) -> Bool {
-  is_subject = last_words(before).1 is not "after" | "before" | "from" | "following" | "of" | "to"
-    | "than" | "on" | "by" | "at" | "upon" | "until"
+  // "No later than its effective date" and "until its effective date" go by acceptance too.
+  (_, lead) = last_words(before)
+  is_subject = not leads_to_event(lead) and lead is not "than" | "until"
   if is_subject and text_at(before, before.size - 1) is "its" | "their" { return true }
   if text_at(after, 0) is not "for" | "on" | "under" { return false }
   owner = after[1..]
@@ -144,7 +146,7 @@ fn is_anothers(before: [Token], after: [Token]) -> Bool {
 
 fn means_this_sale(token: Token) -> Bool {
   name = names.of([token])
-  names.is_article(token.text)
+  is_article(token.text)
     or name.is_document()
     or name.is_principal()
     or token.text[..] is "sale" | "purchase" | "transaction" | "property" | "purposes" | "of"

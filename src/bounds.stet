@@ -2,11 +2,13 @@
 import ./choices
 import ./clauses { clauses_of }
 import ./items
+import ./lexicon { pads_length }
 import ./limits { Role }
 import ./names { Name }
 import ./phrases
 import ./several { Part }
 import ./statements { Timing }
+import ./times_of_day { is_time_of_day }
 import ./verbs { has_verb, is_light_verb }
 import ./words { Span, Token, literal_at, text_at }
 
@@ -82,11 +84,15 @@ fn loose_cap(tokens: [Token]) -> (Part, Size)? {
 
   // "But on or before" states an order instead.
   is_by = first.text == "by" and first.sense is :literal | :by_when
-  if is_by and says_when(tokens[start..]) { part_at(tokens, :cap, start, start + 1) } else { none }
+  if is_by and is_by_a_day(tokens[start..]) {
+    part_at(tokens, :cap, start, start + 1)
+  } else {
+    none
+  }
 }
 
 // Whether the tokens start as "by closing" does, and not as "by Seller" or "by appointment" does.
-fn says_when(tokens: [Token]) -> Bool {
+fn is_by_a_day(tokens: [Token]) -> Bool {
   item = items.read(tokens) else return false
   :from_event(:by, event) = item.timing else return true
 
@@ -197,8 +203,6 @@ fn limit_at_start(tokens: [Token], is_led: Bool) -> (Timing, Size)? {
 
 // As in "5:00 p.m." and "noon on that day", which ends at "that".
 fn is_only_a_time(words: [Token]) -> Bool {
-  words.any(token => phrases.is_time_of_day(token.text) and token.text != "a")
-    and words.all(
-      token => phrases.is_filler(token.text) or token.text[..] is "such" | "same" | "day"
-    )
+  words.any(token => is_time_of_day(token.text) and token.text != "a")
+    and words.all(token => pads_length(token.text) or token.text[..] is "such" | "same" | "day")
 }

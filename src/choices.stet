@@ -1,6 +1,7 @@
 // Notices when a timing goes by more than one event, of which the first mustn't be read alone.
 import ./acceptors
 import ./clauses { Clause, Joint, clauses_of }
+import ./lexicon { is_preposition }
 import ./names { Name }
 import ./phrases
 import ./statements { Timing }
@@ -77,8 +78,4 @@ fn is_event(clause: Clause) -> Bool {
   size == tokens.size
     or size + 2 == tokens.size and means_done(tokens[size + 1].text)
     or could_be_longer and is_preposition(tokens[size].text)
-}
-
-pub fn is_preposition(word: Str) -> Bool {
-  word is "after" | "before" | "at" | "on" | "upon" | "by" | "from" | "to" | "in" | "under" | "with"
 }

@@ -1,7 +1,9 @@
 // Splits a sentence into clauses, and finds which event each clause is about.
 import ./acceptors
+import ./lexicon { pads_date }
 import ./names { Name }
 import ./phrases
+import ./times_of_day { is_time_of_day }
 import ./verbs {
   has_verb, is_light_gerund, is_light_verb, is_modal, is_verb, means_done, precedes_action,
 }
@@ -34,8 +36,7 @@ pub fn clauses_of(sentence: [Token]) -> List<Clause> {
         and text_at(rest, 0) is "is" | "shall" | "will"
         and after_date(clause.tokens) is some([])
         and (clause.joint is not :comma
-          or clauses.last() is some(time)
-            and time.tokens.all(word => phrases.is_time_of_day(word.text))) {
+          or clauses.last() is some(time) and time.tokens.all(word => is_time_of_day(word.text))) {
       continue
     }
 
@@ -214,7 +215,7 @@ pub fn rules_out_day(clauses: [Clause], position: Size, at: Size) -> Bool {
   clause = clauses[position]
   if clause.is_condition { return false }
   lead = clause.tokens[..at]
-  last = lead.last_where(token => not leads_to_day(token.text))
+  last = lead.last_where(token => not pads_date(token.text))
     else return at > 0 and forbids(clauses, position, at)
   if last.text[..] is "until" | "through" | "past" | "beyond" | "exceed" | "dated" { return false }
 
@@ -223,8 +224,6 @@ pub fn rules_out_day(clauses: [Clause], position: Size, at: Size) -> Bool {
   last.text == "not"
     or is_denied(if shares_verb { governing_words(clauses, position, at) } else { lead })
 }
-
-fn leads_to_day(word: Str) -> Bool { word is "on" | "at" or phrases.is_time_of_day(word) }
 
 // Whether the last verb is denied. It isn't in "the fee which shall not exceed $500 is due".
 pub fn is_denied(tokens: [Token]) -> Bool {
@@ -289,7 +288,7 @@ fn subject(tokens: [Token]) -> Name? {
 
 // If the tokens start with a date and any time of day, returns the others.
 fn after_date(tokens: [Token]) -> [Token]? {
-  at = try tokens.find_where(token => token.text != "on" and not phrases.is_time_of_day(token.text))
+  at = try tokens.find_where(token => token.text != "on" and not is_time_of_day(token.text))
   if phrases.is_date(tokens[at]) { tokens[at + 1..] } else { none }
 }
 
@@ -355,9 +354,7 @@ fn unlabeled_subject(tokens: [Token]) -> Name? {
   (name, size) = names.read(tokens) else return unlabeled_subject(try from_party(tokens))
 
   // "The escrow agent" and "the closing lender" are people, and not those events.
-  if text_at(tokens, size) is "agent" | "broker" | "lender" | "closingagent" {
-    return unlabeled_subject(tokens[size..])
-  }
+  if names.is_go_between(text_at(tokens, size)) { return unlabeled_subject(tokens[size..]) }
 
   action = from_main_verb(tokens[size..])
   verb = text_at(action, 0)

@@ -1,7 +1,7 @@
 // An order that puts a task after closing, or before acceptance, keeps it from being marked there.
 // Such an order is read only from wording that's known to demand it, so a doubt leaves the mark.
-import ./choices
 import ./clauses { Clause }
+import ./lexicon { is_article, is_preposition }
 import ./names { Name }
 import ./stances { Stance, fronted_words }
 import ./verbs {
@@ -49,7 +49,7 @@ fn is_supposed(sentence: [Clause], tokens: [Token], position: Size) -> Bool {
   if text_at(tokens, at - 1) == "that" and not is_assertion(text_at(tokens, at - 2)) { return true }
   start = sentence[..position].find_last_where(clause => supposes(clause)) else return false
   start > 0 and not has_verb(sentence[start].tokens) or sentence[position + 1..].any(later => {
-    later.joint is :comma | :other and not choices.is_preposition(later.tokens[0].text)
+    later.joint is :comma | :other and not is_preposition(later.tokens[0].text)
   })
 }
 
@@ -113,7 +113,7 @@ fn is_demand(words: [Token], phrase: Phrase) -> Bool {
         or is_modal(word)
         or is_doing(word)
         or is_light_verb(word)
-        or names.is_article(word)
+        or is_article(word)
         or word is ":" | "required" | "scheduled" | "close" | "begin" | "start" | "commence"
     }
   }

@@ -1,5 +1,6 @@
 // Reads each idiom as one word, so that "prior to" and "ahead of" are both "before". Where it
 // matters which was used, the token's `sense` says so.
+import ./names
 import ./verbs
 import ./words { Sense, Token, joined, text_at }
 
@@ -47,7 +48,7 @@ pub fn read_next(edit tokens: List<Token>, rest: [Token]) -> [Token] {
 // The first word or idiom, and the number of tokens that it takes.
 fn at_start(tokens: [Token]) -> (Token, Size) {
   if starts_with_closing_agent(tokens) {
-    return (joined(tokens[..2], :word, "closingagent", :synonym), 2)
+    return (joined(tokens[..2], :word, names.closing_agent, :synonym), 2)
   }
 
   idiom = all.first_where(known => every at, word in known.words { text_at(tokens, at) == word })

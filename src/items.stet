@@ -1,4 +1,5 @@
 // Reads one limit, from words that are about nothing else.
+import ./lexicon { leads_to_own_day, pads_length }
 import ./names { Name }
 import ./phrases
 import ./statements { Timing, event_at_start, timing_at }
@@ -19,7 +20,7 @@ pub fn read(tokens: [Token]) -> Item? {
     return Item { timing, size: at + size }
   }
 
-  start = 1 + (lead.find_last_where(token => leads_to_day(token.text)) else -1)
+  start = 1 + (lead.find_last_where(token => leads_to_own_day(token.text)) else -1)
   (event, size) = try event_at_start(words[start..])
   if could_be_event(event) {
     Item { timing: :from_event(:by, event), size: start + size }
@@ -41,13 +42,11 @@ pub fn phrase_at_start(tokens: [Token]) -> [Token] {
   tokens
 }
 
-pub fn leads_to_day(word: Str) -> Bool { word is "at" | "on" | "upon" | "by" }
-
 // As in "by the close of business on" and "at least".
 pub fn is_lead(token: Token) -> Bool {
   word = token.text[..]
-  leads_to_day(word)
-    or phrases.is_filler(word)
+  leads_to_own_day(word)
+    or pads_length(word)
     or word is "within" | "least" | "close" | "business" | "end" | "day"
 }
 

@@ -1,6 +1,6 @@
 // Tells a last day, as in "must be accepted by", from the day on which something is said to happen.
+import ./lexicon { pads_last_day }
 import ./names
-import ./phrases
 import ./verbs { is_modal }
 import ./words { Span, Token, text_at }
 
@@ -8,7 +8,7 @@ import ./words { Span, Token, text_at }
 pub fn is_last_day(sentence: [Token], timing: Span, counts_back: Bool) -> Bool {
   from_verb = lead_from_verb(sentence, timing)
   is_denied = from_verb.any(token => token.text[..] is "not" | "cannot")
-  match from_verb.last_where(token => not is_filler(token.text))?.text[..] else "" {
+  match from_verb.last_where(token => not pads_last_day(token.text))?.text[..] else "" {
     "by" | "within" | "most" | "more" => true
     "until" | "through" | "before" => not is_denied
     "after" => is_denied  // "Later than" and "no earlier than" have both become "after".
@@ -39,11 +39,6 @@ fn is_required_by(words: [Token]) -> Bool {
   words.any(token => token.text[..] is "be" | "not" | "shall") and any at, token in words {
     token.text == "by" and not (names.read(words[at + 1..]) is some((name, _)) and name.is_party())
   }
-}
-
-// What can stand between a lead and its timing, as in "by noon on the" or "no more than".
-fn is_filler(word: Str) -> Bool {
-  word is "," | "on" | "at" | "the" | "than" or phrases.is_time_of_day(word)
 }
 
 fn allows_sooner(rest: [Token]) -> Bool {

@@ -1,6 +1,6 @@
 // Reads the words that lead a length of time, such as "within" and "no more than".
+import ./lexicon { pads_length }
 import ./offer { Flaw }
-import ./phrases
 import ./words { Sense, Token, literal_at, text_at }
 
 pub type Lead =
@@ -22,7 +22,7 @@ pub type Lead =
 // If the tokens end with a lead and any padding, returns it with the position where it starts. The
 // "no" of "no more than" comes before that.
 pub fn at_end(tokens: [Token]) -> (Lead, Size)? {
-  last = try tokens.find_last_where(token => not phrases.is_filler(token.text))
+  last = try tokens.find_last_where(token => not pads_length(token.text))
   word = literal_at(tokens, last)
   if of_words("{literal_at(tokens, last - 1)} {word}") is some(lead) { return (lead, last - 1) }
   (try (of_words(word) else of_idiom(tokens[last].sense)), last)

@@ -2,7 +2,7 @@
 // wraps a sentence.
 import ./aliases { Alias }
 import ./clauses { clauses_of }
-import ./items
+import ./lexicon { is_article, leads_to_own_day }
 import ./names
 import ./numbers
 import ./phrases
@@ -101,7 +101,7 @@ fn starts_sentence(line_above: Line, lines: [Line], vocabulary: Vocabulary) -> B
   if has_opening_word(below) { return true }
   if not has_sentence_verb(above) and not has_timing(above) {
     if is_heading(above, line_above.is_at_margin, below) { return true }
-    if not could_be_sentence(above) or not says_when(above) { return false }
+    if not could_be_sentence(above) or not mentions_time(above) { return false }
   }
 
   if stands_alone or not is_complete(above, below[0]) { return false }
@@ -112,7 +112,7 @@ fn starts_sentence(line_above: Line, lines: [Line], vocabulary: Vocabulary) -> B
   lead = below[..below.find_where(token => phrases.is_timing(token)) else below.size]
   is_its_own = has_sentence_verb(lead) or has_colon(lead) or text_at(below, 1) is ":" | "is"
   is_waiting =
-    not says_when(if has_sentence_verb(last_part(above)) { last_part(above) } else { above })
+    not mentions_time(if has_sentence_verb(last_part(above)) { last_part(above) } else { above })
   starts_statement(below, is_lower_case(below[0])) and (is_its_own or not is_waiting)
 }
 
@@ -153,7 +153,7 @@ fn is_heading(words: [Token], is_at_margin: Bool, below: [Token]) -> Bool {
     return not is_party(next)
   }
 
-  is_title = (is_name_word(first) or names.is_article(first.text))
+  is_title = (is_name_word(first) or is_article(first.text))
     and words.split_where(token => token.text == "(")[0].count(token => is_lower_case(token)) <= 3
   (is_title or has_colon(words))
     and (not ends_inside_name(words, next) or starts_with_landmark(below) or next.text == last.text)
@@ -188,7 +188,7 @@ fn starts_statement(words: [Token], is_likely_a_name: Bool) -> Bool {
   (_, size) = names.read(words[start..]) else return false
   rest = words[start + size..]
   clause = rest[..rest.find_where(token => ends_clause(token.text)) else rest.size]
-  is_timed = says_when(clause)
+  is_timed = mentions_time(clause)
   if is_an_outcome(clause) { return is_timed and not is_likely_a_name }
   text_at(rest, 0) == ":"
     or is_timed and text_at(rest, 0) is not "dated" | "on" | "by" | "within"
@@ -208,14 +208,17 @@ fn is_an_outcome(words: [Token]) -> Bool {
 
 // They have a verb or a label, or are like "Keys at closing".
 fn could_be_sentence(words: [Token]) -> Bool {
-  has_sentence_verb(words) or has_colon(words) or is_name_word(words[0]) and says_when(words[1..])
+  has_sentence_verb(words)
+    or has_colon(words)
+    or is_name_word(words[0]) and mentions_time(words[1..])
 }
 
-fn says_when(words: [Token]) -> Bool {
+// Whether the words have a date, a length, or a phrase such as "before the visit" or "at closing".
+fn mentions_time(words: [Token]) -> Bool {
   any at, token in words {
     phrases.is_timing(token)
       or token.text[..] is "before" | "after"
-      or items.leads_to_day(token.text) and starts_with_landmark(words[at + 1..])
+      or leads_to_own_day(token.text) and starts_with_landmark(words[at + 1..])
   }
 }
 
@@ -276,7 +279,7 @@ fn is_in_capitals(tokens: [Token]) -> Bool {
 }
 
 fn is_lower_case(token: Token) -> Bool { token.written[0] is 'a'..='z' }
-fn leads_name(word: Str) -> Bool { names.is_article(word) or word.ends_with("'s") }
+fn leads_name(word: Str) -> Bool { is_article(word) or word.ends_with("'s") }
 fn is_party(token: Token) -> Bool { names.of([token]).is_party() }
 fn has_timing(tokens: [Token]) -> Bool { tokens.any(token => phrases.is_timing(token)) }
 fn has_colon(tokens: [Token]) -> Bool { tokens.any(token => token.text == ":") }

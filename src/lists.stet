@@ -1,8 +1,8 @@
 // Reads a list of limits, as in "A, B or C, whichever is earliest", without judging what it means.
 import ./bounds
-import ./choices
 import ./clauses { Joint }
 import ./items
+import ./lexicon { is_preposition, leads_to_own_day }
 import ./limits { Pick }
 import ./names
 import ./phrases
@@ -53,7 +53,7 @@ pub fn read(tokens: [Token], start: Size, is_open: Bool) -> Listing {
       follows_comma,
       timing: item.timing,
       span: tokens[at].span.through(tokens[end - 1].span),
-      is_bare: not items.leads_to_day(tokens[at].text),
+      is_bare: not leads_to_own_day(tokens[at].text),
       has_tail: not tail.is_empty() and not only_says_who(tail),
     })
 
@@ -142,10 +142,10 @@ fn joint_at(tokens: [Token], at: Size) -> (Joint, Bool, Size)? {
 // Whether the words after a limit say nothing more of when, as "from Seller" doesn't.
 fn is_remark(tail: [Token]) -> Bool {
   first = tail.first() else return true
-  choices.is_preposition(first.text) and not has_verb(tail) and every at, token in tail {
+  is_preposition(first.text) and not has_verb(tail) and every at, token in tail {
     not phrases.is_timing(token)
       and token.text[..] is not "before" | "after"
-      and not (items.leads_to_day(token.text) and items.read(tail[at..]) is not none)
+      and not (leads_to_own_day(token.text) and items.read(tail[at..]) is not none)
   }
 }
 

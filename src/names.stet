@@ -1,5 +1,6 @@
 // Reads the name of an event, and decides when two names mean the same event.
 import ./acceptors
+import ./lexicon { is_article }
 import ./verbs
 import ./words { Span, Token, as_written, text_at, word_set }
 
@@ -12,14 +13,18 @@ pub data Name {
   is_redefined: Bool = false,
 }
 
-const articles = word_set("the a an this any all its their his her")
-const parties = word_set("""
-  buyer buyers seller sellers purchaser lender agent broker landlord tenant parties she he we they
-  closingagent
-  """)
-
 // The parties to the offer itself.
 const principals = word_set("buyer buyers seller sellers purchaser parties")
+
+// These two words are one token, so that the first isn't taken for closing.
+pub const closing_agent = "closing agent"
+
+// Those who act for them, and may be named after an event, as "the escrow agent" is.
+const go_betweens = Set<Text>.of(["agent", "broker", "lender", closing_agent])
+
+// Anyone who can be given a duty.
+const parties = principals.union(go_betweens).union(word_set("landlord tenant she he we they"))
+const party_keys = Set.of(parties.map(party => run_together(party)))
 
 // A name ends at a verb, or at any of these.
 const stop_words = word_set("""
@@ -31,8 +36,8 @@ const stop_words = word_set("""
 // The names that the offer calls itself by.
 const documents = word_set("offer agreement contract date")
 
-pub fn is_article(word: Str) -> Bool { articles.has(word) }
-pub fn Name.is_party(self) -> Bool { parties.has(@key) }
+pub fn is_go_between(word: Str) -> Bool { go_betweens.has(word) }
+pub fn Name.is_party(self) -> Bool { party_keys.has(@key) }
 pub fn Name.is_principal(self) -> Bool { principals.has(@key) }
 pub fn Name.is_document(self) -> Bool { documents.has(@key) }
 pub fn Name.is_landmark(self) -> Bool { @key[..] is "acceptance" | "closing" }
@@ -107,7 +112,7 @@ fn first_word(tokens: [Token], from: Size) -> Size? {
   at = from + (try tokens[from..].find_where(token => {
     token.kind is not :word
       or token.stands_for is not none
-      or not (articles.has(token.text) or is_amount(token.text))
+      or not (is_article(token.text) or is_amount(token.text))
   }))
 
   if is_name_word(tokens, at) { at } else { none }
@@ -154,7 +159,7 @@ fn is_name_word(tokens: [Token], at: Size) -> Bool {
   if token.text == "during" and tokens.get(at + 1)?.kind is some(:length(..)) { return false }
   token.kind is :word
     and token.text[0] != '$'
-    and not articles.has(token.text)
+    and not is_article(token.text)
     and not verbs.ends_name(token.text)
     and not stop_words.has(token.text)
 }
@@ -164,7 +169,7 @@ pub fn spelling(tokens: [Token]) -> Text { run_together(without_articles(tokens)
 
 pub fn without_articles(tokens: [Token]) -> Text {
   tokens
-    .filter(token => not articles.has(token.text) or token.written == "A")
+    .filter(token => not is_article(token.text) or token.written == "A")
     .map(token => token.text)
     .join(" ")
 }

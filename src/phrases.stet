@@ -1,7 +1,7 @@
 // Joins the words of each date, length of time and idiom in a sentence into one token.
 import ./counting { Unit }
 import ./idioms
-import ./names
+import ./lexicon { is_article, pads_length }
 import ./numbers
 import ./windows
 import ./words { Kind, Token, joined, text_at }
@@ -120,7 +120,7 @@ fn contradicts(rest: [Token], count: Size) -> Bool {
 fn starts_unread_period(before: [Token], after: [Token]) -> Bool {
   at = before.find_last_where(token => {
     token.text == "of" and before.last_items(5).any(lead => lead.text == "within")
-      or not is_filler(token.text) and token.text[..] is not "and" | "including"
+      or not pads_length(token.text) and token.text[..] is not "and" | "including"
   }) else return false
 
   lead = before[..at].last_items(4)
@@ -139,27 +139,6 @@ fn hints_at_length(token: Token) -> Bool {
     or is_unit(word)
     or word is "_" | "time" | "quarter" | "minutes"
     or numbers.is_numeric(word)
-}
-
-// What can stand between a lead and its length, as in "within a period of five days" or "no earlier
-// than noon on the date that is five days".
-pub fn is_filler(word: Str) -> Bool {
-  word is "the" | "a" | "last" | "final" | "period" | "of" | "on" | "date" | "that" | "which" | "is"
-    or is_time_of_day(word)
-}
-
-// Whether a word could be part of "5:00 p.m. Pacific Time" or "noon".
-pub fn is_time_of_day(word: Str) -> Bool {
-  word is "a" | "p" | "m" | "am" | "pm" | "noon" | "midnight"
-    or word.get(0) is some('0'..='9')
-    or word is "local" | "standard" | "daylight" | "time"
-    or is_time_zone(word)
-}
-
-pub fn is_time_zone(word: Str) -> Bool {
-  word is "eastern" | "central" | "mountain" | "pacific"
-    or word is "et" | "est" | "edt" | "ct" | "cst" | "cdt" | "mt" | "mst" | "mdt" | "pt" | "pst"
-      | "pdt"
 }
 
 // If the tokens end with a length of time, returns it with the position where it starts.
@@ -205,7 +184,7 @@ fn length_at_end(tokens: [Token], rest: [Token]) -> (Kind, Size)? {
     and last is "days" | "weeks"
     and tokens[..start].last_items(5).any(token => token.text == "within")
   has_count = last != noun or article == "_" or numbers.is_numeric(text_at(tokens, start - 2))
-  is_uncounted = is_directed and has_count and not names.is_article(article)
+  is_uncounted = is_directed and has_count and not is_article(article)
   if has_side or is_within or is_uncounted { (length_of(none, unit), start) } else { none }
 }
 
@@ -225,7 +204,7 @@ fn has_start(lead: [Token], after: [Token]) -> Bool {
   }
 
   is_from_date = after.size > at
-    and after[at + 1..].first_where(token => not is_filler(token.text)) is some(first)
+    and after[at + 1..].first_where(token => not pads_length(token.text)) is some(first)
     and is_date(first)
   match text_at(after, at) {
     "after" | "before" => true

@@ -2,6 +2,7 @@
 import ./bounds
 import ./choices
 import ./items
+import ./lexicon { leads_to_own_day }
 import ./limits { Pick }
 import ./lists { Entry, Listing }
 import ./names { Name }
@@ -32,8 +33,7 @@ pub fn find(sentence: [Token], labeled: Set<Size>) -> List<Choice> {
   var found = List<Choice>(), end = 0
   for at, token in sentence {
     opening = lists.opening_pick(token)
-    could_start =
-      phrases.is_timing(token) or items.leads_to_day(token.text) or token.text == "within"
+    could_start = phrases.is_timing(token) or leads_to_own_day(token.text) or token.text == "within"
     if at < end or opening is none and not could_start { continue }
 
     // In "Seller has the later of A or B to make repairs", the list ends before "to".
@@ -168,7 +168,7 @@ fn Choice.cut_opening(edit self, sentence: [Token], start: Size, first: Entry) {
   if first.timing is :from_event(:by, event) {
     cut.end = event.span.start
     previous = text_at(sentence, start - 1)
-    if items.leads_to_day(previous) {
+    if leads_to_own_day(previous) {
       @lead = as_lead(sentence[start - 1])
     } else if previous is not "before" | "after" | "until" | "from" | "of" {
       @lead = Token { ..sentence[start], kind: :word, text: "at", sense: :synonym }

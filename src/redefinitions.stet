@@ -1,5 +1,6 @@
 // Finds each of the office's names that an offer defines as something else, as in `"Effective Date"
 // means the day on which the lender approves`.
+import ./lexicon { is_article, leads_to_event }
 import ./names
 import ./phrases
 import ./words { Landmark, Token, text_at, word_set }
@@ -65,7 +66,7 @@ fn describes(meaning: [Token], landmark: Landmark, redefined: Set<Text>) -> Bool
     }
 
     is_plain = token.kind is :mark
-      or names.is_article(word)
+      or is_article(word)
       or plain_words.has(word)
       or landmark is :closing and sale_words.has(word)
     if not is_event and not is_plain { return false }
@@ -79,7 +80,7 @@ fn describes(meaning: [Token], landmark: Landmark, redefined: Set<Text>) -> Bool
 fn meaning_of(sentence: [Token], at: Size) -> List<Token>? {
   is_quoted = is_quote(text_at(sentence, at - 1))
   before = sentence[..if is_quoted { at - 1 } else { at }]
-  lead = before.find_last_where(token => not names.is_article(token.text)) else -1
+  lead = before.find_last_where(token => not is_article(token.text)) else -1
   if is_quoted and text_at(before, lead) == "(" { return day_before_term(before[..lead]) }
 
   // As in "the day on which the lender approves is the Effective Date".
@@ -88,6 +89,7 @@ fn meaning_of(sentence: [Token], at: Size) -> List<Token>? {
   }
 
   // It isn't defined in "the Lease Effective Date means" or "ten days after the Effective Date is".
+  // After "than" or "until" it may still be, since a doubt takes its date away.
   is_part = not is_quoted and lead == at - 1 and names.read(before.last_items(1)) is not none
   if is_part and text_at(before, lead) != "term" or leads_to_event(text_at(before, lead)) {
     return none
@@ -110,10 +112,6 @@ fn meaning_of(sentence: [Token], at: Size) -> List<Token>? {
 }
 
 fn is_quote(word: Str) -> Bool { word is "\"" | "'" | "‘" }
-
-fn leads_to_event(word: Str) -> Bool {
-  word is "after" | "before" | "from" | "following" | "of" | "to" | "on" | "by" | "at" | "upon"
-}
 
 // What can stand between a name and its verb, as in `", as used in this offer, shall`.
 fn is_aside(word: Str) -> Bool {

@@ -5,10 +5,11 @@ import ./choices
 import ./clauses { Clause, subjects }
 import ./counting { Offset, same_day }
 import ./excuses { Phrase }
+import ./lexicon { is_preposition }
 import ./names { Name }
-import ./phrases
 import ./stances { Stance, fronted_words, stance_of }
 import ./statements { Statement, Timing }
+import ./times_of_day { is_time_of_day }
 import ./verbs { has_verb, is_verb, means_done, means_happen }
 import ./words { Span, Token, text_at }
 
@@ -84,7 +85,7 @@ pub fn relations_of(sentence: [Clause], tokens: [Token]) -> List<Relation> {
         is_direct = if fronted is some(words) {
           not only_describes(words)
         } else {
-          says_when(lead, subject, rest)
+          times_subject(lead, subject, rest)
         }
 
         if not is_direct and not verbs.has_binding_verb(fronted else lead) { continue }
@@ -127,7 +128,7 @@ fn leads_elsewhere(sentence: [Clause], position: Size, rest: [Token]) -> Bool {
   clauses.naming_clause(sentence, position) is some(source)
     and source < position
     and has_verb(next)
-    and not (is_verb(next[0]) or choices.is_preposition(next[0].text))
+    and not (is_verb(next[0]) or is_preposition(next[0].text))
     and next[0].text[..] is not "which" | "whichever"
 }
 
@@ -174,11 +175,11 @@ fn follows_lone_side(sentence: [Clause], position: Size) -> Bool {
 
 // As in "due by noon on the day of closing".
 fn ends_with_by_a_time(lead: [Token]) -> Bool {
-  lead.last_where(token => not phrases.is_time_of_day(token.text))?.text == "by"
+  lead.last_where(token => not is_time_of_day(token.text))?.text == "by"
 }
 
 // Whether a phrase says when the subject happens, given the words on either side of it.
-fn says_when(lead: [Token], subject: Name, rest: [Token]) -> Bool {
+fn times_subject(lead: [Token], subject: Name, rest: [Token]) -> Bool {
   last = lead.last_where(token => token.text != "not") else return true
 
   // In "repairs made after closing are at Buyer's cost", it only says which repairs are meant.

@@ -1,7 +1,7 @@
 // Splits wording into sentences, whether it's written as paragraphs, wrapped lines or a list.
 import ./aliases { Alias }
 import ./line_breaks { Line, Vocabulary }
-import ./phrases
+import ./times_of_day { is_time_zone }
 import ./words { Token, text_at }
 import ./written_dates
 
@@ -64,7 +64,7 @@ fn goes_on(before: [Token], mark: Str, after: [Token]) -> Bool {
   next.written[..] is "," | "at" and is_short_weekday(last)
     or is_abbreviation(last) and not next.is_capitalized()
     or last is "a" | "p" and next.text == "m"
-    or last == "m" and (phrases.is_time_zone(next.text) or next.written == "ON")
+    or last == "m" and (is_time_zone(next.text) or next.written == "ON")
 }
 
 // In tokens, as in "Friday, the 5th day of March, 2027".
