@@ -5,7 +5,6 @@ import ./items
 import ./lexicon { pads_length }
 import ./limits { Role }
 import ./names { Name }
-import ./phrases
 import ./several { Part }
 import ./statements { Timing }
 import ./times_of_day { is_time_of_day }
@@ -112,8 +111,7 @@ pub fn is_a_means(name: Name) -> Bool {
 
 // Whether the words after a phrase are a task that still needs a timing, which the phrase may give.
 pub fn leads_into_task(rest: [Token]) -> Bool {
-  size =
-    (rest.find_where(token => phrases.is_timing(token) or token.text == ";") else rest.size) + 1
+  size = (rest.find_where(token => token.is_timing() or token.text == ";") else rest.size) + 1
   following = clauses_of(rest.first_items(size))
   if following.first()?.joint is not some(:start | :comma) { return false }
 
@@ -177,7 +175,7 @@ fn role_at_start(tokens: [Token], is_denied: Bool) -> (Role, Size)? {
 
   // "No earlier than five days" is one token if "before" follows.
   if first.sense is :no_earlier_than {
-    return (:floor, if phrases.is_timing(first) { 0 } else { 1 })
+    return (:floor, if first.is_timing() { 0 } else { 1 })
   }
 
   at = if first.text == "not" { 1 } else if is_denied { 0 } else { return none }

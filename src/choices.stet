@@ -3,7 +3,6 @@ import ./acceptors
 import ./clauses { Clause, Joint, clauses_of }
 import ./lexicon { is_preposition }
 import ./names { Name }
-import ./phrases
 import ./statements { Timing }
 import ./verbs { has_verb, means_done }
 import ./words { Span, Token, text_at }
@@ -40,7 +39,7 @@ pub fn has_second_acceptance(sentence: [Token], event: Name) -> Bool {
   start = acceptors.after_by(rest) else return false
 
   // The list ends before the next timing, so the rest of a long sentence needn't be read.
-  size = (rest[start..].find_where(token => phrases.is_timing(token)) else rest.size) + 1
+  size = (rest[start..].find_where(token => token.is_timing()) else rest.size) + 1
   var has_outsider = false
   for clause in clauses_of(rest[start..].first_items(size)) {
     is_outsider = acceptors.outsider_size(clause.tokens) == clause.tokens.size

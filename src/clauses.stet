@@ -2,7 +2,6 @@
 import ./acceptors
 import ./lexicon { pads_date }
 import ./names { Name }
-import ./phrases
 import ./times_of_day { is_time_of_day }
 import ./verbs {
   has_verb, is_light_gerund, is_light_verb, is_modal, is_verb, means_done, precedes_action,
@@ -41,7 +40,7 @@ pub fn clauses_of(sentence: [Token]) -> List<Clause> {
     }
 
     if token.text == "," and condition_at_start(rest) is some(aside) {
-      if not aside.any(word => phrases.is_timing(word)) {
+      if not aside.any(word => word.is_timing()) {
         rest = rest[aside.size..]
         if clause.goes_on_with(rest[1..]) { rest = rest[1..] }
         continue
@@ -97,7 +96,7 @@ fn joint_of(word: Str) -> Joint? {
 }
 
 fn aside_at_start(tokens: [Token]) -> [Token]? {
-  end = try tokens.find_where(token => token.text[..] is "(" | ")" or phrases.is_timing(token))
+  end = try tokens.find_where(token => token.text[..] is "(" | ")" or token.is_timing())
   if tokens[end].text == ")" { tokens[..end] } else { none }
 }
 
@@ -126,7 +125,7 @@ fn defined_term(aside: [Token]) -> Name? {
   (try names.read(aside[quote + 1..])).0
 }
 
-pub fn Clause.has_timing(self) -> Bool { @tokens.any(token => phrases.is_timing(token)) }
+pub fn Clause.has_timing(self) -> Bool { @tokens.any(token => token.is_timing()) }
 
 fn Clause.is_only_a_name(self) -> Bool {
   names.read(@tokens) is some((_, size)) and size == @tokens.size
@@ -153,7 +152,7 @@ pub fn naming_clause(clauses: [Clause], at: Size) -> Size? {
   // As in "Within three days after acceptance, Buyer shall pay the deposit".
   is_fronted = clause.joint is not :or_else
     and not (at > 0 and clauses[at - 1].is_only_a_name() and not clauses[at - 1].is_condition)
-    and (phrases.is_timing(clause.tokens[0])
+    and (clause.tokens[0].is_timing()
       or clause.tokens[0].text == "until" and not clause.has_timing()
       or clause.tokens[0].text[..] is "within" | "during" | "by" | "on" | "at" | "upon" | "before"
         | "after")
@@ -193,7 +192,7 @@ fn list_start(clauses: [Clause], last: Size) -> Size {
 // Only one of them may have a verb, as in "Buyer shall complete the inspection and the survey".
 fn is_list_item(item: Clause, last: Clause) -> Bool {
   if item.is_condition and not last.is_condition { return false }
-  timing_at = last.tokens.find_where(token => phrases.is_timing(token)) else 0
+  timing_at = last.tokens.find_where(token => token.is_timing()) else 0
   item.is_only_a_name()
     or not item.has_timing()
       and not last.tokens.any(token => precedes_action(token.text))
@@ -289,7 +288,7 @@ fn subject(tokens: [Token]) -> Name? {
 // If the tokens start with a date and any time of day, returns the others.
 fn after_date(tokens: [Token]) -> [Token]? {
   at = try tokens.find_where(token => token.text != "on" and not is_time_of_day(token.text))
-  if phrases.is_date(tokens[at]) { tokens[at + 1..] } else { none }
+  if tokens[at].is_date() { tokens[at + 1..] } else { none }
 }
 
 // As in "March 5, 2027 is the closing date" and "is the deadline for repairs", but not "is a

@@ -1,4 +1,5 @@
 import ./helpers { margin_for, month_of }
+import ./phrases
 
 // The keys of the subjects of each clause that has a date or a length of time.
 fn about(sentence: Str) -> Text {

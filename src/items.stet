@@ -1,7 +1,6 @@
 // Reads one limit, from words that are about nothing else.
 import ./lexicon { leads_to_own_day, pads_length }
 import ./names { Name }
-import ./phrases
 import ./statements { Timing, event_at_start, timing_at }
 import ./verbs
 import ./windows
@@ -14,7 +13,7 @@ pub data Item { timing: Timing, size: Size }
 pub fn read(tokens: [Token]) -> Item? {
   words = phrase_at_start(tokens)
   lead = words[..words.find_where(token => not is_lead(token)) else words.size]
-  if words.find_where(token => phrases.is_timing(token)) is some(at) {
+  if words.find_where(token => token.is_timing()) is some(at) {
     if at > lead.size { return none }
     (timing, size) = try timing_at(words, at, windows.is_window(words[at]))
     return Item { timing, size: at + size }

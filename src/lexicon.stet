@@ -34,3 +34,8 @@ pub fn pads_length(word: Str) -> Bool {
   word is "the" | "a" | "last" | "final" | "period" | "of" | "on" | "date" | "that" | "which" | "is"
     or is_time_of_day(word)
 }
+
+// As in "5 or 9 February" and "a week and two days".
+pub fn joins_amounts(word: Str) -> Bool {
+  word is "and" | "or" | "to" | "through" | "thru" | "plus" | "less" | "of" | "/" | "-" | "–" | "—"
+}

@@ -109,7 +109,7 @@ fn starts_sentence(line_above: Line, lines: [Line], vocabulary: Vocabulary) -> B
   if ends_with_day and below[0].is_capitalized() { return true }
 
   // A timing with no verb or label before it may be the one that the line above is waiting for.
-  lead = below[..below.find_where(token => phrases.is_timing(token)) else below.size]
+  lead = below[..below.find_where(token => token.is_timing()) else below.size]
   is_its_own = has_sentence_verb(lead) or has_colon(lead) or text_at(below, 1) is ":" | "is"
   is_waiting =
     not mentions_time(if has_sentence_verb(last_part(above)) { last_part(above) } else { above })
@@ -143,9 +143,7 @@ fn is_heading(words: [Token], is_at_margin: Bool, below: [Token]) -> Bool {
   if not is_at_margin { return false }
   first = words.first_where(token => token.kind is :word) else return true
   if last.text == ":" { return true }
-  if first.is_capitalized() and not next.is_capitalized() and not phrases.is_timing(next) {
-    return false
-  }
+  if first.is_capitalized() and not next.is_capitalized() and not next.is_timing() { return false }
 
   // As in "Buyer's Duties" and "After Closing".
   if words.size == 2 and first.text.ends_with("'s") { return true }
@@ -174,7 +172,7 @@ fn is_complete(words: [Token], next: Token) -> Bool {
 
 fn lacks_main_clause(words: [Token]) -> Bool {
   comma = words.find_where(token => token.text == ",") else words.size
-  (leads_to_main_clause(words[0].text) or phrases.is_timing(words[0]))
+  (leads_to_main_clause(words[0].text) or words[0].is_timing())
     and not has_colon(words)
     and not has_sentence_verb(words[comma..])
 }
@@ -184,7 +182,7 @@ fn lacks_main_clause(words: [Token]) -> Bool {
 // that name, even "Report is delivered on May 3, 2027" doesn't.
 fn starts_statement(words: [Token], is_likely_a_name: Bool) -> Bool {
   start = words.find_where(token => token.text[..] is not "-" | "•" | "*" | "\"") else return false
-  if phrases.is_timing(words[start]) { return could_be_sentence(words[start..]) }
+  if words[start].is_timing() { return could_be_sentence(words[start..]) }
   (_, size) = names.read(words[start..]) else return false
   rest = words[start + size..]
   clause = rest[..rest.find_where(token => ends_clause(token.text)) else rest.size]
@@ -216,7 +214,7 @@ fn could_be_sentence(words: [Token]) -> Bool {
 // Whether the words have a date, a length, or a phrase such as "before the visit" or "at closing".
 fn mentions_time(words: [Token]) -> Bool {
   any at, token in words {
-    phrases.is_timing(token)
+    token.is_timing()
       or token.text[..] is "before" | "after"
       or leads_to_own_day(token.text) and starts_with_landmark(words[at + 1..])
   }
@@ -249,7 +247,7 @@ fn awaits_timing(word: Str) -> Bool {
 // Whether a line starts with a timing that has no task of its own there.
 fn is_bare_timing(tokens: [Token]) -> Bool {
   line = phrases.join(tokens)
-  phrases.is_timing(line[0]) and not has_verb(line) and not has_colon(line)
+  line[0].is_timing() and not has_verb(line) and not has_colon(line)
 }
 
 // Whether no sentence would start with this word.
@@ -281,5 +279,5 @@ fn is_in_capitals(tokens: [Token]) -> Bool {
 fn is_lower_case(token: Token) -> Bool { token.written[0] is 'a'..='z' }
 fn leads_name(word: Str) -> Bool { is_article(word) or word.ends_with("'s") }
 fn is_party(token: Token) -> Bool { names.of([token]).is_party() }
-fn has_timing(tokens: [Token]) -> Bool { tokens.any(token => phrases.is_timing(token)) }
+fn has_timing(tokens: [Token]) -> Bool { tokens.any(token => token.is_timing()) }
 fn has_colon(tokens: [Token]) -> Bool { tokens.any(token => token.text == ":") }

@@ -5,7 +5,6 @@ import ./items
 import ./lexicon { is_preposition, leads_to_own_day }
 import ./limits { Pick }
 import ./names
-import ./phrases
 import ./statements { Timing }
 import ./verbs { has_verb, is_modal }
 import ./words { Span, Token, literal_at, text_at }
@@ -81,8 +80,7 @@ pub fn read(tokens: [Token], start: Size, is_open: Bool) -> Listing {
 pub fn goes_on_unread(tokens: [Token], list: Listing) -> Bool {
   some((:or_else, _, at)) = joint_at(tokens, list.end) else return false
   next = items.phrase_at_start(tokens[at..])
-  text_at(next, 0) is "when" | "once"
-    or not has_verb(next) and next.any(token => phrases.is_timing(token))
+  text_at(next, 0) is "when" | "once" or not has_verb(next) and next.any(token => token.is_timing())
 }
 
 // Whether more names follow, so that the last entries may be the subjects of another clause, as in
@@ -105,9 +103,7 @@ fn opening_size(tokens: [Token]) -> Size {
   is_opening = tokens.get(lead.size) is some(next)
     and opening_pick(next) is not none
     and lead.all(token => {
-      items.is_lead(token)
-        or phrases.is_timing(token)
-        or token.text[..] is "after" | "before" | "from"
+      items.is_lead(token) or token.is_timing() or token.text[..] is "after" | "before" | "from"
     })
 
   if is_opening { lead.size + 1 } else { 0 }
@@ -143,7 +139,7 @@ fn joint_at(tokens: [Token], at: Size) -> (Joint, Bool, Size)? {
 fn is_remark(tail: [Token]) -> Bool {
   first = tail.first() else return true
   is_preposition(first.text) and not has_verb(tail) and every at, token in tail {
-    not phrases.is_timing(token)
+    not token.is_timing()
       and token.text[..] is not "before" | "after"
       and not (leads_to_own_day(token.text) and items.read(tail[at..]) is not none)
   }

@@ -2,12 +2,12 @@
 import ./bounds
 import ./choices
 import ./items
+import ./lengths
 import ./lexicon { leads_to_own_day }
 import ./limits { Pick }
 import ./lists { Entry, Listing }
 import ./names { Name }
 import ./offer { Flaw }
-import ./phrases
 import ./several { Part, is_period }
 import ./verbs { has_verb }
 import ./words { Span, Token, text_at }
@@ -33,7 +33,7 @@ pub fn find(sentence: [Token], labeled: Set<Size>) -> List<Choice> {
   var found = List<Choice>(), end = 0
   for at, token in sentence {
     opening = lists.opening_pick(token)
-    could_start = phrases.is_timing(token) or leads_to_own_day(token.text) or token.text == "within"
+    could_start = token.is_timing() or leads_to_own_day(token.text) or token.text == "within"
     if at < end or opening is none and not could_start { continue }
 
     // In "Seller has the later of A or B to make repairs", the list ends before "to".
@@ -74,8 +74,8 @@ data Found { list: Listing, start: Size, opening: Pick?, period_at: Size?, label
 // If the tokens end as "five days after" does, returns the position of the length.
 fn period_before(tokens: [Token]) -> Size? {
   if text_at(tokens, tokens.size - 1) is not "after" | "before" | "from" | "of" { return none }
-  at = try tokens.find_last_where(token => phrases.is_timing(token))
-  if phrases.side_position(tokens, at) == tokens.size - 1 and tokens[at].kind is not :date(_) {
+  at = try tokens.find_last_where(token => token.is_timing())
+  if lengths.side_position(tokens, at) == tokens.size - 1 and tokens[at].kind is not :date(_) {
     at
   } else {
     none
@@ -199,7 +199,7 @@ fn is_only_the_end(sentence: [Token], found: Found) -> Bool {
     "or" => true
     "," if found.opening is none => found.list.entries[1].follows_comma
       or lead.any(token => token.text == "than")
-      or lead.is_empty() and phrases.is_timing(sentence[found.start])
+      or lead.is_empty() and sentence[found.start].is_timing()
     else => false
   }
 }

@@ -142,7 +142,7 @@ fn first_part(tokens: [Token]) -> List<Token> {
   words
 }
 
-fn starts_anew(token: Token) -> Bool { phrases.is_timing(token) or token.text == "means" }
+fn starts_anew(token: Token) -> Bool { token.is_timing() or token.text == "means" }
 
 // As in `the day on which the lender approves (the "Effective Date")`, given the words before "(".
 fn day_before_term(tokens: [Token]) -> List<Token>? {
@@ -153,5 +153,5 @@ fn day_before_term(tokens: [Token]) -> List<Token>? {
 }
 
 fn without_timing(words: [Token]) -> List<Token>? {
-  if words.any(token => phrases.is_timing(token)) { none } else { copy words }
+  if words.any(token => token.is_timing()) { none } else { copy words }
 }

@@ -6,9 +6,10 @@ import ./counting { Direction, Offset, Period, Unit }
 import ./days { Day, Weekday }
 import ./last_days
 import ./leads
+import ./lengths
 import ./names { Name }
 import ./offer { Flaw }
-import ./phrases
+import ./period_starts
 import ./several { Several }
 import ./verbs { means_done }
 import ./windows
@@ -123,9 +124,7 @@ fn deadlines_in(sentence: [Clause], position: Size) -> List<Statement> {
   clause = sentence[position]
   var found = List<Statement>(), end = 0
   for at in 0..clause.tokens.size {
-    if at < end or not phrases.is_timing(clause.tokens[at]) or is_date_of_a_paper(clause, at) {
-      continue
-    }
+    if at < end or not clause.tokens[at].is_timing() or is_date_of_a_paper(clause, at) { continue }
 
     // What may not be done more than five days before closing has to be done within them.
     is_banned = forbids(sentence, position, at)
@@ -173,8 +172,7 @@ fn objection(
 
 // As in "Buyer shall review the report dated May 3, 2027 within five days after acceptance".
 fn is_date_of_a_paper(clause: Clause, at: Size) -> Bool {
-  text_at(clause.tokens, at - 1) == "dated"
-    and clause.tokens.count(token => phrases.is_timing(token)) > 1
+  text_at(clause.tokens, at - 1) == "dated" and clause.tokens.count(token => token.is_timing()) > 1
 }
 
 // Whether a date says when something happened, given the words that lead up to it.
@@ -213,28 +211,22 @@ fn with_terms(named: [Name], clause: Clause, timing: Timing, deadline: Span) -> 
 
 // If a timing starts at this position, returns it with the number of tokens that it takes.
 pub fn timing_at(tokens: [Token], at: Size, is_window: Bool) -> (Timing, Size)? {
-  (timing, size) = try own_timing_at(tokens, at, is_window)
-
-  // The date that an uncounted period runs from is a part of it, and no deadline of its own.
-  if timing is :unclear(_)
-      and not phrases.is_date(tokens[at])
-      and tokens[at + size..].find_where(token => phrases.is_timing(token)) is some(ahead)
-      and phrases.is_date(tokens[at + size + ahead]) {
-    return (timing, size + ahead + 1)
-  }
-
-  (timing, size)
-}
-
-fn own_timing_at(tokens: [Token], at: Size, is_window: Bool) -> (Timing, Size)? {
   match tokens[at].kind {
     :word | :mark => none
-    :unclear_length(flaw) | :unclear_date(flaw) => (:unclear(flaw), 1)
-    _ if is_rough(tokens[..at]) => (:unclear(:open_ended), 1)
-    :date(_) if text_at(tokens, at - 1) is "before" | "after" => (:unclear(:open_ended), 1)
-    :date(day) => (:on(day), 1)
+    :unclear_date(flaw) => (:unclear(flaw), 1)
+    :date(day) => {
+      is_open = is_rough(tokens[..at]) or text_at(tokens, at - 1) is "before" | "after"
+      (if is_open { :unclear(:open_ended) } else { :on(day) }, 1)
+    }
+    :unclear_length(flaw) => uncounted(flaw, tokens[at..], 1)
+    :length(..) | :window(..) if is_rough(tokens[..at]) => uncounted(:open_ended, tokens[at..], 1)
     :length(count, unit) | :window(count, unit) => counted_at(tokens, at, count, unit, is_window)
   }
+}
+
+// A period that can't be counted, of which the first `size` tokens have been read.
+fn uncounted(flaw: Flaw, tokens: [Token], size: Size) -> (Timing, Size) {
+  (:unclear(flaw), size + period_starts.size_after_uncounted(tokens[size..]))
 }
 
 // Whether the words before a timing make it a rough one, as in "about the fifth day".
@@ -250,13 +242,13 @@ fn counted_at(
   unit: Unit,
   is_window: Bool,
 ) -> (Timing, Size) {
-  side_at = phrases.side_position(tokens, at)
+  side_at = lengths.side_position(tokens, at)
   side = text_at(tokens, side_at)
   direction: Direction = match side {
     "after" | "from" => :after
     "of" if text_at(tokens, at - 1) == "within" => :after
     "before" => :before
-    else => return (:unclear(:no_event), 1)
+    else => return uncounted(:no_event, tokens[at..], 1)
   }
 
   period = Period { count, unit, direction }
@@ -264,14 +256,20 @@ fn counted_at(
   rest = tokens[side_at + 1..]
   taken = side_at + 1 - at
   if rest.first()?.kind is some(:date(day)) { return (:from_date(offset, day), taken + 1) }
-  if rest.first()?.kind is some(:unclear_date(flaw)) { return (:unclear(flaw), taken + 1) }
+  if rest.first()?.kind is some(:unclear_date(flaw)) {
+    return uncounted(flaw, tokens[at..], taken + 1)
+  }
 
   // In "Seller has five days after inspection to respond", the event ends before "to".
   is_allowance = text_at(tokens, at - 1) is "has" | "have"
-  (event, size) = event_at_start(rest, is_allowance) else return (:unclear(:no_event), taken)
+  (event, size) =
+    event_at_start(rest, is_allowance) else return uncounted(:no_event, tokens[at..], taken)
 
   // A walk-through "within two days of closing" comes before it, but a payment may come after.
-  if side == "of" and event.key == "closing" { return (:unclear(:unclear_side), taken + size) }
+  if side == "of" and event.key == "closing" {
+    return uncounted(:unclear_side, tokens[at..], taken + size)
+  }
+
   (:from_event(offset, event), taken + size)
 }
 

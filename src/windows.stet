@@ -1,6 +1,6 @@
 // Finds each period that's a span of days before an event, as in "within five days before closing".
 import ./leads { Lead }
-import ./phrases
+import ./lengths
 import ./words { Token, joined, literal_at, text_at }
 
 // Makes one token of each such length and its lead.
@@ -71,14 +71,14 @@ fn points_outside(lead: Lead) -> Bool { lead is :more_than | :earlier_than | :be
 fn follows_no(tokens: [Token], at: Size) -> Bool { literal_at(tokens, at - 1) is "no" | "not" }
 
 fn counts_back(tokens: [Token], at: Size) -> Bool {
-  tokens[at].kind is :length(..) and text_at(tokens, phrases.side_position(tokens, at)) == "before"
+  tokens[at].kind is :length(..) and text_at(tokens, lengths.side_position(tokens, at)) == "before"
 }
 
 // "At least two but no more than five days before closing" doesn't allow the day of closing.
 fn ends_with_near_limit(tokens: [Token]) -> Bool {
   last = tokens.find_last_where(token => token.text[..] is not "," | "and" | "but" | "or" | "nor")
     else return false
-  start = phrases.number_start(tokens[..last + 1])
+  start = lengths.number_start(tokens[..last + 1])
   start <= last
     and leads.at_end(tokens[..start])
       is some((:at_least | :less_than | :later_than | :no_later_than, _))

@@ -62,6 +62,10 @@ pub fn joined(tokens: [Token], kind: Kind, text: Str = "", sense: Sense = :liter
   Token { kind, text, sense, written: as_written(tokens), span }
 }
 
+// Whether it's a date or a length of time.
+pub fn Token.is_timing(self) -> Bool { @kind is not :word | :mark }
+
+pub fn Token.is_date(self) -> Bool { @kind is :date(_) | :unclear_date(_) }
 pub fn Token.is_capitalized(self) -> Bool { @written[0] is 'A'..='Z' }
 
 // The text of a token, or "" past either end.
