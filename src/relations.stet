@@ -2,13 +2,14 @@
 // final visit". They look just like "at the office", so they count only if the offer has that
 // event.
 import ./choices
-import ./clauses { Clause, subjects }
+import ./clauses { Clause }
 import ./counting { Offset, same_day }
 import ./excuses { Phrase }
 import ./lexicon { is_preposition }
 import ./names { Name }
 import ./stances { Stance, fronted_words, stance_of }
 import ./statements { Statement, Timing }
+import ./subjects { naming_clause, subjects_of }
 import ./times_of_day { is_time_of_day }
 import ./verbs { has_verb, is_verb, means_done, means_happen }
 import ./words { Span, Token, text_at }
@@ -73,7 +74,7 @@ pub fn relations_of(sentence: [Clause], tokens: [Token]) -> List<Relation> {
       has_rival = at == 0 and clause.joint is :or_else
         or choices.more_events(tokens, span) is some(:or_else)
         or choices.has_second_acceptance(tokens, other)
-      named = subjects(sentence, position)
+      named = subjects_of(sentence, position)
       for subject in named {
         if subject.is_document() or subject.key == other.key { continue }
         stance = stance_of(sentence, position, at, subject)
@@ -125,7 +126,7 @@ fn leads_elsewhere(sentence: [Clause], position: Size, rest: [Token]) -> Bool {
     else => rest
   }
 
-  clauses.naming_clause(sentence, position) is some(source)
+  naming_clause(sentence, position) is some(source)
     and source < position
     and has_verb(next)
     and not (is_verb(next[0]) or is_preposition(next[0].text))
@@ -139,7 +140,7 @@ pub fn vague_deadlines(sentence: [Clause]) -> List<(Name, Span)> {
     if clause.has_timing() { continue }
     for at, token in clause.tokens {
       if token.text == "due" and text_at(clause.tokens, at - 1) is "is" | "are" | "be" {
-        found += subjects(sentence, position).map(subject => (subject, token.span))
+        found += subjects_of(sentence, position).map(subject => (subject, token.span))
       }
     }
   }

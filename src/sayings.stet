@@ -1,7 +1,7 @@
 // Reads all that a sentence says of its tasks. A deadline with several limits is read as if it had
 // only the first, and the others are then added to it.
 import ./bounds { Bounds }
-import ./clauses { Clause, clauses_of, subjects }
+import ./clauses { Clause, clauses_of }
 import ./items
 import ./labels
 import ./names { Name }
@@ -10,6 +10,7 @@ import ./picks { Choice }
 import ./relations { Relation, relations_of, vague_deadlines }
 import ./several { Part, Several }
 import ./statements { Statement, bearing_of, says_how_to_count, statements_of }
+import ./subjects { subjects_of }
 import ./verbs { has_verb }
 import ./words { Span, Token, text_at }
 
@@ -189,7 +190,7 @@ fn Draft.ends_with_another_task(self, deadline: Statement, phrase: Span) -> Bool
   clause = @clauses[position]
   clause.tokens[0].span.start >= deadline.span.end
     and (clause.is_condition or has_verb(clause.tokens))
-    and subjects(@clauses, position) != deadline.subjects
+    and subjects_of(@clauses, position) != deadline.subjects
 }
 
 // Whether a phrase says when, as in "is due at funding", even if the offer never dates its event.
@@ -238,7 +239,7 @@ fn Draft.is_one_task(self, deadline: Statement, phrase: Span) -> Bool {
     joint = @tokens[@tokens.partition_point(token => token.span.start < start) - 1].text
     is_main =
       not clause.is_condition and joint != "that" and (has_verb(clause.tokens) or joint == "and")
-    if is_main and subjects(@clauses, position) != deadline.subjects { return false }
+    if is_main and subjects_of(@clauses, position) != deadline.subjects { return false }
   }
 
   true

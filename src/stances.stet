@@ -1,6 +1,7 @@
 // Whether a sentence demands a timing such as "before closing", forbids it, or only mentions it.
-import ./clauses { Clause, naming_clause }
+import ./clauses { Clause }
 import ./names { Name }
+import ./subjects { naming_clause }
 import ./verbs { has_verb, is_modal, means_done }
 import ./words { Token, text_at }
 

@@ -1,7 +1,7 @@
 // Reads what a sentence says about when things happen.
 import ./acceptors
 import ./choices
-import ./clauses { Clause, forbids, subjects }
+import ./clauses { Clause, forbids }
 import ./counting { Direction, Offset, Period, Unit }
 import ./days { Day, Weekday }
 import ./last_days
@@ -11,6 +11,7 @@ import ./names { Name }
 import ./offer { Flaw }
 import ./period_starts
 import ./several { Several }
+import ./subjects { subjects_of }
 import ./verbs { means_done }
 import ./windows
 import ./words { Span, Token, text_at }
@@ -133,7 +134,7 @@ fn deadlines_in(sentence: [Clause], position: Size) -> List<Statement> {
     (timing, size) = timing_at(clause.tokens, at, is_window) else continue
     end = at + size
     span = clause.tokens[at].span.through(clause.tokens[end - 1].span)
-    named = with_terms(subjects(sentence, position), clause, timing, span)
+    named = with_terms(subjects_of(sentence, position), clause, timing, span)
     found.push(Statement {
       subjects: named,
       timing: if objection(sentence, position, at, timing, is_banned) is some(flaw) {

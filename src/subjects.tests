@@ -2,12 +2,12 @@ import ./helpers { margin_for, month_of }
 import ./phrases
 
 // The keys of the subjects of each clause that has a date or a length of time.
-fn about(sentence: Str) -> Text {
-  clauses = clauses_of(phrases.join(words.tokens_of(sentence)))
+fn about(wording: Str) -> Text {
+  sentence = clauses.clauses_of(phrases.join(words.tokens_of(wording)))
   var found = List<Text>()
-  for at, clause in clauses {
+  for at, clause in sentence {
     if clause.has_timing() {
-      found.push(subjects(clauses, at).map(name => name.key).join("+"))
+      found.push(subjects_of(sentence, at).map(name => name.key).join("+"))
     }
   }
 
