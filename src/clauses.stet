@@ -1,9 +1,8 @@
 // Splits a sentence into clauses.
 import ./acceptors
-import ./lexicon { pads_date }
 import ./names { Name }
 import ./times_of_day { is_time_of_day }
-import ./verbs { has_verb, is_light_verb, is_modal, is_verb, precedes_action }
+import ./verbs { precedes_action }
 import ./words { Token, text_at }
 
 // What comes between a clause and the one before it.
@@ -124,85 +123,6 @@ fn defined_term(aside: [Token]) -> Name? {
 }
 
 pub fn Clause.has_timing(self) -> Bool { @tokens.any(token => token.is_timing()) }
-
-// Whether the timing at position `at` of a clause says when something may not be done.
-pub fn forbids(clauses: [Clause], position: Size, at: Size) -> Bool {
-  lead = clauses[position].tokens[..at]
-  lead.last_where(token => token.text[..] is not "more" | "than" | "before")?.text == "not"
-    or has_ban(lead)
-    or has_ban(governing_words(clauses, position, at))
-}
-
-// Whether the date at position `at` of a clause is a day on which something may not be done. A ban
-// that comes later, as in "closing on May 3, 2027 shall not be delayed", isn't about the day.
-pub fn rules_out_day(clauses: [Clause], position: Size, at: Size) -> Bool {
-  clause = clauses[position]
-  if clause.is_condition { return false }
-  lead = clause.tokens[..at]
-  last = lead.last_where(token => not pads_date(token.text))
-    else return at > 0 and forbids(clauses, position, at)
-  if last.text[..] is "until" | "through" | "past" | "beyond" | "exceed" | "dated" { return false }
-
-  // As in "shall not be ordered or done on" and "shall not, in any case, be on".
-  shares_verb = not has_verb(lead) and (clause.joint is :or_else or lead[0].text == "be")
-  last.text == "not"
-    or is_denied(if shares_verb { governing_words(clauses, position, at) } else { lead })
-}
-
-// Whether the last verb is denied. It isn't in "the fee which shall not exceed $500 is due".
-pub fn is_denied(tokens: [Token]) -> Bool {
-  words = tokens[(tokens.find_last_where(token => token.text == ":") else -1) + 1..]
-  verb_at = words.find_last_where(token => is_verb(token) or verbs.is_past(token.text))
-    else return has_ban(words)
-  any at, token in words {
-    is_ban(words, at) and (at >= verb_at - 1 or token.text[..] is "no" | "neither" | "nobody")
-      or token.text == "not"
-        and (at == verb_at or at == verb_at + 1 and words[verb_at].text[..] is "is" | "are")
-  }
-}
-
-fn has_ban(tokens: [Token]) -> Bool {
-  any at in 0..tokens.size { is_ban(tokens, at) }
-}
-
-fn is_ban(tokens: [Token], at: Size) -> Bool {
-  (previous, next) = (text_at(tokens, at - 1), text_at(tokens, at + 1))
-  match tokens[at].text[..] {
-    "cannot" | "neither" | "nobody" => true
-    "not" => is_modal(previous)
-      or previous is "agrees" | "agree"
-      or at == 0 and is_modal(next)  // As in "in no event shall".
-      or next is "permitted" | "allowed"
-    "no" =>
-      (at == 0 or is_light_verb(previous)) and next != "more" and next.parse_digits(10) is none
-    "prohibited" | "forbidden" | "barred" => previous is "is" | "are" | "be"
-    else => false
-  }
-}
-
-// The words that hold a timing's verb. They may be in another clause, as in "Buyer may not cancel
-// or amend within five days before closing".
-fn governing_words(clauses: [Clause], position: Size, at: Size) -> [Token] {
-  clause = clauses[position]
-  if has_verb(clause.tokens[..at]) { return clause.tokens[..at] }
-
-  // Any other verb after the timing may be its event's, as in "before closing occurs".
-  if clause.tokens.any(token => is_modal(token.text)) { return clause.tokens }
-
-  earlier = clauses[..position].find_last_where(other => other.has_own_verb())
-  is_fronted = clauses.get(position + 1) is some(next)
-    and next.joint is :comma
-    and (earlier is none or at == 0 and (next.has_own_verb() or clause.joint is not :comma))
-  if is_fronted
-      and clauses[position + 1..].find_where(other => other.has_own_verb()) is some(ahead) {
-    return clauses[position + 1 + ahead].tokens
-  }
-
-  clauses[earlier else position].tokens
-}
-
-// A verb after "which" belongs to an aside.
-fn Clause.has_own_verb(self) -> Bool { @tokens[0].text != "which" and has_verb(@tokens) }
 
 // If the tokens start with a date and any time of day, returns the others.
 pub fn after_date(tokens: [Token]) -> [Token]? {

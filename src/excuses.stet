@@ -1,9 +1,10 @@
 // An order that puts a task after closing, or before acceptance, keeps it from being marked there.
 // Such an order is read only from wording that's known to demand it, so a doubt leaves the mark.
 import ./clauses { Clause }
+import ./denials { Stance }
 import ./lexicon { is_article, is_preposition }
 import ./names { Name }
-import ./stances { Stance, fronted_words }
+import ./stances { fronted_words }
 import ./verbs {
   has_verb, is_light_verb, is_modal, is_part_of_happen, is_verb, means_done, precedes_action,
 }
@@ -19,7 +20,12 @@ pub fn is_plain(sentence: [Clause], tokens: [Token], phrase: Phrase) -> Bool {
     return false
   }
 
-  if phrase.stance is :demands and follows_denial(sentence, tokens, phrase) { return false }
+  offset = sentence[phrase.position].tokens[phrase.start].span.start
+  if phrase.stance is :demands
+      and denials.has_any_before(sentence[..phrase.position + 1], tokens, offset) {
+    return false
+  }
+
   if fronted_words(sentence, phrase.position, phrase.start, phrase.subject) is some(words) {
     return has_verb(words) and is_demand(words, phrase)
   }
@@ -74,23 +80,6 @@ fn ends_plainly(sentence: [Clause], phrase: Phrase) -> Bool {
     and not sentence[phrase.position + 1..].any(later => {
       later.joint is :comma and is_verb(later.tokens[0])
     })
-}
-
-// As in "nothing here says that repairs shall be done after closing".
-fn follows_denial(sentence: [Clause], tokens: [Token], phrase: Phrase) -> Bool {
-  phrase_start = sentence[phrase.position].tokens[phrase.start].span.start
-  var start = 0
-  for at, token in tokens[..tokens.partition_point(token => token.span.start < phrase_start)] {
-    if token.text[..] is ";" | "but" or token.text == "and" and text_at(tokens, at - 1) == "," {
-      start = token.span.start
-    }
-  }
-
-  sentence[..phrase.position + 1].any(clause => any at, token in clause.tokens {
-    start <= token.span.start < phrase_start
-      and token.text[..] is "not" | "cannot" | "no" | "neither" | "nor" | "nothing"
-      and text_at(clause.tokens, at - 1) != "at"
-  })
 }
 
 // Whether the words say no more than that the subject is to be done, as in "repairs shall be made"

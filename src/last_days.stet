@@ -1,4 +1,5 @@
 // Tells a last day, as in "must be accepted by", from the day on which something is said to happen.
+import ./denials { is_not }
 import ./lexicon { pads_last_day }
 import ./names
 import ./verbs { is_modal }
@@ -7,7 +8,7 @@ import ./words { Span, Token, text_at }
 // Whether the sentence allows no later day than the date or period at `timing`.
 pub fn is_last_day(sentence: [Token], timing: Span, counts_back: Bool) -> Bool {
   from_verb = lead_from_verb(sentence, timing)
-  is_denied = from_verb.any(token => token.text[..] is "not" | "cannot")
+  is_denied = from_verb.any(token => is_not(token.text))
   match from_verb.last_where(token => not pads_last_day(token.text))?.text[..] else "" {
     "by" | "within" | "most" | "more" => true
     "until" | "through" | "before" => not is_denied

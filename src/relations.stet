@@ -4,10 +4,11 @@
 import ./choices
 import ./clauses { Clause }
 import ./counting { Offset, same_day }
+import ./denials { Stance }
 import ./excuses { Phrase }
 import ./lexicon { is_preposition }
 import ./names { Name }
-import ./stances { Stance, fronted_words, stance_of }
+import ./stances { fronted_words, stance_of }
 import ./statements { Statement, Timing }
 import ./subjects { naming_clause, subjects_of }
 import ./times_of_day { is_time_of_day }

@@ -1,12 +1,10 @@
 // Whether a sentence demands a timing such as "before closing", forbids it, or only mentions it.
 import ./clauses { Clause }
+import ./denials { Stance, interrupted_ban, stance_in }
 import ./names { Name }
 import ./subjects { naming_clause }
-import ./verbs { has_verb, is_modal, means_done }
-import ./words { Token, text_at }
-
-// "Need not be done before closing" and "if it's done before closing" only mention the timing.
-pub type Stance = demands | forbids | mentions
+import ./verbs { has_verb, is_modal }
+import ./words { Token }
 
 // The timing starts at `at`, in the clause at `position`.
 pub fn stance_of(sentence: [Clause], position: Size, at: Size, subject: Name) -> Stance {
@@ -36,20 +34,6 @@ pub fn stance_of(sentence: [Clause], position: Size, at: Size, subject: Name) ->
   stance_in(lead, subject)
 }
 
-// The words before the commas in "repairs shall not, for any reason, be after closing".
-fn interrupted_ban(sentence: [Clause], position: Size) -> [Token]? {
-  for at in reverse 0..position {
-    if sentence[at + 1].joint is not :comma or sentence[at].is_condition { return none }
-    words = sentence[at].tokens[..]
-    last = words[words.size - 1].text[..]
-    is_denied = words.any(token => token.text[..] is "not" | "cannot")
-    if is_denied and (last is "not" | "cannot" | "be" or means_done(last)) { return words }
-    if has_verb(words) { return none }
-  }
-
-  none
-}
-
 // The words that a timing goes with if it comes first, as in "After closing, Seller shall not make
 // repairs". Any that follow both the verb and the subject are left out.
 pub fn fronted_words(sentence: [Clause], position: Size, at: Size, subject: Name) -> [Token]? {
@@ -57,32 +41,4 @@ pub fn fronted_words(sentence: [Clause], position: Size, at: Size, subject: Name
   words = sentence[position + 1].tokens[..]
   through_subject = words.first_items(words.count(token => token.span.end <= subject.span.end))
   if has_verb(through_subject) { through_subject } else { words }
-}
-
-// After "no" or "neither", as in "and no work is done after closing", it isn't about the subject.
-fn stance_in(words: [Token], subject: Name) -> Stance {
-  if text_at(words, 0) is "no" | "neither" or has_no_duty(words) { return :mentions }
-  at = words.find_last_where(token => token.text[..] is "not" | "cannot") else return :demands
-  rest = words[at + 1..]
-  if rest.is_empty() { return :forbids }
-
-  // As in "repairs not covered by insurance must be done".
-  if at > 0 and not has_verb(words[..at + 1]) and has_verb(rest) { return :demands }
-
-  is_ban = words[at].text == "cannot"
-    or is_modal(text_at(words, at - 1))
-    or rest[0].text[..] is "to" | "due"
-
-  // As in "shall not be required to be done".
-  is_waiver = rest[1..].any(token => {
-    token.text == "to" and not (subject.span.start <= token.span.start < subject.span.end)
-  })
-
-  if is_ban and not is_waiver { :forbids } else { :mentions }
-}
-
-fn has_no_duty(words: [Token]) -> Bool {
-  any at, token in words {
-    token.text == "no" and text_at(words, at + 1) is "duty" | "obligation" | "need" | "right"
-  }
 }

@@ -1,9 +1,10 @@
 // Reads what a sentence says about when things happen.
 import ./acceptors
 import ./choices
-import ./clauses { Clause, forbids }
+import ./clauses { Clause }
 import ./counting { Direction, Offset, Period, Unit }
 import ./days { Day, Weekday }
+import ./denials
 import ./last_days
 import ./leads
 import ./lengths
@@ -128,7 +129,7 @@ fn deadlines_in(sentence: [Clause], position: Size) -> List<Statement> {
     if at < end or not clause.tokens[at].is_timing() or is_date_of_a_paper(clause, at) { continue }
 
     // What may not be done more than five days before closing has to be done within them.
-    is_banned = forbids(sentence, position, at)
+    is_banned = denials.forbids(sentence, position, at)
     is_window =
       windows.is_window(clause.tokens[at]) or is_banned and windows.is_outside(clause.tokens, at)
     (timing, size) = timing_at(clause.tokens, at, is_window) else continue
@@ -162,10 +163,10 @@ fn objection(
   if is_banned and tokens[at].kind is :window(..) { return :forbidden }
   if windows.is_doubtful(tokens, at, is_banned) { return :unclear_span }
   match timing {
-    :on(_) if clauses.rules_out_day(sentence, position, at) => :ruled_out
+    :on(_) if denials.rules_out_day(sentence, position, at) => :ruled_out
     :from_event(..) | :from_date(..) if not is_banned => {
       flaw = try leads.exclusion(tokens[..at])
-      if clauses.is_denied(tokens[..at]) { none } else { flaw }
+      if denials.denies_last_verb(tokens[..at]) { none } else { flaw }
     }
     else => none
   }

@@ -299,7 +299,7 @@ test "a written date is given exactly when its clause doesn't forbid something o
 }
 
 // A "not" that's about the date, which * stands for, and one that's about something else.
-const denials: [(Str, Str); 23] = [
+const denied_dates: [(Str, Str); 23] = [
   ("The survey is not on *", "no date"),
   ("The survey isn't due on *", "no date"),
   ("The survey is not to be done on *", "no date"),
@@ -326,7 +326,7 @@ const denials: [(Str, Str); 23] = [
 ]
 
 test "a denial takes a written date away only if it's about that day" {
-  for (words, expected) in denials {
+  for (words, expected) in denied_dates {
     sentence = "{words.replace("*", "February 5, 2027")}."
     expect "{sentence} {shown_for(sentence)}" == "{sentence} {expected}"
   }
