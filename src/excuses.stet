@@ -4,48 +4,46 @@ import ./clauses { Clause }
 import ./denials { Stance }
 import ./lexicon { is_article, is_preposition }
 import ./names { Name }
-import ./stances { fronted_words }
+import ./stances { Phrase }
 import ./verbs {
   has_verb, is_light_verb, is_modal, is_part_of_happen, is_verb, means_done, precedes_action,
 }
 import ./words { Token, text_at }
 
-// A phrase such as "after closing", which runs from `start` to `end` in the clause at `position`.
-// Of several subjects, it has the last.
-pub data Phrase { position: Size, start: Size, end: Size, subject: Name, stance: Stance }
+// Of several subjects, the phrase has the last. `tokens` is its whole sentence, with the words that
+// join its clauses.
+pub fn is_plain(phrase: Phrase, stance: Stance, tokens: [Token]) -> Bool {
+  clauses_so_far = phrase.sentence[..phrase.position + 1]
+  offset = clauses_so_far[phrase.position].tokens[phrase.start].span.start
+  not is_supposed(phrase.sentence, tokens, phrase.position)
+    and ends_plainly(phrase)
+    and not (stance is :demands and denials.has_any_before(clauses_so_far, tokens, offset))
+    and goes_with_demand(phrase, stance)
+}
 
-// `tokens` is the whole sentence, with the words that join its clauses.
-pub fn is_plain(sentence: [Clause], tokens: [Token], phrase: Phrase) -> Bool {
-  if is_supposed(sentence, tokens, phrase.position) or not ends_plainly(sentence, phrase) {
-    return false
+// Whether the words that the phrase goes with demand its subject.
+fn goes_with_demand(phrase: Phrase, stance: Stance) -> Bool {
+  if phrase.fronted_words is some(words) {
+    return has_verb(words) and is_demand(words, phrase.subject, stance)
   }
 
-  offset = sentence[phrase.position].tokens[phrase.start].span.start
-  if phrase.stance is :demands
-      and denials.has_any_before(sentence[..phrase.position + 1], tokens, offset) {
-    return false
-  }
-
-  if fronted_words(sentence, phrase.position, phrase.start, phrase.subject) is some(words) {
-    return has_verb(words) and is_demand(words, phrase)
-  }
-
-  (earlier, clause) = (sentence[..phrase.position], sentence[phrase.position])
-  lead = clause.tokens[..phrase.start]
-  main = earlier.last_where(other => has_verb(other.tokens) or other.has_timing())
+  lead = phrase.before()
+  main = phrase.sentence[..phrase.position].last_where(
+    other => has_verb(other.tokens) or other.has_timing()
+  )
   if lead.all(token => token.text == "not") {
     // As in "repairs are due in ten days, and after closing", with no more to come.
-    return phrase.end == clause.tokens.size
-      and sentence.get(phrase.position + 1)?.joint is not some(:comma)
+    return phrase.after().is_empty()
+      and phrase.sentence.get(phrase.position + 1)?.joint is not some(:comma)
       and main is some(stated)
-      and (stated.has_timing() or is_demand(stated.tokens, phrase))
+      and (stated.has_timing() or is_demand(stated.tokens, phrase.subject, stance))
   }
 
   // "Repairs Made After Closing" may be only a heading.
   is_stated = has_verb(lead)
     or main is not none
     or lead.any(token => token.text[..] is ":" | "due" | "be" or is_part_of_happen(token.text))
-  is_stated and is_demand(lead, phrase)
+  is_stated and is_demand(lead, phrase.subject, stance)
 }
 
 // Whether the clause may only be supposed, as in "to the extent that repairs are made after
@@ -72,20 +70,20 @@ fn supposes(clause: Clause) -> Bool {
 
 // Whether the words after the phrase leave it a demand. They don't in "repairs that are made after
 // closing are a breach" or "after closing only if Buyer agrees".
-fn ends_plainly(sentence: [Clause], phrase: Phrase) -> Bool {
-  rest = sentence[phrase.position].tokens[phrase.end..]
+fn ends_plainly(phrase: Phrase) -> Bool {
+  rest = phrase.after()
   is_about_event = rest.size <= 3 and rest.last() is some(last) and is_doing(last.text)
   (is_about_event or not has_verb(rest))
     and text_at(rest, 0) is not "only" | ":"
-    and not sentence[phrase.position + 1..].any(later => {
+    and not phrase.sentence[phrase.position + 1..].any(later => {
       later.joint is :comma and is_verb(later.tokens[0])
     })
 }
 
 // Whether the words say no more than that the subject is to be done, as in "repairs shall be made"
 // and "Seller must complete the repairs". "May" only allows it.
-fn is_demand(words: [Token], phrase: Phrase) -> Bool {
-  name = phrase.subject.span
+fn is_demand(words: [Token], subject: Name, stance: Stance) -> Bool {
+  name = subject.span
   verb_at = words.find_where(token => is_verb(token)) else words.size
   has_subject = words.any(token => name.holds(token.span.start))
   every at, token in words {
@@ -96,7 +94,7 @@ fn is_demand(words: [Token], phrase: Phrase) -> Bool {
       // As in "repairs at Seller's cost shall", but not "repairs not made by then shall".
       word is not "not" | "which" and not means_done(word)
     } else if word is "may" | "can" {
-      phrase.stance is :forbids
+      stance is :forbids
     } else {
       precedes_action(word)
         or is_modal(word)

@@ -5,10 +5,10 @@ import ./choices
 import ./clauses { Clause }
 import ./counting { Offset, same_day }
 import ./denials { Stance }
-import ./excuses { Phrase }
+import ./excuses
 import ./lexicon { is_preposition }
 import ./names { Name }
-import ./stances { fronted_words, stance_of }
+import ./stances { Phrase }
 import ./statements { Statement, Timing }
 import ./subjects { naming_clause, subjects_of }
 import ./times_of_day { is_time_of_day }
@@ -56,61 +56,68 @@ pub fn relations_of(sentence: [Clause], tokens: [Token]) -> List<Relation> {
   var found = List<Relation>()
   for position, clause in sentence {
     if clause.has_timing() { continue }
-    for at, token in clause.tokens {
-      lead = clause.tokens[..at]
-      written_side = side_of(token.text, lead) else continue
-      is_until = token.text == "until"
-      start = if is_until and text_at(clause.tokens, at + 1) == "after" { at + 2 } else { at + 1 }
-      (other, size) = names.read(clause.tokens[start..]) else continue
-      if other.is_party() or at == 0 and follows_lone_side(sentence, position) { continue }
-      rest = clause.tokens[start + size..]
-      if at == 0
-          and clause.joint is not :or_else
-          and written_side is not :by
-          and leads_elsewhere(sentence, position, rest) {
-        continue
-      }
-
-      span = token.span.through(other.span)
-      has_rival = at == 0 and clause.joint is :or_else
-        or choices.more_events(tokens, span) is some(:or_else)
-        or choices.has_second_acceptance(tokens, other)
-      named = subjects_of(sentence, position)
-      for subject in named {
-        if subject.is_document() or subject.key == other.key { continue }
-        stance = stance_of(sentence, position, at, subject)
-
-        // "Not until closing" is "not before closing", but "may stay until closing" sets no order.
-        if is_until and stance is not :forbids { continue }
-        side = meant_side(written_side, stance) else continue
-        fronted = fronted_words(sentence, position, at, subject)
-        is_direct = if fronted is some(words) {
-          not only_describes(words)
-        } else {
-          times_subject(lead, subject, rest)
-        }
-
-        if not is_direct and not verbs.has_binding_verb(fronted else lead) { continue }
-        phrase = Phrase {
-          position,
-          start: at,
-          end: start + size,
-          subject: named[named.size - 1],
-          stance,
-        }
-
-        if is_excuse(subject, side, other) and not excuses.is_plain(sentence, tokens, phrase) {
-          continue
-        }
-
-        // What may not be before one event or another may be before neither.
-        is_choice = has_rival and stance is :demands or choices.says_whichever(tokens)
-        found.push(Relation { subject, side, other, span, is_direct, is_choice })
+    for at in 0..clause.tokens.size {
+      if link_at(clause.tokens, at) is some(link) and has_own_task(sentence, position, link) {
+        found += relations_by(link, sentence, position, tokens)
       }
     }
   }
 
   found
+}
+
+// Words such as "before closing", as they're written. They run from `start` to `end` in their
+// clause.
+data Link { side: Side, other: Name, span: Span, start: Size, end: Size, is_until: Bool }
+
+fn link_at(clause: [Token], start: Size) -> Link? {
+  side = try side_of(clause[start].text, clause[..start])
+  is_until = clause[start].text == "until"
+  name_at = if is_until and text_at(clause, start + 1) == "after" { start + 2 } else { start + 1 }
+  (other, size) = try names.read(clause[name_at..])
+  if other.is_party() { return none }
+  span = clause[start].span.through(other.span)
+  Link { side, other, span, start, end: name_at + size, is_until }
+}
+
+// A link that starts its clause may belong to other words, and not to the clause's subjects.
+fn has_own_task(sentence: [Clause], position: Size, link: Link) -> Bool {
+  if link.start > 0 { return true }
+  clause = sentence[position]
+  could_lead = clause.joint is not :or_else and link.side is not :by
+  not follows_lone_side(sentence, position)
+    and not (could_lead and leads_elsewhere(sentence, position, clause.tokens[link.end..]))
+}
+
+// What a link in the clause at `position` says of each of that clause's subjects.
+fn relations_by(link: Link, sentence: [Clause], position: Size, tokens: [Token]) -> List<Relation> {
+  has_rival = link.start == 0 and sentence[position].joint is :or_else
+    or choices.more_events(tokens, link.span) is some(:or_else)
+    or choices.has_second_acceptance(tokens, link.other)
+  phrases = stances.for_each_subject(sentence, position, link.start, link.end)
+  phrases.filter_map(phrase => {
+    if phrase.subject.is_document() or phrase.subject.key == link.other.key { return none }
+    stance = phrase.stance()
+    side = try link.meant_side(stance)
+    is_direct = times_subject(phrase)
+    is_stated = is_direct or verbs.has_binding_verb(phrase.fronted_words else phrase.before())
+    if not is_stated
+        or is_excuse(phrase.subject, side, link.other)
+          and not excuses.is_plain(phrases[phrases.size - 1], stance, tokens) {
+      return none
+    }
+
+    // What may not be before one event or another may be before neither.
+    is_choice = has_rival and stance is :demands or choices.says_whichever(tokens)
+    Relation {
+      subject: phrase.subject,
+      side,
+      other: link.other,
+      span: link.span,
+      is_direct,
+      is_choice,
+    }
+  })
 }
 
 // Whether the order would put something after closing, or before acceptance.
@@ -161,9 +168,10 @@ fn side_of(word: Str, lead: [Token]) -> Side? {
 }
 
 // The side on which a sentence puts its subject, if any.
-fn meant_side(written: Side, stance: Stance) -> Side? {
-  match (stance, written) {
-    (:demands, _) => written
+fn Link.meant_side(self, stance: Stance) -> Side? {
+  match (stance, @side) {
+    // "Not until closing" is "not before closing", but "may stay until closing" sets no order.
+    (:demands, _) => if @is_until { none } else { @side }
     (:forbids, :before) => :after
     (:forbids, :after) => :before
     (:forbids, :same_day | :by) | (:mentions, _) => none
@@ -180,14 +188,16 @@ fn ends_with_by_a_time(lead: [Token]) -> Bool {
   lead.last_where(token => not is_time_of_day(token.text))?.text == "by"
 }
 
-// Whether a phrase says when the subject happens, given the words on either side of it.
-fn times_subject(lead: [Token], subject: Name, rest: [Token]) -> Bool {
+// Whether a phrase says when the subject happens.
+fn times_subject(phrase: Phrase) -> Bool {
+  if phrase.fronted_words is some(words) { return not only_describes(words) }
+  (lead, subject_end) = (phrase.before(), phrase.subject.span.end)
   last = lead.last_where(token => token.text != "not") else return true
 
   // In "repairs made after closing are at Buyer's cost", it only says which repairs are meant.
-  has_subject = lead.any(token => token.span.end == subject.span.end)
-  if has_subject and not has_verb(lead) and only_describes(rest) { return false }
-  last.span.end == subject.span.end
+  has_subject = lead.any(token => token.span.end == subject_end)
+  if has_subject and not has_verb(lead) and only_describes(phrase.after()) { return false }
+  last.span.end == subject_end
     or means_done(last.text)
     or last.text[..] is "is" | "are" | "be" | ":"
     or means_happen(last.text)

@@ -7,11 +7,15 @@ import ./words { Token, text_at }
 
 // The events that the clause at this position is about, which its neighbors may name.
 pub fn subjects_of(clauses: [Clause], at: Size) -> List<Name> {
-  source = naming_clause(clauses, at) else return []
+  named_by(clauses, naming_clause(clauses, at) else return [])
+}
+
+// The events that the clause at `source` names, with any that are listed before it.
+pub fn named_by(clauses: [Clause], source: Size) -> List<Name> {
   clauses[list_start(clauses, source)..source + 1].filter_map(clause => subject(clause.tokens))
 }
 
-// The position of the clause that names them.
+// The position of the clause that names this one's subjects.
 pub fn naming_clause(clauses: [Clause], at: Size) -> Size? {
   clause = clauses[at]
   if subject(clause.tokens) is not none and not leaves_out_subject(clause) { return at }
