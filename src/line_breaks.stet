@@ -93,27 +93,48 @@ fn starts_sentence(line_above: Line, lines: [Line], vocabulary: Vocabulary) -> B
   above = vocabulary.phrases_of(line_above.tokens.last_items(reach))
   below =
     vocabulary.phrases_of(lines.first_items(reach).flat_map(line => line.tokens).first_items(reach))
-  last = above[above.size - 1]
-  if last.text[..] is ";" | "provided" | "agrees" | "agree" | "not" { return false }
-  if is_modal(text_at(above, above.size - 2)) and is_light_verb(last.text) { return false }
-  stands_alone = below is [only] and only.kind is :date(_)
-  if not could_be_sentence(below) and not stands_alone { return false }
-  if has_opening_word(below) { return true }
-  if not has_sentence_verb(above) and not has_timing(above) {
-    if is_heading(above, line_above.is_at_margin, below) { return true }
-    if not could_be_sentence(above) or not mentions_time(above) { return false }
-  }
+  could_part = not awaits_more(above) and (could_be_sentence(below) or is_lone_date(below))
+  could_part
+    and (has_opening_word(below)
+      or is_heading(above, line_above.is_at_margin, below)
+      or are_two_statements(above, below))
+}
 
-  if stands_alone or not is_complete(above, below[0]) { return false }
-  ends_with_day = last.kind is :date(_) or ends_with_landmark(above) and not last.is_capitalized()
-  if ends_with_day and below[0].is_capitalized() { return true }
+// As "Seller agrees" and "Buyer shall deliver" do.
+fn awaits_more(words: [Token]) -> Bool {
+  last = words[words.size - 1].text[..]
+  last is ";" | "provided" | "agrees" | "agree" | "not"
+    or is_modal(text_at(words, words.size - 2)) and is_light_verb(last)
+}
 
-  // A timing with no verb or label before it may be the one that the line above is waiting for.
-  lead = below[..below.find_where(token => token.is_timing()) else below.size]
-  is_its_own = has_sentence_verb(lead) or has_colon(lead) or text_at(below, 1) is ":" | "is"
-  is_waiting =
-    not mentions_time(if has_sentence_verb(last_part(above)) { last_part(above) } else { above })
-  starts_statement(below, is_lower_case(below[0])) and (is_its_own or not is_waiting)
+fn is_lone_date(words: [Token]) -> Bool { words is [only] and only.kind is :date(_) }
+
+// As "Deed at closing" and "Keys are due May 3, 2027" are, though no full stop is between them.
+fn are_two_statements(above: [Token], below: [Token]) -> Bool {
+  is_statement = has_verb_or_timing(above) or could_be_sentence(above) and mentions_time(above)
+  if not is_statement or is_lone_date(below) or not is_complete(above, below[0]) { return false }
+  ends_with_day(above) and below[0].is_capitalized()
+    or starts_statement(below, is_lower_case(below[0]))
+      and (has_own_subject(below) or not lacks_timing(above))
+}
+
+// No name goes on from a date or from "closing", as it may from the "Closing" of "Closing
+// Statement".
+fn ends_with_day(words: [Token]) -> Bool {
+  last = words[words.size - 1]
+  last.kind is :date(_) or ends_with_landmark(words) and not last.is_capitalized()
+}
+
+// Whether a verb or a label goes with the first timing, so that it can't be the line above's.
+fn has_own_subject(words: [Token]) -> Bool {
+  lead = words[..words.find_where(token => token.is_timing()) else words.size]
+  has_sentence_verb(lead) or has_colon(lead) or text_at(words, 1) is ":" | "is"
+}
+
+// As "the fee is due at closing and Seller shall make repairs" does, for its last part.
+fn lacks_timing(words: [Token]) -> Bool {
+  ending = last_part(words)
+  not mentions_time(if has_sentence_verb(ending) { ending } else { words })
 }
 
 fn last_part(words: [Token]) -> [Token] {
@@ -133,28 +154,49 @@ fn leads_to_main_clause(word: Str) -> Bool {
     or word is "after" | "before" | "upon" | "on" | "at" | "by"
 }
 
-// Whether a line that has no verb and no timing is a heading or a form's field, and not the first
-// words of the sentence below it.
+// Whether a line is a heading or a form's field, and not the first words of the sentence below it.
+// After another sentence on its line, only capitals can make it one.
 fn is_heading(words: [Token], is_at_margin: Bool, below: [Token]) -> Bool {
-  (last, next) = (words[words.size - 1], below[0])
+  not has_verb_or_timing(words)
+    and (stands_out(words, below) or is_at_margin and (is_label(words) or is_title(words, below)))
+}
 
-  // It's longer than the "HOA" of "HOA Documents".
-  if is_in_capitals(words) and not is_in_capitals(below) and last.text.size > 3 { return true }
-  if not is_at_margin { return false }
-  first = words.first_where(token => token.kind is :word) else return true
-  if last.text == ":" { return true }
+// As "OFFER TO PURCHASE" does, above ordinary text. The "HOA" of "HOA Documents" is too short.
+fn stands_out(words: [Token], below: [Token]) -> Bool {
+  is_in_capitals(words) and not is_in_capitals(below) and words[words.size - 1].text.size > 3
+}
+
+// As in "Deadlines:", or a row of dashes.
+fn is_label(words: [Token]) -> Bool {
+  words[words.size - 1].text == ":" or words.all(token => token.kind is not :word)
+}
+
+// As in "Important dates" and "Buyer: Jane Doe".
+fn is_title(words: [Token], below: [Token]) -> Bool {
+  first = words.first_where(token => token.kind is :word) else return false
+  next = below[0]
+
+  // "Earnest" goes on into "money is due".
   if first.is_capitalized() and not next.is_capitalized() and not next.is_timing() { return false }
 
-  // As in "Buyer's Duties" and "After Closing".
+  // As in "Buyer's Duties".
   if words.size == 2 and first.text.ends_with("'s") { return true }
+
+  // As in "After Closing", unless "Seller shall" follows.
   if words.size == 2 and leads_to_main_clause(first.text) and ends_with_landmark(words) {
     return not is_party(next)
   }
 
-  is_title = (is_name_word(first) or is_article(first.text))
+  is_short_name = (is_name_word(first) or is_article(first.text))
     and words.split_where(token => token.text == "(")[0].count(token => is_lower_case(token)) <= 3
-  (is_title or has_colon(words))
-    and (not ends_inside_name(words, next) or starts_with_landmark(below) or next.text == last.text)
+  (is_short_name or has_colon(words)) and not wraps_name(words, below)
+}
+
+// As "The Title" and "Objection is due" do. No name goes on with "Closing", or says a word twice.
+fn wraps_name(above: [Token], below: [Token]) -> Bool {
+  ends_inside_name(above, below[0])
+    and not starts_with_landmark(below)
+    and below[0].text != above[above.size - 1].text
 }
 
 // Whether the words can end a sentence. "If the loan fails", "..., and at closing" and "..., and
@@ -279,5 +321,8 @@ fn is_in_capitals(tokens: [Token]) -> Bool {
 fn is_lower_case(token: Token) -> Bool { token.written[0] is 'a'..='z' }
 fn leads_name(word: Str) -> Bool { is_article(word) or word.ends_with("'s") }
 fn is_party(token: Token) -> Bool { names.of([token]).is_party() }
-fn has_timing(tokens: [Token]) -> Bool { tokens.any(token => token.is_timing()) }
 fn has_colon(tokens: [Token]) -> Bool { tokens.any(token => token.text == ":") }
+
+fn has_verb_or_timing(tokens: [Token]) -> Bool {
+  tokens.any(token => is_sentence_verb(token) or token.is_timing())
+}
