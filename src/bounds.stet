@@ -40,7 +40,7 @@ pub fn find(sentence: [Token]) -> List<Bounds> {
 
     if parts.is_empty() { continue }
     start = if at > end and text_at(sentence, at - 1) is "," | "(" | ";" { at - 1 } else { at }
-    end = next + closing_marks(sentence[start].text, sentence[next..])
+    end = next + marks_ending_aside(sentence[start].text, sentence[next..])
     span = sentence[start].span.through(sentence[end - 1].span)
     runs_on = sentence[start].text == "and"
     found.push(Bounds { parts, span, is_loose: loose is not none, runs_on })
@@ -60,7 +60,7 @@ pub fn starts_with_and_cap(tokens: [Token]) -> Bool {
 }
 
 // How many of the tokens only close off an aside, as in "has ten days, but ..., to make repairs".
-pub fn closing_marks(opener: Str, rest: [Token]) -> Size {
+pub fn marks_ending_aside(opener: Str, rest: [Token]) -> Size {
   is_closed = opener == "(" and text_at(rest, 0) == ")"
     or text_at(rest, 0) == "," and text_at(rest, 1) == "to"
   if is_closed { 1 } else { 0 }

@@ -26,21 +26,21 @@ pub fn conflicts_of(
   require dates.size == offer.events.size, event < dates.size
   claim result.has(:past_closing)
     == (lands_after(dates, event, closing)
-      and not offer.events[event].is_history
+      and offer.events[event].is_task
       and not is_written_to_be(offer, event, :after, closing))
   claim result.has(:before_acceptance)
     == (lands_after(dates, acceptance, event)
-      and not offer.events[event].is_history
+      and offer.events[event].is_task
       and (event == closing or not is_written_to_be(offer, event, :before, acceptance)))
 
   // Only wording that puts something at or after closing can excuse a task that lands past it.
-  claim if lands_after(dates, event, closing) and not offer.events[event].is_history {
+  claim if lands_after(dates, event, closing) and offer.events[event].is_task {
     result.has(:past_closing) or puts_something_at_or_after_closing(offer)
   }
 
   // Nor is it excused by being counted from a task that's due by closing, or in a window before it.
   claim if lands_after(dates, event, closing)
-      and not offer.events[event].is_history
+      and offer.events[event].is_task
       and offer.events[event].rule is :counted(_, task)
       and task != closing
       and offer.events[task].rule is :counted(:by | :window(_), end)
@@ -86,7 +86,7 @@ pub fn conflicts_of(
     found.push(:lapsed(limit))
   }
 
-  if not offer.events[event].is_history {
+  if offer.events[event].is_task {
     if is_later(dates[event], dates[closing])
         and not is_meant_to_be(offer, event, :after, closing) {
       found.push(:past_closing)

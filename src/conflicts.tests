@@ -55,7 +55,7 @@ test "a move off a closed day can put a deadline on the wrong side of its event"
 
 test "what's on record isn't a task" {
   var offer = offer_with([:today, :on(20), :on(1)])
-  offer.events[2].is_history = true
+  offer.events[2].is_task = false
   expect conflicts_of(offer, [10, 20, 1], 2) == []
 }
 

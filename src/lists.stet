@@ -24,7 +24,7 @@ pub data Entry {
 pub data Listing {
   entries: List<Entry> = [],
   // What a "whichever" after it picks.
-  closing: Pick? = none,
+  whichever: Pick? = none,
   is_nested: Bool = false,
   end: Size,
 }
@@ -56,14 +56,14 @@ pub fn read(tokens: [Token], start: Size, is_open: Bool) -> Listing {
       has_tail: not tail.is_empty() and not only_says_who(tail),
     })
 
-    list.is_nested = list.is_nested or inner > 0 or list.closing is not none
+    list.is_nested = list.is_nested or inner > 0 or list.whichever is not none
     list.end = end
     if is_last { return list }
 
     at = end + tail.size
-    if closing_at(tokens[at..]) is some((pick, size)) {
+    if whichever_at_start(tokens[at..]) is some((pick, size)) {
       at += size
-      (list.closing, list.end) = (pick, at)
+      (list.whichever, list.end) = (pick, at)
     }
 
     (joint, follows_comma, at) = joint_at(tokens, at) else return list
@@ -118,7 +118,7 @@ fn Listing.goes_on(self, joint: Joint, follows_comma: Bool, is_open: Bool) -> Bo
   last = @entries[@entries.size - 1].joint
   match joint {
     :or_else => true
-    _ if @closing is not none => false
+    _ if @whichever is not none => false
     :and_also => not follows_comma or last is :comma or last is :start and is_open
     else => last is :start | :comma
   }
@@ -157,7 +157,7 @@ fn only_says_who(tail: [Token]) -> Bool {
 }
 
 // If the tokens start as ", whichever comes first" does, returns what it picks and their number.
-fn closing_at(tokens: [Token]) -> (Pick, Size)? {
+fn whichever_at_start(tokens: [Token]) -> (Pick, Size)? {
   start = if text_at(tokens, 0) is "," | "(" { 1 } else { 0 }
   if literal_at(tokens, start) != "whichever" { return none }
   words = items.phrase_at_start(tokens[start + 1..])

@@ -97,7 +97,7 @@ fn deadline_note(
   problems = timeline.conflicts[event].map(conflict => describe(offer, timeline, event, conflict))
   status: Status = if problems.is_empty() { :fine } else { :impossible }
   var note = Note { at, status, title, value: days.full(day), problems }
-  if offer.events[event].is_history {
+  if not offer.events[event].is_task {
     note.caveat = if offer.last_day == event {
       "checked only against Acceptance"
     } else {
@@ -115,7 +115,7 @@ fn deadline_note(
     note.details.push(trail(timeline.chain(event)[1..], link => dated(offer, timeline, link)))
   }
 
-  if not office.is_business_day(day) and not offer.events[event].is_history {
+  if not office.is_business_day(day) and offer.events[event].is_task {
     note.details.push("falls on {closed_day(office, day)}")
   }
 
@@ -286,7 +286,7 @@ pub spec fn owns_up(note: Note, mention: Mention, offer: Offer, timeline: Timeli
   :deadline(event) = mention.topic else return true
   (some(some(_)), some(stated)) =
     (timeline.dates.get(event), offer.events.get(event)) else return true
-  if not stated.is_history { return note.caveat == "" }
+  if stated.is_task { return note.caveat == "" }
   note.caveat
     == if offer.last_day == event {
       "checked only against Acceptance"

@@ -120,9 +120,7 @@ fn event_list(offer: Offer, label: Str, events: [EventId]) {
 // The events in the order of their dates, and then those that have none.
 fn timeline_rows(offer: Offer, timeline: Timeline) {
   var events = List.filled_by(offer.events.size, event => event)
-  events.retain(
-    event => not offer.events[event].is_history or not timeline.conflicts[event].is_empty()
-  )
+  events.retain(event => offer.events[event].is_task or not timeline.conflicts[event].is_empty())
   events.sort_by(event => timeline.dates[event] else Int.max_value())
   for event in events {
     conflicts = timeline.conflicts[event]

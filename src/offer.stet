@@ -67,8 +67,11 @@ pub fn Rule.bases(self) -> List<Basis> {
 pub data Event {
   name: Text,
   rule: Rule,
-  // It's on record, as in "the roof was replaced on June 3, 2019", and isn't a task.
-  is_history: Bool = false,
+  // Only a task is checked against closing and acceptance, and those two count as tasks. These
+  // don't: a date of record, as in "the roof was replaced on June 3, 2019", a date that stands
+  // alone, the date that a period starts from, and a last day to accept that's apart from
+  // acceptance.
+  is_task: Bool = true,
 }
 
 // The offer says that one event can't come after another.

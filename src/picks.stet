@@ -100,7 +100,7 @@ fn choice_of(sentence: [Token], found: Found) -> Choice? {
 
   first = list.entries[0]
   rest = words.after(sentence, first.span)
-  end = list.end + bounds.closing_marks("", sentence[list.end..])
+  end = list.end + bounds.marks_ending_aside("", sentence[list.end..])
   cut = rest[items.phrase_at_start(rest).size].span.through(sentence[end - 1].span)
   var choice = Choice {
     first: first.span,
@@ -110,9 +110,9 @@ fn choice_of(sentence: [Token], found: Found) -> Choice? {
     } else {
       list.entries[1..].map(entry => Part { role: :option, timing: entry.timing, span: entry.span })
     },
-    pick: found.opening else list.closing else :later,
+    pick: found.opening else list.whichever else :later,
     picks_event: needs_all or found.period_at is not none,
-    doubts: if found.opening is none and list.closing is none {
+    doubts: if found.opening is none and list.whichever is none {
       doubts_in(sentence, list)
     } else {
       []
@@ -143,7 +143,7 @@ fn is_choice(found: Found) -> Bool {
 
   // "By check or on demand" needn't be about dates at all.
   list.entries.any(entry => entry.joint is :or_else)
-    and (list.closing is not none
+    and (list.whichever is not none
       or list.is_nested
       or list.entries.any(entry => entry.timing is not :from_event(:by, _)))
 }
@@ -155,7 +155,7 @@ fn needs_each_event(sentence: [Token], found: Found) -> Bool {
   joints = list.conjunctions()
   (first.timing is :from_event(:period(period), _) | :from_date(:period(period), _))
     and period.direction is :after
-    and (found.opening, list.closing, list.is_nested) is (none, none, false)
+    and (found.opening, list.whichever, list.is_nested) is (none, none, false)
     and not joints.is_empty()
     and joints.all(entry => entry.joint is :and_also)
     and list.entries[1..].all(entry => entry.is_bare and entry.timing is :from_event(:by, _))
@@ -206,7 +206,7 @@ fn is_only_the_end(sentence: [Token], found: Found) -> Bool {
 
 fn flaw_of(sentence: [Token], found: Found, needs_all: Bool) -> Flaw? {
   entries = found.list.entries
-  if found.opening is none and found.list.closing is none and not needs_all { return :choice }
+  if found.opening is none and found.list.whichever is none and not needs_all { return :choice }
   if is_nested(found) { return :nested_choice }
   if lists.goes_on_unread(sentence, found.list) { return :unread_limit }
   if not needs_all and any at in 0..entries.size { has_two_readings(entries, at, found.labeled) } {
@@ -232,8 +232,8 @@ fn is_nested(found: Found) -> Bool {
   found.list.is_nested
     or found.period_at is not none and found.list.entries.any(entry => is_period(entry.timing))
     or joints.any(entry => entry.joint != joints[0].joint)
-    or found.opening is some(pick) and match found.list.closing {
-      some(closing) => closing != pick or joints.size > 1
+    or found.opening is some(pick) and match found.list.whichever {
+      some(again) => again != pick or joints.size > 1
       none => joints.any(entry => entry.follows_comma != joints[0].follows_comma)
     }
 }

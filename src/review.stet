@@ -51,7 +51,7 @@ pub fn of_offer(text: Str, office_text: Str, trial: Trial) -> Review {
       == (timeline.dates[offer.closing] is none and any mention in reading.mentions {
         mention.topic is :deadline(event)
           and timeline.dates.get(event) is some(some(_))
-          and reading.offer.events.get(event)?.is_history == false
+          and reading.offer.events.get(event)?.is_task == true
       })
   }
 
@@ -67,7 +67,7 @@ pub fn of_offer(text: Str, office_text: Str, trial: Trial) -> Review {
     lacks_closing: timeline.dates[offer.closing] is none and reading.mentions.any(mention => {
       mention.topic is :deadline(event)
         and timeline.dates[event] is not none
-        and not reading.offer.events[event].is_history
+        and reading.offer.events[event].is_task
     }),
   }
 }

@@ -32,7 +32,8 @@ pub data Statement {
   subjects: List<Name>,
   timing: Timing,
   span: Span,
-  is_history: Bool = false,
+  // It isn't if its date is only on record, or stands alone.
+  is_task: Bool = true,
   bearing: Bearing = :plain,
 }
 
@@ -144,7 +145,7 @@ fn deadlines_in(sentence: [Clause], position: Size) -> List<Statement> {
         timing
       },
       span,
-      is_history: timing is :on(_) and is_history(clause.tokens[..at], named),
+      is_task: timing is not :on(_) or not is_on_record(clause.tokens[..at], named),
     })
   }
 
@@ -177,8 +178,9 @@ fn is_date_of_a_paper(clause: Clause, at: Size) -> Bool {
   text_at(clause.tokens, at - 1) == "dated" and clause.tokens.count(token => token.is_timing()) > 1
 }
 
-// Whether a date says when something happened, given the words that lead up to it.
-fn is_history(lead: [Token], named: [Name]) -> Bool {
+// Whether a date says when something happened, is the offer's own or stands alone, given the words
+// that lead up to it.
+fn is_on_record(lead: [Token], named: [Name]) -> Bool {
   if named.any(name => name.is_landmark()) { return false }
   for token in reverse lead {
     // "This offer is open until" gives the day on which it expires.

@@ -80,16 +80,16 @@ type Reader {
 fn Reader.add_deadline(edit self, statement: Statement) {
   rule = @rule_for(statement.timing)
   if statement.subjects.is_empty() {
-    name = if statement.is_history { "Date" } else { "Deadline" }
-    event = @add(Event { name, rule, is_history: statement.is_history })
+    name = if statement.is_task { "Deadline" } else { "Date" }
+    event = @add(Event { name, rule, is_task: statement.is_task })
     @mentions.push(Mention { span: statement.span, topic: :deadline(event) })
   }
 
   for subject in statement.subjects {
-    var event = @id_of(subject), is_history = statement.is_history
+    var event = @id_of(subject), is_task = statement.is_task
     if event == acceptance and statement.bearing is :last_day {
       if @is_accepted {
-        (event, is_history) = (@last_day else @add_last_day(:unnamed), true)
+        (event, is_task) = (@last_day else @add_last_day(:unnamed), false)
       }
 
       @last_day = event
@@ -98,9 +98,9 @@ fn Reader.add_deadline(edit self, statement: Statement) {
     @mentions.push(Mention { span: statement.span, topic: :deadline(event) })
     edit known = @events[event]
     if known.rule is :unnamed {
-      (known.rule, known.is_history) = (rule, is_history)
+      (known.rule, known.is_task) = (rule, is_task)
     } else if not subject.is_redefined {
-      known.is_history = known.is_history and is_history
+      known.is_task = known.is_task or is_task
       known.rule = if restates(rule, known.rule) { rule } else { :unclear(:two_deadlines) }
     }
   }
@@ -108,7 +108,7 @@ fn Reader.add_deadline(edit self, statement: Statement) {
 
 // It's only a limit on acceptance, and not a task.
 fn Reader.add_last_day(edit self, take rule: Rule) -> EventId {
-  @add(Event { name: "Last day to accept", rule, is_history: true })
+  @add(Event { name: "Last day to accept", rule, is_task: false })
 }
 
 // As in "acceptance is 45 days before closing, but no later than January 20, 2027".
@@ -182,7 +182,7 @@ fn Reader.rule_for(edit self, timing: Timing) -> Rule {
     :limited(worded) => :limited(@limits_for(worded))
     :from_event(offset, name) => :counted(offset, @id_of(name))
     :from_date(offset, day) => {
-      :counted(offset, @add(Event { name: days.full(day), rule: :on(day), is_history: true }))
+      :counted(offset, @add(Event { name: days.full(day), rule: :on(day), is_task: false }))
     }
   }
 }

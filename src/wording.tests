@@ -12,7 +12,7 @@ fn understood(wording: Str) -> Text {
 
 fn shown(events: [Event], event: EventId) -> Text {
   match events[event].rule {
-    :on(day) => days.brief(day) + if events[event].is_history { " (history)" } else { "" }
+    :on(day) => days.brief(day) + if not events[event].is_task { " (no task)" } else { "" }
     :counted(offset, from) => "{offset} {events[from].name}"
     :limited(limits) => "{limits.list.size} limits"
     :unclear(flaw) => flaw.name
@@ -101,9 +101,9 @@ test "a period that isn't a window keeps its date in a clause that forbids" {
 test "a date can be a deadline, the start of a period or a matter of record" {
   expect understood("Closing is on or before Feb. 26, 2027.") == "Closing: Feb 26"
   expect understood("Rent is due a week after May 3, 2027.") == "Rent: 1 week after Mon May 3, 2027"
-  expect understood("The roof was replaced on June 3, 2019.") == "Roof: Jun 3 (history)"
+  expect understood("The roof was replaced on June 3, 2019.") == "Roof: Jun 3 (no task)"
   expect understood("January 5, 2027\nOffer date: 2027-01-05")
-    == "Date: Jan 5 (history); Offer date: Jan 5 (history)"
+    == "Date: Jan 5 (no task); Offer date: Jan 5 (no task)"
   expect understood("This agreement must be signed by May 3, 2027.") == "Agreement: May 3"
   expect understood("Repairs that were agreed are due May 3, 2027.") == "Repairs: May 3"
 }
@@ -113,7 +113,7 @@ test "closing, and a task that's also due, are never just a matter of record" {
   (first, second) = each(("was on", "is due"), ("is due", "was on"))
   expect understood("Survey {first} May 3, 2027. Survey {second} May 3, 2027.")
     == "Survey: May 3; Survey: May 3"
-  expect understood("Survey was on May 3, 2027. Survey was on May 3, 2027.").ends_with("(history)")
+  expect understood("Survey was on May 3, 2027. Survey was on May 3, 2027.").ends_with("(no task)")
 }
 
 test "each word for a side counts that way" {
