@@ -7,7 +7,7 @@ import ./words { Token, as_written, literal_at, text_at }
 // If the name is acceptance and the tokens after it give an outsider, returns that event. Otherwise
 // it returns the same name. The number is how many of the tokens it takes.
 pub fn with_outsider(name: Name, rest: [Token], ends_at_to: Bool = false) -> (Name, Size) {
-  if name.key != "acceptance" { return (name, 0) }
+  if not name.means(:acceptance) { return (name, 0) }
   start = after_by(rest) else return (name, 0)
   size = outsider_size(rest[start..], ends_at_to) else return (name, 0)
   who = rest[start..start + size]

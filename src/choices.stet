@@ -34,7 +34,7 @@ pub fn more_events(sentence: [Token], phrase: Span) -> Joint? {
 
 // As in "acceptance by Seller and the lender".
 pub fn has_second_acceptance(sentence: [Token], event: Name) -> Bool {
-  if event.key != "acceptance" { return false }
+  if not event.means(:acceptance) { return false }
   rest = words.after(sentence, event.span)
   start = acceptors.after_by(rest) else return false
 

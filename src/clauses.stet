@@ -53,7 +53,7 @@ pub fn clauses_of(sentence: [Token]) -> List<Clause> {
 
       // "Acceptance (by the lender)" says which event is meant.
       if clause.tokens.last() is some(last)
-          and (last.text == "acceptance" or last.stands_for is some(:acceptance))
+          and last.is_word_for(:acceptance)
           and acceptors.after_by(aside) is not none {
         clause.tokens.extend(aside)
       }

@@ -73,7 +73,7 @@ fn join_by_and_at(edit tokens: List<Token>) {
 // It's a person, but in "two days after closing Agent shall" there's an event and then a person.
 fn starts_with_closing_agent(tokens: [Token]) -> Bool {
   tokens is [event, person, ..]
-    and (event.text == "closing" or event.stands_for is some(:closing))
+    and event.is_word_for(:closing)
     and person.text == "agent"
     and (event.is_capitalized() or not person.is_capitalized())
 }

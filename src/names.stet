@@ -2,7 +2,7 @@
 import ./acceptors
 import ./lexicon { is_article }
 import ./verbs
-import ./words { Span, Token, as_written, text_at, word_set }
+import ./words { Landmark, Span, Token, as_written, text_at, word_set }
 
 // Names of the same event have the same key.
 pub data Name {
@@ -40,7 +40,13 @@ pub fn is_go_between(word: Str) -> Bool { go_betweens.has(word) }
 pub fn Name.is_party(self) -> Bool { party_keys.has(@key) }
 pub fn Name.is_principal(self) -> Bool { principals.has(@key) }
 pub fn Name.is_document(self) -> Bool { documents.has(@key) }
-pub fn Name.is_landmark(self) -> Bool { @key[..] is "acceptance" | "closing" }
+
+// Acceptance and closing have keys as any event does, but only this module knows how they're
+// spelled.
+pub fn key_for(landmark: Landmark) -> Text { landmark.name }
+pub fn Name.landmark(self) -> Landmark? { Landmark.from_name(@key) }
+pub fn Name.is_landmark(self) -> Bool { @landmark() is not none }
+pub fn Name.means(self, landmark: Landmark) -> Bool { @landmark() == landmark }
 
 // If the tokens start with a name, returns it with the number of tokens that it takes. A name can
 // go on after "to", as "repairs to the roof" does, unless `ends_at_to` is set.
@@ -94,8 +100,8 @@ pub fn own_key(listed: Token) -> Text { key_of([listed]) }
 
 // These are the keys that come from the event's own name, as for "closing shall begin".
 fn is_about_landmark(key: Str) -> Bool {
-  key.trim_suffix("begins").trim_suffix("starts").trim_suffix("commences") is "acceptance"
-    | "closing" | "acceptancedeadline"
+  stem = key.trim_suffix("begins").trim_suffix("starts").trim_suffix("commences")
+  Landmark.from_name(stem) is not none or stem == "acceptancedeadline"
 }
 
 fn as_worded(tokens: [Token]) -> Name {

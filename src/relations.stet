@@ -123,7 +123,7 @@ fn relations_by(link: Link, sentence: [Clause], position: Size, tokens: [Token])
 // Whether the order would put something after closing, or before acceptance.
 fn is_excuse(subject: Name, side: Side, other: Name) -> Bool {
   (earlier, later) = if side is :after { (other, subject) } else { (subject, other) }
-  side is :before | :after and (earlier.key == "closing" or later.key == "acceptance")
+  side is :before | :after and (earlier.means(:closing) or later.means(:acceptance))
 }
 
 // Whether a phrase that starts its clause belongs to words that name no task, as in "..., and after

@@ -12,7 +12,7 @@ import ./several { Part, Several }
 import ./statements { Statement, bearing_of, says_how_to_count, statements_of }
 import ./subjects { subjects_of }
 import ./verbs { has_verb }
-import ./words { Span, Token, text_at }
+import ./words { Landmark, Span, Token, text_at }
 
 pub data Sayings {
   statements: List<Statement>,
@@ -25,7 +25,7 @@ pub data Sayings {
 // What each sentence says.
 pub fn of_each(sentences: [List<Token>]) -> List<Sayings> {
   var all = sentences.map(written => of(written, Set()))
-  var dated = Set<Text>.of(["acceptance", "closing"])
+  var dated = Set.of(Landmark.all.map(landmark => names.key_for(landmark)))
   for said in all {
     for statement in said.statements { dated.extend(statement.subjects.map(name => name.key)) }
     dated.extend(

@@ -64,7 +64,7 @@ pub fn statements_of(sentence: [Clause], tokens: [Token]) -> List<Statement> {
 
 // `tokens` is the statement's whole sentence.
 pub fn bearing_of(statement: Statement, tokens: [Token]) -> Bearing {
-  if not statement.subjects.any(name => name.key == "acceptance") { return :plain }
+  if not statement.subjects.any(name => name.means(:acceptance)) { return :plain }
   counts_back = match statement.timing {
     :on(_) | :unclear(_) => false
     :from_event(:period(period), _) | :from_date(:period(period), _) => period.direction is :before
@@ -270,7 +270,7 @@ fn counted_at(
     event_at_start(rest, is_allowance) else return uncounted(:no_event, tokens[at..], taken)
 
   // A walk-through "within two days of closing" comes before it, but a payment may come after.
-  if side == "of" and event.key == "closing" {
+  if side == "of" and event.means(:closing) {
     return uncounted(:unclear_side, tokens[at..], taken + size)
   }
 

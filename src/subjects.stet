@@ -107,7 +107,7 @@ fn subject_after_date(tokens: [Token]) -> Name? {
       and owner_of_day(words[at + 1..]) is some(owner) {
     // The time allowed for accepting isn't the day on which the offer is accepted.
     is_limit = at > 1 or words[at].text == "deadline" or text_at(words, at + 1) == "for"
-    if owner.key != "acceptance" or not is_limit { return owner }
+    if not owner.means(:acceptance) or not is_limit { return owner }
     return whole?.0 else names.of(words[1..at + 1])
   }
 
@@ -163,7 +163,7 @@ fn unlabeled_subject(tokens: [Token]) -> Name? {
   }
 
   if name.is_document() and verb == "accepted" {
-    return acceptors.with_outsider(Name { ..name, key: "acceptance" }, action[1..]).0
+    return acceptors.with_outsider(Name { ..name, key: names.key_for(:acceptance) }, action[1..]).0
   }
 
   if name.is_document() and verb is "expire" | "expires" {
@@ -226,7 +226,7 @@ fn closing_or_task(action: [Token]) -> Name? {
     return task(action)
   }
 
-  Name { text: "Closing", key: "closing", span: action[0].span }
+  Name { text: "Closing", key: names.key_for(:closing), span: action[0].span }
 }
 
 // Names what someone has to do, from a verb and its object.

@@ -68,7 +68,8 @@ type Reader {
     Event { name: "Acceptance", rule: :unnamed },
     Event { name: "Closing", rule: :unnamed },
   ],
-  ids: Map<Text, EventId> = Map.of_pairs([("acceptance", acceptance), ("closing", closing)]),
+  ids: Map<Text, EventId> =
+    Map.of_pairs([(names.key_for(:acceptance), acceptance), (names.key_for(:closing), closing)]),
   orders: List<Order> = [],
   mentions: List<Mention> = [],
   name_spans: List<Span> = [],

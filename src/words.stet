@@ -66,6 +66,13 @@ pub fn joined(tokens: [Token], kind: Kind, text: Str = "", sense: Sense = :liter
 pub fn Token.is_timing(self) -> Bool { @kind is not :word | :mark }
 
 pub fn Token.is_date(self) -> Bool { @kind is :date(_) | :unclear_date(_) }
+
+// Whether it's the usual word for that event, or one of the office's. It may still be only a part
+// of a name.
+pub fn Token.is_word_for(self, landmark: Landmark) -> Bool {
+  @text == landmark.name or @stands_for == landmark
+}
+
 pub fn Token.is_capitalized(self) -> Bool { @written[0] is 'A'..='Z' }
 
 // The text of a token, or "" past either end.
