@@ -1,5 +1,5 @@
 import ./days { Day }
-import ./helpers { day, margin_for, notes_for }
+import ./helpers { closes, day, margin_for, notes_for }
 import ./limits_model
 import ./margin { Note }
 import ./model
@@ -10,8 +10,6 @@ const ours = """
   acceptance is called: Effective Date, Binding Agreement Date
   closing is called: Settlement
   """
-
-const closes = "Closing is on February 26, 2027."
 
 test "a listed name can be mixed with the usual word, and matches as events' names do" {
   text = """

@@ -1,7 +1,4 @@
-import ./helpers { full_notes, margin_for, month_of, shown_for }
-
-const closes = "Closing is on February 26, 2027."
-const inspected = "{closes} Inspection is due ten days after acceptance."
+import ./helpers { closes, full_notes, inspected, margin_for, month_of, shown_for }
 
 const cap_leads: [Str; 6] = [
   "but no later than",

@@ -10,6 +10,11 @@ import ./review
 import ./schedule { Trial }
 import ./wording
 
+pub const closes = "Closing is on February 26, 2027."
+
+// Its inspection is on February 11, if it's accepted on February 1.
+pub const inspected = "{closes} Inspection is due ten days after acceptance."
+
 pub fn day(written: Str) -> Day {
   (time.Date.parse(written) else panic("{written} isn't a date")).day_number()
 }
@@ -65,8 +70,7 @@ pub fn margin_for(text: Str, conventions: Str = "") -> List<Text> {
 // What the margin has for a sentence, in an offer with an inspection on February 11 and a closing
 // on February 26. It's as in "Mon Feb 8, 2027", or "no date" if none of its notes has one.
 pub fn shown_for(sentence: Str) -> Text {
-  dated = "Closing is on February 26, 2027. Inspection is due ten days after acceptance."
-  var values = notes_for("{dated} {sentence}")[2..]
+  var values = notes_for("{inspected} {sentence}")[2..]
     .map(note => if note.status is :undated { "no date" } else { note.value })
   values.dedup()
   values.join("; ")

@@ -1,4 +1,6 @@
-import ./helpers { day, days_after, days_before, limited, margin_for, offer_with, winter_office }
+import ./helpers {
+  closes, day, days_after, days_before, limited, margin_for, offer_with, winter_office,
+}
 import ./offer { Rule }
 import ./schedule { Trial }
 
@@ -50,13 +52,14 @@ test "a long chain says how many links it leaves out" {
 }
 
 test "a note says by how much the order is impossible" {
-  closes = "Closing is January 15, 2027."
-  expect last_note("{closes} Survey is ten days after acceptance.")
+  closes_early = "Closing is January 15, 2027."
+  expect last_note("{closes_early} Survey is ten days after acceptance.")
     .contains("| 4 days past Closing |")
-  expect last_note("{closes} Survey is 8 days before closing.")
+  expect last_note("{closes_early} Survey is 8 days before closing.")
     .contains("| 1 day before Acceptance |")
-  expect last_note("{closes} Survey is 1 day before closing. Closing must be before the survey.")
-    == "Closing, then Survey: out of order | Closing Jan 15 | Survey Jan 14"
+  expect last_note(
+    "{closes_early} Survey is 1 day before closing. Closing must be before the survey."
+  ) == "Closing, then Survey: out of order | Closing Jan 15 | Survey Jan 14"
 }
 
 test "a note says when a move off a closed day puts a deadline on the wrong side of its event" {
@@ -93,7 +96,6 @@ test "a count that reaches a year with no listed holidays is noticed" {
 }
 
 const february_1 = day("2027-02-01")
-const closes_february_26 = "Closing is on February 26, 2027."
 
 test "a walk-through within five days before closing may be as late as closing" {
   text = """
@@ -112,14 +114,14 @@ test "a walk-through within five days before closing may be as late as closing" 
 
 test "the words that lead a period before an event can make it a window" {
   lead = each("no more than", "at most", "not earlier than", "during the")
-  text = "{closes_february_26} The final visit is {lead} five days before closing."
+  text = "{closes} The final visit is {lead} five days before closing."
   expect last_note(text, tried: february_1)
     == "Final visit: Fri Feb 26, 2027 | within 5 days before Closing | first day Feb 21 | ← Closing Feb 26"
 }
 
 test "any other period before an event gives one day" {
   lead = each("", "at least", "no later than")
-  text = "{closes_february_26} The final visit is {lead} five days before closing."
+  text = "{closes} The final visit is {lead} five days before closing."
   expect last_note(text, tried: february_1)
     == "Final visit: Fri Feb 19, 2027 | 5 days before Closing | moved from Feb 21, a Sunday | ← Closing Feb 26"
 }
@@ -141,13 +143,13 @@ test "a window moves with its event" {
 }
 
 test "a chain counts from a window's last day, and so can land past closing" {
-  text = "{closes_february_26} The final visit is within five days before closing. Repairs are due three days after the final visit."
+  text = "{closes} The final visit is within five days before closing. Repairs are due three days after the final visit."
   expect last_note(text, tried: february_1)
     .starts_with("Repairs: Mon Mar 1, 2027 | 3 days past Closing |")
 }
 
 test "what's forbidden in a window has no date" {
-  text = "{closes_february_26} Buyer may not cancel within five days before closing."
+  text = "{closes} Buyer may not cancel within five days before closing."
   expect last_note(text, tried: february_1)
     == "Cancel: no date | it forbids something on those days, and sets no deadline"
 }
@@ -163,7 +165,7 @@ test "a window's first day causes no conflict, however long or short the window 
     (30, "first day Jan 27"),
     (9999999, "its first day is off the calendar"),
   )
-  text = "{closes_february_26} The final visit is within {count} days before closing."
+  text = "{closes} The final visit is within {count} days before closing."
   parts = last_note(text, tried: february_1).split_text(" | ").map(part => "{part}")
   expect parts is ["Final visit: Fri Feb 26, 2027", _, shown, "← Closing Feb 26"]
     and shown == detail
@@ -194,14 +196,14 @@ test "words that allow closing's day or any day before it mean by closing" {
     "at or prior to",
   )
   expect last_note(
-    "{closes_february_26} Funding is due {timing} closing. Repairs are due 3 days after funding."
+    "{closes} Funding is due {timing} closing. Repairs are due 3 days after funding."
   ).starts_with("Repairs: Mon Mar 1, 2027 | 3 days past Closing |")
 }
 
 test "a task that's due both by closing and at closing is at closing" {
   (first, second) = each(("by", "at"), ("at", "by"))
   funding = "Funding is due {first} closing. Funding is due {second} closing."
-  expect last_note("{closes_february_26} {funding} Repairs are due 3 days after funding.")
+  expect last_note("{closes} {funding} Repairs are due 3 days after funding.")
     .starts_with("Repairs: Mon Mar 1, 2027 | 3 days after Funding")
 }
 
@@ -215,8 +217,8 @@ test "a task that's due by closing isn't excused by what it's counted from" {
   rest = each(
     "Closing is 3 days before possession. Funding is due by closing.",
     "Closing is 3 days before possession. Funding is within five days before closing.",
-    "{closes_february_26} Funding is 3 days before possession, and on or before closing.",
-    "{closes_february_26} Funding is 3 days before possession. Funding is no later than closing.",
+    "{closes} Funding is 3 days before possession, and on or before closing.",
+    "{closes} Funding is 3 days before possession. Funding is no later than closing.",
   )
   text = "Possession is on March 1, 2027. Possession is after closing. {rest}"
   expect last_note("{text} Repairs are due 3 days after funding.")
@@ -225,7 +227,7 @@ test "a task that's due by closing isn't excused by what it's counted from" {
 
 test "a cap at closing doesn't undo another limit that's written to follow closing" {
   text = """
-    {closes_february_26} Possession is on March 1, 2027. Possession is after closing. Funding is 3 days
+    {closes} Possession is on March 1, 2027. Possession is after closing. Funding is 3 days
     before possession, {each("but", "and")} no later than closing. Repairs are due 3 days after funding.
     """
   expect last_note(text).starts_with("Repairs: Mon Mar 1, 2027 | 3 days after Funding |")
@@ -265,7 +267,7 @@ test "a short period gets no date if the offer says calendar days and the office
 
 test "a window has no date either, nor has what's counted from it, but the same day has" {
   text = """
-    Days means business days. {closes_february_26} The visit is within five days before closing.
+    Days means business days. {closes} The visit is within five days before closing.
     Keys are due one business day after the visit. Possession is at closing. Funding is due by closing.
     """
   expect margin_for(text)[1..] == [
@@ -278,7 +280,7 @@ test "a window has no date either, nor has what's counted from it, but the same 
 
 test "of two phrases that say what a task is due by, the first gives its date" {
   text = """
-    {closes_february_26} Inspection is due ten days after acceptance. Funding is due by closing.
+    {closes} Inspection is due ten days after acceptance. Funding is due by closing.
     Funding is due by inspection.
     """
   expect margin_for(text)[2..] == [
@@ -289,7 +291,7 @@ test "of two phrases that say what a task is due by, the first gives its date" {
 
 test "a task that's counted back from closing and said to come after it is written to follow it" {
   text = """
-    {closes_february_26} Funding is 1 day before closing. Funding is after closing. Repairs are due
+    {closes} Funding is 1 day before closing. Funding is after closing. Repairs are due
     4 days after funding.
     """
   expect margin_for(text)[3] == "Repairs: Mon Mar 1, 2027"
@@ -364,7 +366,7 @@ test "a note says which limit has no date, and why" {
 }
 
 test "a tried day's note still lists the limits of the last day for acceptance" {
-  text = "{closes_february_26} This offer must be accepted by January 12, 2027 or 30 days before closing, whichever is later."
+  text = "{closes} This offer must be accepted by January 12, 2027 or 30 days before closing, whichever is later."
   expect last_note(text, tried: february_1)
     == "Acceptance: Mon Feb 1, 2027 | 5 days late, due by Jan 27 | the day being tried, in place of the one that's written | the later of | the written date: Jan 12 | 30 days before Closing: Jan 27 (governs)"
 }

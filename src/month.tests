@@ -1,4 +1,4 @@
-import ./helpers { day, month_of }
+import ./helpers { closes, day, month_of }
 
 expect last_day(day("2027-01-31")) == day("2027-02-28")
 expect last_day(day("2027-12-15")) == day("2028-01-15")
@@ -37,8 +37,6 @@ test "a date that a period is only counted from isn't a task" {
   text = "Closing is March 1, 2027. Notice is due 90 days before May 20, 2027."
   expect month_of(text) == "Jan 8-Feb 8 fits"
 }
-
-const closes = "Closing is on February 26, 2027."
 
 // Each has January 12 for the last day on which the offer can be accepted.
 const limits: [Str; 36] = [

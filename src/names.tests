@@ -1,4 +1,4 @@
-import ./helpers { expect_no_date, margin_for, notes_for, shown_for }
+import ./helpers { closes, expect_no_date, margin_for, notes_for, shown_for }
 
 fn name(wording: Str) -> Name? { (try read(words.tokens_of(wording))).0 }
 fn key(wording: Str) -> Text { name(wording)?.key else panic("{wording} has no name") }
@@ -204,7 +204,7 @@ test "a person who's named after an event reads as that person, and is never the
     "The fee is due on March 5, 2027, and shall be paid after the * is notified",
   ] {
     [found, expected] = ["{event} {person}", "agent"].map(who => {
-      margin_for("Closing is on February 26, 2027. {words.replace("*", who)}.", office)
+      margin_for("{closes} {words.replace("*", who)}.", office)
         .map(note => note.cut_text(" | depends").0 + "")
     }) else panic("there are two offers")
 

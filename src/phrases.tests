@@ -1,5 +1,5 @@
 import ./days
-import ./helpers { expect_no_date, margin_for, month_of, shown_for }
+import ./helpers { closes, expect_no_date, margin_for, month_of, shown_for }
 import ./model
 
 fn shown(wording: Str) -> Text {
@@ -124,8 +124,6 @@ test "days that aren't a period have no note" {
   expect shown_for(each("Rent is prorated for the days of occupancy.", "Showings are on weekdays."))
     == ""
 }
-
-const closes = "Closing is on February 26, 2027."
 
 test "the start of a period that can't be counted isn't its deadline" {
   period = each(

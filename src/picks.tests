@@ -1,8 +1,5 @@
-import ./helpers { expect_no_date, full_notes, margin_for, month_of, shown_for }
+import ./helpers { closes, expect_no_date, full_notes, inspected, margin_for, month_of, shown_for }
 import ./offer
-
-const closes = "Closing is on February 26, 2027."
-const inspected = "{closes} Inspection is due ten days after acceptance."
 
 const loan = """
   {closes} Loan approval is due 25 days after acceptance or 7 days before closing, whichever is earlier.

@@ -1,4 +1,4 @@
-import ./helpers { margin_for, month_of, notes_for }
+import ./helpers { closes, margin_for, month_of, notes_for }
 
 const late_repairs = "Repairs are due March 3, 2027. Closing is on February 26, 2027."
 
@@ -134,7 +134,7 @@ test "a task that's not until closing is written to follow it" {
     == ["Possession: Wed Mar 3, 2027", "Closing, then Possession: in order"]
 }
 
-const repairs_in_30 = "Closing is on February 26, 2027. Repairs are due 30 days after acceptance"
+const repairs_in_30 = "{closes} Repairs are due 30 days after acceptance"
 
 test "commas around in no event leave a cap a cap" {
   text = "{repairs_in_30}{each(" but, in no event,", ", and in no event,")} later than closing."

@@ -1,4 +1,4 @@
-import ./helpers { margin_for, month_of, notes_for }
+import ./helpers { closes, margin_for, month_of, notes_for }
 
 fn split(wording: Str) -> Text {
   sentences_of(wording).map(tokens => tokens.map(token => token.written).join(" ")).join("|")
@@ -20,8 +20,6 @@ test "a sentence can be wrapped over several lines, but not over a blank one" {
     == "The final visit is twenty ( 20 ) days after Acceptance"
   expect split("Ten days after\n\nclosing") == "Ten days after|closing"
 }
-
-const closes = "Closing is on February 26, 2027."
 
 test "a task past closing isn't taken for a date that stands alone" {
   wording = each(

@@ -1,4 +1,4 @@
-import ./helpers { expect_no_date, margin_for, notes_for, shown_for }
+import ./helpers { closes, expect_no_date, margin_for, notes_for, shown_for }
 import ./model { Count }
 import ./review
 import ./schedule { Trial }
@@ -256,7 +256,7 @@ test "a task that may be confined to a span has closing's day or none, and never
 ) {
   for span in spans {
     sentence = "The visit {span.replace("*", model.length(count + 1, unit, :digits))}."
-    text = "Closing is on February 26, 2027. {sentence}"
+    text = "{closes} {sentence}"
     shown =
       review.of_offer(text, conventions.file(), Trial { today: model.new_year }).notes[1].value
     expect (sentence[..], shown[..]) is (_, "Fri Feb 26, 2027" | "no date")

@@ -1,4 +1,4 @@
-import ./helpers { margin_for, month_of }
+import ./helpers { closes, inspected, margin_for, month_of }
 import ./phrases
 
 // The keys of the subjects of each clause that has a date or a length of time.
@@ -108,12 +108,11 @@ test "a condition between commas changes nothing in the margin, wherever it stan
     "if not waived",
     "unless waived",
   )
-  dated = "Closing is on February 26, 2027. Inspection is due ten days after acceptance."
   for pattern in places_for_an_aside {
     plain = pattern.replace("acceptance*", "acceptance,").replace("*", "")
     sentence = pattern.replace("*", ", {aside},")
-    expect "{sentence} {margin_for("{dated} {sentence}")}"
-      == "{sentence} {margin_for("{dated} {plain}")}"
+    expect "{sentence} {margin_for("{inspected} {sentence}")}"
+      == "{sentence} {margin_for("{inspected} {plain}")}"
   }
 }
 
@@ -165,8 +164,7 @@ test "a date with abbreviations in it, or one that comes first, dates its task" 
     "Repairs must be finished by 5:00 p.m. Mar. 5, 2027.",
     "March 5, 2027 is the deadline for repairs.",
   )
-  expect margin_for("Closing is on February 26, 2027. {repairs}")[1..]
-    == ["Repairs: Fri Mar 5, 2027 | 7 days past Closing"]
+  expect margin_for("{closes} {repairs}")[1..] == ["Repairs: Fri Mar 5, 2027 | 7 days past Closing"]
 }
 
 test "and so it dates closing" {

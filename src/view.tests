@@ -1,7 +1,7 @@
 import sim
 import system { FakeDisk, FakeLog }
 import tasks
-import ./helpers { day }
+import ./helpers { closes, day }
 
 with Fs, Disk, FileInfo, FileControl = FakeDisk.new(), Log = FakeLog.new()
 
@@ -409,7 +409,6 @@ test "the office's names take effect in the margin and the calendar once they're
 }
 
 test "the screen says which dates weren't checked" {
-  closes = "Closing is on February 26, 2027."
   var desk = Desk(
     "The roof was replaced on June 1, 2025.\nThe survey is due three days after acceptance.\n{closes}"
   )
