@@ -1,5 +1,5 @@
 import ./days { Day }
-import ./helpers { closes, day, margin_for, notes_for }
+import ./helpers { closes, dates_and_problems, day, notes_for }
 import ./limits_model
 import ./margin { Note }
 import ./model
@@ -16,7 +16,7 @@ test "a listed name can be mixed with the usual word, and matches as events' nam
     {closes} The final visit is two days before settlement. Possession is three days after the
     settlement date. The deposit is due three business days after the binding agreement date.
     """
-  expect margin_for(text, ours)[1..]
+  expect dates_and_problems(text, ours)[1..]
     == ["Final visit: Wed Feb 24, 2027", "Possession: Mon Mar 1, 2027", "Deposit: Thu Feb 4, 2027"]
 }
 
@@ -26,7 +26,7 @@ test "a listed name can be in a choice, a window or a cap" {
     Date or 7 days before settlement, whichever is earlier. The walk-through is within five days before
     settlement. Repairs are due 30 days after acceptance, but no later than settlement.
     """
-  expect margin_for(text, ours) == [
+  expect dates_and_problems(text, ours) == [
     "Closing: Fri Feb 26, 2027",
     "Loan approval: Fri Feb 19, 2027",
     "Walk-through: Fri Feb 26, 2027",
@@ -40,12 +40,12 @@ test "a longer name, or one that isn't listed, is another event" {
     Settlement is on February 26, 2027. The settlement statement is due 30 days after acceptance. The
     survey is due three days after ratification. The closing statement is due on February 5, 2027.
     """
-  expect margin_for(text, ours)[1..] == [
+  expect dates_and_problems(text, ours)[1..] == [
     "Settlement statement: Wed Mar 3, 2027 | 5 days past Closing",
     `Survey: no date | depends on "Ratification", and the offer doesn't say when that is`,
     "Closing statement: Fri Feb 5, 2027",
   ]
-  expect margin_for(text, "closing is called:").is_empty()
+  expect dates_and_problems(text, "closing is called:").is_empty()
 }
 
 test "a listed name can be spelled in several ways" {
@@ -73,7 +73,7 @@ test "a listed name can be spelled in several ways" {
     ("Día de Aceptación", "DÍA DE ACEPTACIÓN"),
   )
   text = "The survey is due three days after {written} or on March 1, 2027, whichever is earlier."
-  expect margin_for(text, "acceptance is called: {listed}") == ["Survey: Thu Feb 4, 2027"]
+  expect dates_and_problems(text, "acceptance is called: {listed}") == ["Survey: Thu Feb 4, 2027"]
 }
 
 test "a listed name doesn't take in the start of what follows it" {
@@ -84,7 +84,7 @@ test "a listed name doesn't take in the start of what follows it" {
     "\n\nDate",
   )
   office = "closing is called: Settlement Date"
-  expect margin_for("{closes} Possession: at settlement{next}", office)[1]
+  expect dates_and_problems("{closes} Possession: at settlement{next}", office)[1]
     == "Possession: Fri Feb 26, 2027"
 }
 
@@ -106,7 +106,8 @@ test "ordinary wording isn't taken for a listed name" {
     "The final settlement is on March 1, 2027. Keys are due two days after the final settlement",
     "Settlement on Buyer's home is on February 5, 2027",
   )
-  expect margin_for("{closes} {sentence}.", office) == margin_for("{closes} {sentence}.")
+  expect dates_and_problems("{closes} {sentence}.", office)
+    == dates_and_problems("{closes} {sentence}.")
 }
 
 // In each of these, * stands for acceptance and + for closing.
@@ -141,15 +142,17 @@ test "a listed name is read as the usual word wherever that has a meaning of its
   for words in uses {
     usual = words.replace("*", "acceptance").replace("+", "closing")
     listed = words.replace("*", accepted).replace("+", closed)
-    expect (listed, margin_for("{closes} {listed}.", office))
-      == (listed, margin_for("{closes} {usual}."))
+    expect (listed, dates_and_problems("{closes} {listed}.", office))
+      == (listed, dates_and_problems("{closes} {usual}."))
   }
 }
 
 test "a period that leaves out the Effective Date has a counting rule of its own" {
   name = each("Effective Date", "Binding Agreement Date")
-  expect margin_for("The survey is due ten days after acceptance, excluding the {name}.", ours)
-    == ["Survey: no date | its sentence has a counting rule of its own"]
+  expect dates_and_problems(
+    "The survey is due ten days after acceptance, excluding the {name}.",
+    ours,
+  ) == ["Survey: no date | its sentence has a counting rule of its own"]
 }
 
 // Writes each "acceptance" and "closing" in the way that the next bit of `mix` says.
@@ -195,7 +198,7 @@ test "names that the office doesn't list are read as if it listed none" (draft: 
     ("binding agreement fee", "agreement date"),
   )
   text = draft.text().lower_ascii().replace("survey", name).replace("inspection", other)
-  expect notes_for(text, ours) == notes_for(text)
+  expect notes_for(text, ours, tried: none) == notes_for(text, tried: none)
 }
 
 test "a term in quotes that names the event counted from isn't the task's name" {
@@ -204,11 +207,11 @@ test "a term in quotes that names the event counted from isn't the task's name" 
     Closing is 25 days after acceptance (the "{accepted}").
     The visit is two days before closing (the "{closed}").
     """
-  expect margin_for(text, ours) == ["Closing: Fri Feb 26, 2027", "Visit: Wed Feb 24, 2027"]
+  expect dates_and_problems(text, ours) == ["Closing: Fri Feb 26, 2027", "Visit: Wed Feb 24, 2027"]
 }
 
 test "a listed name in quotes can date its event" {
-  expect margin_for(`The transfer is on February 26, 2027 (the "Settlement").`, ours)
+  expect dates_and_problems(`The transfer is on February 26, 2027 (the "Settlement").`, ours)
     == ["Closing: Fri Feb 26, 2027"]
 }
 
@@ -228,7 +231,7 @@ test "the day on which this contract expires isn't the Contract Date" {
     {closes} This contract expires on February 24, 2027. The deposit shall be refunded five days after
     this contract expires.
     """
-  expect margin_for(text, papers)[2].starts_with("Deposit: no date")
+  expect dates_and_problems(text, papers)[2].starts_with("Deposit: no date")
 }
 
 test "what goes by a name that the offer defines as something else has no date" {
@@ -243,7 +246,8 @@ test "what goes by a name that the offer defines as something else has no date" 
     {closes} "Effective Date" means {meaning}. Inspection is due ten days after the Effective Date. The
     survey is due three days after acceptance.
     """
-  expect margin_for(text, papers)[1..] == ["Inspection: {inspection}", "Survey: Thu Feb 4, 2027"]
+  expect dates_and_problems(text, papers)[1..]
+    == ["Inspection: {inspection}", "Survey: Thu Feb 4, 2027"]
 }
 
 test "another thing's date, and what happens to the contract, read as with no names listed" {
@@ -260,7 +264,7 @@ test "another thing's date, and what happens to the contract, read as with no na
       "Rent is due 5 days after the *",
     ] {
       text = "{closes} {words.replace("*", "{date} {owner}")}."
-      expect (text, margin_for(text, papers)) == (text, margin_for(text))
+      expect (text, dates_and_problems(text, papers)) == (text, dates_and_problems(text))
     }
   }
 
@@ -268,7 +272,7 @@ test "another thing's date, and what happens to the contract, read as with no na
     "expires", "ends", "is completed", "has been signed", "terminates", "for the roof",
   ] {
     text = "{closes} Its {date} is May 3, 2027. Rent is due 5 days after the contract {words}."
-    expect (text, margin_for(text, papers)) == (text, margin_for(text))
+    expect (text, dates_and_problems(text, papers)) == (text, dates_and_problems(text))
   }
 }
 
@@ -281,8 +285,10 @@ test "this offer's own date is still acceptance when such words follow it" {
     "Rent is due 5 days after the * on the terms below",
     "The lease ends 30 days after its *",
   )
-  expect margin_for("{words.replace("*", each("Effective Date", "Contract Date"))}.", papers)
-    == margin_for("{words.replace("*", "acceptance")}.")
+  expect dates_and_problems(
+    "{words.replace("*", each("Effective Date", "Contract Date"))}.",
+    papers,
+  ) == dates_and_problems("{words.replace("*", "acceptance")}.")
 }
 
 // Ways to say that the name at * is the day at +.
@@ -341,6 +347,6 @@ test "a name that's defined as something else has no date wherever it's used" {
     "The Effective Date is February 5, 2027",
     `"Contract Date" means the Effective Date. The survey is due 3 days after the Contract Date`,
   )
-  notes = margin_for(use + `. "Effective Date" means approval by the lender.`, papers)
+  notes = dates_and_problems(use + `. "Effective Date" means approval by the lender.`, papers)
   expect notes is [note] and note.contains(": no date | ") and note.contains("defines")
 }

@@ -1,4 +1,4 @@
-import ./helpers { closes, full_notes, inspected, margin_for, month_of, shown_for }
+import ./helpers { closes, dates_and_problems, detailed_notes, inspected, month_of, shown_for }
 
 const cap_leads: [Str; 6] = [
   "but no later than",
@@ -21,7 +21,7 @@ test "a cap shortens a deadline, and what's counted from it can land past closin
     "in any event by",
   )
   text = "{inspected} Repairs are due 20 days after inspection, but {cap} closing. The final visit is three days after repairs."
-  expect full_notes(text)[2..] == [
+  expect detailed_notes(text)[2..] == [
     "Repairs: Fri Feb 26, 2027 | 20 days after Inspection: Mar 3 | no later than Closing: Feb 26 (governs) | ← Closing Feb 26",
     "Final visit: Mon Mar 1, 2027 | 3 days past Closing | 3 days after Repairs | ← Repairs Feb 26 ← Closing Feb 26",
   ]
@@ -32,7 +32,7 @@ test "a cap can pull a task before the event that it's counted from" {
     Closing is on February 19, 2027. Inspection is due 17 days after acceptance. Repairs are due five
     days after inspection, but no later than three days before closing.
     """
-  expect margin_for(text)[1..] == [
+  expect dates_and_problems(text)[1..] == [
     "Inspection: Thu Feb 18, 2027",
     "Repairs: Tue Feb 16, 2027 | 2 days too early for Inspection",
   ]
@@ -41,7 +41,7 @@ test "a cap can pull a task before the event that it's counted from" {
 test "a floor at closing holds a task back, and writes it to follow closing" {
   floor = each("not before", "no earlier than", "not earlier than", "no sooner than", "not until")
   (count, date) = each((20, "Fri Feb 26"), (30, "Wed Mar 3"))
-  expect margin_for(
+  expect dates_and_problems(
     "{closes} Possession is {count} days after acceptance, but {floor} closing."
   )[1..] == ["Possession: {date}, 2027"]
 }
@@ -53,7 +53,7 @@ test "a floor that's later than the cap is out of order, and the cap gives the d
     "not before February 17, 2027 {each("nor later than", "or after")} 14 days before closing",
   )
   text = "{closes} The survey is due ten days after acceptance, but {both}."
-  expect margin_for(text)[1..]
+  expect dates_and_problems(text)[1..]
     == ["Survey: Fri Feb 12, 2027 | its floor is 5 days later than its cap"]
   expect month_of(text) == "Jan 8-Feb 8 out_of_order"
 }
@@ -74,7 +74,7 @@ test "a cap finds its deadline wherever it stands after it" {
     `Work is due 20 days after inspection, * (the "Repairs").`,
   ] {
     sentence = words.replace("*", cap)
-    expect (sentence, margin_for("{inspected} {sentence}")[2..])
+    expect (sentence, dates_and_problems("{inspected} {sentence}")[2..])
       == (sentence, ["Repairs: Fri Feb 26, 2027"])
   }
 }
@@ -86,7 +86,7 @@ test "a cap on another task, in another sentence or on the time of day leaves a 
     ". Repairs may be put off, but no later than closing",
     ", but no later than 5:00 p.m. on that day",
   )
-  expect margin_for("{inspected} Repairs are due 20 days after inspection{rest}.")[2]
+  expect dates_and_problems("{inspected} Repairs are due 20 days after inspection{rest}.")[2]
     .starts_with("Repairs: Wed Mar 3, 2027 | 5 days past Closing")
 }
 
@@ -116,7 +116,7 @@ test "a cap or a floor that has no date leaves its task none" {
 
 test "a window can't have a cap" {
   text = "{closes} The walk-through is within five days before closing, but no later than February 24, 2027."
-  expect margin_for(text)[1..]
+  expect dates_and_problems(text)[1..]
     == ["Walk-through: no date | one of its limits is a window, which can't be compared"]
 }
 
@@ -125,7 +125,7 @@ test "a floor that's counted back is never moved to a day that it forbids" {
   (count, conventions, date) =
     each((4, "", "Mon Feb 22"), (5, "", "Sun Feb 21"), (5, "closed day before: next", "Mon Feb 22"))
   text = "{closes} The visit is ten days after acceptance, but {floor} {count} days before closing."
-  expect margin_for(text, conventions)[1..] == ["Visit: {date}, 2027"]
+  expect dates_and_problems(text, conventions)[1..] == ["Visit: {date}, 2027"]
 }
 
 test "an event's own day can have a cap or a floor" {
@@ -144,7 +144,7 @@ test "an event's own day can have a cap or a floor" {
       `no date | depends on "Funding", and the offer doesn't say when that is`,
     ),
   )
-  expect margin_for("{inspected} The keys and the deed are due {words}.")[2..]
+  expect dates_and_problems("{inspected} The keys and the deed are due {words}.")[2..]
     == ["Keys: {expected}", "Deed: {expected}"]
 }
 
@@ -156,7 +156,7 @@ test "a place or a party isn't an event with a cap" {
 
 test "by an event with a cap states two orders, for a task that has another deadline" {
   text = "{inspected} Repairs are due by inspection, but no later than closing. Repairs are due on February 17, 2027."
-  expect margin_for(text)[2..] == [
+  expect dates_and_problems(text)[2..] == [
     "Repairs, then Inspection: out of order",
     "Repairs, then Closing: in order",
     "Repairs: Wed Feb 17, 2027 | 6 days too late for Inspection",
@@ -171,7 +171,7 @@ test "or before doesn't make a floor of what follows a cap" {
 
 test "a cap after a condition limits the task that the condition is on" {
   text = "{inspected} Repairs are due 20 days after inspection if the loan is approved by February 5, 2027, but no later than closing."
-  expect margin_for(text)[2..] == ["Repairs: Fri Feb 26, 2027", "Loan: Fri Feb 5, 2027"]
+  expect dates_and_problems(text)[2..] == ["Repairs: Fri Feb 26, 2027", "Loan: Fri Feb 5, 2027"]
 }
 
 test "a cap can be worded in other ways" {
@@ -185,7 +185,7 @@ test "a cap can be worded in other ways" {
     ("the earlier of closing or acceptance", "no date | one of its limits is another choice"),
   )
   cap = "{each(",", "")} {each(cap_leads)} {limit}"
-  expect margin_for("{closes} Repairs are due 30 days after acceptance{cap}.")[1..]
+  expect dates_and_problems("{closes} Repairs are due 30 days after acceptance{cap}.")[1..]
     == ["Repairs: {expected}"]
 }
 
@@ -211,20 +211,20 @@ test "words that lead into another task aren't a cap on the one before" {
   )
   lead = each("but by", "and no later than")
   text = "{closes} Repairs are due 30 days after acceptance, {lead} closing{task}."
-  expect margin_for(text)[1].starts_with("Repairs: Wed Mar 3, 2027 | 5 days past Closing")
+  expect dates_and_problems(text)[1].starts_with("Repairs: Wed Mar 3, 2027 | 5 days past Closing")
 }
 
 test "a cap in other words may come before a task that has its own deadline" {
   rest = each(", the survey is due", ", and the survey is due", "; Buyer shall make a survey")
   text = "{closes} Repairs are due 30 days after acceptance {each(cap_leads)} closing{rest} two days before closing."
-  expect margin_for(text)[1..] == ["Repairs: Fri Feb 26, 2027", "Survey: Wed Feb 24, 2027"]
+  expect dates_and_problems(text)[1..] == ["Repairs: Fri Feb 26, 2027", "Survey: Wed Feb 24, 2027"]
 }
 
 test "a proviso after a cap isn't another task" {
   proviso =
     each("provided Buyer is ready", "otherwise Buyer may cancel", "failing which Buyer may cancel")
   text = "{closes} Repairs are due 30 days after acceptance, {each(cap_leads)} closing, {proviso}."
-  expect margin_for(text)[1..] == ["Repairs: Fri Feb 26, 2027"]
+  expect dates_and_problems(text)[1..] == ["Repairs: Fri Feb 26, 2027"]
 }
 
 test "but by isn't a cap if it says who or how" {
@@ -290,5 +290,5 @@ test "and no later than limits an event's own day" {
 test "a floor may follow a cap in other words" {
   floor = each("and no earlier than", "but not before", ", but not before")
   text = "{closes} The survey is due ten days after acceptance, {each(cap_leads)} closing {floor} February 17, 2027."
-  expect margin_for(text)[1..] == ["Survey: Wed Feb 17, 2027"]
+  expect dates_and_problems(text)[1..] == ["Survey: Wed Feb 17, 2027"]
 }

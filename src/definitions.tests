@@ -1,12 +1,12 @@
-import ./helpers { margin_for }
+import ./helpers { dates_and_problems }
 
 // Whether "ten days" has a date beside this sentence, in an office that counts calendar days and in
 // one that counts business days.
 fn dated_beside(sentence: Str) -> (Bool, Bool) {
   text = "Inspection is due ten days after acceptance. {sentence}"
   (
-    margin_for(text)[0] == "Inspection: Thu Feb 11, 2027",
-    margin_for(text, "days: business")[0] == "Inspection: Tue Feb 16, 2027",
+    dates_and_problems(text)[0] == "Inspection: Thu Feb 11, 2027",
+    dates_and_problems(text, "days: business")[0] == "Inspection: Tue Feb 16, 2027",
   )
 }
 

@@ -6,6 +6,7 @@ import ./margin { Note }
 import ./month
 import ./offer { Event, EventId, Offer, Order, Rule }
 import ./office { Office }
+import ./office_file
 import ./review
 import ./schedule { Trial }
 import ./wording
@@ -19,12 +20,15 @@ pub fn day(written: Str) -> Day {
   (time.Date.parse(written) else panic("{written} isn't a date")).day_number()
 }
 
-// The usual conventions, with a holiday on two Mondays.
+pub const january_8 = day("2027-01-08")
+pub const february_1 = day("2027-02-01")  // It's a Monday.
+
+// These are the sample office's holidays between January 8 and May. Both are Mondays.
+const winter_holidays = "holiday: 2027-01-18 King Day\nholiday: 2027-02-15 Presidents' Day"
+
+// The usual conventions, with those holidays.
 pub fn winter_office() -> Office {
-  var office = Office {}
-  office.holidays[day("2027-01-18")] = "King Day"
-  office.holidays[day("2027-02-15")] = "Presidents' Day"
-  office
+  office_file.read(winter_holidays).office else panic("the holidays have a mistake")
 }
 
 pub fn days_after(count: Size, from: EventId) -> Rule {
@@ -53,24 +57,43 @@ pub fn offer_with(rules: [Rule], orders: [Order] = []) -> Offer {
   Offer { events: rules.map(rule => Event { name: "", rule }), orders }
 }
 
-// The margin of an offer that's accepted on Monday, February 1, 2027, in an office with these
-// lines.
-pub fn notes_for(text: Str, office: Str = "") -> List<Note> {
-  review.of_offer(text, office, Trial { today: day("2027-02-01") }).notes
+// The margin of an offer, which the helpers below only print. Today is Friday, January 8, 2027, and
+// that's the day of acceptance if none is `tried`. `rules` has any more lines for the office's
+// file.
+pub fn notes_for(
+  text: Str,
+  rules: Str = "",
+  tried: Day? = february_1,
+  holidays: Str = winter_holidays,
+) -> List<Note> {
+  review.of_offer(text, "{holidays}\n{rules}", Trial { today: january_8, tried }).notes
 }
 
-// Each note, as in "Survey: Mon Feb 8, 2027 | 3 days past Closing", for an offer that's accepted on
-// February 1, 2027. The office has that month's holiday, and any conventions that are given.
-pub fn margin_for(text: Str, conventions: Str = "") -> List<Text> {
-  office = "holiday: 2027-02-15 Presidents' Day\n{conventions}"
-  review.of_offer(text, office, Trial { today: day("2027-01-08"), tried: day("2027-02-01") }).notes
-    .map(note => (["{note.title}: {note.value}"] + note.problems).join(" | "))
+// Each note, as in "Repairs: Mon Mar 1, 2027 | 3 days past Closing".
+pub fn dates_and_problems(text: Str, rules: Str = "") -> List<Text> {
+  notes_for(text, rules).map(note => without_details(note))
+}
+
+// Each note, as in "Survey: Mon Feb 8, 2027 | a problem | a detail".
+pub fn detailed_notes(text: Str, rules: Str = "", tried: Day? = february_1) -> List<Text> {
+  notes_for(text, rules, tried).map(note => with_details(note))
+}
+
+pub fn last_detailed_note(text: Str, rules: Str = "", tried: Day? = february_1) -> Text {
+  detailed_notes(text, rules, tried).last() else panic("the offer has no notes")
+}
+
+pub fn with_details(note: Note) -> Text { ([without_details(note)] + note.details).join(" | ") }
+
+fn without_details(note: Note) -> Text {
+  (["{note.title}: {note.value}"] + note.problems).join(" | ")
 }
 
 // What the margin has for a sentence, in an offer with an inspection on February 11 and a closing
-// on February 26. It's as in "Mon Feb 8, 2027", or "no date" if none of its notes has one.
+// on February 26, and an office with no holidays. It's as in "Mon Feb 8, 2027", or "no date" if
+// none of its notes has one.
 pub fn shown_for(sentence: Str) -> Text {
-  var values = notes_for("{inspected} {sentence}")[2..]
+  var values = notes_for("{inspected} {sentence}", holidays: "")[2..]
     .map(note => if note.status is :undated { "no date" } else { note.value })
   values.dedup()
   values.join("; ")
@@ -81,20 +104,11 @@ pub fn expect_no_date(timing: Str) {
   expect "{timing}: {shown_for("Survey is due {timing}.")}" == "{timing}: no date"
 }
 
-// The notes of an offer, each as in "Survey: Mon Feb 8, 2027 | a problem | a detail". The office
-// has the sample's holidays, and today is January 8, 2027.
-pub fn full_notes(text: Str, tried: Str = "2027-02-01") -> List<Text> {
-  office = "holiday: 2027-01-18 King Day\nholiday: 2027-02-15 Presidents' Day"
-  review.of_offer(text, office, Trial { today: day("2027-01-08"), tried: day(tried) }).notes
-    .map(note => (["{note.title}: {note.value}"] + note.problems + note.details).join(" | "))
-}
-
 // Which days of the coming month fit, as in "Jan 8-Jan 12 fits, Jan 13-Feb 8 out_of_order".
 pub fn month_of(text: Str) -> Text {
-  today = day("2027-01-08")
-  verdicts = month.try_each_day(wording.read(text).offer, winter_office(), today)
+  verdicts = month.try_each_day(wording.read(text).offer, winter_office(), january_8)
     .map(timeline => month.verdict_of(timeline))
-  lines = month.stretches(today, verdicts).map(stretch => {
+  lines = month.stretches(january_8, verdicts).map(stretch => {
     "{days.brief(stretch.first)}-{days.brief(stretch.last)} {stretch.verdict.outcome().name}"
   })
 

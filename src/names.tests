@@ -1,4 +1,4 @@
-import ./helpers { closes, expect_no_date, margin_for, notes_for, shown_for }
+import ./helpers { closes, dates_and_problems, expect_no_date, notes_for, shown_for }
 
 fn name(wording: Str) -> Name? { (try read(words.tokens_of(wording))).0 }
 fn key(wording: Str) -> Text { name(wording)?.key else panic("{wording} has no name") }
@@ -83,7 +83,7 @@ test "acceptance by the lender isn't the offer's acceptance" {
     The appraisal is due ten days after acceptance by the lender. Inspection is due ten days after
     acceptance by Seller. The survey is due three days after acceptance by both parties.
     """
-  expect margin_for(text) == [
+  expect dates_and_problems(text) == [
     `Appraisal: no date | depends on "Acceptance by the lender", and the offer doesn't say when that is`,
     "Inspection: Thu Feb 11, 2027",
     "Survey: Thu Feb 4, 2027",
@@ -172,8 +172,9 @@ test "acceptance by Buyer, Seller or the parties, or by some means, is the offer
 
 test "a sender, or a letter in parentheses, doesn't make another event" {
   (dated, named) = each(("Notice", "notice from Seller"), ("The deposit", "Deposit (B)"))
-  expect margin_for("{dated} is due on March 1, 2027. Keys are due 2 days after {named}.")[1]
-    == "Keys: Wed Mar 3, 2027"
+  expect dates_and_problems(
+    "{dated} is due on March 1, 2027. Keys are due 2 days after {named}."
+  )[1] == "Keys: Wed Mar 3, 2027"
 }
 
 test "the closing agent doesn't date closing" {
@@ -182,7 +183,7 @@ test "the closing agent doesn't date closing" {
     Closing is on February 26, 2027. The {agent} agent shall record the deed within 2 business days
     after closing. The final visit is two days before closing.
     """
-  expect margin_for(text, office) == [
+  expect dates_and_problems(text, office) == [
     "Closing: Fri Feb 26, 2027",
     "Record the deed: Tue Mar 2, 2027",
     "Final visit: Wed Feb 24, 2027",
@@ -204,7 +205,7 @@ test "a person who's named after an event reads as that person, and is never the
     "The fee is due on March 5, 2027, and shall be paid after the * is notified",
   ] {
     [found, expected] = ["{event} {person}", "agent"].map(who => {
-      margin_for("{closes} {words.replace("*", who)}.", office)
+      dates_and_problems("{closes} {words.replace("*", who)}.", office)
         .map(note => note.cut_text(" | depends").0 + "")
     }) else panic("there are two offers")
 
@@ -214,6 +215,6 @@ test "a person who's named after an event reads as that person, and is never the
 
 test "a duty of an event's agent, broker or lender doesn't date that event" {
   who = "{each("closing", "acceptance", "inspection")} {each("agent", "broker", "lender")}"
-  expect margin_for("The {who} shall deliver the deed on March 1, 2027.")
+  expect dates_and_problems("The {who} shall deliver the deed on March 1, 2027.")
     == ["Deed: Mon Mar 1, 2027"]
 }

@@ -1,5 +1,5 @@
 import ./days
-import ./helpers { closes, expect_no_date, margin_for, month_of, shown_for }
+import ./helpers { closes, dates_and_problems, expect_no_date, month_of, shown_for }
 import ./model
 
 fn shown(wording: Str) -> Text {
@@ -134,12 +134,12 @@ test "the start of a period that can't be counted isn't its deadline" {
     "____ days from",
   )
   text = "{closes} Repairs are due {period} February 10, 2027."
-  expect margin_for(text)[1..] is [repairs] and repairs.starts_with("Repairs: no date")
+  expect dates_and_problems(text)[1..] is [repairs] and repairs.starts_with("Repairs: no date")
   expect month_of(text) == "Jan 8-Feb 8 undated"
 }
 
 test "a period that can be counted runs from its date" {
-  expect margin_for("{closes} Repairs are due 20 days from February 10, 2027.")[1..]
+  expect dates_and_problems("{closes} Repairs are due 20 days from February 10, 2027.")[1..]
     == ["Repairs: Tue Mar 2, 2027 | 4 days past Closing"]
 }
 
@@ -171,7 +171,7 @@ test "a period that can't be counted has one note, with no date and one reason, 
     "*, Seller shall make repairs.",
   )
   length = each(uncountable)
-  expected = margin_for("{closes} {words.replace("*", "{length} after acceptance")}")[1..]
+  expected = dates_and_problems("{closes} {words.replace("*", "{length} after acceptance")}")[1..]
   expect expected is [note] and note.contains(": no date")
   for side in ["from", "after", "following", "before", "prior to"] {
     for start in [
@@ -184,7 +184,7 @@ test "a period that can't be counted has one note, with no date and one reason, 
       "February 10",
     ] {
       sentence = words.replace("*", "{length} {side} {start}")
-      expect (sentence, margin_for("{closes} {sentence}")[1..]) == (sentence, expected)
+      expect (sentence, dates_and_problems("{closes} {sentence}")[1..]) == (sentence, expected)
     }
   }
 }
@@ -199,7 +199,7 @@ test "nor does its start date a task that has no name, closing or a limit" {
     "Repairs are due * or on March 9, 2027, whichever is earlier",
   ] {
     sentence = words.replace("*", period)
-    notes = margin_for("{sentence}.")
+    notes = dates_and_problems("{sentence}.")
     expect not notes.is_empty() and notes.all(note => note.contains(": no date"))
   }
 }

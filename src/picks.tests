@@ -1,4 +1,6 @@
-import ./helpers { closes, expect_no_date, full_notes, inspected, margin_for, month_of, shown_for }
+import ./helpers {
+  closes, dates_and_problems, day, detailed_notes, expect_no_date, inspected, month_of, shown_for,
+}
 import ./offer
 
 const loan = """
@@ -7,11 +9,11 @@ const loan = """
   """
 
 test "a choice has one note, and its chain follows the limit that governs" {
-  expect full_notes(loan)[1..] == [
+  expect detailed_notes(loan)[1..] == [
     "Loan approval: Fri Feb 19, 2027 | the earlier of | 25 days after Acceptance: Feb 26 | 7 days before Closing: Feb 19 (governs) | ← Closing Feb 26",
     "Appraisal: Tue Feb 16, 2027 | 3 days before Loan approval | ← Loan approval Feb 19 ← Closing Feb 26",
   ]
-  expect full_notes(loan, "2027-01-11")[1..] == [
+  expect detailed_notes(loan, tried: day("2027-01-11"))[1..] == [
     "Loan approval: Fri Feb 5, 2027 | the earlier of | 25 days after Acceptance: Feb 5 (governs) | 7 days before Closing: Feb 19 | ← Acceptance Jan 11",
     "Appraisal: Tue Feb 2, 2027 | 3 days before Loan approval | ← Loan approval Feb 5 ← Acceptance Jan 11",
   ]
@@ -45,7 +47,7 @@ test "whichever picks the earlier or the later, in any of its wordings" {
       "Survey: * (#).",
     ] {
       sentence = pattern.replace("*", options).replace("#", "whichever {words}")
-      expect "{sentence} {margin_for("{inspected} {sentence}")[2..].join("; ")}"
+      expect "{sentence} {dates_and_problems("{inspected} {sentence}")[2..].join("; ")}"
         == "{sentence} Survey: {date}"
     }
   }
@@ -56,14 +58,16 @@ test "a limit that loses a choice causes no conflict" {
     Closing is on February 19, 2027. Inspection is due 17 days after acceptance. Repairs are due five
     days after inspection or three days before closing, whichever is earlier.
     """
-  expect margin_for(text)[1..] == ["Inspection: Thu Feb 18, 2027", "Repairs: Tue Feb 16, 2027"]
+  expect dates_and_problems(text)[1..]
+    == ["Inspection: Thu Feb 18, 2027", "Repairs: Tue Feb 16, 2027"]
 }
 
 test "an event's own day is by it in a choice of the earlier, and on or after it in one of the later" {
   (pick, other, problem) =
     each(("earlier", "March 1", " | 3 days past Closing"), ("later", "February 5", ""))
   text = "{closes} Funding is due {each("at", "by")} closing or {other}, 2027, whichever is {pick}. Keys are due 3 days after funding."
-  expect margin_for(text)[1..] == ["Funding: Fri Feb 26, 2027", "Keys: Mon Mar 1, 2027{problem}"]
+  expect dates_and_problems(text)[1..]
+    == ["Funding: Fri Feb 26, 2027", "Keys: Mon Mar 1, 2027{problem}"]
 }
 
 test "the margin says why a task with several limits has no date" {
@@ -74,7 +78,7 @@ test "the margin says why a task with several limits has no date" {
     February 3, 2027 or two days after the appraisal, whichever is earlier. The appraisal is due 20 days
     after the deposit.
     """
-  expect margin_for(text) == [
+  expect dates_and_problems(text) == [
     "Closing: Fri Feb 26, 2027",
     "Inspection: Thu Feb 11, 2027",
     `Survey: no date | depends on "Funding", and the offer doesn't say when that is`,
@@ -83,7 +87,8 @@ test "the margin says why a task with several limits has no date" {
     "Deposit: no date | in a circle: Deposit ← Appraisal ← Deposit",
     "Appraisal: no date | in a circle: Appraisal ← Deposit ← Appraisal",
   ]
-  expect margin_for(text.replace("or closing", "or at closing"))[3] == "Repairs: Tue Feb 16, 2027"
+  expect dates_and_problems(text.replace("or closing", "or at closing"))[3]
+    == "Repairs: Tue Feb 16, 2027"
 }
 
 test "a choice that can't be read has one note, which says why" {
@@ -115,7 +120,7 @@ test "a choice that can't be read has one note, which says why" {
       :own_rule,
     ),
   ] {
-    expect (timing, margin_for("{inspected} The survey is due {timing}.")[2..])
+    expect (timing, dates_and_problems("{inspected} The survey is due {timing}.")[2..])
       == (timing, ["Survey: no date | {flaw.explanation}"])
   }
 }
@@ -142,7 +147,7 @@ test "a choice leaves the other deadlines of its sentence their dates" {
     {closes} Inspection is due ten days after acceptance, and on February 5, 2027 or at closing,
     whichever is later, Seller shall deliver the deed, and the survey is due two days after inspection.
     """
-  expect margin_for(text)[1..]
+  expect dates_and_problems(text)[1..]
     == ["Inspection: Thu Feb 11, 2027", "Deed: Fri Feb 26, 2027", "Survey: Tue Feb 16, 2027"]
 }
 
@@ -183,7 +188,7 @@ test "the earlier or the later of some limits can come first, with or without la
       "Seller shall deliver the survey by * to Buyer.",
     ] {
       sentence = pattern.replace("*", "the {words} of {options}")
-      expect "{sentence} {margin_for("{inspected} {sentence}")[2..].join("; ")}"
+      expect "{sentence} {dates_and_problems("{inspected} {sentence}")[2..].join("; ")}"
         == "{sentence} Survey: {date}"
     }
   }
@@ -196,7 +201,8 @@ test "closing can be a choice with a cap, which isn't moved off a closed day" {
     """
   (tried, date) =
     each(("2027-02-01", "Sat Mar 6"), ("2027-01-11", "Fri Feb 26"), ("2027-01-25", "Mon Mar 1"))
-  expect full_notes(text, tried)[1].starts_with("Closing: {date}, 2027 | the later of |")
+  expect detailed_notes(text, tried: day(tried))[1]
+    .starts_with("Closing: {date}, 2027 | the later of |")
   expect month_of(text) == "Jan 8-Feb 3 fits, Feb 4-Feb 8 past_closing"
 }
 
@@ -217,7 +223,7 @@ test "the earlier of gets no date where its options aren't plain" {
     ("on the earliest of February 5, 2027 or closing or when Seller is ready", :unread_limit),
     ("on the last to occur of February 5, 2027 and closing", :other_pick),
   ] {
-    expect "{timing}: {margin_for("{inspected} The survey is due {timing}.")[2..].join("; ")}"
+    expect "{timing}: {dates_and_problems("{inspected} The survey is due {timing}.")[2..].join("; ")}"
       == "{timing}: Survey: no date | {flaw.explanation}"
   }
 }
@@ -229,7 +235,7 @@ test "a choice of events in an order, a condition or another sentence changes no
     "If repairs are not done by inspection or closing, whichever is later, Buyer may cancel.",
     "Repairs shall be credited at the later of inspection and closing.",
   )
-  expect margin_for("{inspected} Repairs are due on February 17, 2027. {rest}")[2..]
+  expect dates_and_problems("{inspected} Repairs are due on February 17, 2027. {rest}")[2..]
     == ["Repairs: Wed Feb 17, 2027"]
 }
 
@@ -247,9 +253,9 @@ test "a period can run from the earlier or the later of some events" {
     inspection or appraisal. The survey is due on the earliest of February 17, 2027, one week after
     inspection, or 8 days after acceptance.
     """
-  expect margin_for(text)[2..]
+  expect dates_and_problems(text)[2..]
     == ["Repairs: Fri Feb 19, 2027", "Report: Fri Feb 12, 2027", "Survey: Tue Feb 9, 2027"]
-  expect full_notes(text)[2]
+  expect detailed_notes(text)[2]
     == "Repairs: Fri Feb 19, 2027 | the later of | 3 days after Inspection: Feb 16 | moved from Feb 14, a Sunday | 3 days after Appraisal: Feb 19 (governs) | ← Appraisal Feb 16 ← Acceptance Feb 1"
 }
 
@@ -273,7 +279,7 @@ test "a period from the later of some events can be worded in many ways" {
     "Seller has three days from * to make repairs.",
   ] {
     sentence = pattern.replace("*", events)
-    expect "{sentence} {margin_for("{appraised} {sentence}")[2..].join("; ")}"
+    expect "{sentence} {dates_and_problems("{appraised} {sentence}")[2..].join("; ")}"
       == "{sentence} Repairs: Fri Feb 19, 2027"
   }
 }
@@ -283,9 +289,9 @@ test "a period runs from the event that's picked, even if both counts end on one
     Inspection is on February 3, 2027. The appraisal is on February 4, 2027. Repairs are due three days
     after inspection and appraisal
     """
-  expect full_notes("{text}.")[2]
+  expect detailed_notes("{text}.")[2]
     .ends_with("(governs) | moved from Feb 7, a Sunday | ← Appraisal Feb 4")
-  expect margin_for("{text}, but no later than inspection.")[2]
+  expect dates_and_problems("{text}, but no later than inspection.")[2]
     == "Repairs: Wed Feb 3, 2027 | 1 day too early for Appraisal"
 }
 
@@ -311,7 +317,7 @@ test "a period from a choice can't be a window or one limit among others" {
     ),
     ("more than two days after the later of inspection and closing", :more_than),
   ] {
-    expect "{timing}: {margin_for("{inspected} The survey is due {timing}.")[2..].join("; ")}"
+    expect "{timing}: {dates_and_problems("{inspected} The survey is due {timing}.")[2..].join("; ")}"
       == "{timing}: Survey: no date | {flaw.explanation}"
   }
 }
@@ -323,8 +329,8 @@ test "the subjects of the next clause aren't events that a period waits for" {
     " and inspection and survey",
   )
   text = "The fee is due one day after acceptance{rest} are due on February 5, 2027."
-  expect margin_for(text)[0].starts_with("Fee: no date")
-    and margin_for(text)[1] == "Inspection: Fri Feb 5, 2027"
+  expect dates_and_problems(text)[0].starts_with("Fee: no date")
+    and dates_and_problems(text)[1] == "Inspection: Fri Feb 5, 2027"
 }
 
 test "more that's to be done isn't a second event that a period waits for" {
@@ -341,7 +347,7 @@ test "a note lists all three limits of a choice of the latest" {
   text = """
     {closes} The survey is due on the latest of (a) February 10, 2027, (b) 5 days after acceptance, or (c) 14 days before closing.
     """
-  expect full_notes(text)[1..] == [
+  expect detailed_notes(text)[1..] == [
     "Survey: Fri Feb 12, 2027 | the latest of | the written date: Feb 10 | 5 days after Acceptance: Feb 8 | moved from Feb 6, a Saturday | 14 days before Closing: Feb 12 (governs) | ← Closing Feb 26",
   ]
   expect month_of(text) == "Jan 8-Feb 8 fits"

@@ -1,4 +1,4 @@
-import ./helpers { closes, margin_for, month_of, notes_for }
+import ./helpers { closes, dates_and_problems, month_of, notes_for }
 
 const late_repairs = "Repairs are due March 3, 2027. Closing is on February 26, 2027."
 
@@ -130,7 +130,7 @@ test "a task that's not until closing is written to follow it" {
     Closing is on February 26, 2027. Possession is 30 days after acceptance. Possession is not until
     closing.
     """
-  expect margin_for(text)[1..]
+  expect dates_and_problems(text)[1..]
     == ["Possession: Wed Mar 3, 2027", "Closing, then Possession: in order"]
 }
 
@@ -138,7 +138,7 @@ const repairs_in_30 = "{closes} Repairs are due 30 days after acceptance"
 
 test "commas around in no event leave a cap a cap" {
   text = "{repairs_in_30}{each(" but, in no event,", ", and in no event,")} later than closing."
-  expect margin_for(text)[1..] == ["Repairs: Fri Feb 26, 2027"]
+  expect dates_and_problems(text)[1..] == ["Repairs: Fri Feb 26, 2027"]
   expect month_of(text) == "Jan 8-Feb 8 fits"
 }
 
@@ -150,12 +150,12 @@ test "late repairs aren't excused by other talk of what comes after closing" {
     ". Repairs shall, in no event, be later than closing.",
   )
   text = "{repairs_in_30}{rest}"
-  expect margin_for(text)[1].starts_with("Repairs: Wed Mar 3, 2027 | 5 days past Closing")
+  expect dates_and_problems(text)[1].starts_with("Repairs: Wed Mar 3, 2027 | 5 days past Closing")
   expect month_of(text) == "Jan 8-Jan 27 fits, Jan 28-Feb 8 past_closing"
 }
 
 test "repairs that shall be done after closing are unmarked" {
-  expect margin_for("{repairs_in_30}. Repairs shall be done after closing.")[1..]
+  expect dates_and_problems("{repairs_in_30}. Repairs shall be done after closing.")[1..]
     == ["Repairs: Wed Mar 3, 2027", "Closing, then Repairs: in order"]
 }
 
@@ -228,7 +228,8 @@ test "what should be done after closing is put there, and what can be isn't" {
   text = """
     Closing is on February 26, 2027. The survey is due 30 days after acceptance. The survey should be done after closing.
     """
-  expect margin_for(text)[1..] == ["Survey: Wed Mar 3, 2027", "Closing, then Survey: in order"]
-  expect margin_for(text.replace("should", "can"))[1..]
+  expect dates_and_problems(text)[1..]
+    == ["Survey: Wed Mar 3, 2027", "Closing, then Survey: in order"]
+  expect dates_and_problems(text.replace("should", "can"))[1..]
     == ["Survey: Wed Mar 3, 2027 | 5 days past Closing"]
 }

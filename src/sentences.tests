@@ -1,4 +1,4 @@
-import ./helpers { closes, margin_for, month_of, notes_for }
+import ./helpers { closes, dates_and_problems, month_of, notes_for }
 
 fn split(wording: Str) -> Text {
   sentences_of(wording).map(tokens => tokens.map(token => token.written).join(" ")).join("|")
@@ -31,11 +31,6 @@ test "a task past closing isn't taken for a date that stands alone" {
   expect notes_for("{closes} {wording}")[1].problems == ["5 days past Closing"]
 }
 
-// Each note's title, date and problems.
-fn margin_of(wording: Str) -> List<Text> {
-  notes_for("{closes}\n{wording}").map(note => "{note.title} {note.value} {note.problems}")
-}
-
 const timings: [Str; 5] = [
   "March 3, 2027",
   "Wednesday, March 3, 2027",
@@ -51,7 +46,8 @@ test "a line may be wrapped anywhere in a deadline, or just before it" {
   for at in lead.size..sentence.size {
     if sentence[at] != ' ' { continue }
     wrapped = "{sentence[..at]}{line_end}{sentence[at + 1..]}"
-    expect (wrapped, margin_of(wrapped)) == (wrapped, margin_of(sentence))
+    expect (wrapped, dates_and_problems("{closes}\n{wrapped}"))
+      == (wrapped, dates_and_problems("{closes}\n{sentence}"))
   }
 }
 
@@ -64,8 +60,11 @@ test "a time of day changes no deadline" {
     ("no earlier than", "on the fifth day before closing"),
   ] {
     sentence = "Repairs shall be made {lead} {time} {day}."
-    expect (sentence, margin_of(sentence))
-      == (sentence, margin_of("Repairs shall be made {lead} {day.trim_prefix("on ")}."))
+    expect (sentence, dates_and_problems("{closes}\n{sentence}"))
+      == (
+        sentence,
+        dates_and_problems("{closes}\nRepairs shall be made {lead} {day.trim_prefix("on ")}."),
+      )
   }
 }
 
@@ -101,7 +100,7 @@ test "text that's pasted from a form has the same dates at any width" {
     after the Title Commitment.
     """
   text = wrapped_at(form, each(10..101))
-  expect margin_for(text) == [
+  expect dates_and_problems(text) == [
     "Closing: Fri Feb 26, 2027",
     "Inspection: Mon Feb 8, 2027",
     "Inspection Report: Thu Feb 25, 2027",
@@ -120,7 +119,7 @@ test "deadlines on lines of their own need no full stops" {
     Repairs are due 5 days after inspection
     Final visit is two days before closing{each("", ".")}
     """
-  expect margin_for(text)[1..]
+  expect dates_and_problems(text)[1..]
     == ["Inspection: Mon Feb 8, 2027", "Repairs: Tue Feb 16, 2027", "Final visit: Wed Feb 24, 2027"]
 }
 
@@ -164,17 +163,18 @@ test "rewrapping a paragraph of whole sentences changes no note" (
   (text, office) = ("{closes} {paragraph_of(choices)}", if has_names { listed } else { "" })
   wrapped =
     wrapped_at(text, 20 + Int(width) % 100).replace("\n", if is_crlf { "\r\n" } else { "\n" })
-  expect (wrapped, margin_for(wrapped, office)) == (wrapped, margin_for(text, office))
+  expect (wrapped, dates_and_problems(wrapped, office))
+    == (wrapped, dates_and_problems(text, office))
 }
 
 test "a line break at any space or hyphen in a sentence changes no note" {
   written = "{closes} {each(prose.lines())}"
   text = each(written, written.lower_ascii())
-  expected = margin_for(text, listed)
+  expected = dates_and_problems(text, listed)
   for at in 0..text.size {
     if text[at] is not ' ' | '-' { continue }
     wrapped = "{text[..at + 1].trim_end()}\n{text[at + 1..]}"
-    expect (wrapped, margin_for(wrapped, listed)) == (wrapped, expected)
+    expect (wrapped, dates_and_problems(wrapped, listed)) == (wrapped, expected)
   }
 }
 
@@ -195,8 +195,8 @@ const own_lines: [Str; 11] = [
 // Says which lines they were, if it fails.
 fn expect_apart(above: Str, below: Str) {
   for ending in ["", "."] {
-    expect (above, below, margin_of("{above}\n{below}{ending}"))
-      == (above, below, margin_of("{above}\n\n{below}{ending}"))
+    expect (above, below, dates_and_problems("{closes}\n{above}\n{below}{ending}"))
+      == (above, below, dates_and_problems("{closes}\n{above}\n\n{below}{ending}"))
   }
 }
 
@@ -227,7 +227,7 @@ test "numbered paragraphs need no full stops, even if one is wrapped" {
     acceptance
     4.3 Repairs are due 20 days after inspection
     """
-  expect margin_for(text) == [
+  expect dates_and_problems(text) == [
     "Closing: Fri Feb 26, 2027",
     "Inspection: Thu Feb 11, 2027",
     "Repairs: Wed Mar 3, 2027 | 5 days past Closing",

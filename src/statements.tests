@@ -1,4 +1,4 @@
-import ./helpers { closes, expect_no_date, margin_for, notes_for, shown_for }
+import ./helpers { closes, dates_and_problems, expect_no_date, notes_for, shown_for }
 import ./model { Count }
 import ./review
 import ./schedule { Trial }
@@ -281,7 +281,7 @@ test "a day that the wording rules out isn't given as the deadline" {
     Closing is on February 26, 2027. The inspection shall not be on February 5, 2027. The survey is
     more than three days before closing.
     """
-  expect margin_for(text)[1..] == [
+  expect dates_and_problems(text)[1..] == [
     "Inspection: no date | it rules out that day, and sets no deadline",
     `Survey: no date | "more than" rules out the day on which the count ends: write "at least"`,
   ]
@@ -369,7 +369,7 @@ test "within the day before is still a window, and a ban during that day still s
 }
 
 test "a survey that's less than three days after acceptance has no date" {
-  expect margin_for("The survey is less than three days after acceptance.") == [
+  expect dates_and_problems("The survey is less than three days after acceptance.") == [
     `Survey: no date | it rules out the day on which the count ends: write "within" or "at least"`,
   ]
 }
@@ -406,8 +406,8 @@ test "earlier than a period after, and later than a period before, have a date o
     final visit is * later than three days before closing.
     """
   why = `it rules out the day on which the count ends: write "within" or "at least"`
-  expect margin_for(text.replace("* ", ""))[1..]
+  expect dates_and_problems(text.replace("* ", ""))[1..]
     == ["Survey: no date | {why}", "Final visit: no date | {why}"]
-  expect margin_for(text.replace("*", "no"))[1..]
+  expect dates_and_problems(text.replace("*", "no"))[1..]
     == ["Survey: Thu Feb 4, 2027", "Final visit: Tue Feb 23, 2027"]
 }

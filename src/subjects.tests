@@ -1,4 +1,4 @@
-import ./helpers { closes, inspected, margin_for, month_of }
+import ./helpers { closes, dates_and_problems, inspected, month_of }
 import ./phrases
 
 // The keys of the subjects of each clause that has a date or a length of time.
@@ -69,7 +69,7 @@ test "an aside that starts with if doesn't name the task" {
     inspection. The final visit is two days after repairs. The appraisal, if required, is due 21 days
     after acceptance. The survey, if required, is due 14 days after acceptance.
     """
-  expect margin_for(text)[1..] == [
+  expect dates_and_problems(text)[1..] == [
     "Repairs: Tue Feb 16, 2027",
     "Final visit: Thu Feb 18, 2027",
     "Appraisal: Mon Feb 22, 2027",
@@ -111,8 +111,8 @@ test "a condition between commas changes nothing in the margin, wherever it stan
   for pattern in places_for_an_aside {
     plain = pattern.replace("acceptance*", "acceptance,").replace("*", "")
     sentence = pattern.replace("*", ", {aside},")
-    expect "{sentence} {margin_for("{inspected} {sentence}")}"
-      == "{sentence} {margin_for("{inspected} {plain}")}"
+    expect "{sentence} {dates_and_problems("{inspected} {sentence}")}"
+      == "{sentence} {dates_and_problems("{inspected} {plain}")}"
   }
 }
 
@@ -132,7 +132,7 @@ test "what an offer is contingent on Buyer obtaining is the task" {
     is contingent upon Buyer obtaining insurance within 9 days after acceptance. The appraisal is due
     three days before financing.
     """
-  expect margin_for(text)
+  expect dates_and_problems(text)
     == ["Financing: Mon Feb 22, 2027", "Insurance: Wed Feb 10, 2027", "Appraisal: Fri Feb 19, 2027"]
 }
 
@@ -153,7 +153,7 @@ test "a task is named for what's to be done, and never for Buyer or Seller alone
   party = each("Buyer", "Seller", "Buyers", "Purchaser")
   for (duty, title) in duties {
     sentence = "{duty.replace("*", party)} within 9 days after acceptance."
-    expect "{sentence} {margin_for(sentence).join("; ")}"
+    expect "{sentence} {dates_and_problems(sentence).join("; ")}"
       == "{sentence} {title.replace("*", party)}: Wed Feb 10, 2027"
   }
 }
@@ -164,12 +164,13 @@ test "a date with abbreviations in it, or one that comes first, dates its task" 
     "Repairs must be finished by 5:00 p.m. Mar. 5, 2027.",
     "March 5, 2027 is the deadline for repairs.",
   )
-  expect margin_for("{closes} {repairs}")[1..] == ["Repairs: Fri Mar 5, 2027 | 7 days past Closing"]
+  expect dates_and_problems("{closes} {repairs}")[1..]
+    == ["Repairs: Fri Mar 5, 2027 | 7 days past Closing"]
 }
 
 test "and so it dates closing" {
   closing = each("Closing is on Fri., Feb. 26, 2027.", "February 26, 2027 is the closing date.")
-  expect margin_for("{closing} Repairs are due 30 days after acceptance.")
+  expect dates_and_problems("{closing} Repairs are due 30 days after acceptance.")
     == ["Closing: Fri Feb 26, 2027", "Repairs: Wed Mar 3, 2027 | 5 days past Closing"]
 }
 
@@ -195,7 +196,7 @@ test "a date reaches its task, however it's abbreviated and whichever comes firs
       ("closing", "Keys are due March 1", "Closing: Fri Mar 5, 2027"),
     ] {
       sentence = words.replace("*", date).replace("+", task)
-      notes = margin_for("{other}, 2027. {sentence}.")[1..]
+      notes = dates_and_problems("{other}, 2027. {sentence}.")[1..]
       expect "{sentence}: {notes.join("; ").replace(" deadline:", ":")}" == "{sentence}: {expected}"
     }
   }
@@ -203,18 +204,18 @@ test "a date reaches its task, however it's abbreviated and whichever comes firs
 
 test "a date that comes first is no task's unless it's called a deadline or a date" {
   words = each("is a holiday", "is Buyer's birthday", "is not the deadline for repairs")
-  expect margin_for("March 5, 2027 {words}.") == ["Date: Fri Mar 5, 2027"]
+  expect dates_and_problems("March 5, 2027 {words}.") == ["Date: Fri Mar 5, 2027"]
 }
 
 test "the deadline for acceptance isn't the day of acceptance" {
-  expect margin_for("January 12, 2027 is the deadline for acceptance.")
-    == margin_for("The deadline for acceptance is January 12, 2027.")
+  expect dates_and_problems("January 12, 2027 is the deadline for acceptance.")
+    == dates_and_problems("The deadline for acceptance is January 12, 2027.")
 }
 
 test "the last day to close is closing" {
   text =
     "February 26, 2027 shall be the last day to close. Repairs are due 30 days after acceptance."
-  expect margin_for(text)
+  expect dates_and_problems(text)
     == ["Closing: Fri Feb 26, 2027", "Repairs: Wed Mar 3, 2027 | 5 days past Closing"]
   expect month_of(text) == "Jan 8-Jan 27 fits, Jan 28-Feb 8 past_closing"
 }
