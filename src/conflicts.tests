@@ -1,4 +1,7 @@
-import ./helpers { days_after, days_before, limited, offer_with }
+import ./helpers {
+  closes, dates_and_problems, days_after, days_before, detailed_notes, last_detailed_note, limited,
+  offer_with,
+}
 import ./limits { Role }
 import ./offer { Rule }
 import ./office { Office }
@@ -97,4 +100,62 @@ test "by acceptance is written to precede it, and on or after acceptance isn't" 
   expect worked_out([limited([(:option, :on(5)), (:cap, :counted(:by, acceptance))])]) == []
   task = limited([(:option, :on(5)), (:floor, :counted(:on_or_after, acceptance))])
   expect worked_out([task, days_before(1, 2)]) == [:before_acceptance]
+}
+
+// The rest start from wording, and show which tasks are written to be where they land.
+
+test "what's counted from a task that's due by closing isn't written to follow closing" {
+  (timing, problem) = each(("due on or before", " | 3 days past Closing"), ("at", ""))
+  text = "Closing is on February 16, 2027. Funding is {timing} closing. Repairs are due 3 days after funding."
+  expect detailed_notes(text)[1..] == [
+    "Funding: Tue Feb 16, 2027 | the same day as Closing | ← Closing Feb 16",
+    "Repairs: Fri Feb 19, 2027{problem} | 3 days after Funding | ← Funding Feb 16 ← Closing Feb 16",
+  ]
+}
+
+test "what's due by acceptance, or in a window before it, is written to precede acceptance" {
+  timing = each("by", "within five days before")
+  expect last_detailed_note(
+    "Disclosure is due {timing} acceptance. The survey is 2 days before disclosure.",
+    tried: none,
+  ).starts_with("Survey: Wed Jan 6, 2027 | 2 days before Disclosure")
+}
+
+test "a task that's due by closing isn't excused by what it's counted from" {
+  rest = each(
+    "Closing is 3 days before possession. Funding is due by closing.",
+    "Closing is 3 days before possession. Funding is within five days before closing.",
+    "{closes} Funding is 3 days before possession, and on or before closing.",
+    "{closes} Funding is 3 days before possession. Funding is no later than closing.",
+  )
+  text = "Possession is on March 1, 2027. Possession is after closing. {rest}"
+  expect last_detailed_note("{text} Repairs are due 3 days after funding.", tried: none)
+    .starts_with("Repairs: Mon Mar 1, 2027 | 3 days past Closing |")
+}
+
+test "a cap at closing doesn't undo another limit that's written to follow closing" {
+  text = """
+    {closes} Possession is on March 1, 2027. Possession is after closing. Funding is 3 days
+    before possession, {each("but", "and")} no later than closing. Repairs are due 3 days after funding.
+    """
+  expect last_detailed_note(text, tried: none)
+    .starts_with("Repairs: Mon Mar 1, 2027 | 3 days after Funding |")
+}
+
+test "a task that follows acceptance isn't excused by what it's counted from" {
+  rest = each(
+    "Acceptance is 3 days after disclosure. Closing is 11 days after acceptance.",
+    "Closing is 14 days after disclosure. Closing is after acceptance.",
+  )
+  text = "Disclosure is on January 5, 2027. Disclosure is before acceptance. {rest}"
+  expect last_detailed_note("{text} The survey is 13 days before closing.", tried: none)
+    .starts_with("Survey: Wed Jan 6, 2027 | 2 days before Acceptance |")
+}
+
+test "a task that's counted back from closing and said to come after it is written to follow it" {
+  text = """
+    {closes} Funding is 1 day before closing. Funding is after closing. Repairs are due
+    4 days after funding.
+    """
+  expect dates_and_problems(text)[3] == "Repairs: Mon Mar 1, 2027"
 }

@@ -1,4 +1,4 @@
-import ./helpers { dates_and_problems }
+import ./helpers { closes, dates_and_problems }
 
 // Whether "ten days" has a date beside this sentence, in an office that counts calendar days and in
 // one that counts business days.
@@ -66,4 +66,39 @@ test "defining business days, or speaking of just some days, changes nothing" {
   ] {
     expect "{sentence} {dated_beside(sentence)}" == "{sentence} {(true, true)}"
   }
+}
+
+const disagree = "no date | the offer and the office disagree on whether these are business days"
+
+test "plain days get no date if the offer says business days and the office doesn't" {
+  text = """
+    Inspection is due ten days after acceptance. The appraisal is due ten business days after
+    acceptance. The survey is due one week after acceptance. Days means business days.
+    """
+  (conventions, inspection) = each(("", disagree), ("days: business", "Tue Feb 16, 2027"))
+  expect dates_and_problems(text, conventions)
+    == ["Inspection: {inspection}", "Appraisal: Tue Feb 16, 2027", "Survey: Mon Feb 8, 2027"]
+}
+
+test "a short period gets no date if the offer says calendar days and the office doesn't" {
+  text = """
+    All periods in this offer are counted in calendar days. The deposit is due three days after
+    acceptance. Inspection is due ten days after acceptance.
+    """
+  (short_period, deposit) = each(("5 days", disagree), ("none", "Thu Feb 4, 2027"))
+  expect dates_and_problems(text, "short period: {short_period}")
+    == ["Deposit: {deposit}", "Inspection: Thu Feb 11, 2027"]
+}
+
+test "a window has no date either, nor has what's counted from it, but the same day has" {
+  text = """
+    Days means business days. {closes} The visit is within five days before closing.
+    Keys are due one business day after the visit. Possession is at closing. Funding is due by closing.
+    """
+  expect dates_and_problems(text)[1..] == [
+    "Visit: {disagree}",
+    "Keys: no date | depends on Visit, whose days the offer and the office disagree on",
+    "Possession: Fri Feb 26, 2027",
+    "Funding: Fri Feb 26, 2027",
+  ]
 }

@@ -1,4 +1,4 @@
-import ./helpers { closes, dates_and_problems, month_of, notes_for }
+import ./helpers { closes, dates_and_problems, last_detailed_note, month_of, notes_for }
 
 const late_repairs = "Repairs are due March 3, 2027. Closing is on February 26, 2027."
 
@@ -232,4 +232,37 @@ test "what should be done after closing is put there, and what can be isn't" {
     == ["Survey: Wed Mar 3, 2027", "Closing, then Survey: in order"]
   expect dates_and_problems(text.replace("should", "can"))[1..]
     == ["Survey: Wed Mar 3, 2027 | 5 days past Closing"]
+}
+
+test "words that allow closing's day or any day before it mean by closing" {
+  timing = each(
+    "no later than the same day as",
+    "on or before the same day as",
+    "no later than at",
+    "by or at",
+    "by or on",
+    "at or prior to",
+  )
+  expect last_detailed_note(
+    "{closes} Funding is due {timing} closing. Repairs are due 3 days after funding.",
+    tried: none,
+  ).starts_with("Repairs: Mon Mar 1, 2027 | 3 days past Closing |")
+}
+
+test "a task that's due both by closing and at closing is at closing" {
+  (first, second) = each(("by", "at"), ("at", "by"))
+  funding = "Funding is due {first} closing. Funding is due {second} closing."
+  expect last_detailed_note("{closes} {funding} Repairs are due 3 days after funding.", tried: none)
+    .starts_with("Repairs: Mon Mar 1, 2027 | 3 days after Funding")
+}
+
+test "of two phrases that say what a task is due by, the first gives its date" {
+  text = """
+    {closes} Inspection is due ten days after acceptance. Funding is due by closing.
+    Funding is due by inspection.
+    """
+  expect dates_and_problems(text)[2..] == [
+    "Funding: Fri Feb 26, 2027 | 15 days too late for Inspection",
+    "Funding, then Inspection: out of order",
+  ]
 }
