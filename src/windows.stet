@@ -54,6 +54,8 @@ fn window_at_end(tokens: [Token]) -> (Token, Size)? {
   is_no_more_than = lead is :more_than and follows_no(tokens, lead_at)
   start = if is_no_more_than { lead_at - 1 } else { lead_at }
   points_inside = is_no_more_than or lead is :within | :during | :at_most | :no_earlier_than
+
+  // The token keeps its lead's sense, which may start a floor, or else that of "during the day".
   is_just_during = lead is :during and start == tokens.size - 2
   sense = if is_just_during { length.sense } else { tokens[start].sense }
   if (points_inside or points_outside(lead)) and ends_with_near_limit(tokens[..start]) {

@@ -46,8 +46,7 @@ pub data Token {
   // length has none.
   text: Text,
   sense: Sense = :literal,
-  // This is only for showing a name, and for telling capitals. What it means is in the fields
-  // above.
+  // Use this only to show a name or to tell capitals, and never for what the token means.
   written: Text,
   span: Span,
   // It's the whole of a name that the office lists for this event. See the module `aliases`.
