@@ -350,3 +350,9 @@ test "a name that's defined as something else has no date wherever it's used" {
   notes = dates_and_problems(use + `. "Effective Date" means approval by the lender.`, papers)
   expect notes is [note] and note.contains(": no date | ") and note.contains("defines")
 }
+
+test "a listed name that's also an idiom doesn't make a closing agent" {
+  known = of("Never", :closing) else panic("it can be listed")
+  expect phrases.join(join(words.tokens_of("never agent"), known)).map(token => token.text[..])
+    == ["not", "agent"]
+}

@@ -47,13 +47,17 @@ pub fn read_next(edit tokens: List<Token>, rest: [Token]) -> [Token] {
 
 // The first word or idiom, and the number of tokens that it takes.
 fn at_start(tokens: [Token]) -> (Token, Size) {
-  if starts_with_closing_agent(tokens) {
-    return (joined(tokens[..2], :word, names.closing_agent, :synonym), 2)
+  if all.first_where(known => known.starts(tokens)) is some(idiom) {
+    (joined(tokens[..idiom.words.size], :word, idiom.read_as, idiom.sense), idiom.words.size)
+  } else if starts_with_closing_agent(tokens) {
+    (joined(tokens[..2], :word, names.closing_agent, :synonym), 2)
+  } else {
+    (tokens[0], 1)
   }
+}
 
-  idiom = all.first_where(known => every at, word in known.words { text_at(tokens, at) == word })
-    else return (tokens[0], 1)
-  (joined(tokens[..idiom.words.size], :word, idiom.read_as, idiom.sense), idiom.words.size)
+fn Idiom.starts(self, tokens: [Token]) -> Bool {
+  every at, word in @words { text_at(tokens, at) == word }
 }
 
 // "No later than at closing" and "by the same day as closing" both mean by closing.

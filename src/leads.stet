@@ -29,17 +29,21 @@ pub fn at_end(tokens: [Token]) -> (Lead, Size)? {
 }
 
 table of_words(words: Str) -> Lead? {
-  "within"                    => :within
-  "during"                    => :during
-  "at most"                   => :at_most
-  "at least"                  => :at_least
-  "up to" or "maximum"        => :up_to
-  "more than"                 => :more_than
-  "greater than"              => :greater_than
-  "less than" or "fewer than" => :less_than
-  "before"                    => :before
-  "after"                     => :after
-  else                        => none
+  "within"                        => :within
+  "during"                        => :during
+  "at most"                       => :at_most
+  "at least"                      => :at_least
+  "up to" or "maximum"            => :up_to
+  "more than"                     => :more_than
+  "greater than"                  => :greater_than
+  "less than" or "fewer than"     => :less_than
+  "before"                        => :before
+  "after"                         => :after
+  // These are idioms, unless an aside stood between their words.
+  "prior to"                      => :before
+  "earlier than" or "sooner than" => :earlier_than
+  "later than"                    => :later_than
+  else                            => none
 }
 
 table of_idiom(sense: Sense) -> Lead? {
